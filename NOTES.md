@@ -1,0 +1,38 @@
+# Notes
+
+## Open questions
+The brief is silent on these. Each has the answer that the app gives today.
+
+1. **May a packer send a held pallet to another market?** Yes, if it's cleared there. It stays closed to the first market, so we don't count that as overriding the hold.
+2. **What if a market has no wait for a product?** It's closed to all fruit picked on or after a spray of that product, however old, until the officer enters one. A blank never means 0.
+3. **Is the last day of a wait safe?** With a 14-day wait, a spray on the 1st allows picking from the 15th. A spray on the day of picking is taken to have come first.
+4. **Does a changed wait apply to pallets that are already packed or shipped?** Yes, since the change may put right a typing mistake. Waits have no starting date.
+5. **May the officer log a spray?** Yes, on any block and in their own name, as when an audit finds one.
+6. **Whose calendar counts?** New Zealand's.
+
+## Rules that always hold
+
+### Who may see and do what
+| | Sees | Does |
+|-|-|-|
+| A grower | The waits, their own blocks and sprays, and the pallets that those sprays hold | Logs sprays on their own blocks, and reports a mistake in one |
+| A packer | The waits, and every block, spray and pallet | Records, redirects and ships pallets |
+| A compliance officer | Everything | All of that. Also enters markets, products, waits and blocks, corrects records, and invites people |
+| Anyone else | The sign-in form | Nothing |
+
+### Clearance
+- A pallet is cleared for a market only if all its fruit was picked after that market's waits.
+- A spray counts from the day it was applied, however late it's reported, even against fruit that's packed or shipped.
+- Nobody can ship a pallet to a market that it isn't cleared for, or redirect it to one. Not even the officer can.
+- A packer can't change a pallet's label or fruit once it's recorded, cancel it, or record its label again.
+- Only the officer changes markets, products, waits and blocks.
+
+### Records
+- A grower logs sprays only on their own blocks, and can't see another grower's blocks or sprays.
+- A spray is never edited or removed. Only the officer can strike one out, and has to say why.
+- No market, product, block or pallet is ever removed.
+- Every change to a pallet or a wait goes in a history that nobody can alter, under the name of whoever made it.
+
+## Other rules
+- A wait is from 0 to 365 days. For a product that a market bans, 365 shuts out that season's crop.
+- A spray or a picking can't be dated in the future.
