@@ -6,6 +6,8 @@
 /* The frame */
 .logo { width: 1.75rem; height: 1.75rem; flex: none }
 .account { height: auto; padding-block: .375rem; text-align: start }
+.account small { display: block; font-weight: 400; color: var(--muted-foreground) }
+.form-dialog { width: 32rem }
 .short-form { max-width: 28rem }
 
 /* Signing in */
@@ -20,4 +22,3 @@
 .sign-in-again[open] { display: grid; gap: 1rem }
 .sign-in-again > .row { order: -1 }
 .sign-in-again::backdrop { background: var(--background) }
-fieldset[name=code] { display: contents }

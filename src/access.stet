@@ -1,16 +1,27 @@
 // Who may see and do what. Queries and mutations ask here, and don't test the user themselves.
 import calls
 import server/backend { User }
-import ./roles { Role }
+import ../share/roles { Role }
 
-pub type Action = manage
+// To manage is to set the waits, keep the list of blocks, and correct what others have recorded.
+pub type Action = spray | pack | manage
 
 table may(role: Role, action: Action) -> Bool {
-  :admin | _ => true
-  _      | _ => false
+  :officer | _      => true
+  :packer  | :pack  => true
+  :grower  | :spray => true
+  _        | _      => false
 }
 
-table refusal(action: Action) -> Str { :manage => "Only a compliance officer can do that." }
+table refusal(action: Action) -> Str {
+  :spray  => "Only a block's grower or a compliance officer can do that."
+  :pack   => "Only a packer or a compliance officer can do that."
+  :manage => "Only a compliance officer can do that."
+}
+
+pub fn allowed(user: User) -> List<Action> {
+  Action.all.filter(action => may(roles.with_rank(user.role), action))
+}
 
 pub fn permit(user: User, action: Action) {
   if not may(roles.with_rank(user.role), action) { fail calls.forbidden(refusal(action)) }

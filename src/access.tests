@@ -1,56 +1,53 @@
 import server/access_test { Customer }
 import server/scenarios { anonymous }
 import server/two_worlds
-import ./account { joined, signed_in }
+import ./account { signed_in }
 import ./main { play }
 import ./people { invited }
 
-// This fails if a user can see or change what's another's, or use what's only for staff. It finds
-// each export by itself, so keep it when you replace the example. If the app is meant to share
-// something, list that here.
+// This finds each export by itself, and fails if a grower can see or change what's another's.
 test "each route keeps users apart" with scenarios {
   set_time_limit(5m)
   access_test.run(play, set_up_users, [
-    :shared("/_calls/account/join"),
     :shared("/_calls/reset/*"),
     :shared("/_calls/waits/markets"),
   ])
 }
 
-// The test above lets a `:shared` route send anything. This one plays a scene twice, changing only
-// a secret, and fails if any route then sends an outsider something different. Copy it for each
-// thing that your app hides, such as a private title or a bid.
-test "only staff can tell what a member's email address is" with scenarios {
+// This plays a scene twice, changing only a secret, and fails if any route then sends an outsider
+// something different.
+test "only an officer can tell what a grower's email address is" with scenarios {
   set_time_limit(5m)
   two_worlds.run(play, worlds => {
-    (admin, (bo, _)) = (signed_in("admin"), invited("bo"))
+    (officer, (bo, _)) = (signed_in("officer"), invited("bo", :packer))
     _ = worlds.secretly_either(
-      owner: admin,
+      owner: officer,
       outsiders: [bo, anonymous()],
-      () => admin.post_call(Server.people.invite("Ann", "ann@example.com", :member)),
-      () => admin.post_call(Server.people.invite("Ann", "amy@example.com", :member)),
+      () => officer.post_call(Server.people.invite("Ann", "ann@example.com", :grower)),
+      () => officer.post_call(Server.people.invite("Ann", "amy@example.com", :grower)),
     )
   })
 }
 
-// List what a lower role may use after `except`, so that a route that's added later is refused too.
-const only_for_admins = """
-  /_calls/people/* except /_calls/people/list /_calls/people/invite /_calls/people/withdraw
-  /_calls/people/set_disabled
+// A route that's added later is refused too, until it's listed after `except`.
+const not_for_packers = """
+  /_calls/* except /_calls/account/me /_calls/account/sign_in /_calls/account/change_password
+  /_calls/reset/* /_calls/session /_calls/sign_out /_calls/waits/markets
   """
 
-// This is called for each of two users, on one server. If the test can't make an export work, it
-// prints a line to add here, and a release waits for that.
+// This is called for each of two growers, on one server.
 fn set_up_users(name: Str) -> Customer {
-  (user, signed_out, admin) = (joined(name), joined("old-{name}"), signed_in("admin"))
+  officer = signed_in("officer")
+  (grower, _) = invited(name, :grower)
+  (packer, _) = invited("packer-{name}", :packer)
+  (signed_out, _) = invited("old-{name}", :grower)
+  (leaver, leaver_id) = invited("left-{name}", :officer)
   expect signed_out.post("/_calls/sign_out", "").status() == 204
-  ((clerk, _), (leaver, leaver_id)) =
-    (invited("clerk-{name}", :staff), invited("left-{name}", :staff))
   Customer {
-    people: [user],
-    staff: [copy admin, copy clerk],  // They may see every user's data.
+    people: [grower],
+    staff: [copy officer, copy packer],  // They may see every grower's data.
     staff_only: ["/_calls/people/*"],
-    refused: [(signed_out, "/_calls/account/my_name"), (clerk, only_for_admins)],
-    leavers: [(leaver, admin.new_call(Server.people.set_disabled(leaver_id, true)))],
+    refused: [(signed_out, "/_calls/account/me"), (packer, not_for_packers)],
+    leavers: [(leaver, officer.new_call(Server.people.set_disabled(leaver_id, true)))],
   }
 }

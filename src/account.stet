@@ -1,39 +1,24 @@
-// Joining, signing in, and a user's own account.
-import calls
+// Signing in, and a user's own account. Nobody joins by themselves: an officer invites them.
 import server/backend { Password, Session, User }
-import ../share/joining { anyone_may_join }
-import ./account_mail
-import ./records
-import ./roles { Role }
+import ../share/roles { Role }
+import ./access { Action }
+import ./records { Name }
 import ./state { database, State }
 
-pub type UserName = records.Name
+// The page offers only the actions in `may`.
+pub data Me { name: Text, role: Role, may: List<Action> }
 
 pub fn name_of(db: State, user_id: Str) -> Text { db.names.get(user_id) else "" }
 
-export query my_name(user: User, db: State) -> Text { name_of(db, user.id) }
+export query me(user: User, db: State) -> Me {
+  Me { name: name_of(db, user.id), role: roles.with_rank(user.role), may: access.allowed(user) }
+}
 
-export query is_staff(user: User) -> Bool { user.role >= Role.staff.rank() }
-export query is_admin(user: User) -> Bool { user.role >= Role.admin.rank() }
-
-// The page calls this twice: the first call mails a code, and the second brings it. Without that, a
-// stranger could take someone's address, and be given their records by staff who go by it. The
-// function that's passed last runs in the transaction that adds the user. It can refuse them or
-// save rows.
-export mutation join(
-  edit session: Session,
-  name: UserName,
-  email: Text,
-  password: Password,
-  code: Text?,
-) by anyone {
-  safe to repeat
-
-  if not anyone_may_join { fail calls.forbidden("You need an invitation to join.") }
-  account_mail.check_can_send()
-  backend.sign_up_with_code(edit session, email, password, code, database, (draft, user) => {
-    draft.state.names.insert(user.id, name)
-  })
+// The first officer's account comes from settings that have no name in them. Others keep the name
+// that they were invited under, so that they can't pass for someone else in the records.
+export mutation rename(user: User, edit db: State, name: Name) {
+  access.permit(user, :manage)
+  db.names.put(user.id, name)
 }
 
 export mutation sign_in(edit session: Session, email: Text, password: Password) by anyone {

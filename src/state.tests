@@ -10,14 +10,14 @@ fn is_allowed(user_id: Str, role: Int = 0, make_edit: fn(edit State)) -> Bool {
   tx.broken_rule is none  // It's an Error, whose text() is the rule's message, or else its name.
 }
 
-test "only staff can set someone else's name" {
+test "only an officer can set someone else's name" {
   expect is_allowed("ann", current => current.names.put("ann", "Ann"))
   expect not is_allowed("bo", current => current.names.put("ann", "Ann"))
-  expect is_allowed("bo", Role.staff.rank(), current => current.names.put("ann", "Ann"))
+  expect is_allowed("bo", Role.officer.rank, current => current.names.put("ann", "Ann"))
 }
 
-test "only an admin changes markets" {
+test "only an officer changes markets" {
   japan = Market { name: "Japan" }
-  expect is_allowed("ann", Role.admin.rank(), current => current.markets.put("jp", japan))
+  expect is_allowed("ann", Role.officer.rank, current => current.markets.put("jp", japan))
   expect not is_allowed("bo", current => current.markets.put("jp", japan))
 }

@@ -5,7 +5,7 @@ import ./main { play }
 
 test "a market is added, but not twice" with scenarios, test_tabs {
   play(() => {
-    tab = signed_in("admin").open_tab("/")
+    tab = signed_in("officer").open_tab("/waits")
     for name in ["Japan", "JAPAN"] {
       tab.type("Name", name)
       tab.click("Add market")

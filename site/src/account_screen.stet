@@ -1,14 +1,27 @@
 // A user's own account.
+import widgets/toasts
 import ../../src/account
-import ./layout { Field, Shell }
+import ./layout { Shell }
+import ./parts { Field }
 
 view AccountScreen() at "/account" in Shell {
-  live is_staff = await Server.account.is_staff()
+  live me = await Server.account.me()
   var is_changed = false
 
   <title>"Your account"</title>
-  if @is_staff { <a href="/people">"People"</a> }
   <h1>"Your account"</h1>
+  if @me.may.has(:manage) {
+    <form
+      class="card short-form"
+      on.submit={
+        await Server.account.rename(form)
+        toasts.show("Your name is saved.", kind: :success)
+      }
+    >
+      <Field label="Your name" name="name" value={@me.name} required autocomplete="name"/>
+      <button>"Save name"</button>
+    </form>
+  }
   <form
     class="card short-form"
     on.submit={

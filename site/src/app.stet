@@ -1,9 +1,10 @@
 // The page. Each screen is a view with an address. To add one, write it in a file of its own and
 // import that file here.
 import calls { CallError }
+import router
 import site
 import ./account_screen
-import ./layout { Layout, Porch }
+import ./layout { Layout, Porch, Shell }
 import ./people_screen
 import ./reset_screens
 import ./sign_in { SignInForm }
@@ -11,6 +12,10 @@ import ./waits_screen
 
 // The page's settings, which an ordinary app leaves as they are.
 const config = site.Config {}
+
+view Home() at "/" in Shell {
+  task go_on { router.replace("/waits") }
+}
 
 // This takes a screen's place if there's no such address, or if a query that the screen awaits is
 // refused.

@@ -1,7 +1,9 @@
 // What the screens share.
 import avatar { Avatar }
 import icons { Icon }
+import router
 import widgets/menus
+import widgets/toasts
 import ../../src/account
 import ./sign_in { SignInAgain }
 
@@ -11,7 +13,10 @@ pub view Layout(children: view()) {
   if Server.session_ended { <SignInAgain/> }
 
   // An invisible screen keeps its typing and its scroll position.
-  <div class.signed-out={Server.session_ended}>children()</div>
+  <div class.signed-out={Server.session_ended}>
+    children()
+    <toasts.ToastList/>
+  </div>
 
   // The last title wins, and the screen's may be private.
   if Server.session_ended { <title>"Sign in again"</title> }
@@ -19,7 +24,7 @@ pub view Layout(children: view()) {
 
 // Goes around the screens that need an account.
 pub view Shell(children: view()) in Layout {
-  live name = await Server.account.my_name()
+  live me = await Server.account.me()
 
   // A spray that's logged in an orchard has to show in the packhouse at once.
   task live { await Server.follow_changes() }
@@ -27,17 +32,30 @@ pub view Shell(children: view()) in Layout {
   <div class="shell side">
     <header>
       <a class="brand" href="/"><Logo/>"Clearances"</a>
-      <AccountMenu name={@name}/>
+      <nav>
+        <NavLink section="waits"><Icon name={icons.hourglass}/>"Waits"</NavLink>
+        if @me.may.has(:manage) {
+          <NavLink section="people"><Icon name={icons.users}/>"People"</NavLink>
+        }
+      </nav>
+      <AccountMenu me={@me}/>
     </header>
     <main class="flow">children()</main>
   </div>
 }
 
-view AccountMenu(name: Str) {
+view NavLink(section: Str, children: view()) {
+  <a href="/{section}" aria-current={if router.segments().first() == section { "page" }}>
+    children()
+  </a>
+}
+
+view AccountMenu(me: account.Me) {
   <div class="row">
     <menus.Menu class="ghost account" aria-label="Account menu">
       view label() {
-        <Avatar name={name}/><span class="wide-only">{name}</span>
+        <Avatar name={me.name}/>
+        <span class="wide-only">{me.name}<small>{me.role.title}</small></span>
       }
       <menus.MenuLink href="/account"><Icon name={icons.key_round}/>"Your account"</menus.MenuLink>
       <menus.MenuItem on.click={Server.sign_out("/")}>
@@ -69,7 +87,3 @@ view Logo() {
     }
   </svg>
 }
-
-// An input and its label. If what's typed is refused, Stet puts the reason after the label, inside
-// the div.
-pub view Field(label: Str, ...input) {<div><label>{label} <input .../></label></div>}

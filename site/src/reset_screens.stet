@@ -1,7 +1,8 @@
 // A form that asks for a link by email, and the form that a reset link or an invitation opens.
 import router
 import ../../src/reset
-import ./layout { Field, Layout, Porch }
+import ./layout { Layout, Porch }
+import ./parts { Field }
 
 view ResetLayout(children: view()) in Layout { <Porch>children()</Porch> }
 

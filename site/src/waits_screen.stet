@@ -1,8 +1,9 @@
 // The markets that fruit is sold to.
 import ../../src/waits
-import ./layout { Field, Shell }
+import ./layout { Shell }
+import ./parts { Field }
 
-view WaitsScreen() at "/" in Shell {
+view WaitsScreen() at "/waits" in Shell {
   live markets = await Server.waits.markets()
 
   <title>"Markets"</title>
