@@ -10,6 +10,9 @@
 .form-dialog { width: 32rem }
 .short-form { max-width: 28rem }
 
+/* Waits */
+.wait-fields { display: grid; grid-template-columns: repeat(auto-fill, minmax(12rem, 1fr)); gap: .75rem 1rem; align-items: start }
+
 /* Signing in */
 .porch { display: grid; gap: 1.25rem; align-content: center; min-height: 92dvh; max-width: 26rem; margin-inline: auto; padding: 1rem }
 .porch hgroup { display: grid; gap: .5rem; justify-items: center; text-align: center; text-wrap: balance }

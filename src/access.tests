@@ -10,7 +10,7 @@ test "each route keeps users apart" with scenarios {
   set_time_limit(5m)
   access_test.run(play, set_up_users, [
     :shared("/_calls/reset/*"),
-    :shared("/_calls/waits/markets"),
+    :shared("/_calls/waits/whole_table /_calls/waits/changes"),
   ])
 }
 
@@ -32,7 +32,7 @@ test "only an officer can tell what a grower's email address is" with scenarios 
 // A route that's added later is refused too, until it's listed after `except`.
 const not_for_packers = """
   /_calls/* except /_calls/account/me /_calls/account/sign_in /_calls/account/change_password
-  /_calls/reset/* /_calls/session /_calls/sign_out /_calls/waits/markets
+  /_calls/reset/* /_calls/session /_calls/sign_out /_calls/waits/whole_table /_calls/waits/changes
   """
 
 // This is called for each of two growers, on one server.

@@ -4,15 +4,21 @@ import server/members
 import server/saved_state
 import server/store
 import ../share/roles { Role }
-import ./records { Market, Name }
+import ./records { Entry, Market, Name, Product }
 
 pub type State {
   // By user id. Show these to others, and not email addresses.
   pub names: store.Table<Text, Name> = store.Table(),
-  pub markets: store.Table<Text, Market> = store.Table(),  // by id
+  pub markets: store.Table<Text, Market> = store.Table(),    // by id
+  pub products: store.Table<Text, Product> = store.Table(),  // by id
+
+  // By subject and id. A subject is a pallet's id, or `waits_subject`.
+  pub history: store.Table<(Text, Text), Entry> = store.Table(),
 }
 
 pub State is store.Tables
+
+pub const waits_subject = "waits"
 
 pub const database = saved_state.Database<State>.new()
 
@@ -31,21 +37,32 @@ pub State is saved_state.Stored {
   keeps_jobs = true
   staff_role = Role.officer.rank  // The lowest rank for an export that takes `Staff`.
 
-  // This runs after every change, whichever mutation, job or sign-up made it. If a rule is broken,
-  // nothing is saved. To add a rule, copy one of these, and test it in state.tests.
+  // This runs after every change, and if a rule is broken, nothing is saved. Each `proved require`
+  // also shows that no mutation can break its rule.
   fn rules(before: State, after: State, edit tx: saved_state.Tx) {
-    // A new table won't compile until it's listed here. Give it a rule, or write `name: _`.
-    State { names, markets } = after
+    State { names, markets, products, history } = after
+    is_officer = tx.role >= Role.officer.rank
 
     only_own_name = names.all_changes(before.names, (member_id, _, _) => member_id == tx.user_id)
-    tx.guard_rule(
-      "only an officer can set someone else's name",
-      only_own_name or tx.role >= Role.officer.rank,
-    )
+    tx.guard_rule("only an officer can set someone else's name", only_own_name or is_officer)
 
-    markets_stay = markets.all_changes(before.markets, (_, _, _) => false)
-    kept_markets =
-      tx.keeps_rule("only an officer changes markets", tx.role >= Role.officer.rank or markets_stay)
-    proved require kept_markets
+    waits_stay = markets.all_changes(before.markets, (_, _, _) => false)
+      and products.all_changes(before.products, (_, _, _) => false)
+    kept_waits = tx.keeps_rule(
+      "only an officer changes the waits, and the history says so",
+      waits_stay or (is_officer and has_new_entry(before, after, waits_subject)),
+    )
+    proved require kept_waits
+
+    history_is_true = history.all_changes(before.history, (_, old_entry, new_entry) => {
+      old_entry is none and new_entry?.stamp.user_id == tx.user_id
+    })
+
+    kept_history = tx.keeps_rule("the history is only added to, in one's own name", history_is_true)
+    proved require kept_history
   }
+}
+
+fn has_new_entry(before: State, after: State, subject: Str) -> Bool {
+  after.history.count_under(subject) > before.history.count_under(subject)
 }

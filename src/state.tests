@@ -1,23 +1,50 @@
 // These tests break each rule in `State.rules` on purpose. The mutations never do, so nothing else
-// would notice if a rule were weakened or removed. The same works for a rule that you add.
+// would notice if a rule were weakened or removed.
+import ./records { Stamp }
 
-// Returns whether the rules let `user_id` make this edit.
-fn is_allowed(user_id: Str, role: Int = 0, make_edit: fn(edit State)) -> Bool {
-  before = State {}
-  var after = copy before, tx = saved_state.fake_tx(user_id, Moment.epoch(), role)
+// Each person's id is the name of their role.
+fn stamp_of(role: Role) -> Stamp { Stamp { user_id: role.name, at: Moment.epoch() } }
+
+fn note(edit db: State, subject: Str, role: Role) {
+  db.history.put((subject, "new"), Entry { text: "Changed.", stamp: stamp_of(role) })
+}
+
+fn sample_state() -> State {
+  var db = State {}
+  db.products.insert("copper", Product { name: "Copper" })
+  db.markets.insert("japan", Market { name: "Japan" })
+  note(edit db, "earlier", :packer)
+  db
+}
+
+fn is_allowed(role: Role, make_edit: fn(edit State)) -> Bool {
+  before = sample_state()
+  var after = copy before, tx = saved_state.fake_tx(role.name, Moment.epoch(), role.rank)
   make_edit(edit after)
   saved_state.run_rules(before, after, edit tx)
-  tx.broken_rule is none  // It's an Error, whose text() is the rule's message, or else its name.
+  tx.broken_rule is none
+}
+
+// Returns the roles that the rules allow to make this edit.
+fn who_may(make_edit: fn(edit State, Role)) -> List<Role> {
+  Role.all.filter(role => is_allowed(role, db => make_edit(edit db, role)))
 }
 
 test "only an officer can set someone else's name" {
-  expect is_allowed("ann", current => current.names.put("ann", "Ann"))
-  expect not is_allowed("bo", current => current.names.put("ann", "Ann"))
-  expect is_allowed("bo", Role.officer.rank, current => current.names.put("ann", "Ann"))
+  expect who_may((db, _) => db.names.put("ann", "Ann")) == [:officer]
 }
 
-test "only an officer changes markets" {
-  japan = Market { name: "Japan" }
-  expect is_allowed("ann", Role.officer.rank, current => current.markets.put("jp", japan))
-  expect not is_allowed("bo", current => current.markets.put("jp", japan))
+test "only an officer changes the waits, and the history says so" {
+  expect who_may((db, role) => {
+    _ = db.markets.update("japan", market => market.set_wait("copper", 0))
+    note(edit db, waits_subject, role)
+  }) == [:officer]
+
+  expect who_may((db, _) => db.products.put("copper", Product { name: "Water" })) == []
+}
+
+test "the history is only added to, in one's own name" {
+  expect who_may((db, _) => note(edit db, "later", :packer)) == [:packer]
+  expect who_may((db, _) => note(edit db, "earlier", :officer)) == []
+  expect who_may((db, _) => db.history.remove(("earlier", "new"))) == []
 }

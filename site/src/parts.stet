@@ -1,5 +1,9 @@
 // Small views that several screens use.
+import locale
+import time
 import widgets/dialog
+import ../../share/dates
+import ../../src/history { Line }
 
 // An input and its label. If what's typed is refused, Stet puts the reason after the label, inside
 // the div.
@@ -18,4 +22,25 @@ pub view DialogButtons(accept: Str, on.cancel) {
     <button type="button" on.click={on.cancel()}>"Cancel"</button>
     <button class="primary">{accept}</button>
   </footer>
+}
+
+pub view History(lines: [Line]) {
+  <section>
+    <h2>"History"</h2>
+    <ol class="list history">
+      for i, line in lines key lines.size - i {
+        <li>
+          <div><p>{line.text}</p><small>"{line.author}, {day_and_time(line.at)}"</small></div>
+        </li>
+      }
+    </ol>
+  </section>
+}
+
+pub fn day_of(moment: Moment) -> Text {
+  dates.long(locale.local_date(moment, dates.orchard_zone) else time.date(moment))
+}
+
+pub fn day_and_time(moment: Moment) -> Text {
+  "{day_of(moment)} at {locale.moment_time(moment, zone: dates.orchard_zone)}"
 }
