@@ -46,7 +46,9 @@ fn set_up_users(name: Str) -> Customer {
   Customer {
     people: [grower],
     staff: [copy officer, copy packer],  // They may see every grower's data.
-    staff_only: ["/_calls/people/*"],
+    staff_only: [
+      "/_calls/people/*", "/_calls/account/rename", "/_calls/waits/add", "/_calls/waits/update",
+    ],
     refused: [(signed_out, "/_calls/account/me"), (packer, not_for_packers)],
     leavers: [(leaver, officer.new_call(Server.people.set_disabled(leaver_id, true)))],
   }

@@ -1,4 +1,5 @@
 // Signing in, and a user's own account. Nobody joins by themselves: an officer invites them.
+import calls { Edit }
 import server/backend { Password, Session, User }
 import ../share/roles { Role }
 import ./access { Action }
@@ -6,9 +7,11 @@ import ./records { Name }
 import ./state { database, State }
 
 // The page offers only the actions in `may`.
-pub data Me { name: Text, role: Role, may: List<Action> }
+pub data Me { name: Name, role: Role, may: List<Action> }
 
-pub fn name_of(db: State, user_id: Str) -> Text { db.names.get(user_id) else "" }
+pub fn name_of(db: State, user_id: Str) -> Name {
+  db.names.get(user_id) else "Someone who has left"
+}
 
 export query me(user: User, db: State) -> Me {
   Me { name: name_of(db, user.id), role: roles.with_rank(user.role), may: access.allowed(user) }
@@ -16,9 +19,11 @@ export query me(user: User, db: State) -> Me {
 
 // The first officer's account comes from settings that have no name in them. Others keep the name
 // that they were invited under, so that they can't pass for someone else in the records.
-export mutation rename(user: User, edit db: State, name: Name) {
+export mutation rename(user: User, edit db: State, change: Edit<Name>) -> Name {
   access.permit(user, :manage)
+  name = change.over(name_of(db, user.id))
   db.names.put(user.id, name)
+  name
 }
 
 export mutation sign_in(edit session: Session, email: Text, password: Password) by anyone {

@@ -44,7 +44,8 @@ test "only an officer can change their own name" with scenarios, test_tabs {
     tab.type("Your name", "Olive Ngata")
     tab.click("Save name")
     expect tab.has_text("Account menu", "Olive Ngata")
-    expect invited("pat", :packer).0.send(Server.account.rename("Olive Ngata")) fails e
+    expect invited("pat", :packer).0
+        .send(Server.account.rename(Edit<Name>.of("pat", "Olive"))) fails e
       and e.kind is :forbidden
   })
 }

@@ -1,6 +1,8 @@
 // A user's own account.
+import editing { Draft }
 import widgets/toasts
 import ../../src/account
+import ../../src/records { Name }
 import ./layout { Shell }
 import ./parts { Field }
 
@@ -10,18 +12,7 @@ view AccountScreen() at "/account" in Shell {
 
   <title>"Your account"</title>
   <h1>"Your account"</h1>
-  if @me.may.has(:manage) {
-    <form
-      class="card short-form"
-      on.submit={
-        await Server.account.rename(form)
-        toasts.show("Your name is saved.", kind: :success)
-      }
-    >
-      <Field label="Your name" name="name" value={@me.name} required autocomplete="name"/>
-      <button>"Save name"</button>
-    </form>
-  }
+  if @me.may.has(:manage) { <NameForm name={@me.name}/> }
   <form
     class="card short-form"
     on.submit={
@@ -49,5 +40,22 @@ view AccountScreen() at "/account" in Shell {
     <p role="status">
       if @is_changed { "Your password has been changed." }
     </p>
+  </form>
+}
+
+view NameForm(name: Name) {
+  var draft = Draft.of(name)
+
+  <form
+    class="card short-form"
+    edits={edit @draft}
+    key={1}
+    on.submit={
+      await Server.account.rename(form)
+      toasts.show("Your name is saved.", kind: :success)
+    }
+  >
+    <Field label="Your name" value={edit @draft} required autocomplete="name"/>
+    <button>"Save name"</button>
   </form>
 }
