@@ -1,7 +1,13 @@
 // The rows that the server saves. A form shows the message that follows each `where`.
+import time { Date }
 
 pub type Name = Text
   where not it.is_blank() and it.char_count() <= 60, "Enter a name of up to 60 characters."
+
+pub type Note = Text where it.char_count() <= 300, "Keep the note to 300 characters."
+
+pub type Reason = Text
+  where not it.is_blank() and it.char_count() <= 300, "Explain in up to 300 characters."
 
 // A crop grows within a year, so the longest wait covers a whole season.
 pub type Days = Int where 0 <= it <= 365, "Enter from 0 to 365 days."
@@ -25,4 +31,20 @@ pub fn Market.set_wait(edit self, product_id: Str, wait: Days?) {
     some(days) => @waits[product_id] = days
     none => _ = @waits.swap_remove(product_id)
   }
+}
+
+// Why someone did something.
+pub data Remark { reason: Reason, stamp: Stamp }
+
+// A spray that its grower says is a mistake is queried. It counts until an officer strikes it out.
+pub type Standing = logged | queried(Remark) | struck_out(Remark)
+
+// One use of a product on a block.
+pub data Spray {
+  id: Text,
+  product_id: Text,
+  sprayed_on: Date,
+  note: Note,
+  logged: Stamp,
+  standing: Standing = :logged,
 }
