@@ -10,6 +10,11 @@
 .form-dialog { width: 32rem }
 .short-form { max-width: 28rem }
 
+/* Tables */
+.two-lines { display: grid; padding-block: .25rem }
+.two-lines > a { font-weight: 600 }
+.two-lines > small { color: var(--muted-foreground); font-weight: 400 }
+
 /* Waits */
 .wait-fields { display: grid; grid-template-columns: repeat(auto-fill, minmax(12rem, 1fr)); gap: .75rem 1rem; align-items: start }
 

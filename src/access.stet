@@ -2,6 +2,8 @@
 import calls
 import server/backend { User }
 import ../share/roles { Role }
+import ./records { Block }
+import ./state { State }
 
 // To manage is to set the waits, keep the list of blocks, and correct what others have recorded.
 pub type Action = spray | pack | manage
@@ -25,4 +27,22 @@ pub fn allowed(user: User) -> List<Action> {
 
 pub fn permit(user: User, action: Action) {
   if not may(roles.with_rank(user.role), action) { fail calls.forbidden(refusal(action)) }
+}
+
+// ## Blocks
+
+fn may_see(user: User, saved: Block) -> Bool {
+  user.role >= Role.packer.rank or saved.grower_id == user.id
+}
+
+pub fn block(db: State, user: User, id: Str) -> Block {
+  if db.blocks.get(id) is some(saved) and may_see(user, saved) { return saved }
+  fail calls.not_found("That block doesn't exist, or isn't yours.")
+}
+
+// The blocks that the user may see, by id.
+pub fn blocks(db: State, user: User) -> Map<Text, Block> {
+  var found = db.blocks.all().to_map()
+  found.retain((_, saved) => may_see(user, saved))
+  found
 }

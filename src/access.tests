@@ -2,6 +2,8 @@ import server/access_test { Customer }
 import server/scenarios { anonymous }
 import server/two_worlds
 import ./account { signed_in }
+import ./blocks
+import ./exporter { hayward }
 import ./main { play }
 import ./people { invited }
 
@@ -33,22 +35,27 @@ test "only an officer can tell what a grower's email address is" with scenarios 
 const not_for_packers = """
   /_calls/* except /_calls/account/me /_calls/account/sign_in /_calls/account/change_password
   /_calls/reset/* /_calls/session /_calls/sign_out /_calls/waits/whole_table /_calls/waits/changes
+  /_calls/blocks/choices /_calls/picking/*
+  """
+
+const not_for_growers = """
+  /_calls/people/* /_calls/account/rename /_calls/waits/add /_calls/waits/update
+  /_calls/blocks/add /_calls/blocks/update /_calls/blocks/growers
   """
 
 // This is called for each of two growers, on one server.
 fn set_up_users(name: Str) -> Customer {
   officer = signed_in("officer")
-  (grower, _) = invited(name, :grower)
+  (grower, grower_id) = invited(name, :grower)
   (packer, _) = invited("packer-{name}", :packer)
   (signed_out, _) = invited("old-{name}", :grower)
   (leaver, leaver_id) = invited("left-{name}", :officer)
   expect signed_out.post("/_calls/sign_out", "").status() == 204
+  _ = officer.send(Server.blocks.add(hayward(name, "North", grower_id)))
   Customer {
     people: [grower],
     staff: [copy officer, copy packer],  // They may see every grower's data.
-    staff_only: [
-      "/_calls/people/*", "/_calls/account/rename", "/_calls/waits/add", "/_calls/waits/update",
-    ],
+    staff_only: [not_for_growers],
     refused: [(signed_out, "/_calls/account/me"), (packer, not_for_packers)],
     leavers: [(leaver, officer.new_call(Server.people.set_disabled(leaver_id, true)))],
   }

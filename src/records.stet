@@ -33,6 +33,11 @@ pub fn Market.set_wait(edit self, product_id: Str, wait: Days?) {
   }
 }
 
+// A section of an orchard.
+pub data Block { orchard: Name, name: Name, variety: Name, grower_id: Text }
+
+pub fn Block.title(self) -> Text { "{@orchard.trim()} · {@name.trim()}" }
+
 // Why someone did something.
 pub data Remark { reason: Reason, stamp: Stamp }
 

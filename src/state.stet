@@ -4,13 +4,14 @@ import server/members
 import server/saved_state
 import server/store
 import ../share/roles { Role }
-import ./records { Entry, Market, Name, Product }
+import ./records { Block, Entry, Market, Name, Product }
 
 pub type State {
   // By user id. Show these to others, and not email addresses.
   pub names: store.Table<Text, Name> = store.Table(),
   pub markets: store.Table<Text, Market> = store.Table(),    // by id
   pub products: store.Table<Text, Product> = store.Table(),  // by id
+  pub blocks: store.Table<Text, Block> = store.Table(),      // by id
 
   // By subject and id. A subject is a pallet's id, or `waits_subject`.
   pub history: store.Table<(Text, Text), Entry> = store.Table(),
@@ -40,7 +41,7 @@ pub State is saved_state.Stored {
   // This runs after every change, and if a rule is broken, nothing is saved. Each `proved require`
   // also shows that no mutation can break its rule.
   fn rules(before: State, after: State, edit tx: saved_state.Tx) {
-    State { names, markets, products, history } = after
+    State { names, markets, products, blocks, history } = after
     is_officer = tx.role >= Role.officer.rank
 
     only_own_name = names.all_changes(before.names, (member_id, _, _) => member_id == tx.user_id)
@@ -53,6 +54,16 @@ pub State is saved_state.Stored {
       waits_stay or (is_officer and has_new_entry(before, after, waits_subject)),
     )
     proved require kept_waits
+
+    blocks_stay = blocks.all_changes(before.blocks, (_, _, _) => false)
+    kept_blocks = tx.keeps_rule("only an officer changes blocks", blocks_stay or is_officer)
+    proved require kept_blocks
+
+    nothing_removed = markets.all_changes(before.markets, (_, _, row) => row is not none)
+      and products.all_changes(before.products, (_, _, row) => row is not none)
+      and blocks.all_changes(before.blocks, (_, _, row) => row is not none)
+    kept_rows = tx.keeps_rule("no market, product or block is removed", nothing_removed)
+    proved require kept_rows
 
     history_is_true = history.all_changes(before.history, (_, old_entry, new_entry) => {
       old_entry is none and new_entry?.stamp.user_id == tx.user_id

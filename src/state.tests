@@ -9,10 +9,16 @@ fn note(edit db: State, subject: Str, role: Role) {
   db.history.put((subject, "new"), Entry { text: "Changed.", stamp: stamp_of(role) })
 }
 
+fn block_of(grower_id: Text) -> Block {
+  Block { orchard: "Riverbend", name: "North", variety: "Hayward", grower_id }
+}
+
 fn sample_state() -> State {
   var db = State {}
   db.products.insert("copper", Product { name: "Copper" })
   db.markets.insert("japan", Market { name: "Japan" })
+  db.blocks.insert("own", block_of("grower"))
+  db.blocks.insert("other", block_of("neighbor"))
   note(edit db, "earlier", :packer)
   db
 }
@@ -47,4 +53,20 @@ test "the history is only added to, in one's own name" {
   expect who_may((db, _) => note(edit db, "later", :packer)) == [:packer]
   expect who_may((db, _) => note(edit db, "earlier", :officer)) == []
   expect who_may((db, _) => db.history.remove(("earlier", "new"))) == []
+}
+
+test "only an officer changes blocks" {
+  expect who_may((db, _) => db.blocks.put("other", block_of("grower"))) == [:officer]
+}
+
+test "no market, product or block is removed" {
+  kind = each(0..3)
+  expect who_may((db, role) => {
+    note(edit db, waits_subject, role)
+    match kind {
+      0 => db.markets.remove("japan")
+      1 => db.products.remove("copper")
+      else => db.blocks.remove("own")
+    }
+  }) == []
 }

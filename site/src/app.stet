@@ -4,6 +4,8 @@ import calls { CallError }
 import router
 import site
 import ./account_screen
+import ./block_screen
+import ./blocks_screen
 import ./layout { Layout, Porch, Shell }
 import ./people_screen
 import ./reset_screens
@@ -14,7 +16,7 @@ import ./waits_screen
 const config = site.Config {}
 
 view Home() at "/" in Shell {
-  task go_on { router.replace("/waits") }
+  task go_on { router.replace("/blocks") }
 }
 
 // This takes a screen's place if there's no such address, or if a query that the screen awaits is

@@ -33,6 +33,7 @@ pub view Shell(children: view()) in Layout {
     <header>
       <a class="brand" href="/"><Logo/>"Clearances"</a>
       <nav>
+        <NavLink section="blocks"><Icon name={icons.sprout}/>"Blocks"</NavLink>
         <NavLink section="waits"><Icon name={icons.hourglass}/>"Waits"</NavLink>
         if @me.may.has(:manage) {
           <NavLink section="people"><Icon name={icons.users}/>"People"</NavLink>

@@ -1,13 +1,50 @@
 // Small views that several screens use.
+import editing { Draft }
 import locale
+import text_search
 import time
+import widgets/combobox
 import widgets/dialog
 import ../../share/dates
+import ../../src/blocks { Choice }
 import ../../src/history { Line }
 
 // An input and its label. If what's typed is refused, Stet puts the reason after the label, inside
 // the div.
 pub view Field(label: Str, ...input) {<div><label>{label} <input .../></label></div>}
+
+// A field in which one of many choices is found by typing.
+pub view Picker(label: Str, choices: [Choice], edit id: Draft<Text?>) {
+  var search = ""
+  live saved =
+    choices.first_where(choice => choice.id == @id.text()).map(choice => option_for(choice))
+
+  <div>
+    <label>
+      {label}
+      <combobox.SelectField
+        value={edit @id}
+        options={matching(choices, @search)}
+        saved={@saved}
+        on.search={@search = value}
+        placeholder="Type to search"
+        required
+      />
+    </label>
+  </div>
+}
+
+pub fn option_for(choice: Choice) -> combobox.Option {
+  combobox.Option { value: choice.id, label: choice.name }
+}
+
+// A combobox draws every option that it's given, so this stops at a hundred.
+pub fn matching(choices: [Choice], search: Str) -> List<combobox.Option> {
+  words = search.words().list()
+  var found = choices.filter(choice => words.all(word => text_search.contains(choice.name, word)))
+  found.truncate(100)
+  found.map(choice => option_for(choice))
+}
 
 // A stray click outside doesn't close this, since that would lose what has been typed.
 pub view FormDialog(title: Str, on.close, children: view()) {

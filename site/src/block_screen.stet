@@ -1,0 +1,25 @@
+// One block.
+import icons { Icon }
+import ../../src/account
+import ../../src/picking
+import ./block_form { EditBlockDialog }
+import ./layout { Shell }
+
+view BlockScreen(id: Text) at "/blocks/{id}" in Shell {
+  live me = await Server.account.me()
+  live block = await Server.picking.one_block(id)
+  var is_editing = false
+
+  <title>{@block.title}</title>
+  <header>
+    <hgroup>
+      <h1>{@block.title}</h1><p>"{@block.details.variety}, grown by {@block.grower}"</p>
+    </hgroup>
+    if @me.may.has(:manage) {
+      <button on.click={@is_editing = true}><Icon name={icons.pencil}/>"Edit block"</button>
+    }
+  </header>
+  if @is_editing {
+    <EditBlockDialog id={id} details={@block.details} on.close={@is_editing = false}/>
+  }
+}

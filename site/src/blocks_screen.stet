@@ -1,0 +1,39 @@
+// Every block that the user may see.
+import icons { Icon }
+import extra/data_table { DataTable }
+import ../../src/account
+import ../../src/picking
+import ./block_form { NewBlockDialog }
+import ./layout { Shell }
+
+view BlocksScreen() at "/blocks" in Shell {
+  live me = await Server.account.me()
+  live rows = await Server.picking.all_blocks()
+  live columns = [data_table.column("title", "Block", also_shows: ["grower", "details.variety"])]
+  live table = data_table.table(@rows, block => block.id, @columns, default_sort: "title")
+  var is_adding = false
+
+  <title>"Blocks"</title>
+  <header>
+    <h1>"Blocks"</h1>
+    if @me.may.has(:manage) {
+      <button on.click={@is_adding = true}><Icon name={icons.plus}/>"Add a block"</button>
+    }
+  </header>
+  <DataTable
+    table={@table}
+    label="Blocks"
+    class="pin-first"
+    empty="No blocks yet. A compliance officer adds them."
+  >
+    view cell(block, _field) { <BlockName block={block}/> }
+  </DataTable>
+  if @is_adding { <NewBlockDialog on.close={@is_adding = false}/> }
+}
+
+view BlockName(block: picking.BlockRow) {
+  <div class="two-lines">
+    <a class="row-link" href="/blocks/{block.id}">{block.title}</a>
+    <small>"{block.details.variety}, {block.grower}"</small>
+  </div>
+}

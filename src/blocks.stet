@@ -1,0 +1,88 @@
+// The list of blocks, and whose each one is.
+import calls { Edit }
+import fields
+import unicode
+import server/backend { Staff, Tx, User }
+import ../share/roles { Role }
+import ./access
+import ./account
+import ./records { Block, Name }
+import ./state { database, State }
+
+// Something to choose in a form.
+pub data Choice { key id: Text, name: Text }
+
+// A block, as the officer edits it.
+pub data Details { orchard: Name, name: Name, variety: Name, grower_id: Text? }
+
+pub Details is fields.Fields
+
+pub fn details_of(block: Block) -> Details {
+  Details {
+    orchard: block.orchard,
+    name: block.name,
+    variety: block.variety,
+    grower_id: block.grower_id,
+  }
+}
+
+export query choices(user: User, db: State) -> List<Choice> {
+  access.blocks(db, user)
+    .map((id, block) => Choice { id, name: block.title() })
+    .sorted_by(choice => choice.name[..])
+}
+
+export query growers(_staff: Staff) -> List<Choice> {
+  database.members()
+    .list().items
+    .filter(member => member.role == Role.grower.rank)
+    .map(member => Choice {
+      id: member.id,
+      name: "{account.name_of(database.state(), member.id)} ({member.name})",
+    })
+}
+
+export mutation add(user: User, edit db: State, edit tx: Tx, details: Details) -> Text {
+  access.permit(user, :manage)
+  id = tx.new_id()
+  save(edit db, tx, id, details)
+  id
+}
+
+export mutation update(
+  user: User,
+  edit db: State,
+  edit tx: Tx,
+  id: Text,
+  change: Edit<Details>,
+) -> Details {
+  access.permit(user, :manage)
+  details = change.over(details_of(access.block(db, user, id)))
+  save(edit db, tx, id, details)
+  details
+}
+
+fn save(edit db: State, tx: Tx, id: Str, details: Details) {
+  grower_id = details.grower_id else fail calls.invalid("Choose a grower.", field: "grower_id")
+  if tx.members.get(grower_id)?.role != Role.grower.rank {
+    fail calls.invalid("That person isn't a grower.", field: "grower_id")
+  }
+
+  block = Block {
+    orchard: details.orchard,
+    name: details.name,
+    variety: details.variety,
+    grower_id,
+  }
+
+  // With two blocks of one name, a spray could be logged on one and its fruit packed from the
+  // other.
+  title = unicode.name_key(block.title())
+  for row in db.blocks.all() {
+    if row.key() != id and unicode.name_key(row.value().title()) == title {
+      fail calls.invalid("That orchard already has a block with this name.", field: "name")
+    }
+  }
+
+  db.blocks.put(id, block)
+}
