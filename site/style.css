@@ -8,6 +8,7 @@
 .account { height: auto; padding-block: .375rem; text-align: start }
 .account small { display: block; font-weight: 400; color: var(--muted-foreground) }
 .form-dialog { width: 32rem }
+.tight { --gap: .375rem }
 .short-form { max-width: 28rem }
 
 /* Tables */

@@ -1,8 +1,9 @@
 // Who may see and do what. Queries and mutations ask here, and don't test the user themselves.
 import calls
 import server/backend { User }
+import server/private_rows
 import ../share/roles { Role }
-import ./records { Block }
+import ./records { Block, Spray }
 import ./state { State }
 
 // To manage is to set the waits, keep the list of blocks, and correct what others have recorded.
@@ -45,4 +46,16 @@ pub fn blocks(db: State, user: User) -> Map<Text, Block> {
   var found = db.blocks.all().to_map()
   found.retain((_, saved) => may_see(user, saved))
   found
+}
+
+// ## Sprays
+
+pub fn diary(db: State, user: User, block_id: Str) -> List<Spray> {
+  // A grower reads only the diaries of their own blocks.
+  claim if succeeds and user.role == Role.grower.rank {
+    db.blocks.row(block_id)?.grower_id == user.id
+  }
+
+  _ = block(db, user, block_id)
+  db.diary(private_rows.read_as(block_id))
 }

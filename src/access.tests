@@ -6,6 +6,8 @@ import ./blocks
 import ./exporter { hayward }
 import ./main { play }
 import ./people { invited }
+import ./sprays { spraying }
+import ./waits
 
 // This finds each export by itself, and fails if a grower can see or change what's another's.
 test "each route keeps users apart" with scenarios {
@@ -13,6 +15,7 @@ test "each route keeps users apart" with scenarios {
   access_test.run(play, set_up_users, [
     :shared("/_calls/reset/*"),
     :shared("/_calls/waits/whole_table /_calls/waits/changes"),
+    :shared_input("/_calls/sprays/log", "product_id"),
   ])
 }
 
@@ -35,7 +38,7 @@ test "only an officer can tell what a grower's email address is" with scenarios 
 const not_for_packers = """
   /_calls/* except /_calls/account/me /_calls/account/sign_in /_calls/account/change_password
   /_calls/reset/* /_calls/session /_calls/sign_out /_calls/waits/whole_table /_calls/waits/changes
-  /_calls/blocks/choices /_calls/picking/*
+  /_calls/blocks/choices /_calls/picking/* /_calls/sprays/diary
   """
 
 const not_for_growers = """
@@ -51,7 +54,9 @@ fn set_up_users(name: Str) -> Customer {
   (signed_out, _) = invited("old-{name}", :grower)
   (leaver, leaver_id) = invited("left-{name}", :officer)
   expect signed_out.post("/_calls/sign_out", "").status() == 204
-  _ = officer.send(Server.blocks.add(hayward(name, "North", grower_id)))
+  block = officer.send(Server.blocks.add(hayward(name, "North", grower_id)))
+  product = officer.send(Server.waits.add(:product, "Product {name.size}"))
+  grower.send(spraying(block, product, "2027-02-20"))
   Customer {
     people: [grower],
     staff: [copy officer, copy packer],  // They may see every grower's data.

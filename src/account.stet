@@ -1,20 +1,27 @@
 // Signing in, and a user's own account. Nobody joins by themselves: an officer invites them.
 import calls { Edit }
-import server/backend { Password, Session, User }
+import time { Date }
+import server/backend { Now, Password, Session, User }
 import ../share/roles { Role }
 import ./access { Action }
+import ./calendar
 import ./records { Name }
 import ./state { database, State }
 
 // The page offers only the actions in `may`.
-pub data Me { name: Name, role: Role, may: List<Action> }
+pub data Me { name: Name, role: Role, may: List<Action>, today: Date }
 
 pub fn name_of(db: State, user_id: Str) -> Name {
   db.names.get(user_id) else "Someone who has left"
 }
 
-export query me(user: User, db: State) -> Me {
-  Me { name: name_of(db, user.id), role: roles.with_rank(user.role), may: access.allowed(user) }
+export query me(user: User, now: Now, db: State) -> Me {
+  Me {
+    name: name_of(db, user.id),
+    role: roles.with_rank(user.role),
+    may: access.allowed(user),
+    today: calendar.day_of(now),
+  }
 }
 
 // The first officer's account comes from settings that have no name in them. Others keep the name

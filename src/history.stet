@@ -1,10 +1,13 @@
 // The record of who changed what, and when.
+import fields
 import server/backend { Tx }
 import ./account
 import ./records { Entry, Stamp }
 import ./state { State }
 
 pub data Line { text: Text, author: Text, at: Moment }
+
+pub Line is fields.Fields
 
 pub fn stamp(tx: Tx) -> Stamp { Stamp { user_id: tx.user_id, at: tx.now } }
 

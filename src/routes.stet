@@ -7,6 +7,7 @@ import ./blocks
 import ./people
 import ./picking
 import ./reset
+import ./sprays
 import ./state { database }
 import ./waits
 
@@ -24,6 +25,7 @@ pub fn add(edit router: backend.Router) {
   people.add_routes(edit router)
   picking.add_routes(edit router)
   reset.add_routes(edit router)
+  sprays.add_routes(edit router)
   waits.add_routes(edit router)
   backend.add_sign_out(edit router, database)
   router.background(() => account_mail.send_links(database))

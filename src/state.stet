@@ -1,10 +1,12 @@
 // What the server saves, and the rules that it follows. Rows are held in memory, and each change is
 // synced to a log on disk before the reply is sent.
 import server/members
+import server/private_rows { Private, Reader }
 import server/saved_state
 import server/store
 import ../share/roles { Role }
-import ./records { Block, Entry, Market, Name, Product }
+import ./records { Block, Entry, Market, Name, Product, Spray }
+import ./rules
 
 pub type State {
   // By user id. Show these to others, and not email addresses.
@@ -12,6 +14,10 @@ pub type State {
   pub markets: store.Table<Text, Market> = store.Table(),    // by id
   pub products: store.Table<Text, Product> = store.Table(),  // by id
   pub blocks: store.Table<Text, Block> = store.Table(),      // by id
+
+  // By block id and id. A spray's owner is its block, so a diary follows a block that changes
+  // hands.
+  pub sprays: store.Table<(Text, Text), Private<Spray>> = store.Table(),
 
   // By subject and id. A subject is a pallet's id, or `waits_subject`.
   pub history: store.Table<(Text, Text), Entry> = store.Table(),
@@ -41,7 +47,7 @@ pub State is saved_state.Stored {
   // This runs after every change, and if a rule is broken, nothing is saved. Each `proved require`
   // also shows that no mutation can break its rule.
   fn rules(before: State, after: State, edit tx: saved_state.Tx) {
-    State { names, markets, products, blocks, history } = after
+    State { names, markets, products, blocks, sprays, history } = after
     is_officer = tx.role >= Role.officer.rank
 
     only_own_name = names.all_changes(before.names, (member_id, _, _) => member_id == tx.user_id)
@@ -58,6 +64,22 @@ pub State is saved_state.Stored {
     blocks_stay = blocks.all_changes(before.blocks, (_, _, _) => false)
     kept_blocks = tx.keeps_rule("only an officer changes blocks", blocks_stay or is_officer)
     proved require kept_blocks
+
+    only_own_blocks = sprays.all_changes(
+      before.sprays,
+      (key, _, _) => rules.may_write_diary(after, key.0, tx.user_id, tx.role),
+    )
+    kept_diaries =
+      tx.keeps_rule("only a block's grower or an officer writes in its diary", only_own_blocks)
+    proved require kept_diaries
+
+    sprays_stay = sprays.all_changes(
+      before.sprays,
+      (key, old_row, new_row) => rules.keeps_spray(old_row, new_row, key.0, tx.user_id, is_officer),
+    )
+    kept_sprays =
+      tx.keeps_rule("a spray stands as logged until an officer strikes it out", sprays_stay)
+    proved require kept_sprays
 
     nothing_removed = markets.all_changes(before.markets, (_, _, row) => row is not none)
       and products.all_changes(before.products, (_, _, row) => row is not none)
@@ -76,4 +98,17 @@ pub State is saved_state.Stored {
 
 fn has_new_entry(before: State, after: State, subject: Str) -> Bool {
   after.history.count_under(subject) > before.history.count_under(subject)
+}
+
+// ## Reading rows
+
+pub fn State.product_name(self, id: Str) -> Text {
+  @products.get(id)?.name else panic("a product is never removed")
+}
+
+// Every spray on the block that the reader is for.
+pub fn State.diary(self, reader: Reader) -> List<Spray> {
+  @sprays.all().under(reader.owner).values().map(stored => {
+    copy (stored.read(reader) else panic("a spray is saved under the block that owns it"))
+  })
 }

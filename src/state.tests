@@ -1,6 +1,7 @@
 // These tests break each rule in `State.rules` on purpose. The mutations never do, so nothing else
 // would notice if a rule were weakened or removed.
-import ./records { Stamp }
+import ./clearance { date }
+import ./records { Remark, Stamp }
 
 // Each person's id is the name of their role.
 fn stamp_of(role: Role) -> Stamp { Stamp { user_id: role.name, at: Moment.epoch() } }
@@ -13,12 +14,29 @@ fn block_of(grower_id: Text) -> Block {
   Block { orchard: "Riverbend", name: "North", variety: "Hayward", grower_id }
 }
 
+fn copper_spray(id: Text, author: Role) -> Spray {
+  Spray {
+    id,
+    product_id: "copper",
+    sprayed_on: date("2027-02-01"),
+    note: "",
+    logged: stamp_of(author),
+  }
+}
+
+fn put_spray(edit db: State, block_id: Str, spray: Spray) {
+  db.sprays.put((block_id, spray.id), Private(block_id, spray))
+}
+
+fn remark_by(role: Role) -> Remark { Remark { reason: "A mistake.", stamp: stamp_of(role) } }
+
 fn sample_state() -> State {
   var db = State {}
   db.products.insert("copper", Product { name: "Copper" })
   db.markets.insert("japan", Market { name: "Japan" })
   db.blocks.insert("own", block_of("grower"))
   db.blocks.insert("other", block_of("neighbor"))
+  put_spray(edit db, "own", copper_spray("old", :grower))
   note(edit db, "earlier", :packer)
   db
 }
@@ -69,4 +87,20 @@ test "no market, product or block is removed" {
       else => db.blocks.remove("own")
     }
   }) == []
+}
+
+test "only a block's grower or an officer writes in its diary, and in their own name" {
+  expect who_may((db, role) => put_spray(edit db, "own", copper_spray("new", role)))
+    == [:grower, :officer]
+  expect who_may((db, role) => put_spray(edit db, "other", copper_spray("new", role))) == [:officer]
+  expect who_may((db, _) => put_spray(edit db, "own", copper_spray("new", :grower))) == [:grower]
+}
+
+test "a spray stands as logged until an officer strikes it out" {
+  spray = copper_spray("old", :grower)
+  expect who_may((db, _) => db.sprays.remove(("own", "old"))) == []
+  backdated = Spray { ..spray, sprayed_on: date("2027-01-01") }
+  expect who_may((db, _) => put_spray(edit db, "own", backdated)) == []
+  struck_out = Spray { ..spray, standing: :struck_out(remark_by(:officer)) }
+  expect who_may((db, _) => put_spray(edit db, "own", struck_out)) == [:officer]
 }

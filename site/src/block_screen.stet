@@ -2,12 +2,16 @@
 import icons { Icon }
 import ../../src/account
 import ../../src/picking
+import ../../src/sprays
 import ./block_form { EditBlockDialog }
+import ./diary { Diary }
 import ./layout { Shell }
+import ./spray_form { LogSprayButton }
 
 view BlockScreen(id: Text) at "/blocks/{id}" in Shell {
   live me = await Server.account.me()
   live block = await Server.picking.one_block(id)
+  live rows = await Server.sprays.diary(id)
   var is_editing = false
 
   <title>{@block.title}</title>
@@ -18,7 +22,9 @@ view BlockScreen(id: Text) at "/blocks/{id}" in Shell {
     if @me.may.has(:manage) {
       <button on.click={@is_editing = true}><Icon name={icons.pencil}/>"Edit block"</button>
     }
+    <LogSprayButton me={@me} block_id={id}/>
   </header>
+  <Diary rows={@rows}/>
   if @is_editing {
     <EditBlockDialog id={id} details={@block.details} on.close={@is_editing = false}/>
   }

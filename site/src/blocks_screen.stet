@@ -5,6 +5,7 @@ import ../../src/account
 import ../../src/picking
 import ./block_form { NewBlockDialog }
 import ./layout { Shell }
+import ./spray_form { LogSprayButton }
 
 view BlocksScreen() at "/blocks" in Shell {
   live me = await Server.account.me()
@@ -19,6 +20,7 @@ view BlocksScreen() at "/blocks" in Shell {
     if @me.may.has(:manage) {
       <button on.click={@is_adding = true}><Icon name={icons.plus}/>"Add a block"</button>
     }
+    if not @rows.is_empty() { <LogSprayButton me={@me}/> }
   </header>
   <DataTable
     table={@table}

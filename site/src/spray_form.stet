@@ -1,0 +1,85 @@
+// The form that logs a spray.
+import icons { Icon }
+import time { Date }
+import widgets/combobox
+import widgets/toasts
+import ../../src/account { Me }
+import ../../src/blocks { Choice }
+import ../../src/sprays
+import ../../src/waits { Listed }
+import ./parts { DialogButtons, Field, FormDialog }
+
+// `block_id` is the block that the form starts with.
+pub view LogSprayButton(me: Me, block_id: Str = "") {
+  var is_open = false
+
+  if me.may.has(:spray) {
+    <button class="primary" on.click={@is_open = true}>
+      <Icon name={icons.spray_can}/>"Log a spray"
+    </button>
+  }
+  if @is_open {
+    <SprayDialog today={me.today} block_id={block_id} on.close={@is_open = false}/>
+  }
+}
+
+view SprayDialog(today: Date, block_id: Str, on.close) {
+  live choices = Server.blocks.choices()
+  live all = Server.waits.whole_table()
+
+  if @choices is some(choices) and @all is some(all) {
+    first = choices.filter(choice => choice.id == block_id or choices.size == 1)
+    <FormDialog title="Log a spray" on.close={on.close()}>
+      <SprayForm
+        today={today}
+        choices={choices}
+        first={first}
+        products={all.products}
+        on.close={on.close()}
+      />
+    </FormDialog>
+  }
+}
+
+view SprayForm(today: Date, choices: [Choice], first: [Choice], products: [Listed], on.close) {
+  var chosen = first.map(choice => parts.option_for(choice))
+  var search = ""
+
+  <form
+    on.submit={
+      // allow(unchecked-edit): The form only suggests today's date.
+      await Server.sprays.log(form)
+      toasts.show("The spray is logged.", kind: :success)
+      on.close()
+    }
+  >
+    <div>
+      <label>
+        "Product used"
+        <select name="product_id" required>
+          <option value="">"Choose…"</option>
+          for product in products.sorted_by(it => it.sheet.name[..]) {
+            <option value={product.id}>{product.sheet.name}</option>
+          }
+        </select>
+      </label>
+      <small class="muted">
+        "If it isn't listed, ask a compliance officer to add it before you pick."
+      </small>
+    </div>
+    <div class="stack tight">
+      <label for="sprayed-blocks">"Blocks sprayed"</label>
+      <combobox.MultiSelect
+        id="sprayed-blocks"
+        name="block_ids"
+        chosen={@chosen}
+        options={parts.matching(choices, @search)}
+        on.search={@search = value}
+        on.change={@chosen = value}
+      />
+    </div>
+    <Field label="Sprayed on" name="sprayed_on" type="date" value="{today}" required/>
+    <Field label="Note (optional)" name="note" placeholder="Rate, operator or weather"/>
+    <DialogButtons accept="Log spray" on.cancel={on.close()}/>
+  </form>
+}

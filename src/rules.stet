@@ -1,0 +1,29 @@
+// The longer conditions in `State.rules`. Each looks at one row that a change has touched, which is
+// none before it's added and after it's removed.
+import server/private_rows { Private }
+import ../share/roles { Role }
+import ./records { Spray }
+import ./state { State }
+
+pub fn may_write_diary(db: State, block_id: Str, user_id: Str, rank: Int) -> Bool {
+  block = db.blocks.get(block_id) else return false
+  rank >= Role.officer.rank or (rank < Role.packer.rank and block.grower_id == user_id)
+}
+
+// A spray is added in its author's name. From then on only its standing changes, and only an
+// officer can strike it out.
+pub fn keeps_spray(
+  old_row: Private<Spray>?,
+  new_row: Private<Spray>?,
+  block_id: Str,
+  user_id: Str,
+  is_officer: Bool,
+) -> Bool {
+  reader = private_rows.read_as(block_id)
+  stored = new_row else return false
+  spray = stored.read(reader) else return false
+  if spray.standing is :struck_out(_) and not is_officer { return false }
+
+  earlier = old_row else return spray.logged.user_id == user_id
+  earlier.read(reader) is some(was) and spray == Spray { ..was, standing: spray.standing }
+}

@@ -1,0 +1,83 @@
+// Each block's spray diary.
+import calls
+import fields
+import time { Date }
+import server/backend { Tx, User }
+import server/private_rows { Private }
+import ../share/dates
+import ./access
+import ./calendar
+import ./history
+import ./records { Note, Spray }
+import ./state { State }
+
+// Fruit can be a year old when it's packed, and a wait can be a year long.
+const max_age_in_years = 2
+
+pub data NewSpray { block_ids: List<Text>, product_id: Text, sprayed_on: Date, note: Note = "" }
+
+// `logged` has the grower's note as its text.
+pub data SprayRow {
+  key id: Text,
+  block_id: Text,
+  product: Text,
+  sprayed_on: Date,
+  logged: history.Line,
+}
+
+pub SprayRow is fields.Fields
+
+export query diary(user: User, db: State, block_id: Text) -> List<SprayRow> {
+  access.diary(db, user, block_id).map(spray => row_for(db, block_id, spray))
+}
+
+fn row_for(db: State, block_id: Str, spray: Spray) -> SprayRow {
+  SprayRow {
+    id: spray.id,
+    block_id,
+    product: db.product_name(spray.product_id),
+    sprayed_on: spray.sprayed_on,
+    logged: history.line(db, spray.note, spray.logged),
+  }
+}
+
+export mutation log(user: User, edit db: State, edit tx: Tx, new: NewSpray) {
+  access.permit(user, :spray)
+  if new.block_ids.is_empty() {
+    fail calls.invalid("Choose at least one block.", field: "block_ids")
+  }
+
+  if not db.products.has(new.product_id) {
+    fail calls.invalid("Choose a product.", field: "product_id")
+  }
+
+  calendar.check_recent(new.sprayed_on, calendar.day_of(tx.now), max_age_in_years, "sprayed_on")
+
+  for block_id in new.block_ids {
+    block = access.block(db, user, block_id)
+    if access.diary(db, user, block_id).any(spray => is_same(spray, new)) {
+      product = db.product_name(new.product_id)
+      fail calls.invalid(
+        "{product} is already logged on {block.title()} for {dates.long(new.sprayed_on)}."
+      )
+    }
+
+    id = tx.new_id()
+    spray = Spray {
+      id,
+      product_id: new.product_id,
+      sprayed_on: new.sprayed_on,
+      note: new.note,
+      logged: history.stamp(tx),
+    }
+
+    db.sprays.insert((block_id, id), Private(block_id, spray))
+  }
+}
+
+// A queried spray doesn't count here, since it may yet be struck out.
+fn is_same(spray: Spray, new: NewSpray) -> Bool {
+  spray.standing is :logged
+    and spray.product_id == new.product_id
+    and spray.sprayed_on == new.sprayed_on
+}

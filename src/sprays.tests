@@ -1,0 +1,82 @@
+import calls { ExportCall }
+import test_tabs { css }
+import server/scenarios { anonymous, kill, start, wait }
+import ./account { signed_in }
+import ./clearance { date }
+import ./exporter { set_up }
+import ./main { play }
+
+pub fn spraying(block_id: Text, product_id: Text, day: Str) -> ExportCall<()> {
+  Server.sprays.log(NewSpray { block_ids: [block_id], product_id, sprayed_on: date(day) })
+}
+
+test "a grower logs one spray on two blocks, and a lost reply doesn't double it"
+    with scenarios, test_tabs {
+  play(() => {
+    firm = set_up()
+    tab = firm.gina.open_tab("/blocks/{firm.north}")
+    expect tab.is_visible("No sprays have been logged on this block.")
+    tab.click("Log a spray")
+    expect tab.value("Sprayed on") == "2027-03-01"
+    tab.type("Product used", "Copper")
+    tab.type("Blocks sprayed", "south")
+    tab.click("Riverbend · South")
+    tab.type("Sprayed on", "2027-02-20")
+    tab.type("Note (optional)", "Light wind")
+    tab.set_network(:lost_reply(1))
+    tab.click("Log spray")
+    wait(20s)
+    expect tab.texts(css(".diary tbody tr")) == ["Copper Light wind 20 Feb 2027 1 Mar 2027 by gina"]
+    expect firm.gina.send(Server.sprays.diary(firm.south)).size == 1
+  })
+}
+
+test "a spray is logged only by the block's grower or an officer" with scenarios {
+  play(() => {
+    firm = set_up()
+    call = spraying(firm.north, firm.copper, "2027-02-20")
+    expect firm.hemi.send(call) fails e and e.message == "That block doesn't exist, or isn't yours."
+    expect firm.pat.send(call) fails e and e.kind is :forbidden
+    expect anonymous().send(call) fails e and e.kind is :signed_out
+    firm.officer.send(call)
+    expect firm.hemi.send(Server.sprays.diary(firm.north)) fails e and e.kind is :not_found
+  })
+}
+
+test "nothing is logged if one of the blocks is someone else's" with scenarios {
+  play(() => {
+    firm = set_up()
+    both = NewSpray {
+      block_ids: [firm.east, firm.north],
+      product_id: firm.oil,
+      sprayed_on: date("2027-02-20"),
+    }
+
+    expect firm.hemi.send(Server.sprays.log(both)) fails _
+    expect firm.hemi.send(Server.sprays.diary(firm.east)).is_empty()
+  })
+}
+
+test "a future date, a mistyped year and a repeat are each explained" with scenarios {
+  play(() => {
+    firm = set_up()
+    firm.gina.send(spraying(firm.north, firm.copper, "2027-03-01"))
+    kill()
+    start([])
+    for (day, message) in [
+      ("2027-03-02", "That can't be later than 1 Mar 2027."),
+      ("2017-03-01", "That's over 2 years ago. Check the year."),
+      ("2027-03-01", "Copper is already logged on Riverbend · North for 1 Mar 2027."),
+    ] {
+      expect firm.gina.send(spraying(firm.north, firm.copper, day)) fails e and e.message == message
+    }
+  })
+}
+
+test "the day changes at midnight in New Zealand, and not in UTC" with scenarios {
+  play(() => {
+    officer = signed_in("officer")
+    wait(2h)
+    expect officer.send(Server.account.me()).today == date("2027-03-02")
+  })
+}
