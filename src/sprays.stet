@@ -9,6 +9,7 @@ import ./access
 import ./calendar
 import ./history
 import ./records { Note, Spray }
+import ./rules
 import ./state { State }
 
 // Fruit can be a year old when it's packed, and a wait can be a year long.
@@ -54,6 +55,11 @@ export mutation log(user: User, edit db: State, edit tx: Tx, new: NewSpray) {
   calendar.check_recent(new.sprayed_on, calendar.day_of(tx.now), max_age_in_years, "sprayed_on")
 
   for block_id in new.block_ids {
+    invariant every key: (Text, Text) {
+      identical(db.sprays.row(key), (old db).sprays.row(key))
+        or rules.keeps_spray((old db).sprays.row(key), db.sprays.row(key), key.0, tx.user_id, false)
+    }
+
     block = access.block(db, user, block_id)
     if access.diary(db, user, block_id).any(spray => is_same(spray, new)) {
       product = db.product_name(new.product_id)
