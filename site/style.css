@@ -15,6 +15,7 @@
 .two-lines { display: grid; padding-block: .25rem }
 .two-lines > a { font-weight: 600 }
 .two-lines > small { color: var(--muted-foreground); font-weight: 400 }
+.has-tip { position: relative; z-index: 1 } /* This lifts it above the link that covers its row. */
 
 /* Waits */
 .wait-fields { display: grid; grid-template-columns: repeat(auto-fill, minmax(12rem, 1fr)); gap: .75rem 1rem; align-items: start }

@@ -1,4 +1,4 @@
-// One block.
+// One block: when it can be picked, and what it has been sprayed with.
 import icons { Icon }
 import ../../src/account
 import ../../src/picking
@@ -6,6 +6,7 @@ import ../../src/sprays
 import ./block_form { EditBlockDialog }
 import ./diary { Diary }
 import ./layout { Shell }
+import ./openings { PickingCalendar }
 import ./spray_form { LogSprayButton }
 
 view BlockScreen(id: Text) at "/blocks/{id}" in Shell {
@@ -24,6 +25,7 @@ view BlockScreen(id: Text) at "/blocks/{id}" in Shell {
     }
     <LogSprayButton me={@me} block_id={id}/>
   </header>
+  <PickingCalendar openings={@block.openings} today={@me.today}/>
   <Diary rows={@rows}/>
   if @is_editing {
     <EditBlockDialog id={id} details={@block.details} on.close={@is_editing = false}/>
