@@ -38,3 +38,5 @@ The brief is silent on these. Each has the answer that the app gives today.
 - A spray or a picking can't be dated in the future. To catch a mistyped year, a spray can't be over two years old, or a picking over one.
 - The same product can't be logged twice on one block for one day.
 - A grower who has blocks can't be given another role. If a block changes hands, its diary goes with it.
+- A pallet that isn't cleared can still be recorded, and goes straight on hold.
+- A label has up to 30 letters, digits and hyphens. Labels that differ only in capitals or hyphens are the same. A pallet has up to 100 pickings.

@@ -1,5 +1,6 @@
 // The rows that the server saves. A form shows the message that follows each `where`.
 import time { Date }
+import ../share/labels
 
 pub type Name = Text
   where not it.is_blank() and it.char_count() <= 60, "Enter a name of up to 60 characters."
@@ -52,4 +53,26 @@ pub data Spray {
   note: Note,
   logged: Stamp,
   standing: Standing = :logged,
+}
+
+// What's printed on a pallet's card.
+pub type Label = Text where labels.is_valid(it), "Use up to 30 letters, digits and hyphens."
+
+// Labels that differ only in capitals or hyphens are the same pallet's.
+pub fn label_key(label: Str) -> Text { label.upper_ascii().replace("-", "") }
+
+// The fruit that was picked from one block on one day.
+pub data Pick { block_id: Text, picked_on: Date }
+
+pub type Picks = List<Pick> where 1 <= it.size <= 100, "List from 1 to 100 pickings."
+
+pub type Stage = in_store | shipped | cancelled
+
+// A hold isn't saved, so there's nothing here that anyone could switch off.
+pub data Pallet {
+  label: Label,
+  picks: Picks,
+  market_id: Text,
+  recorded: Stamp,
+  stage: Stage = :in_store,
 }

@@ -4,6 +4,7 @@ import server/http
 import ./account
 import ./account_mail
 import ./blocks
+import ./packing
 import ./people
 import ./picking
 import ./reset
@@ -22,6 +23,7 @@ pub fn config() -> http.Config {
 pub fn add(edit router: backend.Router) {
   account.add_routes(edit router)
   blocks.add_routes(edit router)
+  packing.add_routes(edit router)
   people.add_routes(edit router)
   picking.add_routes(edit router)
   reset.add_routes(edit router)

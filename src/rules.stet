@@ -2,7 +2,7 @@
 // none before it's added and after it's removed.
 import server/private_rows { Private }
 import ../share/roles { Role }
-import ./records { Spray }
+import ./records { Pallet, Spray }
 import ./state { State }
 
 pub fn may_write_diary(db: State, block_id: Str, user_id: Str, rank: Int) -> Bool {
@@ -26,4 +26,13 @@ pub fn keeps_spray(
 
   earlier = old_row else return spray.logged.user_id == user_id
   earlier.read(reader) is some(was) and spray == Spray { ..was, standing: spray.standing }
+}
+
+// A packer records a pallet. While it's in store they can redirect it or ship it, and that's all.
+pub fn is_packers_work(old_row: Pallet?, new_row: Pallet?) -> Bool {
+  pallet = new_row else return false
+  was = old_row else return pallet.stage is :in_store
+  was.stage is :in_store
+    and pallet.stage is not :cancelled
+    and pallet == Pallet { ..was, market_id: pallet.market_id, stage: pallet.stage }
 }

@@ -5,15 +5,16 @@ import server/private_rows { Private, Reader }
 import server/saved_state
 import server/store
 import ../share/roles { Role }
-import ./records { Block, Entry, Market, Name, Product, Spray }
+import ./records { Block, Entry, Market, Name, Pallet, Product, Spray }
 import ./rules
 
 pub type State {
   // By user id. Show these to others, and not email addresses.
   pub names: store.Table<Text, Name> = store.Table(),
-  pub markets: store.Table<Text, Market> = store.Table(),    // by id
-  pub products: store.Table<Text, Product> = store.Table(),  // by id
-  pub blocks: store.Table<Text, Block> = store.Table(),      // by id
+  pub markets: store.Table<Text, Market> = store.Table(),                                 // by id
+  pub products: store.Table<Text, Product> = store.Table(),                               // by id
+  pub blocks: store.Table<Text, Block> = store.Table(),                                   // by id
+  pub pallets: store.Table<Text, Pallet, store.InMemory, PalletIndexes> = store.Table(),  // by id
 
   // By block id and id. A spray's owner is its block, so a diary follows a block that changes
   // hands.
@@ -24,6 +25,14 @@ pub type State {
 }
 
 pub State is store.Tables
+
+pub data PalletIndexes { label: store.Index<Text> }
+
+pub PalletIndexes is store.Indexes<Text, Pallet> {
+  fn add_keys(edit self, _id: Text, pallet: Pallet) {
+    @label.add_unique(records.label_key(pallet.label))
+  }
+}
 
 pub const waits_subject = "waits"
 
@@ -47,7 +56,7 @@ pub State is saved_state.Stored {
   // This runs after every change, and if a rule is broken, nothing is saved. Each `proved require`
   // also shows that no mutation can break its rule.
   fn rules(before: State, after: State, edit tx: saved_state.Tx) {
-    State { names, markets, products, blocks, sprays, history } = after
+    State { names, markets, products, blocks, pallets, sprays, history } = after
     is_officer = tx.role >= Role.officer.rank
 
     only_own_name = names.all_changes(before.names, (member_id, _, _) => member_id == tx.user_id)
@@ -81,10 +90,23 @@ pub State is saved_state.Stored {
       tx.keeps_rule("a spray stands as logged until an officer strikes it out", sprays_stay)
     proved require kept_sprays
 
+    pallets_are_kept = pallets.all_changes(before.pallets, (id, old_row, new_row) => {
+      has_new_entry(before, after, id)
+        and (is_officer
+          or (tx.role >= Role.packer.rank and rules.is_packers_work(old_row, new_row)))
+    })
+
+    kept_pallets = tx.keeps_rule(
+      "only an officer corrects a pallet, and each change is in its history",
+      pallets_are_kept,
+    )
+    proved require kept_pallets
+
     nothing_removed = markets.all_changes(before.markets, (_, _, row) => row is not none)
       and products.all_changes(before.products, (_, _, row) => row is not none)
       and blocks.all_changes(before.blocks, (_, _, row) => row is not none)
-    kept_rows = tx.keeps_rule("no market, product or block is removed", nothing_removed)
+      and pallets.all_changes(before.pallets, (_, _, row) => row is not none)
+    kept_rows = tx.keeps_rule("no market, product, block or pallet is removed", nothing_removed)
     proved require kept_rows
 
     history_is_true = history.all_changes(before.history, (_, old_entry, new_entry) => {
@@ -104,6 +126,10 @@ fn has_new_entry(before: State, after: State, subject: Str) -> Bool {
 
 pub fn State.product_name(self, id: Str) -> Text {
   @products.get(id)?.name else panic("a product is never removed")
+}
+
+pub fn State.block_title(self, id: Str) -> Text {
+  @blocks.get(id)?.title() else panic("a block is never removed")
 }
 
 // Every spray on the block that the reader is for.

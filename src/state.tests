@@ -1,7 +1,7 @@
 // These tests break each rule in `State.rules` on purpose. The mutations never do, so nothing else
 // would notice if a rule were weakened or removed.
 import ./clearance { date }
-import ./records { Remark, Stamp }
+import ./records { Pick, Remark, Stamp }
 
 // Each person's id is the name of their role.
 fn stamp_of(role: Role) -> Stamp { Stamp { user_id: role.name, at: Moment.epoch() } }
@@ -30,6 +30,14 @@ fn put_spray(edit db: State, block_id: Str, spray: Spray) {
 
 fn remark_by(role: Role) -> Remark { Remark { reason: "A mistake.", stamp: stamp_of(role) } }
 
+fn pallet_picked(day: Str) -> Pallet {
+  pick = Pick { block_id: "own", picked_on: date(day) }
+  Pallet { label: "KP-1", picks: [pick], market_id: "japan", recorded: stamp_of(:packer) }
+}
+
+// It was picked four days after the copper spray.
+fn held_pallet() -> Pallet { pallet_picked("2027-02-05") }
+
 fn sample_state() -> State {
   var db = State {}
   db.products.insert("copper", Product { name: "Copper" })
@@ -37,6 +45,7 @@ fn sample_state() -> State {
   db.blocks.insert("own", block_of("grower"))
   db.blocks.insert("other", block_of("neighbor"))
   put_spray(edit db, "own", copper_spray("old", :grower))
+  db.pallets.insert("held", held_pallet())
   note(edit db, "earlier", :packer)
   db
 }
@@ -77,13 +86,15 @@ test "only an officer changes blocks" {
   expect who_may((db, _) => db.blocks.put("other", block_of("grower"))) == [:officer]
 }
 
-test "no market, product or block is removed" {
-  kind = each(0..3)
+test "no market, product, block or pallet is removed" {
+  kind = each(0..4)
   expect who_may((db, role) => {
     note(edit db, waits_subject, role)
+    note(edit db, "held", role)
     match kind {
       0 => db.markets.remove("japan")
       1 => db.products.remove("copper")
+      2 => db.pallets.remove("held")
       else => db.blocks.remove("own")
     }
   }) == []
@@ -103,4 +114,19 @@ test "a spray stands as logged until an officer strikes it out" {
   expect who_may((db, _) => put_spray(edit db, "own", backdated)) == []
   struck_out = Spray { ..spray, standing: :struck_out(remark_by(:officer)) }
   expect who_may((db, _) => put_spray(edit db, "own", struck_out)) == [:officer]
+}
+
+fn who_may_save(id: Str, pallet: Pallet) -> List<Role> {
+  who_may((db, role) => {
+    db.pallets.put(id, pallet)
+    note(edit db, id, role)
+  })
+}
+
+test "only an officer corrects a pallet, and each change is in its history" {
+  expect who_may_save("new", Pallet { ..held_pallet(), label: "KP-2" }) == [:packer, :officer]
+  expect who_may_save("held", Pallet { ..held_pallet(), label: "KP-2" }) == [:officer]
+  expect who_may_save("held", Pallet { ..held_pallet(), stage: :cancelled }) == [:officer]
+  expect who_may_save("held", pallet_picked("2027-02-25")) == [:officer]
+  expect who_may((db, _) => db.pallets.put("held", pallet_picked("2027-02-25"))) == []
 }

@@ -1,0 +1,85 @@
+// What packers do with pallets.
+import calls
+import time { Date }
+import server/backend { Tx, User }
+import ../share/dates
+import ./access
+import ./calendar
+import ./history
+import ./ledger { Ledger, Verdict }
+import ./records { Label, Market, Pallet, Pick, Picks }
+import ./state { State }
+
+const max_fruit_age_in_years = 1
+
+// One row of a form's list of fruit. `row` only tells it from the others.
+pub data PickEntry { key row: Int, block_id: Text?, picked_on: Date }
+
+pub data Contents { label: Label, picks: List<PickEntry> }
+
+// The markets that would be open to a pallet of this fruit.
+export query preview(user: User, db: State, picks: Picks) -> List<Verdict> {
+  access.permit(user, :pack)
+  Ledger(db, user).verdicts(db, picks)
+}
+
+// A pallet that isn't cleared is recorded all the same, since it exists and has to be held.
+export mutation record(
+  user: User,
+  edit db: State,
+  edit tx: Tx,
+  contents: Contents,
+  market_id: Text,
+) -> Text {
+  access.permit(user, :pack)
+  market = chosen_market(db, market_id)
+  picks = checked_picks(db, contents.picks, calendar.day_of(tx.now))
+  id = tx.new_id()
+  check_label_is_free(db, id, contents.label)
+  history.add(edit db, edit tx, id, "Recorded for {market.name}, with {describe(db, picks)}.")
+  db.pallets.insert(id, Pallet {
+    label: contents.label,
+    picks,
+    market_id,
+    recorded: history.stamp(tx),
+  })
+
+  id
+}
+
+fn chosen_market(db: State, id: Str) -> Market {
+  db.markets.get(id) else fail calls.invalid("Choose a market.", field: "market_id")
+}
+
+pub fn check_label_is_free(db: State, id: Str, label: Label) {
+  if db.pallets.find(it => it.label, records.label_key(label)) is some((other_id, other))
+      and other_id != id {
+    fail calls.invalid("Pallet {other.label} has already been recorded.", field: "label")
+  }
+}
+
+pub fn checked_picks(db: State, entries: [PickEntry], recorded_on: Date) -> Picks {
+  var picks = Set<Pick>()
+  for i, entry in entries {
+    block_id = entry.block_id else ""
+    if not db.blocks.has(block_id) {
+      fail calls.invalid("Choose a block.", field: "picks[{i}].block_id")
+    }
+
+    calendar.check_recent(
+      entry.picked_on,
+      recorded_on,
+      max_fruit_age_in_years,
+      "picks[{i}].picked_on",
+    )
+    picks.add(Pick { block_id, picked_on: entry.picked_on })
+  }
+
+  Picks.of(picks.into_list()) else fail calls.invalid("List from 1 to 100 pickings.")
+}
+
+pub fn describe(db: State, picks: [Pick]) -> Text {
+  picks
+    .map(pick => "{db.block_title(pick.block_id)} picked {dates.long(pick.picked_on)}")
+    .join(" and ")
+}

@@ -1,0 +1,82 @@
+import calls { ExportCall }
+import tasks
+import server/scenarios { anonymous }
+import ./clearance { date }
+import ./exporter { set_up }
+import ./main { play }
+import ./sprays { spraying }
+
+// Each of `fruit` is a block's id and the day that it was picked.
+pub fn contents_of(label: Label, fruit: [(Str, Str)]) -> Contents {
+  picks = List.filled_by(fruit.size, row => PickEntry {
+    row,
+    block_id: Text(fruit[row].0),
+    picked_on: date(fruit[row].1),
+  })
+
+  Contents { label, picks }
+}
+
+pub fn recording(label: Label, market_id: Str, fruit: [(Str, Str)]) -> ExportCall<Text> {
+  Server.packing.record(contents_of(label, fruit), market_id)
+}
+
+test "one picking that's too soon closes a market to the whole pallet" with scenarios {
+  play(() => {
+    firm = set_up()
+    firm.gina.send(spraying(firm.north, firm.copper, "2027-02-15"))
+    firm.gina.send(spraying(firm.south, firm.oil, "2027-02-24"))
+    picks =
+      [firm.east, firm.north].map(block_id => Pick { block_id, picked_on: date("2027-02-25") })
+    [japan, china] = firm.pat.send(Server.packing.preview(picks)) else panic("there are two")
+    expect japan.findings.map(it => "{it.block} {it.cause.product}") == ["Riverbend · North Copper"]
+    expect china.findings.is_empty()
+  })
+}
+
+test "a packer's mistakes are each explained" with scenarios {
+  play(() => {
+    firm = set_up()
+    _ = firm.pat.send(recording("KP-1", firm.japan, [(firm.north, "2027-02-25")]))
+    for (call, message) in [
+      (
+        recording("kp1", firm.japan, [(firm.east, "2027-02-25")]),
+        "Pallet KP-1 has already been recorded.",
+      ),
+      (recording("KP-2", "mars", [(firm.east, "2027-02-25")]), "Choose a market."),
+      (recording("KP-2", firm.japan, [("nowhere", "2027-02-25")]), "Choose a block."),
+      (recording("KP-2", firm.japan, []), "List from 1 to 100 pickings."),
+      (
+        recording("KP-2", firm.japan, [(firm.east, "2027-03-02")]),
+        "That can't be later than 1 Mar 2027.",
+      ),
+      (
+        recording("KP-2", firm.japan, [(firm.east, "2026-02-25")]),
+        "That's over 1 year ago. Check the year.",
+      ),
+    ] {
+      expect firm.pat.send(call) fails e and e.message == message
+    }
+  })
+}
+
+test "growers and strangers can't record a pallet" with scenarios {
+  play(() => {
+    firm = set_up()
+    call = recording("KP-1", firm.japan, [(firm.north, "2027-02-25")])
+    expect firm.gina.send(call) fails e and e.kind is :forbidden
+    expect anonymous().send(call) fails e and e.kind is :signed_out
+  })
+}
+
+test "of two people who record one label at once, just one succeeds" with scenarios {
+  play(() => {
+    firm = set_up()
+    call = recording("KP-1", firm.japan, [(firm.north, "2027-02-25")])
+    callers = [copy firm.pat, copy firm.officer]
+    simulate(only: [], () => {
+      replies = tasks.map_index(2, i => callers[i].post_call(call))
+      expect replies.count(reply => reply.status() == 200) == 1
+    })
+  })
+}
