@@ -17,6 +17,22 @@
 .two-lines > small { color: var(--muted-foreground); font-weight: 400 }
 .has-tip { position: relative; z-index: 1 } /* This lifts it above the link that covers its row. */
 
+/* Pallets */
+.from-top { align-items: start }
+.pick-fields { display: grid; grid-template-columns: minmax(0, 1fr) 9.5rem auto; gap: .5rem; align-items: start }
+.pick-fields > button { margin-block-start: 1.625rem }
+.finding { padding-inline-start: .75rem; border-inline-start: 2px solid var(--border) }
+.finding p { margin: 0 }
+.finding .late { display: flex; gap: .375rem; align-items: center; color: var(--warning); font-size: .8125rem }
+
+.banner { display: flex; flex-wrap: wrap; gap: .75rem; align-items: center; padding: 1rem 1.25rem; border-radius: var(--radius); background: var(--secondary) }
+.banner hgroup { flex: 1 1 16rem }
+.banner > hgroup h2 { font-size: 1.375rem; color: var(--banner-ink) }
+.banner-cleared { background: var(--success-soft); --banner-ink: var(--success) }
+.banner-held { background: var(--warning-soft); --banner-ink: var(--warning) }
+.banner-at_risk { background: var(--destructive-soft); --banner-ink: var(--destructive) }
+@media print { .screen-only, .banner > button { display: none } }
+
 /* Waits */
 .wait-fields { display: grid; grid-template-columns: repeat(auto-fill, minmax(12rem, 1fr)); gap: .75rem 1rem; align-items: start }
 

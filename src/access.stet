@@ -3,7 +3,7 @@ import calls
 import server/backend { User }
 import server/private_rows
 import ../share/roles { Role }
-import ./records { Block, Spray }
+import ./records { Block, Pallet, Spray }
 import ./state { State }
 
 // To manage is to set the waits, keep the list of blocks, and correct what others have recorded.
@@ -58,4 +58,11 @@ pub fn diary(db: State, user: User, block_id: Str) -> List<Spray> {
 
   _ = block(db, user, block_id)
   db.diary(private_rows.read_as(block_id))
+}
+
+// ## Pallets
+
+pub fn pallet(db: State, user: User, id: Str) -> Pallet {
+  permit(user, :pack)
+  db.pallets.get(id) else fail calls.not_found("There's no such pallet.")
 }

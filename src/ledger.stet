@@ -2,11 +2,12 @@
 import fields
 import time { Date }
 import server/backend { User }
+import ../share/status { Status }
 import ./access
 import ./clearance
 import ./history
 import ./picking { Cause }
-import ./records { Market, Pick, Spray }
+import ./records { Market, Pallet, Pick, Spray }
 import ./state { State }
 
 // It has the diaries that its user may read, by block id. So a grower's finds only their own
@@ -53,6 +54,32 @@ spec fn Ledger.is_real(self, breach: Breach, market: Market) -> Bool {
   @diaries.get(breach.pick.block_id) is some(diary)
     and diary.has(breach.spray)
     and clearance.is_too_soon(breach.spray, market, breach.pick.picked_on)
+}
+
+pub fn Ledger.destination(self, pallet: Pallet) -> read Market {
+  from self
+
+  @markets.get(pallet.market_id) else panic("a market is never removed")
+}
+
+// What keeps a pallet out of the market that it's headed for.
+pub fn Ledger.holding(self, pallet: Pallet) -> List<Breach> {
+  @breaches(pallet.picks, @destination(pallet))
+}
+
+pub fn Ledger.status(self, pallet: Pallet) -> Status {
+  // A pallet that's still in use is shown as fine just when all its fruit has waited.
+  claim if pallet.stage is not :cancelled and @markets.get(pallet.market_id) is some(market) {
+    (result is :cleared | :shipped) == every pick in pallet.picks { @has_waited(pick, market) }
+  }
+
+  holding = @holding(pallet)
+  match pallet.stage {
+    :cancelled => :cancelled
+    :in_store => if holding.is_empty() { :cleared } else { :held }
+    :shipped if holding.is_empty() => :shipped
+    :shipped => :at_risk
+  }
 }
 
 // A breach, as a screen shows it.

@@ -4,6 +4,7 @@ import time { Date }
 import server/backend { Tx, User }
 import ../share/dates
 import ./access
+import ./blocks { Choice }
 import ./calendar
 import ./history
 import ./ledger { Ledger, Verdict }
@@ -16,6 +17,11 @@ const max_fruit_age_in_years = 1
 pub data PickEntry { key row: Int, block_id: Text?, picked_on: Date }
 
 pub data Contents { label: Label, picks: List<PickEntry> }
+
+export query markets(user: User, db: State) -> List<Choice> {
+  access.permit(user, :pack)
+  db.markets.all().to_map().map((id, market) => Choice { id, name: market.name })
+}
 
 // The markets that would be open to a pallet of this fruit.
 export query preview(user: User, db: State, picks: Picks) -> List<Verdict> {

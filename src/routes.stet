@@ -5,6 +5,7 @@ import ./account
 import ./account_mail
 import ./blocks
 import ./packing
+import ./pallets
 import ./people
 import ./picking
 import ./reset
@@ -24,6 +25,7 @@ pub fn add(edit router: backend.Router) {
   account.add_routes(edit router)
   blocks.add_routes(edit router)
   packing.add_routes(edit router)
+  pallets.add_routes(edit router)
   people.add_routes(edit router)
   picking.add_routes(edit router)
   reset.add_routes(edit router)

@@ -7,6 +7,8 @@ import ./account_screen
 import ./block_screen
 import ./blocks_screen
 import ./layout { Layout, Porch, Shell }
+import ./pallet_form
+import ./pallet_screen
 import ./people_screen
 import ./reset_screens
 import ./sign_in { SignInForm }

@@ -1,0 +1,44 @@
+import test_tabs { BrowserTab, css, role }
+import server/scenarios
+import ./exporter { set_up }
+import ./main { play }
+import ./sprays { spraying }
+
+fn enter_fruit(tab: BrowserTab, row: Int, block: Str, day: Str) {
+  tab.type("Block {row}", block.first_bytes(4))
+  tab.click(role(:option, name: block))
+  tab.type("Block {row} picked on", day)
+}
+
+test "a packer sees which markets are open while recording a pallet, and after"
+    with scenarios, test_tabs {
+  play(() => {
+    firm = set_up()
+    firm.gina.send(spraying(firm.north, firm.copper, "2027-02-15"))
+    tab = firm.pat.open_tab("/pallets/new")
+    tab.type("Pallet label", "KP-1")
+    enter_fruit(tab, 1, "Hilltop · East", "2027-02-24")
+    expect tab.texts(css(".verdicts li")) == ["Japan Open", "China Open"]
+
+    tab.click("Add another block or date")
+    expect tab.count(css(".verdicts")) == 0
+    enter_fruit(tab, 2, "Riverbend · North", "2027-03-25")
+    tab.type("Headed for", "Japan")
+    tab.click("Record pallet")
+    expect tab.is_visible("That can't be later than 1 Mar 2027.")
+    tab.type("Block 2 picked on", "2027-02-25")
+    expect tab.is_visible("This pallet will go on hold.")
+
+    tab.click("Record pallet")
+    expect tab.texts(css(".banner hgroup")) == ["On hold It can't ship to Japan."]
+    expect tab.texts(css(".verdicts .row")) == ["Japan Destination Closed", "China Open"]
+    expect tab.texts(css(".finding p")) == [
+      "Copper on Riverbend · North, 15 Feb 2027",
+      "Picked 10 days later, on 25 Feb. The wait is 14 days.",
+    ]
+    expect tab.texts(css(".fruit li"))
+      == ["Hilltop · East Picked 24 Feb 2027", "Riverbend · North Picked 25 Feb 2027"]
+    tab.click("Record another")
+    expect tab.value("Pallet label") == ""
+  })
+}
