@@ -82,6 +82,17 @@ pub fn Ledger.status(self, pallet: Pallet) -> Status {
   }
 }
 
+// The names of the markets that a pallet is cleared for.
+pub fn Ledger.open_markets(self, pallet: Pallet) -> List<Text> {
+  var names = List<Text>()
+  if pallet.stage is :cancelled { return names }
+  for _, market in @markets {
+    if @breaches(pallet.picks, market).is_empty() { names.push(market.name) }
+  }
+
+  names
+}
+
 // A breach, as a screen shows it.
 pub data Finding {
   spray_id: Text,

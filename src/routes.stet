@@ -5,6 +5,7 @@ import ./account
 import ./account_mail
 import ./blocks
 import ./packing
+import ./pallet_list
 import ./pallets
 import ./people
 import ./picking
@@ -25,6 +26,7 @@ pub fn add(edit router: backend.Router) {
   account.add_routes(edit router)
   blocks.add_routes(edit router)
   packing.add_routes(edit router)
+  pallet_list.add_routes(edit router)
   pallets.add_routes(edit router)
   people.add_routes(edit router)
   picking.add_routes(edit router)

@@ -9,6 +9,7 @@ import ./blocks_screen
 import ./layout { Layout, Porch, Shell }
 import ./pallet_form
 import ./pallet_screen
+import ./pallets_screen
 import ./people_screen
 import ./reset_screens
 import ./sign_in { SignInForm }

@@ -8,6 +8,13 @@ import ./parts
 
 pub view StatusBadge(status: Status) { <span class="badge {status.tone}">{status.title}</span> }
 
+pub view OpenMarkets(names: [Text]) {
+  <div class="row tight open-markets">
+    for name in names { <span class="badge">{name}</span> }
+    if names.is_empty() { <span class="muted">"None"</span> }
+  </div>
+}
+
 // `recorded_at` is when the pallet was recorded, if it has been.
 pub view Verdicts(verdicts: [Verdict], destination_id: Str, recorded_at: Moment? = none) {
   <ul class="list verdicts">

@@ -35,6 +35,7 @@ pub view Shell(children: view()) in Layout {
     <header>
       <a class="brand" href="/"><Logo/>"Clearances"</a>
       <nav>
+        if @me.may.has(:pack) { <NavLink section="pallets"><Icon name={icons.boxes}/>"Pallets"</NavLink> }
         <NavLink section="blocks"><Icon name={icons.sprout}/>"Blocks"</NavLink>
         <NavLink section="waits"><Icon name={icons.hourglass}/>"Waits"</NavLink>
         if @me.may.has(:manage) {
