@@ -32,9 +32,9 @@ pub fn permit(user: User, action: Action) {
 
 // ## Blocks
 
-fn may_see(user: User, saved: Block) -> Bool {
-  user.role >= Role.packer.rank or saved.grower_id == user.id
-}
+pub fn sees_all_blocks(user: User) -> Bool { user.role >= Role.packer.rank }
+
+fn may_see(user: User, saved: Block) -> Bool { sees_all_blocks(user) or saved.grower_id == user.id }
 
 pub fn block(db: State, user: User, id: Str) -> Block {
   if db.blocks.get(id) is some(saved) and may_see(user, saved) { return saved }

@@ -39,7 +39,7 @@ const not_for_packers = """
   /_calls/* except /_calls/account/me /_calls/account/sign_in /_calls/account/change_password
   /_calls/reset/* /_calls/session /_calls/sign_out /_calls/waits/whole_table /_calls/waits/changes
   /_calls/blocks/choices /_calls/picking/* /_calls/sprays/diary /_calls/packing/* /_calls/pallets/*
-  /_calls/pallet_list/*
+  /_calls/pallet_list/* /_calls/holds/*
   """
 
 const not_for_growers = """
@@ -58,7 +58,7 @@ fn set_up_users(name: Str) -> Customer {
   expect signed_out.post("/_calls/sign_out", "").status() == 204
   block = officer.send(Server.blocks.add(hayward(name, "North", grower_id)))
   product = officer.send(Server.waits.add(:product, "Product {name.size}"))
-  grower.send(spraying(block, product, "2027-02-20"))
+  _ = grower.send(spraying(block, product, "2027-02-20"))
   Customer {
     people: [grower],
     staff: [copy officer, copy packer],  // They may see every grower's data.

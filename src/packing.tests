@@ -24,8 +24,8 @@ pub fn recording(label: Label, market_id: Str, fruit: [(Str, Str)]) -> ExportCal
 test "one picking that's too soon closes a market to the whole pallet" with scenarios {
   play(() => {
     firm = set_up()
-    firm.gina.send(spraying(firm.north, firm.copper, "2027-02-15"))
-    firm.gina.send(spraying(firm.south, firm.oil, "2027-02-24"))
+    _ = firm.gina.send(spraying(firm.north, firm.copper, "2027-02-15"))
+    _ = firm.gina.send(spraying(firm.south, firm.oil, "2027-02-24"))
     picks =
       [firm.east, firm.north].map(block_id => Pick { block_id, picked_on: date("2027-02-25") })
     [japan, china] = firm.pat.send(Server.packing.preview(picks)) else panic("there are two")

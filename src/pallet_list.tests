@@ -12,7 +12,7 @@ test "the list shows each pallet's open markets, and can be narrowed and sorted"
     tab = firm.pat.open_tab("/pallets")
     expect tab.is_visible("No pallets have been recorded yet.")
 
-    firm.gina.send(spraying(firm.north, firm.copper, "2027-02-15"))
+    _ = firm.gina.send(spraying(firm.north, firm.copper, "2027-02-15"))
     _ = firm.pat.send(recording("KP-9", firm.japan, [(firm.north, "2027-02-25")]))
     _ = firm.pat.send(recording("KP-10", firm.china, [
       (firm.north, "2027-02-25"),

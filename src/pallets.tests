@@ -14,7 +14,7 @@ test "a packer sees which markets are open while recording a pallet, and after"
     with scenarios, test_tabs {
   play(() => {
     firm = set_up()
-    firm.gina.send(spraying(firm.north, firm.copper, "2027-02-15"))
+    _ = firm.gina.send(spraying(firm.north, firm.copper, "2027-02-15"))
     tab = firm.pat.open_tab("/pallets/new")
     tab.type("Pallet label", "KP-1")
     enter_fruit(tab, 1, "Hilltop · East", "2027-02-24")

@@ -8,9 +8,9 @@ import ./waits { set_wait }
 test "each block shows its next picking day for each market" with scenarios, test_tabs {
   play(() => {
     firm = set_up()
-    firm.gina.send(spraying(firm.north, firm.copper, "2027-02-20"))
-    firm.gina.send(spraying(firm.north, firm.oil, "2027-02-28"))
-    firm.gina.send(spraying(firm.south, firm.copper, "2027-02-22"))
+    _ = firm.gina.send(spraying(firm.north, firm.copper, "2027-02-20"))
+    _ = firm.gina.send(spraying(firm.north, firm.oil, "2027-02-28"))
+    _ = firm.gina.send(spraying(firm.south, firm.copper, "2027-02-22"))
     tab = firm.pat.open_tab("/blocks")
     expect tab.texts(css("thead th")) == ["Block", "Japan", "China"]
     expect tab.texts(css("tbody tr")) == [
@@ -28,8 +28,8 @@ test "a block's calendar closes each day of the wait, and opens as they pass"
     with scenarios, test_tabs {
   play(() => {
     firm = set_up()
-    firm.gina.send(spraying(firm.north, firm.copper, "2027-02-20"))
-    firm.gina.send(spraying(firm.north, firm.oil, "2027-02-28"))
+    _ = firm.gina.send(spraying(firm.north, firm.copper, "2027-02-20"))
+    _ = firm.gina.send(spraying(firm.north, firm.oil, "2027-02-28"))
     tab = firm.gina.open_tab("/blocks/{firm.north}")
     expect tab.texts(css(".calendar li")) == [
       "Japan 14 days after Copper on 20 Feb From 6 Mar",
@@ -39,8 +39,15 @@ test "a block's calendar closes each day of the wait, and opens as they pass"
     expect tab.count(css("li:first-child .closed")) == 5
     expect tab.count(css("li:last-child .closed")) == 9
 
-    wait(24h * 5)
-    tab.reload()
+    // A page that's left open follows the date past midnight.
+    wait(3h)
+    expect tab.count(css("li:first-child .closed")) == 4
+
+    // Stet's live connection can spin when the simulated clock jumps by days. It rests while
+    // hidden.
+    tab.hide()
+    wait(24h * 4)
+    tab.show()
     expect tab.texts(css(".calendar .badge")) == ["Pick now", "From 10 Mar"]
     expect tab.count(css("li .closed")) == 4
   })

@@ -8,6 +8,7 @@ import ../share/dates
 import ./access
 import ./calendar
 import ./history
+import ./holds
 import ./records { Note, Spray }
 import ./rules
 import ./state { State }
@@ -42,7 +43,8 @@ fn row_for(db: State, block_id: Str, spray: Spray) -> SprayRow {
   }
 }
 
-export mutation log(user: User, edit db: State, edit tx: Tx, new: NewSpray) {
+// Returns how many pallets the spray holds.
+export mutation log(user: User, edit db: State, edit tx: Tx, new: NewSpray) -> Int {
   access.permit(user, :spray)
   if new.block_ids.is_empty() {
     fail calls.invalid("Choose at least one block.", field: "block_ids")
@@ -54,20 +56,14 @@ export mutation log(user: User, edit db: State, edit tx: Tx, new: NewSpray) {
 
   calendar.check_recent(new.sprayed_on, calendar.day_of(tx.now), max_age_in_years, "sprayed_on")
 
+  var ids = List<Text>()
   for block_id in new.block_ids {
     invariant every key: (Text, Text) {
       identical(db.sprays.row(key), (old db).sprays.row(key))
         or rules.keeps_spray((old db).sprays.row(key), db.sprays.row(key), key.0, tx.user_id, false)
     }
 
-    block = access.block(db, user, block_id)
-    if access.diary(db, user, block_id).any(spray => is_same(spray, new)) {
-      product = db.product_name(new.product_id)
-      fail calls.invalid(
-        "{product} is already logged on {block.title()} for {dates.long(new.sprayed_on)}."
-      )
-    }
-
+    check_is_not_logged(db, user, block_id, new)
     id = tx.new_id()
     spray = Spray {
       id,
@@ -78,6 +74,17 @@ export mutation log(user: User, edit db: State, edit tx: Tx, new: NewSpray) {
     }
 
     db.sprays.insert((block_id, id), Private(block_id, spray))
+    ids.push(id)
+  }
+
+  holds.caused_by(db, user, ids).size
+}
+
+// This also refuses a block that isn't the user's.
+fn check_is_not_logged(db: State, user: User, block_id: Str, new: NewSpray) {
+  if access.diary(db, user, block_id).any(spray => is_same(spray, new)) {
+    (product, block) = (db.product_name(new.product_id), db.block_title(block_id))
+    fail calls.invalid("{product} is already logged on {block} for {dates.long(new.sprayed_on)}.")
   }
 }
 

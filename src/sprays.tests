@@ -6,7 +6,7 @@ import ./clearance { date }
 import ./exporter { set_up }
 import ./main { play }
 
-pub fn spraying(block_id: Text, product_id: Text, day: Str) -> ExportCall<()> {
+pub fn spraying(block_id: Text, product_id: Text, day: Str) -> ExportCall<Int> {
   Server.sprays.log(NewSpray { block_ids: [block_id], product_id, sprayed_on: date(day) })
 }
 
@@ -38,7 +38,7 @@ test "a spray is logged only by the block's grower or an officer" with scenarios
     expect firm.hemi.send(call) fails e and e.message == "That block doesn't exist, or isn't yours."
     expect firm.pat.send(call) fails e and e.kind is :forbidden
     expect anonymous().send(call) fails e and e.kind is :signed_out
-    firm.officer.send(call)
+    _ = firm.officer.send(call)
     expect firm.hemi.send(Server.sprays.diary(firm.north)) fails e and e.kind is :not_found
   })
 }
@@ -60,7 +60,7 @@ test "nothing is logged if one of the blocks is someone else's" with scenarios {
 test "a future date, a mistyped year and a repeat are each explained" with scenarios {
   play(() => {
     firm = set_up()
-    firm.gina.send(spraying(firm.north, firm.copper, "2027-03-01"))
+    _ = firm.gina.send(spraying(firm.north, firm.copper, "2027-03-01"))
     kill()
     start([])
     for (day, message) in [

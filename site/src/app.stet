@@ -3,9 +3,11 @@
 import calls { CallError }
 import router
 import site
+import ../../src/account
 import ./account_screen
 import ./block_screen
 import ./blocks_screen
+import ./holds_screen
 import ./layout { Layout, Porch, Shell }
 import ./pallet_form
 import ./pallet_screen
@@ -19,7 +21,11 @@ import ./waits_screen
 const config = site.Config {}
 
 view Home() at "/" in Shell {
-  task go_on { router.replace("/blocks") }
+  live me = await Server.account.me()
+
+  task open_first_screen {
+    if @me.may.has(:pack) { router.replace("/holds") } else { router.replace("/blocks") }
+  }
 }
 
 // This takes a screen's place if there's no such address, or if a query that the screen awaits is

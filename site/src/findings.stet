@@ -30,7 +30,9 @@ pub view Verdicts(verdicts: [Verdict], destination_id: Str, recorded_at: Moment?
               <span class="badge danger end"><Icon name={icons.x}/>"Closed"</span>
             }
           </div>
-          for i, finding in verdict.findings key i { <Explanation finding={finding} recorded_at={recorded_at}/> }
+          for i, finding in verdict.findings key i {
+            <Explanation finding={finding} recorded_at={recorded_at}/>
+          }
         </div>
       </li>
     }
@@ -46,7 +48,10 @@ pub view Explanation(finding: Finding, recorded_at: Moment?) {
     </p>
     <p class="muted">{shortfall(finding)}</p>
     if recorded_at is some(packed) and finding.logged.at > packed {
-      <p class="late"><Icon name={icons.clock_alert}/>"Reported after packing, by {finding.logged.author} on {parts.day_of(finding.logged.at)}"</p>
+      <p class="late">
+        <Icon name={icons.clock_alert}/>
+        "Reported after packing, by {finding.logged.author} on {parts.day_of(finding.logged.at)}"
+      </p>
     }
   </div>
 }

@@ -6,6 +6,7 @@ import widgets/menus
 import widgets/toasts
 import widgets/tooltips
 import ../../src/account
+import ../../src/holds
 import ./sign_in { SignInAgain }
 
 // Goes around every screen.
@@ -27,6 +28,7 @@ pub view Layout(children: view()) {
 // Goes around the screens that need an account.
 pub view Shell(children: view()) in Layout {
   live me = await Server.account.me()
+  live held = await Server.holds.count()
 
   // A spray that's logged in an orchard has to show in the packhouse at once.
   task live { await Server.follow_changes() }
@@ -35,7 +37,13 @@ pub view Shell(children: view()) in Layout {
     <header>
       <a class="brand" href="/"><Logo/>"Clearances"</a>
       <nav>
-        if @me.may.has(:pack) { <NavLink section="pallets"><Icon name={icons.boxes}/>"Pallets"</NavLink> }
+        <NavLink section="holds">
+          <Icon name={icons.octagon_pause}/>"Holds"
+          if @held > 0 { <span class="badge warning end">"{@held}"</span> }
+        </NavLink>
+        if @me.may.has(:pack) {
+          <NavLink section="pallets"><Icon name={icons.boxes}/>"Pallets"</NavLink>
+        }
         <NavLink section="blocks"><Icon name={icons.sprout}/>"Blocks"</NavLink>
         <NavLink section="waits"><Icon name={icons.hourglass}/>"Waits"</NavLink>
         if @me.may.has(:manage) {

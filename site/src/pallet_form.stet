@@ -16,10 +16,16 @@ view NewPalletScreen() at "/pallets/new" in Shell {
 
   <title>"Record a pallet"</title>
   <header>
-    <hgroup><h1>"Record a pallet"</h1><p>"Check the blocks and dates. Afterwards, only a compliance officer can change them."</p></hgroup>
+    <hgroup>
+      <h1>"Record a pallet"</h1>
+      <p>"Check the blocks and dates. Afterwards, only a compliance officer can change them."</p>
+    </hgroup>
   </header>
   <div class="columns from-top">
-    <form class="card wide" edits={edit @draft} key={1}
+    <form
+      class="card wide"
+      edits={edit @draft}
+      key={1}
       on.submit={
         id = await Server.packing.record(form)
         form.reset()
@@ -53,7 +59,10 @@ view NewPalletScreen() at "/pallets/new" in Shell {
 fn entered_picks(draft: Draft<Contents>) -> Picks? {
   var picks = List<Pick>()
   for entry in draft.picks {
-    picks.push(Pick { block_id: try entry.block_id.value(), picked_on: try entry.picked_on.value() })
+    picks.push(Pick {
+      block_id: try entry.block_id.value(),
+      picked_on: try entry.picked_on.value(),
+    })
   }
 
   Picks.of(picks)
@@ -78,12 +87,32 @@ pub view ContentsFields(edit contents: Draft<Contents>) {
     for i, _entry in @contents.picks {
       <div class="pick-fields">
         <Picker label="Block {i + 1}" choices={choices} id={edit @contents.picks[i].block_id}/>
-        <Field label="Picked on" aria-label="Block {i + 1} picked on" type="date" value={edit @contents.picks[i].picked_on} required/>
-        <button type="button" class="ghost icon" aria-label="Remove block {i + 1}" disabled={@contents.picks.size == 1} on.click={_ = @contents.picks.remove(i)}><Icon name={icons.x}/></button>
+        <Field
+          label="Picked on"
+          aria-label="Block {i + 1} picked on"
+          type="date"
+          value={edit @contents.picks[i].picked_on}
+          required
+        />
+        <button
+          type="button"
+          class="ghost icon"
+          aria-label="Remove block {i + 1}"
+          disabled={@contents.picks.size == 1}
+          on.click={_ = @contents.picks.remove(i)}
+        >
+          <Icon name={icons.x}/>
+        </button>
       </div>
     }
   }
   <div>
-    <button type="button" class="small" on.click={@contents.picks.add().row.set(Random.below(1 << 50))}><Icon name={icons.plus}/>"Add another block or date"</button>
+    <button
+      type="button"
+      class="small"
+      on.click={@contents.picks.add().row.set(Random.below(1 << 50))}
+    >
+      <Icon name={icons.plus}/>"Add another block or date"
+    </button>
   </div>
 }

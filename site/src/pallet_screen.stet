@@ -20,7 +20,11 @@ view PalletScreen(id: Text) at "/pallets/{id}" in Shell {
   <div class="columns from-top">
     <section>
       <h2>"Markets"</h2>
-      <Verdicts verdicts={@pallet.verdicts} destination_id={@pallet.market_id} recorded_at={@pallet.history.last()?.at}/>
+      <Verdicts
+        verdicts={@pallet.verdicts}
+        destination_id={@pallet.market_id}
+        recorded_at={@pallet.history.last()?.at}
+      />
     </section>
     <div class="stack">
       <FruitList pallet={@pallet}/>
@@ -44,7 +48,10 @@ view FruitList(pallet: PalletPage) {
     <h2>"Fruit"</h2>
     <ul class="list fruit">
       for i, fruit in pallet.fruit key i {
-        <li><div><a href="/blocks/{fruit.block_id}">{fruit.block}</a></div><span class="muted">"Picked {dates.long(fruit.picked_on)}"</span></li>
+        <li>
+          <div><a href="/blocks/{fruit.block_id}">{fruit.block}</a></div>
+          <span class="muted">"Picked {dates.long(fruit.picked_on)}"</span>
+        </li>
       }
     </ul>
   </section>

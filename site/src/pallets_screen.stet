@@ -9,18 +9,47 @@ import ./findings { OpenMarkets, StatusBadge }
 import ./layout { Shell }
 import ./parts
 
-view PalletsScreen(edit search: Text = "", edit filter: Text = "", edit sort: Text = "", edit page: Int = 1, edit page_size: Int = 25) at "/pallets" in Shell {
+view PalletsScreen(
+  edit search: Text = "",
+  edit filter: Text = "",
+  edit sort: Text = "",
+  edit page: Int = 1,
+  edit page_size: Int = 25,
+) at "/pallets" in Shell {
   live markets = await Server.packing.markets()
-  live found = await Server.pallet_list.page(Query { search: @search, filter: @filter, sort: @sort, page: @page, page_size: @page_size })
-  live query = Query { search: @search, filter: @filter, sort: @sort, page: @page, page_size: @page_size }
+  live found = await Server.pallet_list.page(Query {
+    search: @search,
+    filter: @filter,
+    sort: @sort,
+    page: @page,
+    page_size: @page_size,
+  })
+
+  live query = Query {
+    search: @search,
+    filter: @filter,
+    sort: @sort,
+    page: @page,
+    page_size: @page_size,
+  }
+
   live columns = columns_for(@markets)
-  live table = data_table.table(@found.rows, pallet => pallet.id, @columns, @query,
-    default_sort: "-recorded_at", server_total: @found.total, is_loading: @found.query != @query,
-    on.query: (@search, @filter, @sort, @page, @page_size) = value.parts())
+  live table = data_table.table(
+    @found.rows,
+    pallet => pallet.id,
+    @columns,
+    @query,
+    default_sort: "-recorded_at",
+    server_total: @found.total,
+    is_loading: @found.query != @query,
+    on.query: (@search, @filter, @sort, @page, @page_size) = value.parts(),
+  )
 
   <title>"Pallets"</title>
   <header>
-    <hgroup><h1>"Pallets"</h1><p>"Where each one is headed, and the markets still open to it."</p></hgroup>
+    <hgroup>
+      <h1>"Pallets"</h1><p>"Where each one is headed, and the markets still open to it."</p>
+    </hgroup>
     <a class="button primary" href="/pallets/new"><Icon name={icons.plus}/>"Record a pallet"</a>
   </header>
   <DataTable table={@table} label="Pallets" empty="No pallets have been recorded yet.">

@@ -48,8 +48,8 @@ view SprayForm(today: Date, choices: [Choice], first: [Choice], products: [Liste
   <form
     on.submit={
       // allow(unchecked-edit): The form only suggests today's date.
-      await Server.sprays.log(form)
-      toasts.show("The spray is logged.", kind: :success)
+      held = await Server.sprays.log(form)
+      announce(held)
       on.close()
     }
   >
@@ -82,4 +82,14 @@ view SprayForm(today: Date, choices: [Choice], first: [Choice], products: [Liste
     <Field label="Note (optional)" name="note" placeholder="Rate, operator or weather"/>
     <DialogButtons accept="Log spray" on.cancel={on.close()}/>
   </form>
+}
+
+fn announce(held: Int) {
+  if held == 0 { return toasts.show("The spray is logged.", kind: :success) }
+  pallets = held.with_noun("packed pallet", "packed pallets")
+  toasts.show(
+    "The spray is logged. It puts {pallets} on the hold list.",
+    kind: :warning,
+    duration: 0s,
+  )
 }

@@ -1,0 +1,106 @@
+// The hold list.
+import icons { Icon }
+import extra/data_table { Column, DataTable }
+import ../../share/status { Status }
+import ../../src/account
+import ../../src/holds { Board, Hold }
+import ./findings { Explanation, OpenMarkets, StatusBadge }
+import ./layout { Shell }
+
+view HoldsScreen() at "/holds" in Shell {
+  live me = await Server.account.me()
+  live board = await Server.holds.board()
+  live packs = @me.may.has(:pack)
+
+  <title>"Hold list"</title>
+  <header>
+    <hgroup>
+      <h1>"Hold list"</h1>
+      <p>
+        if @packs {
+          "Pallets that aren't cleared for where they're headed."
+        } else {
+          "Pallets that are held because of a spray on one of your blocks."
+        }
+      </p>
+    </hgroup>
+    if @packs {
+      <a class="button primary screen-only" href="/pallets/new">
+        <Icon name={icons.plus}/>"Record a pallet"
+      </a>
+    }
+  </header>
+  if @packs { <Totals board={@board}/> }
+  if @board.holds.is_empty() {
+    <div class="empty"><Icon name={icons.circle_check}/><p>"Nothing is on hold."</p></div>
+  } else {
+    <HoldTable rows={@board.holds} packs={@packs}/>
+  }
+}
+
+view Totals(board: Board) {
+  <dl class="stats">
+    <Total
+      status={:at_risk}
+      count={board.holds.count(it => it.status is :at_risk)}
+      hint="Gone, and no longer cleared"
+    />
+    <Total
+      status={:held}
+      count={board.holds.count(it => it.status is :held)}
+      hint="In store, and can't ship"
+    />
+    <Total status={:cleared} count={board.cleared} hint="In store, and ready to ship"/>
+    <Total status={:shipped} count={board.shipped} hint="Gone, and still cleared"/>
+  </dl>
+}
+
+view Total(status: Status, count: Int, hint: Str) {
+  <div>
+    <dt><a href="/pallets?filter=status:{status.name}">{status.title}</a></dt>
+    <dd class={if count > 0 { status.tone }}>
+      "{count.with_commas()}"
+    </dd>
+    <dd class="wide-only">{hint}</dd>
+  </div>
+}
+
+fn columns_for(packs: Bool) -> List<Column> {
+  var columns: List<Column> = [
+    data_table.column("label", "Pallet"),
+    data_table.column("status", "Status", cell_class: "card-top"),
+    data_table.column("market", "Headed for", filter: true),
+    data_table.column("causes", "Spray responsible", cell_class: "wrap"),
+  ]
+  if packs {
+    columns.push(data_table.column("open", "Still open", cell_class: "wrap", has_data: false))
+  }
+
+  columns
+}
+
+view HoldTable(rows: List<Hold>, packs: Bool) {
+  live columns = columns_for(packs)
+  live table = data_table.table(rows, hold => hold.id, @columns, default_sort: "status")
+
+  <DataTable table={@table} label="Holds" class="holds">
+    view cell(hold, field) {
+      match field {
+        "label" if packs => <a href="/pallets/{hold.id}"><strong>{hold.label}</strong></a>
+        "label" => <strong>{hold.label}</strong>
+        "status" => <StatusBadge status={hold.status}/>
+        "market" => "{hold.market}"
+        "open" => <OpenMarkets names={hold.open_markets}/>
+        else => <Causes hold={hold}/>
+      }
+    }
+  </DataTable>
+}
+
+view Causes(hold: Hold) {
+  <div class="stack tight causes">
+    for i, finding in hold.findings key i {
+      <Explanation finding={finding} recorded_at={hold.recorded_at}/>
+    }
+  </div>
+}

@@ -1,0 +1,78 @@
+import test_tabs { css }
+import server/scenarios { becomes_true, kill, start, wait }
+import ./exporter { set_up }
+import ./main { play }
+import ./packing { recording }
+import ./sprays { spraying }
+import ./waits { set_wait }
+
+test "a spray that's reported late holds fruit that's already packed" with scenarios, test_tabs {
+  play(() => {
+    firm = set_up()
+    _ = firm.pat.send(recording("KP-1", firm.japan, [
+      (firm.east, "2027-02-25"),
+      (firm.north, "2027-02-25"),
+    ]))
+    _ = firm.pat.send(recording("KP-2", firm.china, [(firm.north, "2027-02-25")]))
+    _ = firm.pat.send(recording("KP-3", firm.japan, [(firm.north, "2027-02-14")]))
+    packhouse = firm.pat.open_tab("/")
+    expect packhouse.is_visible("Nothing is on hold.")
+
+    wait(1m)
+    orchard = firm.gina.open_tab("/blocks/{firm.north}", browser: "phone")
+    orchard.click("Log a spray")
+    orchard.type("Product used", "Copper")
+    orchard.type("Sprayed on", "2027-02-15")
+    orchard.click("Log spray")
+    expect orchard.is_visible("The spray is logged. It puts 1 packed pallet on the hold list.")
+
+    expect becomes_true(
+      15s,
+      () => packhouse.texts(css("tbody td")) == [
+        "KP-1",
+        "On hold",
+        "Japan",
+        "Copper on Riverbend · North, 15 Feb 2027 Picked 10 days later, on 25 Feb. The wait is 14 days. Reported after packing, by gina on 1 Mar 2027",
+        "China",
+      ],
+    )
+    expect packhouse.texts(css(".stats dt + dd")) == ["0", "1", "2", "0"]
+    expect packhouse.texts(css("nav .badge")) == ["1"]
+  })
+}
+
+test "each spray responsible is listed, but a grower sees only their own"
+    with scenarios, test_tabs {
+  play(() => {
+    firm = set_up()
+    _ = firm.gina.send(spraying(firm.north, firm.copper, "2027-02-15"))
+    _ = firm.hemi.send(spraying(firm.east, firm.oil, "2027-02-25"))
+    _ = firm.pat.send(recording("KP-1", firm.japan, [
+      (firm.north, "2027-02-25"),
+      (firm.east, "2027-02-25"),
+    ]))
+    _ = firm.pat.send(recording("KP-2", firm.japan, [
+      (firm.north, "2027-02-25"),
+      (firm.east, "2027-02-28"),
+    ]))
+    kill()
+    start([])
+    expect firm.pat.send(Server.holds.board()).holds.map(it => copy it.causes)
+      == ["Copper on Riverbend · North, Oil on Hilltop · East", "Copper on Riverbend · North"]
+    expect firm.hemi.open_tab("/holds").texts(css("tbody tr")) == [
+      "KP-1 On hold Japan Oil on Hilltop · East, 25 Feb 2027 Picked the same day, on 25 Feb. The wait is 3 days.",
+    ]
+  })
+}
+
+test "a changed wait holds and releases pallets that are already packed" with scenarios {
+  play(() => {
+    firm = set_up()
+    _ = firm.gina.send(spraying(firm.north, firm.copper, "2027-02-15"))
+    _ = firm.pat.send(recording("KP-1", firm.china, [(firm.north, "2027-02-25")]))
+    set_wait(firm.officer, firm.china, firm.copper, each(some(11), none))
+    expect firm.pat.send(Server.holds.count()) == 1
+    set_wait(firm.officer, firm.china, firm.copper, 10)
+    expect firm.pat.send(Server.holds.count()) == 0
+  })
+}
