@@ -39,13 +39,13 @@ const not_for_packers = """
   /_calls/* except /_calls/account/me /_calls/account/sign_in /_calls/account/change_password
   /_calls/reset/* /_calls/session /_calls/sign_out /_calls/waits/whole_table /_calls/waits/changes
   /_calls/blocks/choices /_calls/picking/* /_calls/sprays/diary /_calls/packing/* /_calls/pallets/*
-  /_calls/pallet_list/* /_calls/holds/*
+  /_calls/pallet_list/* /_calls/dispatch/* /_calls/holds/*
   """
 
 const not_for_growers = """
   /_calls/people/* /_calls/account/rename /_calls/waits/add /_calls/waits/update
   /_calls/blocks/add /_calls/blocks/update /_calls/blocks/growers /_calls/packing/* /_calls/pallets/*
-  /_calls/pallet_list/*
+  /_calls/pallet_list/* /_calls/dispatch/*
   """
 
 // This is called for each of two growers, on one server.

@@ -15,10 +15,11 @@ import server/saved_state
 import ./access
 import ./people
 import ./routes
+import ./rules
 import ./state { database }
 
-// Whatever shows a spray gets it from access.diary.
-claim never uses private_rows.read_as except [access.diary, state.State.rules]
+// Whatever shows a spray gets it from access.diary. The other two only say yes or no.
+claim never uses private_rows.read_as except [access.diary, rules.is_cleared, state.State.rules]
 
 fn main() {
   system.private_file_modes()  // so that this machine's other users can't read what it saves

@@ -5,13 +5,22 @@ import ../share/status { Status }
 import ./access
 import ./history
 import ./ledger { Ledger, Verdict }
-import ./records { Label }
+import ./records { Label, Pallet }
 import ./state { State }
 
 pub data Fruit { block_id: Text, block: Text, picked_on: Date }
 
+// What a decision about a pallet rests on. The page sends it back, and the decision is refused if
+// the pallet has been changed since, or if other sprays now hold it.
+pub data Position { id: Text, revision: Int, spray_ids: List<Text> }
+
+pub fn position(db: State, book: Ledger, id: Str, pallet: Pallet) -> Position {
+  spray_ids = book.holding(pallet).map(breach => copy breach.spray.id)
+  Position { id, revision: db.history.count_under(id), spray_ids }
+}
+
 pub data PalletPage {
-  id: Text,
+  position: Position,
   label: Label,
   market_id: Text,
   market: Text,
@@ -24,7 +33,7 @@ pub data PalletPage {
 export query one(user: User, db: State, id: Text) -> PalletPage {
   (pallet, book) = (access.pallet(db, user, id), Ledger(db, user))
   PalletPage {
-    id,
+    position: position(db, book, id, pallet),
     label: pallet.label,
     market_id: pallet.market_id,
     market: book.destination(pallet).name,

@@ -4,6 +4,7 @@ import server/http
 import ./account
 import ./account_mail
 import ./blocks
+import ./dispatch
 import ./holds
 import ./packing
 import ./pallet_list
@@ -26,6 +27,7 @@ pub fn config() -> http.Config {
 pub fn add(edit router: backend.Router) {
   account.add_routes(edit router)
   blocks.add_routes(edit router)
+  dispatch.add_routes(edit router)
   holds.add_routes(edit router)
   packing.add_routes(edit router)
   pallet_list.add_routes(edit router)

@@ -1,8 +1,9 @@
-// The longer conditions in `State.rules`. Each looks at one row that a change has touched, which is
-// none before it's added and after it's removed.
+// The longer conditions in `State.rules`. A row is none before it's added and after it's removed.
 import server/private_rows { Private }
+import server/store
 import ../share/roles { Role }
-import ./records { Pallet, Spray }
+import ./clearance
+import ./records { Market, Pallet, Pick, Spray }
 import ./state { State }
 
 pub fn may_write_diary(db: State, block_id: Str, user_id: Str, rank: Int) -> Bool {
@@ -35,4 +36,42 @@ pub fn is_packers_work(old_row: Pallet?, new_row: Pallet?) -> Bool {
   was.stage is :in_store
     and pallet.stage is not :cancelled
     and pallet == Pallet { ..was, market_id: pallet.market_id, stage: pallet.stage }
+}
+
+// Whether a change ships a pallet, or gives it a new destination.
+pub fn is_sent_on(old_row: Pallet?, pallet: Pallet) -> Bool {
+  was = old_row else return pallet.stage is :shipped
+  pallet.market_id != was.market_id or (pallet.stage is :shipped and was.stage is not :shipped)
+}
+
+// This reads the saved sprays itself, so that shipping doesn't depend on what any screen has
+// loaded.
+pub fn is_cleared(db: State, pallet: Pallet) -> Bool {
+  claim result
+    == (db.markets.row(pallet.market_id) is some(destination)
+      and every pick in pallet.picks { has_waited(db.sprays, pick, destination) })
+
+  market = db.markets.get(pallet.market_id) else return false
+  pallet.picks.all(pick => is_pick_cleared(db, pick, market))
+}
+
+fn is_pick_cleared(db: State, pick: Pick, market: Market) -> Bool {
+  claim result == has_waited(db.sprays, pick, market)
+
+  db.sprays.all().under(pick.block_id).values().all(stored => allows(stored, pick, market))
+}
+
+spec fn has_waited(
+  sprays: store.Table<(Text, Text), Private<Spray>>,
+  pick: Pick,
+  market: Market,
+) -> Bool {
+  every key: (Text, Text) {
+    if key.0 == pick.block_id and sprays.row(key) is some(stored) { allows(stored, pick, market) }
+  }
+}
+
+fn allows(stored: Private<Spray>, pick: Pick, market: Market) -> Bool {
+  stored.read(private_rows.read_as(stored.owner)) is some(spray)
+    and not clearance.is_too_soon(spray, market, pick.picked_on)
 }

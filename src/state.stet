@@ -102,6 +102,15 @@ pub State is saved_state.Stored {
     )
     proved require kept_pallets
 
+    only_cleared = pallets.all_changes(before.pallets, (_, old_row, new_row) => {
+      pallet = new_row else return true
+      not rules.is_sent_on(old_row, pallet) or rules.is_cleared(after, pallet)
+    })
+
+    kept_holds =
+      tx.keeps_rule("a pallet is shipped or redirected only where it's cleared", only_cleared)
+    proved require kept_holds
+
     nothing_removed = markets.all_changes(before.markets, (_, _, row) => row is not none)
       and products.all_changes(before.products, (_, _, row) => row is not none)
       and blocks.all_changes(before.blocks, (_, _, row) => row is not none)

@@ -1,7 +1,7 @@
 // These tests break each rule in `State.rules` on purpose. The mutations never do, so nothing else
 // would notice if a rule were weakened or removed.
 import ./clearance { date }
-import ./records { Pick, Remark, Stamp }
+import ./records { Days, Pick, Remark, Stamp }
 
 // Each person's id is the name of their role.
 fn stamp_of(role: Role) -> Stamp { Stamp { user_id: role.name, at: Moment.epoch() } }
@@ -38,10 +38,18 @@ fn pallet_picked(day: Str) -> Pallet {
 // It was picked four days after the copper spray.
 fn held_pallet() -> Pallet { pallet_picked("2027-02-05") }
 
+fn market_waiting(days: Days) -> Market {
+  var market = Market { name: "A market" }
+  market.set_wait("copper", days)
+  market
+}
+
 fn sample_state() -> State {
   var db = State {}
   db.products.insert("copper", Product { name: "Copper" })
-  db.markets.insert("japan", Market { name: "Japan" })
+  db.markets.insert("japan", market_waiting(14))
+  db.markets.insert("china", market_waiting(5))
+  db.markets.insert("fiji", market_waiting(4))
   db.blocks.insert("own", block_of("grower"))
   db.blocks.insert("other", block_of("neighbor"))
   put_spray(edit db, "own", copper_spray("old", :grower))
@@ -129,4 +137,11 @@ test "only an officer corrects a pallet, and each change is in its history" {
   expect who_may_save("held", Pallet { ..held_pallet(), stage: :cancelled }) == [:officer]
   expect who_may_save("held", pallet_picked("2027-02-25")) == [:officer]
   expect who_may((db, _) => db.pallets.put("held", pallet_picked("2027-02-25"))) == []
+}
+
+test "a pallet is shipped or redirected only where it's cleared" {
+  expect who_may_save("held", Pallet { ..held_pallet(), stage: :shipped }) == []
+  expect who_may_save("new", Pallet { ..held_pallet(), label: "KP-2", stage: :shipped }) == []
+  expect who_may_save("held", Pallet { ..held_pallet(), market_id: "china" }) == []
+  expect who_may_save("held", Pallet { ..held_pallet(), market_id: "fiji" }) == [:packer, :officer]
 }

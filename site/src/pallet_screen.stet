@@ -2,6 +2,7 @@
 import icons { Icon }
 import ../../share/dates
 import ../../src/pallets { PalletPage }
+import ./dispatch_buttons { DispatchButtons }
 import ./findings { Verdicts }
 import ./layout { Shell }
 import ./parts { History }
@@ -16,6 +17,7 @@ view PalletScreen(id: Text) at "/pallets/{id}" in Shell {
   </header>
   <div class="banner banner-{@pallet.status.name}">
     <hgroup role="status"><h2>{@pallet.status.title}</h2><p>{summary(@pallet)}</p></hgroup>
+    <DispatchButtons pallet={@pallet}/>
   </div>
   <div class="columns from-top">
     <section>

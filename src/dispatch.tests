@@ -1,0 +1,129 @@
+import tasks
+import test_tabs { css, role }
+import server/scenarios { anonymous, becomes_true, wait }
+import ../share/status { Status }
+import ./exporter { Exporter, set_up }
+import ./main { play }
+import ./packing { recording }
+import ./sprays { spraying }
+
+// Records a pallet for Japan, and returns its id.
+pub fn pack_north(firm: Exporter) -> Text {
+  firm.pat.send(recording("KP-1", firm.japan, [(firm.north, "2027-02-25")]))
+}
+
+// This closes Japan to that pallet, but not China.
+pub fn report_copper(firm: Exporter) {
+  _ = firm.gina.send(spraying(firm.north, firm.copper, "2027-02-15"))
+}
+
+pub fn seen_now(firm: Exporter, id: Str) -> Seen<Position> {
+  Seen.of(firm.pat.send(Server.pallets.one(id)).position)
+}
+
+pub fn status_of(firm: Exporter, id: Str) -> Status { firm.pat.send(Server.pallets.one(id)).status }
+
+const refusal =
+  "KP-1 isn't cleared for Japan, because of Copper on Riverbend · North on 15 Feb 2027."
+
+test "a held pallet is redirected to an open market, and shipped there" with scenarios, test_tabs {
+  play(() => {
+    firm = set_up()
+    report_copper(firm)
+    tab = firm.pat.open_tab("/pallets/{pack_north(firm)}")
+    expect not tab.is_visible("Ship to Japan")
+    tab.click("Redirect")
+    expect tab.texts(role(:menuitem)) == ["To China"]
+    tab.click("To China")
+    expect not tab.is_visible(role(:button, name: "Redirect"))
+    tab.click("Ship to China")
+    tab.set_network(:lost_reply(1))
+    tab.click("Ship it")
+    wait(20s)
+    expect tab.texts(css(".banner h2")) == ["Shipped"]
+    expect tab.texts(css(".history p")) == [
+      "Shipped to China.",
+      "Redirected from Japan, where it was on hold, to China.",
+      "Recorded for Japan, with Riverbend · North picked 25 Feb 2027.",
+    ]
+  })
+}
+
+test "nobody can ship a held pallet, or redirect one to a closed market" with scenarios {
+  play(() => {
+    firm = set_up()
+    id = pack_north(firm)
+    report_copper(firm)
+    caller = each(copy firm.pat, copy firm.officer)
+    expect caller.send(Server.dispatch.ship(seen_now(firm, id))) fails e and e.message == refusal
+    caller.send(Server.dispatch.redirect(seen_now(firm, id), firm.china))
+    expect caller.send(Server.dispatch.redirect(seen_now(firm, id), firm.japan)) fails e
+      and e.message == refusal
+  })
+}
+
+test "a spray that overtakes the packer's click stops the shipment" with scenarios, test_tabs {
+  play(() => {
+    firm = set_up()
+    tab = firm.pat.open_tab("/pallets/{pack_north(firm)}")
+    tab.click("Ship to Japan")
+    tab.set_network(:late_request(2s))
+    tab.click("Ship it")
+    report_copper(firm)
+    expect becomes_true(15s, () => tab.has_text(css("body"), refusal))
+    expect becomes_true(15s, () => tab.texts(css(".banner h2")) == ["On hold"])
+  })
+}
+
+test "a pallet isn't shipped to a market that the packer didn't see" with scenarios {
+  play(() => {
+    firm = set_up()
+    id = pack_north(firm)
+    seen = seen_now(firm, id)
+    firm.officer.send(Server.dispatch.redirect(seen, firm.china))
+    expect firm.pat.send(Server.dispatch.ship(seen)) fails e and e.code == "changed_elsewhere"
+  })
+}
+
+test "if a spray and a shipment race, the pallet ends up on the hold list" with scenarios {
+  play(() => {
+    firm = set_up()
+    id = pack_north(firm)
+    shipping = Server.dispatch.ship(seen_now(firm, id))
+    simulate(only: [], () => {
+      replies = tasks.map_index(2, i => {
+        if i == 0 {
+          firm.pat.post_call(shipping)
+        } else {
+          firm.gina.post_call(spraying(firm.north, firm.copper, "2027-02-15"))
+        }
+      })
+
+      expect status_of(firm, id)
+        == if replies[0].status() == 200 { Status.at_risk } else { Status.held }
+    })
+  })
+}
+
+test "a shipped pallet that's at risk can't be redirected off the list" with scenarios {
+  play(() => {
+    firm = set_up()
+    id = pack_north(firm)
+    firm.pat.send(Server.dispatch.ship(seen_now(firm, id)))
+    report_copper(firm)
+    expect firm.pat.send(Server.dispatch.redirect(seen_now(firm, id), firm.china)) fails e
+      and e.message == "KP-1 has already shipped."
+    expect status_of(firm, id) is :at_risk
+  })
+}
+
+test "growers and strangers can't ship or redirect" with scenarios {
+  play(() => {
+    firm = set_up()
+    seen = seen_now(firm, pack_north(firm))
+    for call in [Server.dispatch.ship(seen), Server.dispatch.redirect(seen, firm.china)] {
+      expect firm.gina.send(call) fails e and e.kind is :forbidden
+      expect anonymous().send(call) fails e and e.kind is :signed_out
+    }
+  })
+}
