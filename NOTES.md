@@ -40,3 +40,4 @@ The brief is silent on these. Each has the answer that the app gives today.
 - A grower who has blocks can't be given another role. If a block changes hands, its diary goes with it.
 - A pallet that isn't cleared can still be recorded, and goes straight on hold.
 - A label has up to 30 letters, digits and hyphens. Labels that differ only in capitals or hyphens are the same. A pallet has up to 100 pickings.
+- A grower can report a spray as a mistake once. It counts until the officer strikes it out. A wrong date or product is put right by logging the spray again.

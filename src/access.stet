@@ -1,7 +1,7 @@
 // Who may see and do what. Queries and mutations ask here, and don't test the user themselves.
 import calls
 import server/backend { User }
-import server/private_rows
+import server/private_rows { Private, Reader }
 import ../share/roles { Role }
 import ./records { Block, Pallet, Spray }
 import ./state { State }
@@ -50,14 +50,27 @@ pub fn blocks(db: State, user: User) -> Map<Text, Block> {
 
 // ## Sprays
 
-pub fn diary(db: State, user: User, block_id: Str) -> List<Spray> {
+pub fn reader(db: State, user: User, block_id: Str) -> Reader {
   // A grower reads only the diaries of their own blocks.
-  claim if succeeds and user.role == Role.grower.rank {
-    db.blocks.row(block_id)?.grower_id == user.id
-  }
+  claim if succeeds and user.role == Role.grower.rank { db.blocks.row(result.owner)?.grower_id == user.id }
 
   _ = block(db, user, block_id)
-  db.diary(private_rows.read_as(block_id))
+  private_rows.read_as(block_id)
+}
+
+pub fn diary(db: State, user: User, block_id: Str) -> List<Spray> {
+  allowed_reader = reader(db, user, block_id)
+  db.sprays.all().under(block_id).values().map(stored => open(stored, allowed_reader))
+}
+
+pub fn spray(db: State, user: User, block_id: Str, id: Str) -> Spray {
+  allowed_reader = reader(db, user, block_id)
+  stored = db.sprays.get((block_id, id)) else fail calls.not_found("There's no such spray.")
+  open(stored, allowed_reader)
+}
+
+fn open(stored: Private<Spray>, allowed_reader: Reader) -> Spray {
+  copy (stored.read(allowed_reader) else panic("a spray is saved under the block that owns it"))
 }
 
 // ## Pallets

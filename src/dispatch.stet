@@ -1,7 +1,6 @@
 // Sending a pallet on its way. There's no way round a hold here, whoever is asking.
 import calls { Seen }
 import server/backend { Tx, User }
-import ../share/dates
 import ./access
 import ./history
 import ./ledger { Ledger }
@@ -60,12 +59,7 @@ pub fn pallet_in_store(db: State, user: User, id: Str) -> Pallet {
 }
 
 fn why_not_cleared(db: State, book: Ledger, pallet: Pallet) -> Text {
-  causes = book.holding(pallet).map(breach => {
-    (product, block) =
-      (db.product_name(breach.spray.product_id), db.block_title(breach.pick.block_id))
-    Text("{product} on {block} on {dates.long(breach.spray.sprayed_on)}")
-  })
-
+  causes = book.holding(pallet).map(breach => db.spray_title(breach.pick.block_id, breach.spray))
   reason = Set.of(causes).into_list().join(" and ")
   "{pallet.label} isn't cleared for {book.destination(pallet).name}, because of {reason}."
 }

@@ -18,8 +18,8 @@ import ./routes
 import ./rules
 import ./state { database }
 
-// Whatever shows a spray gets it from access.diary. The other two only say yes or no.
-claim never uses private_rows.read_as except [access.diary, rules.is_cleared, state.State.rules]
+// Whatever shows a spray goes through access.reader. The other two only say yes or no.
+claim never uses private_rows.read_as except [access.reader, rules.is_cleared, state.State.rules]
 
 fn main() {
   system.private_file_modes()  // so that this machine's other users can't read what it saves

@@ -43,7 +43,7 @@ pub fn Block.title(self) -> Text { "{@orchard.trim()} · {@name.trim()}" }
 pub data Remark { reason: Reason, stamp: Stamp }
 
 // A spray that its grower says is a mistake is queried. It counts until an officer strikes it out.
-pub type Standing = logged | queried(Remark) | struck_out(Remark)
+pub type Standing = logged | queried(Remark) | upheld(Remark) | struck_out(Remark)
 
 // One use of a product on a block.
 pub data Spray {

@@ -12,6 +12,7 @@ import ./pallets
 import ./people
 import ./picking
 import ./reset
+import ./spray_review
 import ./sprays
 import ./state { database }
 import ./waits
@@ -35,6 +36,7 @@ pub fn add(edit router: backend.Router) {
   people.add_routes(edit router)
   picking.add_routes(edit router)
   reset.add_routes(edit router)
+  spray_review.add_routes(edit router)
   sprays.add_routes(edit router)
   waits.add_routes(edit router)
   backend.add_sign_out(edit router, database)

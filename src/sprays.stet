@@ -9,7 +9,7 @@ import ./access
 import ./calendar
 import ./history
 import ./holds
-import ./records { Note, Spray }
+import ./records { Note, Remark, Spray }
 import ./rules
 import ./state { State }
 
@@ -18,6 +18,9 @@ const max_age_in_years = 2
 
 pub data NewSpray { block_ids: List<Text>, product_id: Text, sprayed_on: Date, note: Note = "" }
 
+// A spray's standing, without its remark.
+pub type Mark = logged | queried | upheld | struck_out
+
 // `logged` has the grower's note as its text.
 pub data SprayRow {
   key id: Text,
@@ -25,6 +28,8 @@ pub data SprayRow {
   product: Text,
   sprayed_on: Date,
   logged: history.Line,
+  mark: Mark,
+  remark: history.Line?,
 }
 
 pub SprayRow is fields.Fields
@@ -34,12 +39,21 @@ export query diary(user: User, db: State, block_id: Text) -> List<SprayRow> {
 }
 
 fn row_for(db: State, block_id: Str, spray: Spray) -> SprayRow {
+  (mark, remark): (Mark, Remark?) = match spray.standing {
+    :logged => (:logged, none)
+    :queried(why) => (:queried, why)
+    :upheld(why) => (:upheld, why)
+    :struck_out(why) => (:struck_out, why)
+  }
+
   SprayRow {
     id: spray.id,
     block_id,
     product: db.product_name(spray.product_id),
     sprayed_on: spray.sprayed_on,
     logged: history.line(db, spray.note, spray.logged),
+    mark,
+    remark: remark.map(why => history.line(db, why.reason, why.stamp)),
   }
 }
 

@@ -1,9 +1,10 @@
 // What the server saves, and the rules that it follows. Rows are held in memory, and each change is
 // synced to a log on disk before the reply is sent.
 import server/members
-import server/private_rows { Private, Reader }
+import server/private_rows { Private }
 import server/saved_state
 import server/store
+import ../share/dates
 import ../share/roles { Role }
 import ./records { Block, Entry, Market, Name, Pallet, Product, Spray }
 import ./rules
@@ -131,7 +132,7 @@ fn has_new_entry(before: State, after: State, subject: Str) -> Bool {
   after.history.count_under(subject) > before.history.count_under(subject)
 }
 
-// ## Reading rows
+// ## What rows are called
 
 pub fn State.product_name(self, id: Str) -> Text {
   @products.get(id)?.name else panic("a product is never removed")
@@ -141,9 +142,7 @@ pub fn State.block_title(self, id: Str) -> Text {
   @blocks.get(id)?.title() else panic("a block is never removed")
 }
 
-// Every spray on the block that the reader is for.
-pub fn State.diary(self, reader: Reader) -> List<Spray> {
-  @sprays.all().under(reader.owner).values().map(stored => {
-    copy (stored.read(reader) else panic("a spray is saved under the block that owns it"))
-  })
+pub fn State.spray_title(self, block_id: Str, spray: Spray) -> Text {
+  (product, block) = (@product_name(spray.product_id), @block_title(block_id))
+  "{product} on {block} on {dates.long(spray.sprayed_on)}"
 }

@@ -26,7 +26,7 @@ view BlockScreen(id: Text) at "/blocks/{id}" in Shell {
     <LogSprayButton me={@me} block_id={id}/>
   </header>
   <PickingCalendar openings={@block.openings} today={@me.today}/>
-  <Diary rows={@rows}/>
+  <Diary rows={@rows} me={@me}/>
   if @is_editing {
     <EditBlockDialog id={id} details={@block.details} on.close={@is_editing = false}/>
   }

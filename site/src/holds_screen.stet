@@ -4,6 +4,7 @@ import extra/data_table { Column, DataTable }
 import ../../share/status { Status }
 import ../../src/account
 import ../../src/holds { Board, Hold }
+import ./attention { Attention }
 import ./findings { Explanation, OpenMarkets, StatusBadge }
 import ./layout { Shell }
 
@@ -31,6 +32,7 @@ view HoldsScreen() at "/holds" in Shell {
     }
   </header>
   if @packs { <Totals board={@board}/> }
+  if @me.may.has(:manage) { <Attention/> }
   if @board.holds.is_empty() {
     <div class="empty"><Icon name={icons.circle_check}/><p>"Nothing is on hold."</p></div>
   } else {

@@ -8,6 +8,7 @@ import widgets/dialog
 import ../../share/dates
 import ../../src/blocks { Choice }
 import ../../src/history { Line }
+import ../../src/records { Reason }
 
 // An input and its label. If what's typed is refused, Stet puts the reason after the label, inside
 // the div.
@@ -59,6 +60,26 @@ pub view DialogButtons(accept: Str, on.cancel) {
     <button type="button" on.click={on.cancel()}>"Cancel"</button>
     <button class="primary">{accept}</button>
   </footer>
+}
+
+// Asks why, before a step that's kept on record.
+pub view ReasonDialog(title: Str, effect: Str, accept: Str, on.send: Reason, on.close) {
+  fn send(reason: Reason) {
+    await on.send(reason)
+    await on.close()
+  }
+
+  <FormDialog title={title} on.close={on.close()}>
+    <form on.submit={await send(form)}>
+      <p class="muted">{effect}</p>
+      <ReasonField/>
+      <DialogButtons accept={accept} on.cancel={on.close()}/>
+    </form>
+  </FormDialog>
+}
+
+pub view ReasonField() {
+  <div><label>"For the record" <textarea name="reason" placeholder="What happened, and why?" required></textarea></label></div>
 }
 
 pub view History(lines: [Line]) {

@@ -1,0 +1,70 @@
+import test_tabs { BrowserTab, css }
+import server/scenarios
+import ./dispatch { pack_north, report_copper, status_of }
+import ./exporter { set_up }
+import ./main { play }
+import ./sprays
+
+pub fn give_reason(tab: BrowserTab, button: Str, reason: Str) {
+  tab.click(button)
+  tab.type("For the record", reason)
+  tab.click(css("dialog .primary"))
+}
+
+test "a mistaken spray holds its pallets until the officer strikes it out"
+    with scenarios, test_tabs {
+  play(() => {
+    firm = set_up()
+    id = pack_north(firm)
+    report_copper(firm)
+    orchard = firm.gina.open_tab("/blocks/{firm.north}", browser: "phone")
+    expect not orchard.is_visible("Strike out")
+    give_reason(orchard, "Report a mistake", "It was South.")
+    expect status_of(firm, id) is :held
+
+    office = firm.officer.open_tab("/holds")
+    office.click("Copper on Riverbend · North on 15 Feb 2027")
+    give_reason(office, "Strike out", "The GPS log agrees.")
+    expect office.texts(css(".diary .two-lines"))
+      == ["Copper Struck out Compliance, 1 Mar 2027: “The GPS log agrees.”"]
+    expect status_of(firm, id) is :cleared
+    expect firm.officer.send(Server.spray_review.waiting()).is_empty()
+  })
+}
+
+test "a spray that the officer lets stand goes on counting" with scenarios, test_tabs {
+  play(() => {
+    firm = set_up()
+    id = pack_north(firm)
+    report_copper(firm)
+    spray_id = copy firm.gina.send(Server.sprays.diary(firm.north))[0].id
+    reporting = Server.spray_review.report_mistake(firm.north, spray_id, "It was South.")
+    firm.gina.send(reporting)
+    give_reason(firm.officer.open_tab("/blocks/{firm.north}"), "Let it stand", "It was North.")
+    expect status_of(firm, id) is :held
+    expect firm.officer.send(Server.spray_review.waiting()).is_empty()
+    expect firm.gina.send(reporting) fails e
+      and e.message == "That spray has already been reported."
+  })
+}
+
+test "only an officer decides on a spray, and only once" with scenarios {
+  play(() => {
+    firm = set_up()
+    report_copper(firm)
+    id = copy firm.gina.send(Server.sprays.diary(firm.north))[0].id
+    reporting = Server.spray_review.report_mistake(firm.north, id, "Why not.")
+    striking = Server.spray_review.strike_out(firm.north, id, "Why not.")
+    upholding = Server.spray_review.uphold(firm.north, id, "Why not.")
+    expect firm.hemi.send(reporting) fails e and e.kind is :not_found
+    expect firm.pat.send(reporting) fails e and e.kind is :forbidden
+    for caller in [copy firm.gina, copy firm.pat] {
+      expect caller.send(striking) fails e and e.kind is :forbidden
+      expect caller.send(upholding) fails e and e.kind is :forbidden
+    }
+
+    firm.officer.send(striking)
+    expect firm.officer.send(upholding) fails e
+      and e.message == "That spray has already been struck out."
+  })
+}
