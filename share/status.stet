@@ -1,11 +1,12 @@
 // Where a pallet stands with the market that it's headed for.
 
-pub table Status | title: Str         | tone: Literal {
-  at_risk        | "Shipped, at risk" | "danger"
-  held           | "On hold"          | "warning"
-  cleared        | "Cleared"          | "success"
-  shipped        | "Shipped"          | "hue-1"
-  cancelled      | "Cancelled"        | "muted"
+pub table Status | title: Str             | tone: Literal {
+  at_risk        | "Shipped, at risk"     | "danger"
+  held           | "On hold"              | "warning"
+  cleared        | "Cleared"              | "success"
+  shipped        | "Shipped"              | "hue-1"
+  followed_up    | "Shipped, followed up" | "muted"
+  cancelled      | "Cancelled"            | "muted"
 }
 
 // Whether a pallet belongs on the hold list.

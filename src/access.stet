@@ -52,7 +52,9 @@ pub fn blocks(db: State, user: User) -> Map<Text, Block> {
 
 pub fn reader(db: State, user: User, block_id: Str) -> Reader {
   // A grower reads only the diaries of their own blocks.
-  claim if succeeds and user.role == Role.grower.rank { db.blocks.row(result.owner)?.grower_id == user.id }
+  claim if succeeds and user.role == Role.grower.rank {
+    db.blocks.row(result.owner)?.grower_id == user.id
+  }
 
   _ = block(db, user, block_id)
   private_rows.read_as(block_id)

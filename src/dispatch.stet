@@ -49,7 +49,7 @@ export mutation redirect(
   db.pallets.put(id, redirected)
 }
 
-pub fn pallet_in_store(db: State, user: User, id: Str) -> Pallet {
+fn pallet_in_store(db: State, user: User, id: Str) -> Pallet {
   pallet = access.pallet(db, user, id)
   match pallet.stage {
     :in_store => pallet

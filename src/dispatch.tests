@@ -44,7 +44,7 @@ test "a held pallet is redirected to an open market, and shipped there" with sce
     expect tab.texts(css(".history p")) == [
       "Shipped to China.",
       "Redirected from Japan, where it was on hold, to China.",
-      "Recorded for Japan, with Riverbend · North picked 25 Feb 2027.",
+      "Recorded as KP-1 for Japan, with Riverbend · North picked 25 Feb 2027.",
     ]
   })
 }

@@ -78,6 +78,7 @@ pub fn Ledger.status(self, pallet: Pallet) -> Status {
     :cancelled => :cancelled
     :in_store => if holding.is_empty() { :cleared } else { :held }
     :shipped if holding.is_empty() => :shipped
+    :shipped if holding.all(it => pallet.followed_up.has(it.spray.id)) => :followed_up
     :shipped => :at_risk
   }
 }

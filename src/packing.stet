@@ -18,6 +18,15 @@ pub data PickEntry { key row: Int, block_id: Text?, picked_on: Date }
 
 pub data Contents { label: Label, picks: List<PickEntry> }
 
+pub fn contents(pallet: Pallet) -> Contents {
+  var picks = List<PickEntry>()
+  for row, pick in pallet.picks {
+    picks.push(PickEntry { row, block_id: pick.block_id, picked_on: pick.picked_on })
+  }
+
+  Contents { label: pallet.label, picks }
+}
+
 export query markets(user: User, db: State) -> List<Choice> {
   access.permit(user, :pack)
   db.markets.all().to_map().map((id, market) => Choice { id, name: market.name })
@@ -34,17 +43,18 @@ export mutation record(
   user: User,
   edit db: State,
   edit tx: Tx,
-  contents: Contents,
+  entered: Contents,
   market_id: Text,
 ) -> Text {
   access.permit(user, :pack)
   market = chosen_market(db, market_id)
-  picks = checked_picks(db, contents.picks, calendar.day_of(tx.now))
+  picks = checked_picks(db, entered.picks, calendar.day_of(tx.now))
   id = tx.new_id()
-  check_label_is_free(db, id, contents.label)
-  history.add(edit db, edit tx, id, "Recorded for {market.name}, with {describe(db, picks)}.")
+  check_label_is_free(db, id, entered.label)
+  text: Text = "Recorded as {entered.label} for {market.name}, with {describe(db, picks)}."
+  history.add(edit db, edit tx, id, text)
   db.pallets.insert(id, Pallet {
-    label: contents.label,
+    label: entered.label,
     picks,
     market_id,
     recorded: history.stamp(tx),

@@ -5,6 +5,7 @@ import ../share/status { Status }
 import ./access
 import ./history
 import ./ledger { Ledger, Verdict }
+import ./packing { Contents }
 import ./records { Label, Pallet }
 import ./state { State }
 
@@ -25,6 +26,7 @@ pub data PalletPage {
   market_id: Text,
   market: Text,
   status: Status,
+  contents: Contents,
   fruit: List<Fruit>,
   verdicts: List<Verdict>,
   history: List<history.Line>,
@@ -38,6 +40,7 @@ export query one(user: User, db: State, id: Text) -> PalletPage {
     market_id: pallet.market_id,
     market: book.destination(pallet).name,
     status: book.status(pallet),
+    contents: packing.contents(pallet),
     fruit: pallet.picks.map(pick => Fruit {
       block_id: pick.block_id,
       block: db.block_title(pick.block_id),

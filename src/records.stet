@@ -75,4 +75,7 @@ pub data Pallet {
   market_id: Text,
   recorded: Stamp,
   stage: Stage = :in_store,
+
+  // The ids of the sprays that an officer has dealt with since the pallet shipped.
+  followed_up: List<Text> = [],
 }

@@ -4,6 +4,7 @@ import server/http
 import ./account
 import ./account_mail
 import ./blocks
+import ./corrections
 import ./dispatch
 import ./holds
 import ./packing
@@ -28,6 +29,7 @@ pub fn config() -> http.Config {
 pub fn add(edit router: backend.Router) {
   account.add_routes(edit router)
   blocks.add_routes(edit router)
+  corrections.add_routes(edit router)
   dispatch.add_routes(edit router)
   holds.add_routes(edit router)
   packing.add_routes(edit router)

@@ -26,7 +26,8 @@ test "a grower logs one spray on two blocks, and a lost reply doesn't double it"
     tab.set_network(:lost_reply(1))
     tab.click("Log spray")
     wait(20s)
-    expect tab.texts(css(".diary tbody tr")) == ["Copper Light wind 20 Feb 2027 1 Mar 2027 by gina"]
+    expect tab.texts(css(".diary tbody tr"))
+      == ["Copper Light wind 20 Feb 2027 1 Mar 2027 by gina Report a mistake"]
     expect firm.gina.send(Server.sprays.diary(firm.south)).size == 1
   })
 }

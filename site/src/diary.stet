@@ -7,10 +7,10 @@ import ../../src/spray_review
 import ../../src/sprays { SprayRow }
 import ./parts { ReasonDialog }
 
-table Step | title: Str | effect: Str {
-  report | "Report a mistake" | "It counts until a compliance officer strikes it out."
-  strike_out | "Strike out" | "It stays in the diary, but will no longer hold any pallet."
-  uphold | "Let it stand" | "It goes on counting, and the grower will see your reason."
+table Step   | title: Str         | effect: Str {
+  report     | "Report a mistake" | "It counts until a compliance officer strikes it out."
+  strike_out | "Strike out"       | "It stays in the diary, but will no longer hold any pallet."
+  uphold     | "Let it stand"     | "It goes on counting, and the grower will see your reason."
 }
 
 fn steps_for(spray: SprayRow, me: Me) -> List<Step> {
@@ -33,27 +33,39 @@ pub view Diary(rows: List<SprayRow>, me: Me) {
 
   <section class="diary">
     <h2>"Spray diary"</h2>
-    <data_table.Table table={@table} label="Spray diary" empty="No sprays have been logged on this block.">
+    <data_table.Table
+      table={@table}
+      label="Spray diary"
+      empty="No sprays have been logged on this block."
+    >
       view cell(spray, field) {
         match field {
           "product" => <Product spray={spray}/>
           "sprayed_on" => "{dates.long(spray.sprayed_on)}"
           "logged.at" => "{parts.day_of(spray.logged.at)} by {spray.logged.author}"
           else => for step in steps_for(spray, me) key step {
-            <button class="ghost small screen-only" on.click={@asking = (step, spray)}>{step.title}</button>
+            <button class="ghost small screen-only" on.click={@asking = (step, spray)}>
+              {step.title}
+            </button>
           }
         }
       }
     </data_table.Table>
     if rows.size > 10 { <data_table.Footer table={@table}/> }
   </section>
-  if @asking is some((step, spray)) { <StepDialog step={step} spray={spray} on.close={@asking = none}/> }
+  if @asking is some((step, spray)) {
+    <StepDialog step={step} spray={spray} on.close={@asking = none}/>
+  }
 }
 
 view Product(spray: SprayRow) {
   <div class="two-lines">
     <div class="row tight">
-      if spray.mark is :struck_out { <del>{spray.product}</del> } else { <strong>{spray.product}</strong> }
+      if spray.mark is :struck_out {
+        <del>{spray.product}</del>
+      } else {
+        <strong>{spray.product}</strong>
+      }
       match spray.mark {
         :logged => {}
         :queried => <span class="badge warning">"Reported as a mistake"</span>
@@ -62,7 +74,9 @@ view Product(spray: SprayRow) {
       }
     </div>
     if not spray.logged.text.is_blank() { <small>{spray.logged.text}</small> }
-    if spray.remark is some(remark) { <small>"{remark.author}, {parts.day_of(remark.at)}: “{remark.text}”"</small> }
+    if spray.remark is some(remark) {
+      <small>"{remark.author}, {parts.day_of(remark.at)}: “{remark.text}”"</small>
+    }
   </div>
 }
 
@@ -75,5 +89,11 @@ view StepDialog(step: Step, spray: SprayRow, on.close) {
     }
   }
 
-  <ReasonDialog title="{spray.product} on {dates.long(spray.sprayed_on)}" effect={step.effect} accept={step.title} on.send={await send(value)} on.close={on.close()}/>
+  <ReasonDialog
+    title="{spray.product} on {dates.long(spray.sprayed_on)}"
+    effect={step.effect}
+    accept={step.title}
+    on.send={await send(value)}
+    on.close={on.close()}
+  />
 }

@@ -1,13 +1,16 @@
 // One pallet: where it may go, what's in it, and what has happened to it.
 import icons { Icon }
 import ../../share/dates
+import ../../src/account
 import ../../src/pallets { PalletPage }
+import ./correction_forms { OfficerButtons }
 import ./dispatch_buttons { DispatchButtons }
 import ./findings { Verdicts }
 import ./layout { Shell }
 import ./parts { History }
 
 view PalletScreen(id: Text) at "/pallets/{id}" in Shell {
+  live me = await Server.account.me()
   live pallet = await Server.pallets.one(id)
 
   <title>"Pallet {@pallet.label}"</title>
@@ -18,16 +21,19 @@ view PalletScreen(id: Text) at "/pallets/{id}" in Shell {
   <div class="banner banner-{@pallet.status.name}">
     <hgroup role="status"><h2>{@pallet.status.title}</h2><p>{summary(@pallet)}</p></hgroup>
     <DispatchButtons pallet={@pallet}/>
+    if @me.may.has(:manage) { <OfficerButtons pallet={@pallet}/> }
   </div>
   <div class="columns from-top">
-    <section>
-      <h2>"Markets"</h2>
-      <Verdicts
-        verdicts={@pallet.verdicts}
-        destination_id={@pallet.market_id}
-        recorded_at={@pallet.history.last()?.at}
-      />
-    </section>
+    if @pallet.status is not :cancelled {
+      <section>
+        <h2>"Markets"</h2>
+        <Verdicts
+          verdicts={@pallet.verdicts}
+          destination_id={@pallet.market_id}
+          recorded_at={@pallet.history.last()?.at}
+        />
+      </section>
+    }
     <div class="stack">
       <FruitList pallet={@pallet}/>
       <History lines={@pallet.history}/>
@@ -41,6 +47,7 @@ fn summary(pallet: PalletPage) -> Text {
     :held => "It can't ship to {pallet.market}."
     :shipped => "It has left for {pallet.market}, and is still cleared."
     :at_risk => "It has left for {pallet.market}, and is no longer cleared."
+    :followed_up => "It isn't cleared for {pallet.market}, and an officer has dealt with that."
     :cancelled => "It won't be shipped."
   }
 }

@@ -79,7 +79,12 @@ pub view ReasonDialog(title: Str, effect: Str, accept: Str, on.send: Reason, on.
 }
 
 pub view ReasonField() {
-  <div><label>"For the record" <textarea name="reason" placeholder="What happened, and why?" required></textarea></label></div>
+  <div>
+    <label>
+      "For the record"
+      <textarea name="reason" placeholder="What happened, and why?" required></textarea>
+    </label>
+  </div>
 }
 
 pub view History(lines: [Line]) {

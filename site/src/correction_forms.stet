@@ -1,0 +1,66 @@
+// The officer's buttons and forms for a pallet.
+import calls
+import editing { Draft }
+import icons { Icon }
+import widgets/menus
+import ../../share/decisions { Decision }
+import ../../src/corrections
+import ../../src/pallets { PalletPage }
+import ./pallet_form { ContentsFields }
+import ./parts { DialogButtons, FormDialog, ReasonDialog, ReasonField }
+
+table effect(decision: Decision) -> Str {
+  :follow_up       => "Say what was done, such as a recall. It leaves the hold list, unless another spray turns up."
+  :return_to_store => "Use this if it has come back, or was marked as shipped or cancelled by mistake."
+  :cancel          => "Use this if it was broken down, dumped or recorded by mistake. It can't then be shipped."
+}
+
+pub view OfficerButtons(pallet: PalletPage) {
+  live deciding = calls.deciding_on(pallet.position)
+  var asking: Decision? = none
+  var is_correcting = false
+
+  if decisions.applies(:follow_up, pallet.status) {
+    <button class="primary" on.click={@asking = :follow_up}>{Decision.follow_up.title}</button>
+  }
+  <menus.Menu class="icon" aria-label="More">
+    view label() { <Icon name={icons.ellipsis}/> }
+    <menus.MenuItem on.click={@is_correcting = true}>"Correct its label or fruit"</menus.MenuItem>
+    for decision in [Decision.return_to_store, Decision.cancel] key decision {
+      if not decisions.applies(decision, pallet.status) { continue }
+      <menus.MenuItem on.click={@asking = decision}>{decision.title}</menus.MenuItem>
+    }
+  </menus.Menu>
+
+  if @is_correcting {
+    <CorrectionDialog pallet={pallet} on.close={@is_correcting = false}/>
+  }
+  if @asking is some(decision) {
+    <ReasonDialog
+      title="Pallet {pallet.label}"
+      effect={effect(decision)}
+      accept={decision.title}
+      on.send={await Server.corrections.decide(@deciding.seen, decision, value)}
+      on.close={@asking = none}
+    />
+  }
+}
+
+view CorrectionDialog(pallet: PalletPage, on.close) {
+  var draft = Draft.of(pallet.contents)
+
+  <FormDialog title="Correct {pallet.label}" on.close={on.close()}>
+    <form
+      edits={edit @draft}
+      key={pallet.position.id}
+      on.submit={
+        await Server.corrections.correct(pallet.position.id, form)
+        on.close()
+      }
+    >
+      <ContentsFields contents={edit @draft}/>
+      <ReasonField/>
+      <DialogButtons accept="Save correction" on.cancel={on.close()}/>
+    </form>
+  </FormDialog>
+}

@@ -1,0 +1,92 @@
+import test_tabs { css }
+import server/scenarios
+import ./dispatch { pack_north, report_copper, seen_now, status_of }
+import ./exporter { set_up }
+import ./holds
+import ./main { play }
+import ./packing { contents_of, recording }
+import ./spray_review { give_reason }
+import ./sprays { spraying }
+
+test "the officer corrects a picking date, and the history keeps both" with scenarios, test_tabs {
+  play(() => {
+    firm = set_up()
+    report_copper(firm)
+    tab = firm.officer.open_tab("/pallets/{pack_north(firm)}")
+    tab.click("More")
+    tab.click("Correct its label or fruit")
+    tab.type("Block 1 picked on", "2027-03-01")
+    tab.type("For the record", "The bin card says 1 March.")
+    tab.click("Save correction")
+    expect tab.texts(css(".banner h2")) == ["Cleared"]
+    expect tab.texts(css(".history p")) == [
+      "Corrected to KP-1, with Riverbend · North picked 1 Mar 2027: “The bin card says 1 March.”",
+      "Recorded as KP-1 for Japan, with Riverbend · North picked 25 Feb 2027.",
+    ]
+  })
+}
+
+test "a packer can't lift a hold by editing, cancelling or recording again"
+    with scenarios, test_tabs {
+  play(() => {
+    firm = set_up()
+    id = pack_north(firm)
+    report_copper(firm)
+    expect not firm.pat.open_tab("/pallets/{id}").is_visible("More")
+
+    change = Edit.of(
+      contents_of("KP-1", [(firm.north, "2027-02-25")]),
+      contents_of("KP-1", [(firm.north, "2027-03-01")]),
+    )
+    expect firm.pat.send(Server.corrections.correct(id, change, "Typo.")) fails e
+      and e.kind is :forbidden
+    for decision in Decision.all {
+      expect firm.pat.send(Server.corrections.decide(seen_now(firm, id), decision, "Typo.")) fails e
+        and e.kind is :forbidden
+    }
+
+    expect firm.pat.send(recording("KP1", firm.japan, [(firm.north, "2027-03-01")])) fails e
+      and e.message == "Pallet KP-1 has already been recorded."
+    expect status_of(firm, id) is :held
+  })
+}
+
+test "a cancelled pallet can't ship, and is held again if it's brought back"
+    with scenarios, test_tabs {
+  play(() => {
+    firm = set_up()
+    id = pack_north(firm)
+    report_copper(firm)
+    tab = firm.officer.open_tab("/pallets/{id}")
+    tab.click("More")
+    give_reason(tab, "Cancel pallet", "Broken down.")
+    expect firm.pat.send(Server.holds.count()) == 0 and tab.count(css(".verdicts")) == 0
+    expect firm.pat.send(Server.dispatch.ship(seen_now(firm, id))) fails e
+      and e.message == "KP-1 has been cancelled."
+    tab.click("More")
+    give_reason(tab, "Return to store", "That was KP-7.")
+    expect status_of(firm, id) is :held
+    expect firm.officer.send(
+      Server.corrections.decide(seen_now(firm, id), :follow_up, "It's fine.")
+    ) fails e and e.message == "That can't be done to a pallet whose status is “On hold”."
+  })
+}
+
+test "a follow-up covers only the sprays that the officer saw" with scenarios, test_tabs {
+  play(() => {
+    firm = set_up()
+    id = pack_north(firm)
+    firm.pat.send(Server.dispatch.ship(seen_now(firm, id)))
+    report_copper(firm)
+    give_reason(firm.officer.open_tab("/pallets/{id}"), "Record a follow-up", "Told the importer.")
+    expect status_of(firm, id) is :followed_up and firm.pat.send(Server.holds.count()) == 0
+
+    _ = firm.gina.send(spraying(firm.north, firm.oil, "2027-02-24"))
+    expect status_of(firm, id) is :at_risk
+    stale = seen_now(firm, id)
+    _ = firm.gina.send(spraying(firm.north, firm.oil, "2027-02-23"))
+    expect firm.officer.send(
+      Server.corrections.decide(stale, :follow_up, "Told them again.")
+    ) fails e and e.code == "changed_elsewhere"
+  })
+}
