@@ -45,7 +45,7 @@ const not_for_packers = """
 const not_for_growers = """
   /_calls/people/* /_calls/account/rename /_calls/waits/add /_calls/waits/update
   /_calls/spray_review/waiting /_calls/spray_review/strike_out /_calls/spray_review/uphold
-  /_calls/corrections/* /_calls/blocks/add /_calls/blocks/update /_calls/blocks/growers /_calls/packing/* /_calls/pallets/*
+  /_calls/sample/* /_calls/corrections/* /_calls/blocks/add /_calls/blocks/update /_calls/blocks/growers /_calls/packing/* /_calls/pallets/*
   /_calls/pallet_list/* /_calls/dispatch/*
   """
 

@@ -47,24 +47,19 @@ export mutation record(
   market_id: Text,
 ) -> Text {
   access.permit(user, :pack)
-  market = chosen_market(db, market_id)
+  if not db.markets.has(market_id) { fail calls.invalid("Choose a market.", field: "market_id") }
   picks = checked_picks(db, entered.picks, calendar.day_of(tx.now))
   id = tx.new_id()
   check_label_is_free(db, id, entered.label)
-  text: Text = "Recorded as {entered.label} for {market.name}, with {describe(db, picks)}."
-  history.add(edit db, edit tx, id, text)
-  db.pallets.insert(id, Pallet {
-    label: entered.label,
-    picks,
-    market_id,
-    recorded: history.stamp(tx),
-  })
-
+  pallet = Pallet { label: entered.label, picks, market_id, recorded: history.stamp(tx) }
+  history.add(edit db, edit tx, id, first_entry(db, pallet))
+  db.pallets.insert(id, pallet)
   id
 }
 
-fn chosen_market(db: State, id: Str) -> Market {
-  db.markets.get(id) else fail calls.invalid("Choose a market.", field: "market_id")
+pub fn first_entry(db: State, pallet: Pallet) -> Text {
+  market = db.markets.get(pallet.market_id) else panic("a market is never removed")
+  "Recorded as {pallet.label} for {market.name}, with {describe(db, pallet.picks)}."
 }
 
 pub fn check_label_is_free(db: State, id: Str, label: Label) {

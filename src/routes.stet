@@ -13,6 +13,7 @@ import ./pallets
 import ./people
 import ./picking
 import ./reset
+import ./sample
 import ./spray_review
 import ./sprays
 import ./state { database }
@@ -38,6 +39,7 @@ pub fn add(edit router: backend.Router) {
   people.add_routes(edit router)
   picking.add_routes(edit router)
   reset.add_routes(edit router)
+  sample.add_routes(edit router)
   spray_review.add_routes(edit router)
   sprays.add_routes(edit router)
   waits.add_routes(edit router)

@@ -70,14 +70,26 @@ export mutation log(user: User, edit db: State, edit tx: Tx, new: NewSpray) -> I
 
   calendar.check_recent(new.sprayed_on, calendar.day_of(tx.now), max_age_in_years, "sprayed_on")
 
+  if Set.of(new.block_ids).size < new.block_ids.size {
+    fail calls.invalid("List each block once.", field: "block_ids")
+  }
+
+  for block_id in new.block_ids { check_is_not_logged(db, user, block_id, new) }
+  ids = save(user, edit db, edit tx, [new])
+  holds.caused_by(db, user, ids).size
+}
+
+// Writes each spray in its blocks' diaries, and returns the ids of those entries.
+pub fn save(user: User, edit db: State, edit tx: Tx, sprays: [NewSpray]) -> List<Text> {
+  entries = sprays.flat_map(new => new.block_ids.map(block_id => (copy block_id, copy new)))
   var ids = List<Text>()
-  for block_id in new.block_ids {
+  for (block_id, new) in entries {
     invariant every key: (Text, Text) {
       identical(db.sprays.row(key), (old db).sprays.row(key))
         or rules.keeps_spray((old db).sprays.row(key), db.sprays.row(key), key.0, tx.user_id, false)
     }
 
-    check_is_not_logged(db, user, block_id, new)
+    _ = access.block(db, user, block_id)
     id = tx.new_id()
     spray = Spray {
       id,
@@ -91,10 +103,9 @@ export mutation log(user: User, edit db: State, edit tx: Tx, new: NewSpray) -> I
     ids.push(id)
   }
 
-  holds.caused_by(db, user, ids).size
+  ids
 }
 
-// This also refuses a block that isn't the user's.
 fn check_is_not_logged(db: State, user: User, block_id: Str, new: NewSpray) {
   if access.diary(db, user, block_id).any(spray => is_same(spray, new)) {
     (product, block) = (db.product_name(new.product_id), db.block_title(block_id))

@@ -6,6 +6,7 @@ import ../../src/account
 import ../../src/holds { Board, Hold }
 import ./attention { Attention }
 import ./findings { Explanation, OpenMarkets, StatusBadge }
+import ./first_steps { FirstSteps }
 import ./layout { Shell }
 
 view HoldsScreen() at "/holds" in Shell {
@@ -32,7 +33,7 @@ view HoldsScreen() at "/holds" in Shell {
     }
   </header>
   if @packs { <Totals board={@board}/> }
-  if @me.may.has(:manage) { <Attention/> }
+  if @me.may.has(:manage) { <FirstSteps/><Attention/> }
   if @board.holds.is_empty() {
     <div class="empty"><Icon name={icons.circle_check}/><p>"Nothing is on hold."</p></div>
   } else {

@@ -1,0 +1,149 @@
+// Loads the sample harvest, for trying the app. It has to follow the same rules as anything else.
+import calls
+import time { Date }
+import server/backend { Tx, User }
+import server/members
+import ./access
+import ./calendar
+import ./history
+import ./packing
+import ./records { Block, Label, Market, Pallet, Pick, Picks, Product, Stamp }
+import ./rules
+import ./sample_data
+import ./sprays { NewSpray }
+import ./state { database, State, waits_subject }
+
+// The ids that the sample's rows were given, in the order of its lists.
+data Ids { markets: List<Text>, products: List<Text>, blocks: List<Text> }
+
+export query may_load(user: User, db: State) -> Bool {
+  access.permit(user, :manage)
+  is_empty(db)
+}
+
+fn is_empty(db: State) -> Bool {
+  db.markets.size() == 0 and db.products.size() == 0 and db.blocks.size() == 0
+}
+
+// Returns one more spray, for the page to report late. It can't be part of this change, since it
+// would stop one of the pallets from shipping.
+export mutation load(user: User, edit db: State, edit tx: Tx) -> NewSpray {
+  access.permit(user, :manage)
+  if not is_empty(db) {
+    fail calls.invalid("The sample can only be loaded into an empty board.")
+  }
+
+  (markets, products) = add_waits(edit db, edit tx)
+  ids = Ids { markets, products, blocks: add_blocks(edit db, edit tx) }
+  today = calendar.day_of(tx.now)
+  _ = sprays.save(user, edit db, edit tx, sample_data.sprays.map(row => spray_for(ids, today, row)))
+  add_pallets(edit db, edit tx, pallets_for(ids, today, history.stamp(tx)))
+  spray_for(ids, today, sample_data.late_spray)
+}
+
+fn add_waits(edit db: State, edit tx: Tx) -> (List<Text>, List<Text>) {
+  var market_ids = List<Text>(), product_ids = List<Text>()
+  for (name, _) in sample_data.products {
+    id = tx.new_id()
+    db.products.insert(id, Product { name })
+    product_ids.push(id)
+  }
+
+  for column, name in sample_data.markets {
+    var market = Market { name }
+    for row, product in sample_data.products {
+      market.set_wait(product_ids[row], product.1[column])
+    }
+
+    id = tx.new_id()
+    db.markets.insert(id, market)
+    market_ids.push(id)
+  }
+
+  history.add(edit db, edit tx, waits_subject, "Loaded the sample. Its waits are invented.")
+  (market_ids, product_ids)
+}
+
+// The growers have no passwords, and no mail can reach their addresses.
+fn add_blocks(edit db: State, edit tx: Tx) -> List<Text> {
+  var ids = List<Text>()
+  for (orchard, grower) in sample_data.orchards {
+    email: Text = "{grower.cut(' ').0.lower_ascii()}@orchard.example"
+    grower_id = copy members.add_account(edit tx, email, members.no_password(), database).id
+    db.names.put(grower_id, grower)
+    for (name, variety) in sample_data.blocks {
+      id = tx.new_id()
+      db.blocks.insert(id, Block { orchard, name, variety, grower_id })
+      ids.push(id)
+    }
+  }
+
+  ids
+}
+
+fn spray_for(ids: Ids, today: Date, row: (Size, Size, Size)) -> NewSpray {
+  (block, product, age) = row
+  NewSpray {
+    block_ids: [ids.blocks[block]],
+    product_id: ids.products[product],
+    sprayed_on: days_before(today, age),
+  }
+}
+
+fn add_pallets(edit db: State, edit tx: Tx, pallets: [Pallet]) {
+  for pallet in pallets {
+    // The history only grows, and each new pallet has an entry in it.
+    invariant every subject: Text {
+      db.history.count_in(:under(subject)) >= (old db).history.count_in(:under(subject))
+    }
+
+    invariant every key: Text {
+      identical(db.pallets.row(key), (old db).pallets.row(key))
+        or db.history.count_in(:under(key)) > (old db).history.count_in(:under(key))
+    }
+
+    // No pallet is replaced, and those that have shipped are cleared.
+    invariant every key: Text {
+      if (old db).pallets.row(key) is not none { db.pallets.row(key) is not none }
+    }
+
+    invariant every key: Text {
+      if db.pallets.row(key) is some(saved) and rules.is_sent_on((old db).pallets.row(key), saved) {
+        rules.is_cleared(old db, saved)
+      }
+    }
+
+    if pallet.stage is :shipped and not rules.is_cleared(db, pallet) {
+      panic("the sample ships only cleared pallets")
+    }
+
+    id = tx.new_id()
+    history.add(edit db, edit tx, id, packing.first_entry(db, pallet))
+    if pallet.stage is :shipped { history.add(edit db, edit tx, id, "Shipped.") }
+    db.pallets.insert(id, pallet)
+  }
+}
+
+fn pallets_for(ids: Ids, today: Date, recorded: Stamp) -> List<Pallet> {
+  var pallets = List<Pallet>()
+  for i, (market, has_shipped, fruit) in sample_data.pallets {
+    picks = fruit.map(((block, age)) => Pick {
+      block_id: ids.blocks[block],
+      picked_on: days_before(today, age),
+    })
+
+    pallet = Pallet {
+      label: Label.of("KP-{1041 + i}") else panic("that's a valid label"),
+      picks: Picks.of(picks) else panic("each has some fruit"),
+      market_id: ids.markets[market],
+      recorded,
+      stage: if has_shipped { :shipped } else { :in_store },
+    }
+
+    pallets.push(pallet)
+  }
+
+  pallets
+}
+
+fn days_before(today: Date, days: Int) -> Date { Date.from_day_number(today.day_number() - days) }
