@@ -9,6 +9,9 @@
 .account small { display: block; font-weight: 400; color: var(--muted-foreground) }
 .form-dialog { width: 32rem }
 .tight { --gap: .375rem }
+main > section { border-block-start: 1px solid var(--border) }
+main > .alert { max-width: none }
+.picker input { width: 100% }
 .short-form { max-width: 28rem }
 
 /* Tables */
@@ -21,17 +24,40 @@
 .from-top { align-items: start }
 .pick-fields { display: grid; grid-template-columns: minmax(0, 1fr) 9.5rem auto; gap: .5rem; align-items: start }
 .pick-fields > button { margin-block-start: 1.625rem }
+@media (width < 30rem) {
+  .pick-fields { grid-template-columns: 1fr auto }
+  .pick-fields .picker { grid-column: 1 / -1 }
+}
+
 .finding { padding-inline-start: .75rem; border-inline-start: 2px solid var(--border) }
 .finding p { margin: 0 }
 .finding .late { display: flex; gap: .375rem; align-items: center; color: var(--warning); font-size: .8125rem }
 
-.banner { display: flex; flex-wrap: wrap; gap: .75rem; align-items: center; padding: 1rem 1.25rem; border-radius: var(--radius); background: var(--secondary) }
+/* A pallet's banner and the hold list's totals take their colors from a status. */
+.tinted[data-status=cleared] { --tint: var(--success-soft); --tint-ink: var(--success) }
+.tinted[data-status=held] { --tint: var(--warning-soft); --tint-ink: var(--warning) }
+.tinted[data-status=at_risk] { --tint: var(--destructive-soft); --tint-ink: var(--destructive) }
+.banner, .total { padding: 1rem 1.25rem; border: 0; border-radius: var(--radius); background: var(--tint, var(--muted)) }
+
+.banner { display: flex; flex-wrap: wrap; gap: .75rem; align-items: center }
 .banner hgroup { flex: 1 1 16rem }
-.banner > hgroup h2 { font-size: 1.375rem; color: var(--banner-ink) }
-.banner-cleared { background: var(--success-soft); --banner-ink: var(--success) }
-.banner-held { background: var(--warning-soft); --banner-ink: var(--warning) }
-.banner-at_risk { background: var(--destructive-soft); --banner-ink: var(--destructive) }
+.banner > hgroup h2 { font-size: 1.375rem; color: var(--tint-ink) }
+.banner > button:not(.primary) { background: var(--card); box-shadow: 0 0 0 1px var(--border) }
+.pallet-details section { padding-block-start: 0; border: 0 }
 @media print { .screen-only, .banner > button { display: none } }
+
+/* The hold list */
+.stats { gap: .75rem; margin-block-end: .75rem }
+.total { position: relative }
+.total a { color: var(--foreground); font-weight: 600; text-decoration: none }
+.total a::after { content: ""; position: absolute; inset: 0 }
+.total:hover a { text-decoration: underline }
+.total dt + dd { color: var(--tint-ink) }
+.causes { padding-block: .5rem }
+@media (width < 48rem) {
+  .holds .causes-cell { order: 1; grid-column: 1 / -1; flex-basis: 100% }
+  .total { padding: .625rem .875rem }
+}
 
 /* Waits */
 .wait-fields { display: grid; grid-template-columns: repeat(auto-fill, minmax(12rem, 1fr)); gap: .75rem 1rem; align-items: start }

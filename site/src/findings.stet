@@ -10,15 +10,17 @@ pub view StatusBadge(status: Status) { <span class="badge {status.tone}">{status
 
 pub view OpenMarkets(names: [Text]) {
   <div class="row tight open-markets">
-    for name in names { <span class="badge">{name}</span> }
+    for name in names { <span class="badge success">{name}</span> }
     if names.is_empty() { <span class="muted">"None"</span> }
   </div>
 }
 
-// `recorded_at` is when the pallet was recorded, if it has been.
+// The destination comes first, and then the open markets. `recorded_at` is when the pallet was recorded, if it has been.
 pub view Verdicts(verdicts: [Verdict], destination_id: Str, recorded_at: Moment? = none) {
+  live in_order = verdicts.sorted_by(it => (it.market_id != destination_id, not it.findings.is_empty()))
+
   <ul class="list verdicts">
-    for verdict in verdicts {
+    for verdict in @in_order {
       <li>
         <div class="stack tight">
           <div class="row">

@@ -32,8 +32,9 @@ view HoldsScreen() at "/holds" in Shell {
       </a>
     }
   </header>
+  if @me.may.has(:manage) { <FirstSteps/> }
   if @packs { <Totals board={@board}/> }
-  if @me.may.has(:manage) { <FirstSteps/><Attention/> }
+  if @me.may.has(:manage) { <Attention/> }
   if @board.holds.is_empty() {
     <div class="empty"><Icon name={icons.circle_check}/><p>"Nothing is on hold."</p></div>
   } else {
@@ -59,9 +60,9 @@ view Totals(board: Board) {
 }
 
 view Total(status: Status, count: Int, hint: Str) {
-  <div>
+  <div class="total" class.tinted={count > 0} data-status={status.name}>
     <dt><a href="/pallets?filter=status:{status.name}">{status.title}</a></dt>
-    <dd class={if count > 0 { status.tone }}>
+    <dd>
       "{count.with_commas()}"
     </dd>
     <dd class="wide-only">{hint}</dd>
@@ -73,7 +74,7 @@ fn columns_for(packs: Bool) -> List<Column> {
     data_table.column("label", "Pallet"),
     data_table.column("status", "Status", cell_class: "card-top"),
     data_table.column("market", "Headed for", filter: true),
-    data_table.column("causes", "Spray responsible", cell_class: "wrap"),
+    data_table.column("causes", "Spray responsible", cell_class: "wrap causes-cell"),
   ]
   if packs {
     columns.push(data_table.column("open", "Still open", cell_class: "wrap", has_data: false))
@@ -93,6 +94,7 @@ view HoldTable(rows: List<Hold>, packs: Bool) {
         "label" => <strong>{hold.label}</strong>
         "status" => <StatusBadge status={hold.status}/>
         "market" => "{hold.market}"
+        "open" if hold.status is :at_risk => <span class="muted">"Already shipped"</span>
         "open" => <OpenMarkets names={hold.open_markets}/>
         else => <Causes hold={hold}/>
       }

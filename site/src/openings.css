@@ -16,5 +16,6 @@ i.closed { background: repeating-linear-gradient(135deg, var(--warning-mark) 0 2
 @media (width < 60rem) {
   .calendar { --days-width: 100% }
   li { grid-template-columns: 1fr auto; padding-block: .375rem }
+  .weeks { margin-block-end: 0 }
   .days { grid-column: 1 / -1 }
 }

@@ -23,7 +23,7 @@ view NewPalletScreen() at "/pallets/new" in Shell {
   </header>
   <div class="columns from-top">
     <form
-      class="card wide"
+      class="card"
       edits={edit @draft}
       key={1}
       on.submit={

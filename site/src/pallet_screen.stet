@@ -18,12 +18,12 @@ view PalletScreen(id: Text) at "/pallets/{id}" in Shell {
     <h1>"Pallet {@pallet.label}"</h1>
     <a class="button screen-only" href="/pallets/new"><Icon name={icons.plus}/>"Record another"</a>
   </header>
-  <div class="banner banner-{@pallet.status.name}">
+  <div class="banner tinted" data-status={@pallet.status.name}>
     <hgroup role="status"><h2>{@pallet.status.title}</h2><p>{summary(@pallet)}</p></hgroup>
     <DispatchButtons pallet={@pallet}/>
     if @me.may.has(:manage) { <OfficerButtons pallet={@pallet}/> }
   </div>
-  <div class="columns from-top">
+  <div class="columns from-top pallet-details">
     if @pallet.status is not :cancelled {
       <section>
         <h2>"Markets"</h2>

@@ -20,7 +20,7 @@ pub view Picker(label: Str, choices: [Choice], edit id: Draft<Text?>) {
   live saved =
     choices.first_where(choice => choice.id == @id.text()).map(choice => option_for(choice))
 
-  <div>
+  <div class="picker">
     <label>
       {label}
       <combobox.SelectField

@@ -63,7 +63,7 @@ Row is fields.Fields
 
 view Matrix(all: WaitTable, may_edit: Bool, on.open: Text) {
   live rows = all.products.map(product => Row { id: product.id, name: product.sheet.name })
-  live columns = [data_table.column("name", "Product")]
+  live columns = [data_table.column("name", "Product", width: 190, cell_class: "wrap")]
     + all.markets.map(
       market => data_table.column(market.id, market.sheet.name, numeric: true, has_data: false)
     )
