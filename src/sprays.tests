@@ -17,7 +17,7 @@ test "a grower logs one spray on two blocks, and a lost reply doesn't double it"
     tab = firm.gina.open_tab("/blocks/{firm.north}")
     expect tab.is_visible("No sprays have been logged on this block.")
     tab.click("Log a spray")
-    expect tab.value("Sprayed on") == "2027-03-01"
+    expect tab.value("Sprayed on") == ""
     tab.type("Product used", "Copper")
     tab.type("Blocks sprayed", "south")
     tab.click("Riverbend · South")

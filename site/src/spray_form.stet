@@ -1,6 +1,5 @@
 // The form that logs a spray.
 import icons { Icon }
-import time { Date }
 import widgets/combobox
 import widgets/toasts
 import ../../src/account { Me }
@@ -19,11 +18,11 @@ pub view LogSprayButton(me: Me, block_id: Str = "") {
     </button>
   }
   if @is_open {
-    <SprayDialog today={me.today} block_id={block_id} on.close={@is_open = false}/>
+    <SprayDialog block_id={block_id} on.close={@is_open = false}/>
   }
 }
 
-view SprayDialog(today: Date, block_id: Str, on.close) {
+view SprayDialog(block_id: Str, on.close) {
   live choices = Server.blocks.choices()
   live all = Server.waits.whole_table()
 
@@ -31,7 +30,7 @@ view SprayDialog(today: Date, block_id: Str, on.close) {
     first = choices.filter(choice => choice.id == block_id or choices.size == 1)
     <FormDialog title="Log a spray" on.close={on.close()}>
       <SprayForm
-        today={today}
+       
         choices={choices}
         first={first}
         products={all.products}
@@ -41,13 +40,12 @@ view SprayDialog(today: Date, block_id: Str, on.close) {
   }
 }
 
-view SprayForm(today: Date, choices: [Choice], first: [Choice], products: [Listed], on.close) {
+view SprayForm(choices: [Choice], first: [Choice], products: [Listed], on.close) {
   var chosen = first.map(choice => parts.option_for(choice))
   var search = ""
 
   <form
     on.submit={
-      // allow(unchecked-edit): The form only suggests today's date.
       held = await Server.sprays.log(form)
       announce(held)
       on.close()
@@ -78,7 +76,8 @@ view SprayForm(today: Date, choices: [Choice], first: [Choice], products: [Liste
         on.change={@chosen = value}
       />
     </div>
-    <Field label="Sprayed on" name="sprayed_on" type="date" value="{today}" required/>
+    // This starts blank. A late report that was left at today's date would miss the packed fruit.
+    <Field label="Sprayed on" name="sprayed_on" type="date" required/>
     <Field label="Note (optional)" name="note" placeholder="Rate, operator or weather"/>
     <DialogButtons accept="Log spray" on.cancel={on.close()}/>
   </form>
