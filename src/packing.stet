@@ -32,6 +32,15 @@ export query markets(user: User, db: State) -> List<Choice> {
   db.markets.all().to_map().map((id, market) => Choice { id, name: market.name })
 }
 
+// What the form for a new pallet starts with.
+pub data Template { picks: List<PickEntry> = [], market_id: Text = "" }
+
+export query template(user: User, db: State, like: Text?) -> Template {
+  access.permit(user, :pack)
+  pallet = access.pallet(db, user, like else return Template {})
+  Template { picks: contents(pallet).picks, market_id: pallet.market_id }
+}
+
 // The markets that would be open to a pallet of this fruit.
 export query preview(user: User, db: State, picks: Picks) -> List<Verdict> {
   access.permit(user, :pack)

@@ -2,6 +2,7 @@ import test_tabs { BrowserTab, css, role }
 import server/scenarios
 import ./exporter { set_up }
 import ./main { play }
+import ./packing { recording }
 import ./sprays { spraying }
 
 fn enter_fruit(tab: BrowserTab, row: Int, block: Str, day: Str) {
@@ -40,5 +41,22 @@ test "a packer sees which markets are open while recording a pallet, and after"
       == ["Hilltop · East Picked 24 Feb 2027", "Riverbend · North Picked 25 Feb 2027"]
     tab.click("Record another")
     expect tab.value("Pallet label") == ""
+  })
+}
+
+test "the next pallet of a run needs only its label" with scenarios, test_tabs {
+  play(() => {
+    firm = set_up()
+    id = firm.pat.send(recording("KP-1", firm.china, [
+      (firm.north, "2027-02-25"),
+      (firm.east, "2027-02-24"),
+    ]))
+    tab = firm.pat.open_tab("/pallets/{id}")
+    tab.click("Another with this fruit")
+    tab.type("Pallet label", "KP-2")
+    tab.press("enter")
+    expect tab.texts(css(".history p")) == [
+      "Recorded as KP-2 for China, with Riverbend · North picked 25 Feb 2027 and Hilltop · East picked 24 Feb 2027.",
+    ]
   })
 }

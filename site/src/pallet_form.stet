@@ -9,10 +9,15 @@ import ./findings { Verdicts }
 import ./layout { Shell }
 import ./parts { Field, Picker }
 
-view NewPalletScreen() at "/pallets/new" in Shell {
+// A run of pallets often has the same fruit, so `like` can name one to start from.
+view NewPalletScreen(like: Text? = none) at "/pallets/new" in Shell {
   live markets = await Server.packing.markets()
-  var draft = Draft<Contents>.blank().preset((edit new) => new.picks.add().row.set(0))
-  var market_id = ""
+  live template = await Server.packing.template(like)
+  var draft = Draft<Contents>.blank().preset((edit new) => {
+    new.picks.set(@template.picks)
+    if @template.picks.is_empty() { new.picks.add().row.set(0) }
+  })
+  var market_id = @template.market_id
 
   <title>"Record a pallet"</title>
   <header>
@@ -27,6 +32,7 @@ view NewPalletScreen() at "/pallets/new" in Shell {
       edits={edit @draft}
       key={1}
       on.submit={
+        // allow(unchecked-edit): This adds a pallet, and leaves the one that it started from alone.
         id = await Server.packing.record(form)
         form.reset()
         router.push("/pallets/{id}")
@@ -36,7 +42,7 @@ view NewPalletScreen() at "/pallets/new" in Shell {
       <div>
         <label>
           "Headed for"
-          <select name="market_id" required on.change={@market_id = value}>
+          <select name="market_id" value={@template.market_id} required on.change={@market_id = value}>
             <option value="">"Choose…"</option>
             for market in @markets { <option value={market.id}>{market.name}</option> }
           </select>
