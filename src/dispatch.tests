@@ -127,3 +127,21 @@ test "growers and strangers can't ship or redirect" with scenarios {
     }
   })
 }
+
+test "shipping several pallets leaves behind one that was held after it was ticked"
+    with scenarios, test_tabs {
+  play(() => {
+    firm = set_up()
+    east = firm.pat.send(recording("KP-2", firm.japan, [(firm.east, "2027-02-25")]))
+    north = pack_north(firm)
+    tab = firm.pat.open_tab("/pallets")
+    tab.click(css("thead input"))
+    report_copper(firm)
+    tab.click("Ship 2 selected")
+    expect tab.is_visible("Ship 2 pallets to Japan?")
+    tab.click("Ship")
+    expect tab.is_visible(refusal) and tab.is_visible("Shipped 1 of 2.")
+    expect status_of(firm, north) is :held and status_of(firm, east) is :shipped
+    expect not tab.is_visible("Ship 2 selected")
+  })
+}

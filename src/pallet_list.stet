@@ -6,6 +6,7 @@ import server/backend { User }
 import ../share/status { Status }
 import ./access
 import ./ledger { Ledger }
+import ./pallets { Position }
 import ./records { Pallet }
 import ./state { State }
 
@@ -16,7 +17,10 @@ pub data PalletRow {
   status: Status,
   market: Text,
   recorded_at: Moment,
+
+  // These are only worked out for the rows that are sent.
   open_markets: List<Text> = [],
+  position: Position? = none,
 }
 
 pub PalletRow is fields.Fields
@@ -30,7 +34,9 @@ export query page(user: User, db: State, query: Query) -> ServerPage<PalletRow> 
 
   var found = query.page_of(rows)
   for edit row in found.rows {
-    row.open_markets = book.open_markets(access.pallet(db, user, row.id))
+    pallet = access.pallet(db, user, row.id)
+    row.open_markets = book.open_markets(pallet)
+    row.position = pallets.position(db, book, row.id, pallet)
   }
 
   found

@@ -1,4 +1,5 @@
 // What the screens show about pallets.
+import fields
 import time { Date }
 import server/backend { User }
 import ../share/status { Status }
@@ -14,6 +15,8 @@ pub data Fruit { block_id: Text, block: Text, picked_on: Date }
 // What a decision about a pallet rests on. The page sends it back, and the decision is refused if
 // the pallet has been changed since, or if other sprays now hold it.
 pub data Position { id: Text, revision: Int, spray_ids: List<Text> }
+
+pub Position is fields.Fields
 
 pub fn position(db: State, book: Ledger, id: Str, pallet: Pallet) -> Position {
   spray_ids = book.holding(pallet).map(breach => copy breach.spray.id)

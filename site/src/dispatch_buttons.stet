@@ -1,9 +1,12 @@
 // What a packer can do with a pallet that's in store.
-import calls
+import calls { Seen }
 import icons { Icon }
+import locale
 import widgets/dialog
 import widgets/menus
+import widgets/toasts
 import ../../src/dispatch
+import ../../src/pallet_list { PalletRow }
 import ../../src/pallets { PalletPage }
 
 pub view DispatchButtons(pallet: PalletPage) {
@@ -33,4 +36,33 @@ pub view DispatchButtons(pallet: PalletPage) {
       <Icon name={icons.ship}/>"Ship to {pallet.market}"
     </button>
   }
+}
+
+// Ships the pallets that are ticked in a list, as when a container is loaded.
+pub view ShipSelected(selected: [PalletRow], on.done) {
+  if not selected.is_empty() {
+    <button on.click={if await ship_all(copy selected) { await on.done() }}><Icon name={icons.ship}/>"Ship {selected.size} selected"</button>
+  }
+}
+
+// Each is shipped or refused by itself. Returns false if the packer thinks better of it.
+fn ship_all(pallets: List<PalletRow>) -> Bool {
+  markets = locale.list(Set.of(pallets.map(it => copy it.market)).into_list())
+  question: Text = "Ship {pallets.size.with_noun("pallet", "pallets")} to {markets}?"
+  if not await dialog.confirm(question, accept: "Ship") { return false }
+
+  var shipped = 0
+  for pallet in pallets {
+    position = pallet.position else panic("every row that's sent has its position")
+    await Server.dispatch.ship(Seen.of(position)) catch refusal {
+      subject: Text = if refusal.message.starts_with(pallet.label) { "" } else { "{pallet.label}: " }
+      toasts.show("{subject}{refusal.message}", kind: :error, duration: 0s)
+      continue
+    }
+
+    shipped += 1
+  }
+
+  toasts.show("Shipped {shipped} of {pallets.size}.")
+  true
 }

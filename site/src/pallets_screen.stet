@@ -5,6 +5,7 @@ import ../../share/status { Status }
 import ../../src/blocks { Choice }
 import ../../src/packing
 import ../../src/pallet_list { PalletRow }
+import ./dispatch_buttons { ShipSelected }
 import ./findings { OpenMarkets, StatusBadge }
 import ./layout { Shell }
 import ./parts
@@ -40,6 +41,7 @@ view PalletsScreen(
     @columns,
     @query,
     default_sort: "-recorded_at",
+    selectable: true,
     server_total: @found.total,
     is_loading: @found.query != @query,
     on.query: (@search, @filter, @sort, @page, @page_size) = value.parts(),
@@ -53,6 +55,7 @@ view PalletsScreen(
     <a class="button primary" href="/pallets/new"><Icon name={icons.plus}/>"Record a pallet"</a>
   </header>
   <DataTable table={@table} label="Pallets" empty="No pallets have been recorded yet.">
+    view buttons() { <ShipSelected selected={@table.rows_when_selected()} on.done={@table.clear_selection()}/> }
     view cell(pallet, field) {
       match field {
         "label" => <PalletName pallet={pallet}/>
