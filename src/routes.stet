@@ -3,6 +3,7 @@ import server/backend
 import server/http
 import ./account
 import ./account_mail
+import ./alerts
 import ./blocks
 import ./corrections
 import ./dispatch
@@ -44,6 +45,7 @@ pub fn add(edit router: backend.Router) {
   sprays.add_routes(edit router)
   waits.add_routes(edit router)
   backend.add_sign_out(edit router, database)
+  router.background(() => alerts.send_queued())
   router.background(() => account_mail.send_links(database))
 }
 

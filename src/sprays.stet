@@ -6,6 +6,7 @@ import server/backend { Tx, User }
 import server/private_rows { Private }
 import ../share/dates
 import ./access
+import ./alerts
 import ./calendar
 import ./history
 import ./holds
@@ -76,7 +77,9 @@ export mutation log(user: User, edit db: State, edit tx: Tx, new: NewSpray) -> I
 
   for block_id in new.block_ids { check_is_not_logged(db, user, block_id, new) }
   ids = save(user, edit db, edit tx, [new])
-  holds.caused_by(db, user, ids).size
+  held = holds.caused_by(db, user, ids)
+  alerts.add(db, edit tx, held)
+  held.size
 }
 
 // Writes each spray in its blocks' diaries, and returns the ids of those entries.

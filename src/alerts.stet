@@ -1,0 +1,64 @@
+// Mails the officers when a late spray holds pallets. One may already be at sea, so that can't wait
+// until someone next looks at the board.
+import error
+import json { Json }
+import smtp
+import server/backend { Tx }
+import server/jobs
+import server/mail
+import server/members { Member }
+import ../share/roles { Role }
+import ./mail_settings { Mailer }
+import ./state { database, State }
+
+data Alert { officer_id: Text, pallets: List<Text> }
+
+Alert is Json { is_saved = true }
+
+data Alerts {}
+
+Alerts is jobs.Queue {
+  name = "late_spray_alerts"
+  Value = Alert
+}
+
+pub fn add(db: State, edit tx: Tx, pallet_ids: [Text]) {
+  if pallet_ids.is_empty() { return }
+  pallets = pallet_ids.filter_map(id => db.pallets.get(id)).map(pallet => {
+    Text("{pallet.label} ({if pallet.stage is :shipped { "already shipped" } else { "in store" }})")
+  })
+
+  for officer in tx.members.list().items.filter(member => is_active_officer(member)) {
+    Alerts {}.add(edit tx, officer.id, Alert { officer_id: officer.id, pallets })
+  }
+}
+
+fn is_active_officer(member: Member) -> Bool {
+  member.role >= Role.officer.rank and not member.disabled and not member.invited
+}
+
+// Runs until the server stops. account_mail logs what's wrong if the settings can't be read.
+pub fn send_queued() {
+  (mailer, site_url) = (mail_settings.mailer(), mail_settings.site_url()) catch _ { return }
+  Alerts {}.run_calls(database, :one_peer, job => send(mailer, site_url, job))
+}
+
+fn send(mailer: Mailer, site_url: Href, job: jobs.Job<Alert>) {
+  // They may have left since the alert was queued.
+  officer = database.members().get(job.value.officer_id) else return
+  if not is_active_officer(officer) { return }
+
+  address = smtp.Address.parse_international(officer.name)
+    else fail jobs.give_up(error.other("bad address"))
+  link: Href = "{site_url}/holds"
+  message = smtp.Mail {
+    sender: smtp.Mailbox { name: "", address: mailer.sender },
+    to: [smtp.Mailbox { name: "", address }],
+    subject: "A late spray affects {job.value.pallets.size.with_noun("pallet", "pallets")}",
+    text: "A spray has been reported that counts against:\n\n{job.value.pallets.join("\n")}\n\n{link}\n",
+  }
+
+  with mail.Transport = mailer.relay {
+    jobs.require_sent(mail.try_send(job.idempotency_key, message))
+  }
+}

@@ -1,0 +1,30 @@
+import server/scenarios { checkpoint, last_as_reply, wait }
+import ./dispatch { pack_north, report_copper, seen_now }
+import ./exporter { set_up }
+import ./main { play }
+import ./packing { recording }
+import ./sprays { spraying }
+
+test "the officer is mailed about a spray only if it holds a pallet" with scenarios {
+  play(() => {
+    firm = set_up()
+    firm.pat.send(Server.dispatch.ship(seen_now(firm, pack_north(firm))))
+    _ = firm.pat.send(recording("KP-2", firm.japan, [(firm.north, "2027-02-26")]))
+    _ = firm.pat.send(recording("KP-3", firm.china, [(firm.north, "2027-02-26")]))
+    since = checkpoint()
+    report_copper(firm)
+    _ = firm.gina.send(spraying(firm.north, firm.oil, "2027-03-01"))
+    wait(1m)
+
+    expect since.outgoing_calls("MAIL").size == 1
+    expect last_as_reply(since.outgoing_calls("MAIL officer@example.com")).body
+        .lines()
+        .filter(line => not line.is_blank())
+      == [
+        "A spray has been reported that counts against:",
+        "KP-1 (already shipped)",
+        "KP-2 (in store)",
+        "https://app.example/holds",
+      ]
+  })
+}
