@@ -29,7 +29,7 @@ pub fn add(db: State, edit tx: Tx, pallet_ids: [Text]) {
   })
 
   for officer in tx.members.list().items.filter(member => is_active_officer(member)) {
-    Alerts {}.add(edit tx, officer.id, Alert { officer_id: officer.id, pallets })
+    Alerts {}.add(edit tx, officer.id, Alert { officer_id: officer.id, pallets: copy pallets })
   }
 }
 

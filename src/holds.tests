@@ -76,3 +76,19 @@ test "a changed wait holds and releases pallets that are already packed" with sc
     expect firm.pat.send(Server.holds.count()) == 0
   })
 }
+
+test "the hold list can be searched by spray, and downloaded" with scenarios, test_tabs {
+  play(() => {
+    firm = set_up()
+    _ = firm.gina.send(spraying(firm.north, firm.copper, "2027-02-15"))
+    _ = firm.hemi.send(spraying(firm.east, firm.oil, "2027-02-25"))
+    _ = firm.pat.send(recording("KP-1", firm.japan, [(firm.north, "2027-02-25")]))
+    _ = firm.pat.send(recording("KP-2", firm.japan, [(firm.east, "2027-02-25")]))
+    tab = firm.pat.open_tab("/holds")
+    tab.type("Search", "copper")
+    wait(1s)
+    tab.click("Download")
+    expect tab.downloads()[0].text().lines()[1..]
+      == ["KP-1,On hold,Japan,Riverbend · North,Copper,2027-02-15,2027-02-25,14"]
+  })
+}

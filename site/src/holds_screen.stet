@@ -1,4 +1,5 @@
 // The hold list.
+import browser
 import icons { Icon }
 import extra/data_table { Column, DataTable }
 import ../../share/status { Status }
@@ -7,6 +8,7 @@ import ../../src/holds { Board, Hold }
 import ./attention { Attention }
 import ./findings { Explanation, OpenMarkets, StatusBadge }
 import ./first_steps { FirstSteps }
+import ./hold_sheet
 import ./layout { Shell }
 
 view HoldsScreen() at "/holds" in Shell {
@@ -88,6 +90,9 @@ view HoldTable(rows: List<Hold>, packs: Bool) {
   live table = data_table.table(rows, hold => hold.id, @columns, default_sort: "status")
 
   <DataTable table={@table} label="Holds" class="holds">
+    view buttons() {
+      <button class="wide-only" on.click={Files.download(File([hold_sheet.text(@table.matching_rows())], "hold-list.csv"))}><Icon name={icons.download}/>"Download"</button>
+    }
     view cell(hold, field) {
       match field {
         "label" if packs => <a href="/pallets/{hold.id}"><strong>{hold.label}</strong></a>
