@@ -3,16 +3,18 @@ import server/scenarios { anonymous }
 import server/two_worlds
 import ./account { signed_in }
 import ./blocks
-import ./exporter { hayward }
+import ./exporter { hayward, set_up }
 import ./main { play }
+import ./packing { recording }
 import ./people { invited }
+import ./records { Label }
 import ./sprays { spraying }
 import ./waits
 
 // This finds each export by itself, and fails if a grower can see or change what's another's.
 test "each route keeps users apart" with scenarios {
   set_time_limit(5m)
-  access_test.run(play, set_up_users, [
+  access_test.run(play_with_a_market, set_up_users, [
     :shared("/_calls/reset/*"),
     :shared("/_calls/waits/whole_table /_calls/waits/changes"),
     :shared_input("/_calls/sprays/log", "product_id"),
@@ -34,6 +36,27 @@ test "only an officer can tell what a grower's email address is" with scenarios 
   })
 }
 
+test "a grower can't tell what a neighbor has sprayed, even if they share a pallet" with scenarios {
+  set_time_limit(5m)
+  two_worlds.run(play, worlds => {
+    firm = set_up()
+    shared = recording("KP-1", firm.japan, [(firm.north, "2027-02-25"), (firm.east, "2027-02-25")])
+    _ = firm.pat.send(shared)
+    _ = firm.pat.send(recording("KP-2", firm.japan, [(firm.north, "2027-02-25")]))
+    _ = firm.hemi.send(spraying(firm.east, firm.copper, "2027-02-15"))
+    _ = worlds.secretly(
+      owner: firm.gina,
+      outsiders: [copy firm.hemi, anonymous()],
+      () => firm.gina.post_call(spraying(firm.north, firm.oil, "2027-02-24")),
+    )
+
+    for outsider in [copy firm.hemi, anonymous()] {
+      expect outsider.send(spraying(firm.north, firm.oil, "2027-02-24")) fails _
+      expect outsider.send(shared) fails _
+    }
+  })
+}
+
 // A route that's added later is refused too, until it's listed after `except`.
 const not_for_packers = """
   /_calls/* except /_calls/account/me /_calls/account/sign_in /_calls/account/change_password
@@ -45,9 +68,18 @@ const not_for_packers = """
 const not_for_growers = """
   /_calls/people/* /_calls/account/rename /_calls/waits/add /_calls/waits/update
   /_calls/spray_review/waiting /_calls/spray_review/strike_out /_calls/spray_review/uphold
-  /_calls/sample/* /_calls/corrections/* /_calls/blocks/add /_calls/blocks/update /_calls/blocks/growers /_calls/packing/* /_calls/pallets/*
-  /_calls/pallet_list/* /_calls/dispatch/*
+  /_calls/sample/* /_calls/corrections/* /_calls/blocks/add /_calls/blocks/update
+  /_calls/blocks/growers /_calls/packing/* /_calls/pallets/* /_calls/pallet_list/*
+  /_calls/dispatch/*
   """
+
+// A market belongs to no grower, so it's added once for both.
+fn play_with_a_market(scene: fn()) {
+  play(() => {
+    _ = signed_in("officer").post_call(Server.waits.add(:market, "Japan"))
+    scene()
+  })
+}
 
 // This is called for each of two growers, on one server.
 fn set_up_users(name: Str) -> Customer {
@@ -55,11 +87,16 @@ fn set_up_users(name: Str) -> Customer {
   (grower, grower_id) = invited(name, :grower)
   (packer, _) = invited("packer-{name}", :packer)
   (signed_out, _) = invited("old-{name}", :grower)
-  (leaver, leaver_id) = invited("left-{name}", :officer)
+
+  // An officer is rightly mailed about every grower's pallets, so isn't named after one grower.
+  (leaver, leaver_id) = invited("left-{name.size}", :officer)
   expect signed_out.post("/_calls/sign_out", "").status() == 204
   block = officer.send(Server.blocks.add(hayward(name, "North", grower_id)))
   product = officer.send(Server.waits.add(:product, "Product {name.size}"))
   _ = grower.send(spraying(block, product, "2027-02-20"))
+  market = copy packer.send(Server.packing.markets())[0].id
+  label = Label.of(name) else panic("a name is all letters")
+  _ = packer.send(recording(label, market, [(block, "2027-02-25")]))
   Customer {
     people: [grower],
     staff: [copy officer, copy packer],  // They may see every grower's data.

@@ -3,14 +3,17 @@ import ./dispatch { pack_north, report_copper, seen_now }
 import ./exporter { set_up }
 import ./main { play }
 import ./packing { recording }
+import ./people { invited }
 import ./sprays { spraying }
 
-test "the officer is mailed about a spray only if it holds a pallet" with scenarios {
+test "a serving officer is mailed about a spray only if it holds a pallet" with scenarios {
   play(() => {
     firm = set_up()
     firm.pat.send(Server.dispatch.ship(seen_now(firm, pack_north(firm))))
     _ = firm.pat.send(recording("KP-2", firm.japan, [(firm.north, "2027-02-26")]))
     _ = firm.pat.send(recording("KP-3", firm.china, [(firm.north, "2027-02-26")]))
+    (_, leaver_id) = invited("leaver", :officer)
+    firm.officer.send(Server.people.set_disabled(leaver_id, true))
     since = checkpoint()
     report_copper(firm)
     _ = firm.gina.send(spraying(firm.north, firm.oil, "2027-03-01"))

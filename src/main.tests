@@ -2,7 +2,6 @@
 import server/scenarios
 import ./account { signed_in }  // so that stet eval has it
 import ./exporter { set_up }    // so that stet eval has it
-import ./people { invited }
 
 // Starts the server and runs a scene. Put any settings that the server needs here, as in "LIMIT=5".
 pub fn play(scene: fn()) {

@@ -81,3 +81,15 @@ test "the day changes at midnight in New Zealand, and not in UTC" with scenarios
     expect officer.send(Server.account.me()).today == date("2027-03-02")
   })
 }
+
+test "a spray is saved once, even if the server crashes or its disk fails" with scenarios {
+  set_time_limit(5m)
+  play(() => {
+    firm = set_up()
+    same_call = firm.gina.with_header("idempotency-key", "first-spray")
+    call = spraying(firm.north, firm.copper, "2027-02-20")
+    _ = simulate(() => same_call.post_call(call))
+    _ = same_call.send(call)
+    expect firm.pat.send(Server.sprays.diary(firm.north)).size == 1
+  })
+}

@@ -41,7 +41,9 @@ pub view DispatchButtons(pallet: PalletPage) {
 // Ships the pallets that are ticked in a list, as when a container is loaded.
 pub view ShipSelected(selected: [PalletRow], on.done) {
   if not selected.is_empty() {
-    <button on.click={if await ship_all(copy selected) { await on.done() }}><Icon name={icons.ship}/>"Ship {selected.size} selected"</button>
+    <button on.click={if await ship_all(copy selected) { await on.done() }}>
+      <Icon name={icons.ship}/>"Ship {selected.size} selected"
+    </button>
   }
 }
 
@@ -55,7 +57,12 @@ fn ship_all(pallets: List<PalletRow>) -> Bool {
   for pallet in pallets {
     position = pallet.position else panic("every row that's sent has its position")
     await Server.dispatch.ship(Seen.of(position)) catch refusal {
-      subject: Text = if refusal.message.starts_with(pallet.label) { "" } else { "{pallet.label}: " }
+      subject: Text = if refusal.message.starts_with(pallet.label) {
+        ""
+      } else {
+        "{pallet.label}: "
+      }
+
       toasts.show("{subject}{refusal.message}", kind: :error, duration: 0s)
       continue
     }

@@ -15,9 +15,11 @@ pub view OpenMarkets(names: [Text]) {
   </div>
 }
 
-// The destination comes first, and then the open markets. `recorded_at` is when the pallet was recorded, if it has been.
+// The destination comes first, and then the open markets. `recorded_at` is when the pallet was
+// recorded, if it has been.
 pub view Verdicts(verdicts: [Verdict], destination_id: Str, recorded_at: Moment? = none) {
-  live in_order = verdicts.sorted_by(it => (it.market_id != destination_id, not it.findings.is_empty()))
+  live in_order =
+    verdicts.sorted_by(it => (it.market_id != destination_id, not it.findings.is_empty()))
 
   <ul class="list verdicts">
     for verdict in @in_order {

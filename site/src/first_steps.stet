@@ -15,7 +15,9 @@ pub view FirstSteps() {
         <li><a href="/blocks">"Add each grower's blocks."</a></li>
       </ol>
       <div class="row">
-        <button disabled={load_sample.running} on.click={load_sample()}>"Load a sample harvest"</button>
+        <button disabled={load_sample.running} on.click={load_sample()}>
+          "Load a sample harvest"
+        </button>
         <span class="muted">"For trying the app out."</span>
       </div>
     </div>
@@ -27,7 +29,10 @@ action load_sample() {
   skip if running
 
   warning = "Its waits are invented, and it can't be removed. Don't load it into a board that you'll use for real fruit."
-  if not await dialog.confirm("Load a sample harvest?", detail: warning, accept: "Load it") { return }
+  if not await dialog.confirm("Load a sample harvest?", detail: warning, accept: "Load it") {
+    return
+  }
+
   late_spray = await Server.sample.load()
   _ = await Server.sprays.log(late_spray)
 }

@@ -64,9 +64,7 @@ view Totals(board: Board) {
 view Total(status: Status, count: Int, hint: Str) {
   <div class="total" class.tinted={count > 0} data-status={status.name}>
     <dt><a href="/pallets?filter=status:{status.name}">{status.title}</a></dt>
-    <dd>
-      "{count.with_commas()}"
-    </dd>
+    <dd>"{count.with_commas()}"</dd>
     <dd class="wide-only">{hint}</dd>
   </div>
 }
@@ -91,7 +89,12 @@ view HoldTable(rows: List<Hold>, packs: Bool) {
 
   <DataTable table={@table} label="Holds" class="holds">
     view buttons() {
-      <button class="wide-only" on.click={Files.download(File([hold_sheet.text(@table.matching_rows())], "hold-list.csv"))}><Icon name={icons.download}/>"Download"</button>
+      <button
+        class="wide-only"
+        on.click={Files.download(File([hold_sheet.text(@table.matching_rows())], "hold-list.csv"))}
+      >
+        <Icon name={icons.download}/>"Download"
+      </button>
     }
     view cell(hold, field) {
       match field {

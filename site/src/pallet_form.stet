@@ -17,6 +17,7 @@ view NewPalletScreen(like: Text? = none) at "/pallets/new" in Shell {
     new.picks.set(@template.picks)
     if @template.picks.is_empty() { new.picks.add().row.set(0) }
   })
+
   var market_id = @template.market_id
 
   <title>"Record a pallet"</title>
@@ -42,7 +43,12 @@ view NewPalletScreen(like: Text? = none) at "/pallets/new" in Shell {
       <div>
         <label>
           "Headed for"
-          <select name="market_id" value={@template.market_id} required on.change={@market_id = value}>
+          <select
+            name="market_id"
+            value={@template.market_id}
+            required
+            on.change={@market_id = value}
+          >
             <option value="">"Choose…"</option>
             for market in @markets { <option value={market.id}>{market.name}</option> }
           </select>

@@ -16,7 +16,9 @@ view PalletScreen(id: Text) at "/pallets/{id}" in Shell {
   <title>"Pallet {@pallet.label}"</title>
   <header>
     <h1>"Pallet {@pallet.label}"</h1>
-    <a class="button screen-only" href="/pallets/new?like={id}"><Icon name={icons.copy_plus}/>"Another with this fruit"</a>
+    <a class="button screen-only" href="/pallets/new?like={id}">
+      <Icon name={icons.copy_plus}/>"Another with this fruit"
+    </a>
     <a class="button screen-only" href="/pallets/new"><Icon name={icons.plus}/>"Record another"</a>
   </header>
   <div class="banner tinted" data-status={@pallet.status.name}>

@@ -55,7 +55,9 @@ view PalletsScreen(
     <a class="button primary" href="/pallets/new"><Icon name={icons.plus}/>"Record a pallet"</a>
   </header>
   <DataTable table={@table} label="Pallets" empty="No pallets have been recorded yet.">
-    view buttons() { <ShipSelected selected={@table.rows_when_selected()} on.done={@table.clear_selection()}/> }
+    view buttons() {
+      <ShipSelected selected={@table.rows_when_selected()} on.done={@table.clear_selection()}/>
+    }
     view cell(pallet, field) {
       match field {
         "label" => <PalletName pallet={pallet}/>

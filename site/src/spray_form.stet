@@ -29,13 +29,7 @@ view SprayDialog(block_id: Str, on.close) {
   if @choices is some(choices) and @all is some(all) {
     first = choices.filter(choice => choice.id == block_id or choices.size == 1)
     <FormDialog title="Log a spray" on.close={on.close()}>
-      <SprayForm
-       
-        choices={choices}
-        first={first}
-        products={all.products}
-        on.close={on.close()}
-      />
+      <SprayForm choices={choices} first={first} products={all.products} on.close={on.close()}/>
     </FormDialog>
   }
 }
