@@ -36,7 +36,7 @@ The brief is silent on these. Each has the answer that the app gives today.
 ## Other rules
 - A wait is from 0 to 365 days. For a product that a market bans, 365 shuts out that season's crop.
 - A spray or a picking can't be dated in the future. To catch a mistyped year, a spray can't be over two years old, or a picking over one.
-- The same product can't be logged twice on one block for one day.
+- The same product can't be logged twice on one block for one day, unless the first is struck out or waiting for a decision.
 - A grower who has blocks can't be given another role. If a block changes hands, its diary goes with it.
 - A pallet that isn't cleared can still be recorded, and goes straight on hold.
 - A label has up to 30 letters, digits and hyphens. Labels that differ only in capitals or hyphens are the same. A pallet has up to 100 pickings.

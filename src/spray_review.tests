@@ -45,6 +45,7 @@ test "a spray that the officer lets stand goes on counting" with scenarios, test
     expect firm.officer.send(Server.spray_review.waiting()).is_empty()
     expect firm.gina.send(reporting) fails e
       and e.message == "That spray has already been reported."
+    expect report_copper(firm) fails e and e.message.contains("is already logged")
   })
 }
 

@@ -118,7 +118,7 @@ fn check_is_not_logged(db: State, user: User, block_id: Str, new: NewSpray) {
 
 // A queried spray doesn't count here, since it may yet be struck out.
 fn is_same(spray: Spray, new: NewSpray) -> Bool {
-  spray.standing is :logged
+  spray.standing is :logged | :upheld(_)
     and spray.product_id == new.product_id
     and spray.sprayed_on == new.sprayed_on
 }
