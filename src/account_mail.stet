@@ -27,7 +27,7 @@ pub fn send_links<D: members.Database>(database: D) {
       code => link_text(site_url, code, "an hour"),
       subject: "Reset your password",
       invitation_text: code => link_text(site_url, code, "a week of being invited"),
-      invitation_subject: "You're invited",
+      invitation_subject: "You're invited to Orchard Market Clearances",
     )
   }
 }

@@ -3,6 +3,7 @@ import server/scenarios
 import ./account { signed_in }
 import ./main { play }
 import ./people { invited }
+import ./waits
 
 test "an officer loads the sample, once" with scenarios, test_tabs {
   play(() => {
@@ -17,5 +18,15 @@ test "an officer loads the sample, once" with scenarios, test_tabs {
     expect not tab.is_visible("Load a sample harvest")
     expect officer.send(Server.sample.load()) fails e
       and e.message == "The sample can only be loaded into an empty board."
+  })
+}
+
+test "the first steps stay once setting up has begun, but the sample goes"
+    with scenarios, test_tabs {
+  play(() => {
+    officer = signed_in("officer")
+    _ = officer.send(Server.waits.add(:market, "Japan"))
+    tab = officer.open_tab("/")
+    expect tab.is_visible("Set up your board") and not tab.is_visible("Load a sample harvest")
   })
 }

@@ -1,12 +1,14 @@
-// What an officer sees while the board is empty.
+// What an officer sees until the board has its first block.
 import widgets/dialog
+import ../../src/blocks
 import ../../src/sample
 import ../../src/sprays
 
 pub view FirstSteps() {
   live may_load = Server.sample.may_load()
+  live choices = Server.blocks.choices()
 
-  if @may_load == true {
+  if @choices?.is_empty() == true {
     <div class="card stack">
       <h2>"Set up your board"</h2>
       <ol>
@@ -14,12 +16,14 @@ pub view FirstSteps() {
         <li><a href="/people">"Invite your growers and packers."</a></li>
         <li><a href="/blocks">"Add each grower's blocks."</a></li>
       </ol>
-      <div class="row">
-        <button disabled={load_sample.running} on.click={load_sample()}>
-          "Load a sample harvest"
-        </button>
-        <span class="muted">"For trying the app out."</span>
-      </div>
+      if @may_load == true {
+        <div class="row">
+          <button disabled={load_sample.running} on.click={load_sample()}>
+            "Load a sample harvest"
+          </button>
+          <span class="muted">"For trying the app out."</span>
+        </div>
+      }
     </div>
   }
 }
