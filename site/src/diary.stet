@@ -44,7 +44,7 @@ pub view Diary(rows: List<SprayRow>, me: Me) {
           "sprayed_on" => "{dates.long(spray.sprayed_on)}"
           "logged.at" => "{parts.day_of(spray.logged.at)} by {spray.logged.author}"
           else => for step in steps_for(spray, me) key step {
-            <button class="ghost small screen-only" on.click={@asking = (step, spray)}>
+            <button class="small screen-only" on.click={@asking = (step, spray)}>
               {step.title}
             </button>
           }

@@ -56,6 +56,8 @@ fn ship_all(pallets: List<PalletRow>) -> Bool {
   var shipped = 0
   for pallet in pallets {
     position = pallet.position else panic("every row that's sent has its position")
+
+    // allow(unchecked-edit): This is the row as it was when it was ticked, and not a later one.
     await Server.dispatch.ship(Seen.of(position)) catch refusal {
       subject: Text = if refusal.message.starts_with(pallet.label) {
         ""

@@ -40,6 +40,7 @@ view SprayForm(choices: [Choice], first: [Choice], products: [Listed], on.close)
 
   <form
     on.submit={
+      // allow(unchecked-edit): This adds a spray, and only suggests which block it was on.
       held = await Server.sprays.log(form)
       announce(held)
       on.close()
