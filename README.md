@@ -24,9 +24,9 @@ Of every change that the server can make, including any that's added later:
 Of the sums, given a block's diary:
 - A spray closes a market from the day it's applied until its wait is over, or for good if no wait is set, unless it's struck out. When it was reported makes no difference.
 - A pallet that isn't cancelled gets the status Cleared or Shipped just when all its fruit has waited, and no spray is blamed wrongly.
-- If no spray is dated in the future, the next picking day that's given is safe, and is the earliest that is.
+- If no spray is dated in the future, the next picking day that's given is safe, and is the earliest safe day from today on.
 
-A grower can open only their own blocks' diaries, and the compiler checks that no query has another way into one. The proofs take Stet's store and sign-in on trust.
+A grower can open only their own blocks' diaries. The compiler checks that the only other code to read one is the rules above, which just say yes or no. The proofs take Stet's store and sign-in on trust.
 
 ## What's only tested
 
