@@ -3,7 +3,7 @@ import server/private_rows { Private }
 import server/store
 import ../share/roles { Role }
 import ./clearance
-import ./records { Market, Pallet, Pick, Spray }
+import ./records { Market, Pallet, Pick, Spray, Stamp, Standing }
 import ./state { State }
 
 pub fn may_write_diary(db: State, block_id: Str, user_id: Str, rank: Int) -> Bool {
@@ -11,22 +11,32 @@ pub fn may_write_diary(db: State, block_id: Str, user_id: Str, rank: Int) -> Boo
   rank >= Role.officer.rank or (rank < Role.packer.rank and block.grower_id == user_id)
 }
 
-// A spray is added in its author's name. From then on only its standing changes, and only an
-// officer can strike it out.
+// A spray is added in its author's name, and from then on only its standing changes. `stamp` says
+// who is making the change, and when.
 pub fn keeps_spray(
   old_row: Private<Spray>?,
   new_row: Private<Spray>?,
   block_id: Str,
-  user_id: Str,
+  stamp: Stamp,
   is_officer: Bool,
 ) -> Bool {
   reader = private_rows.read_as(block_id)
   stored = new_row else return false
   spray = stored.read(reader) else return false
-  if spray.standing is :struck_out(_) and not is_officer { return false }
+  earlier = old_row else return spray.logged == stamp and spray.standing is :logged
+  earlier.read(reader) is some(was)
+    and spray == Spray { ..was, standing: spray.standing }
+    and may_review(was.standing, spray.standing, stamp, is_officer)
+}
 
-  earlier = old_row else return spray.logged.user_id == user_id
-  earlier.read(reader) is some(was) and spray == Spray { ..was, standing: spray.standing }
+// A spray can be queried once. Only an officer decides on it, and a strike-out is final.
+fn may_review(was: Standing, standing: Standing, stamp: Stamp, is_officer: Bool) -> Bool {
+  match standing {
+    :logged => false
+    :queried(remark) => remark.stamp == stamp and was is :logged
+    :upheld(remark) => remark.stamp == stamp and is_officer and was is :queried(_)
+    :struck_out(remark) => remark.stamp == stamp and is_officer and was is not :struck_out(_)
+  }
 }
 
 // A packer records a pallet. While it's in store they can redirect it or ship it, and that's all.

@@ -6,7 +6,7 @@ import server/saved_state
 import server/store
 import ../share/dates
 import ../share/roles { Role }
-import ./records { Block, Entry, Market, Name, Pallet, Product, Spray }
+import ./records { Block, Entry, Market, Name, Pallet, Product, Spray, Stamp }
 import ./rules
 
 pub type State {
@@ -59,6 +59,7 @@ pub State is saved_state.Stored {
   fn rules(before: State, after: State, edit tx: saved_state.Tx) {
     State { names, markets, products, blocks, pallets, sprays, history } = after
     is_officer = tx.role >= Role.officer.rank
+    stamp = Stamp { user_id: tx.user_id, at: tx.now }
 
     only_own_name = names.all_changes(before.names, (member_id, _, _) => member_id == tx.user_id)
     tx.guard_rule("only an officer can set someone else's name", only_own_name or is_officer)
@@ -85,7 +86,7 @@ pub State is saved_state.Stored {
 
     sprays_stay = sprays.all_changes(
       before.sprays,
-      (key, old_row, new_row) => rules.keeps_spray(old_row, new_row, key.0, tx.user_id, is_officer),
+      (key, old_row, new_row) => rules.keeps_spray(old_row, new_row, key.0, stamp, is_officer),
     )
     kept_sprays =
       tx.keeps_rule("a spray stands as logged until an officer strikes it out", sprays_stay)
@@ -120,7 +121,7 @@ pub State is saved_state.Stored {
     proved require kept_rows
 
     history_is_true = history.all_changes(before.history, (_, old_entry, new_entry) => {
-      old_entry is none and new_entry?.stamp.user_id == tx.user_id
+      old_entry is none and new_entry?.stamp == stamp
     })
 
     kept_history = tx.keeps_rule("the history is only added to, in one's own name", history_is_true)

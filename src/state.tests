@@ -1,7 +1,8 @@
 // These tests break each rule in `State.rules` on purpose. The mutations never do, so nothing else
 // would notice if a rule were weakened or removed.
 import ./clearance { date }
-import ./records { Days, Pick, Remark, Stamp }
+import ./records { Days, Pick, Remark, Standing }
+import ./sprays { Mark }
 
 // Each person's id is the name of their role.
 fn stamp_of(role: Role) -> Stamp { Stamp { user_id: role.name, at: Moment.epoch() } }
@@ -27,6 +28,9 @@ fn copper_spray(id: Text, author: Role) -> Spray {
 fn put_spray(edit db: State, block_id: Str, spray: Spray) {
   db.sprays.put((block_id, spray.id), Private(block_id, spray))
 }
+
+// It's in their name, but says that it was made a day earlier.
+fn backdated_stamp(role: Role) -> Stamp { Stamp { ..stamp_of(role), at: Moment.epoch() - 24h } }
 
 fn remark_by(role: Role) -> Remark { Remark { reason: "A mistake.", stamp: stamp_of(role) } }
 
@@ -58,8 +62,7 @@ fn sample_state() -> State {
   db
 }
 
-fn is_allowed(role: Role, make_edit: fn(edit State)) -> Bool {
-  before = sample_state()
+fn is_allowed(before: State, role: Role, make_edit: fn(edit State)) -> Bool {
   var after = copy before, tx = saved_state.fake_tx(role.name, Moment.epoch(), role.rank)
   make_edit(edit after)
   saved_state.run_rules(before, after, edit tx)
@@ -68,7 +71,11 @@ fn is_allowed(role: Role, make_edit: fn(edit State)) -> Bool {
 
 // Returns the roles that the rules allow to make this edit.
 fn who_may(make_edit: fn(edit State, Role)) -> List<Role> {
-  Role.all.filter(role => is_allowed(role, db => make_edit(edit db, role)))
+  who_may_from(sample_state(), make_edit)
+}
+
+fn who_may_from(before: State, make_edit: fn(edit State, Role)) -> List<Role> {
+  Role.all.filter(role => is_allowed(before, role, db => make_edit(edit db, role)))
 }
 
 test "only an officer can set someone else's name" {
@@ -88,6 +95,9 @@ test "the history is only added to, in one's own name" {
   expect who_may((db, _) => note(edit db, "later", :packer)) == [:packer]
   expect who_may((db, _) => note(edit db, "earlier", :officer)) == []
   expect who_may((db, _) => db.history.remove(("earlier", "new"))) == []
+  expect who_may((db, role) => {
+    db.history.put(("later", "new"), Entry { text: "Changed.", stamp: backdated_stamp(role) })
+  }) == []
 }
 
 test "only an officer changes blocks" {
@@ -113,6 +123,9 @@ test "only a block's grower or an officer writes in its diary, and in their own 
     == [:grower, :officer]
   expect who_may((db, role) => put_spray(edit db, "other", copper_spray("new", role))) == [:officer]
   expect who_may((db, _) => put_spray(edit db, "own", copper_spray("new", :grower))) == [:grower]
+  expect who_may((db, role) => {
+    put_spray(edit db, "own", Spray { ..copper_spray("new", role), logged: backdated_stamp(role) })
+  }) == []
 }
 
 test "a spray stands as logged until an officer strikes it out" {
@@ -122,6 +135,53 @@ test "a spray stands as logged until an officer strikes it out" {
   expect who_may((db, _) => put_spray(edit db, "own", backdated)) == []
   struck_out = Spray { ..spray, standing: :struck_out(remark_by(:officer)) }
   expect who_may((db, _) => put_spray(edit db, "own", struck_out)) == [:officer]
+}
+
+fn standing_for(mark: Mark, remark: Remark) -> Standing {
+  match mark {
+    :logged => :logged
+    :queried => :queried(remark)
+    :upheld => :upheld(remark)
+    :struck_out => :struck_out(remark)
+  }
+}
+
+// Returns the roles that may take the old spray from one standing to another, with that remark.
+fn who_may_mark(was: Mark, mark: Mark, remark_of: fn(Role) -> Remark) -> List<Role> {
+  spray = copper_spray("old", :grower)
+  earlier = Remark { ..remark_by(:officer), reason: "An earlier remark." }
+  var before = sample_state()
+  put_spray(edit before, "own", Spray { ..spray, standing: standing_for(was, earlier) })
+  who_may_from(before, (db, role) => {
+    put_spray(edit db, "own", Spray { ..spray, standing: standing_for(mark, remark_of(role)) })
+  })
+}
+
+test "a grower can query a spray once, only an officer decides, and a strike-out is final" {
+  (was, mark) = (each(Mark.all), each(Mark.all))
+  allowed: List<Role> = match (was, mark) {
+    (:logged, :logged) => Role.all  // Nothing changes.
+    (:logged, :queried) => [:grower, :officer]
+    (:queried, :upheld) | (:logged | :queried | :upheld, :struck_out) => [:officer]
+    else => []
+  }
+
+  expect who_may_mark(was, mark, role => remark_by(role)) == allowed
+}
+
+test "a remark on a spray can't be put under another name, or backdated" {
+  (was, mark) = (each(Mark.all), each(Mark.queried, Mark.upheld, Mark.struck_out))
+  expect who_may_mark(was, mark, _ => remark_by(:packer)) == []
+  expect who_may_mark(was, mark, role => Remark { ..remark_by(role), stamp: backdated_stamp(role) })
+    == []
+}
+
+test "a spray can't be logged as already queried or decided" {
+  mark = each(Mark.queried, Mark.upheld, Mark.struck_out)
+  expect who_may((db, role) => {
+    standing = standing_for(mark, remark_by(role))
+    put_spray(edit db, "own", Spray { ..copper_spray("new", role), standing })
+  }) == []
 }
 
 fn who_may_save(id: Str, pallet: Pallet) -> List<Role> {
