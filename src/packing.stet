@@ -8,7 +8,7 @@ import ./blocks { Choice }
 import ./calendar
 import ./history
 import ./ledger { Ledger, Verdict }
-import ./records { Label, Market, Pallet, Pick, Picks }
+import ./records { Label, Market, Pallet, Pick, Picks, Stamp }
 import ./state { State }
 
 const max_fruit_age_in_years = 1
@@ -56,14 +56,18 @@ export mutation record(
   market_id: Text,
 ) -> Text {
   access.permit(user, :pack)
-  if not db.markets.has(market_id) { fail calls.invalid("Choose a market.", field: "market_id") }
-  picks = checked_picks(db, entered.picks, calendar.day_of(tx.now))
+  pallet = new_pallet(db, entered, market_id, history.stamp(tx))
   id = tx.new_id()
   check_label_is_free(db, id, entered.label)
-  pallet = Pallet { label: entered.label, picks, market_id, recorded: history.stamp(tx) }
   history.add(edit db, edit tx, id, first_entry(db, pallet))
   db.pallets.insert(id, pallet)
   id
+}
+
+pub fn new_pallet(db: State, entered: Contents, market_id: Text, recorded: Stamp) -> Pallet {
+  if not db.markets.has(market_id) { fail calls.invalid("Choose a market.", field: "market_id") }
+  picks = checked_picks(db, entered.picks, calendar.day_of(recorded.at))
+  Pallet { label: entered.label, picks, market_id, recorded }
 }
 
 pub fn first_entry(db: State, pallet: Pallet) -> Text {

@@ -39,6 +39,14 @@ fn may_review(was: Standing, standing: Standing, stamp: Stamp, is_officer: Bool)
   }
 }
 
+// A pallet begins in its recorder's name, with no follow-up. Not even an officer changes who
+// recorded it, or when.
+pub fn keeps_origin(old_row: Pallet?, new_row: Pallet?, stamp: Stamp) -> Bool {
+  pallet = new_row else return false
+  was = old_row else return pallet.recorded == stamp and pallet.followed_up.is_empty()
+  pallet.recorded == was.recorded
+}
+
 // A packer records a pallet. While it's in store they can redirect it or ship it, and that's all.
 pub fn is_packers_work(old_row: Pallet?, new_row: Pallet?) -> Bool {
   pallet = new_row else return false

@@ -6,8 +6,8 @@ import server/members
 import ./access
 import ./calendar
 import ./history
-import ./packing
-import ./records { Block, Label, Market, Pallet, Pick, Picks, Product, Stamp }
+import ./packing { Contents, PickEntry }
+import ./records { Block, Label, Market, Product }
 import ./rules
 import ./sample_data
 import ./sprays { NewSpray }
@@ -15,6 +15,8 @@ import ./state { database, State, waits_subject }
 
 // The ids that the sample's rows were given, in the order of its lists.
 data Ids { markets: List<Text>, products: List<Text>, blocks: List<Text> }
+
+data NewPallet { contents: Contents, market_id: Text, has_shipped: Bool }
 
 export query may_load(user: User, db: State) -> Bool {
   access.permit(user, :manage)
@@ -37,7 +39,7 @@ export mutation load(user: User, edit db: State, edit tx: Tx) -> NewSpray {
   ids = Ids { markets, products, blocks: add_blocks(edit db, edit tx) }
   today = calendar.day_of(tx.now)
   _ = sprays.save(user, edit db, edit tx, sample_data.sprays.map(row => spray_for(ids, today, row)))
-  add_pallets(edit db, edit tx, pallets_for(ids, today, history.stamp(tx)))
+  add_pallets(edit db, edit tx, pallets_for(ids, today))
   spray_for(ids, today, sample_data.late_spray)
 }
 
@@ -90,8 +92,8 @@ fn spray_for(ids: Ids, today: Date, row: (Size, Size, Size)) -> NewSpray {
   }
 }
 
-fn add_pallets(edit db: State, edit tx: Tx, pallets: [Pallet]) {
-  for pallet in pallets {
+fn add_pallets(edit db: State, edit tx: Tx, pallets: [NewPallet]) {
+  for new in pallets {
     // The history only grows, and each new pallet has an entry in it.
     invariant every subject: Text {
       db.history.count_in(:under(subject)) >= (old db).history.count_in(:under(subject))
@@ -102,9 +104,11 @@ fn add_pallets(edit db: State, edit tx: Tx, pallets: [Pallet]) {
         or db.history.count_in(:under(key)) > (old db).history.count_in(:under(key))
     }
 
-    // No pallet is replaced, and those that have shipped are cleared.
+    // No pallet is replaced, each is in the officer's name, and those that have shipped are
+    // cleared.
     invariant every key: Text {
-      if (old db).pallets.row(key) is not none { db.pallets.row(key) is not none }
+      identical(db.pallets.row(key), (old db).pallets.row(key))
+        or rules.keeps_origin((old db).pallets.row(key), db.pallets.row(key), history.stamp(old tx))
     }
 
     invariant every key: Text {
@@ -113,6 +117,8 @@ fn add_pallets(edit db: State, edit tx: Tx, pallets: [Pallet]) {
       }
     }
 
+    var pallet = packing.new_pallet(db, new.contents, new.market_id, history.stamp(tx))
+    if new.has_shipped { pallet.stage = :shipped }
     if pallet.stage is :shipped and not rules.is_cleared(db, pallet) {
       panic("the sample ships only cleared pallets")
     }
@@ -124,23 +130,17 @@ fn add_pallets(edit db: State, edit tx: Tx, pallets: [Pallet]) {
   }
 }
 
-fn pallets_for(ids: Ids, today: Date, recorded: Stamp) -> List<Pallet> {
-  var pallets = List<Pallet>()
+fn pallets_for(ids: Ids, today: Date) -> List<NewPallet> {
+  var pallets = List<NewPallet>()
   for i, (market, has_shipped, fruit) in sample_data.pallets {
-    picks = fruit.map(((block, age)) => Pick {
-      block_id: ids.blocks[block],
-      picked_on: days_before(today, age),
-    })
-
-    pallet = Pallet {
-      label: Label.of("KP-{1041 + i}") else panic("that's a valid label"),
-      picks: Picks.of(picks) else panic("each has some fruit"),
-      market_id: ids.markets[market],
-      recorded,
-      stage: if has_shipped { :shipped } else { :in_store },
+    var picks = List<PickEntry>()
+    for row, (block, age) in fruit {
+      picks.push(PickEntry { row, block_id: ids.blocks[block], picked_on: days_before(today, age) })
     }
 
-    pallets.push(pallet)
+    label = Label.of("KP-{1041 + i}") else panic("that's a valid label")
+    contents = Contents { label, picks }
+    pallets.push(NewPallet { contents, market_id: ids.markets[market], has_shipped })
   }
 
   pallets

@@ -89,7 +89,13 @@ pub fn save(user: User, edit db: State, edit tx: Tx, sprays: [NewSpray]) -> List
   for (block_id, new) in entries {
     invariant every key: (Text, Text) {
       identical(db.sprays.row(key), (old db).sprays.row(key))
-        or rules.keeps_spray((old db).sprays.row(key), db.sprays.row(key), key.0, history.stamp(old tx), false)
+        or rules.keeps_spray(
+          (old db).sprays.row(key),
+          db.sprays.row(key),
+          key.0,
+          history.stamp(old tx),
+          false,
+        )
     }
 
     _ = access.block(db, user, block_id)

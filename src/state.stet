@@ -61,8 +61,9 @@ pub State is saved_state.Stored {
     is_officer = tx.role >= Role.officer.rank
     stamp = Stamp { user_id: tx.user_id, at: tx.now }
 
-    only_own_name = names.all_changes(before.names, (member_id, _, _) => member_id == tx.user_id)
-    tx.guard_rule("only an officer can set someone else's name", only_own_name or is_officer)
+    // Otherwise, someone could pass for another person in the records.
+    names_stay = names.all_changes(before.names, (_, _, _) => false)
+    tx.guard_rule("only an officer sets a name", names_stay or is_officer)
 
     waits_stay = markets.all_changes(before.markets, (_, _, _) => false)
       and products.all_changes(before.products, (_, _, _) => false)
@@ -103,6 +104,14 @@ pub State is saved_state.Stored {
       pallets_are_kept,
     )
     proved require kept_pallets
+
+    origins_stay = pallets.all_changes(
+      before.pallets,
+      (_, old_row, new_row) => rules.keeps_origin(old_row, new_row, stamp),
+    )
+    kept_origins =
+      tx.keeps_rule("a pallet is recorded in one's own name, with no follow-up", origins_stay)
+    proved require kept_origins
 
     only_cleared = pallets.all_changes(before.pallets, (_, old_row, new_row) => {
       pallet = new_row else return true

@@ -1,7 +1,7 @@
 // These tests break each rule in `State.rules` on purpose. The mutations never do, so nothing else
 // would notice if a rule were weakened or removed.
 import ./clearance { date }
-import ./records { Days, Pick, Remark, Standing }
+import ./records { Days, Pick, Remark, Stage, Standing }
 import ./sprays { Mark }
 
 // Each person's id is the name of their role.
@@ -78,8 +78,9 @@ fn who_may_from(before: State, make_edit: fn(edit State, Role)) -> List<Role> {
   Role.all.filter(role => is_allowed(before, role, db => make_edit(edit db, role)))
 }
 
-test "only an officer can set someone else's name" {
+test "only an officer sets a name, even one's own" {
   expect who_may((db, _) => db.names.put("ann", "Ann")) == [:officer]
+  expect who_may((db, role) => db.names.put(role.name, "Ann")) == [:officer]
 }
 
 test "only an officer changes the waits, and the history says so" {
@@ -191,8 +192,47 @@ fn who_may_save(id: Str, pallet: Pallet) -> List<Role> {
   })
 }
 
+// Each role tries to record it under a new label, in their own name.
+fn who_may_record(pallet: Pallet) -> List<Role> {
+  who_may((db, role) => {
+    db.pallets.put("new", Pallet { ..pallet, label: "KP-2", recorded: stamp_of(role) })
+    note(edit db, "new", role)
+  })
+}
+
+test "a pallet is recorded in one's own name, with no follow-up" {
+  new = Pallet { ..held_pallet(), label: "KP-2" }
+  expect who_may_save("new", new) == [:packer]
+  expect who_may_save("new", Pallet { ..new, recorded: stamp_of(:officer) }) == [:officer]
+  expect who_may_save("new", Pallet { ..new, recorded: backdated_stamp(:packer) }) == []
+  expect who_may_record(Pallet { ..new, followed_up: ["old"] }) == []
+  expect who_may_save("held", Pallet { ..held_pallet(), recorded: stamp_of(:officer) }) == []
+}
+
+test "only an officer changes a pallet that has shipped or been cancelled" {
+  cleared = pallet_picked("2027-02-25")
+  was = Pallet { ..cleared, stage: each(Stage.shipped, Stage.cancelled) }
+  var before = sample_state()
+  before.pallets.put("held", was)
+  changes = Stage.all.filter(stage => stage != was.stage).map(stage => Pallet { ..was, stage }) + [
+    Pallet { ..was, market_id: "fiji" },
+    Pallet { ..was, label: "KP-2" },
+    Pallet { ..was, picks: pallet_picked("2027-02-26").picks },
+    Pallet { ..was, followed_up: ["old"] },
+  ]
+
+  for changed in changes {
+    expect who_may_from(before, (db, role) => {
+      db.pallets.put("held", changed)
+      note(edit db, "held", role)
+    }) == [:officer]
+  }
+}
+
 test "only an officer corrects a pallet, and each change is in its history" {
-  expect who_may_save("new", Pallet { ..held_pallet(), label: "KP-2" }) == [:packer, :officer]
+  expect who_may_record(held_pallet()) == [:packer, :officer]
+  expect who_may_record(Pallet { ..held_pallet(), stage: :cancelled }) == [:officer]
+  expect who_may_save("held", Pallet { ..held_pallet(), followed_up: ["old"] }) == [:officer]
   expect who_may_save("held", Pallet { ..held_pallet(), label: "KP-2" }) == [:officer]
   expect who_may_save("held", Pallet { ..held_pallet(), stage: :cancelled }) == [:officer]
   expect who_may_save("held", pallet_picked("2027-02-25")) == [:officer]
@@ -201,7 +241,7 @@ test "only an officer corrects a pallet, and each change is in its history" {
 
 test "a pallet is shipped or redirected only where it's cleared" {
   expect who_may_save("held", Pallet { ..held_pallet(), stage: :shipped }) == []
-  expect who_may_save("new", Pallet { ..held_pallet(), label: "KP-2", stage: :shipped }) == []
+  expect who_may_record(Pallet { ..held_pallet(), stage: :shipped }) == []
   expect who_may_save("held", Pallet { ..held_pallet(), market_id: "china" }) == []
   expect who_may_save("held", Pallet { ..held_pallet(), market_id: "fiji" }) == [:packer, :officer]
 }
