@@ -44,6 +44,7 @@ export query template(user: User, db: State, like: Text?) -> Template {
 // The markets that would be open to a pallet of this fruit.
 export query preview(user: User, db: State, picks: Picks) -> List<Verdict> {
   access.permit(user, :pack)
+  for i, pick in picks { check_block_exists(db, pick.block_id, i) }
   Ledger(db, user).verdicts(db, picks)
 }
 
@@ -83,13 +84,14 @@ pub fn check_label_is_free(db: State, id: Str, label: Label) {
 }
 
 pub fn checked_picks(db: State, entries: [PickEntry], recorded_on: Date) -> Picks {
+  claim if succeeds {
+    every pick in result { db.blocks.row(pick.block_id) is not none }
+  }
+
   var picks = Set<Pick>()
   for i, entry in entries {
     block_id = entry.block_id else ""
-    if not db.blocks.has(block_id) {
-      fail calls.invalid("Choose a block.", field: "picks[{i}].block_id")
-    }
-
+    check_block_exists(db, block_id, i)
     calendar.check_recent(
       entry.picked_on,
       recorded_on,
@@ -100,6 +102,12 @@ pub fn checked_picks(db: State, entries: [PickEntry], recorded_on: Date) -> Pick
   }
 
   Picks.of(picks.into_list()) else fail calls.invalid("List from 1 to 100 pickings.")
+}
+
+fn check_block_exists(db: State, block_id: Str, row: Int) {
+  if not db.blocks.has(block_id) {
+    fail calls.invalid("Choose a block.", field: "picks[{row}].block_id")
+  }
 }
 
 pub fn describe(db: State, picks: [Pick]) -> Text {

@@ -34,6 +34,14 @@ test "one picking that's too soon closes a market to the whole pallet" with scen
   })
 }
 
+test "no market is shown as open to fruit from a block that doesn't exist" with scenarios {
+  play(() => {
+    firm = set_up()
+    picks = [firm.east, "nowhere"].map(block_id => Pick { block_id, picked_on: date("2027-02-25") })
+    expect firm.pat.send(Server.packing.preview(picks)) fails e and e.message == "Choose a block."
+  })
+}
+
 test "a packer's mistakes are each explained" with scenarios {
   play(() => {
     firm = set_up()

@@ -39,6 +39,13 @@ fn may_review(was: Standing, standing: Standing, stamp: Stamp, is_officer: Bool)
   }
 }
 
+// Once a spray is there, `keeps_spray` stops any of this from changing.
+pub fn is_filed(db: State, key: (Text, Text), old_row: Private<Spray>?, new_row: Private<Spray>?) -> Bool {
+  (none, some(stored)) = (old_row, new_row) else return true
+  spray = stored.read(private_rows.read_as(key.0)) else return false
+  spray.id == key.1 and db.blocks.has(key.0) and db.products.has(spray.product_id)
+}
+
 // A pallet begins in its recorder's name, with no follow-up. Not even an officer changes who
 // recorded it, or when.
 pub fn keeps_origin(old_row: Pallet?, new_row: Pallet?, stamp: Stamp) -> Bool {
@@ -46,6 +53,8 @@ pub fn keeps_origin(old_row: Pallet?, new_row: Pallet?, stamp: Stamp) -> Bool {
   was = old_row else return pallet.recorded == stamp and pallet.followed_up.is_empty()
   pallet.recorded == was.recorded
 }
+
+pub fn has_blocks(db: State, picks: [Pick]) -> Bool { picks.all(pick => db.blocks.has(pick.block_id)) }
 
 // A packer records a pallet. While it's in store they can redirect it or ship it, and that's all.
 pub fn is_packers_work(old_row: Pallet?, new_row: Pallet?) -> Bool {

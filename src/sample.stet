@@ -117,6 +117,13 @@ fn add_pallets(edit db: State, edit tx: Tx, pallets: [NewPallet]) {
       }
     }
 
+    // Each names a market and blocks that exist.
+    invariant every key: Text {
+      identical(db.pallets.row(key), (old db).pallets.row(key))
+        or (db.pallets.row(key) is some(saved)
+          and (old db).markets.has(saved.market_id) and rules.has_blocks(old db, saved.picks))
+    }
+
     var pallet = packing.new_pallet(db, new.contents, new.market_id, history.stamp(tx))
     if new.has_shipped { pallet.stage = :shipped }
     if pallet.stage is :shipped and not rules.is_cleared(db, pallet) {

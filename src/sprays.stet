@@ -65,12 +65,6 @@ export mutation log(user: User, edit db: State, edit tx: Tx, new: NewSpray) -> I
     fail calls.invalid("Choose at least one block.", field: "block_ids")
   }
 
-  if not db.products.has(new.product_id) {
-    fail calls.invalid("Choose a product.", field: "product_id")
-  }
-
-  calendar.check_recent(new.sprayed_on, calendar.day_of(tx.now), max_age_in_years, "sprayed_on")
-
   if Set.of(new.block_ids).size < new.block_ids.size {
     fail calls.invalid("List each block once.", field: "block_ids")
   }
@@ -85,6 +79,7 @@ export mutation log(user: User, edit db: State, edit tx: Tx, new: NewSpray) -> I
 // Writes each spray in its blocks' diaries, and returns the ids of those entries.
 pub fn save(user: User, edit db: State, edit tx: Tx, sprays: [NewSpray]) -> List<Text> {
   entries = sprays.flat_map(new => new.block_ids.map(block_id => (copy block_id, copy new)))
+  today = calendar.day_of(tx.now)
   var ids = List<Text>()
   for (block_id, new) in entries {
     invariant every key: (Text, Text) {
@@ -98,7 +93,16 @@ pub fn save(user: User, edit db: State, edit tx: Tx, sprays: [NewSpray]) -> List
         )
     }
 
+    invariant every key: (Text, Text) {
+      rules.is_filed(old db, key, (old db).sprays.row(key), db.sprays.row(key))
+    }
+
     _ = access.block(db, user, block_id)
+    if not db.products.has(new.product_id) {
+      fail calls.invalid("Choose a product.", field: "product_id")
+    }
+
+    calendar.check_recent(new.sprayed_on, today, max_age_in_years, "sprayed_on")
     id = tx.new_id()
     spray = Spray {
       id,

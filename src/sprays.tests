@@ -74,6 +74,21 @@ test "a future date, a mistyped year and a repeat are each explained" with scena
   })
 }
 
+test "a spray needs a real product, and one or more different blocks" with scenarios {
+  play(() => {
+    firm = set_up()
+    new = NewSpray { block_ids: [firm.north], product_id: firm.oil, sprayed_on: date("2027-02-20") }
+    for (mistaken, message) in [
+      (NewSpray { ..new, product_id: "water" }, "Choose a product."),
+      (NewSpray { ..new, block_ids: [] }, "Choose at least one block."),
+      (NewSpray { ..new, block_ids: [firm.north, firm.north] }, "List each block once."),
+      (NewSpray { ..new, block_ids: ["nowhere"] }, "That block doesn't exist, or isn't yours."),
+    ] {
+      expect firm.officer.send(Server.sprays.log(mistaken)) fails e and e.message == message
+    }
+  })
+}
+
 test "the day changes at midnight in New Zealand, and not in UTC" with scenarios {
   play(() => {
     officer = signed_in("officer")

@@ -136,6 +136,37 @@ pub State is saved_state.Stored {
     kept_history = tx.keeps_rule("the history is only added to, in one's own name", history_is_true)
     proved require kept_history
   }
+
+  // These also run on all the rows when a new release starts. `rules` sees to it that nothing
+  // which a row names is removed.
+  fn invariants(before: State, after: State, edit checks: saved_state.Checks) {
+    markets_exist = after.pallets.all_new_values(
+      before.pallets,
+      pallet => pallet.market_id,
+      id => after.markets.has(id),
+    )
+
+    // Fruit from a block that doesn't exist has no sprays against it, and so would look cleared.
+    blocks_exist = after.pallets.all_new_values(
+      before.pallets,
+      pallet => pallet.picks,
+      picks => rules.has_blocks(after, picks),
+    )
+
+    kept_pallets =
+      checks.keeps_rule("a pallet's market and blocks exist", markets_exist and blocks_exist)
+    proved require kept_pallets
+
+    sprays_are_filed = after.sprays.all_changes(
+      before.sprays,
+      (key, old_row, new_row) => rules.is_filed(after, key, old_row, new_row),
+    )
+    kept_sprays = checks.keeps_rule(
+      "a spray is filed under its block and id, and its block and product exist",
+      sprays_are_filed,
+    )
+    proved require kept_sprays
+  }
 }
 
 fn has_new_entry(before: State, after: State, subject: Str) -> Bool {

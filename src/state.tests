@@ -1,7 +1,7 @@
 // These tests break each rule in `State.rules` on purpose. The mutations never do, so nothing else
 // would notice if a rule were weakened or removed.
 import ./clearance { date }
-import ./records { Days, Pick, Remark, Stage, Standing }
+import ./records { Days, Pick, Picks, Remark, Stage, Standing }
 import ./sprays { Mark }
 
 // Each person's id is the name of their role.
@@ -244,4 +244,22 @@ test "a pallet is shipped or redirected only where it's cleared" {
   expect who_may_record(Pallet { ..held_pallet(), stage: :shipped }) == []
   expect who_may_save("held", Pallet { ..held_pallet(), market_id: "china" }) == []
   expect who_may_save("held", Pallet { ..held_pallet(), market_id: "fiji" }) == [:packer, :officer]
+}
+
+test "a pallet's market and blocks exist" {
+  pallet = held_pallet()
+  lost = pallet.picks + [Pick { block_id: "nowhere", picked_on: date("2027-02-25") }]
+  picks = Picks.of(lost) else panic("there are two")
+  expect who_may_record(Pallet { ..pallet, market_id: "mars" }) == []
+  expect who_may_record(Pallet { ..pallet, picks }) == []
+  expect who_may_save("held", Pallet { ..pallet, picks }) == []
+}
+
+test "a spray is filed under its block and id, and its block and product exist" {
+  spray = copper_spray("new", :officer)
+  expect who_may((db, _) => put_spray(edit db, "own", spray)) == [:officer]
+  expect who_may((db, _) => put_spray(edit db, "nowhere", spray)) == []
+  expect who_may((db, _) => put_spray(edit db, "own", Spray { ..spray, product_id: "water" })) == []
+  expect who_may((db, _) => db.sprays.put(("own", "another"), Private("own", spray))) == []
+  expect who_may((db, _) => db.sprays.put(("own", "new"), Private("other", spray))) == []
 }
