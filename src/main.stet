@@ -19,7 +19,12 @@ import ./rules
 import ./state { database }
 
 // Whatever shows a spray goes through access.reader. The others only say yes or no.
-claim never uses private_rows.read_as except [access.reader, rules.is_cleared, state.State.rules, state.State.invariants]
+claim never uses private_rows.read_as except [
+  access.reader,
+  rules.is_cleared,
+  state.State.rules,
+  state.State.invariants,
+]
 
 fn main() {
   system.private_file_modes()  // so that this machine's other users can't read what it saves

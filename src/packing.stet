@@ -9,6 +9,7 @@ import ./calendar
 import ./history
 import ./ledger { Ledger, Verdict }
 import ./records { Label, Market, Pallet, Pick, Picks, Stamp }
+import ./rules
 import ./state { State }
 
 const max_fruit_age_in_years = 1
@@ -66,6 +67,14 @@ export mutation record(
 }
 
 pub fn new_pallet(db: State, entered: Contents, market_id: Text, recorded: Stamp) -> Pallet {
+  claim if succeeds {
+    rules.keeps_origin(none, result, recorded)
+      and result.stage is :in_store
+      and db.markets.has(result.market_id)
+      and rules.has_blocks(db, result.picks)
+      and rules.are_picked_by(result.picks, calendar.day_of(recorded.at))
+  }
+
   if not db.markets.has(market_id) { fail calls.invalid("Choose a market.", field: "market_id") }
   picks = checked_picks(db, entered.picks, calendar.day_of(recorded.at))
   Pallet { label: entered.label, picks, market_id, recorded }
@@ -86,6 +95,10 @@ pub fn check_label_is_free(db: State, id: Str, label: Label) {
 pub fn checked_picks(db: State, entries: [PickEntry], recorded_on: Date) -> Picks {
   claim if succeeds {
     every pick in result { db.blocks.row(pick.block_id) is not none }
+  }
+
+  claim if succeeds {
+    every pick in result { pick.picked_on <= recorded_on }
   }
 
   var picks = Set<Pick>()

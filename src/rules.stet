@@ -1,4 +1,5 @@
 // The longer conditions in `State.rules`. A row is none before it's added and after it's removed.
+import time { Date }
 import server/private_rows { Private }
 import server/store
 import ../share/roles { Role }
@@ -40,11 +41,28 @@ fn may_review(was: Standing, standing: Standing, stamp: Stamp, is_officer: Bool)
 }
 
 // Once a spray is there, `keeps_spray` stops any of this from changing.
-pub fn is_filed(db: State, key: (Text, Text), old_row: Private<Spray>?, new_row: Private<Spray>?) -> Bool {
+pub fn is_filed(
+  db: State,
+  key: (Text, Text),
+  old_row: Private<Spray>?,
+  new_row: Private<Spray>?,
+) -> Bool {
   (none, some(stored)) = (old_row, new_row) else return true
   spray = stored.read(private_rows.read_as(key.0)) else return false
   spray.id == key.1 and db.blocks.has(key.0) and db.products.has(spray.product_id)
 }
+
+pub fn is_sprayed_by(
+  old_row: Private<Spray>?,
+  new_row: Private<Spray>?,
+  block_id: Str,
+  today: Date,
+) -> Bool {
+  (none, some(stored)) = (old_row, new_row) else return true
+  stored.read(private_rows.read_as(block_id)) is some(spray) and spray.sprayed_on <= today
+}
+
+pub fn are_picked_by(picks: [Pick], day: Date) -> Bool { picks.all(pick => pick.picked_on <= day) }
 
 // A pallet begins in its recorder's name, with no follow-up. Not even an officer changes who
 // recorded it, or when.
@@ -54,7 +72,9 @@ pub fn keeps_origin(old_row: Pallet?, new_row: Pallet?, stamp: Stamp) -> Bool {
   pallet.recorded == was.recorded
 }
 
-pub fn has_blocks(db: State, picks: [Pick]) -> Bool { picks.all(pick => db.blocks.has(pick.block_id)) }
+pub fn has_blocks(db: State, picks: [Pick]) -> Bool {
+  picks.all(pick => db.blocks.has(pick.block_id))
+}
 
 // A packer records a pallet. While it's in store they can redirect it or ship it, and that's all.
 pub fn is_packers_work(old_row: Pallet?, new_row: Pallet?) -> Bool {

@@ -7,7 +7,7 @@ import ./access
 import ./calendar
 import ./history
 import ./packing { Contents, PickEntry }
-import ./records { Block, Label, Market, Product }
+import ./records { Block, Label, Market, Pallet, Product, Stamp }
 import ./rules
 import ./sample_data
 import ./sprays { NewSpray }
@@ -93,36 +93,17 @@ fn spray_for(ids: Ids, today: Date, row: (Size, Size, Size)) -> NewSpray {
 }
 
 fn add_pallets(edit db: State, edit tx: Tx, pallets: [NewPallet]) {
+  spec stamp = history.stamp(old tx)
+  claim if succeeds {
+    only_adds_history(old db, db, stamp) and only_adds_pallets(old db, db, stamp)
+  }
+
+  claim identical(db, State { ..old db, pallets: db.pallets, history: db.history })
+
   for new in pallets {
-    // The history only grows, and each new pallet has an entry in it.
-    invariant every subject: Text {
-      db.history.count_in(:under(subject)) >= (old db).history.count_in(:under(subject))
-    }
-
-    invariant every key: Text {
-      identical(db.pallets.row(key), (old db).pallets.row(key))
-        or db.history.count_in(:under(key)) > (old db).history.count_in(:under(key))
-    }
-
-    // No pallet is replaced, each is in the officer's name, and those that have shipped are
-    // cleared.
-    invariant every key: Text {
-      identical(db.pallets.row(key), (old db).pallets.row(key))
-        or rules.keeps_origin((old db).pallets.row(key), db.pallets.row(key), history.stamp(old tx))
-    }
-
-    invariant every key: Text {
-      if db.pallets.row(key) is some(saved) and rules.is_sent_on((old db).pallets.row(key), saved) {
-        rules.is_cleared(old db, saved)
-      }
-    }
-
-    // Each names a market and blocks that exist.
-    invariant every key: Text {
-      identical(db.pallets.row(key), (old db).pallets.row(key))
-        or (db.pallets.row(key) is some(saved)
-          and (old db).markets.has(saved.market_id) and rules.has_blocks(old db, saved.picks))
-    }
+    invariant history.stamp(tx) == stamp
+    invariant only_adds_history(old db, db, stamp)
+    invariant only_adds_pallets(old db, db, stamp)
 
     var pallet = packing.new_pallet(db, new.contents, new.market_id, history.stamp(tx))
     if new.has_shipped { pallet.stage = :shipped }
@@ -130,11 +111,41 @@ fn add_pallets(edit db: State, edit tx: Tx, pallets: [NewPallet]) {
       panic("the sample ships only cleared pallets")
     }
 
+    prove may_add(old db, pallet, stamp)
     id = tx.new_id()
     history.add(edit db, edit tx, id, packing.first_entry(db, pallet))
     if pallet.stage is :shipped { history.add(edit db, edit tx, id, "Shipped.") }
     db.pallets.insert(id, pallet)
   }
+}
+
+spec fn only_adds_history(before: State, after: State, stamp: Stamp) -> Bool {
+  has_grown = every subject: Text { entries(after, subject) >= entries(before, subject) }
+  has_grown and every key: (Text, Text) {
+    identical(after.history.row(key), before.history.row(key))
+      or (before.history.row(key) is none and after.history.row(key)?.stamp == stamp)
+  }
+}
+
+spec fn entries(db: State, subject: Text) -> Int { db.history.count_in(:under(subject)) }
+
+// No pallet has changed, and each that's new follows the store's rules.
+spec fn only_adds_pallets(before: State, after: State, stamp: Stamp) -> Bool {
+  every id: Text {
+    identical(after.pallets.row(id), before.pallets.row(id))
+      or (before.pallets.row(id) is none
+        and entries(after, id) > entries(before, id)
+        and after.pallets.row(id) is some(pallet)
+        and may_add(before, pallet, stamp))
+  }
+}
+
+spec fn may_add(db: State, pallet: Pallet, stamp: Stamp) -> Bool {
+  rules.keeps_origin(none, pallet, stamp)
+    and db.markets.has(pallet.market_id)
+    and rules.has_blocks(db, pallet.picks)
+    and rules.are_picked_by(pallet.picks, calendar.day_of(pallet.recorded.at))
+    and (pallet.stage is not :shipped or rules.is_cleared(db, pallet))
 }
 
 fn pallets_for(ids: Ids, today: Date) -> List<NewPallet> {

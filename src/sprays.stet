@@ -10,7 +10,7 @@ import ./alerts
 import ./calendar
 import ./history
 import ./holds
-import ./records { Note, Remark, Spray }
+import ./records { Note, Remark, Spray, Stamp }
 import ./rules
 import ./state { State }
 
@@ -78,24 +78,14 @@ export mutation log(user: User, edit db: State, edit tx: Tx, new: NewSpray) -> I
 
 // Writes each spray in its blocks' diaries, and returns the ids of those entries.
 pub fn save(user: User, edit db: State, edit tx: Tx, sprays: [NewSpray]) -> List<Text> {
+  spec stamp = history.stamp(old tx)
+  claim if succeeds { only_adds(old db, db, stamp) }
+
   entries = sprays.flat_map(new => new.block_ids.map(block_id => (copy block_id, copy new)))
   today = calendar.day_of(tx.now)
   var ids = List<Text>()
   for (block_id, new) in entries {
-    invariant every key: (Text, Text) {
-      identical(db.sprays.row(key), (old db).sprays.row(key))
-        or rules.keeps_spray(
-          (old db).sprays.row(key),
-          db.sprays.row(key),
-          key.0,
-          history.stamp(old tx),
-          false,
-        )
-    }
-
-    invariant every key: (Text, Text) {
-      rules.is_filed(old db, key, (old db).sprays.row(key), db.sprays.row(key))
-    }
+    invariant only_adds(old db, db, stamp)
 
     _ = access.block(db, user, block_id)
     if not db.products.has(new.product_id) {
@@ -117,6 +107,17 @@ pub fn save(user: User, edit db: State, edit tx: Tx, sprays: [NewSpray]) -> List
   }
 
   ids
+}
+
+// No spray has changed, and each that's new follows the store's rules.
+pub spec fn only_adds(before: State, after: State, stamp: Stamp) -> Bool {
+  every key: (Text, Text) {
+    identical(after.sprays.row(key), before.sprays.row(key))
+      or (before.sprays.row(key) is none
+        and rules.keeps_spray(none, after.sprays.row(key), key.0, stamp, false)
+        and rules.is_filed(before, key, none, after.sprays.row(key))
+        and rules.is_sprayed_by(none, after.sprays.row(key), key.0, calendar.day_of(stamp.at)))
+  }
 }
 
 fn check_is_not_logged(db: State, user: User, block_id: Str, new: NewSpray) {

@@ -6,6 +6,7 @@ import server/saved_state
 import server/store
 import ../share/dates
 import ../share/roles { Role }
+import ./calendar
 import ./records { Block, Entry, Market, Name, Pallet, Product, Spray, Stamp }
 import ./rules
 
@@ -112,6 +113,23 @@ pub State is saved_state.Stored {
     kept_origins =
       tx.keeps_rule("a pallet is recorded in one's own name, with no follow-up", origins_stay)
     proved require kept_origins
+
+    // A picking that's dated ahead would get round a wait.
+    picks_are_past = pallets.all_new_values(
+      before.pallets,
+      pallet => (pallet.recorded.at, copy pallet.picks),
+      ((recorded_at, picks)) => rules.are_picked_by(picks, calendar.day_of(recorded_at)),
+    )
+    kept_picks =
+      tx.keeps_rule("a pallet's fruit was picked by the day it was recorded", picks_are_past)
+    proved require kept_picks
+
+    sprays_are_past = sprays.all_changes(before.sprays, (key, old_row, new_row) => {
+      rules.is_sprayed_by(old_row, new_row, key.0, calendar.day_of(stamp.at))
+    })
+
+    kept_spray_dates = tx.keeps_rule("a spray isn't dated in the future", sprays_are_past)
+    proved require kept_spray_dates
 
     only_cleared = pallets.all_changes(before.pallets, (_, old_row, new_row) => {
       pallet = new_row else return true

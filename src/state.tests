@@ -4,8 +4,11 @@ import ./clearance { date }
 import ./records { Days, Pick, Picks, Remark, Stage, Standing }
 import ./sprays { Mark }
 
+// Every change is made at 1 p.m. on 1 March in New Zealand.
+fn now() -> Moment { date("2027-03-01").start_of_day() }
+
 // Each person's id is the name of their role.
-fn stamp_of(role: Role) -> Stamp { Stamp { user_id: role.name, at: Moment.epoch() } }
+fn stamp_of(role: Role) -> Stamp { Stamp { user_id: role.name, at: now() } }
 
 fn note(edit db: State, subject: Str, role: Role) {
   db.history.put((subject, "new"), Entry { text: "Changed.", stamp: stamp_of(role) })
@@ -30,7 +33,7 @@ fn put_spray(edit db: State, block_id: Str, spray: Spray) {
 }
 
 // It's in their name, but says that it was made a day earlier.
-fn backdated_stamp(role: Role) -> Stamp { Stamp { ..stamp_of(role), at: Moment.epoch() - 24h } }
+fn backdated_stamp(role: Role) -> Stamp { Stamp { ..stamp_of(role), at: now() - 24h } }
 
 fn remark_by(role: Role) -> Remark { Remark { reason: "A mistake.", stamp: stamp_of(role) } }
 
@@ -63,7 +66,7 @@ fn sample_state() -> State {
 }
 
 fn is_allowed(before: State, role: Role, make_edit: fn(edit State)) -> Bool {
-  var after = copy before, tx = saved_state.fake_tx(role.name, Moment.epoch(), role.rank)
+  var after = copy before, tx = saved_state.fake_tx(role.name, now(), role.rank)
   make_edit(edit after)
   saved_state.run_rules(before, after, edit tx)
   tx.broken_rule is none
@@ -262,4 +265,23 @@ test "a spray is filed under its block and id, and its block and product exist" 
   expect who_may((db, _) => put_spray(edit db, "own", Spray { ..spray, product_id: "water" })) == []
   expect who_may((db, _) => db.sprays.put(("own", "another"), Private("own", spray))) == []
   expect who_may((db, _) => db.sprays.put(("own", "new"), Private("other", spray))) == []
+}
+
+test "nothing is dated later than the day it was recorded" {
+  for (day, is_past) in [("2027-03-01", true), ("2027-03-02", false)] {
+    spray = Spray { ..copper_spray("new", :officer), sprayed_on: date(day) }
+    expect who_may((db, _) => put_spray(edit db, "own", spray)).has(:officer) == is_past
+    expect who_may_record(pallet_picked(day)).has(:packer) == is_past
+  }
+
+  // A correction that's made today can't say that yesterday's pallet has today's fruit.
+  yesterdays = Pallet { ..held_pallet(), recorded: backdated_stamp(:packer) }
+  var before = sample_state()
+  before.pallets.put("held", yesterdays)
+  for (day, is_past) in [("2027-02-28", true), ("2027-03-01", false)] {
+    expect who_may_from(before, (db, role) => {
+      db.pallets.put("held", Pallet { ..yesterdays, picks: pallet_picked(day).picks })
+      note(edit db, "held", role)
+    }).has(:officer) == is_past
+  }
 }
