@@ -3,6 +3,7 @@ import calls
 import server/backend { User }
 import server/private_rows { Private, Reader }
 import ../share/roles { Role }
+import ./facts
 import ./records { Block, Pallet, Spray }
 import ./state { State }
 
@@ -43,6 +44,10 @@ pub fn block(db: State, user: User, id: Str) -> Block {
 
 // The blocks that the user may see, by id.
 pub fn blocks(db: State, user: User) -> Map<Text, Block> {
+  claim every id: Text {
+    result.has(id) == (db.blocks.row(id) is not none and facts.may_see(db, user, id))
+  }
+
   var found = db.blocks.all().to_map()
   found.retain((_, saved) => may_see(user, saved))
   found
@@ -52,15 +57,17 @@ pub fn blocks(db: State, user: User) -> Map<Text, Block> {
 
 pub fn reader(db: State, user: User, block_id: Str) -> Reader {
   // A grower reads only the diaries of their own blocks.
-  claim if succeeds and user.role == Role.grower.rank {
-    db.blocks.row(result.owner)?.grower_id == user.id
-  }
+  claim succeeds == (db.blocks.row(block_id) is not none and facts.may_see(db, user, block_id))
+  claim if succeeds { result.owner == block_id }
 
   _ = block(db, user, block_id)
   private_rows.read_as(block_id)
 }
 
 pub fn diary(db: State, user: User, block_id: Str) -> List<Spray> {
+  claim succeeds == (db.blocks.row(block_id) is not none and facts.may_see(db, user, block_id))
+  claim if succeeds { facts.is_diary(db, block_id, result) }
+
   allowed_reader = reader(db, user, block_id)
   db.sprays.all().under(block_id).values().map(stored => open(stored, allowed_reader))
 }

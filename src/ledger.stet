@@ -5,36 +5,71 @@ import server/backend { User }
 import ../share/status { Status }
 import ./access
 import ./clearance
+import ./facts
 import ./history
 import ./picking { Cause }
 import ./records { Market, Pallet, Pick, Spray }
 import ./state { State }
 
 // It has the diaries that its user may read, by block id. So a grower's finds only their own
-// sprays.
-pub type Ledger { diaries: Map<Text, List<Spray>>, pub readonly markets: Map<Text, Market> }
+// sprays. The last two fields say what it was opened on, and by whom.
+pub type Ledger {
+  diaries: Map<Text, List<Spray>>,
+  sees_all: Bool,
+  pub readonly markets: Map<Text, Market>,
+  pub readonly db: ProofOnly<State>,
+  pub readonly user: ProofOnly<User>,
+}
+  claim every id, diary in @diaries {
+    facts.may_see(@db, @user, id) and facts.is_diary(@db, id, diary)
+  }
+  claim @sees_all == facts.is_staff(@user)
+  claim every id: Text {
+    if @db.blocks.row(id) is not none and facts.may_see(@db, @user, id) { @diaries.has(id) }
+  }
+  claim every id: Text { identical(@markets.get(id), @db.markets.row(id)) }
 
 pub fn Ledger.new(db: State, user: User) -> Ledger {
-  block_ids = access.blocks(db, user).keys()
-  diaries = Map.of(block_ids, id => (copy id, access.diary(db, user, id)))
-  Ledger { diaries, markets: db.markets.all().to_map() }
+  claim if succeeds { identical(result.db, db) and identical(result.user, user) }
+
+  var diaries = Map<Text, List<Spray>>()
+  for id, _ in access.blocks(db, user) { diaries[id] = access.diary(db, user, id) }
+  Ledger {
+    diaries,
+    sees_all: access.sees_all_blocks(user),
+    markets: db.markets.all().to_map(),
+    db: proof_only(db),
+    user: proof_only(user),
+  }
 }
 
 // Some fruit, and a spray that it was picked too soon after.
 pub data Breach { pick: Pick, spray: Spray }
 
 pub fn Ledger.breaches(self, picks: [Pick], market: Market) -> List<Breach> {
-  // Nothing is found only if all of the fruit waited for all of its block's sprays.
-  claim result.is_empty() == every pick in picks { @has_waited(pick, market) }
+  // Every spray that's responsible is found, and no other is blamed.
+  claim every pick in picks { @has_all(result, pick, market) }
+  claim every breach in result {
+    picks.has(breach.pick) and facts.is_responsible(@db, @user, breach.spray, breach.pick, market)
+  }
 
-  // No spray is blamed unless it's on that fruit's block, and the fruit was picked too soon after
-  // it.
-  claim every breach in result { picks.has(breach.pick) and @is_real(breach, market) }
+  claim result.is_empty() == facts.looks_cleared(@db, @user, picks, market)
 
   var found = List<Breach>()
-  for pick in picks {
-    diary = @diaries.get(pick.block_id) else continue
-    for spray in clearance.sprays_against(diary, market, pick.picked_on) {
+  for i, pick in picks {
+    invariant every done in picks[..i] { @has_all(found, done, market) }
+
+    diary = @diaries.get(pick.block_id) else {
+      // Fruit is never taken to have waited because its diary is missing.
+      if @sees_all { panic("a pallet's blocks exist") }
+      continue
+    }
+
+    sprays = clearance.sprays_against(diary, market, pick.picked_on)
+    for j, spray in sprays {
+      invariant every done in picks[..i] { @has_all(found, done, market) }
+      invariant every done in sprays[..j] { found.has(Breach { pick, spray: done }) }
+
       found.push(Breach { pick, spray })
     }
   }
@@ -42,18 +77,12 @@ pub fn Ledger.breaches(self, picks: [Pick], market: Market) -> List<Breach> {
   found
 }
 
-spec fn Ledger.has_waited(self, pick: Pick, market: Market) -> Bool {
-  if @diaries.get(pick.block_id) is some(diary) {
-    every spray in diary { not clearance.is_too_soon(spray, market, pick.picked_on) }
-  } else {
-    true
+spec fn Ledger.has_all(self, breaches: [Breach], pick: Pick, market: Market) -> Bool {
+  every spray: Spray {
+    if facts.is_responsible(@db, @user, spray, pick, market) {
+      breaches.has(Breach { pick, spray })
+    }
   }
-}
-
-spec fn Ledger.is_real(self, breach: Breach, market: Market) -> Bool {
-  @diaries.get(breach.pick.block_id) is some(diary)
-    and diary.has(breach.spray)
-    and clearance.is_too_soon(breach.spray, market, breach.pick.picked_on)
 }
 
 pub fn Ledger.destination(self, pallet: Pallet) -> read Market {
@@ -68,10 +97,7 @@ pub fn Ledger.holding(self, pallet: Pallet) -> List<Breach> {
 }
 
 pub fn Ledger.status(self, pallet: Pallet) -> Status {
-  // A pallet that's still in use is shown as fine just when all its fruit has waited.
-  claim if pallet.stage is not :cancelled and @markets.get(pallet.market_id) is some(market) {
-    (result is :cleared | :shipped) == every pick in pallet.picks { @has_waited(pick, market) }
-  }
+  claim result == facts.status(@db, @user, pallet)
 
   holding = @holding(pallet)
   match pallet.stage {

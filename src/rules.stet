@@ -1,9 +1,9 @@
 // The longer conditions in `State.rules`. A row is none before it's added and after it's removed.
 import time { Date }
 import server/private_rows { Private }
-import server/store
 import ../share/roles { Role }
 import ./clearance
+import ./facts
 import ./records { Market, Pallet, Pick, Spray, Stamp, Standing }
 import ./state { State }
 
@@ -96,26 +96,16 @@ pub fn is_sent_on(old_row: Pallet?, pallet: Pallet) -> Bool {
 pub fn is_cleared(db: State, pallet: Pallet) -> Bool {
   claim result
     == (db.markets.row(pallet.market_id) is some(destination)
-      and every pick in pallet.picks { has_waited(db.sprays, pick, destination) })
+      and facts.is_cleared(db, pallet.picks, destination))
 
   market = db.markets.get(pallet.market_id) else return false
   pallet.picks.all(pick => is_pick_cleared(db, pick, market))
 }
 
 fn is_pick_cleared(db: State, pick: Pick, market: Market) -> Bool {
-  claim result == has_waited(db.sprays, pick, market)
+  claim result == facts.has_waited(db, pick, market)
 
   db.sprays.all().under(pick.block_id).values().all(stored => allows(stored, pick, market))
-}
-
-spec fn has_waited(
-  sprays: store.Table<(Text, Text), Private<Spray>>,
-  pick: Pick,
-  market: Market,
-) -> Bool {
-  every key: (Text, Text) {
-    if key.0 == pick.block_id and sprays.row(key) is some(stored) { allows(stored, pick, market) }
-  }
 }
 
 fn allows(stored: Private<Spray>, pick: Pick, market: Market) -> Bool {

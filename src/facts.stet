@@ -1,0 +1,91 @@
+// What the saved rows say, in the plainest terms. Claims compare the code's answers with these, and
+// none of it ever runs. Keep it apart from that code, or one slip would change both.
+import server/backend { User }
+import server/private_rows
+import ../share/roles { Role }
+import ../share/status { Status }
+import ./clearance
+import ./records { Market, Pallet, Pick, Spray }
+import ./state { State }
+
+// ## Sprays
+
+// A spray's key is its block's id and its own.
+spec fn saved_spray(db: State, block_id: Text, key: (Text, Text)) -> Spray? {
+  stored = try db.sprays.row(key)
+  if key.0 == block_id { stored.read(private_rows.read_as(stored.owner)) } else { none }
+}
+
+pub spec fn is_logged(db: State, block_id: Text, spray: Spray) -> Bool {
+  any key: (Text, Text) { saved_spray(db, block_id, key) == spray }
+}
+
+// The list has each of the block's saved sprays, and no others.
+pub spec fn is_diary(db: State, block_id: Text, diary: [Spray]) -> Bool {
+  is_whole = every key: (Text, Text) {
+    if saved_spray(db, block_id, key) is some(spray) { diary.has(spray) }
+  }
+
+  is_whole and every spray in diary { is_logged(db, block_id, spray) }
+}
+
+pub spec fn has_waited(db: State, pick: Pick, market: Market) -> Bool {
+  every key: (Text, Text) {
+    if saved_spray(db, pick.block_id, key) is some(spray) {
+      not clearance.is_too_soon(spray, market, pick.picked_on)
+    }
+  }
+}
+
+pub spec fn is_cleared(db: State, picks: [Pick], market: Market) -> Bool {
+  every pick in picks { has_waited(db, pick, market) }
+}
+
+// ## What someone should be shown
+
+pub spec fn is_staff(user: User) -> Bool { user.role >= Role.packer.rank }
+
+pub spec fn may_see(db: State, user: User, block_id: Text) -> Bool {
+  is_staff(user) or db.blocks.row(block_id)?.grower_id == user.id
+}
+
+// For a packer or an officer, this is `is_cleared`. A grower's own blocks are all that count for
+// them.
+pub spec fn looks_cleared(db: State, user: User, picks: [Pick], market: Market) -> Bool {
+  every pick in picks {
+    not may_see(db, user, pick.block_id) or has_waited(db, pick, market)
+  }
+}
+
+// The spray was on that fruit's block, and the fruit was picked too soon after it.
+pub spec fn is_responsible(
+  db: State,
+  user: User,
+  spray: Spray,
+  pick: Pick,
+  market: Market,
+) -> Bool {
+  may_see(db, user, pick.block_id)
+    and is_logged(db, pick.block_id, spray)
+    and clearance.is_too_soon(spray, market, pick.picked_on)
+}
+
+spec fn is_followed_up(db: State, user: User, pallet: Pallet, market: Market) -> Bool {
+  every pick in pallet.picks {
+    every spray: Spray {
+      if is_responsible(db, user, spray, pick, market) { pallet.followed_up.has(spray.id) }
+    }
+  }
+}
+
+// This is none if the pallet's market doesn't exist.
+pub spec fn status(db: State, user: User, pallet: Pallet) -> Status? {
+  market = try db.markets.row(pallet.market_id)
+  is_fine = looks_cleared(db, user, pallet.picks, market)
+  match pallet.stage {
+    :cancelled => :cancelled
+    :in_store => if is_fine { :cleared } else { :held }
+    :shipped if is_fine => :shipped
+    :shipped => if is_followed_up(db, user, pallet, market) { :followed_up } else { :at_risk }
+  }
+}
