@@ -5,6 +5,7 @@ import server/private_rows
 import ../share/roles { Role }
 import ../share/status { Status }
 import ./clearance
+import ./ledger { Finding }
 import ./records { Market, Pallet, Pick, Spray }
 import ./state { State }
 
@@ -88,4 +89,62 @@ pub spec fn status(db: State, user: User, pallet: Pallet) -> Status? {
     :shipped if is_fine => :shipped
     :shipped => if is_followed_up(db, user, pallet, market) { :followed_up } else { :at_risk }
   }
+}
+
+pub spec fn is_on_hold_list(db: State, user: User, pallet: Pallet) -> Bool {
+  status(db, user, pallet) is some(:held | :at_risk)
+}
+
+// The names are those of the markets that the pallet is cleared for. A cancelled one has none.
+pub spec fn are_open(db: State, user: User, pallet: Pallet, names: [Text]) -> Bool {
+  every name: Text {
+    names.has(name)
+      == (pallet.stage is not :cancelled and any id: Text {
+        db.markets.row(id) is some(market)
+          and market.name == name
+          and looks_cleared(db, user, pallet.picks, market)
+      })
+  }
+}
+
+// The findings name every spray that keeps this fruit out of the market, and no other.
+pub spec fn explain(
+  db: State,
+  user: User,
+  findings: [Finding],
+  picks: [Pick],
+  market: Market,
+) -> Bool {
+  misses_none = every pick in picks {
+    every spray: Spray {
+      if is_responsible(db, user, spray, pick, market) {
+        any finding in findings { is_about(db, finding, spray, pick, market) }
+      }
+    }
+  }
+
+  all_are_real = every finding in findings {
+    any pick in picks {
+      any spray: Spray {
+        is_responsible(db, user, spray, pick, market) and is_about(db, finding, spray, pick, market)
+      }
+    }
+  }
+
+  misses_none and all_are_real and findings.is_empty() == looks_cleared(db, user, picks, market)
+}
+
+pub spec fn is_about(
+  db: State,
+  finding: Finding,
+  spray: Spray,
+  pick: Pick,
+  market: Market,
+) -> Bool {
+  finding.spray_id == spray.id
+    and finding.block_id == pick.block_id
+    and finding.picked_on == pick.picked_on
+    and finding.cause.sprayed_on == spray.sprayed_on
+    and db.products.row(spray.product_id)?.name == finding.cause.product
+    and finding.cause.wait == market.waits.get(spray.product_id)
 }

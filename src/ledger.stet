@@ -30,7 +30,7 @@ pub type Ledger {
   claim every id: Text { identical(@markets.get(id), @db.markets.row(id)) }
 
 pub fn Ledger.new(db: State, user: User) -> Ledger {
-  claim if succeeds { identical(result.db, db) and identical(result.user, user) }
+  claim succeeds and identical(result.db, db) and identical(result.user, user)
 
   var diaries = Map<Text, List<Spray>>()
   for id, _ in access.blocks(db, user) { diaries[id] = access.diary(db, user, id) }
@@ -111,6 +111,8 @@ pub fn Ledger.status(self, pallet: Pallet) -> Status {
 
 // The names of the markets that a pallet is cleared for.
 pub fn Ledger.open_markets(self, pallet: Pallet) -> List<Text> {
+  claim facts.are_open(@db, @user, pallet, result)
+
   var names = List<Text>()
   if pallet.stage is :cancelled { return names }
   for _, market in @markets {
@@ -132,7 +134,16 @@ pub data Finding {
 
 pub Finding is fields.Fields
 
-pub fn finding(db: State, breach: Breach, market: Market) -> Finding {
+pub fn Ledger.findings(self, db: State, picks: [Pick], market: Market) -> List<Finding> {
+  proved require identical(db, @db)
+  claim facts.explain(db, @user, result, picks, market)
+
+  @breaches(picks, market).map(breach => finding(db, breach, market))
+}
+
+fn finding(db: State, breach: Breach, market: Market) -> Finding {
+  claim facts.is_about(db, result, breach.spray, breach.pick, market)
+
   Finding {
     spray_id: breach.spray.id,
     block_id: breach.pick.block_id,
@@ -147,8 +158,11 @@ pub fn finding(db: State, breach: Breach, market: Market) -> Finding {
 pub data Verdict { key market_id: Text, market: Text, findings: List<Finding> }
 
 pub fn Ledger.verdicts(self, db: State, picks: [Pick]) -> List<Verdict> {
-  @markets.map((market_id, market) => {
-    findings = @breaches(picks, market).map(breach => finding(db, breach, market))
-    Verdict { market_id, market: market.name, findings }
+  proved require identical(db, @db)
+
+  @markets.map((market_id, market) => Verdict {
+    market_id,
+    market: market.name,
+    findings: @findings(db, picks, market),
   })
 }
