@@ -45,6 +45,8 @@ pub fn next_picking(diary: [Spray], market: Market, today: Date) -> Date? {
     }
   }
 
+  claim if result is some(first) { first.day_number() >= today.day_number() }
+
   // Nor are they kept waiting a day longer than they need be.
   claim every day: Date {
     if today.day_number() <= day.day_number() and is_before(day, result) {

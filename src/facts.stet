@@ -1,11 +1,12 @@
 // What the saved rows say, in the plainest terms. Claims compare the code's answers with these, and
 // none of it ever runs. Keep it apart from that code, or one slip would change both.
+import time { Date }
 import server/backend { User }
 import server/private_rows
 import ../share/roles { Role }
 import ../share/status { Status }
 import ./clearance
-import ./ledger { Finding }
+import ./ledger { Finding, Verdict }
 import ./records { Market, Pallet, Pick, Spray }
 import ./state { State }
 
@@ -147,4 +148,43 @@ pub spec fn is_about(
     and finding.cause.sprayed_on == spray.sprayed_on
     and db.products.row(spray.product_id)?.name == finding.cause.product
     and finding.cause.wait == market.waits.get(spray.product_id)
+}
+
+// Each market has a verdict on this fruit, with exactly the sprays that close it.
+pub spec fn are_verdicts(db: State, user: User, verdicts: [Verdict], picks: [Pick]) -> Bool {
+  misses_none = every id: Text {
+    db.markets.row(id) is none or any verdict in verdicts { verdict.market_id == id }
+  }
+
+  misses_none and every verdict in verdicts {
+    db.markets.row(verdict.market_id) is some(market)
+      and verdict.market == market.name
+      and explain(db, user, verdict.findings, picks, market)
+  }
+}
+
+// ## Picking
+
+// The block can be picked for the market on `first_day` and any later day, and on no earlier one
+// from today on. If `first_day` is none, it's closed from today on.
+pub spec fn is_next_picking(
+  db: State,
+  block_id: Text,
+  market: Market,
+  today: Date,
+  first_day: Date?,
+) -> Bool {
+  if first_day is some(day) and day.day_number() < today.day_number() { return false }
+  every picked_on: Date {
+    if picked_on.day_number() >= today.day_number() {
+      has_waited(db, Pick { block_id, picked_on }, market)
+        == (first_day is some(first) and picked_on.day_number() >= first.day_number())
+    }
+  }
+}
+
+pub spec fn is_all_past(db: State, block_id: Text, today: Date) -> Bool {
+  every spray: Spray {
+    if is_logged(db, block_id, spray) { spray.sprayed_on.day_number() <= today.day_number() }
+  }
 }

@@ -159,6 +159,7 @@ pub data Verdict { key market_id: Text, market: Text, findings: List<Finding> }
 
 pub fn Ledger.verdicts(self, db: State, picks: [Pick]) -> List<Verdict> {
   proved require identical(db, @db)
+  claim facts.are_verdicts(db, @user, result, picks)
 
   @markets.map((market_id, market) => Verdict {
     market_id,

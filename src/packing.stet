@@ -6,6 +6,7 @@ import ../share/dates
 import ./access
 import ./blocks { Choice }
 import ./calendar
+import ./facts
 import ./history
 import ./ledger { Ledger, Verdict }
 import ./records { Label, Market, Pallet, Pick, Picks, Stamp }
@@ -44,6 +45,9 @@ export query template(user: User, db: State, like: Text?) -> Template {
 
 // The markets that would be open to a pallet of this fruit.
 export query preview(user: User, db: State, picks: Picks) -> List<Verdict> {
+  claim succeeds == (facts.is_staff(user) and rules.has_blocks(db, picks))
+  claim if succeeds { facts.are_verdicts(db, user, result, picks) }
+
   access.permit(user, :pack)
   for i, pick in picks { check_block_exists(db, pick.block_id, i) }
   Ledger(db, user).verdicts(db, picks)

@@ -5,6 +5,7 @@ import extra/data_table { Query, ServerPage }
 import server/backend { User }
 import ../share/status { Status }
 import ./access
+import ./facts
 import ./ledger { Ledger }
 import ./pallets { Position }
 import ./records { Pallet }
@@ -26,20 +27,44 @@ pub data PalletRow {
 pub PalletRow is fields.Fields
 
 export query page(user: User, db: State, query: Query) -> ServerPage<PalletRow> {
+  claim succeeds == facts.is_staff(user)
+  claim if succeeds {
+    every row in result.rows {
+      has_true_status(db, user, row) and has_true_markets(db, user, row)
+    }
+  }
+
   access.permit(user, :pack)
   book = Ledger(db, user)
-  var rows = db.pallets.all().map(row => row_for(db, book, row.key(), row.value()))
+  var rows = List<PalletRow>()
+  for row in db.pallets.all() { rows.push(row_for(db, book, row.key(), row.value())) }
+  prove every row in rows { has_true_status(db, user, row) }
   keep_matches(edit rows, query)
   sort(edit rows, query.order("-recorded_at"))
+  prove every row in rows { has_true_status(db, user, row) }
 
   var found = query.page_of(rows)
-  for edit row in found.rows {
+  prove every row in found.rows { has_true_status(db, user, row) }
+  for i, edit row in found.rows {
+    invariant every other in found.rows { has_true_status(db, user, other) }
+    invariant every done in found.rows[..i] { has_true_markets(db, user, done) }
+
     pallet = access.pallet(db, user, row.id)
     row.open_markets = book.open_markets(pallet)
     row.position = pallets.position(db, book, row.id, pallet)
   }
 
   found
+}
+
+spec fn has_true_status(db: State, user: User, row: PalletRow) -> Bool {
+  db.pallets.row(row.id) is some(pallet)
+    and row.label == pallet.label
+    and row.status == facts.status(db, user, pallet)
+}
+
+spec fn has_true_markets(db: State, user: User, row: PalletRow) -> Bool {
+  db.pallets.row(row.id) is some(pallet) and facts.are_open(db, user, pallet, row.open_markets)
 }
 
 fn row_for(db: State, book: Ledger, id: Str, pallet: Pallet) -> PalletRow {
@@ -54,6 +79,10 @@ fn row_for(db: State, book: Ledger, id: Str, pallet: Pallet) -> PalletRow {
 }
 
 fn keep_matches(edit rows: List<PalletRow>, query: Query) {
+  claim every row in rows {
+    any was in old rows { identical(row, was) }
+  }
+
   (statuses, markets) = (query.filter_values("status"), query.filter_values("market"))
   rows.retain(row => statuses.is_empty() or statuses.has(row.status.name))
   rows.retain(row => markets.is_empty() or markets.has(row.market))
@@ -63,6 +92,8 @@ fn keep_matches(edit rows: List<PalletRow>, query: Query) {
 }
 
 fn sort(edit rows: List<PalletRow>, order: data_table.Sort) {
+  claim is_permutation(rows, old rows)
+
   match order.field {
     "label" => rows.sort_by(row => (row.label.size, row.label[..]))  // KP-9 comes before KP-10.
     "status" => rows.sort_by(row => Int(row.status))

@@ -4,10 +4,12 @@ import time { Date }
 import server/backend { User }
 import ../share/status { Status }
 import ./access
+import ./facts
 import ./history
 import ./ledger { Ledger, Verdict }
 import ./packing { Contents }
 import ./records { Label, Pallet }
+import ./rules
 import ./state { State }
 
 pub data Fruit { block_id: Text, block: Text, picked_on: Date }
@@ -36,6 +38,19 @@ pub data PalletPage {
 }
 
 export query one(user: User, db: State, id: Text) -> PalletPage {
+  claim succeeds == (facts.is_staff(user) and db.pallets.row(id) is not none)
+  claim if succeeds and db.pallets.row(id) is some(saved) {
+    result.label == saved.label
+      and result.market_id == saved.market_id
+      and result.status == facts.status(db, user, saved)
+      and facts.are_verdicts(db, user, result.verdicts, saved.picks)
+  }
+
+  // A pallet in store is shown as cleared just when the check at shipping would let it go.
+  claim if succeeds and db.pallets.row(id) is some(saved) and saved.stage is :in_store {
+    (result.status is :cleared) == rules.is_cleared(db, saved)
+  }
+
   (pallet, book) = (access.pallet(db, user, id), Ledger(db, user))
   PalletPage {
     position: position(db, book, id, pallet),

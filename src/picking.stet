@@ -7,6 +7,7 @@ import ./account
 import ./blocks { Details }
 import ./calendar
 import ./clearance
+import ./facts
 import ./records { Days, Market, Spray }
 import ./state { State }
 
@@ -29,15 +30,46 @@ pub Opening is fields.Fields
 pub BlockRow is fields.Fields
 
 export query all_blocks(user: User, now: Now, db: State) -> List<BlockRow> {
+  claim succeeds and every id: Text {
+    (any row in result { row.id == id })
+      == (db.blocks.row(id) is not none and facts.may_see(db, user, id))
+  }
+
+  claim succeeds and every row in result { is_true(db, row, calendar.day_of(now)) }
+
   today = calendar.day_of(now)
-  access.blocks(db, user).map((id, _) => row_for(db, user, id, today))
+  var rows = List<BlockRow>()
+  for id, _ in access.blocks(db, user) { rows.push(row_for(db, user, id, today)) }
+  rows
 }
 
 export query one_block(user: User, now: Now, db: State, id: Text) -> BlockRow {
+  claim succeeds == (db.blocks.row(id) is not none and facts.may_see(db, user, id))
+  claim if succeeds {
+    result.id == id and is_true(db, result, calendar.day_of(now))
+  }
+
   row_for(db, user, id, calendar.day_of(now))
 }
 
+// A spray can't be logged ahead of its day, so the exception takes a clock that has gone back.
+spec fn is_true(db: State, row: BlockRow, today: Date) -> Bool {
+  has_each_market = every id: Text {
+    db.markets.row(id) is none or any opening in row.openings { opening.market_id == id }
+  }
+
+  if not has_each_market { return false }
+  not facts.is_all_past(db, row.id, today) or every opening in row.openings {
+    db.markets.row(opening.market_id) is some(market)
+      and opening.market == market.name
+      and facts.is_next_picking(db, row.id, market, today, opening.first_day)
+  }
+}
+
 fn row_for(db: State, user: User, id: Str, today: Date) -> BlockRow {
+  claim succeeds == (db.blocks.row(id) is not none and facts.may_see(db, user, id))
+  claim if succeeds { result.id == id and is_true(db, result, today) }
+
   (block, diary) = (access.block(db, user, id), access.diary(db, user, id))
   openings = db.markets.all().to_map().map((market_id, market) => Opening {
     market_id,
