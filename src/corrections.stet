@@ -19,6 +19,11 @@ export mutation correct(
   change: Edit<Contents>,
   reason: Reason,
 ) -> Contents {
+  // A shipped pallet that's corrected and isn't cleared comes back on the hold list.
+  claim if succeeds {
+    db.pallets.row(id) is some(saved) and saved.followed_up.is_empty()
+  }
+
   access.permit(user, :manage)
   pallet = access.pallet(db, user, id)
   wanted = change.over(packing.contents(pallet))
@@ -44,6 +49,17 @@ export mutation decide(
   decision: Decision,
   reason: Reason,
 ) {
+  spec was = (old db).pallets.row(seen.value.id)
+
+  // A follow-up covers only the sprays that the officer saw, and only a pallet that has shipped.
+  claim if succeeds and decision is :follow_up {
+    was?.stage is some(:shipped)
+      and db.pallets.row(seen.value.id)?.followed_up == seen.value.spray_ids
+  }
+
+  // Cancelling can't take a pallet that has shipped off the hold list.
+  claim if succeeds and decision is :cancel { was?.stage is some(:in_store) }
+
   access.permit(user, :manage)
   (id, book) = (seen.value.id, Ledger(db, user))
   var pallet = access.pallet(db, user, id)

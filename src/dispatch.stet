@@ -2,6 +2,7 @@
 import calls { Seen }
 import server/backend { Tx, User }
 import ./access
+import ./facts
 import ./history
 import ./ledger { Ledger }
 import ./pallets { Position }
@@ -10,6 +11,23 @@ import ./rules
 import ./state { State }
 
 export mutation ship(user: User, edit db: State, edit tx: Tx, seen: Seen<Position>) {
+  spec was = (old db).pallets.row(seen.value.id)
+  spec is_ready = facts.is_staff(user)
+    and was is some(saved)
+    and facts.status(old db, user, saved) is some(:cleared)
+  claim if succeeds {
+    is_ready
+      and was is some(saved)
+      and db.pallets.row(seen.value.id) == Pallet { ..saved, stage: :shipped }
+  }
+
+  // A pallet that's shown as cleared can be shipped, unless it has changed since it was shown.
+  claim if is_ready
+      and seen.value.spray_ids.is_empty()
+      and seen.value.revision == (old db).history.count_in(:under(seen.value.id)) {
+    succeeds
+  }
+
   id = seen.value.id
   pallet = pallet_in_store(db, user, id)
   book = Ledger(db, user)
@@ -27,6 +45,21 @@ export mutation redirect(
   seen: Seen<Position>,
   market_id: Text,
 ) {
+  spec was = (old db).pallets.row(seen.value.id)
+  spec is_open = facts.is_staff(user)
+    and was is some(saved)
+    and facts.status(old db, user, Pallet { ..saved, market_id }) is some(:cleared)
+  claim if succeeds {
+    is_open
+      and was is some(saved)
+      and db.pallets.row(seen.value.id) == Pallet { ..saved, market_id }
+  }
+
+  // A market that's open is refused only if the screen is out of date.
+  claim if is_open and fails {
+    fails calls.CallError(refusal) and refusal.code == "changed_elsewhere"
+  }
+
   id = seen.value.id
   pallet = pallet_in_store(db, user, id)
   book = Ledger(db, user)

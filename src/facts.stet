@@ -13,7 +13,7 @@ import ./state { State }
 // ## Sprays
 
 // A spray's key is its block's id and its own.
-spec fn saved_spray(db: State, block_id: Text, key: (Text, Text)) -> Spray? {
+pub spec fn saved_spray(db: State, block_id: Text, key: (Text, Text)) -> Spray? {
   stored = try db.sprays.row(key)
   if key.0 == block_id { stored.read(private_rows.read_as(stored.owner)) } else { none }
 }

@@ -61,6 +61,13 @@ export mutation record(
   entered: Contents,
   market_id: Text,
 ) -> Text {
+  claim if succeeds {
+    db.pallets.row(result) is some(saved)
+      and saved.label == entered.label
+      and saved.market_id == market_id
+      and are_as_entered(saved.picks, entered.picks)
+  }
+
   access.permit(user, :pack)
   pallet = new_pallet(db, entered, market_id, history.stamp(tx))
   id = tx.new_id()
@@ -97,6 +104,7 @@ pub fn check_label_is_free(db: State, id: Str, label: Label) {
 }
 
 pub fn checked_picks(db: State, entries: [PickEntry], recorded_on: Date) -> Picks {
+  claim if succeeds { are_as_entered(result, entries) }
   claim if succeeds {
     every pick in result { db.blocks.row(pick.block_id) is not none }
   }
@@ -119,6 +127,18 @@ pub fn checked_picks(db: State, entries: [PickEntry], recorded_on: Date) -> Pick
   }
 
   Picks.of(picks.into_list()) else fail calls.invalid("List from 1 to 100 pickings.")
+}
+
+// No fruit is dropped, which could clear a pallet, and none is added.
+pub spec fn are_as_entered(picks: [Pick], entries: [PickEntry]) -> Bool {
+  misses_none = every entry in entries { picks.has(pick_for(entry)) }
+  misses_none and every pick in picks {
+    any entry in entries { pick == pick_for(entry) }
+  }
+}
+
+spec fn pick_for(entry: PickEntry) -> Pick {
+  Pick { block_id: entry.block_id else "", picked_on: entry.picked_on }
 }
 
 fn check_block_exists(db: State, block_id: Str, row: Int) {

@@ -8,6 +8,7 @@ import ../share/dates
 import ./access
 import ./alerts
 import ./calendar
+import ./facts
 import ./history
 import ./holds
 import ./records { Note, Remark, Spray, Stamp }
@@ -60,6 +61,11 @@ fn row_for(db: State, block_id: Str, spray: Spray) -> SprayRow {
 
 // Returns how many pallets the spray holds.
 export mutation log(user: User, edit db: State, edit tx: Tx, new: NewSpray) -> Int {
+  // A spray that's accepted counts on every block that was named.
+  claim if succeeds {
+    every block_id in new.block_ids { is_saved(db, block_id, new) }
+  }
+
   access.permit(user, :spray)
   if new.block_ids.is_empty() {
     fail calls.invalid("Choose at least one block.", field: "block_ids")
@@ -80,11 +86,18 @@ export mutation log(user: User, edit db: State, edit tx: Tx, new: NewSpray) -> I
 pub fn save(user: User, edit db: State, edit tx: Tx, sprays: [NewSpray]) -> List<Text> {
   spec stamp = history.stamp(old tx)
   claim if succeeds { only_adds(old db, db, stamp) }
+  claim if succeeds {
+    every new in sprays {
+      every block_id in new.block_ids { is_saved(db, block_id, new) }
+    }
+  }
 
   entries = sprays.flat_map(new => new.block_ids.map(block_id => (copy block_id, copy new)))
   today = calendar.day_of(tx.now)
   var ids = List<Text>()
-  for (block_id, new) in entries {
+  for i, (block_id, new) in entries {
+    invariant history.stamp(tx) == stamp and ids.size == i
+    invariant every done in 0..i { is_saved_as(db, entries[done].0, ids[done], entries[done].1) }
     invariant only_adds(old db, db, stamp)
 
     _ = access.block(db, user, block_id)
@@ -107,6 +120,17 @@ pub fn save(user: User, edit db: State, edit tx: Tx, sprays: [NewSpray]) -> List
   }
 
   ids
+}
+
+spec fn is_saved(db: State, block_id: Text, new: NewSpray) -> Bool {
+  any id: Text { is_saved_as(db, block_id, id, new) }
+}
+
+spec fn is_saved_as(db: State, block_id: Text, id: Text, new: NewSpray) -> Bool {
+  facts.saved_spray(db, block_id, (block_id, id)) is some(spray)
+    and spray.product_id == new.product_id
+    and spray.sprayed_on == new.sprayed_on
+    and spray.standing is :logged
 }
 
 // No spray has changed, and each that's new follows the store's rules.
