@@ -1,0 +1,79 @@
+// A plain model of a season, written from NOTES.md, for season.tests. It shares none of the
+// server's logic. It counts days from 0, and knows blocks, products, markets and sprays by position.
+import ../share/status { Status }
+import ./records { Days, Stage }
+import ./sprays { Mark }
+
+// A wait that isn't set is taken to outlast the season.
+pub const forever = 200
+
+pub type Person = gina | hemi | pat | officer
+
+pub data Sprayed { id: Text, block: Int, product: Int, day: Int, mark: Mark = :logged }
+pub data Fruit { block: Int, day: Int }
+
+pub data Packed {
+  id: Text,
+  market: Int,
+  fruit: List<Fruit>,
+  recorded_on: Int,
+  stage: Stage = :in_store,
+  followed_up: List<Text> = [],
+
+  // Who made each change to it, oldest first.
+  authors: List<Person>,
+}
+
+// It starts as exporter.tests sets the server up.
+pub data Model {
+  today: Int = 20,
+  waits: List<List<Days?>> = [[14, 3], [7, 10]],
+  growers: List<Person> = [:gina, :gina, :hemi],
+  sprays: List<Sprayed> = [],
+  pallets: List<Packed> = [],
+}
+
+pub fn Person.is_staff(self) -> Bool { self is :pat | :officer }
+
+pub fn Model.sees(self, person: Person, block: Int) -> Bool {
+  person.is_staff() or @growers[block] == person
+}
+
+// Lists each day of the wait, rather than doing sums on dates.
+fn Model.closed_days(self, spray: Sprayed, market: Int) -> List<Int> {
+  if spray.mark is :struck_out { return [] }
+  length = @waits[market][spray.product].map(it => Int(it)) else forever
+  List.filled_by(length, offset => spray.day + offset)
+}
+
+// Each spray that this person can see closing the market to that fruit: its id, and the day picked.
+pub fn Model.objections(self, person: Person, fruit: [Fruit], market: Int) -> List<(Text, Int)> {
+  var found = List<(Text, Int)>()
+  for picking in fruit.filter(it => @sees(person, it.block)) {
+    for spray in @sprays.filter(it => it.block == picking.block) {
+      if @closed_days(spray, market).has(picking.day) { found.push((spray.id, picking.day)) }
+    }
+  }
+
+  found
+}
+
+pub fn Model.is_open(self, fruit: [Fruit], market: Int) -> Bool {
+  @objections(:officer, fruit, market).is_empty()
+}
+
+pub fn Model.status(self, person: Person, pallet: Packed) -> Status {
+  against = @objections(person, pallet.fruit, pallet.market)
+  if pallet.stage is :cancelled { return :cancelled }
+  if pallet.stage is :in_store { return if against.is_empty() { :cleared } else { :held } }
+  if against.any(((id, _)) => not pallet.followed_up.has(id)) { return :at_risk }
+  if against.is_empty() { :shipped } else { :followed_up }
+}
+
+pub fn Model.next_picking(self, block: Int, market: Int) -> Int? {
+  for day in @today..forever {
+    if @is_open([Fruit { block, day }], market) { return day }
+  }
+
+  none
+}
