@@ -1,15 +1,19 @@
+import calls { Edit }
 import server/access_test { Customer }
 import server/scenarios { anonymous }
 import server/two_worlds
+import ../share/roles { Role }
 import ./account { signed_in }
-import ./blocks
+import ./blocks { Details }
+import ./clearance { date }
 import ./exporter { hayward, set_up }
 import ./main { play }
 import ./packing { recording }
 import ./people { invited }
-import ./records { Label }
-import ./sprays { spraying }
-import ./waits
+import ./records { Label, Pick }
+import ./sample
+import ./sprays { NewSpray, spraying }
+import ./waits { Sheet, Wait }
 
 // This finds each export by itself, and fails if a grower can see or change what's another's.
 test "each route keeps users apart" with scenarios {
@@ -29,10 +33,24 @@ test "only an officer can tell what a grower's email address is" with scenarios 
     (officer, (bo, _)) = (signed_in("officer"), invited("bo", :packer))
     _ = worlds.secretly_either(
       owner: officer,
-      outsiders: [bo, anonymous()],
+      outsiders: [copy bo, anonymous()],
       () => officer.post_call(Server.people.invite("Ann", "ann@example.com", :grower)),
       () => officer.post_call(Server.people.invite("Ann", "amy@example.com", :grower)),
     )
+
+    // The packer goes on to handle her fruit.
+    ann_id = copy officer.send(Server.blocks.growers())[0].id
+    block_id = officer.send(Server.blocks.add(hayward("Riverbend", "North", ann_id)))
+    japan = officer.send(Server.waits.add(:market, "Japan"))
+    copper = officer.send(Server.waits.add(:product, "Copper"))
+    for outsider in [bo, anonymous()] {
+      _ = outsider.post_call(Server.sample.load())
+      _ = outsider.post_call(spraying(block_id, copper, "2027-02-20"))
+      _ = outsider.post_call(Server.packing.preview([
+        Pick { block_id, picked_on: date("2027-02-25") },
+      ]))
+      _ = outsider.post_call(recording("KP-1", japan, [(block_id, "2027-02-25")]))
+    }
   })
 }
 
@@ -53,6 +71,29 @@ test "a grower can't tell what a neighbor has sprayed, even if they share a pall
     for outsider in [copy firm.hemi, anonymous()] {
       expect outsider.send(spraying(firm.north, firm.oil, "2027-02-24")) fails _
       expect outsider.send(shared) fails _
+    }
+  })
+}
+
+test "a grower can't tell what a neighbor's block is called, or what it grows" with scenarios {
+  set_time_limit(5m)
+  two_worlds.run(play, worlds => {
+    firm = set_up()
+    _ = firm.hemi.send(spraying(firm.east, firm.copper, "2027-02-15"))
+    shared = recording("KP-1", firm.japan, [(firm.north, "2027-02-25"), (firm.east, "2027-02-25")])
+    _ = firm.pat.send(shared)
+    seen = hayward("Riverbend", "North", firm.gina_id)
+    changed = Details { ..seen, orchard: "Totara", name: "Gully", variety: "Gold" }
+    _ = worlds.secretly(
+      owner: firm.officer,
+      outsiders: [copy firm.hemi, anonymous()],
+      () => firm.officer.post_call(Server.blocks.update(firm.north, Edit.of(seen, changed))),
+    )
+
+    for outsider in [copy firm.hemi, anonymous()] {
+      expect outsider.send(spraying(firm.north, firm.oil, "2027-02-24")) fails _
+      expect outsider.send(shared) fails _
+      expect outsider.send(Server.sample.load()) fails _
     }
   })
 }
@@ -93,10 +134,27 @@ fn set_up_users(name: Str) -> Customer {
   expect signed_out.post("/_calls/sign_out", "").status() == 204
   block = officer.send(Server.blocks.add(hayward(name, "North", grower_id)))
   product = officer.send(Server.waits.add(:product, "Product {name.size}"))
-  _ = grower.send(spraying(block, product, "2027-02-20"))
   market = copy packer.send(Server.packing.markets())[0].id
   label = Label.of(name) else panic("a name is all letters")
-  _ = packer.send(recording(label, market, [(block, "2027-02-25")]))
+  pallet = packer.send(recording(label, market, [(block, "2027-02-25")]))
+
+  // The test can't make up these requests, so it copies them.
+  _ = packer.send(Server.packing.template(pallet))
+  block_ids = [block, officer.send(Server.blocks.add(hayward(name, "South", grower_id)))]
+  _ = grower.send(Server.sprays.log(NewSpray {
+    block_ids,
+    product_id: product,
+    sprayed_on: date("2027-02-20"),
+  }))
+
+  (_, mover_id) = invited("mover-{name.size}", :grower)
+  for role in [Role.officer, :packer] { officer.send(Server.people.set_role(mover_id, role)) }
+  sheet = Sheet { name: "Product {name.size}", waits: [Wait { id: market, days: none }] }
+  _ = officer.send(Server.waits.update(:product, product, Edit.of(sheet, Sheet {
+    ..sheet,
+    waits: [Wait { id: market, days: 7 }],
+  })))
+
   Customer {
     people: [grower],
     staff: [copy officer, copy packer],  // They may see every grower's data.
