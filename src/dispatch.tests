@@ -2,6 +2,7 @@ import tasks
 import test_tabs { css, role }
 import server/scenarios { anonymous, becomes_true, wait }
 import ../share/status { Status }
+import ./corrections
 import ./exporter { Exporter, set_up }
 import ./main { play }
 import ./packing { recording }
@@ -101,6 +102,27 @@ test "if a spray and a shipment race, the pallet ends up on the hold list" with 
 
       expect status_of(firm, id)
         == if replies[0].status() == 200 { Status.at_risk } else { Status.held }
+    })
+  })
+}
+
+test "of a shipment, a redirection and a cancellation at once, just one is saved" with scenarios {
+  play(() => {
+    firm = set_up()
+    id = pack_north(firm)
+    seen = seen_now(firm, id)
+    attempts = [
+      (copy firm.pat, Server.dispatch.ship(seen)),
+      (copy firm.pat, Server.dispatch.redirect(seen, firm.china)),
+      (copy firm.officer, Server.corrections.decide(seen, :cancel, "Broken down.")),
+    ]
+
+    simulate(only: [], () => {
+      are_saved = tasks.map_index(3, i => attempts[i].0.post_call(attempts[i].1).status() == 200)
+      page = firm.pat.send(Server.pallets.one(id))
+      expect are_saved.count(it => it) == 1 and page.history.size == 2
+      expect are_saved
+        == [page.status is :shipped, page.market == "China", page.status is :cancelled]
     })
   })
 }

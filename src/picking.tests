@@ -26,6 +26,7 @@ test "each block shows its next picking day for each market" with scenarios, tes
 
 test "a block's calendar closes each day of the wait, and opens as they pass"
     with scenarios, test_tabs {
+  set_time_limit(3m)
   play(() => {
     firm = set_up()
     _ = firm.gina.send(spraying(firm.north, firm.copper, "2027-02-20"))

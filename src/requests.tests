@@ -1,0 +1,70 @@
+// Sends generated requests as growers, packers and officers. A route that lacks a refusal runs into
+// a rule of the store, or a panic, and the search fails on the 500.
+import calls { Edit, Seen }
+import server/access_test { Customer }
+import server/request_search
+import server/scenarios { TestClient }
+import ../share/decisions { Decision }
+import ./account { signed_in }
+import ./blocks
+import ./corrections
+import ./dispatch
+import ./exporter { hayward }
+import ./main { play }
+import ./packing { contents_of, recording }
+import ./pallets { Position }
+import ./people { invited }
+import ./records { Label }
+import ./sprays { spraying }
+import ./waits { set_wait }
+
+// All 128 seeds would take half an hour on one core, so this tries eight.
+test "no request breaks a rule" with scenarios {
+  set_time_limit(5m)
+  seed: request_search.Seed = each(0, 1, 2, 3, 4, 5, 6, 7)
+
+  // These take an empty board, a mailed code and the latest table of waits, which a replay doesn't
+  // have. Scenes cover them.
+  except: [Str] = [
+    "POST /_calls/sample/load",
+    "POST /_calls/reset/set_password",
+    "POST /_calls/waits/update",
+  ]
+  request_search.run(play, seed, set_up_orchard, except: except)
+}
+
+// The search replays these requests as other people, in other orders and with other values.
+fn set_up_orchard(name: Str) -> Customer {
+  officer = signed_in("officer")
+  ((grower, grower_id), (packer, _)) = (invited(name, :grower), invited("packer-{name}", :packer))
+  officer.send(Server.people.invite("Undecided", "undecided-{name}@example.com", :grower))
+  undecided = officer.send(Server.people.list()).first_where(it => it.is_invited)
+    else panic("they're invited")
+  officer.send(Server.people.withdraw(undecided.id))
+
+  block = officer.send(Server.blocks.add(hayward(name, "North", grower_id)))
+  product = officer.send(Server.waits.add(:product, name))
+  near = officer.send(Server.waits.add(:market, "Near {name}"))
+  far = officer.send(Server.waits.add(:market, "Far {name}"))
+  set_wait(officer, far, product, 14)
+
+  label = Label.of(name) else panic("a name is all letters")
+  id = packer.send(recording(label, near, [(block, "2027-02-25")]))
+  change = Edit.of(
+    contents_of(label, [(block, "2027-02-25")]),
+    contents_of(label, [(block, "2027-02-26")]),
+  )
+  _ = officer.send(Server.corrections.correct(id, change, "A typo."))
+  packer.send(Server.dispatch.redirect(seen_by(packer, id), far))
+  packer.send(Server.dispatch.ship(seen_by(packer, id)))
+  _ = grower.send(spraying(block, product, "2027-02-20"))
+  for decision in [Decision.follow_up, :return_to_store] {
+    officer.send(Server.corrections.decide(seen_by(officer, id), decision, "It came back."))
+  }
+
+  Customer { people: [officer, packer, grower] }
+}
+
+fn seen_by(client: TestClient, id: Str) -> Seen<Position> {
+  Seen.of(client.send(Server.pallets.one(id)).position)
+}
