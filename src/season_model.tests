@@ -1,5 +1,6 @@
 // A plain model of a season, written from NOTES.md, for season.tests. It shares none of the
-// server's logic. It counts days from 0, and knows blocks, products, markets and sprays by position.
+// server's logic. It counts days from 0, and knows blocks, products, markets and sprays by
+// position.
 import ../share/status { Status }
 import ./records { Days, Stage }
 import ./sprays { Mark }
@@ -65,7 +66,10 @@ pub fn Model.is_open(self, fruit: [Fruit], market: Int) -> Bool {
 pub fn Model.status(self, person: Person, pallet: Packed) -> Status {
   against = @objections(person, pallet.fruit, pallet.market)
   if pallet.stage is :cancelled { return :cancelled }
-  if pallet.stage is :in_store { return if against.is_empty() { :cleared } else { :held } }
+  if pallet.stage is :in_store {
+    return if against.is_empty() { :cleared } else { :held }
+  }
+
   if against.any(((id, _)) => not pallet.followed_up.has(id)) { return :at_risk }
   if against.is_empty() { :shipped } else { :followed_up }
 }
