@@ -28,7 +28,7 @@ pub data Board { holds: List<Hold> = [], cleared: Int = 0, shipped: Int = 0 }
 // A grower gets only the holds that their own sprays cause. They aren't told what's cleared or
 // open, since that depends on other growers' diaries.
 export query board(user: User, db: State) -> Board {
-  // Every pallet that belongs on the list is there, and all that's said of each is true.
+  // The list has just the pallets that belong on it, each with its true sprays and open markets.
   claim succeeds and every id: Text {
     if db.pallets.row(id) is some(pallet) and facts.is_on_hold_list(db, user, pallet) {
       any hold in result.holds { hold.id == id }

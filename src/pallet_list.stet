@@ -60,6 +60,7 @@ export query page(user: User, db: State, query: Query) -> ServerPage<PalletRow> 
 spec fn has_true_status(db: State, user: User, row: PalletRow) -> Bool {
   db.pallets.row(row.id) is some(pallet)
     and row.label == pallet.label
+    and db.markets.row(pallet.market_id)?.name == row.market
     and row.status == facts.status(db, user, pallet)
 }
 

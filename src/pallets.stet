@@ -42,6 +42,7 @@ export query one(user: User, db: State, id: Text) -> PalletPage {
   claim if succeeds and db.pallets.row(id) is some(saved) {
     result.label == saved.label
       and result.market_id == saved.market_id
+      and db.markets.row(saved.market_id)?.name == result.market
       and result.status == facts.status(db, user, saved)
       and facts.are_verdicts(db, user, result.verdicts, saved.picks)
   }
@@ -49,6 +50,11 @@ export query one(user: User, db: State, id: Text) -> PalletPage {
   // A pallet in store is shown as cleared just when the check at shipping would let it go.
   claim if succeeds and db.pallets.row(id) is some(saved) and saved.stage is :in_store {
     (result.status is :cleared) == rules.is_cleared(db, saved)
+  }
+
+  // What the page then sends back is what `dispatch.ship` is proved to accept.
+  claim if succeeds and result.status is :cleared {
+    result.position == Position { id, revision: db.history.count_in(:under(id)), spray_ids: [] }
   }
 
   (pallet, book) = (access.pallet(db, user, id), Ledger(db, user))
