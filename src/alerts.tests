@@ -5,6 +5,7 @@ import ./main { play }
 import ./packing { recording }
 import ./people { invited }
 import ./sprays { spraying }
+import ./waits { set_wait }
 
 test "a serving officer is mailed about a spray only if it holds a pallet" with scenarios {
   play(() => {
@@ -29,5 +30,23 @@ test "a serving officer is mailed about a spray only if it holds a pallet" with 
         "KP-2 (in store)",
         "https://app.example/holds",
       ]
+  })
+}
+
+test "every officer is mailed about a late spray, and none about a changed wait" with scenarios {
+  play(() => {
+    (firm, _) = (set_up(), invited("olive", :officer))
+    _ = pack_north(firm)
+    _ = firm.gina.send(spraying(firm.north, firm.oil, "2027-02-20"))
+    since = checkpoint()
+    set_wait(firm.officer, firm.japan, firm.oil, 10)
+    wait(1m)
+    expect since.outgoing_calls("MAIL").is_empty()
+
+    report_copper(firm)
+    wait(1m)
+    for name in ["officer", "olive"] {
+      expect since.outgoing_calls("MAIL {name}@example.com").size == 1
+    }
   })
 }

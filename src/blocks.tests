@@ -1,5 +1,6 @@
 import test_tabs { css }
 import server/scenarios
+import ./account { signed_in }
 import ./exporter { hayward, set_up }
 import ./main { play }
 import ./people { invited }
@@ -54,5 +55,21 @@ test "a block always belongs to a grower" with scenarios {
       and e.message == "That person isn't a grower."
     expect firm.officer.send(Server.people.set_role(firm.gina_id, :packer)) fails e
       and e.message == "Give their blocks to another grower first."
+  })
+}
+
+test "a grower who has blocks can't be withdrawn, or invited again in another role" with scenarios {
+  play(() => {
+    officer = signed_in("officer")
+    officer.send(Server.people.invite("Ann", "ann@example.com", :grower))
+    ann_id = copy officer.send(Server.blocks.growers())[0].id
+    _ = officer.send(Server.blocks.add(hayward("Hilltop", "West", ann_id)))
+    for call in [
+      Server.people.withdraw(ann_id),
+      Server.people.invite("Ann", "ann@example.com", :packer),
+    ] {
+      expect officer.send(call) fails e
+        and e.message == "Give their blocks to another grower first."
+    }
   })
 }

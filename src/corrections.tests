@@ -90,3 +90,19 @@ test "a follow-up covers only the sprays that the officer saw" with scenarios, t
     ) fails e and e.code == "changed_elsewhere"
   })
 }
+
+test "a cancelled pallet keeps its label, against a new pallet or a correction" with scenarios {
+  play(() => {
+    firm = set_up()
+    firm.officer.send(
+      Server.corrections.decide(seen_now(firm, pack_north(firm)), :cancel, "Broken down.")
+    )
+    fruit: [(Str, Str)] = [(firm.east, "2027-02-25")]
+    id = firm.pat.send(recording("KP-2", firm.japan, fruit))
+    change = Edit.of(contents_of("KP-2", fruit), contents_of("kp1", fruit))
+    refusal = "Pallet KP-1 has already been recorded."
+    expect firm.pat.send(recording("KP-1", firm.japan, fruit)) fails e and e.message == refusal
+    expect firm.officer.send(Server.corrections.correct(id, change, "Typo.")) fails e
+      and e.message == refusal
+  })
+}

@@ -2,6 +2,7 @@ import calls { ExportCall }
 import tasks
 import server/scenarios { anonymous }
 import ./clearance { date }
+import ./dispatch { status_of }
 import ./exporter { set_up }
 import ./main { play }
 import ./sprays { spraying }
@@ -86,5 +87,25 @@ test "of two people who record one label at once, just one succeeds" with scenar
       replies = tasks.map_index(2, i => callers[i].post_call(call))
       expect replies.count(reply => reply.status() == 200) == 1
     })
+  })
+}
+
+test "a pallet can have 100 pickings and no more, and the last of them counts" with scenarios {
+  play(() => {
+    firm = set_up()
+    _ = firm.gina.send(spraying(firm.north, firm.copper, "2027-03-01"))
+    picks = List.filled_by(101, row => PickEntry {
+      row,
+      block_id: firm.north,
+      picked_on: date("2027-03-01").plus_days(row - 100) else panic("that's near"),
+    })
+
+    expect firm.pat.send(
+      Server.packing.record(Contents { label: "KP-1", picks }, firm.japan)
+    ) fails e and e.message == "List from 1 to 100 pickings."
+    id = firm.pat.send(
+      Server.packing.record(Contents { label: "KP-1", picks: picks[1..] }, firm.japan)
+    )
+    expect status_of(firm, id) is :held
   })
 }
