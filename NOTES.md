@@ -24,13 +24,15 @@ The brief is silent on these. Each has the answer that the app gives today.
 - A pallet is cleared for a market only if all its fruit was picked after that market's waits.
 - A spray counts from the day it was applied, however late it's reported, even against fruit that's packed or shipped.
 - Nobody can ship a pallet to a market that it isn't cleared for, or redirect it to one. Not even the officer can.
-- A packer can't change a pallet's label or fruit once it's recorded, cancel it, or record its label again.
+- A pallet that isn't cleared is on the hold list with every spray responsible, unless an officer has cancelled it or followed it up.
+- A packer can't change a pallet's label or fruit once it's recorded, cancel it, follow it up, or record its label again. Nor can they change one that's shipped or cancelled.
 - Only the officer changes markets, products, waits and blocks.
 
 ### Records
 - A grower logs sprays only on their own blocks, and can't see another grower's blocks or sprays.
-- A spray is never edited or removed. Only the officer can strike one out, and has to say why.
-- No market, product, block or pallet is ever removed.
+- A spray is never edited or removed. Only the officer can strike one out, and has to say why. Nobody can undo that.
+- A spray, a remark on one and a new pallet each carry the name of whoever made them, and the time.
+- No market, product, block or pallet is ever removed, and a pallet or a spray names only those that exist.
 - Every change to a pallet or a wait goes in a history that nobody can alter, under the name of whoever made it.
 
 ## Other rules
@@ -39,7 +41,7 @@ The brief is silent on these. Each has the answer that the app gives today.
 - A spray or a picking can't be dated in the future. To catch a mistyped year, a spray can't be over two years old, or a picking over one.
 - The same product can't be logged twice on one block for one day, unless the first is struck out or waiting for a decision.
 - A grower who has blocks can't be given another role. If a block changes hands, its diary goes with it.
-- A pallet that isn't cleared can still be recorded, and goes straight on hold.
+- A pallet that isn't cleared can still be recorded, and goes straight on hold. Fruit from a block that doesn't exist can't be recorded or previewed.
 - A label has up to 30 letters, digits and hyphens. Labels that differ only in capitals or hyphens are the same. A pallet has up to 100 pickings.
 - A grower can report a spray as a mistake once. It counts until the officer strikes it out. A wrong date or product is put right by logging the spray again.
 - A shipped pallet that's no longer cleared is "at risk". It stays on the hold list until the officer records a follow-up, and comes back if another spray counts against it or it's corrected.

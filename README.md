@@ -14,35 +14,52 @@ Open http://127.0.0.1:8080 and sign in with those, as the first compliance offic
 
 ## What's proved
 
-Of every change that the server can make, including any that's added later:
-- A pallet is shipped or redirected only if, at that moment, all its fruit was picked after that market's wait for every spray that counts.
-- Only a block's grower or an officer can log a spray on it. A spray's block, product and date never change, it's never removed, and only an officer can strike it out.
-- A packer can't change a recorded pallet's label or fruit, cancel it, or touch it once it has shipped. A grower can't change a pallet at all.
-- Only an officer changes markets, products, waits and blocks. No market, product, block or pallet is removed.
-- Each change to a pallet or a wait adds to the history, whose entries are never altered. What an entry says is only tested.
+**The rule.** A spray closes a market from the day it's applied until its wait is over, or for good if no wait is set, unless it's struck out. When it was reported makes no difference. A pallet is cleared for a market if no saved spray closes it to any of its fruit.
 
-Of the sums, given a block's diary:
-- A spray closes a market from the day it's applied until its wait is over, or for good if no wait is set, unless it's struck out. When it was reported makes no difference.
-- A pallet that isn't cancelled gets the status Cleared or Shipped just when all its fruit has waited, and no spray is blamed wrongly.
-- If no spray is dated in the future, the next picking day that's given is safe, and is the earliest safe day from today on.
+**Of every change that the server can make,** including any that's added later:
+- A pallet is shipped or redirected only if it's cleared for that market at that moment.
+- Only a block's grower or an officer can log a spray on it, in their own name. A spray's block, product and date never change, and it's never removed.
+- A spray can be queried once. Only an officer upholds it or strikes it out, and a strike-out is final. Each remark has its real author and time.
+- A pallet is recorded in its recorder's name, with no follow-up. A packer can't change its label or fruit, cancel it, follow it up, or touch it once it's shipped or cancelled. A grower can't change a pallet at all.
+- No spray or picking is dated later than the day that the spray or the pallet was recorded. Working out that day in New Zealand is only tested.
+- Only an officer changes markets, products, waits and blocks. No market, product, block or pallet is removed, and those that a pallet or a spray names exist.
+- Each change to a pallet or a wait adds to the history, under its real author and time, and entries are never altered. What an entry says is only tested.
 
-A grower can open only their own blocks' diaries. The compiler checks that the only other code to read one is the rules above, which just say yes or no. The proofs take Stet's store and sign-in on trust.
+**Of what the server sends to the screens,** compared with the saved sprays:
+- The hold list has every pallet in store that isn't cleared, and every shipped one with a spray against it that hasn't been followed up. It has no others, and its counts are right.
+- Each hold names every spray responsible and no other, with its product, date, wait and picking day. So does each market's verdict on a pallet's page, and in the preview of a new one.
+- A pallet has the right status on its page, on the hold list and in the list of pallets, and its open markets are exactly those that it's cleared for. Which rows a search or a page of that list has is only tested.
+- A block's next picking day for each market is safe, as is every later day, and is the earliest safe day from today on. That supposes that no spray is dated after today, as one could be if the clock went back.
+- A grower's hold list counts only the sprays on their own blocks, and has no open markets. A neighbor's sprays make no difference to which pallets are on it, or to their status. A grower can open only their own blocks' diaries, and the compiler checks that the only other code to read one just says yes or no.
+
+**Of what a request does:**
+- A pallet that its page shows as cleared can be shipped from that page, if nothing has changed since. One in store can be redirected to any open market, unless the screen is out of date.
+- A pallet that's accepted is saved with just the pickings that were entered. A spray that's accepted is saved on every block named, with its product and date. That valid ones are accepted is only tested.
+- A follow-up covers only the sprays that the officer saw, and a correction ends it. A shipped pallet can't be cancelled until it's returned to store.
+
+The proofs stop at the server's reply, and cover requests that don't panic. They take Stet's store and sign-in on trust. The ones about changes say nothing of rows that an earlier release saved.
+
+## What's checked as it runs
+
+- Only an officer sets a name, and no two pallets share a label. The store refuses a change that breaks either.
+- A new release checks that the market, blocks and product named by every saved pallet and spray exist, and won't start otherwise.
+- The sample checks that each pallet which it ships is cleared, and loads nothing if one isn't.
 
 ## What's only tested
 
-- Loading the diaries for the screens, and all that the screens, the spreadsheet and the emails say. Random seasons compare the hold list, the open markets and the picking days with a plain model.
-- That a cleared pallet can be shipped, that a label is used once, and that impossible dates are refused.
-- Which shipped pallets a follow-up takes off the hold list.
-- That a grower learns nothing else about a neighbor's blocks or sprays.
-- Stale screens, people acting at once, lost replies, crashes and restarts.
+- How the screens, the spreadsheet and the emails show the answers, including blocks' titles, people's names and the spray that's given as the reason for a picking day.
+- That a wait, a block or a correction is saved as it was entered, and that a decision on a spray lands on that spray. Random seasons play every kind of step on sprays and pallets, by every role, and compare what the packer and each grower are sent with a plain model.
+- That a date which is too old is refused, and a spray that's logged twice.
+- That a grower learns nothing else about a neighbor's blocks or sprays, from any reply or refusal, and that each role is refused the routes that aren't theirs.
+- That generated requests get no 500. Stale screens, people acting at once, lost replies, crashes and restarts.
 
 The app only knows what it's told. It can't catch a spray that's never logged, or a pallet that's recorded with a false date or under a second label.
 
 ## Finding your way
 
-Start with src/clearance.stet, which is the rule. src/records.stet has the saved rows, src/state.stet what every change must follow, and src/access.stet who may do what. The screens are in site/src/.
+Start with src/clearance.stet, which is the rule. src/records.stet has the saved rows, src/state.stet what every change must follow, and src/access.stet who may do what. src/facts.stet says what the saved rows mean, for the claims. The screens are in site/src/.
 
-Clearances are worked out afresh for each request. With 20,000 pallets, 300 blocks and 6,000 sprays, the slowest query that we timed took about 30 ms. Every open page repeats its queries after each save, and old seasons aren't archived.
+Clearances are worked out afresh for each request. With 20,000 pallets, 300 blocks and 6,000 sprays, the slowest query that we timed took about 40 ms. Every open page repeats its queries after each save, and old seasons aren't archived.
 
 The page uses Stet's data tables, dialogs, menus, comboboxes, toasts and tooltips. It leaves out:
 - The data table's editable grid, for the waits. That edits a row type's fields, and here each market is a column that's added as the app runs.
