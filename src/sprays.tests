@@ -108,3 +108,24 @@ test "a spray is saved once, even if the server crashes or its disk fails" with 
     expect firm.pat.send(Server.sprays.diary(firm.north)).size == 1
   })
 }
+
+test "a block that's typed but not chosen isn't quietly left out" with scenarios, test_tabs {
+  play(() => {
+    firm = set_up()
+    tab = firm.gina.open_tab("/blocks/{firm.north}")
+    tab.click("Log a spray")
+    tab.type("Product used", "Copper")
+    tab.type("Blocks sprayed", "South")
+    tab.type("Sprayed on", "2027-02-20")
+    tab.click("Log spray")
+    expect not tab.is_visible("The spray is logged.")
+    expect tab.is_visible("Choose “South” from the list, or clear it.")
+
+    tab.type("Blocks sprayed", "sou")
+    tab.click("Riverbend · South")
+    tab.click("Log spray")
+    for block_id in [firm.north, firm.south] {
+      expect firm.gina.send(Server.sprays.diary(block_id)).size == 1
+    }
+  })
+}
