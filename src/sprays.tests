@@ -129,3 +129,40 @@ test "a block that's typed but not chosen isn't quietly left out" with scenarios
     }
   })
 }
+
+type Leaving = at_once | by_tab | by_enter | by_escape | by_arrow | by_erasing
+
+test "a spray is logged on just the blocks that the form shows, or else on none"
+    with scenarios, test_tabs {
+  set_time_limit(5m)
+  (typed, leaving) = (each("sou", "Riverbend · South", "nowhere", " "), each(Leaving.all))
+  play(() => {
+    firm = set_up()
+    tab = firm.gina.open_tab("/blocks/{firm.north}")
+    tab.click("Log a spray")
+    tab.type("Product used", "Copper")
+    tab.type("Sprayed on", "2027-02-20")
+    tab.type("Blocks sprayed", typed)
+    match leaving {
+      :at_once => {}
+      :by_tab => tab.press("tab")
+      :by_enter => tab.press("enter")
+      :by_escape => tab.press("escape")
+      :by_arrow => for key in ["down", "enter"] { tab.press(key) }
+      :by_erasing => tab.type("Blocks sprayed", "")
+    }
+
+    // Enter may have sent the form already, with what was typed still in the field.
+    var left_over = Text(typed), has_south = false
+    if tab.is_visible("Log spray") {
+      left_over = tab.value("Blocks sprayed")
+      has_south = tab.is_visible("Remove: Riverbend · South")
+      tab.click("Log spray")
+    }
+
+    is_whole = left_over.is_blank()
+    expect tab.is_visible("The spray is logged.") == is_whole
+    expect [firm.north, firm.south].map(id => firm.gina.send(Server.sprays.diary(id)).size == 1)
+      == [is_whole, is_whole and has_south]
+  })
+}
