@@ -1,4 +1,5 @@
 // The form that logs a spray.
+import calls
 import icons { Icon }
 import widgets/combobox
 import widgets/toasts
@@ -38,8 +39,16 @@ view SprayForm(choices: [Choice], first: [Choice], products: [Listed], on.close)
   var chosen = first.map(choice => parts.option_for(choice))
   var search = ""
 
+  // The form sends only the blocks that were chosen, but one that's just typed looks included too.
+  fn check_nothing_is_left_over() {
+    if @search.is_blank() { return }
+    fail calls.invalid("Choose “{@search.trim()}” from the list, or clear it.", field: "block_ids")
+  }
+
   <form
     on.submit={
+      check_nothing_is_left_over()
+
       // allow(unchecked-edit): This adds a spray, and only suggests which block it was on.
       held = await Server.sprays.log(form)
       announce(held)
