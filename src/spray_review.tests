@@ -3,6 +3,7 @@ import server/scenarios
 import ./dispatch { pack_north, report_copper, status_of }
 import ./exporter { set_up }
 import ./main { play }
+import ./people { invited }
 import ./sprays
 
 pub fn give_reason(tab: BrowserTab, button: Str, reason: Str) {
@@ -67,5 +68,29 @@ test "only an officer decides on a spray, and only once" with scenarios {
     firm.officer.send(striking)
     expect firm.officer.send(upholding) fails e
       and e.message == "That spray has already been struck out."
+  })
+}
+
+test "a spray isn't struck out over a decision that the officer hasn't seen"
+    with scenarios, test_tabs {
+  play(() => {
+    firm = set_up()
+    pallet_id = pack_north(firm)
+    report_copper(firm)
+    id = copy firm.gina.send(Server.sprays.diary(firm.north))[0].id
+    firm.gina.send(Server.spray_review.report_mistake(firm.north, id, "It was South."))
+    tab = invited("olive", :officer).0.open_tab("/blocks/{firm.north}")
+    tab.click("Strike out")
+    tab.type("For the record", "Taking her word for it.")
+    firm.officer.send(Server.spray_review.uphold(firm.north, id, "The lab found copper."))
+    tab.click(css("dialog .primary"))
+    expect status_of(firm, pallet_id) is :held
+    expect tab.has_text(css("dialog"), "has changed since you saw it")
+
+    // Having read why it was let stand, she can still overrule that.
+    tab.click("Cancel")
+    expect tab.has_text(css(".diary"), "The lab found copper.")
+    give_reason(tab, "Strike out", "The lab mixed up its samples.")
+    expect status_of(firm, pallet_id) is :cleared
   })
 }
