@@ -1,10 +1,10 @@
 import test_tabs { BrowserTab, css }
 import server/scenarios
 import ./dispatch { pack_north, report_copper, status_of }
-import ./exporter { set_up }
+import ./exporter { Exporter, set_up }
 import ./main { play }
 import ./people { invited }
-import ./sprays
+import ./sprays { Mark }
 
 pub fn give_reason(tab: BrowserTab, button: Str, reason: Str) {
   tab.click(button)
@@ -92,5 +92,44 @@ test "a spray isn't struck out over a decision that the officer hasn't seen"
     expect tab.has_text(css(".diary"), "The lab found copper.")
     give_reason(tab, "Strike out", "The lab mixed up its samples.")
     expect status_of(firm, pallet_id) is :cleared
+  })
+}
+
+// Takes North's first spray through each mark in turn, as far as this one.
+fn advance(firm: Exporter, wanted: Mark) {
+  loop {
+    spray = copy firm.gina.send(Server.sprays.diary(firm.north))[0]
+    if spray.mark == wanted { return }
+    firm.officer.send(match spray.mark {
+      :logged => Server.spray_review.report_mistake(firm.north, spray.id, "Meanwhile.")
+      :queried => Server.spray_review.uphold(firm.north, spray.id, "Meanwhile.")
+      else => Server.spray_review.strike_out(firm.north, spray.id, "Meanwhile.")
+    })
+  }
+}
+
+test "a step in a diary is saved just when the spray stands as it was shown"
+    with scenarios, test_tabs {
+  set_time_limit(5m)
+  (shown, button) = each(
+    (Mark.logged, "Report a mistake"),
+    (Mark.logged, "Strike out"),
+    (Mark.queried, "Let it stand"),
+    (Mark.queried, "Strike out"),
+    (Mark.upheld, "Strike out"),
+  )
+  latest = each(Mark.all.filter(mark => Int(mark) >= Int(shown)))
+  play(() => {
+    firm = set_up()
+    report_copper(firm)
+    advance(firm, shown)
+    person = if button == "Report a mistake" { copy firm.gina } else { copy firm.officer }
+    tab = person.open_tab("/blocks/{firm.north}")
+    tab.click(button)
+    tab.type("For the record", "From the screen.")
+    advance(firm, latest)
+    tab.click(css("dialog .primary"))
+    remark = firm.gina.send(Server.sprays.diary(firm.north))[0].remark
+    expect (remark?.text == "From the screen.") == (latest == shown)
   })
 }
