@@ -43,7 +43,7 @@ The brief is silent on these. Each has the answer that the app gives today.
 - A grower who has blocks can't be given another role. If a block changes hands, its diary goes with it.
 - A pallet that isn't cleared can still be recorded, and goes straight on hold. Fruit from a block that doesn't exist can't be recorded or previewed.
 - A label has up to 30 letters, digits and hyphens. Labels that differ only in capitals or hyphens are the same. A pallet has up to 100 pickings.
-- A grower can report a spray as a mistake once. It counts until the officer strikes it out. A wrong date or product is put right by logging the spray again.
+- A grower can report a spray as a mistake once. It counts until the officer strikes it out. A strike-out is refused if the spray has been reported or let stand since the officer saw it. A wrong date or product is put right by logging the spray again.
 - A shipped pallet that's no longer cleared is "at risk". It stays on the hold list until the officer records a follow-up, and comes back if another spray counts against it or it's corrected.
 - The officer can correct a pallet's label or fruit, cancel it, or return it to store, each with a reason. A corrected picking can't be later than the day that the pallet was recorded. A cancelled pallet keeps its label.
 - When a newly logged spray holds any pallet, every officer gets an email. A changed wait sends none.

@@ -35,6 +35,7 @@ Open http://127.0.0.1:8080 and sign in with those, as the first compliance offic
 **Of what a request does:**
 - A pallet that its page shows as cleared can be shipped from that page, if nothing has changed since. One in store can be redirected to any open market, unless the screen is out of date.
 - A pallet that's accepted is saved with just the pickings that were entered. A spray that's accepted is saved on every block named, with its product and date. That valid ones are accepted is only tested.
+- A strike-out changes no spray but the one named, and only if that stands as the officer saw it.
 - A follow-up covers only the sprays that the officer saw, and a correction ends it. A shipped pallet can't be cancelled until it's returned to store.
 
 The proofs stop at the server's reply, and cover requests that don't panic. They take Stet's store and sign-in on trust. The ones about changes say nothing of rows that an earlier release saved.
@@ -48,7 +49,7 @@ The proofs stop at the server's reply, and cover requests that don't panic. They
 ## What's only tested
 
 - How the screens, the spreadsheet and the emails show the answers, including blocks' titles, people's names and the spray that's given as the reason for a picking day.
-- That a wait, a block or a correction is saved as it was entered, and that a decision on a spray lands on that spray. Random seasons play every kind of step on sprays and pallets, by every role, and compare what the packer and each grower are sent with a plain model.
+- That a wait, a block or a correction is saved as it was entered, and that reporting or upholding a spray lands on that spray. Random seasons play every kind of step on sprays and pallets, by every role, and compare what the packer and each grower are sent with a plain model.
 - That a date which is too old is refused, and a spray that's logged twice.
 - That a grower learns nothing else about a neighbor's blocks or sprays, from any reply or refusal, and that each role is refused the routes that aren't theirs.
 - That generated requests get no 500. Stale screens, people acting at once, lost replies, crashes and restarts.

@@ -1,6 +1,6 @@
 // Plays random seasons against the real server, and compares it at each step with a plain model.
 // Anyone may try any step, and the model says whether they're refused.
-import calls { ExportCall, Edit }
+import calls { ExportCall, Edit, Seen }
 import random
 import time { Date }
 import extra/data_table { Query }
@@ -118,7 +118,7 @@ fn Season.review(edit self, mark: Mark) {
       person is :officer and was.mark is :queried,
     )
     else => (
-      Server.spray_review.strike_out(block_id, was.id, "Why."),
+      Server.spray_review.strike_out(block_id, was.id, Seen.of(was.mark), "Why."),
       person is :officer and was.mark is not :struck_out,
     )
   }

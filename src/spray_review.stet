@@ -1,11 +1,13 @@
 // Putting right a spray that was logged by mistake. Striking one out can release a hold, so a
 // grower can only ask, and an officer decides.
-import calls
+import calls { Seen }
 import server/backend { Tx, User }
 import server/private_rows { Private }
 import ./access
+import ./facts
 import ./history
 import ./records { Reason, Remark, Spray }
+import ./sprays { Mark }
 import ./state { State }
 
 pub data Queried { key id: Text, block_id: Text, spray: Text, remark: history.Line }
@@ -40,16 +42,26 @@ export mutation report_mistake(
   db.sprays.put((block_id, id), Private(block_id, spray))
 }
 
+// The other steps can each follow only one mark. This can follow three, so it asks which was seen.
 export mutation strike_out(
   user: User,
   edit db: State,
   edit tx: Tx,
   block_id: Text,
   id: Text,
+  seen: Seen<Mark>,
   reason: Reason,
 ) {
+  // No other spray is struck out, and nor is one with a remark that the officer wasn't shown.
+  claim if succeeds {
+    db.sprays.differs_only_at((old db).sprays, (block_id, id))
+      and facts.saved_spray(old db, block_id, (block_id, id)) is some(was)
+      and sprays.mark_of(was.standing) == seen.value
+  }
+
   access.permit(user, :manage)
   var spray = counted_spray(db, user, block_id, id)
+  seen.check_unchanged(sprays.mark_of(spray.standing))
   spray.standing = :struck_out(Remark { reason, stamp: history.stamp(tx) })
   db.sprays.put((block_id, id), Private(block_id, spray))
 }

@@ -4,7 +4,6 @@ import ./dispatch { pack_north, report_copper, status_of }
 import ./exporter { Exporter, set_up }
 import ./main { play }
 import ./people { invited }
-import ./sprays { Mark }
 
 pub fn give_reason(tab: BrowserTab, button: Str, reason: Str) {
   tab.click(button)
@@ -56,7 +55,7 @@ test "only an officer decides on a spray, and only once" with scenarios {
     report_copper(firm)
     id = copy firm.gina.send(Server.sprays.diary(firm.north))[0].id
     reporting = Server.spray_review.report_mistake(firm.north, id, "Why not.")
-    striking = Server.spray_review.strike_out(firm.north, id, "Why not.")
+    striking = Server.spray_review.strike_out(firm.north, id, Seen.of(Mark.logged), "Why not.")
     upholding = Server.spray_review.uphold(firm.north, id, "Why not.")
     expect firm.hemi.send(reporting) fails e and e.kind is :not_found
     expect firm.pat.send(reporting) fails e and e.kind is :forbidden
@@ -103,7 +102,8 @@ fn advance(firm: Exporter, wanted: Mark) {
     firm.officer.send(match spray.mark {
       :logged => Server.spray_review.report_mistake(firm.north, spray.id, "Meanwhile.")
       :queried => Server.spray_review.uphold(firm.north, spray.id, "Meanwhile.")
-      else => Server.spray_review.strike_out(firm.north, spray.id, "Meanwhile.")
+      else =>
+        Server.spray_review.strike_out(firm.north, spray.id, Seen.of(spray.mark), "Meanwhile.")
     })
   }
 }

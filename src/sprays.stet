@@ -11,7 +11,7 @@ import ./calendar
 import ./facts
 import ./history
 import ./holds
-import ./records { Note, Remark, Spray, Stamp }
+import ./records { Note, Remark, Spray, Stamp, Standing }
 import ./rules
 import ./state { State }
 
@@ -22,6 +22,13 @@ pub data NewSpray { block_ids: List<Text>, product_id: Text, sprayed_on: Date, n
 
 // A spray's standing, without its remark.
 pub type Mark = logged | queried | upheld | struck_out
+
+pub table mark_of(standing: Standing) -> Mark {
+  :logged        => :logged
+  :queried(_)    => :queried
+  :upheld(_)     => :upheld
+  :struck_out(_) => :struck_out
+}
 
 // `logged` has the grower's note as its text.
 pub data SprayRow {
@@ -41,11 +48,9 @@ export query diary(user: User, db: State, block_id: Text) -> List<SprayRow> {
 }
 
 fn row_for(db: State, block_id: Str, spray: Spray) -> SprayRow {
-  (mark, remark): (Mark, Remark?) = match spray.standing {
-    :logged => (:logged, none)
-    :queried(why) => (:queried, why)
-    :upheld(why) => (:upheld, why)
-    :struck_out(why) => (:struck_out, why)
+  remark: Remark? = match spray.standing {
+    :logged => none
+    :queried(why) | :upheld(why) | :struck_out(why) => why
   }
 
   SprayRow {
@@ -54,7 +59,7 @@ fn row_for(db: State, block_id: Str, spray: Spray) -> SprayRow {
     product: db.product_name(spray.product_id),
     sprayed_on: spray.sprayed_on,
     logged: history.line(db, spray.note, spray.logged),
-    mark,
+    mark: mark_of(spray.standing),
     remark: remark.map(why => history.line(db, why.reason, why.stamp)),
   }
 }

@@ -1,4 +1,5 @@
 // A block's spray diary, and the steps that put right a mistake in it.
+import calls { Seen }
 import extra/data_table
 import ../../share/dates
 import ../../src/account { Me }
@@ -84,7 +85,10 @@ view StepDialog(step: Step, spray: SprayRow, on.close) {
   fn send(reason: Reason) {
     match step {
       :report => await Server.spray_review.report_mistake(spray.block_id, spray.id, reason)
-      :strike_out => await Server.spray_review.strike_out(spray.block_id, spray.id, reason)
+      :strike_out => {
+        // allow(unchecked-edit): This is the row as it was when the dialog opened, and not a later one.
+        await Server.spray_review.strike_out(spray.block_id, spray.id, Seen.of(spray.mark), reason)
+      }
       :uphold => await Server.spray_review.uphold(spray.block_id, spray.id, reason)
     }
   }
