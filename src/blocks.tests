@@ -73,3 +73,12 @@ test "a grower who has blocks can't be withdrawn, or invited again in another ro
     }
   })
 }
+
+test "a block can't be added again with a no-break space after its orchard" with scenarios {
+  play(() => {
+    firm = set_up()
+    pasted = hayward("Riverbend\u{a0}", "North", firm.gina_id)
+    expect firm.officer.send(Server.blocks.add(pasted)) fails e
+      and e.message == "That orchard already has a block with this name."
+  })
+}
