@@ -38,6 +38,7 @@ The brief is silent on these. Each has the answer that the app gives today.
 ## Other rules
 - Nobody joins without an officer's invitation, and only officers can change their own names.
 - A wait is from 0 to 365 days. For a product that a market bans, 365 shuts out that season's crop.
+- No two markets, products or blocks have the same name. Names that differ only in capitals, in the number or kind of their spaces, or in invisible characters are the same.
 - A spray or a picking can't be dated in the future. To catch a mistyped year, a spray can't be over two years old, or a picking over one.
 - The same product can't be logged twice on one block for one day, unless the first is struck out or waiting for a decision.
 - A grower who has blocks can't be given another role. If a block changes hands, its diary goes with it.

@@ -1,11 +1,11 @@
 // The list of blocks, and whose each one is.
 import calls { Edit }
 import fields
-import unicode
 import server/backend { Staff, Tx, User }
 import ../share/roles { Role }
 import ./access
 import ./account
+import ./names
 import ./records { Block, Name }
 import ./state { database, State }
 
@@ -77,9 +77,9 @@ fn save(edit db: State, tx: Tx, id: Str, details: Details) {
 
   // With two blocks of one name, a spray could be logged on one and its fruit packed from the
   // other.
-  title = unicode.name_key(block.title())
+  title = names.key(block.title())
   for row in db.blocks.all() {
-    if row.key() != id and unicode.name_key(row.value().title()) == title {
+    if row.key() != id and names.key(row.value().title()) == title {
       fail calls.invalid("That orchard already has a block with this name.", field: "name")
     }
   }

@@ -1,9 +1,9 @@
 // The table of waits, which has a column for each market and a row for each product.
 import calls { Edit }
-import unicode
 import server/backend { Tx, User }
 import ./access
 import ./history
+import ./names
 import ./records { Days, Market, Name, Product }
 import ./state { State, waits_subject }
 
@@ -100,9 +100,8 @@ fn sheet_of(db: State, axis: Axis, id: Text) -> Sheet {
 }
 
 fn check_name_is_free(db: State, axis: Axis, id: Str, name: Str) {
-  wanted = unicode.name_key(name)
-  if ids(db, axis)
-      .any(other => other != id and unicode.name_key(name_of(db, axis, other)) == wanted) {
+  wanted = names.key(name)
+  if ids(db, axis).any(other => other != id and names.key(name_of(db, axis, other)) == wanted) {
     fail calls.invalid("There's already a {axis.name} with that name.", field: "name")
   }
 }
