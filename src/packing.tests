@@ -109,3 +109,12 @@ test "a pallet can have 100 pickings and no more, and the last of them counts" w
     expect status_of(firm, id) is :held
   })
 }
+
+test "yesterday's picking is refused if it's typed with last year's number" with scenarios {
+  play(() => {
+    firm = set_up()
+    _ = firm.gina.send(spraying(firm.north, firm.copper, "2027-02-20"))
+    expect firm.pat.send(recording("KP-1", firm.japan, [(firm.north, "2026-02-28")])) fails e
+      and e.message == "That's over 1 year ago. Check the year."
+  })
+}
