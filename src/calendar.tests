@@ -12,3 +12,16 @@ test "the day changes at midnight in New Zealand, in summer and in winter" {
     expect day_of(midnight) == date(day) and day_of(midnight - 1ms) == date(day).plus_days(-1)
   }
 }
+
+test "a date is accepted until its anniversary and no longer, on each day of a leap cycle" {
+  years = each(1, 2)
+  for day in date("2027-01-01").through(date("2030-12-31")) {
+    // The anniversary of 29 February is the 28th.
+    anniversary = Date.of(day.year + years, day.month, day.day)
+      else Date.of(day.year + years, 2, 28)
+      else panic("every year has that day")
+    day_after = anniversary.plus_days(1) else panic("that's near")
+    expect check_recent(day, anniversary, years, "day") succeeds
+    expect check_recent(day, day_after, years, "day") fails _
+  }
+}
