@@ -16,7 +16,7 @@ pub fn check_recent(date: Date, today: Date, years: Int, field: Str) {
     fail calls.invalid("That can't be later than {dates.long(today)}.", field: field)
   }
 
-  if time.days_between(date, today) > years * 366 {
+  if date.plus_months(12 * years) is some(anniversary) and anniversary < today {
     fail calls.invalid(
       "That's over {years.with_noun("year", "years")} ago. Check the year.",
       field: field,
