@@ -1,5 +1,6 @@
 import test_tabs { BrowserTab, css, role }
-import server/scenarios
+import server/scenarios { wait }
+import ./dispatch { pack_north, seen_now }
 import ./exporter { set_up }
 import ./main { play }
 import ./packing { recording }
@@ -58,5 +59,21 @@ test "the next pallet of a run needs only its label" with scenarios, test_tabs {
     expect tab.texts(css(".history p")) == [
       "Recorded as KP-2 for China, with Riverbend · North picked 25 Feb 2027 and Hilltop · East picked 24 Feb 2027.",
     ]
+  })
+}
+
+test "a new pallet keeps its market when the one that it's like is redirected"
+    with scenarios, test_tabs {
+  play(() => {
+    firm = set_up()
+    id = pack_north(firm)
+    tab = firm.pat.open_tab("/pallets/new?like={id}")
+    tab.type("Pallet label", "KP-2")
+    firm.officer.send(Server.dispatch.redirect(seen_now(firm, id), firm.china))
+    wait(20s)
+    expect tab.texts(css(".verdicts .row"))[0] == "Japan Destination Open"
+    tab.click("Record pallet")
+    expect tab.texts(css(".history p"))
+      == ["Recorded as KP-2 for Japan, with Riverbend · North picked 25 Feb 2027."]
   })
 }
