@@ -1,10 +1,13 @@
+import calls { Edit }
 import test_tabs { BrowserTab, css, role }
 import server/scenarios { wait }
+import ./corrections
 import ./dispatch { pack_north, seen_now }
 import ./exporter { set_up }
 import ./main { play }
-import ./packing { recording }
+import ./packing { contents_of, recording }
 import ./sprays { spraying }
+import ./waits
 
 fn enter_fruit(tab: BrowserTab, row: Int, block: Str, day: Str) {
   tab.type("Block {row}", block.first_bytes(4))
@@ -75,5 +78,39 @@ test "a new pallet keeps its market when the one that it's like is redirected"
     tab.click("Record pallet")
     expect tab.texts(css(".history p"))
       == ["Recorded as KP-2 for Japan, with Riverbend · North picked 25 Feb 2027."]
+  })
+}
+
+type Meanwhile = redirected | corrected | cancelled | market_added
+
+test "a pallet is recorded as its packer left the form, whatever others save meanwhile"
+    with scenarios, test_tabs {
+  set_time_limit(3m)
+  (meanwhile, chosen) = (each(Meanwhile.all), each(none, some("China")))
+  play(() => {
+    firm = set_up()
+    id = pack_north(firm)
+    tab = firm.pat.open_tab("/pallets/new?like={id}")
+    tab.type("Pallet label", "KP-2")
+    if chosen is some(market) { tab.type("Headed for", market) }
+
+    seen = seen_now(firm, id)
+    correction = Edit.of(
+      contents_of("KP-1", [(firm.north, "2027-02-25")]),
+      contents_of("KP-1", [(firm.east, "2027-02-20")]),
+    )
+    match meanwhile {
+      :redirected => firm.officer.send(Server.dispatch.redirect(seen, firm.china))
+      :corrected => _ = firm.officer.send(Server.corrections.correct(id, correction, "A typo."))
+      :cancelled => firm.officer.send(Server.corrections.decide(seen, :cancel, "Dumped."))
+      :market_added => _ = firm.officer.send(Server.waits.add(:market, "Australia"))
+    }
+
+    wait(20s)
+    market = chosen else "Japan"
+    expect tab.texts(css(".verdicts .row"))[0] == "{market} Destination Open"
+    tab.click("Record pallet")
+    expect tab.texts(css(".history p"))
+      == ["Recorded as KP-2 for {market}, with Riverbend · North picked 25 Feb 2027."]
   })
 }
