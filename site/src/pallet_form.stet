@@ -18,6 +18,7 @@ view NewPalletScreen(like: Text? = none) at "/pallets/new" in Shell {
     if @template.picks.is_empty() { new.picks.add().row.set(0) }
   })
 
+  // The field and the preview both follow this, and not later changes to the other pallet.
   var market_id = @template.market_id
 
   <title>"Record a pallet"</title>
@@ -43,12 +44,7 @@ view NewPalletScreen(like: Text? = none) at "/pallets/new" in Shell {
       <div>
         <label>
           "Headed for"
-          <select
-            name="market_id"
-            value={@template.market_id}
-            required
-            on.change={@market_id = value}
-          >
+          <select name="market_id" value={edit @market_id} required>
             <option value="">"Choose…"</option>
             for market in @markets { <option value={market.id}>{market.name}</option> }
           </select>
