@@ -50,3 +50,8 @@ test "a spray counts while it's queried, but not once it's struck out" {
   struck_out = Spray { ..copper, standing: :struck_out(remark) }
   expect sprays_against([copy queried, struck_out], japan(), date("2027-02-02")) == [queried]
 }
+
+test "a spray's wait counts even if the clock has gone back to before it" {
+  (oil, copper) = (sprayed("oil", "2027-02-28"), sprayed("copper", "2027-03-02"))
+  expect next_picking([oil, copper], japan(), date("2027-03-01")) == date("2027-03-16")
+}
