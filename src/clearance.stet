@@ -34,10 +34,8 @@ pub fn end_of_wait(spray: Spray, market: Market) -> Date? {
 // The first day from today on which a block can be picked for the market, or none if that depends
 // on a wait that isn't set.
 pub fn next_picking(diary: [Spray], market: Market, today: Date) -> Date? {
-  spec is_past = every spray in diary { spray.sprayed_on.day_number() <= today.day_number() }
-
   // A grower who picks on that day or later never has fruit held for one of these sprays.
-  claim if is_past and result is some(first) {
+  claim if result is some(first) {
     every day: Date {
       if day.day_number() >= first.day_number() {
         every spray in diary { not is_too_soon(spray, market, day) }

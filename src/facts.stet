@@ -166,7 +166,8 @@ pub spec fn are_verdicts(db: State, user: User, verdicts: [Verdict], picks: [Pic
 // ## Picking
 
 // The block can be picked for the market on `first_day` and any later day, and on no earlier one
-// from today on. If `first_day` is none, it's closed from today on.
+// from today on. If `first_day` is none, it's closed from today on. Only if the clock has gone back
+// to before a spray can an earlier day be open too.
 pub spec fn is_next_picking(
   db: State,
   block_id: Text,
@@ -177,13 +178,17 @@ pub spec fn is_next_picking(
   if first_day is some(day) and day.day_number() < today.day_number() { return false }
   every picked_on: Date {
     if picked_on.day_number() >= today.day_number() {
-      has_waited(db, Pick { block_id, picked_on }, market)
-        == (first_day is some(first) and picked_on.day_number() >= first.day_number())
+      is_open = has_waited(db, Pick { block_id, picked_on }, market)
+      if first_day is some(first) and picked_on.day_number() >= first.day_number() {
+        is_open
+      } else {
+        not is_open or not is_all_past(db, block_id, today)
+      }
     }
   }
 }
 
-pub spec fn is_all_past(db: State, block_id: Text, today: Date) -> Bool {
+spec fn is_all_past(db: State, block_id: Text, today: Date) -> Bool {
   every spray: Spray {
     if is_logged(db, block_id, spray) { spray.sprayed_on.day_number() <= today.day_number() }
   }

@@ -52,14 +52,12 @@ export query one_block(user: User, now: Now, db: State, id: Text) -> BlockRow {
   row_for(db, user, id, calendar.day_of(now))
 }
 
-// A spray can't be logged ahead of its day, so the exception takes a clock that has gone back.
 spec fn is_true(db: State, row: BlockRow, today: Date) -> Bool {
   has_each_market = every id: Text {
     db.markets.row(id) is none or any opening in row.openings { opening.market_id == id }
   }
 
-  if not has_each_market { return false }
-  not facts.is_all_past(db, row.id, today) or every opening in row.openings {
+  has_each_market and every opening in row.openings {
     db.markets.row(opening.market_id) is some(market)
       and opening.market == market.name
       and facts.is_next_picking(db, row.id, market, today, opening.first_day)
