@@ -29,7 +29,7 @@ Open http://127.0.0.1:8080 and sign in with those, as the first compliance offic
 - The hold list has every pallet in store that isn't cleared, and every shipped one with a spray against it that hasn't been followed up. It has no others, and its counts are right.
 - Each hold names every spray responsible and no other, with its product, date, wait and picking day. So does each market's verdict on a pallet's page, and in the preview of a new one.
 - A pallet has the right status on its page, on the hold list and in the list of pallets, and its open markets are exactly those that it's cleared for. Which rows a search or a page of that list has is only tested.
-- A block's next picking day for each market is safe, as is every later day, and is the earliest safe day from today on. That supposes that no spray is dated after today, as one could be if the clock went back.
+- A block's next picking day for each market is safe, as is every later day. It's the earliest safe day from today on, unless the clock has gone back to before a spray, whose wait is then counted as running.
 - A grower's hold list counts only the sprays on their own blocks, and has no open markets. A neighbor's sprays make no difference to which pallets are on it, or to their status. A grower can open only their own blocks' diaries, and the compiler checks that the only other code to read one just says yes or no.
 
 **Of what a request does:**

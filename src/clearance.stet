@@ -31,6 +31,13 @@ pub fn end_of_wait(spray: Spray, market: Market) -> Date? {
   Date.from_day_number(spray.sprayed_on.day_number() + try market.wait_for(spray.product_id))
 }
 
+// Whether some of this spray's wait is still to come. One that's dated after today counts too,
+// since it has been applied, and it's the clock that has gone back.
+pub fn is_running(spray: Spray, market: Market, today: Date) -> Bool {
+  is_ahead = spray.sprayed_on.day_number() > today.day_number()
+  is_too_soon(spray, market, if is_ahead { spray.sprayed_on } else { today })
+}
+
 // The first day from today on which a block can be picked for the market, or none if that depends
 // on a wait that isn't set.
 pub fn next_picking(diary: [Spray], market: Market, today: Date) -> Date? {
@@ -48,18 +55,16 @@ pub fn next_picking(diary: [Spray], market: Market, today: Date) -> Date? {
   // Nor are they kept waiting a day longer than they need be.
   claim every day: Date {
     if today.day_number() <= day.day_number() and is_before(day, result) {
-      any spray in diary { is_too_soon(spray, market, day) }
+      any spray in diary { is_running(spray, market, day) }
     }
   }
 
   var latest = today
   for i, spray in diary {
     invariant latest.day_number() >= today.day_number()
-    invariant every earlier in diary[..i] {
-      if is_too_soon(earlier, market, today) { not is_too_soon(earlier, market, latest) }
-    }
+    invariant every earlier in diary[..i] { not is_running(earlier, market, latest) }
 
-    if not is_too_soon(spray, market, today) { continue }
+    if not is_running(spray, market, today) { continue }
     end = try end_of_wait(spray, market)
     if end.day_number() > latest.day_number() { latest = end }
   }

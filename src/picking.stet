@@ -81,7 +81,7 @@ fn row_for(db: State, user: User, id: Str, today: Date) -> BlockRow {
 }
 
 fn last_to_end(diary: [Spray], market: Market, today: Date) -> Spray? {
-  running = clearance.sprays_against(diary, market, today)
+  running = diary.filter(spray => clearance.is_running(spray, market, today))
   running.max_by(
     spray => Int(clearance.end_of_wait(spray, market)?.day_number() else return Int.max_value())
   )
