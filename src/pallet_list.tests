@@ -43,3 +43,20 @@ test "the list shows each pallet's open markets, and can be narrowed and sorted"
     expect firm.gina.send(Server.pallet_list.page(Query {})) fails e and e.kind is :forbidden
   })
 }
+
+test "a filter can list 200 markets, but not 10,000" with scenarios {
+  play(() => {
+    firm = set_up()
+    _ = firm.pat.send(recording("KP-1", firm.japan, [(firm.north, "2027-02-25")]))
+    var query = Query {}.with_filter("market", "Japan", true)
+    for i in 1..200 {
+      query = query.with_filter("market", "{i}".pad_end(60, 'x'), true)
+    }
+
+    expect firm.pat.send(Server.pallet_list.page(query)).total == 1
+
+    filter = List.filled_by(10_000, i => Text("market:{i}")).join(",")
+    expect firm.pat.send(Server.pallet_list.page(Query { filter })) fails e
+      and e.message == "That search or filter is too long."
+  })
+}
