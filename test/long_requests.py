@@ -1,0 +1,47 @@
+#!/usr/bin/env python3
+# Fills each list that an export takes, and each text that holds a list, to about a megabyte. The
+# server has to answer promptly, since others wait for its core.
+import time
+
+import built_server
+
+MOST_SECONDS = 3
+
+with built_server.running() as officer:
+    spray = officer.call("sample/load")
+    market = officer.call("waits/whole_table")["markets"][0]
+    pallet_id = officer.call("pallet_list/page", query={})["rows"][0]["id"]
+    pallet = officer.call("pallets/one", id=pallet_id)
+
+    words = [f"w{i}" for i in range(80_000)]
+    pick = {"block_id": spray["block_ids"][0], "picked_on": officer.days_ago(1)}
+    contents = {"label": "KP-1", "picks": [pick | {"row": row} for row in range(12_000)]}
+    seen = pallet["position"] | {"spray_ids": words}
+    sheet = market["sheet"] | {"waits": [{"id": word, "days": 1} for word in words[:40_000]]}
+    correction = {"was": pallet["contents"], "now": contents | {"label": pallet["label"]}}
+    new_waits = {"was": market["sheet"], "now": sheet}
+
+    # Repeats of one picking count as one, which is why two of these are accepted.
+    requests = [
+        (400, "pallet_list/page", {"query": {"search": " ".join(words)}}),
+        (400, "pallet_list/page", {"query": {"sort": ",".join(words)}}),
+        (400, "pallet_list/page", {"query": {"filter": "market:" + ",market:".join(words)}}),
+        (404, "sprays/log", {"new": spray | {"block_ids": words}}),
+        (400, "packing/preview", {"picks": [pick] * 12_000}),
+        (200, "packing/record", {"entered": contents, "market_id": market["id"]}),
+        (400, "dispatch/ship", {"seen": seen}),
+        (400, "dispatch/redirect", {"seen": seen, "market_id": market["id"]}),
+        (400, "corrections/decide", {"seen": seen, "decision": "cancel", "reason": "Why."}),
+        (200, "corrections/correct", {"id": pallet_id, "change": correction, "reason": "Why."}),
+        (400, "waits/update", {"axis": "market", "id": market["id"], "change": new_waits}),
+    ]
+
+    failures = []
+    for expected, export, arguments in requests:
+        start = time.monotonic()
+        status, _ = officer.post(export, **arguments)
+        seconds = time.monotonic() - start
+        if status != expected or seconds > MOST_SECONDS:
+            failures.append(f"{export} got {status} after {seconds:.0f} s")
+
+    assert not failures, failures
