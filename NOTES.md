@@ -48,4 +48,5 @@ The brief is silent on these. Each has the answer that the app gives today.
 - A shipped pallet that's no longer cleared is "at risk". It stays on the hold list until the officer records a follow-up, and comes back if another spray counts against it or it's corrected.
 - The officer can correct a pallet's label or fruit, cancel it, or return it to store, each with a reason. A corrected picking can't be later than the day that the pallet was recorded. A cancelled pallet keeps its label.
 - When a newly logged spray holds any pallet, every officer gets an email. A changed wait sends none.
+- A search of the pallets has up to 500 bytes, and a filter up to 15,000.
 - The sample can only be loaded into an empty board, and can't be removed.

@@ -10,7 +10,7 @@ A kiwifruit exporter's board. The compliance officer enters each market's waits,
 
 Open http://127.0.0.1:8080 and sign in with those, as the first compliance officer. The first screen offers a sample harvest, whose waits are invented. Invite growers and packers under People. `stet run` prints each invitation's link in place of mailing it.
 
-`stet prove` checks the proofs, and `stet test` runs the tests, which need Node 22.15 or later and Chromium.
+`stet prove` checks the proofs, and `stet test` runs the tests, which need Node 22.15 or later and Chromium. With `--scripts`, they need Python 3.9 or later too.
 
 ## What's proved
 

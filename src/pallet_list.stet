@@ -1,4 +1,5 @@
 // The list of all pallets. A season has too many to send at once, so the server pages them.
+import calls
 import fields
 import text_search
 import extra/data_table { Query, ServerPage }
@@ -27,7 +28,7 @@ pub data PalletRow {
 pub PalletRow is fields.Fields
 
 export query page(user: User, db: State, query: Query) -> ServerPage<PalletRow> {
-  claim succeeds == facts.is_staff(user)
+  claim succeeds == (facts.is_staff(user) and not is_too_long(query))
   claim if succeeds {
     every row in result.rows {
       has_true_status(db, user, row) and has_true_markets(db, user, row)
@@ -35,6 +36,8 @@ export query page(user: User, db: State, query: Query) -> ServerPage<PalletRow> 
   }
 
   access.permit(user, :pack)
+  if is_too_long(query) { fail calls.invalid("That search or filter is too long.") }
+
   book = Ledger(db, user)
   var rows = List<PalletRow>()
   for row in db.pallets.all() { rows.push(row_for(db, book, row.key(), row.value())) }
@@ -55,6 +58,12 @@ export query page(user: User, db: State, query: Query) -> ServerPage<PalletRow> 
   }
 
   found
+}
+
+// The time to read a query grows with the square of its length. The filter's limit allows 200
+// markets with names of 60 letters.
+fn is_too_long(query: Query) -> Bool {
+  query.search.size > 500 or query.sort.size > 500 or query.filter.size > 15_000
 }
 
 spec fn has_true_status(db: State, user: User, row: PalletRow) -> Bool {
