@@ -1,0 +1,28 @@
+#!/usr/bin/env python3
+# A market's waits haven't been entered yet, so the whole season's sprays hold every pallet that's
+# headed there. The hold list still has to load.
+import built_server
+
+BLOCKS, SPRAYS_ON_EACH, PALLETS, PICKINGS_IN_EACH = 40, 40, 2000, 8
+
+with built_server.running() as officer:
+    officer.call("people/invite", name="Gina", email="gina@example.com", role="grower")
+    grower_id = officer.call("blocks/growers")[0]["id"]
+    block = {"orchard": "Riverbend", "variety": "Hayward", "grower_id": grower_id}
+    block_ids = [officer.call("blocks/add", details=block | {"name": f"B{i}"}) for i in range(BLOCKS)]
+    market_id = officer.call("waits/add", axis="market", name="Japan")
+    product_ids = [officer.call("waits/add", axis="product", name=f"Product {i}") for i in range(10)]
+    for i in range(SPRAYS_ON_EACH):
+        spray = {"product_id": product_ids[i % 10], "sprayed_on": officer.days_ago(10 + 5 * i)}
+        officer.call("sprays/log", new=spray | {"block_ids": block_ids})
+
+    yesterday = officer.days_ago(1)
+    for i in range(PALLETS):
+        picks = [
+            {"row": row, "block_id": block_ids[(i + row) % BLOCKS], "picked_on": yesterday}
+            for row in range(PICKINGS_IN_EACH)
+        ]
+        officer.call("packing/record", entered={"label": f"KP-{i}", "picks": picks}, market_id=market_id)
+
+    holds = officer.call("holds/board")["holds"]
+    assert [hold["label"] for hold in holds] == [f"KP-{i}" for i in range(PALLETS)]
