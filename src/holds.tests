@@ -92,3 +92,26 @@ test "the hold list can be searched by spray, and downloaded" with scenarios, te
       == ["KP-1,On hold,Japan,Riverbend · North,Copper,2027-02-15,2027-02-25,14"]
   })
 }
+
+test "the hold list grows with its pallets, and not with their sprays or pickings" with scenarios {
+  (sprays, pickings) = (each(1, 9), each(1, 9))
+  play(() => {
+    firm = set_up()
+    reader = each(copy firm.pat, copy firm.gina)
+    set_wait(firm.officer, firm.japan, firm.copper, none)
+    _ = firm.gina.send(spraying(firm.north, firm.copper, "2027-01-01"))
+    before = reader.post_call(Server.holds.board()).body.size
+    _ = firm.pat.send(recording("KP-1", firm.japan, [(firm.north, "2027-02-01")]))
+    for_one = reader.post_call(Server.holds.board()).body.size - before
+
+    for day in 1..=sprays {
+      _ = firm.gina.send(spraying(firm.south, firm.copper, "2027-01-0{day}"))
+    }
+
+    days = List.filled_by(pickings, i => Text("2027-02-0{i + 1}"))
+    _ = firm.pat.send(recording("KP-2", firm.japan, days.map(day => (firm.south[..], day[..]))))
+
+    // The second pallet's label and block are as long as the first's, and a comma joins the two.
+    expect reader.post_call(Server.holds.board()).body.size == before + 2 * for_one + 1
+  })
+}
