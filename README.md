@@ -27,7 +27,7 @@ Open http://127.0.0.1:8080 and sign in with those, as the first compliance offic
 
 **Of what the server sends to the screens,** compared with the saved sprays:
 - The hold list has every pallet in store that isn't cleared, and every shipped one with a spray against it that hasn't been followed up. It has no others, and its counts are right.
-- Each hold names every spray responsible and no other, with its product, date, wait and picking day. So does each market's verdict on a pallet's page, and in the preview of a new one.
+- Each hold that the page asks about is explained with every spray responsible and no other, with its product, date, wait and picking day. That it asks about each row that it shows or downloads is only tested. Those sprays are also exact in each market's verdict on a pallet's page, and in the preview of a new one.
 - A pallet has the right status on its page, on the hold list and in the list of pallets, and its open markets are exactly those that it's cleared for. Which rows a search or a page of that list has is only tested.
 - A block's next picking day for each market is safe, as is every later day. It's the earliest safe day from today on, unless the clock has gone back to before a spray, whose wait is then counted as running.
 - A grower's hold list counts only the sprays on their own blocks, and has no open markets. A neighbor's sprays make no difference to which pallets are on it, or to their status. A grower can open only their own blocks' diaries, and the compiler checks that the only other code to read one just says yes or no.
@@ -60,7 +60,7 @@ The app only knows what it's told. It can't catch a spray that's never logged, o
 
 Start with src/clearance.stet, which is the rule. src/records.stet has the saved rows, src/state.stet what every change must follow, and src/access.stet who may do what. src/facts.stet says what the saved rows mean, for the claims. The screens are in site/src/.
 
-Clearances are worked out afresh for each request. With 20,000 pallets, 300 blocks and 6,000 sprays, the slowest query that we timed took about 40 ms. Every open page repeats its queries after each save, and old seasons aren't archived.
+Clearances are worked out afresh for each request. With 20,000 pallets, 300 blocks and 6,000 sprays, a query takes under 0.1 s while few pallets are held. With 10,000 of them held by 40 sprays each, the hold list is 5 MB and takes 0.4 s. It's sent whole, but its sprays are fetched only for the rows that are shown. Every open page repeats its queries after each save, and old seasons aren't archived.
 
 The page uses Stet's data tables, dialogs, menus, comboboxes, toasts and tooltips. It leaves out:
 - The data table's editable grid, for the waits. That edits a row type's fields, and here each market is a column that's added as the app runs.

@@ -4,31 +4,22 @@ import server/backend { User }
 import ../share/status { Status }
 import ./access
 import ./facts
-import ./ledger { Finding, Ledger }
+import ./ledger { Breach, Finding, Ledger }
 import ./records { Pallet, Spray }
 import ./rules
 import ./state { State }
 
-// `causes` has the findings' products and blocks in one text, for the search.
-pub data Hold {
-  key id: Text,
-  label: Text,
-  status: Status,
-  market: Text,
-  recorded_at: Moment,
-  findings: List<Finding>,
-  causes: Text,
-  open_markets: List<Text>,
-}
+// A row of the list. `causes` names each product and each block once, for the search.
+pub data Hold { key id: Text, label: Text, status: Status, market: Text, causes: Text }
 
 pub Hold is fields.Fields
 
 pub data Board { holds: List<Hold> = [], cleared: Int = 0, shipped: Int = 0 }
 
-// A grower gets only the holds that their own sprays cause. They aren't told what's cleared or
-// open, since that depends on other growers' diaries.
+// A grower gets only the holds that their own sprays cause. They aren't told what's cleared, since
+// that depends on other growers' diaries.
 export query board(user: User, db: State) -> Board {
-  // The list has just the pallets that belong on it, each with its true sprays and open markets.
+  // The list has just the pallets that belong on it, each with its true status and market.
   claim succeeds and every id: Text {
     if db.pallets.row(id) is some(pallet) and facts.is_on_hold_list(db, user, pallet) {
       any hold in result.holds { hold.id == id }
@@ -60,13 +51,49 @@ export query board(user: User, db: State) -> Board {
     invariant found.shipped == tally(db, user, rows[..i], :shipped)
 
     standing = book.status(pallet)
-    if standing.is_listed() { found.holds.push(hold_on(db, book, id, pallet, sees_all)) }
+    if standing.is_listed() { found.holds.push(hold_on(db, book, id, pallet)) }
 
     if sees_all and standing is :cleared { found.cleared += 1 }
     if sees_all and standing is :shipped { found.shipped += 1 }
   }
 
   found
+}
+
+pub data Explained {
+  hold: Hold,
+  recorded_at: Moment,
+  findings: List<Finding>,
+  open_markets: List<Text>,
+}
+
+pub type PalletIds = List<Text> where it.size <= 100, "Ask about up to 100 pallets at a time."
+
+// The sprays behind some of the holds. Those of a whole season can be too many for one reply. An id
+// that isn't on the user's hold list is left out, and a grower isn't told which markets are open.
+export query explain(user: User, db: State, ids: PalletIds) -> List<Explained> {
+  claim succeeds and every id in ids {
+    if db.pallets.row(id) is some(pallet) and facts.is_on_hold_list(db, user, pallet) {
+      any found in result { found.hold.id == id }
+    }
+  }
+
+  claim succeeds and every found in result { is_truly_explained(db, user, found) }
+
+  (book, sees_all) = (Ledger(db, user), access.sees_all_blocks(user))
+  var explained = List<Explained>()
+  for id in ids {
+    pallet = db.pallets.get(id) else continue
+    if not book.status(pallet).is_listed() { continue }
+    explained.push(Explained {
+      hold: hold_on(db, book, id, pallet),
+      recorded_at: pallet.recorded.at,
+      findings: book.findings(db, pallet.picks, book.destination(pallet)),
+      open_markets: if sees_all { book.open_markets(pallet) } else { [] },
+    })
+  }
+
+  explained
 }
 
 export query count(user: User, db: State) -> Int {
@@ -108,22 +135,23 @@ fn is_caused_by(book: Ledger, pallet: Pallet, spray_ids: [Text]) -> Bool {
     and book.holding(pallet).any(breach => spray_ids.has(breach.spray.id))
 }
 
-fn hold_on(db: State, book: Ledger, id: Str, pallet: Pallet, sees_all: Bool) -> Hold {
-  proved require identical(db, book.db) and sees_all == facts.is_staff(book.user)
-  claim result.id == id and describes(db, book.user, result, pallet)
+fn hold_on(db: State, book: Ledger, id: Str, pallet: Pallet) -> Hold {
+  claim result.id == id and describes(book.db, book.user, result, pallet)
 
-  market = book.destination(pallet)
-  findings = book.findings(db, pallet.picks, market)
   Hold {
     id,
     label: pallet.label,
     status: book.status(pallet),
-    market: market.name,
-    recorded_at: pallet.recorded.at,
-    causes: findings.map(it => "{it.cause.product} on {it.block}").join(", "),
-    findings,
-    open_markets: if sees_all { book.open_markets(pallet) } else { [] },
+    market: book.destination(pallet).name,
+    causes: summary(db, book.holding(pallet)),
   }
+}
+
+fn summary(db: State, breaches: [Breach]) -> Text {
+  product_ids = Set.of(breaches.map(it => copy it.spray.product_id)).into_list()
+  block_ids = Set.of(breaches.map(it => copy it.pick.block_id)).into_list()
+  products = product_ids.map(id => db.product_name(id)).join(", ")
+  "{products} on {block_ids.map(id => db.block_title(id)).join(", ")}"
 }
 
 spec fn is_true(db: State, user: User, hold: Hold) -> Bool {
@@ -133,15 +161,21 @@ spec fn is_true(db: State, user: User, hold: Hold) -> Bool {
 }
 
 spec fn describes(db: State, user: User, hold: Hold, pallet: Pallet) -> Bool {
-  market = db.markets.row(pallet.market_id) else return false
   hold.label == pallet.label
-    and hold.market == market.name
+    and db.markets.row(pallet.market_id)?.name == hold.market
     and hold.status == facts.status(db, user, pallet)
-    and facts.explain(db, user, hold.findings, pallet.picks, market)
+}
+
+spec fn is_truly_explained(db: State, user: User, found: Explained) -> Bool {
+  pallet = db.pallets.row(found.hold.id) else return false
+  market = db.markets.row(pallet.market_id) else return false
+  is_true(db, user, found.hold)
+    and found.recorded_at == pallet.recorded.at
+    and facts.explain(db, user, found.findings, pallet.picks, market)
     and if facts.is_staff(user) {
-      facts.are_open(db, user, pallet, hold.open_markets)
+      facts.are_open(db, user, pallet, found.open_markets)
     } else {
-      hold.open_markets.is_empty()
+      found.open_markets.is_empty()
     }
 }
 

@@ -3,6 +3,7 @@ import server/scenarios { becomes_true, kill, start, wait }
 import ./exporter { set_up }
 import ./main { play }
 import ./packing { recording }
+import ./records { Label }
 import ./sprays { spraying }
 import ./waits { set_wait }
 
@@ -58,7 +59,7 @@ test "each spray responsible is listed, but a grower sees only their own"
     kill()
     start([])
     expect firm.pat.send(Server.holds.board()).holds.map(it => copy it.causes)
-      == ["Copper on Riverbend · North, Oil on Hilltop · East", "Copper on Riverbend · North"]
+      == ["Copper, Oil on Riverbend · North, Hilltop · East", "Copper on Riverbend · North"]
     expect firm.hemi.open_tab("/holds").texts(css("tbody tr")) == [
       "KP-1 On hold Japan Oil on Hilltop · East, 25 Feb 2027 Picked the same day, on 25 Feb. The wait is 3 days.",
     ]
@@ -113,5 +114,31 @@ test "the hold list grows with its pallets, and not with their sprays or picking
 
     // The second pallet's label and block are as long as the first's, and a comma joins the two.
     expect reader.post_call(Server.holds.board()).body.size == before + 2 * for_one + 1
+  })
+}
+
+test "a later page of holds names its own sprays, and the download has every page"
+    with scenarios, test_tabs {
+  set_time_limit(3m)
+  play(() => {
+    firm = set_up()
+    _ = firm.gina.send(spraying(firm.north, firm.copper, "2027-02-15"))
+    _ = firm.hemi.send(spraying(firm.east, firm.oil, "2027-02-25"))
+    for number in 1..=26 {
+      label = Label.of("KP-{number}") else panic("that's a valid label")
+      block_id = if number < 26 { copy firm.north } else { copy firm.east }
+      _ = firm.pat.send(recording(label, firm.japan, [(block_id, "2027-02-25")]))
+    }
+
+    tab = firm.pat.open_tab("/holds")
+    tab.click("Download")
+    expect tab.downloads()[0].text().lines()[25..] == [
+      "KP-25,On hold,Japan,Riverbend · North,Copper,2027-02-15,2027-02-25,14",
+      "KP-26,On hold,Japan,Hilltop · East,Oil,2027-02-25,2027-02-25,3",
+    ]
+    tab.click("Next page")
+    expect tab.texts(css("tbody tr")) == [
+      "KP-26 On hold Japan Oil on Hilltop · East, 25 Feb 2027 Picked the same day, on 25 Feb. The wait is 3 days. None",
+    ]
   })
 }

@@ -12,7 +12,7 @@ import ./clearance { date }
 import ./corrections
 import ./dispatch { seen_now }
 import ./exporter { Exporter, set_up }
-import ./holds
+import ./holds { PalletIds }
 import ./ledger { Finding }
 import ./main { play }
 import ./packing { Contents, PickEntry }
@@ -273,10 +273,15 @@ fn Season.compare_holds(self, person: Person) {
   board = @client(person).send(Server.holds.board())
   expect board.holds.map(it => copy it.id) == held.map(it => copy it.id)
   expect @client(person).send(Server.holds.count()) == held.size
-  for i, hold in board.holds {
-    expect hold.status == @model.status(person, held[i])
-    expect blamed(hold.findings) == @model.objections(person, held[i].fruit, held[i].market)
-    expect hold.open_markets == if person.is_staff() { @open_markets(held[i]) } else { [] }
+
+  // Asking about every pallet explains only those that are on this person's list.
+  ids = PalletIds.of(@model.pallets.map(it => copy it.id)) else panic("a season has fewer")
+  explained = @client(person).send(Server.holds.explain(ids))
+  expect explained.map(it => copy it.hold) == board.holds
+  for i, found in explained {
+    expect found.hold.status == @model.status(person, held[i])
+    expect blamed(found.findings) == @model.objections(person, held[i].fruit, held[i].market)
+    expect found.open_markets == if person.is_staff() { @open_markets(held[i]) } else { [] }
   }
 
   statuses = @model.pallets.filter(_ => person.is_staff()).map(it => @model.status(person, it))

@@ -26,3 +26,7 @@ with built_server.running() as officer:
 
     holds = officer.call("holds/board")["holds"]
     assert [hold["label"] for hold in holds] == [f"KP-{i}" for i in range(PALLETS)]
+
+    # The longest page of it names every spray.
+    explained = officer.call("holds/explain", ids=[hold["id"] for hold in holds[-100:]])
+    assert [len(it["findings"]) for it in explained] == [SPRAYS_ON_EACH * PICKINGS_IN_EACH] * 100

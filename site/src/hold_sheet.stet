@@ -1,28 +1,36 @@
 // The hold list as a spreadsheet, for the coolstore or an auditor.
 import csv
-import ../../src/holds { Hold }
+import ../../src/holds { Hold, PalletIds }
+import ../../src/ledger { Finding }
 
-// There's a row for each spray that holds each pallet.
-pub fn text(rows: [Hold]) -> Text {
+const holds_in_each_call = 25
+
+// There's a row for each spray that holds each pallet. This waits for the server to name them.
+pub fn text(rows: List<Hold>) -> Text {
   var sheet = csv.Writer.for_people(',', [:words])
   sheet.write_row([
     "Pallet", "Status", "Headed for", "Block", "Product", "Sprayed", "Picked", "Wait in days",
   ])
-  for hold in rows {
-    for found in hold.findings {
-      wait = found.cause.wait.map(days => Text("{days}")) else "Not set"
-      sheet.write_row([
-        hold.label,
-        hold.status.title,
-        hold.market,
-        found.block,
-        found.cause.product,
-        "{found.cause.sprayed_on}",
-        "{found.picked_on}",
-        wait,
-      ])
+  for some_rows in rows.chunks(holds_in_each_call) {
+    ids = PalletIds.of(some_rows.map(hold => copy hold.id)) else panic("a call may ask about 100")
+    for explained in await Server.holds.explain(ids) {
+      for found in explained.findings { sheet.write_row(cells(explained.hold, found)) }
     }
   }
 
   "\u{feff}{sheet.take_text()}"  // Excel needs this mark to read the text as UTF-8.
+}
+
+fn cells(hold: Hold, found: Finding) -> List<Text> {
+  wait = found.cause.wait.map(days => Text("{days}")) else "Not set"
+  [
+    hold.label,
+    hold.status.title,
+    hold.market,
+    found.block,
+    found.cause.product,
+    "{found.cause.sprayed_on}",
+    "{found.picked_on}",
+    wait,
+  ]
 }

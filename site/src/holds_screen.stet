@@ -4,7 +4,7 @@ import icons { Icon }
 import extra/data_table { Column, DataTable }
 import ../../share/status { Status }
 import ../../src/account
-import ../../src/holds { Board, Hold }
+import ../../src/holds { Board, Explained, Hold, PalletIds }
 import ./attention { Attention }
 import ./findings { Explanation, OpenMarkets, StatusBadge }
 import ./first_steps { FirstSteps }
@@ -86,34 +86,40 @@ fn columns_for(packs: Bool) -> List<Column> {
 view HoldTable(rows: List<Hold>, packs: Bool) {
   live columns = columns_for(packs)
   live table = data_table.table(rows, hold => hold.id, @columns, default_sort: "status")
+  live shown_ids = PalletIds.of(@table.page.map(row => copy row.id))
+    else panic("a table's page has up to 100 rows")
+  live explanations = Server.holds.explain(@shown_ids)
+
+  fn download() {
+    sheet = await hold_sheet.text(@table.matching_rows())
+    Files.download(File([sheet], "hold-list.csv"))
+  }
 
   <DataTable table={@table} label="Holds" class="holds">
     view buttons() {
-      <button
-        class="wide-only"
-        on.click={Files.download(File([hold_sheet.text(@table.matching_rows())], "hold-list.csv"))}
-      >
+      <button class="wide-only" on.click={await download()}>
         <Icon name={icons.download}/>"Download"
       </button>
     }
     view cell(hold, field) {
+      explained = @explanations?.first_where(it => it.hold.id == hold.id)
       match field {
         "label" if packs => <a href="/pallets/{hold.id}"><strong>{hold.label}</strong></a>
         "label" => <strong>{hold.label}</strong>
         "status" => <StatusBadge status={hold.status}/>
         "market" => "{hold.market}"
         "open" if hold.status is :at_risk => <span class="muted">"Already shipped"</span>
-        "open" => <OpenMarkets names={hold.open_markets}/>
-        else => <Causes hold={hold}/>
+        "open" => if explained is some(found) { <OpenMarkets names={found.open_markets}/> }
+        else => if explained is some(found) { <Causes explained={found}/> } else { "{hold.causes}" }
       }
     }
   </DataTable>
 }
 
-view Causes(hold: Hold) {
+view Causes(explained: Explained) {
   <div class="stack tight causes">
-    for i, finding in hold.findings key i {
-      <Explanation finding={finding} recorded_at={hold.recorded_at}/>
+    for i, finding in explained.findings key i {
+      <Explanation finding={finding} recorded_at={explained.recorded_at}/>
     }
   </div>
 }
