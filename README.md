@@ -22,7 +22,7 @@ Open http://127.0.0.1:8080 and sign in with those, as the first compliance offic
 - A spray can be queried once. Only an officer upholds it or strikes it out, and a strike-out is final. Each remark has its real author and time.
 - A pallet is recorded in its recorder's name, with no follow-up. A packer can't change its label or fruit, cancel it, follow it up, or touch it once it's shipped or cancelled. A grower can't change a pallet at all.
 - No spray or picking is dated later than the day that the spray or the pallet was recorded. Working out that day in New Zealand is only tested.
-- Only an officer changes markets, products, waits and blocks. No market, product, block or pallet is removed, and those that a pallet or a spray names exist.
+- Only an officer changes markets, products, waits, blocks and people's names. No market, product, block or pallet is removed, and those that a pallet or a spray names exist.
 - Each change to a pallet or a wait adds to the history, under its real author and time, and entries are never altered. What an entry says is only tested.
 
 **Of what the server sends to the screens,** compared with the saved sprays:
@@ -42,7 +42,8 @@ The proofs stop at the server's reply, and cover requests that don't panic. They
 
 ## What's checked as it runs
 
-- Only an officer sets a name, and no two pallets share a label. The store refuses a change that breaks either.
+- No two pallets share a label. The store refuses a change that breaks that.
+- The change that names the first officer checks that it's made as an officer. The proof about names rests on that.
 - A new release checks that the market, blocks and product named by every saved pallet and spray exist, and won't start otherwise.
 - The sample checks that each pallet which it ships is cleared, and loads nothing if one isn't.
 

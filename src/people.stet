@@ -22,7 +22,10 @@ pub fn add_first_officer() {
     "ADMIN_PASSWORD",
     database,
     Role.officer.rank,
-    (draft, officer) => { draft.state.names.insert(officer.id, "Compliance") },
+    (draft, officer) => {
+      if draft.tx.role < Role.officer.rank { panic("this change is made as the new officer") }
+      draft.state.names.insert(officer.id, "Compliance")
+    },
   )
 }
 

@@ -64,7 +64,8 @@ pub State is saved_state.Stored {
 
     // Otherwise, someone could pass for another person in the records.
     names_stay = names.all_changes(before.names, (_, _, _) => false)
-    tx.guard_rule("only an officer sets a name", names_stay or is_officer)
+    kept_names = tx.keeps_rule("only an officer sets a name", names_stay or is_officer)
+    proved require kept_names
 
     waits_stay = markets.all_changes(before.markets, (_, _, _) => false)
       and products.all_changes(before.products, (_, _, _) => false)
