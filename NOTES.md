@@ -9,6 +9,13 @@ The brief is silent on these. Each has the answer that the app gives today.
 4. **Does a changed wait apply to pallets that are already packed or shipped?** Yes, since the change may put right a typing mistake. Waits have no starting date.
 5. **May the officer log a spray?** Yes, on any block and in their own name, as when an audit finds one.
 6. **Whose calendar counts?** New Zealand's.
+7. **Should an officer approve fruit that's recorded again?** A packer can't lift a hold, but can record held KP-1 afresh as KP-01 with a later picking date, and that one is cleared. KP-1 stays on the hold list. To stop it, labels or picking dates would have to come from someone else.
+8. **Should a date from before this season be questioned?** A spray typed with last year's number is accepted, and holds nothing. So is today's picking, which is then cleared. The form could ask before accepting an old date, or the officer could set the season's first day.
+9. **Does a follow-up outlast a longer wait?** Yes. A pallet that was followed up when it was 4 days short stays off the hold list if that wait becomes 365 days. The alternative is to bring it back whenever the wait grows.
+10. **Should records keep the name that their author had then?** They show each account's present name, and names needn't be unique. So an officer who takes the name "pat" has all their past entries read as Pat's. The alternative is to show a role or an address beside the name, and record each renaming.
+11. **Should earlier remarks and changes to blocks be kept?** A spray keeps only its latest remark, so a decision erases the grower's report, and a strike-out erases why it was let stand. Renaming a block or handing it over leaves no record. Each could have a history, as a pallet does.
+12. **May a disabled grower have blocks?** Yes, and can be given more. Only an officer can then log their sprays, and their fruit still shows as cleared. The alternative is to warn, or to ask for a new grower first.
+13. **Should there be a limit on the sprays that a grower logs?** There's none, and a spray is never removed. Each makes the hold list slower for everyone, and 12,000 extra ones took it from 0.07 s to 0.45 s. An officer can disable the grower.
 
 ## Rules that always hold
 
@@ -31,9 +38,9 @@ The brief is silent on these. Each has the answer that the app gives today.
 ### Records
 - A grower logs sprays only on their own blocks, and can't see another grower's blocks or sprays.
 - A spray is never edited or removed. Only the officer can strike one out, and has to say why. Nobody can undo that.
-- A spray, a remark on one and a new pallet each carry the name of whoever made them, and the time.
+- A spray, a remark on one and a new pallet each carry the account of whoever made them, and the time.
 - No market, product, block or pallet is ever removed, and a pallet or a spray names only those that exist.
-- Every change to a pallet or a wait goes in a history that nobody can alter, under the name of whoever made it.
+- Every change to a pallet or a wait goes in a history that nobody can alter, under the account of whoever made it.
 
 ## Other rules
 - Nobody joins without an officer's invitation, and only officers can change their own names.

@@ -23,7 +23,7 @@ Open http://127.0.0.1:8080 and sign in with those, as the first compliance offic
 - A pallet is recorded in its recorder's name, with no follow-up. A packer can't change its label or fruit, cancel it, follow it up, or touch it once it's shipped or cancelled. A grower can't change a pallet at all.
 - No spray or picking is dated later than the day that the spray or the pallet was recorded. Working out that day in New Zealand is only tested.
 - Only an officer changes markets, products, waits, blocks and people's names. No market, product, block or pallet is removed, and those that a pallet or a spray names exist.
-- Each change to a pallet or a wait adds to the history, under its real author and time, and entries are never altered. What an entry says is only tested.
+- Each change to a pallet or a wait adds to the history, under its real author and time, and entries are never altered. What an entry says is only tested. An author is an account, which the screens show by its present name.
 
 **Of what the server sends to the screens,** compared with the saved sprays:
 - The hold list has every pallet in store that isn't cleared, and every shipped one with a spray against it that hasn't been followed up. It has no others, and its counts are right.
@@ -51,9 +51,10 @@ The proofs stop at the server's reply, and cover requests that don't panic. They
 
 - How the screens, the spreadsheet and the emails show the answers, including blocks' titles, people's names and the spray that's given as the reason for a picking day.
 - That a wait, a block or a correction is saved as it was entered, and that reporting or upholding a spray lands on that spray. Random seasons play every kind of step on sprays and pallets, by every role, and compare what the packer and each grower are sent with a plain model.
-- That a date which is too old is refused, and a spray that's logged twice.
+- That the forms send the blocks and the market that they show.
+- That a date which is too old is refused, as are a spray that's logged twice and a name that reads the same as another market's, product's or block's.
 - That a grower learns nothing else about a neighbor's blocks or sprays, from any reply or refusal, and that each role is refused the routes that aren't theirs.
-- That generated requests get no 500. Stale screens, people acting at once, lost replies, crashes and restarts.
+- That generated requests get no 500. That the longest requests are answered promptly, and the hold list loads when a season's sprays hold every pallet. Stale screens, people acting at once, lost replies, crashes and restarts.
 
 The app only knows what it's told. It can't catch a spray that's never logged, or a pallet that's recorded with a false date or under a second label.
 
