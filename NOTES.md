@@ -10,7 +10,7 @@ The brief is silent on these. Each has the answer that the app gives today.
 5. **May the officer log a spray?** Yes, on any block and in their own name, as when an audit finds one.
 6. **Whose calendar counts?** New Zealand's.
 7. **Should an officer approve fruit that's recorded again?** A packer can't lift a hold, but can record held KP-1 afresh as KP-01 with a later picking date, and that one is cleared. KP-1 stays on the hold list. To stop it, labels or picking dates would have to come from someone else.
-8. **Should a date from before this season be questioned?** A spray typed with last year's number is accepted, and holds nothing. So is today's picking, which is then cleared. The form could ask before accepting an old date, or the officer could set the season's first day.
+8. **Should a date from before this season be questioned?** A spray typed with last year's number is accepted, and holds none of this season's fruit once its wait is over. Today's picking is accepted with last year's number too, and is then cleared. The form could ask before accepting an old date, or the officer could set the season's first day.
 9. **Does a follow-up outlast a longer wait?** Yes. A pallet that was followed up when it was 4 days short stays off the hold list if that wait becomes 365 days. The alternative is to bring it back whenever the wait grows.
 10. **Should records keep the name that their author had then?** They show each account's present name, and names needn't be unique. So an officer who takes the name "pat" has all their past entries read as Pat's. The alternative is to show a role or an address beside the name, and record each renaming.
 11. **Should earlier remarks and changes to blocks be kept?** A spray keeps only its latest remark, so a decision erases the grower's report, and a strike-out erases why it was let stand. Renaming a block or handing it over leaves no record. Each could have a history, as a pallet does.
