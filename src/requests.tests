@@ -40,6 +40,7 @@ fn set_up_orchard(name: Str) -> Customer {
   officer.send(Server.people.invite("Undecided", "undecided-{name}@example.com", :grower))
   undecided = officer.send(Server.people.list()).first_where(it => it.is_invited)
     else panic("they're invited")
+  officer.send(Server.people.set_role(undecided.id, :packer))
   officer.send(Server.people.withdraw(undecided.id))
 
   block = officer.send(Server.blocks.add(hayward(name, "North", grower_id)))
@@ -47,6 +48,11 @@ fn set_up_orchard(name: Str) -> Customer {
   near = officer.send(Server.waits.add(:market, "Near {name}"))
   far = officer.send(Server.waits.add(:market, "Far {name}"))
   set_wait(officer, far, product, 14)
+
+  // This decision takes few steps to reach, so a replay can get it saved.
+  spare_label = Label.of("{name}-2") else panic("a name is all letters")
+  spare = packer.send(recording(spare_label, near, [(block, "2027-02-25")]))
+  officer.send(Server.corrections.decide(seen_by(officer, spare), :cancel, "Broken down."))
 
   label = Label.of(name) else panic("a name is all letters")
   id = packer.send(recording(label, near, [(block, "2027-02-25")]))
