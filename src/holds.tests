@@ -142,3 +142,17 @@ test "a later page of holds names its own sprays, and the download has every pag
     ]
   })
 }
+
+test "an open hold list follows a second spray on a pallet that's already on it"
+    with scenarios, test_tabs {
+  play(() => {
+    firm = set_up()
+    _ = firm.gina.send(spraying(firm.north, firm.copper, "2027-02-15"))
+    _ = firm.pat.send(recording("KP-1", firm.japan, [(firm.north, "2027-02-25")]))
+    tab = firm.pat.open_tab("/holds")
+    expect tab.texts(css(".open-markets")) == ["China"]
+    _ = firm.gina.send(spraying(firm.north, firm.oil, "2027-02-24"))
+    expect becomes_true(15s, () => tab.texts(css(".finding strong")) == ["Copper", "Oil"])
+    expect tab.texts(css(".open-markets")) == ["None"]
+  })
+}
