@@ -115,6 +115,8 @@ pub fn checked_picks(db: State, entries: [PickEntry], recorded_on: Date) -> Pick
 
   var picks = Set<Pick>()
   for i, entry in entries {
+    invariant every pick in picks { pick.picked_on <= recorded_on }
+
     block_id = entry.block_id else ""
     check_block_exists(db, block_id, i)
     calendar.check_recent(
