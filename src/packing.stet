@@ -116,6 +116,10 @@ pub fn checked_picks(db: State, entries: [PickEntry], recorded_on: Date) -> Pick
   var picks = Set<Pick>()
   for i, entry in entries {
     invariant every pick in picks { pick.picked_on <= recorded_on }
+    invariant every done in entries[..i] { picks.has(pick_for(done)) }
+    invariant every pick in picks {
+      any done in entries[..i] { pick == pick_for(done) }
+    }
 
     block_id = entry.block_id else ""
     check_block_exists(db, block_id, i)
