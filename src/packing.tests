@@ -118,3 +118,12 @@ test "yesterday's picking is refused if it's typed with last year's number" with
       and e.message == "That's over 1 year ago. Check the year."
   })
 }
+
+test "today's picking is refused if it's typed with last year's number" with scenarios {
+  play(() => {
+    firm = set_up()
+    expect firm.pat.send(recording("KP-1", firm.japan, [(firm.north, "2026-03-01")])) fails e
+      and e.message.contains("Check the year.")
+    _ = firm.pat.send(recording("KP-1", firm.japan, [(firm.north, "2026-03-02")]))
+  })
+}

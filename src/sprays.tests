@@ -3,6 +3,7 @@ import test_tabs { css }
 import server/scenarios { anonymous, kill, start, wait }
 import ./account { signed_in }
 import ./clearance { date }
+import ./dispatch { pack_north, status_of }
 import ./exporter { set_up }
 import ./main { play }
 
@@ -164,5 +165,24 @@ test "a spray is logged on just the blocks that the form shows, or else on none"
     expect tab.is_visible("The spray is logged.") == is_whole
     expect [firm.north, firm.south].map(id => firm.gina.send(Server.sprays.diary(id)).size == 1)
       == [is_whole, is_whole and has_south]
+  })
+}
+
+test "a spray that's typed with last year's number is questioned" with scenarios, test_tabs {
+  play(() => {
+    firm = set_up()
+    id = pack_north(firm)
+    tab = firm.gina.open_tab("/blocks/{firm.north}")
+    tab.click("Log a spray")
+    tab.type("Product used", "Copper")
+    tab.type("Sprayed on", "2026-02-20")
+    tab.click("Log spray")
+    expect firm.gina.send(Server.sprays.diary(firm.north)).is_empty()
+    expect tab.is_visible("Yes, it was sprayed on 20 February 2026")
+
+    tab.type("Sprayed on", "2027-02-20")
+    expect not tab.has_text(css("dialog"), "Yes, it was sprayed")
+    tab.click("Log spray")
+    expect status_of(firm, id) is :held
   })
 }
