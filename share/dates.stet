@@ -11,3 +11,15 @@ pub fn short(date: Date) -> Text {
 pub fn long(date: Date) -> Text { "{short(date)} {date.year}" }
 
 expect long(Date { year: 2027, month: 3, day: 1 }) == "1 Mar 2027"
+
+// Whether it's on or before the same date last year, which on a leap day is 28 February.
+pub fn is_year_old(date: Date, today: Date) -> Bool {
+  today.plus_months(-12) is some(year_ago) and date <= year_ago
+}
+
+// Whichever day up to today was meant, it's a year old if it's typed with an earlier year's number.
+pub proof fn an_early_year_is_noticed(meant: Date, typed: Date, today: Date) {
+  require meant <= today
+  require typed.year < meant.year and typed.month == meant.month and typed.day == meant.day
+  claim is_year_old(typed, today)
+}

@@ -25,3 +25,13 @@ test "a date is accepted until its anniversary and no longer, on each day of a l
     expect check_recent(day, day_after, years, "day") fails _
   }
 }
+
+test "a date is a year old from the same date last year, on each day of a leap cycle" {
+  for today in date("2027-01-01").through(date("2030-12-31")) {
+    year_ago = Date.of(today.year - 1, today.month, today.day)
+      else Date.of(today.year - 1, 2, 28)
+      else panic("every year has that day")
+    day_after = year_ago.plus_days(1) else panic("that's near")
+    expect dates.is_year_old(year_ago, today) and not dates.is_year_old(day_after, today)
+  }
+}

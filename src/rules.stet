@@ -1,6 +1,7 @@
 // The longer conditions in `State.rules`. A row is none before it's added and after it's removed.
 import time { Date }
 import server/private_rows { Private }
+import ../share/dates
 import ../share/roles { Role }
 import ./clearance
 import ./facts
@@ -63,6 +64,10 @@ pub fn is_sprayed_by(
 }
 
 pub fn are_picked_by(picks: [Pick], day: Date) -> Bool { picks.all(pick => pick.picked_on <= day) }
+
+pub fn are_under_a_year_old(picks: [Pick], day: Date) -> Bool {
+  picks.all(pick => not dates.is_year_old(pick.picked_on, day))
+}
 
 // A pallet begins in its recorder's name, with no follow-up. Not even an officer changes who
 // recorded it, or when.

@@ -18,7 +18,15 @@ import ./state { State }
 // Fruit can be a year old when it's packed, and a wait can be a year long.
 const max_age_in_years = 2
 
-pub data NewSpray { block_ids: List<Text>, product_id: Text, sprayed_on: Date, note: Note = "" }
+pub data NewSpray {
+  block_ids: List<Text>,
+  product_id: Text,
+  sprayed_on: Date,
+  note: Note = "",
+
+  // The date whose year its author has confirmed, if they were asked.
+  confirmed_date: Date? = none,
+}
 
 // A spray's standing, without its remark.
 pub type Mark = logged | queried | upheld | struck_out
@@ -70,6 +78,9 @@ export mutation log(user: User, edit db: State, edit tx: Tx, new: NewSpray) -> I
   claim if succeeds {
     every block_id in new.block_ids { is_saved(db, block_id, new) }
   }
+
+  // One that's a year old is accepted only if that very date was confirmed.
+  claim if succeeds { is_year_settled(new, calendar.day_of((old tx).now)) }
 
   access.permit(user, :spray)
   if new.block_ids.is_empty() {
@@ -125,6 +136,10 @@ pub fn save(user: User, edit db: State, edit tx: Tx, sprays: [NewSpray]) -> List
   }
 
   ids
+}
+
+spec fn is_year_settled(new: NewSpray, today: Date) -> Bool {
+  not dates.is_year_old(new.sprayed_on, today) or new.confirmed_date == new.sprayed_on
 }
 
 spec fn is_saved(db: State, block_id: Text, new: NewSpray) -> Bool {

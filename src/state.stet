@@ -125,6 +125,16 @@ pub State is saved_state.Stored {
       tx.keeps_rule("a pallet's fruit was picked by the day it was recorded", picks_are_past)
     proved require kept_picks
 
+    // So would one with last year's number, which comes before all of this season's sprays.
+    picks_are_recent = pallets.all_new_values(
+      before.pallets,
+      pallet => (pallet.recorded.at, copy pallet.picks),
+      ((recorded_at, picks)) => rules.are_under_a_year_old(picks, calendar.day_of(recorded_at)),
+    )
+    kept_years =
+      tx.keeps_rule("a pallet's fruit isn't a year old on the day it's recorded", picks_are_recent)
+    proved require kept_years
+
     sprays_are_past = sprays.all_changes(before.sprays, (key, old_row, new_row) => {
       rules.is_sprayed_by(old_row, new_row, key.0, calendar.day_of(stamp.at))
     })

@@ -285,3 +285,19 @@ test "nothing is dated later than the day it was recorded" {
     }).has(:officer) == is_past
   }
 }
+
+test "a pallet's fruit isn't a year old on the day it's recorded" {
+  expect who_may_record(pallet_picked("2026-03-01")) == []
+  expect who_may_record(pallet_picked("2026-03-02")) == [:packer, :officer]
+  expect who_may_save("held", pallet_picked("2026-03-01")) == []
+  expect who_may_save("held", pallet_picked("2026-03-02")) == [:officer]
+
+  // One that an earlier release accepted can still be shipped.
+  saved = pallet_picked("2026-03-01")
+  var before = sample_state()
+  before.pallets.put("held", saved)
+  expect who_may_from(before, (db, role) => {
+    db.pallets.put("held", Pallet { ..saved, stage: :shipped })
+    note(edit db, "held", role)
+  }) == [:packer, :officer]
+}
