@@ -3,7 +3,6 @@
 ## Open questions
 The owner has called these faults, in TICKET.md. Each has the answer that the app gives today.
 
-8. **Should a date from before this season be questioned?** A spray typed with last year's number is accepted, and holds none of this season's fruit once its wait is over. Today's picking is accepted with last year's number too, and is then cleared. The form could ask before accepting an old date, or the officer could set the season's first day.
 9. **Does a follow-up outlast a longer wait?** Yes. A pallet that was followed up when it was 4 days short stays off the hold list if that wait becomes 365 days. The alternative is to bring it back whenever the wait grows.
 11. **Should earlier remarks be kept?** A spray keeps only its latest remark, so a decision erases the grower's report, and a strike-out erases why it was let stand.
 
@@ -28,6 +27,7 @@ The owner has called these faults, in TICKET.md. Each has the answer that the ap
 ### Records
 - A grower logs sprays only on their own blocks, and can't see another grower's blocks or sprays.
 - A spray is never edited or removed. Only the officer can strike one out, and has to say why. Nobody can undo that.
+- A spray or a picking that's typed a year too early is never accepted unquestioned.
 - A spray, a remark on one and a new pallet each carry the account of whoever made them, and the time.
 - No market, product, block or pallet is ever removed, and a pallet or a spray names only those that exist.
 - Every change to a pallet or a wait goes in a history that nobody can alter, under the account of whoever made it.
@@ -41,7 +41,9 @@ The owner has called these faults, in TICKET.md. Each has the answer that the ap
 - A changed wait applies to pallets that are already packed or shipped. Waits have no starting date.
 - A wait is from 0 to 365 days. For a product that a market bans, 365 shuts out that season's crop.
 - No two markets, products or blocks have the same name. Names that differ only in capitals, in the number or kind of their spaces, or in invisible characters are the same.
-- A spray or a picking can't be dated in the future. To catch a mistyped year, a spray can't be over two years old, or a picking over one.
+- A spray or a picking can't be dated in the future. A date is a year old if it's on or before the same date last year, which on a leap day is 28 February.
+- A picking that's a year old on the day its pallet is recorded is refused, also in a correction. A pallet that was saved with one stays as it is, but a correction to it has to mend that date too.
+- A spray that's a year old is logged only once whoever enters it has confirmed the year. The form spells out the date and asks, and a confirmation is for that date alone. A spray over two years old is refused.
 - The officer may log a spray on any block, in their own name. There's no limit on how many sprays anyone logs.
 - The same product can't be logged twice on one block for one day, unless the first is struck out or waiting for a decision.
 - A grower who has blocks can't be given another role. If a block changes hands, its diary goes with it. Blocks have no history, so renaming one or handing it over leaves no record.

@@ -21,7 +21,7 @@ Open http://127.0.0.1:8080 and sign in with those, as the first compliance offic
 - Only a block's grower or an officer can log a spray on it, in their own name. A spray's block, product and date never change, and it's never removed.
 - A spray can be queried once. Only an officer upholds it or strikes it out, and a strike-out is final. Each remark has its real author and time.
 - A pallet is recorded in its recorder's name, with no follow-up. A packer can't change its label or fruit, cancel it, follow it up, or touch it once it's shipped or cancelled. A grower can't change a pallet at all.
-- No spray or picking is dated later than the day that the spray or the pallet was recorded. Working out that day in New Zealand is only tested.
+- No spray or picking is dated later than the day that the spray or the pallet was recorded, and no picking is a year old on that day. Working out that day in New Zealand is only tested.
 - Only an officer changes markets, products, waits, blocks and people's names. No market, product, block or pallet is removed, and those that a pallet or a spray names exist.
 - Each change to a pallet or a wait adds to the history, under its real author and time, and entries are never altered. What an entry says is only tested. An author is an account, which the screens show by its present name.
 
@@ -35,6 +35,7 @@ Open http://127.0.0.1:8080 and sign in with those, as the first compliance offic
 **Of what a request does:**
 - A pallet that its page shows as cleared can be shipped from that page, if nothing has changed since. One in store can be redirected to any open market, unless the screen is out of date.
 - A pallet that's accepted is saved with just the pickings that were entered. A spray that's accepted is saved on every block named, with its product and date. That valid ones are accepted is only tested.
+- A spray that's a year old is accepted only if that very date was confirmed. Any day up to today counts as a year old if it's typed with an earlier year's number. That no later date does is only tested.
 - A strike-out changes no spray but the one named, and only if that stands as the officer saw it.
 - A follow-up covers only the sprays that the officer saw, and a correction ends it. A shipped pallet can't be cancelled until it's returned to store.
 
@@ -51,12 +52,12 @@ The proofs stop at the server's reply, and cover requests that don't panic. They
 
 - How the screens, the spreadsheet and the emails show the answers, including blocks' titles, people's names and the spray that's given as the reason for a picking day.
 - That a wait, a block or a correction is saved as it was entered, and that reporting or upholding a spray lands on that spray. Random seasons play every kind of step on sprays and pallets, by every role, and compare what the packer and each grower are sent with a plain model.
-- That the forms send the blocks and the market that they show.
-- That a date which is too old is refused, as are a spray that's logged twice and a name that reads the same as another market's, product's or block's.
+- That the forms send the blocks and the market that they show, and that the spray form asks about the year, and again if the date changes.
+- That a spray over two years old is refused, as are a spray that's logged twice and a name that reads the same as another market's, product's or block's.
 - That a grower learns nothing else about a neighbor's blocks or sprays, from any reply or refusal, and that each role is refused the routes that aren't theirs.
 - That generated requests get no 500. That the longest requests are answered promptly, and the hold list loads when a season's sprays hold every pallet. Stale screens, people acting at once, lost replies, crashes and restarts.
 
-The app only knows what it's told. It can't catch a spray that's never logged, or a pallet that's recorded with a false date or under a second label.
+The app only knows what it's told. It can't catch a wrong day or month, a spray that's never logged, or a pallet that's recorded with a false date or under a second label.
 
 ## Finding your way
 

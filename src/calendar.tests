@@ -1,9 +1,13 @@
 import ./clearance { date }
 
-test "a date may be today, or as old as the limit" {
+test "a picking may be today, or under a year old" {
   today = date("2027-03-01")
-  expect check_recent(date(each("2027-03-01", "2026-03-01")), today, 1, "day") succeeds
-  expect check_recent(date(each("2027-03-02", "2026-02-27")), today, 1, "day") fails _
+  expect check_picking_date(date(each("2027-03-01", "2026-03-02")), today, "day") succeeds
+  expect check_picking_date(
+    date(each("2027-03-02", "2026-03-01", "2026-02-27")),
+    today,
+    "day",
+  ) fails _
 }
 
 test "the day changes at midnight in New Zealand, in summer and in winter" {
@@ -13,16 +17,15 @@ test "the day changes at midnight in New Zealand, in summer and in winter" {
   }
 }
 
-test "a date is accepted until its anniversary and no longer, on each day of a leap cycle" {
-  years = each(1, 2)
+test "a confirmed spray is accepted for two years and no longer, on each day of a leap cycle" {
   for day in date("2027-01-01").through(date("2030-12-31")) {
     // The anniversary of 29 February is the 28th.
-    anniversary = Date.of(day.year + years, day.month, day.day)
-      else Date.of(day.year + years, 2, 28)
+    anniversary = Date.of(day.year + 2, day.month, day.day)
+      else Date.of(day.year + 2, 2, 28)
       else panic("every year has that day")
     day_after = anniversary.plus_days(1) else panic("that's near")
-    expect check_recent(day, anniversary, years, "day") succeeds
-    expect check_recent(day, day_after, years, "day") fails _
+    expect check_spray_date(day, day, anniversary, "day") succeeds
+    expect check_spray_date(day, day, day_after, "day") fails _
   }
 }
 
@@ -33,5 +36,10 @@ test "a date is a year old from the same date last year, on each day of a leap c
       else panic("every year has that day")
     day_after = year_ago.plus_days(1) else panic("that's near")
     expect dates.is_year_old(year_ago, today) and not dates.is_year_old(day_after, today)
+    expect check_picking_date(year_ago, today, "day") fails _
+    expect check_picking_date(day_after, today, "day") succeeds
+    expect check_spray_date(year_ago, none, today, "day") fails _
+    expect check_spray_date(year_ago, year_ago, today, "day") succeeds
+    expect check_spray_date(day_after, none, today, "day") succeeds
   }
 }

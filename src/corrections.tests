@@ -1,5 +1,5 @@
 import test_tabs { css }
-import server/scenarios
+import server/scenarios { wait }
 import ./dispatch { pack_north, report_copper, seen_now, status_of }
 import ./exporter { set_up }
 import ./holds
@@ -104,5 +104,19 @@ test "a cancelled pallet keeps its label, against a new pallet or a correction" 
     expect firm.pat.send(recording("KP-1", firm.japan, fruit)) fails e and e.message == refusal
     expect firm.officer.send(Server.corrections.correct(id, change, "Typo.")) fails e
       and e.message == refusal
+  })
+}
+
+test "a corrected picking can't be a year old on the day its pallet was recorded" with scenarios {
+  play(() => {
+    firm = set_up()
+    id = firm.pat.send(recording("KP-1", firm.japan, [(firm.north, "2026-03-02")]))
+    wait(24h * 9)
+    was = contents_of("KP-1", [(firm.north, "2026-03-02")])
+    too_old = Edit.of(was, contents_of("KP-1", [(firm.north, "2026-03-01")]))
+    expect firm.officer.send(Server.corrections.correct(id, too_old, "Typo.")) fails e
+      and e.message == "That's a year or more ago. Check the year."
+    later = Edit.of(was, contents_of("KP-1", [(firm.north, "2026-03-03")]))
+    _ = firm.officer.send(Server.corrections.correct(id, later, "Typo."))
   })
 }

@@ -13,8 +13,6 @@ import ./records { Label, Market, Pallet, Pick, Picks, Stamp }
 import ./rules
 import ./state { State }
 
-const max_fruit_age_in_years = 1
-
 // One row of a form's list of fruit. `row` only tells it from the others.
 pub data PickEntry { key row: Int, block_id: Text?, picked_on: Date }
 
@@ -84,6 +82,7 @@ pub fn new_pallet(db: State, entered: Contents, market_id: Text, recorded: Stamp
       and db.markets.has(result.market_id)
       and rules.has_blocks(db, result.picks)
       and rules.are_picked_by(result.picks, calendar.day_of(recorded.at))
+      and rules.are_under_a_year_old(result.picks, calendar.day_of(recorded.at))
   }
 
   if not db.markets.has(market_id) { fail calls.invalid("Choose a market.", field: "market_id") }
@@ -113,9 +112,12 @@ pub fn checked_picks(db: State, entries: [PickEntry], recorded_on: Date) -> Pick
     every pick in result { pick.picked_on <= recorded_on }
   }
 
+  claim if succeeds { rules.are_under_a_year_old(result, recorded_on) }
+
   var picks = Set<Pick>()
   for i, entry in entries {
     invariant every pick in picks { pick.picked_on <= recorded_on }
+    invariant every pick in picks { not dates.is_year_old(pick.picked_on, recorded_on) }
     invariant every done in entries[..i] { picks.has(pick_for(done)) }
     invariant every pick in picks {
       any done in entries[..i] { pick == pick_for(done) }
@@ -123,12 +125,7 @@ pub fn checked_picks(db: State, entries: [PickEntry], recorded_on: Date) -> Pick
 
     block_id = entry.block_id else ""
     check_block_exists(db, block_id, i)
-    calendar.check_recent(
-      entry.picked_on,
-      recorded_on,
-      max_fruit_age_in_years,
-      "picks[{i}].picked_on",
-    )
+    calendar.check_picking_date(entry.picked_on, recorded_on, "picks[{i}].picked_on")
     picks.add(Pick { block_id, picked_on: entry.picked_on })
   }
 

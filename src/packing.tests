@@ -61,7 +61,7 @@ test "a packer's mistakes are each explained" with scenarios {
       ),
       (
         recording("KP-2", firm.japan, [(firm.east, "2026-02-25")]),
-        "That's over 1 year ago. Check the year.",
+        "That's a year or more ago. Check the year.",
       ),
     ] {
       expect firm.pat.send(call) fails e and e.message == message
@@ -115,7 +115,7 @@ test "yesterday's picking is refused if it's typed with last year's number" with
     firm = set_up()
     _ = firm.gina.send(spraying(firm.north, firm.copper, "2027-02-20"))
     expect firm.pat.send(recording("KP-1", firm.japan, [(firm.north, "2026-02-28")])) fails e
-      and e.message == "That's over 1 year ago. Check the year."
+      and e.message == "That's a year or more ago. Check the year."
   })
 }
 

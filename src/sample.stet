@@ -145,6 +145,7 @@ spec fn may_add(db: State, pallet: Pallet, stamp: Stamp) -> Bool {
     and db.markets.has(pallet.market_id)
     and rules.has_blocks(db, pallet.picks)
     and rules.are_picked_by(pallet.picks, calendar.day_of(pallet.recorded.at))
+    and rules.are_under_a_year_old(pallet.picks, calendar.day_of(pallet.recorded.at))
     and (pallet.stage is not :shipped or rules.is_cleared(db, pallet))
 }
 

@@ -15,9 +15,6 @@ import ./records { Note, Remark, Spray, Stamp, Standing }
 import ./rules
 import ./state { State }
 
-// Fruit can be a year old when it's packed, and a wait can be a year long.
-const max_age_in_years = 2
-
 pub data NewSpray {
   block_ids: List<Text>,
   product_id: Text,
@@ -104,7 +101,9 @@ pub fn save(user: User, edit db: State, edit tx: Tx, sprays: [NewSpray]) -> List
   claim if succeeds { only_adds(old db, db, stamp) }
   claim if succeeds {
     every new in sprays {
-      every block_id in new.block_ids { is_saved(db, block_id, new) }
+      every block_id in new.block_ids {
+        is_saved(db, block_id, new) and is_year_settled(new, calendar.day_of(stamp.at))
+      }
     }
   }
 
@@ -114,6 +113,7 @@ pub fn save(user: User, edit db: State, edit tx: Tx, sprays: [NewSpray]) -> List
   for i, (block_id, new) in entries {
     invariant history.stamp(tx) == stamp and ids.size == i
     invariant every done in 0..i { is_saved_as(db, entries[done].0, ids[done], entries[done].1) }
+    invariant every done in 0..i { is_year_settled(entries[done].1, today) }
     invariant only_adds(old db, db, stamp)
 
     _ = access.block(db, user, block_id)
@@ -121,7 +121,7 @@ pub fn save(user: User, edit db: State, edit tx: Tx, sprays: [NewSpray]) -> List
       fail calls.invalid("Choose a product.", field: "product_id")
     }
 
-    calendar.check_recent(new.sprayed_on, today, max_age_in_years, "sprayed_on")
+    calendar.check_spray_date(new.sprayed_on, new.confirmed_date, today, "sprayed_on")
     id = tx.new_id()
     spray = Spray {
       id,

@@ -1,5 +1,5 @@
 import calls { ExportCall }
-import test_tabs { css }
+import test_tabs { BrowserTab, css }
 import server/scenarios { anonymous, kill, start, wait }
 import ./account { signed_in }
 import ./clearance { date }
@@ -184,5 +184,66 @@ test "a spray that's typed with last year's number is questioned" with scenarios
     expect not tab.has_text(css("dialog"), "Yes, it was sprayed")
     tab.click("Log spray")
     expect status_of(firm, id) is :held
+  })
+}
+
+fn enter_copper(tab: BrowserTab, day: Str) {
+  tab.click("Log a spray")
+  tab.type("Product used", "Copper")
+  tab.type("Sprayed on", day)
+}
+
+test "a spray that's a year old is logged once that very date is confirmed"
+    with scenarios, test_tabs {
+  set_time_limit(3m)
+  play(() => {
+    firm = set_up()
+    tab = each(copy firm.gina, copy firm.officer).open_tab("/blocks/{firm.north}")
+    enter_copper(tab, "2026-03-01")
+    tab.click("Yes, it was sprayed on 1 March 2026")
+    tab.click("Log spray")
+
+    enter_copper(tab, "2026-02-10")
+    tab.click("Yes, it was sprayed on 10 February 2026")
+    tab.type("Sprayed on", "2026-02-11")
+    expect not tab.is_checked("Yes, it was sprayed on 11 February 2026")
+    tab.click("Log spray")
+    expect tab.is_visible("Correct the year, or confirm that it was 2026.")
+    tab.click("Yes, it was sprayed on 11 February 2026")
+    tab.click("Log spray")
+
+    enter_copper(tab, "2026-03-02")
+    expect tab.count(css("dialog .alert")) == 0
+    tab.click("Log spray")
+    expect firm.gina.send(Server.sprays.diary(firm.north)).map(it => it.sprayed_on)
+      == [date("2026-03-01"), date("2026-02-11"), date("2026-03-02")]
+  })
+}
+
+test "the server refuses a year-old spray that isn't confirmed, and any over two years old"
+    with scenarios {
+  play(() => {
+    firm = set_up()
+    unconfirmed = "Correct the year, or confirm that it was 2026."
+    cases: List<(Str, Date?, Str)> = [
+      ("2026-02-11", none, unconfirmed),
+      ("2026-02-11", date("2026-02-10"), unconfirmed),
+      ("2025-02-28", date("2025-02-28"), "That's over 2 years ago. Check the year."),
+    ]
+
+    for (day, confirmed_date, message) in cases {
+      new = NewSpray {
+        block_ids: [firm.north],
+        product_id: firm.copper,
+        sprayed_on: date(day),
+        confirmed_date,
+      }
+
+      for caller in [copy firm.gina, copy firm.officer] {
+        expect caller.send(Server.sprays.log(new)) fails e and e.message == message
+      }
+    }
+
+    expect firm.gina.send(Server.sprays.diary(firm.north)).is_empty()
   })
 }

@@ -1,8 +1,10 @@
 // The form that logs a spray.
 import calls
 import icons { Icon }
+import time { Date }
 import widgets/combobox
 import widgets/toasts
+import ../../share/dates
 import ../../src/account { Me }
 import ../../src/blocks { Choice }
 import ../../src/sprays
@@ -19,25 +21,26 @@ pub view LogSprayButton(me: Me, block_id: Str = "") {
     </button>
   }
   if @is_open {
-    <SprayDialog block_id={block_id} on.close={@is_open = false}/>
+    <SprayDialog block_id={block_id} today={me.today} on.close={@is_open = false}/>
   }
 }
 
-view SprayDialog(block_id: Str, on.close) {
+view SprayDialog(block_id: Str, today: Date, on.close) {
   live choices = Server.blocks.choices()
   live all = Server.waits.whole_table()
 
   if @choices is some(choices) and @all is some(all) {
     first = choices.filter(choice => choice.id == block_id or choices.size == 1)
     <FormDialog title="Log a spray" on.close={on.close()}>
-      <SprayForm choices={choices} first={first} products={all.products} on.close={on.close()}/>
+      <SprayForm choices={choices} first={first} products={all.products} today={today} on.close={on.close()}/>
     </FormDialog>
   }
 }
 
-view SprayForm(choices: [Choice], first: [Choice], products: [Listed], on.close) {
+view SprayForm(choices: [Choice], first: [Choice], products: [Listed], today: Date, on.close) {
   var chosen = first.map(choice => parts.option_for(choice))
   var search = ""
+  var sprayed_on: Date? = none
 
   // The form sends only the blocks that were chosen, but one that's just typed looks included too.
   fn check_nothing_is_left_over() {
@@ -81,10 +84,26 @@ view SprayForm(choices: [Choice], first: [Choice], products: [Listed], on.close)
       />
     </div>
     // This starts blank. A late report that was left at today's date would miss the packed fruit.
-    <Field label="Sprayed on" name="sprayed_on" type="date" required/>
+    <Field label="Sprayed on" name="sprayed_on" type="date" value={edit @sprayed_on} required/>
+    if @sprayed_on is some(day) and dates.is_year_old(day, today) and not dates.is_over_two_years_old(day, today) {
+      <YearQuestion day={day} key={day}/>
+    }
     <Field label="Note (optional)" name="note" placeholder="Rate, operator or weather"/>
     <DialogButtons accept="Log spray" on.cancel={on.close()}/>
   </form>
+}
+
+// The box sends the date that it names. Its key is that date, so it's unticked again for another.
+view YearQuestion(day: Date) {
+  <div class="alert warning">
+    <div class="stack tight">
+      <span>"That's a year or more ago. Is {day.year} the right year?"</span>
+      <label>
+        <input type="checkbox" name="confirmed_date" value="{day}"/>
+        "Yes, it was sprayed on {dates.spelled_out(day)}"
+      </label>
+    </div>
+  </div>
 }
 
 fn announce(held: Int) {
