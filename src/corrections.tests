@@ -1,12 +1,15 @@
 import test_tabs { css }
 import server/scenarios { wait }
+import ../share/status { Status }
 import ./dispatch { pack_north, report_copper, seen_now, status_of }
-import ./exporter { set_up }
+import ./exporter { Exporter, set_up }
 import ./holds
 import ./main { play }
 import ./packing { contents_of, recording }
+import ./records { Days }
 import ./spray_review { give_reason }
 import ./sprays { spraying }
+import ./waits { set_wait }
 
 test "the officer corrects a picking date, and the history keeps both" with scenarios, test_tabs {
   play(() => {
@@ -118,5 +121,44 @@ test "a corrected picking can't be a year old on the day its pallet was recorded
       and e.message == "That's a year or more ago. Check the year."
     later = Edit.of(was, contents_of("KP-1", [(firm.north, "2026-03-03")]))
     _ = firm.officer.send(Server.corrections.correct(id, later, "Typo."))
+  })
+}
+
+// Ships a pallet to Japan, which then turns out to be four days short of the wait.
+fn ship_too_soon(firm: Exporter) -> Text {
+  id = pack_north(firm)
+  firm.pat.send(Server.dispatch.ship(seen_now(firm, id)))
+  report_copper(firm)
+  id
+}
+
+fn expect_statuses(firm: Exporter, id: Str, for_japans_waits: [(Days?, Status)]) {
+  for (days, expected) in for_japans_waits {
+    set_wait(firm.officer, firm.japan, firm.copper, days)
+    expect status_of(firm, id) == expected
+    for reader in [copy firm.officer, copy firm.gina] {
+      expect reader.send(Server.holds.board()).holds.size
+        == if expected is :at_risk { 1 } else { 0 }
+    }
+  }
+}
+
+test "a follow-up stands only while the wait is no longer than the officer saw"
+    with scenarios, test_tabs {
+  play(() => {
+    firm = set_up()
+    id = ship_too_soon(firm)
+    give_reason(firm.officer.open_tab("/pallets/{id}"), "Record a follow-up", "Told the importer.")
+    expect_statuses(firm, id, [
+      (365, :at_risk),
+      (15, :at_risk),
+      (14, :followed_up),
+      (12, :followed_up),
+      (none, :at_risk),
+      (10, :shipped),
+    ])
+
+    set_wait(firm.officer, firm.china, firm.copper, 365)
+    expect_statuses(firm, id, [(14, :followed_up)])
   })
 }
