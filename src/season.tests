@@ -20,7 +20,7 @@ import ./pallet_list
 import ./pallets
 import ./picking
 import ./records { Days, Label }
-import ./season_model { Fruit, Model, Packed, Person, Sprayed }
+import ./season_model { Fruit, Model, Packed, Person, Sprayed, forever }
 import ./spray_review
 import ./sprays { Mark, spraying }
 import ./waits { set_wait }
@@ -128,8 +128,25 @@ fn Season.review(edit self, mark: Mark) {
 
 fn Season.change_wait(edit self) {
   (market, product, days) = (@rng.below(2), @rng.below(2), Days.of(@rng.below(8) - 1))
+  @put_wait(market, product, days)
+}
+
+fn Season.put_wait(edit self, market: Int, product: Int, days: Days?) {
   set_wait(@firm.officer, @market_id(market), @product_id(product), days)
   @model.waits[market][product] = days
+}
+
+// Moves a wait that a follow-up rests on to about what the officer saw, which chance seldom does.
+fn Season.nudge_wait(edit self, pallet: Packed) {
+  sprays = @model.sprays.filter(it => pallet.followed_up.has(it.id))
+  spray = copy sprays[@rng.below(sprays.size)]
+  seen = pallet.followed_up.get(spray.id)?.size else panic("it was followed up")
+  was = @model.status(:officer, pallet)
+  near = if seen == forever { Days.of(20) } else { Days.of(seen + @rng.below(3) - 1) }
+  @put_wait(pallet.market, spray.product, if @rng.below(4) > 0 { near } else { none })
+  if was is :followed_up and @model.status(:officer, pallet) is :at_risk {
+    @reached.add("outgrown")
+  }
 }
 
 fn Season.hand_over(edit self) {
@@ -215,19 +232,20 @@ fn Season.correct(edit self) {
     person is :officer and fruit != was.fruit and fruit.all(it => it.day <= was.recorded_on)
   _ = @attempt("correct", person, Server.corrections.correct(was.id, change, "Why."), is_allowed)
     else return
-  @save(at, person, Packed { ..was, fruit, followed_up: [] })
+  @save(at, person, Packed { ..was, fruit, followed_up: Map() })
 }
 
 fn Season.decide(edit self, decision: Decision, wanted: Status) {
   (at, was) = @some_pallet(wanted) else return
   person = @usually(:officer)
-  spray_ids = @model.objections(:officer, was.fruit, was.market).map(it => copy it.0)
   (applies, pallet) = match decision {
     :cancel => (was.stage is :in_store, Packed { ..was, stage: :cancelled })
     :return_to_store =>
-      (was.stage is not :in_store, Packed { ..was, stage: :in_store, followed_up: [] })
-    :follow_up =>
-      (@model.status(:officer, was) is :at_risk, Packed { ..was, followed_up: spray_ids })
+      (was.stage is not :in_store, Packed { ..was, stage: :in_store, followed_up: Map() })
+    :follow_up => (
+      @model.status(:officer, was) is :at_risk,
+      Packed { ..was, followed_up: @model.closures(:officer, was) },
+    )
   }
 
   call = Server.corrections.decide(seen_now(@firm, was.id), decision, "Why.")
@@ -236,6 +254,11 @@ fn Season.decide(edit self, decision: Decision, wanted: Status) {
 }
 
 fn Season.take_step(edit self) {
+  if @model.pallets.last_where(it => not it.followed_up.is_empty()) is some(pallet)
+      and @rng.below(4) == 0 {
+    return @nudge_wait(copy pallet)
+  }
+
   match @rng.below(26) {
     0..=3 => @spray()
     4 => @review(:queried)
@@ -345,7 +368,7 @@ test "the server agrees with a plain model through a random season" with scenari
 
     steps: List<Text> = [
       "spray", "queried", "upheld", "struck_out", "hand_over", "pack", "ship", "redirect",
-      "correct",
+      "correct", "outgrown",
     ]
     wanted = steps + Decision.all.map(it => Text(it.name)) + Status.all.map(it => Text(it.name))
     expect wanted.filter(name => not season.reached.has(name)) == []

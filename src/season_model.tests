@@ -19,7 +19,9 @@ pub data Packed {
   fruit: List<Fruit>,
   recorded_on: Int,
   stage: Stage = :in_store,
-  followed_up: List<Text> = [],
+
+  // Each spray that was followed up, and the days that it closed the market for then.
+  followed_up: Map<Text, List<Int>> = Map(),
 
   // Who made each change to it, oldest first.
   authors: List<Person>,
@@ -63,6 +65,13 @@ pub fn Model.is_open(self, fruit: [Fruit], market: Int) -> Bool {
   @objections(:officer, fruit, market).is_empty()
 }
 
+// The sprays that are against a pallet now, and the days that each closes its market for.
+pub fn Model.closures(self, person: Person, pallet: Packed) -> Map<Text, List<Int>> {
+  against = @objections(person, pallet.fruit, pallet.market)
+  sprays = @sprays.filter(spray => against.any(it => it.0 == spray.id))
+  Map.of(sprays, spray => (copy spray.id, @closed_days(spray, pallet.market)))
+}
+
 pub fn Model.status(self, person: Person, pallet: Packed) -> Status {
   against = @objections(person, pallet.fruit, pallet.market)
   if pallet.stage is :cancelled { return :cancelled }
@@ -70,7 +79,11 @@ pub fn Model.status(self, person: Person, pallet: Packed) -> Status {
     return if against.is_empty() { :cleared } else { :held }
   }
 
-  if against.any(((id, _)) => not pallet.followed_up.has(id)) { return :at_risk }
+  for id, days in @closures(person, pallet) {
+    seen = pallet.followed_up.get(id) else return :at_risk
+    if days.any(day => not seen.has(day)) { return :at_risk }
+  }
+
   if against.is_empty() { :shipped } else { :followed_up }
 }
 
