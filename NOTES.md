@@ -3,7 +3,6 @@
 ## Open questions
 The owner has called these faults, in TICKET.md. Each has the answer that the app gives today.
 
-9. **Does a follow-up outlast a longer wait?** Yes. A pallet that was followed up when it was 4 days short stays off the hold list if that wait becomes 365 days. The alternative is to bring it back whenever the wait grows.
 11. **Should earlier remarks be kept?** A spray keeps only its latest remark, so a decision erases the grower's report, and a strike-out erases why it was let stand.
 
 ## Rules that always hold
@@ -21,6 +20,7 @@ The owner has called these faults, in TICKET.md. Each has the answer that the ap
 - A spray counts from the day it was applied, however late it's reported, even against fruit that's packed or shipped.
 - Nobody can ship a pallet to a market that it isn't cleared for, or redirect it to one. Not even the officer can.
 - A pallet that isn't cleared is on the hold list with every spray responsible, unless an officer has cancelled it or followed it up.
+- A shipped pallet that isn't cleared is off the hold list only if an officer has followed up every spray against it, at a wait at least as long as today's.
 - A packer can't change a pallet's label or fruit once it's recorded, cancel it, follow it up, or record its label again. Nor can they change one that's shipped or cancelled.
 - Only the officer changes markets, products, waits and blocks.
 
@@ -54,6 +54,8 @@ The owner has called these faults, in TICKET.md. Each has the answer that the ap
 - A label has up to 30 letters, digits and hyphens. Labels that differ only in capitals or hyphens are the same. A pallet has up to 100 pickings.
 - A grower can report a spray as a mistake once. It counts until the officer strikes it out. A strike-out is refused if the spray has been reported or let stand since the officer saw it. A wrong date or product is put right by logging the spray again.
 - A shipped pallet that's no longer cleared is "at risk". It stays on the hold list until the officer records a follow-up, and comes back if another spray counts against it or it's corrected.
+- A follow-up covers each spray only up to the wait that the officer saw. The pallet is at risk again while any spray against it has a longer wait for its market, and a wait that isn't set is longer than any number. If the wait goes back, the follow-up stands again. A new follow-up replaces the old one.
+- A follow-up is refused if the sprays against the pallet, or their waits for its market, have changed since the officer's page showed them.
 - The officer can correct a pallet's label or fruit, cancel it, or return it to store, each with a reason. A corrected picking can't be later than the day that the pallet was recorded. A cancelled pallet keeps its label.
 - When a newly logged spray holds any pallet, every officer gets an email. A changed wait sends none.
 - A search of the pallets has up to 500 bytes, and a filter up to 15,000.

@@ -26,7 +26,7 @@ Open http://127.0.0.1:8080 and sign in with those, as the first compliance offic
 - Each change to a pallet or a wait adds to the history, under its real author and time, and entries are never altered. What an entry says is only tested. An author is an account, which the screens show by its present name.
 
 **Of what the server sends to the screens,** compared with the saved sprays:
-- The hold list has every pallet in store that isn't cleared, and every shipped one with a spray against it that hasn't been followed up. It has no others, and its counts are right.
+- The hold list has every pallet in store that isn't cleared, and every shipped one with a spray against it that hasn't been followed up at a wait at least as long as today's. It has no others, and its counts are right.
 - Each hold that the page asks about is explained with every spray responsible and no other, with its product, date, wait and picking day. That it asks about each row that it shows or downloads is only tested. Those sprays are also exact in each market's verdict on a pallet's page, and in the preview of a new one.
 - A pallet has the right status on its page, on the hold list and in the list of pallets, and its open markets are exactly those that it's cleared for. Which rows a search or a page of that list has is only tested.
 - A block's next picking day for each market is safe, as is every later day. It's the earliest safe day from today on, unless the clock has gone back to before a spray, whose wait is then counted as running.
@@ -37,7 +37,7 @@ Open http://127.0.0.1:8080 and sign in with those, as the first compliance offic
 - A pallet that's accepted is saved with just the pickings that were entered. A spray that's accepted is saved on every block named, with its product and date. That valid ones are accepted is only tested.
 - A spray that's a year old is accepted only if that very date was confirmed. Any day up to today counts as a year old if it's typed with an earlier year's number. That no later date does is only tested.
 - A strike-out changes no spray but the one named, and only if that stands as the officer saw it.
-- A follow-up covers only the sprays that the officer saw, and a correction ends it. A shipped pallet can't be cancelled until it's returned to store.
+- A follow-up replaces any earlier one with just the sprays and waits that the officer's page sent back, and only if those are the ones against the pallet at that moment. A correction ends it. A shipped pallet can't be cancelled until it's returned to store.
 
 The proofs stop at the server's reply, and cover requests that don't panic. They take Stet's store and sign-in on trust. The ones about changes say nothing of rows that an earlier release saved.
 
@@ -52,7 +52,7 @@ The proofs stop at the server's reply, and cover requests that don't panic. They
 
 - How the screens, the spreadsheet and the emails show the answers, including blocks' titles, people's names and the spray that's given as the reason for a picking day.
 - That a wait, a block or a correction is saved as it was entered, and that reporting or upholding a spray lands on that spray. Random seasons play every kind of step on sprays and pallets, by every role, and compare what the packer and each grower are sent with a plain model.
-- That the forms send the blocks and the market that they show, and that the spray form asks about the year, and again if the date changes.
+- That the forms send the blocks, the market and the waits that they show, and that the spray form asks about the year, and again if the date changes.
 - That a spray over two years old is refused, as are a spray that's logged twice and a name that reads the same as another market's, product's or block's.
 - That a grower learns nothing else about a neighbor's blocks or sprays, from any reply or refusal, and that each role is refused the routes that aren't theirs.
 - That generated requests get no 500. That the longest requests are answered promptly, and the hold list loads when a season's sprays hold every pallet. Stale screens, people acting at once, lost replies, crashes and restarts.
@@ -69,6 +69,9 @@ The page uses Stet's data tables, dialogs, menus, comboboxes, toasts and tooltip
 - The data table's editable grid, for the waits. That edits a row type's fields, and here each market is a column that's added as the app runs.
 - Tabs, so that a hold's reasons and history are on the screen together.
 - Shortcuts, since there are only five sections to move between.
+
+## Upgrading
+Follow-ups that were saved without their waits, as the first release saved them, no longer count. Each of those pallets that isn't cleared comes back on the hold list once, as at risk, until an officer follows it up again. Its history keeps the earlier follow-up. Going back to that release takes a backup from before the upgrade.
 
 ## Putting it online
 Stet's pages are experimental.

@@ -1,4 +1,4 @@
-import calls { Edit }
+import calls { Edit, Seen }
 import server/access_test { Customer }
 import server/scenarios { anonymous }
 import server/two_worlds
@@ -14,6 +14,9 @@ import ./records { Label, Pick }
 import ./sample
 import ./sprays { NewSpray, spraying }
 import ./waits { Sheet, Wait }
+import ./spray_review
+import ./pallets
+import ./dispatch
 
 // This finds each export by itself, and fails if a grower can see or change what's another's.
 test "each route keeps users apart" with scenarios {
@@ -140,6 +143,8 @@ fn set_up_users(name: Str) -> Customer {
 
   // The test can't make up these requests, so it copies them.
   _ = packer.send(Server.packing.template(pallet))
+  position = packer.send(Server.pallets.one(pallet)).position
+  packer.send(Server.dispatch.redirect(Seen.of(position), market))
   block_ids = [block, officer.send(Server.blocks.add(hayward(name, "South", grower_id)))]
   _ = grower.send(Server.sprays.log(NewSpray {
     block_ids,
@@ -154,6 +159,10 @@ fn set_up_users(name: Str) -> Customer {
     ..sheet,
     waits: [Wait { id: market, days: 7 }],
   })))
+
+  spray_id = copy grower.send(Server.sprays.diary(block))[0].id
+  grower.send(Server.spray_review.report_mistake(block, spray_id, "Wrong block."))
+  officer.send(Server.spray_review.uphold(block, spray_id, "It was this one."))
 
   Customer {
     people: [grower],

@@ -2,12 +2,14 @@
 import calls { Edit, Seen }
 import server/backend { Tx, User }
 import ../share/decisions { Decision }
+import ../share/status { Status }
 import ./access
 import ./calendar
+import ./facts
 import ./history
 import ./ledger { Ledger }
 import ./packing { Contents }
-import ./pallets { Position }
+import ./pallets { Position, Risk }
 import ./records { Pallet, Reason }
 import ./state { State }
 
@@ -21,7 +23,7 @@ export mutation correct(
 ) -> Contents {
   // A shipped pallet that's corrected and isn't cleared comes back on the hold list.
   claim if succeeds {
-    db.pallets.row(id) is some(saved) and saved.followed_up.is_empty()
+    db.pallets.row(id) is some(saved) and saved.follow_up.is_empty()
   }
 
   access.permit(user, :manage)
@@ -34,7 +36,7 @@ export mutation correct(
   }
 
   // A follow-up was about the pallet as it was recorded then, so it doesn't carry over.
-  corrected = Pallet { ..pallet, label: wanted.label, picks, followed_up: [] }
+  corrected = Pallet { ..pallet, label: wanted.label, picks, follow_up: [] }
   text: Text = "Corrected to {corrected.label}, with {packing.describe(db, picks)}: “{reason}”"
   history.add(edit db, edit tx, id, text)
   db.pallets.put(id, corrected)
@@ -51,34 +53,56 @@ export mutation decide(
 ) {
   spec was = (old db).pallets.row(seen.value.id)
 
-  // A follow-up covers only the sprays that the officer saw, and only a pallet that has shipped.
-  claim if succeeds and decision is :follow_up {
-    was?.stage is some(:shipped)
-      and db.pallets.row(seen.value.id)?.followed_up == seen.value.spray_ids
-  }
-
   // Cancelling can't take a pallet that has shipped off the hold list.
   claim if succeeds and decision is :cancel { was?.stage is some(:in_store) }
 
   access.permit(user, :manage)
   (id, book) = (seen.value.id, Ledger(db, user))
   var pallet = access.pallet(db, user, id)
-  position = pallets.position(db, book, id, pallet)
-  seen.check_unchanged(position)
+  seen.check_unchanged(pallets.position(db, book, id, pallet))
   standing = book.status(pallet)
-  if not decisions.applies(decision, standing) {
-    fail calls.invalid("That can't be done to a pallet whose status is “{standing.title}”.")
-  }
+  if not decisions.applies(decision, standing) { fail wrong_status(standing) }
 
   match decision {
     :cancel => pallet.stage = :cancelled
-    :follow_up => pallet.followed_up = position.spray_ids
     :return_to_store => {
       pallet.stage = :in_store
-      pallet.followed_up = []
+      pallet.follow_up = []
     }
   }
 
   history.add(edit db, edit tx, id, "{decision.done}: “{reason}”")
   db.pallets.put(id, pallet)
+}
+
+export mutation follow_up(
+  user: User,
+  edit db: State,
+  edit tx: Tx,
+  seen: Seen<Risk>,
+  reason: Reason,
+) {
+  // A follow-up is of a pallet that has shipped. It replaces any earlier one with just the sprays
+  // and the waits that the officer saw, and those are the ones in force.
+  claim if succeeds {
+    (old db).pallets.row(seen.value.id) is some(was)
+      and was.stage is :shipped
+      and db.pallets.row(seen.value.id) == Pallet { ..was, follow_up: seen.value.waits }
+      and facts.are_waits_against(old db, user, was, seen.value.waits)
+  }
+
+  access.permit(user, :manage)
+  (id, book) = (seen.value.id, Ledger(db, user))
+  pallet = access.pallet(db, user, id)
+  risk = pallets.risk(db, book, id, pallet)
+  seen.check_unchanged(risk)
+  standing = book.status(pallet)
+  if standing is not :at_risk { fail wrong_status(standing) }
+
+  history.add(edit db, edit tx, id, "Followed up: “{reason}”")
+  db.pallets.put(id, Pallet { ..pallet, follow_up: risk.waits })
+}
+
+fn wrong_status(standing: Status) -> calls.CallError {
+  calls.invalid("That can't be done to a pallet whose status is “{standing.title}”.")
 }

@@ -1,15 +1,21 @@
+import tasks
 import test_tabs { css }
-import server/scenarios { wait }
+import server/scenarios { checkpoint, wait }
 import ../share/status { Status }
 import ./dispatch { pack_north, report_copper, seen_now, status_of }
 import ./exporter { Exporter, set_up }
 import ./holds
 import ./main { play }
 import ./packing { contents_of, recording }
+import ./people { invited }
 import ./records { Days }
 import ./spray_review { give_reason }
 import ./sprays { spraying }
 import ./waits { set_wait }
+
+pub fn risk_now(firm: Exporter, id: Str) -> Seen<Risk> {
+  Seen.of(firm.pat.send(Server.pallets.one(id)).risk)
+}
 
 test "the officer corrects a picking date, and the history keeps both" with scenarios, test_tabs {
   play(() => {
@@ -48,6 +54,8 @@ test "a packer can't lift a hold by editing, cancelling or recording again"
         and e.kind is :forbidden
     }
 
+    expect firm.pat.send(Server.corrections.follow_up(risk_now(firm, id), "Typo.")) fails e
+      and e.kind is :forbidden
     expect firm.pat.send(recording("KP1", firm.japan, [(firm.north, "2027-03-01")])) fails e
       and e.message == "Pallet KP-1 has already been recorded."
     expect status_of(firm, id) is :held
@@ -69,9 +77,8 @@ test "a cancelled pallet can't ship, and is held again if it's brought back"
     tab.click("More")
     give_reason(tab, "Return to store", "That was KP-7.")
     expect status_of(firm, id) is :held
-    expect firm.officer.send(
-      Server.corrections.decide(seen_now(firm, id), :follow_up, "It's fine.")
-    ) fails e and e.message == "That can't be done to a pallet whose status is “On hold”."
+    expect firm.officer.send(Server.corrections.follow_up(risk_now(firm, id), "It's fine.")) fails e
+      and e.message == "That can't be done to a pallet whose status is “On hold”."
   })
 }
 
@@ -86,11 +93,10 @@ test "a follow-up covers only the sprays that the officer saw" with scenarios, t
 
     _ = firm.gina.send(spraying(firm.north, firm.oil, "2027-02-24"))
     expect status_of(firm, id) is :at_risk
-    stale = seen_now(firm, id)
+    stale = risk_now(firm, id)
     _ = firm.gina.send(spraying(firm.north, firm.oil, "2027-02-23"))
-    expect firm.officer.send(
-      Server.corrections.decide(stale, :follow_up, "Told them again.")
-    ) fails e and e.code == "changed_elsewhere"
+    expect firm.officer.send(Server.corrections.follow_up(stale, "Told them again.")) fails e
+      and e.code == "changed_elsewhere"
   })
 }
 
@@ -160,5 +166,99 @@ test "a follow-up stands only while the wait is no longer than the officer saw"
 
     set_wait(firm.officer, firm.china, firm.copper, 365)
     expect_statuses(firm, id, [(14, :followed_up)])
+  })
+}
+
+type Change = unheard | before_asking | while_typing
+
+test "a follow-up is refused if its wait has changed since the page showed it"
+    with scenarios, test_tabs {
+  set_time_limit(3m)
+  change = each(Change.all)
+  play(() => {
+    (firm, (olive, _)) = (set_up(), invited("olive", :officer))
+    id = ship_too_soon(firm)
+    firm.officer.send(Server.corrections.follow_up(risk_now(firm, id), "Told the importer."))
+    set_wait(olive, firm.japan, firm.copper, 21)
+    tab = firm.officer.open_tab("/pallets/{id}")
+    if change is :before_asking {
+      set_wait(olive, firm.japan, firm.copper, 365)
+      wait(20s)
+    }
+
+    tab.click("Record a follow-up")
+    tab.type("For the record", "Told them again.")
+    if change is :unheard { tab.set_network(:late_request(2s)) }
+    if change is :while_typing {
+      expect tab.has_text(css("dialog"), "(Copper: 21 days)")
+      set_wait(olive, firm.japan, firm.copper, 365)
+      wait(20s)
+    }
+
+    tab.click(css("dialog .primary"))
+    if change is :unheard { set_wait(olive, firm.japan, firm.copper, 365) }
+    wait(20s)
+    expect tab.has_text(css("dialog"), "changed")
+      and tab.has_text(css("dialog"), "(Copper: 365 days)")
+    expect_statuses(firm, id, [(21, :at_risk)])
+
+    tab.set_network(:ok)
+    tab.reload()
+    give_reason(tab, "Record a follow-up", "Told them again.")
+    expect_statuses(firm, id, [(21, :followed_up), (15, :followed_up), (22, :at_risk)])
+  })
+}
+
+test "a new follow-up replaces the old one, and one at a blank wait covers any" with scenarios {
+  play(() => {
+    firm = set_up()
+    id = ship_too_soon(firm)
+    set_wait(firm.officer, firm.japan, firm.copper, none)
+    firm.officer.send(Server.corrections.follow_up(risk_now(firm, id), "Recalled."))
+    expect_statuses(firm, id, [(365, :followed_up), (none, :followed_up), (10, :shipped)])
+
+    // Only the oil is against it now, so that's all that the next follow-up is about.
+    _ = firm.gina.send(spraying(firm.north, firm.oil, "2027-02-24"))
+    firm.officer.send(Server.corrections.follow_up(risk_now(firm, id), "Tested for oil."))
+    wait(1m)
+    since = checkpoint()
+    expect_statuses(firm, id, [(10, :followed_up), (11, :at_risk)])
+    wait(1m)
+    expect since.outgoing_calls("MAIL").is_empty()
+  })
+}
+
+test "a changed wait stops no other decision, nor a follow-up that doesn't rest on it"
+    with scenarios {
+  play(() => {
+    firm = set_up()
+    id = ship_too_soon(firm)
+    risk = risk_now(firm, id)
+    set_wait(firm.officer, firm.china, firm.copper, 8)
+    set_wait(firm.officer, firm.japan, firm.oil, 4)
+    firm.officer.send(Server.corrections.follow_up(risk, "Recalled."))
+
+    seen = seen_now(firm, id)
+    set_wait(firm.officer, firm.japan, firm.copper, 21)
+    firm.officer.send(Server.corrections.decide(seen, :return_to_store, "It came back."))
+  })
+}
+
+test "if a follow-up and a ban race, the pallet ends up on the hold list" with scenarios {
+  play(() => {
+    (firm, (olive, _)) = (set_up(), invited("olive", :officer))
+    id = ship_too_soon(firm)
+    following_up = Server.corrections.follow_up(risk_now(firm, id), "Told the importer.")
+    simulate(only: [], () => {
+      _ = tasks.map_index(2, i => {
+        if i == 0 {
+          _ = firm.officer.post_call(following_up)
+        } else {
+          set_wait(olive, firm.japan, firm.copper, 365)
+        }
+      })
+
+      expect status_of(firm, id) is :at_risk
+    })
   })
 }

@@ -7,7 +7,7 @@ import ../share/roles { Role }
 import ../share/status { Status }
 import ./clearance
 import ./ledger { Finding, Verdict }
-import ./records { Market, Pallet, Pick, Spray }
+import ./records { Days, Market, Pallet, Pick, Spray, SprayWait }
 import ./state { State }
 
 // ## Sprays
@@ -75,9 +75,40 @@ pub spec fn is_responsible(
 spec fn is_followed_up(db: State, user: User, pallet: Pallet, market: Market) -> Bool {
   every pick in pallet.picks {
     every spray: Spray {
-      if is_responsible(db, user, spray, pick, market) { pallet.followed_up.has(spray.id) }
+      if is_responsible(db, user, spray, pick, market) {
+        any seen in pallet.follow_up {
+          seen.spray_id == spray.id
+            and length(seen.wait) >= length(market.waits.get(spray.product_id))
+        }
+      }
     }
   }
+}
+
+spec fn length(wait: Days?) -> Int {
+  if wait is some(days) { days } else { Int.max_value() }
+}
+
+// The list has each spray against the pallet with its market's present wait, and nothing else.
+pub spec fn are_waits_against(db: State, user: User, pallet: Pallet, waits: [SprayWait]) -> Bool {
+  market = db.markets.row(pallet.market_id) else return false
+  misses_none = every pick in pallet.picks {
+    every spray: Spray {
+      if is_responsible(db, user, spray, pick, market) { waits.has(wait_of(spray, market)) }
+    }
+  }
+
+  misses_none and every listed in waits {
+    any pick in pallet.picks {
+      any spray: Spray {
+        is_responsible(db, user, spray, pick, market) and listed == wait_of(spray, market)
+      }
+    }
+  }
+}
+
+spec fn wait_of(spray: Spray, market: Market) -> SprayWait {
+  SprayWait { spray_id: spray.id, wait: market.waits.get(spray.product_id) }
 }
 
 // This is none if the pallet's market doesn't exist.

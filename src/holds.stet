@@ -3,6 +3,7 @@ import fields
 import server/backend { User }
 import ../share/status { Status }
 import ./access
+import ./clearance
 import ./facts
 import ./ledger { Breach, Finding, Ledger }
 import ./records { Pallet, Spray }
@@ -36,8 +37,17 @@ export query board(user: User, db: State) -> Board {
     every id: Text {
       if db.pallets.row(id) is some(pallet)
           and pallet.stage is not :cancelled
-          and (pallet.stage is :in_store or pallet.followed_up.is_empty())
+          and (pallet.stage is :in_store or pallet.follow_up.is_empty())
           and not rules.is_cleared(db, pallet) {
+        any hold in result.holds { hold.id == id }
+      }
+    }
+  }
+
+  // Nor is a shipped pallet left off because of a follow-up at a shorter wait than today's.
+  claim if succeeds and facts.is_staff(user) {
+    every id: Text {
+      if db.pallets.row(id) is some(pallet) and has_outgrown_follow_up(db, pallet) {
         any hold in result.holds { hold.id == id }
       }
     }
@@ -158,6 +168,23 @@ spec fn is_true(db: State, user: User, hold: Hold) -> Bool {
   db.pallets.row(hold.id) is some(pallet)
     and facts.is_on_hold_list(db, user, pallet)
     and describes(db, user, hold, pallet)
+}
+
+// It has shipped, and each wait that was followed up for some spray against it is shorter than
+// today's.
+spec fn has_outgrown_follow_up(db: State, pallet: Pallet) -> Bool {
+  market = db.markets.row(pallet.market_id) else return false
+  pallet.stage is :shipped and any pick in pallet.picks {
+    any spray: Spray {
+      facts.is_logged(db, pick.block_id, spray)
+        and clearance.is_too_soon(spray, market, pick.picked_on)
+        and every seen in pallet.follow_up {
+          if seen.spray_id == spray.id {
+            seen.wait is some(then) and if market.waits.get(spray.product_id) is some(days) { then < days }
+          }
+        }
+    }
+  }
 }
 
 spec fn describes(db: State, user: User, hold: Hold, pallet: Pallet) -> Bool {

@@ -8,7 +8,7 @@ import ./clearance
 import ./facts
 import ./history
 import ./picking { Cause }
-import ./records { Market, Pallet, Pick, Spray }
+import ./records { Market, Pallet, Pick, Spray, SprayWait }
 import ./state { State }
 
 // It has the diaries that its user may read, by block id. So a grower's finds only their own
@@ -99,14 +99,23 @@ pub fn Ledger.holding(self, pallet: Pallet) -> List<Breach> {
 pub fn Ledger.status(self, pallet: Pallet) -> Status {
   claim result == facts.status(@db, @user, pallet)
 
-  holding = @holding(pallet)
+  (holding, market) = (@holding(pallet), @destination(pallet))
   match pallet.stage {
     :cancelled => :cancelled
     :in_store => if holding.is_empty() { :cleared } else { :held }
     :shipped if holding.is_empty() => :shipped
-    :shipped if holding.all(it => pallet.followed_up.has(it.spray.id)) => :followed_up
+    :shipped if holding.all(it => pallet.follow_up.any(seen => seen.covers(it.spray, market))) => :followed_up
     :shipped => :at_risk
   }
+}
+
+// What a follow-up of the pallet would cover.
+pub fn Ledger.waits_against(self, pallet: Pallet) -> List<SprayWait> {
+  claim facts.are_waits_against(@db, @user, pallet, result)
+
+  market = @destination(pallet)
+  waits = @holding(pallet).map(it => SprayWait { spray_id: it.spray.id, wait: market.wait_for(it.spray.product_id) })
+  Set.of(waits).into_list()
 }
 
 // The names of the markets that a pallet is cleared for.

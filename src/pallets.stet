@@ -8,7 +8,7 @@ import ./facts
 import ./history
 import ./ledger { Ledger, Verdict }
 import ./packing { Contents }
-import ./records { Label, Pallet }
+import ./records { Label, Pallet, SprayWait }
 import ./rules
 import ./state { State }
 
@@ -25,8 +25,16 @@ pub fn position(db: State, book: Ledger, id: Str, pallet: Pallet) -> Position {
   Position { id, revision: db.history.count_under(id), spray_ids }
 }
 
+// What a follow-up rests on. Unlike the other decisions, it's also refused if a wait has changed.
+pub data Risk { id: Text, revision: Int, waits: List<SprayWait> }
+
+pub fn risk(db: State, book: Ledger, id: Str, pallet: Pallet) -> Risk {
+  Risk { id, revision: db.history.count_under(id), waits: book.waits_against(pallet) }
+}
+
 pub data PalletPage {
   position: Position,
+  risk: Risk,
   label: Label,
   market_id: Text,
   market: Text,
@@ -45,6 +53,7 @@ export query one(user: User, db: State, id: Text) -> PalletPage {
       and db.markets.row(saved.market_id)?.name == result.market
       and result.status == facts.status(db, user, saved)
       and facts.are_verdicts(db, user, result.verdicts, saved.picks)
+      and facts.are_waits_against(db, user, saved, result.risk.waits)
   }
 
   // A pallet in store is shown as cleared just when the check at shipping would let it go.
@@ -60,6 +69,7 @@ export query one(user: User, db: State, id: Text) -> PalletPage {
   (pallet, book) = (access.pallet(db, user, id), Ledger(db, user))
   PalletPage {
     position: position(db, book, id, pallet),
+    risk: risk(db, book, id, pallet),
     label: pallet.label,
     market_id: pallet.market_id,
     market: book.destination(pallet).name,

@@ -1,5 +1,6 @@
 // The rows that the server saves. A form shows the message that follows each `where`.
 import time { Date }
+import server/store
 import ../share/labels
 
 pub type Name = Text
@@ -68,6 +69,16 @@ pub type Picks = List<Pick> where 1 <= it.size <= 100, "List from 1 to 100 picki
 
 pub type Stage = in_store | shipped | cancelled
 
+// A spray against a pallet, and the wait that the pallet's market had for it, if that was set.
+pub data SprayWait { spray_id: Text, wait: Days? }
+
+// A wait that isn't set is longer than any number.
+pub fn SprayWait.covers(self, spray: Spray, market: Market) -> Bool {
+  if @spray_id != spray.id { return false }
+  longest = @wait else return true
+  market.wait_for(spray.product_id) is some(days) and days <= longest
+}
+
 // A hold isn't saved, so there's nothing here that anyone could switch off.
 pub data Pallet {
   label: Label,
@@ -76,6 +87,9 @@ pub data Pallet {
   recorded: Stamp,
   stage: Stage = :in_store,
 
-  // The ids of the sprays that an officer has dealt with since the pallet shipped.
-  followed_up: List<Text> = [],
+  // What the officer saw at the latest follow-up since the pallet shipped.
+  follow_up: List<SprayWait> = [],
 }
+
+// That field had sprays' ids but no waits, so nothing says how much its follow-ups covered.
+pub Pallet is store.Row { removed = ["followed_up"] }

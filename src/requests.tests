@@ -4,7 +4,6 @@ import calls { Edit, Seen }
 import server/access_test { Customer }
 import server/request_search
 import server/scenarios { TestClient }
-import ../share/decisions { Decision }
 import ./account { signed_in }
 import ./blocks
 import ./corrections
@@ -64,9 +63,9 @@ fn set_up_orchard(name: Str) -> Customer {
   packer.send(Server.dispatch.redirect(seen_by(packer, id), far))
   packer.send(Server.dispatch.ship(seen_by(packer, id)))
   _ = grower.send(spraying(block, product, "2027-02-20"))
-  for decision in [Decision.follow_up, :return_to_store] {
-    officer.send(Server.corrections.decide(seen_by(officer, id), decision, "It came back."))
-  }
+  risk = Seen.of(officer.send(Server.pallets.one(id)).risk)
+  officer.send(Server.corrections.follow_up(risk, "Recalled."))
+  officer.send(Server.corrections.decide(seen_by(officer, id), :return_to_store, "It came back."))
 
   Customer { people: [officer, packer, grower] }
 }

@@ -73,7 +73,7 @@ pub fn are_under_a_year_old(picks: [Pick], day: Date) -> Bool {
 // recorded it, or when.
 pub fn keeps_origin(old_row: Pallet?, new_row: Pallet?, stamp: Stamp) -> Bool {
   pallet = new_row else return false
-  was = old_row else return pallet.recorded == stamp and pallet.followed_up.is_empty()
+  was = old_row else return pallet.recorded == stamp and pallet.follow_up.is_empty()
   pallet.recorded == was.recorded
 }
 

@@ -9,7 +9,7 @@ import ../share/decisions { Decision }
 import ../share/status { Status }
 import ./blocks { Details }
 import ./clearance { date }
-import ./corrections
+import ./corrections { risk_now }
 import ./dispatch { seen_now }
 import ./exporter { Exporter, set_up }
 import ./holds { PalletIds }
@@ -141,12 +141,10 @@ fn Season.nudge_wait(edit self, pallet: Packed) {
   sprays = @model.sprays.filter(it => pallet.followed_up.has(it.id))
   spray = copy sprays[@rng.below(sprays.size)]
   seen = pallet.followed_up.get(spray.id)?.size else panic("it was followed up")
-  was = @model.status(:officer, pallet)
   near = if seen == forever { Days.of(20) } else { Days.of(seen + @rng.below(3) - 1) }
   @put_wait(pallet.market, spray.product, if @rng.below(4) > 0 { near } else { none })
-  if was is :followed_up and @model.status(:officer, pallet) is :at_risk {
-    @reached.add("outgrown")
-  }
+  has_no_new_spray = @model.closures(:officer, pallet).all((id, _) => pallet.followed_up.has(id))
+  if has_no_new_spray and @model.status(:officer, pallet) is :at_risk { @reached.add("outgrown") }
 }
 
 fn Season.hand_over(edit self) {
@@ -242,15 +240,28 @@ fn Season.decide(edit self, decision: Decision, wanted: Status) {
     :cancel => (was.stage is :in_store, Packed { ..was, stage: :cancelled })
     :return_to_store =>
       (was.stage is not :in_store, Packed { ..was, stage: :in_store, followed_up: Map() })
-    :follow_up => (
-      @model.status(:officer, was) is :at_risk,
-      Packed { ..was, followed_up: @model.closures(:officer, was) },
-    )
   }
 
   call = Server.corrections.decide(seen_now(@firm, was.id), decision, "Why.")
   _ = @attempt(decision.name, person, call, person is :officer and applies) else return
   @save(at, person, pallet)
+}
+
+fn Season.follow_up(edit self) {
+  (at, was) = @some_pallet(:at_risk) else return
+
+  // No wait can outgrow a blank one, so the officer usually fills those in first.
+  for product in 0..2 {
+    if @model.waits[was.market][product] is none and @rng.below(4) > 0 {
+      @put_wait(was.market, product, 20)
+    }
+  }
+
+  person = @usually(:officer)
+  call = Server.corrections.follow_up(risk_now(@firm, was.id), "Why.")
+  is_allowed = person is :officer and @model.status(:officer, was) is :at_risk
+  _ = @attempt("follow_up", person, call, is_allowed) else return
+  @save(at, person, Packed { ..was, followed_up: @model.closures(:officer, was) })
 }
 
 fn Season.take_step(edit self) {
@@ -272,7 +283,7 @@ fn Season.take_step(edit self) {
     20..=21 => @correct()
     22 => @decide(:cancel, :held)
     23 => @decide(:return_to_store, if @rng.below(2) == 0 { :cancelled } else { :followed_up })
-    else => @decide(:follow_up, :at_risk)
+    else => @follow_up()
   }
 }
 
@@ -355,7 +366,7 @@ test "the server agrees with a plain model through a random season" with scenari
   seed: u64 = each(1, 2, 3, 4, 5, 6)
   play(() => {
     var season = Season { firm: set_up(), rng: random.new(seed) }
-    for step in 1..=200 {
+    for step in 1..=260 {
       season.take_step()
       season.compare_pallets()
       for person in [Person.pat, :gina, :hemi] {
@@ -368,7 +379,7 @@ test "the server agrees with a plain model through a random season" with scenari
 
     steps: List<Text> = [
       "spray", "queried", "upheld", "struck_out", "hand_over", "pack", "ship", "redirect",
-      "correct", "outgrown",
+      "correct", "follow_up", "outgrown",
     ]
     wanted = steps + Decision.all.map(it => Text(it.name)) + Status.all.map(it => Text(it.name))
     expect wanted.filter(name => not season.reached.has(name)) == []

@@ -1,7 +1,7 @@
 // These tests break each rule in `State.rules` on purpose. The mutations never do, so nothing else
 // would notice if a rule were weakened or removed.
 import ./clearance { date }
-import ./records { Days, Pick, Picks, Remark, Stage, Standing }
+import ./records { Days, Pick, Picks, Remark, SprayWait, Stage, Standing }
 import ./sprays { Mark }
 
 // Every change is made at 1 p.m. on 1 March in New Zealand.
@@ -44,6 +44,8 @@ fn pallet_picked(day: Str) -> Pallet {
 
 // It was picked four days after the copper spray.
 fn held_pallet() -> Pallet { pallet_picked("2027-02-05") }
+
+const a_follow_up: List<SprayWait> = [SprayWait { spray_id: "old", wait: 14 }]
 
 fn market_waiting(days: Days) -> Market {
   var market = Market { name: "A market" }
@@ -208,7 +210,7 @@ test "a pallet is recorded in one's own name, with no follow-up" {
   expect who_may_save("new", new) == [:packer]
   expect who_may_save("new", Pallet { ..new, recorded: stamp_of(:officer) }) == [:officer]
   expect who_may_save("new", Pallet { ..new, recorded: backdated_stamp(:packer) }) == []
-  expect who_may_record(Pallet { ..new, followed_up: ["old"] }) == []
+  expect who_may_record(Pallet { ..new, follow_up: a_follow_up }) == []
   expect who_may_save("held", Pallet { ..held_pallet(), recorded: stamp_of(:officer) }) == []
 }
 
@@ -221,7 +223,7 @@ test "only an officer changes a pallet that has shipped or been cancelled" {
     Pallet { ..was, market_id: "fiji" },
     Pallet { ..was, label: "KP-2" },
     Pallet { ..was, picks: pallet_picked("2027-02-26").picks },
-    Pallet { ..was, followed_up: ["old"] },
+    Pallet { ..was, follow_up: a_follow_up },
   ]
 
   for changed in changes {
@@ -235,7 +237,7 @@ test "only an officer changes a pallet that has shipped or been cancelled" {
 test "only an officer corrects a pallet, and each change is in its history" {
   expect who_may_record(held_pallet()) == [:packer, :officer]
   expect who_may_record(Pallet { ..held_pallet(), stage: :cancelled }) == [:officer]
-  expect who_may_save("held", Pallet { ..held_pallet(), followed_up: ["old"] }) == [:officer]
+  expect who_may_save("held", Pallet { ..held_pallet(), follow_up: a_follow_up }) == [:officer]
   expect who_may_save("held", Pallet { ..held_pallet(), label: "KP-2" }) == [:officer]
   expect who_may_save("held", Pallet { ..held_pallet(), stage: :cancelled }) == [:officer]
   expect who_may_save("held", pallet_picked("2027-02-25")) == [:officer]

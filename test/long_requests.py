@@ -17,6 +17,7 @@ with built_server.running() as officer:
     pick = {"block_id": spray["block_ids"][0], "picked_on": officer.days_ago(1)}
     contents = {"label": "KP-1", "picks": [pick | {"row": row} for row in range(12_000)]}
     seen = pallet["position"] | {"spray_ids": words}
+    risk = pallet["risk"] | {"waits": [{"spray_id": word, "wait": 1} for word in words[:30_000]]}
     sheet = market["sheet"] | {"waits": [{"id": word, "days": 1} for word in words[:40_000]]}
     correction = {"was": pallet["contents"], "now": contents | {"label": pallet["label"]}}
     new_waits = {"was": market["sheet"], "now": sheet}
@@ -32,6 +33,7 @@ with built_server.running() as officer:
         (400, "dispatch/ship", {"seen": seen}),
         (400, "dispatch/redirect", {"seen": seen, "market_id": market["id"]}),
         (400, "corrections/decide", {"seen": seen, "decision": "cancel", "reason": "Why."}),
+        (400, "corrections/follow_up", {"seen": risk, "reason": "Why."}),
         (200, "corrections/correct", {"id": pallet_id, "change": correction, "reason": "Why."}),
         (400, "waits/update", {"axis": "market", "id": market["id"], "change": new_waits}),
     ]

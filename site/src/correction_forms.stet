@@ -10,23 +10,35 @@ import ./pallet_form { ContentsFields }
 import ./parts { DialogButtons, FormDialog, ReasonDialog, ReasonField }
 
 table effect(decision: Decision) -> Str {
-  :follow_up       => "Say what was done, such as a recall. It leaves the hold list, unless another spray turns up."
   :return_to_store => "Use this if it has come back, or was marked as shipped or cancelled by mistake."
   :cancel          => "Use this if it was broken down, dumped or recorded by mistake. It can't then be shipped."
 }
 
+// The dialog hides the page, so this repeats the waits that the follow-up will cover.
+fn follow_up_effect(pallet: PalletPage) -> Text {
+  verdicts = pallet.verdicts.filter(it => it.market_id == pallet.market_id)
+  waits = verdicts.flat_map(it => copy it.findings).map(it => {
+    Text("{it.cause.product}: {it.cause.wait?.with_noun("day", "days") else "not set"}")
+  })
+
+  covered = Set.of(waits).into_list().join(", ")
+  "Say what was done, such as a recall. It leaves the hold list, unless another spray turns up or a wait grows ({covered})."
+}
+
 pub view OfficerButtons(pallet: PalletPage) {
   live deciding = calls.deciding_on(pallet.position)
+  live following_up = calls.deciding_on(pallet.risk)
   var asking: Decision? = none
+  var is_following_up = false
   var is_correcting = false
 
-  if decisions.applies(:follow_up, pallet.status) {
-    <button class="primary" on.click={@asking = :follow_up}>{Decision.follow_up.title}</button>
+  if pallet.status is :at_risk {
+    <button class="primary" on.click={@is_following_up = true}>"Record a follow-up"</button>
   }
   <menus.Menu class="icon" aria-label="More">
     view label() { <Icon name={icons.ellipsis}/> }
     <menus.MenuItem on.click={@is_correcting = true}>"Correct its label or fruit"</menus.MenuItem>
-    for decision in [Decision.return_to_store, Decision.cancel] key decision {
+    for decision in Decision.all key decision {
       if not decisions.applies(decision, pallet.status) { continue }
       <menus.MenuItem on.click={@asking = decision}>{decision.title}</menus.MenuItem>
     }
@@ -34,6 +46,15 @@ pub view OfficerButtons(pallet: PalletPage) {
 
   if @is_correcting {
     <CorrectionDialog pallet={pallet} on.close={@is_correcting = false}/>
+  }
+  if @is_following_up {
+    <ReasonDialog
+      title="Pallet {pallet.label}"
+      effect={follow_up_effect(pallet)}
+      accept="Record a follow-up"
+      on.send={await Server.corrections.follow_up(@following_up.seen, value)}
+      on.close={@is_following_up = false}
+    />
   }
   if @asking is some(decision) {
     <ReasonDialog
