@@ -1,5 +1,5 @@
 import test_tabs { BrowserTab, css }
-import server/scenarios
+import server/scenarios { kill, start, wait }
 import ./dispatch { pack_north, report_copper, status_of }
 import ./exporter { Exporter, set_up }
 import ./main { play }
@@ -131,5 +131,33 @@ test "a step in a diary is saved just when the spray stands as it was shown"
     tab.click(css("dialog .primary"))
     remark = firm.gina.send(Server.sprays.diary(firm.north))[0].remark
     expect (remark?.text == "From the screen.") == (latest == shown)
+  })
+}
+
+test "a diary shows every remark on a spray, oldest first, to all who may open it"
+    with scenarios, test_tabs {
+  set_time_limit(3m)
+  play(() => {
+    firm = set_up()
+    report_copper(firm)
+    address: Text = "/blocks/{firm.north}"
+    give_reason(firm.gina.open_tab(address, browser: "phone"), "Report a mistake", "Wrong block")
+    wait(5m)
+    office = firm.officer.open_tab(address, browser: "office")
+    give_reason(office, "Let it stand", "The invoice names it")
+    wait(5m)
+    give_reason(office, "Strike out", "Invoice reissued")
+    kill()
+    start([])
+
+    for i, reader in [copy firm.gina, copy firm.pat, copy firm.officer] {
+      expect reader.open_tab(address, browser: "reader {i}").texts(css(".diary small")) == [
+        "Reported as a mistake by gina, 1 Mar 2027 at 10:00 PM: “Wrong block”",
+        "Let stand by Compliance, 1 Mar 2027 at 10:05 PM: “The invoice names it”",
+        "Struck out by Compliance, 1 Mar 2027 at 10:10 PM: “Invoice reissued”",
+      ]
+    }
+
+    expect firm.hemi.send(Server.sprays.diary(firm.north)) fails e and e.kind is :not_found
   })
 }
