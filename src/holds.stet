@@ -180,7 +180,8 @@ spec fn has_outgrown_follow_up(db: State, pallet: Pallet) -> Bool {
         and clearance.is_too_soon(spray, market, pick.picked_on)
         and every seen in pallet.follow_up {
           if seen.spray_id == spray.id {
-            seen.wait is some(then) and if market.waits.get(spray.product_id) is some(days) { then < days }
+            seen.wait is some(then)
+              and if market.waits.get(spray.product_id) is some(days) { then < days }
           }
         }
     }

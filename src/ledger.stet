@@ -104,7 +104,8 @@ pub fn Ledger.status(self, pallet: Pallet) -> Status {
     :cancelled => :cancelled
     :in_store => if holding.is_empty() { :cleared } else { :held }
     :shipped if holding.is_empty() => :shipped
-    :shipped if holding.all(it => pallet.follow_up.any(seen => seen.covers(it.spray, market))) => :followed_up
+    :shipped if holding.all(it => pallet.follow_up.any(seen => seen.covers(it.spray, market))) =>
+      :followed_up
     :shipped => :at_risk
   }
 }
@@ -114,7 +115,8 @@ pub fn Ledger.waits_against(self, pallet: Pallet) -> List<SprayWait> {
   claim facts.are_waits_against(@db, @user, pallet, result)
 
   market = @destination(pallet)
-  waits = @holding(pallet).map(it => SprayWait { spray_id: it.spray.id, wait: market.wait_for(it.spray.product_id) })
+  waits = @holding(pallet)
+    .map(it => SprayWait { spray_id: it.spray.id, wait: market.wait_for(it.spray.product_id) })
   Set.of(waits).into_list()
 }
 

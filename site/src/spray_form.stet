@@ -32,7 +32,13 @@ view SprayDialog(block_id: Str, today: Date, on.close) {
   if @choices is some(choices) and @all is some(all) {
     first = choices.filter(choice => choice.id == block_id or choices.size == 1)
     <FormDialog title="Log a spray" on.close={on.close()}>
-      <SprayForm choices={choices} first={first} products={all.products} today={today} on.close={on.close()}/>
+      <SprayForm
+        choices={choices}
+        first={first}
+        products={all.products}
+        today={today}
+        on.close={on.close()}
+      />
     </FormDialog>
   }
 }
@@ -85,7 +91,9 @@ view SprayForm(choices: [Choice], first: [Choice], products: [Listed], today: Da
     </div>
     // This starts blank. A late report that was left at today's date would miss the packed fruit.
     <Field label="Sprayed on" name="sprayed_on" type="date" value={edit @sprayed_on} required/>
-    if @sprayed_on is some(day) and dates.is_year_old(day, today) and not dates.is_over_two_years_old(day, today) {
+    if @sprayed_on is some(day)
+        and dates.is_year_old(day, today)
+        and not dates.is_over_two_years_old(day, today) {
       <YearQuestion day={day} key={day}/>
     }
     <Field label="Note (optional)" name="note" placeholder="Rate, operator or weather"/>
