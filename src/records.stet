@@ -56,6 +56,11 @@ pub data Spray {
   standing: Standing = :logged,
 }
 
+// Each standing that came with a remark, oldest first.
+pub fn Spray.remarks(self) -> List<Standing> {
+  if @standing is :logged { [] } else { [@standing] }
+}
+
 // What's printed on a pallet's card.
 pub type Label = Text where labels.is_valid(it), "Use up to 30 letters, digits and hyphens."
 

@@ -41,6 +41,16 @@ fn may_review(was: Standing, standing: Standing, stamp: Stamp, is_officer: Bool)
   }
 }
 
+// The remarks that a spray had are still its first ones, each with its kind, author and time.
+pub fn keeps_remarks(old_row: Private<Spray>?, new_row: Private<Spray>?, block_id: Str) -> Bool {
+  reader = private_rows.read_as(block_id)
+  earlier = old_row else return true
+  stored = new_row else return false
+  had = earlier.read(reader)?.remarks() else return false
+  has = stored.read(reader)?.remarks() else return false
+  had.size <= has.size and has[..had.size] == had
+}
+
 // Once a spray is there, `keeps_spray` stops any of this from changing.
 pub fn is_filed(
   db: State,

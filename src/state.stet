@@ -95,6 +95,13 @@ pub State is saved_state.Stored {
       tx.keeps_rule("a spray stands as logged until an officer strikes it out", sprays_stay)
     proved require kept_sprays
 
+    remarks_stay = sprays.all_changes(
+      before.sprays,
+      (key, old_row, new_row) => rules.keeps_remarks(old_row, new_row, key.0),
+    )
+    kept_remarks = tx.keeps_rule("no remark on a spray is changed or removed", remarks_stay)
+    proved require kept_remarks
+
     pallets_are_kept = pallets.all_changes(before.pallets, (id, old_row, new_row) => {
       has_new_entry(before, after, id)
         and (is_officer
