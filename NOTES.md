@@ -1,9 +1,7 @@
 # Notes
 
 ## Open questions
-The owner has called these faults, in TICKET.md. Each has the answer that the app gives today.
-
-11. **Should earlier remarks be kept?** A spray keeps only its latest remark, so a decision erases the grower's report, and a strike-out erases why it was let stand.
+None.
 
 ## Rules that always hold
 
@@ -27,6 +25,7 @@ The owner has called these faults, in TICKET.md. Each has the answer that the ap
 ### Records
 - A grower logs sprays only on their own blocks, and can't see another grower's blocks or sprays.
 - A spray is never edited or removed. Only the officer can strike one out, and has to say why. Nobody can undo that.
+- No remark on a spray is ever changed or removed.
 - A spray or a picking that's typed a year too early is never accepted unquestioned.
 - A spray, a remark on one and a new pallet each carry the account of whoever made them, and the time.
 - No market, product, block or pallet is ever removed, and a pallet or a spray names only those that exist.
@@ -53,6 +52,7 @@ The owner has called these faults, in TICKET.md. Each has the answer that the ap
 - Fruit that's recorded again under a second label needs no approval, and is judged as a new pallet. The first stays on the hold list if it was held.
 - A label has up to 30 letters, digits and hyphens. Labels that differ only in capitals or hyphens are the same. A pallet has up to 100 pickings.
 - A grower can report a spray as a mistake once. It counts until the officer strikes it out. A strike-out is refused if the spray has been reported or let stand since the officer saw it. A wrong date or product is put right by logging the spray again.
+- A diary shows every remark on a spray, oldest first, each with its kind, author and time, to everyone who may open it.
 - A shipped pallet that's no longer cleared is "at risk". It stays on the hold list until the officer records a follow-up, and comes back if another spray counts against it or it's corrected.
 - A follow-up covers each spray only up to the wait that the officer saw. The pallet is at risk again while any spray against it has a longer wait for its market, and a wait that isn't set is longer than any number. If the wait goes back, the follow-up stands again. A new follow-up replaces the old one.
 - A follow-up is refused if the sprays against the pallet, or their waits for its market, have changed since the officer's page showed them.

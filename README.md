@@ -19,7 +19,7 @@ Open http://127.0.0.1:8080 and sign in with those, as the first compliance offic
 **Of every change that the server can make,** including any that's added later:
 - A pallet is shipped or redirected only if it's cleared for that market at that moment.
 - Only a block's grower or an officer can log a spray on it, in their own name. A spray's block, product and date never change, and it's never removed.
-- A spray can be queried once. Only an officer upholds it or strikes it out, and a strike-out is final. Each remark has its real author and time.
+- A spray can be queried once. Only an officer upholds it or strikes it out, and a strike-out is final. Each remark has its real author and time, and none is ever changed or removed. That the diary shows them all is only tested.
 - A pallet is recorded in its recorder's name, with no follow-up. A packer can't change its label or fruit, cancel it, follow it up, or touch it once it's shipped or cancelled. A grower can't change a pallet at all.
 - No spray or picking is dated later than the day that the spray or the pallet was recorded, and no picking is a year old on that day. Working out that day in New Zealand is only tested.
 - Only an officer changes markets, products, waits, blocks and people's names. No market, product, block or pallet is removed, and those that a pallet or a spray names exist.
@@ -71,7 +71,11 @@ The page uses Stet's data tables, dialogs, menus, comboboxes, toasts and tooltip
 - Shortcuts, since there are only five sections to move between.
 
 ## Upgrading
-Follow-ups that were saved without their waits, as the first release saved them, no longer count. Each of those pallets that isn't cleared comes back on the hold list once, as at risk, until an officer follows it up again. Its history keeps the earlier follow-up. Going back to that release takes a backup from before the upgrade.
+Follow-ups that were saved without their waits, as the first release saved them, no longer count. Each of those pallets that isn't cleared comes back on the hold list once, as at risk, until an officer follows it up again. Its history keeps the earlier follow-up.
+
+A spray that the first release saved keeps the one remark that it has, and later ones are added to it.
+
+Going back to that release takes a backup from before the upgrade.
 
 ## Putting it online
 Stet's pages are experimental.

@@ -54,11 +54,21 @@ pub data Spray {
   note: Note,
   logged: Stamp,
   standing: Standing = :logged,
+
+  // The remarks that came before the one in `standing`, oldest first.
+  earlier_remarks: List<Standing> = [],
 }
 
 // Each standing that came with a remark, oldest first.
 pub fn Spray.remarks(self) -> List<Standing> {
-  if @standing is :logged { [] } else { [@standing] }
+  // The store's rule keeps whatever this gives, so no remark may miss getting into it.
+  claim @standing is :logged or result.last() == @standing
+
+  if @standing is :logged { @earlier_remarks } else { @earlier_remarks + [@standing] }
+}
+
+pub fn Spray.with_standing(self, standing: Standing) -> Spray {
+  Spray { ..self, standing, earlier_remarks: @remarks() }
 }
 
 // What's printed on a pallet's card.

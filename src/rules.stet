@@ -13,8 +13,8 @@ pub fn may_write_diary(db: State, block_id: Str, user_id: Str, rank: Int) -> Boo
   rank >= Role.officer.rank or (rank < Role.packer.rank and block.grower_id == user_id)
 }
 
-// A spray is added in its author's name, and from then on only its standing changes. `stamp` says
-// who is making the change, and when.
+// A spray is added in its author's name, and from then on only its standing changes, one remark at
+// a time. `stamp` says who is making the change, and when.
 pub fn keeps_spray(
   old_row: Private<Spray>?,
   new_row: Private<Spray>?,
@@ -25,9 +25,13 @@ pub fn keeps_spray(
   reader = private_rows.read_as(block_id)
   stored = new_row else return false
   spray = stored.read(reader) else return false
-  earlier = old_row else return spray.logged == stamp and spray.standing is :logged
+  earlier = old_row
+    else return spray.logged == stamp
+      and spray.standing is :logged
+      and spray.earlier_remarks.is_empty()
+
   earlier.read(reader) is some(was)
-    and spray == Spray { ..was, standing: spray.standing }
+    and spray == Spray { ..was, standing: spray.standing, earlier_remarks: was.remarks() }
     and may_review(was.standing, spray.standing, stamp, is_officer)
 }
 

@@ -123,7 +123,8 @@ fn Season.review(edit self, mark: Mark) {
     )
   }
 
-  if @attempt(mark.name, person, call, is_allowed) is not none { @model.sprays[at].mark = mark }
+  _ = @attempt(mark.name, person, call, is_allowed) else return
+  @model.sprays[at] = Sprayed { ..was, mark, remarks: was.remarks + [(mark, person)] }
 }
 
 fn Season.change_wait(edit self) {
@@ -289,6 +290,10 @@ fn Season.take_step(edit self) {
 
 // ## The comparisons
 
+fn name_of(person: Person) -> Text {
+  if person is :officer { "Compliance" } else { person.name }
+}
+
 fn blamed(findings: [Finding]) -> List<(Text, Int)> {
   findings.map(it => (copy it.spray_id, Int(time.days_between(on_day(0), it.picked_on))))
 }
@@ -346,6 +351,10 @@ fn Season.compare_blocks(self, person: Person) {
       == @model.sprays
         .filter(it => it.block == block)
         .map(it => (copy it.id, on_day(it.day), it.mark))
+    expect diary.map(spray => spray.remarks.map(it => (it.mark, copy it.line.author)))
+      == @model.sprays
+        .filter(it => it.block == block)
+        .map(spray => spray.remarks.map(it => (it.0, name_of(it.1))))
   }
 }
 
@@ -357,7 +366,7 @@ fn Season.compare_records(self) {
     expect page.verdicts.map(it => blamed(it.findings))
       == [0, 1].map(market => @model.objections(:pat, pallet.fruit, market))
     expect page.history.reversed().map(it => copy it.author)
-      == pallet.authors.map(it => Text(if it is :officer { "Compliance" } else { it.name }))
+      == pallet.authors.map(it => name_of(it))
   }
 }
 

@@ -10,7 +10,17 @@ pub const forever = 200
 
 pub type Person = gina | hemi | pat | officer
 
-pub data Sprayed { id: Text, block: Int, product: Int, day: Int, mark: Mark = :logged }
+pub data Sprayed {
+  id: Text,
+  block: Int,
+  product: Int,
+  day: Int,
+  mark: Mark = :logged,
+
+  // Each remark's kind and author, oldest first.
+  remarks: List<(Mark, Person)> = [],
+}
+
 pub data Fruit { block: Int, day: Int }
 
 pub data Packed {

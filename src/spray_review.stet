@@ -36,10 +36,10 @@ export mutation report_mistake(
   reason: Reason,
 ) {
   access.permit(user, :spray)
-  var spray = counted_spray(db, user, block_id, id)
+  spray = counted_spray(db, user, block_id, id)
   if spray.standing is not :logged { fail calls.invalid("That spray has already been reported.") }
-  spray.standing = :queried(Remark { reason, stamp: history.stamp(tx) })
-  db.sprays.put((block_id, id), Private(block_id, spray))
+  remark = Remark { reason, stamp: history.stamp(tx) }
+  db.sprays.put((block_id, id), Private(block_id, spray.with_standing(:queried(remark))))
 }
 
 // The other steps can each follow only one mark. This can follow three, so it asks which was seen.
@@ -60,10 +60,10 @@ export mutation strike_out(
   }
 
   access.permit(user, :manage)
-  var spray = counted_spray(db, user, block_id, id)
+  spray = counted_spray(db, user, block_id, id)
   seen.check_unchanged(sprays.mark_of(spray.standing))
-  spray.standing = :struck_out(Remark { reason, stamp: history.stamp(tx) })
-  db.sprays.put((block_id, id), Private(block_id, spray))
+  remark = Remark { reason, stamp: history.stamp(tx) }
+  db.sprays.put((block_id, id), Private(block_id, spray.with_standing(:struck_out(remark))))
 }
 
 export mutation uphold(
@@ -75,13 +75,13 @@ export mutation uphold(
   reason: Reason,
 ) {
   access.permit(user, :manage)
-  var spray = counted_spray(db, user, block_id, id)
+  spray = counted_spray(db, user, block_id, id)
   if spray.standing is not :queried(_) {
     fail calls.invalid("That spray isn't waiting for a decision.")
   }
 
-  spray.standing = :upheld(Remark { reason, stamp: history.stamp(tx) })
-  db.sprays.put((block_id, id), Private(block_id, spray))
+  remark = Remark { reason, stamp: history.stamp(tx) }
+  db.sprays.put((block_id, id), Private(block_id, spray.with_standing(:upheld(remark))))
 }
 
 fn counted_spray(db: State, user: User, block_id: Str, id: Str) -> Spray {

@@ -25,8 +25,11 @@ test "a mistaken spray holds its pallets until the officer strikes it out"
     office = firm.officer.open_tab("/holds")
     office.click("Copper on Riverbend · North on 15 Feb 2027")
     give_reason(office, "Strike out", "The GPS log agrees.")
-    expect office.texts(css(".diary .two-lines"))
-      == ["Copper Struck out Compliance, 1 Mar 2027: “The GPS log agrees.”"]
+    expect office.texts(css(".diary .two-lines > *")) == [
+      "Copper Struck out",
+      "Reported as a mistake by gina, 1 Mar 2027 at 10:00 PM: “It was South.”",
+      "Struck out by Compliance, 1 Mar 2027 at 10:00 PM: “The GPS log agrees.”",
+    ]
     expect status_of(firm, id) is :cleared
     expect firm.officer.send(Server.spray_review.waiting()).is_empty()
   })
@@ -129,8 +132,8 @@ test "a step in a diary is saved just when the spray stands as it was shown"
     tab.type("For the record", "From the screen.")
     advance(firm, latest)
     tab.click(css("dialog .primary"))
-    remark = firm.gina.send(Server.sprays.diary(firm.north))[0].remark
-    expect (remark?.text == "From the screen.") == (latest == shown)
+    remarks = firm.gina.send(Server.sprays.diary(firm.north))[0].remarks
+    expect remarks.any(it => it.line.text == "From the screen.") == (latest == shown)
   })
 }
 

@@ -11,7 +11,7 @@ import ./calendar
 import ./facts
 import ./history
 import ./holds
-import ./records { Note, Remark, Spray, Stamp, Standing }
+import ./records { Note, Spray, Stamp, Standing }
 import ./rules
 import ./state { State }
 
@@ -35,7 +35,12 @@ pub table mark_of(standing: Standing) -> Mark {
   :struck_out(_) => :struck_out
 }
 
-// `logged` has the grower's note as its text.
+// A remark, and the mark that it gave its spray.
+pub data RemarkRow { mark: Mark, line: history.Line }
+
+pub RemarkRow is fields.Fields
+
+// `logged` has the grower's note as its text. The oldest remark comes first.
 pub data SprayRow {
   key id: Text,
   block_id: Text,
@@ -43,7 +48,7 @@ pub data SprayRow {
   sprayed_on: Date,
   logged: history.Line,
   mark: Mark,
-  remark: history.Line?,
+  remarks: List<RemarkRow>,
 }
 
 pub SprayRow is fields.Fields
@@ -53,11 +58,6 @@ export query diary(user: User, db: State, block_id: Text) -> List<SprayRow> {
 }
 
 fn row_for(db: State, block_id: Str, spray: Spray) -> SprayRow {
-  remark: Remark? = match spray.standing {
-    :logged => none
-    :queried(why) | :upheld(why) | :struck_out(why) => why
-  }
-
   SprayRow {
     id: spray.id,
     block_id,
@@ -65,7 +65,17 @@ fn row_for(db: State, block_id: Str, spray: Spray) -> SprayRow {
     sprayed_on: spray.sprayed_on,
     logged: history.line(db, spray.note, spray.logged),
     mark: mark_of(spray.standing),
-    remark: remark.map(why => history.line(db, why.reason, why.stamp)),
+    remarks: spray.remarks().filter_map(standing => remark_row(db, standing)),
+  }
+}
+
+fn remark_row(db: State, standing: Standing) -> RemarkRow? {
+  match standing {
+    :logged => none
+    :queried(why) | :upheld(why) | :struck_out(why) => RemarkRow {
+      mark: mark_of(standing),
+      line: history.line(db, why.reason, why.stamp),
+    }
   }
 }
 

@@ -156,10 +156,11 @@ fn standing_for(mark: Mark, remark: Remark) -> Standing {
 fn who_may_mark(was: Mark, mark: Mark, remark_of: fn(Role) -> Remark) -> List<Role> {
   spray = copper_spray("old", :grower)
   earlier = Remark { ..remark_by(:officer), reason: "An earlier remark." }
+  marked = spray.with_standing(standing_for(was, earlier))
   var before = sample_state()
-  put_spray(edit before, "own", Spray { ..spray, standing: standing_for(was, earlier) })
+  put_spray(edit before, "own", marked)
   who_may_from(before, (db, role) => {
-    put_spray(edit db, "own", Spray { ..spray, standing: standing_for(mark, remark_of(role)) })
+    put_spray(edit db, "own", marked.with_standing(standing_for(mark, remark_of(role))))
   })
 }
 
@@ -180,6 +181,34 @@ test "a remark on a spray can't be put under another name, or backdated" {
   expect who_may_mark(was, mark, _ => remark_by(:packer)) == []
   expect who_may_mark(was, mark, role => Remark { ..remark_by(role), stamp: backdated_stamp(role) })
     == []
+}
+
+test "no remark on a spray is changed or removed, and none is slipped in" {
+  (report, decision) = (Standing.queried(remark_by(:grower)), Standing.upheld(remark_by(:officer)))
+  reworded = Standing.queried(Remark { ..remark_by(:grower), reason: "Other words." })
+  upheld = copper_spray("old", :grower).with_standing(report).with_standing(decision)
+  struck_out = upheld.with_standing(:struck_out(remark_by(:officer)))
+  var before = sample_state()
+  put_spray(edit before, "own", upheld)
+  expect who_may_from(before, (db, _) => put_spray(edit db, "own", struck_out)) == [:officer]
+
+  forgeries: List<List<Standing>> = [
+    [],
+    [decision],
+    [decision, report],
+    [reworded, decision],
+    [report, decision, report],
+  ]
+  for earlier_remarks in forgeries {
+    for spray in [copy upheld, copy struck_out] {
+      forged = Spray { ..spray, earlier_remarks }
+      expect who_may_from(before, (db, _) => put_spray(edit db, "own", forged)) == []
+    }
+  }
+
+  expect who_may((db, role) => {
+    put_spray(edit db, "own", Spray { ..copper_spray("new", role), earlier_remarks: [report] })
+  }) == []
 }
 
 test "a spray can't be logged as already queried or decided" {

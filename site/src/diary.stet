@@ -5,7 +5,7 @@ import ../../share/dates
 import ../../src/account { Me }
 import ../../src/records { Reason }
 import ../../src/spray_review
-import ../../src/sprays { SprayRow }
+import ../../src/sprays { Mark, SprayRow }
 import ./parts { ReasonDialog }
 
 table Step   | title: Str         | effect: Str {
@@ -59,6 +59,13 @@ pub view Diary(rows: List<SprayRow>, me: Me) {
   }
 }
 
+table kind(mark: Mark) -> Str {
+  :logged     => "Logged"
+  :queried    => "Reported as a mistake"
+  :upheld     => "Let stand"
+  :struck_out => "Struck out"
+}
+
 view Product(spray: SprayRow) {
   <div class="two-lines">
     <div class="row tight">
@@ -75,8 +82,11 @@ view Product(spray: SprayRow) {
       }
     </div>
     if not spray.logged.text.is_blank() { <small>{spray.logged.text}</small> }
-    if spray.remark is some(remark) {
-      <small>"{remark.author}, {parts.day_of(remark.at)}: “{remark.text}”"</small>
+    for i, remark in spray.remarks key i {
+      line = remark.line
+      <small>
+        "{kind(remark.mark)} by {line.author}, {parts.day_and_time(line.at)}: “{line.text}”"
+      </small>
     }
   </div>
 }
