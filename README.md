@@ -36,6 +36,7 @@ Open http://127.0.0.1:8080 and sign in with those, as the first compliance offic
 - A pallet that its page shows as cleared can be shipped from that page, if nothing has changed since. One in store can be redirected to any open market, unless the screen is out of date.
 - A pallet that's accepted is saved with just the pickings that were entered. A spray that's accepted is saved on every block named, with its product and date. That valid ones are accepted is only tested.
 - A spray that's a year old is accepted only if that very date was confirmed. Any day up to today counts as a year old if it's typed with an earlier year's number. That no later date does is only tested.
+- Adding or editing a block never gives it to a disabled grower who didn't have it.
 - A strike-out changes no spray but the one named, and only if that stands as the officer saw it.
 - A follow-up replaces any earlier one with just the sprays and waits that the officer's page sent back, and only if those are the ones against the pallet at that moment. A correction ends it. A shipped pallet can't be cancelled until it's returned to store.
 
@@ -53,6 +54,7 @@ The proofs stop at the server's reply, and cover requests that don't panic. They
 - How the screens, the spreadsheet and the emails show the answers, including blocks' titles, people's names and the spray that's given as the reason for a picking day.
 - That a wait, a block or a correction is saved as it was entered, and that reporting or upholding a spray lands on that spray. Random seasons play every kind of step on sprays and pallets, by every role, and compare what the packer and each grower are sent with a plain model.
 - That the forms send the blocks, the market and the waits that they show, and that the spray form asks about the year, and again if the date changes.
+- That a disabled grower's blocks can still be edited, and that the officer's hold list warns of each.
 - That a spray over two years old is refused, as are a spray that's logged twice and a name that reads the same as another market's, product's or block's.
 - That a grower learns nothing else about a neighbor's blocks or sprays, from any reply or refusal, and that each role is refused the routes that aren't theirs.
 - That generated requests get no 500. That the longest requests are answered promptly, and the hold list loads when a season's sprays hold every pallet. Stale screens, people acting at once, lost replies, crashes and restarts.

@@ -113,8 +113,8 @@ const not_for_growers = """
   /_calls/people/* /_calls/account/rename /_calls/waits/add /_calls/waits/update
   /_calls/spray_review/waiting /_calls/spray_review/strike_out /_calls/spray_review/uphold
   /_calls/sample/* /_calls/corrections/* /_calls/blocks/add /_calls/blocks/update
-  /_calls/blocks/growers /_calls/packing/* /_calls/pallets/* /_calls/pallet_list/*
-  /_calls/dispatch/*
+  /_calls/blocks/growers /_calls/blocks/unattended /_calls/packing/* /_calls/pallets/*
+  /_calls/pallet_list/* /_calls/dispatch/*
   """
 
 // A market belongs to no grower, so it's added once for both.

@@ -38,8 +38,26 @@ export query growers(_staff: Staff) -> List<Choice> {
     .filter(member => member.role == Role.grower.rank)
     .map(member => Choice {
       id: member.id,
-      name: "{account.name_of(database.state(), member.id)} ({member.name})",
+      name: "{account.name_of(database.state(), member.id)} ({member.name}){if member.disabled { ", disabled" } else { "" }}",
     })
+}
+
+// A block whose grower is disabled, so that nobody is logging its sprays.
+pub data Unattended { key id: Text, title: Text, grower: Text }
+
+export query unattended(_staff: Staff) -> List<Unattended> {
+  db = database.state()
+  var found = List<Unattended>()
+  for id, block in db.blocks.all().to_map() {
+    if database.members().get(block.grower_id)?.disabled != true { continue }
+    found.push(Unattended {
+      id,
+      title: block.title(),
+      grower: account.name_of(db, block.grower_id),
+    })
+  }
+
+  found.sorted_by(it => it.title[..])
 }
 
 export mutation add(user: User, edit db: State, edit tx: Tx, details: Details) -> Text {
@@ -63,9 +81,21 @@ export mutation update(
 }
 
 fn save(edit db: State, tx: Tx, id: Str, details: Details) {
+  // A disabled grower can keep a block, but isn't given one.
+  claim if succeeds {
+    db.blocks.row(id) is some(saved)
+      and (tx.members.get(saved.grower_id)?.disabled == false
+        or (old db).blocks.row(id)?.grower_id == saved.grower_id)
+  }
+
   grower_id = details.grower_id else fail calls.invalid("Choose a grower.", field: "grower_id")
-  if tx.members.get(grower_id)?.role != Role.grower.rank {
+  grower = tx.members.get(grower_id)
+  if grower?.role != Role.grower.rank {
     fail calls.invalid("That person isn't a grower.", field: "grower_id")
+  }
+
+  if grower?.disabled == true and db.blocks.get(id)?.grower_id != grower_id {
+    fail calls.invalid("That grower is disabled, and can't be given a block.", field: "grower_id")
   }
 
   block = Block {

@@ -1,8 +1,11 @@
+import tasks
 import test_tabs { css }
-import server/scenarios
+import server/scenarios { becomes_true }
 import ./account { signed_in }
+import ./dispatch { status_of }
 import ./exporter { hayward, set_up }
 import ./main { play }
+import ./packing { recording }
 import ./people { invited }
 import ./picking
 
@@ -80,5 +83,86 @@ test "a block can't be added again with a no-break space after its orchard" with
     pasted = hayward("Riverbend\u{a0}", "North", firm.gina_id)
     expect firm.officer.send(Server.blocks.add(pasted)) fails e
       and e.message == "That orchard already has a block with this name."
+  })
+}
+
+test "a disabled grower isn't given a block, but theirs can still be edited"
+    with scenarios, test_tabs {
+  play(() => {
+    firm = set_up()
+    firm.officer.send(Server.people.set_disabled(firm.hemi_id, true))
+    refusal = "That grower is disabled, and can't be given a block."
+    expect firm.officer.send(Server.blocks.add(hayward("Hilltop", "West", firm.hemi_id))) fails e
+      and e.message == refusal
+
+    tab = firm.officer.open_tab("/blocks/{firm.north}")
+    tab.click("Edit block")
+    tab.type("Grown by", "he")
+    tab.click("hemi (hemi@example.com), disabled")
+    tab.click("Save")
+    expect tab.is_visible(refusal)
+    tab.click("Cancel")
+    expect tab.is_visible("Hayward, grown by gina")
+
+    tab.visit("/blocks/{firm.east}")
+    tab.click("Edit block")
+    tab.type("Kiwifruit variety", "Gold")
+    tab.click("Save")
+    expect tab.is_visible("Gold, grown by hemi")
+  })
+}
+
+test "only the officer's hold list warns of a disabled grower's blocks, until they have a grower"
+    with scenarios, test_tabs {
+  set_time_limit(3m)
+  is_handed_over = each(true, false)
+  play(() => {
+    firm = set_up()
+    id = firm.pat.send(recording("KP-1", firm.japan, [(firm.east, "2027-02-25")]))
+    office = firm.officer.open_tab("/holds")
+    expect office.count(css(".alert")) == 0
+    firm.officer.send(Server.people.set_disabled(firm.hemi_id, true))
+    expect becomes_true(
+      15s,
+      () => office.texts(css(".unattended li")) == ["Hilltop · East, grown by hemi"],
+    )
+    expect office.attribute("Hilltop · East", "href") == "/blocks/{firm.east}"
+    expect status_of(firm, id) is :cleared
+    for i, other in [copy firm.pat, copy firm.gina] {
+      expect other.open_tab("/holds", browser: "other {i}").count(css(".alert")) == 0
+      expect other.send(Server.blocks.unattended()) fails e and e.kind is :forbidden
+    }
+
+    if is_handed_over {
+      change =
+        Edit.of(hayward("Hilltop", "East", firm.hemi_id), hayward("Hilltop", "East", firm.gina_id))
+      _ = firm.officer.send(Server.blocks.update(firm.east, change))
+    } else {
+      firm.officer.send(Server.people.set_disabled(firm.hemi_id, false))
+    }
+
+    expect becomes_true(15s, () => office.count(css(".alert")) == 0)
+  })
+}
+
+test "if a handover races its grower's disabling, each block that they have is warned of"
+    with scenarios {
+  play(() => {
+    firm = set_up()
+    change =
+      Edit.of(hayward("Hilltop", "East", firm.hemi_id), hayward("Hilltop", "East", firm.gina_id))
+    simulate(only: [], () => {
+      replies = tasks.map_index(2, i => {
+        if i == 0 {
+          firm.officer.post_call(Server.blocks.update(firm.east, change))
+        } else {
+          firm.officer.post_call(Server.people.set_disabled(firm.gina_id, true))
+        }
+      })
+
+      hers: List<Text> = ["Hilltop · East", "Riverbend · North", "Riverbend · South"]
+      expect firm.officer.send(Server.blocks.unattended()).map(it => copy it.title)
+        == if replies[0].status() == 200 { hers[..] } else { hers[1..] }
+    })
   })
 }

@@ -1,13 +1,27 @@
 // What's waiting for the compliance officer, apart from the holds themselves.
+import ../../src/blocks
 import ../../src/spray_review
 import ../../src/waits
 
 pub view Attention() {
+  live unattended = Server.blocks.unattended()
   live queried = Server.spray_review.waiting()
   live all = Server.waits.whole_table()
   live blanks =
     @all?.products.sum(product => product.sheet.waits.count(wait => wait.days is none)) else 0
 
+  if @unattended is some(unattended) and not unattended.is_empty() {
+    <div class="alert warning unattended">
+      <div class="stack tight">
+        <span>"A disabled grower can't log sprays. Hand these blocks to someone who can:"</span>
+        <ul>
+          for block in unattended {
+            <li><a href="/blocks/{block.id}">{block.title}</a> ", grown by {block.grower}"</li>
+          }
+        </ul>
+      </div>
+    </div>
+  }
   for spray in @queried else [] {
     <p class="alert">
       <span>
