@@ -18,6 +18,7 @@ main > .alert { max-width: none }
 .two-lines { display: grid; padding-block: .25rem }
 .two-lines > a { font-weight: 600 }
 .two-lines > small { color: var(--muted-foreground); font-weight: 400 }
+.diary .two-lines { gap: .25rem }
 .has-tip { position: relative; z-index: 1 } /* This lifts it above the link that covers its row. */
 
 /* Pallets */
