@@ -35,7 +35,7 @@ Open http://127.0.0.1:8080 and sign in with those, as the first compliance offic
 **Of what a request does:**
 - A pallet that its page shows as cleared can be shipped from that page, if nothing has changed since. One in store can be redirected to any open market, unless the screen is out of date.
 - A pallet that's accepted is saved with just the pickings that were entered. A spray that's accepted is saved on every block named, with its product and date. That valid ones are accepted is only tested.
-- A spray that's a year old is accepted only if that very date was confirmed. Any day up to today counts as a year old if it's typed with an earlier year's number. That no later date does is only tested.
+- A spray that's a year old is accepted only if that very date was confirmed. Any day up to today counts as a year old if it's typed with an earlier year's number. That a more recent date isn't questioned is only tested.
 - Adding or editing a block never gives it to a disabled grower who didn't have it.
 - A strike-out changes no spray but the one named, and only if that stands as the officer saw it.
 - A follow-up replaces any earlier one with just the sprays and waits that the officer's page sent back, and only if those are the ones against the pallet at that moment. A correction ends it. A shipped pallet can't be cancelled until it's returned to store.

@@ -61,6 +61,8 @@ export query unattended(_staff: Staff) -> List<Unattended> {
 }
 
 export mutation add(user: User, edit db: State, edit tx: Tx, details: Details) -> Text {
+  claim if succeeds { is_fairly_given(old db, db, old tx, result) }
+
   access.permit(user, :manage)
   id = tx.new_id()
   save(edit db, tx, id, details)
@@ -74,20 +76,22 @@ export mutation update(
   id: Text,
   change: Edit<Details>,
 ) -> Details {
+  claim if succeeds { is_fairly_given(old db, db, old tx, id) }
+
   access.permit(user, :manage)
   details = change.over(details_of(access.block(db, user, id)))
   save(edit db, tx, id, details)
   details
 }
 
-fn save(edit db: State, tx: Tx, id: Str, details: Details) {
-  // A disabled grower can keep a block, but isn't given one.
-  claim if succeeds {
-    db.blocks.row(id) is some(saved)
-      and (tx.members.get(saved.grower_id)?.disabled == false
-        or (old db).blocks.row(id)?.grower_id == saved.grower_id)
-  }
+// A disabled grower can keep a block, but isn't given one.
+spec fn is_fairly_given(before: State, after: State, tx: Tx, id: Text) -> Bool {
+  block = after.blocks.row(id) else return false
+  tx.members.get(block.grower_id)?.disabled == false
+    or before.blocks.row(id)?.grower_id == block.grower_id
+}
 
+fn save(edit db: State, tx: Tx, id: Str, details: Details) {
   grower_id = details.grower_id else fail calls.invalid("Choose a grower.", field: "grower_id")
   grower = tx.members.get(grower_id)
   if grower?.role != Role.grower.rank {
