@@ -11,7 +11,7 @@ import ./dispatch
 import ./exporter { hayward }
 import ./main { play }
 import ./packing { contents_of, recording }
-import ./pallets { Position }
+import ./pallets { Position, Risk }
 import ./people { invited }
 import ./records { Label }
 import ./sprays { spraying }
@@ -45,6 +45,14 @@ fn set_up_orchard(name: Str) -> Customer {
   block = officer.send(Server.blocks.add(hayward(name, "North", grower_id)))
   product = officer.send(Server.waits.add(:product, name))
   near = officer.send(Server.waits.add(:market, "Near {name}"))
+
+  // This is the shortest way to a follow-up, so a replay can get one saved.
+  early_label = Label.of("{name}-3") else panic("a name is all letters")
+  early = officer.send(recording(early_label, near, [(block, "2027-02-28")]))
+  officer.send(Server.dispatch.ship(seen_by(officer, early)))
+  _ = officer.send(spraying(block, product, "2027-02-27"))
+  officer.send(Server.corrections.follow_up(risk_seen_by(officer, early), "Recalled."))
+
   far = officer.send(Server.waits.add(:market, "Far {name}"))
   set_wait(officer, far, product, 14)
 
@@ -63,8 +71,7 @@ fn set_up_orchard(name: Str) -> Customer {
   packer.send(Server.dispatch.redirect(seen_by(packer, id), far))
   packer.send(Server.dispatch.ship(seen_by(packer, id)))
   _ = grower.send(spraying(block, product, "2027-02-20"))
-  risk = Seen.of(officer.send(Server.pallets.one(id)).risk)
-  officer.send(Server.corrections.follow_up(risk, "Recalled."))
+  officer.send(Server.corrections.follow_up(risk_seen_by(officer, id), "Recalled."))
   officer.send(Server.corrections.decide(seen_by(officer, id), :return_to_store, "It came back."))
 
   Customer { people: [officer, packer, grower] }
@@ -72,4 +79,8 @@ fn set_up_orchard(name: Str) -> Customer {
 
 fn seen_by(client: TestClient, id: Str) -> Seen<Position> {
   Seen.of(client.send(Server.pallets.one(id)).position)
+}
+
+fn risk_seen_by(client: TestClient, id: Str) -> Seen<Risk> {
+  Seen.of(client.send(Server.pallets.one(id)).risk)
 }
