@@ -9,8 +9,8 @@ None.
 | | Sees | Does |
 |-|-|-|
 | A grower | The waits, their own blocks and sprays, and the pallets that those sprays hold | Logs sprays on their own blocks, and reports a mistake in one |
-| A packer | The waits, and every block, spray and pallet | Records, redirects and ships pallets |
-| A compliance officer | Everything | All of that. Also enters markets, products, waits and blocks, corrects records, and invites people |
+| A packer | The waits, and every block, spray, pallet, consignment and statement | Records, redirects and ships pallets. Opens, edits, loads and unloads a consignment, and records its departure |
+| A compliance officer | Everything | All of that. Also enters markets, products, waits and blocks, corrects records, acts on a consignment that has departed, and invites people |
 | Anyone else | The sign-in form | Nothing |
 
 ### Clearance
@@ -22,18 +22,25 @@ None.
 - A packer can't change a pallet's label or fruit once it's recorded, cancel it, follow it up, or record its label again. Nor can they change one that's shipped or cancelled.
 - Only the officer changes markets, products, waits and blocks.
 
+### Consignments
+- A pallet is in one consignment at most, and is headed for its market. It's in store until the consignment departs, and shipped from then on.
+- A consignment departs or is diverted whole, and only when it has pallets and every one is cleared for that market.
+- After departure nothing is loaded or unloaded, and only an officer acts on it. A pallet leaves it only by being returned to store.
+- What a statement says never changes, and it's never shown as valid while a pallet on it isn't cleared.
+- Growers learn nothing about consignments.
+
 ### Records
 - A grower logs sprays only on their own blocks, and can't see another grower's blocks or sprays.
 - A spray is never edited or removed. Only the officer can strike one out, and has to say why. Nobody can undo that.
 - No remark on a spray is ever changed or removed.
 - A spray or a picking that's typed a year too early is never accepted unquestioned.
 - A spray, a remark on one and a new pallet each carry the account of whoever made them, and the time.
-- No market, product, block or pallet is ever removed, and a pallet or a spray names only those that exist.
-- Every change to a pallet or a wait goes in a history that nobody can alter, under the account of whoever made it.
+- No market, product, block, pallet, consignment or statement is ever removed, and a record names only those that exist.
+- Every change to a pallet, a consignment or a wait goes in a history that nobody can alter, under the account of whoever made it.
 
 ## Other rules
 - Nobody joins without an officer's invitation, and only officers can change their own names.
-- Records show each account's present name, and two people may have the same one.
+- Records show each account's present name, and two people may have the same one. A statement keeps the name that its issuer had.
 - Dates follow New Zealand's calendar.
 - With a 14-day wait, a spray on the 1st allows picking from the 15th. A spray on the day of picking is taken to have come first.
 - A market that has no wait for a product is closed to all fruit picked on or after a spray of it, however old, until the officer enters one. A blank never means 0.
@@ -56,7 +63,23 @@ None.
 - A shipped pallet that's no longer cleared is "at risk". It stays on the hold list until the officer records a follow-up, and comes back if another spray counts against it or it's corrected.
 - A follow-up covers each spray only up to the wait that the officer saw. The pallet is at risk again while any spray against it has a longer wait for its market, and a wait that isn't set is longer than any number. If the wait goes back, the follow-up stands again. A new follow-up replaces the old one.
 - A follow-up is refused if the sprays against the pallet, or their waits for its market, have changed since the officer's page showed them.
-- The officer can correct a pallet's label or fruit, cancel it, or return it to store, each with a reason. A corrected picking can't be later than the day that the pallet was recorded. A cancelled pallet keeps its label.
-- When a newly logged spray holds any pallet, every officer gets an email. A changed wait sends none.
+- The officer can correct a pallet's label or fruit, cancel it unless it's in a consignment, or return it to store, each with a reason. A corrected picking can't be later than the day that the pallet was recorded. A cancelled pallet keeps its label.
+- When a newly logged spray holds any pallet, every officer gets an email, which names each pallet's consignment. A changed wait sends none.
 - A search of the pallets has up to 500 bytes, and a filter up to 15,000.
 - The sample can only be loaded into an empty board, and can't be removed.
+
+### Consignments
+- A reference follows the rules for labels, and is unique among consignments. It may be the same as a pallet's label. A buyer and a vessel are names, of up to 60 characters. An arrival date may be any date.
+- Until departure all five details can be edited, the market only while the consignment is empty. Afterwards an officer can edit the buyer, vessel and arrival date.
+- A consignment has up to 500 pallets. One can be loaded if it's in store, in no consignment, and cleared for this one's market. Loading redirects it there, and unloading doesn't undo that.
+- Several pallets are loaded or unloaded all or none, and one that's named twice counts once. A refusal names each that can't, and why. For one that isn't cleared, it gives one spray and counts the others.
+- A pallet in a consignment can't be shipped, redirected or cancelled by itself. It can be corrected, go on hold, and be followed up by itself.
+- Departure and each diversion issue a statement, and an officer can issue a fresh one if there are pallets and all are cleared. They're numbered from 1 in each consignment, and give the names, labels and dates as they read then.
+- A statement is valid only while it's the latest, and each pallet on it is still in the consignment, uncorrected since, and cleared. Otherwise it's marked "Not valid" with the reason, also in print. A follow-up doesn't make it valid, and nor does correcting a pallet back.
+- Editing the buyer or the vessel issues no statement, and leaves the latest one valid with the old names. A valid one says when it was last checked, since a printout can't change.
+- Following up a consignment follows up each pallet that's at risk, with one reason, and is refused if none is.
+- A diversion is to another market, up to and including the arrival date that the consignment had. Its pallets stay shipped, and lose their follow-ups.
+- A departure, diversion, follow-up or fresh statement is refused if the consignment or one of its pallets has changed since the page showed it, or if other sprays now count against the load. A follow-up is also refused if the wait for one of those has changed.
+- A consignment's history has every change to it, and to a pallet while that's in it. A pallet's history has those that load, unload, ship, divert, follow up or return it.
+- No market is shown as open to an empty consignment.
+- Packers and officers see a pallet's consignment, vessel and arrival date on its page, on the hold list and in its download. The list of pallets gives the reference.
