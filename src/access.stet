@@ -4,7 +4,7 @@ import server/backend { User }
 import server/private_rows { Private, Reader }
 import ../share/roles { Role }
 import ./facts
-import ./records { Block, Pallet, Spray }
+import ./records { Block, Consignment, Pallet, Spray }
 import ./state { State }
 
 // To manage is to set the waits, keep the list of blocks, and correct what others have recorded.
@@ -87,4 +87,11 @@ fn open(stored: Private<Spray>, allowed_reader: Reader) -> Spray {
 pub fn pallet(db: State, user: User, id: Str) -> Pallet {
   permit(user, :pack)
   db.pallets.get(id) else fail calls.not_found("There's no such pallet.")
+}
+
+// ## Consignments
+
+pub fn consignment(db: State, user: User, id: Str) -> Consignment {
+  permit(user, :pack)
+  db.consignments.get(id) else fail calls.not_found("There's no such consignment.")
 }

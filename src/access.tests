@@ -106,7 +106,8 @@ const not_for_packers = """
   /_calls/* except /_calls/account/me /_calls/account/sign_in /_calls/account/change_password
   /_calls/reset/* /_calls/session /_calls/sign_out /_calls/waits/whole_table /_calls/waits/changes
   /_calls/blocks/choices /_calls/picking/* /_calls/sprays/diary /_calls/packing/* /_calls/pallets/*
-  /_calls/pallet_list/* /_calls/dispatch/* /_calls/holds/*
+  /_calls/pallet_list/* /_calls/dispatch/* /_calls/holds/* /_calls/booking/*
+  /_calls/consignments/*
   """
 
 const not_for_growers = """
@@ -114,7 +115,7 @@ const not_for_growers = """
   /_calls/spray_review/waiting /_calls/spray_review/strike_out /_calls/spray_review/uphold
   /_calls/sample/* /_calls/corrections/* /_calls/blocks/add /_calls/blocks/update
   /_calls/blocks/growers /_calls/blocks/unattended /_calls/packing/* /_calls/pallets/*
-  /_calls/pallet_list/* /_calls/dispatch/*
+  /_calls/pallet_list/* /_calls/dispatch/* /_calls/booking/* /_calls/consignments/*
   """
 
 // A market belongs to no grower, so it's added once for both.

@@ -108,3 +108,12 @@ pub data Pallet {
 
 // That field had sprays' ids but no waits, so nothing says how much its follow-ups covered.
 pub Pallet is store.Row { removed = ["followed_up"] }
+
+// A load of pallets that leaves for one market on one vessel.
+pub data Consignment {
+  reference: Label,
+  market_id: Text,
+  buyer: Name,
+  vessel: Name,
+  arrives_on: Date,
+}

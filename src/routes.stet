@@ -5,6 +5,8 @@ import ./account
 import ./account_mail
 import ./alerts
 import ./blocks
+import ./booking
+import ./consignments
 import ./corrections
 import ./dispatch
 import ./holds
@@ -31,6 +33,8 @@ pub fn config() -> http.Config {
 pub fn add(edit router: backend.Router) {
   account.add_routes(edit router)
   blocks.add_routes(edit router)
+  booking.add_routes(edit router)
+  consignments.add_routes(edit router)
   corrections.add_routes(edit router)
   dispatch.add_routes(edit router)
   holds.add_routes(edit router)

@@ -7,7 +7,7 @@ import server/store
 import ../share/dates
 import ../share/roles { Role }
 import ./calendar
-import ./records { Block, Entry, Market, Name, Pallet, Product, Spray, Stamp }
+import ./records { Block, Consignment, Entry, Market, Name, Pallet, Product, Spray, Stamp }
 import ./rules
 
 pub type State {
@@ -18,11 +18,15 @@ pub type State {
   pub blocks: store.Table<Text, Block> = store.Table(),                                   // by id
   pub pallets: store.Table<Text, Pallet, store.InMemory, PalletIndexes> = store.Table(),  // by id
 
+  // By id.
+  pub consignments: store.Table<Text, Consignment, store.InMemory, ConsignmentIndexes> =
+    store.Table(),
+
   // By block id and id. A spray's owner is its block, so a diary follows a block that changes
   // hands.
   pub sprays: store.Table<(Text, Text), Private<Spray>> = store.Table(),
 
-  // By subject and id. A subject is a pallet's id, or `waits_subject`.
+  // By subject and id. A subject is a pallet's id, a consignment's, or `waits_subject`.
   pub history: store.Table<(Text, Text), Entry> = store.Table(),
 }
 
@@ -33,6 +37,14 @@ pub data PalletIndexes { label: store.Index<Text> }
 pub PalletIndexes is store.Indexes<Text, Pallet> {
   fn add_keys(edit self, _id: Text, pallet: Pallet) {
     @label.add_unique(records.label_key(pallet.label))
+  }
+}
+
+pub data ConsignmentIndexes { reference: store.Index<Text> }
+
+pub ConsignmentIndexes is store.Indexes<Text, Consignment> {
+  fn add_keys(edit self, _id: Text, consignment: Consignment) {
+    @reference.add_unique(records.label_key(consignment.reference))
   }
 }
 
@@ -58,7 +70,7 @@ pub State is saved_state.Stored {
   // This runs after every change, and if a rule is broken, nothing is saved. Each `proved require`
   // also shows that no mutation can break its rule.
   fn rules(before: State, after: State, edit tx: saved_state.Tx) {
-    State { names, markets, products, blocks, pallets, sprays, history } = after
+    State { names, markets, products, blocks, pallets, consignments, sprays, history } = after
     is_officer = tx.role >= Role.officer.rank
     stamp = Stamp { user_id: tx.user_id, at: tx.now }
 
@@ -158,6 +170,16 @@ pub State is saved_state.Stored {
       tx.keeps_rule("a pallet is shipped or redirected only where it's cleared", only_cleared)
     proved require kept_holds
 
+    consignments_are_kept = consignments.all_changes(before.consignments, (id, _, new_row) => {
+      new_row is not none and has_new_entry(before, after, id) and tx.role >= Role.packer.rank
+    })
+
+    kept_consignments = tx.keeps_rule(
+      "a packer or an officer changes a consignment, in its history, and nobody removes one",
+      consignments_are_kept,
+    )
+    proved require kept_consignments
+
     nothing_removed = markets.all_changes(before.markets, (_, _, row) => row is not none)
       and products.all_changes(before.products, (_, _, row) => row is not none)
       and blocks.all_changes(before.blocks, (_, _, row) => row is not none)
@@ -193,6 +215,14 @@ pub State is saved_state.Stored {
       checks.keeps_rule("a pallet's market and blocks exist", markets_exist and blocks_exist)
     proved require kept_pallets
 
+    destinations_exist = after.consignments.all_new_values(
+      before.consignments,
+      consignment => consignment.market_id,
+      id => after.markets.has(id),
+    )
+    kept_destinations = checks.keeps_rule("a consignment's market exists", destinations_exist)
+    proved require kept_destinations
+
     sprays_are_filed = after.sprays.all_changes(
       before.sprays,
       (key, old_row, new_row) => rules.is_filed(after, key, old_row, new_row),
@@ -210,6 +240,10 @@ fn has_new_entry(before: State, after: State, subject: Str) -> Bool {
 }
 
 // ## What rows are called
+
+pub fn State.market_name(self, id: Str) -> Name {
+  @markets.get(id)?.name else panic("a market is never removed")
+}
 
 pub fn State.product_name(self, id: Str) -> Text {
   @products.get(id)?.name else panic("a product is never removed")

@@ -53,6 +53,16 @@ fn market_waiting(days: Days) -> Market {
   market
 }
 
+fn consignment_for(market_id: Text) -> Consignment {
+  Consignment {
+    reference: "C-1",
+    market_id,
+    buyer: "Tokyo Fresh",
+    vessel: "Southern Star",
+    arrives_on: date("2027-03-01"),
+  }
+}
+
 fn sample_state() -> State {
   var db = State {}
   db.products.insert("copper", Product { name: "Copper" })
@@ -63,6 +73,7 @@ fn sample_state() -> State {
   db.blocks.insert("other", block_of("neighbor"))
   put_spray(edit db, "own", copper_spray("old", :grower))
   db.pallets.insert("held", held_pallet())
+  db.consignments.insert("load", consignment_for("fiji"))
   note(edit db, "earlier", :packer)
   db
 }
@@ -331,4 +342,27 @@ test "a pallet's fruit isn't a year old on the day it's recorded" {
     db.pallets.put("held", Pallet { ..saved, stage: :shipped })
     note(edit db, "held", role)
   }) == [:packer, :officer]
+}
+
+// ## Consignments
+
+fn put_consignment(edit db: State, id: Str, consignment: Consignment, role: Role) {
+  db.consignments.put(id, consignment)
+  note(edit db, id, role)
+}
+
+test "a packer or an officer changes a consignment, in its history, and nobody removes one" {
+  (id, changed) =
+    (each("load", "new"), Consignment { ..consignment_for("china"), reference: "C-2" })
+  expect who_may((db, role) => put_consignment(edit db, id, changed, role)) == [:packer, :officer]
+  expect who_may((db, _) => db.consignments.put(id, changed)) == []
+  expect who_may((db, role) => {
+    db.consignments.remove("load")
+    note(edit db, "load", role)
+  }) == []
+}
+
+test "a consignment's market exists" {
+  expect who_may((db, role) => put_consignment(edit db, "load", consignment_for("mars"), role))
+    == []
 }

@@ -7,6 +7,8 @@ import ../../src/account
 import ./account_screen
 import ./block_screen
 import ./blocks_screen
+import ./consignment_screen
+import ./consignments_screen
 import ./holds_screen
 import ./layout { Layout, Porch, Shell }
 import ./pallet_form

@@ -45,6 +45,7 @@ pub view Shell(children: view()) in Layout {
         </NavLink>
         if @me.may.has(:pack) {
           <NavLink section="pallets"><Icon name={icons.boxes}/>"Pallets"</NavLink>
+          <NavLink section="consignments"><Icon name={icons.container}/>"Consignments"</NavLink>
         }
         <NavLink section="blocks"><Icon name={icons.sprout}/>"Blocks"</NavLink>
         <NavLink section="waits"><Icon name={icons.hourglass}/>"Waits"</NavLink>

@@ -1,0 +1,63 @@
+// The forms that open a consignment and edit its details.
+import editing { Draft }
+import router
+import ../../src/booking { Booking }
+import ../../src/consignments { ConsignmentPage }
+import ../../src/packing
+import ./parts { DialogButtons, Field, FormDialog }
+
+pub view OpenDialog(on.close) {
+  var draft = Draft<Booking>.blank()
+
+  <FormDialog title="Open a consignment" on.close={on.close()}>
+    <form
+      edits={edit @draft}
+      key={1}
+      on.submit={
+        id = await Server.booking.open(form)
+        router.push("/consignments/{id}")
+      }
+    >
+      <BookingFields details={edit @draft}/>
+      <DialogButtons accept="Open consignment" on.cancel={on.close()}/>
+    </form>
+  </FormDialog>
+}
+
+pub view EditDialog(consignment: ConsignmentPage, on.close) {
+  var draft = Draft.of(consignment.booking)
+
+  <FormDialog title="Edit {consignment.booking.reference}" on.close={on.close()}>
+    <form
+      edits={edit @draft}
+      key={consignment.id}
+      on.submit={
+        await Server.booking.update(consignment.id, form)
+        on.close()
+      }
+    >
+      <BookingFields details={edit @draft}/>
+      <DialogButtons accept="Save" on.cancel={on.close()}/>
+    </form>
+  </FormDialog>
+}
+
+view BookingFields(edit details: Draft<Booking>) {
+  live markets = Server.packing.markets()
+
+  <Field label="Reference" value={edit @details.reference} required autocomplete="off"/>
+  if @markets is some(markets) {
+    <div>
+      <label>
+        "Destination market"
+        <select value={edit @details.market_id} required>
+          <option value="">"Choose…"</option>
+          for market in markets { <option value={market.id}>{market.name}</option> }
+        </select>
+      </label>
+    </div>
+  }
+  <Field label="Buyer's name" value={edit @details.buyer} required/>
+  <Field label="Vessel's name" value={edit @details.vessel} required/>
+  <Field label="Arrival date" type="date" value={edit @details.arrives_on} required/>
+}
