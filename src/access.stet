@@ -91,6 +91,8 @@ pub fn pallet(db: State, user: User, id: Str) -> Pallet {
 
 // ## Consignments
 
+pub fn sees_consignments(user: User) -> Bool { may(roles.with_rank(user.role), :pack) }
+
 pub fn consignment(db: State, user: User, id: Str) -> Consignment {
   permit(user, :pack)
   db.consignments.get(id) else fail calls.not_found("There's no such consignment.")

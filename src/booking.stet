@@ -44,6 +44,10 @@ export mutation update(
   wanted = change.over(before)
   if wanted == before { return before }
 
+  if wanted.market_id != before.market_id and not db.pallets_in(id).is_empty() {
+    fail calls.invalid("Unload its pallets before you change its market.", field: "market_id")
+  }
+
   consignment = checked(db, id, wanted)
   history.add(edit db, edit tx, id, describe_change(db, before, wanted))
   db.consignments.put(id, consignment)

@@ -5,8 +5,8 @@ import ../share/decisions { Decision }
 import ../share/status { Status }
 import ./access
 import ./calendar
+import ./cargo
 import ./facts
-import ./history
 import ./ledger { Ledger }
 import ./packing { Contents }
 import ./pallets { Position, Risk }
@@ -38,7 +38,7 @@ export mutation correct(
   // A follow-up was about the pallet as it was recorded then, so it doesn't carry over.
   corrected = Pallet { ..pallet, label: wanted.label, picks, follow_up: [] }
   text: Text = "Corrected to {corrected.label}, with {packing.describe(db, picks)}: “{reason}”"
-  history.add(edit db, edit tx, id, text)
+  cargo.note_change(edit db, edit tx, id, pallet, text)
   db.pallets.put(id, corrected)
   packing.contents(corrected)
 }
@@ -58,11 +58,13 @@ export mutation decide(
 
   access.permit(user, :manage)
   (id, book) = (seen.value.id, Ledger(db, user))
-  var pallet = access.pallet(db, user, id)
-  seen.check_unchanged(pallets.position(db, book, id, pallet))
-  standing = book.status(pallet)
+  saved = access.pallet(db, user, id)
+  seen.check_unchanged(pallets.position(db, book, id, saved))
+  standing = book.status(saved)
   if not decisions.applies(decision, standing) { fail wrong_status(standing) }
+  if decision is :cancel and cargo.why_not_free(db, saved) is some(why) { fail calls.invalid(why) }
 
+  var pallet = copy saved
   match decision {
     :cancel => pallet.stage = :cancelled
     :return_to_store => {
@@ -71,7 +73,7 @@ export mutation decide(
     }
   }
 
-  history.add(edit db, edit tx, id, "{decision.done}: “{reason}”")
+  cargo.note_change(edit db, edit tx, id, saved, "{decision.done}: “{reason}”")
   db.pallets.put(id, pallet)
 }
 
@@ -99,7 +101,7 @@ export mutation follow_up(
   standing = book.status(pallet)
   if standing is not :at_risk { fail wrong_status(standing) }
 
-  history.add(edit db, edit tx, id, "Followed up: “{reason}”")
+  cargo.note_change(edit db, edit tx, id, pallet, "Followed up: “{reason}”")
   db.pallets.put(id, Pallet { ..pallet, follow_up: risk.waits })
 }
 

@@ -2,6 +2,7 @@
 import calls { Seen }
 import server/backend { Tx, User }
 import ./access
+import ./cargo
 import ./facts
 import ./history
 import ./ledger { Ledger }
@@ -14,6 +15,7 @@ export mutation ship(user: User, edit db: State, edit tx: Tx, seen: Seen<Positio
   spec was = (old db).pallets.row(seen.value.id)
   spec is_ready = facts.is_staff(user)
     and was is some(saved)
+    and saved.consignment_id is none
     and facts.status(old db, user, saved) is some(:cleared)
   claim if succeeds {
     is_ready
@@ -21,7 +23,8 @@ export mutation ship(user: User, edit db: State, edit tx: Tx, seen: Seen<Positio
       and db.pallets.row(seen.value.id) == Pallet { ..saved, stage: :shipped }
   }
 
-  // A pallet that's shown as cleared can be shipped, unless it has changed since it was shown.
+  // A pallet that's shown as cleared and in no consignment can be shipped, unless it has changed
+  // since it was shown.
   claim if is_ready
       and seen.value.spray_ids.is_empty()
       and seen.value.revision == (old db).history.count_in(:under(seen.value.id)) {
@@ -29,7 +32,7 @@ export mutation ship(user: User, edit db: State, edit tx: Tx, seen: Seen<Positio
   }
 
   id = seen.value.id
-  pallet = pallet_in_store(db, user, id)
+  pallet = free_pallet(db, user, id)
   book = Ledger(db, user)
   if not rules.is_cleared(db, pallet) { fail calls.invalid(why_not_cleared(db, book, pallet)) }
   seen.check_unchanged(pallets.position(db, book, id, pallet))
@@ -48,6 +51,7 @@ export mutation redirect(
   spec was = (old db).pallets.row(seen.value.id)
   spec is_open = facts.is_staff(user)
     and was is some(saved)
+    and saved.consignment_id is none
     and facts.status(old db, user, Pallet { ..saved, market_id }) is some(:cleared)
   claim if succeeds {
     is_open
@@ -61,7 +65,7 @@ export mutation redirect(
   }
 
   id = seen.value.id
-  pallet = pallet_in_store(db, user, id)
+  pallet = free_pallet(db, user, id)
   book = Ledger(db, user)
   market = db.markets.get(market_id) else fail calls.invalid("Choose a market.")
   redirected = Pallet { ..pallet, market_id }
@@ -82,13 +86,10 @@ export mutation redirect(
   db.pallets.put(id, redirected)
 }
 
-fn pallet_in_store(db: State, user: User, id: Str) -> Pallet {
+fn free_pallet(db: State, user: User, id: Str) -> Pallet {
   pallet = access.pallet(db, user, id)
-  match pallet.stage {
-    :in_store => pallet
-    :shipped => fail calls.invalid("{pallet.label} has already shipped.")
-    :cancelled => fail calls.invalid("{pallet.label} has been cancelled.")
-  }
+  if cargo.why_not_free(db, pallet) is some(reason) { fail calls.invalid(reason) }
+  pallet
 }
 
 fn why_not_cleared(db: State, book: Ledger, pallet: Pallet) -> Text {

@@ -7,6 +7,7 @@ import ../share/roles { Role }
 import ../share/status { Status }
 import ./clearance
 import ./ledger { Finding, Verdict }
+import ./passages { Passage }
 import ./records { Days, Market, Pallet, Pick, Spray, SprayWait }
 import ./state { State }
 
@@ -192,6 +193,35 @@ pub spec fn are_verdicts(db: State, user: User, verdicts: [Verdict], picks: [Pic
       and verdict.market == market.name
       and explain(db, user, verdict.findings, picks, market)
   }
+}
+
+// ## Consignments
+
+// The list has each of the consignment's pallets as it's saved, with its id, and no others.
+pub spec fn is_cargo(db: State, consignment_id: Text, pallets: [(Text, Pallet)]) -> Bool {
+  misses_none = every id: Text {
+    if db.pallets.row(id) is some(pallet) and pallet.consignment_id == consignment_id {
+      pallets.has((id, pallet))
+    }
+  }
+
+  misses_none and every (id, pallet) in pallets {
+    db.pallets.row(id) == pallet and pallet.consignment_id == consignment_id
+  }
+}
+
+// A grower is told of no consignment, and the others of just the one that the pallet is in.
+pub spec fn is_passage(db: State, user: User, pallet: Pallet, shown: Passage?) -> Bool {
+  if not is_staff(user) { return shown is none }
+  id = pallet.consignment_id else return shown is none
+  shown is some(passage)
+    and db.consignments.row(id) is some(saved)
+    and passage == Passage {
+      id,
+      reference: saved.reference,
+      vessel: saved.vessel,
+      arrives_on: saved.arrives_on,
+    }
 }
 
 // ## Picking

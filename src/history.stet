@@ -26,3 +26,18 @@ pub fn newest_first(db: State, subject: Str) -> List<Line> {
     .values()
     .map(entry => line(db, entry.text, entry.stamp))
 }
+
+// No entry has changed, and each that's new has this stamp.
+pub spec fn only_adds(before: State, after: State, made: Stamp) -> Bool {
+  none_shrinks = every subject: Text { entries(after, subject) >= entries(before, subject) }
+  none_shrinks and every key: (Text, Text) {
+    identical(after.history.row(key), before.history.row(key))
+      or (before.history.row(key) is none and after.history.row(key)?.stamp == made)
+  }
+}
+
+pub spec fn has_grown(before: State, after: State, subject: Text) -> Bool {
+  entries(after, subject) > entries(before, subject)
+}
+
+spec fn entries(db: State, subject: Text) -> Int { db.history.count_in(:under(subject)) }

@@ -79,6 +79,7 @@ pub fn new_pallet(db: State, entered: Contents, market_id: Text, recorded: Stamp
   claim if succeeds {
     rules.keeps_origin(none, result, recorded)
       and result.stage is :in_store
+      and result.consignment_id is none
       and db.markets.has(result.market_id)
       and rules.has_blocks(db, result.picks)
       and rules.are_picked_by(result.picks, calendar.day_of(recorded.at))

@@ -9,6 +9,7 @@ import ./access
 import ./facts
 import ./ledger { Ledger }
 import ./pallets { Position }
+import ./passages { Passage }
 import ./records { Pallet }
 import ./state { State }
 
@@ -23,6 +24,7 @@ pub data PalletRow {
   // These are only worked out for the rows that are sent.
   open_markets: List<Text> = [],
   position: Position? = none,
+  passage: Passage? = none,
 }
 
 pub PalletRow is fields.Fields
@@ -55,6 +57,7 @@ export query page(user: User, db: State, query: Query) -> ServerPage<PalletRow> 
     pallet = access.pallet(db, user, row.id)
     row.open_markets = book.open_markets(pallet)
     row.position = pallets.position(db, book, row.id, pallet)
+    row.passage = passages.of(db, user, pallet)
   }
 
   found
@@ -81,7 +84,7 @@ fn row_for(db: State, book: Ledger, id: Str, pallet: Pallet) -> PalletRow {
   PalletRow {
     id,
     label: pallet.label,
-    blocks: Set.of(pallet.picks.map(pick => db.block_title(pick.block_id))).into_list().join(", "),
+    blocks: db.blocks_in(pallet),
     status: book.status(pallet),
     market: book.destination(pallet).name,
     recorded_at: pallet.recorded.at,

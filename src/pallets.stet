@@ -8,6 +8,7 @@ import ./facts
 import ./history
 import ./ledger { Ledger, Verdict }
 import ./packing { Contents }
+import ./passages { Passage }
 import ./records { Label, Pallet, SprayWait }
 import ./rules
 import ./state { State }
@@ -39,6 +40,7 @@ pub data PalletPage {
   market_id: Text,
   market: Text,
   status: Status,
+  passage: Passage?,
   contents: Contents,
   fruit: List<Fruit>,
   verdicts: List<Verdict>,
@@ -52,6 +54,7 @@ export query one(user: User, db: State, id: Text) -> PalletPage {
       and result.market_id == saved.market_id
       and db.markets.row(saved.market_id)?.name == result.market
       and result.status == facts.status(db, user, saved)
+      and facts.is_passage(db, user, saved, result.passage)
       and facts.are_verdicts(db, user, result.verdicts, saved.picks)
       and facts.are_waits_against(db, user, saved, result.risk.waits)
   }
@@ -74,6 +77,7 @@ export query one(user: User, db: State, id: Text) -> PalletPage {
     market_id: pallet.market_id,
     market: book.destination(pallet).name,
     status: book.status(pallet),
+    passage: passages.of(db, user, pallet),
     contents: packing.contents(pallet),
     fruit: pallet.picks.map(pick => Fruit {
       block_id: pick.block_id,

@@ -104,6 +104,9 @@ pub data Pallet {
 
   // What the officer saw at the latest follow-up since the pallet shipped.
   follow_up: List<SprayWait> = [],
+
+  // A consignment has no list of its pallets, so none can be in two.
+  consignment_id: Text? = none,
 }
 
 // That field had sprays' ids but no waits, so nothing says how much its follow-ups covered.
@@ -116,4 +119,11 @@ pub data Consignment {
   buyer: Name,
   vessel: Name,
   arrives_on: Date,
+}
+
+pub const most_pallets = 500
+
+// Whether a pallet with this market and stage can be in the consignment.
+pub fn Consignment.carries(self, market_id: Str, stage: Stage) -> Bool {
+  market_id == @market_id and stage is :in_store
 }

@@ -10,6 +10,7 @@ import ./consignments
 import ./corrections
 import ./dispatch
 import ./holds
+import ./loading
 import ./packing
 import ./pallet_list
 import ./pallets
@@ -38,6 +39,7 @@ pub fn add(edit router: backend.Router) {
   corrections.add_routes(edit router)
   dispatch.add_routes(edit router)
   holds.add_routes(edit router)
+  loading.add_routes(edit router)
   packing.add_routes(edit router)
   pallet_list.add_routes(edit router)
   pallets.add_routes(edit router)

@@ -5,7 +5,7 @@ import ../share/dates
 import ../share/roles { Role }
 import ./clearance
 import ./facts
-import ./records { Market, Pallet, Pick, Spray, Stamp, Standing }
+import ./records { Consignment, Market, Pallet, Pick, Spray, Stamp, Standing }
 import ./state { State }
 
 pub fn may_write_diary(db: State, block_id: Str, user_id: Str, rank: Int) -> Bool {
@@ -95,17 +95,27 @@ pub fn has_blocks(db: State, picks: [Pick]) -> Bool {
   picks.all(pick => db.blocks.has(pick.block_id))
 }
 
-// A packer records a pallet. While it's in store they can redirect it or ship it, and that's all.
+// A packer records a pallet. While it's in store they can redirect, load, unload or ship it, and
+// that's all.
 pub fn is_packers_work(old_row: Pallet?, new_row: Pallet?) -> Bool {
   pallet = new_row else return false
   was = old_row else return pallet.stage is :in_store
   was.stage is :in_store
     and pallet.stage is not :cancelled
-    and pallet == Pallet { ..was, market_id: pallet.market_id, stage: pallet.stage }
+    and pallet == Pallet {
+      ..was,
+      market_id: pallet.market_id,
+      stage: pallet.stage,
+      consignment_id: pallet.consignment_id,
+    }
 }
 
-// Whether a change ships a pallet, or gives it a new destination.
+// Whether a change ships a pallet, loads it, or gives it a new destination.
 pub fn is_sent_on(old_row: Pallet?, pallet: Pallet) -> Bool {
+  if pallet.consignment_id is not none and pallet.consignment_id != old_row?.consignment_id {
+    return true
+  }
+
   was = old_row else return pallet.stage is :shipped
   pallet.market_id != was.market_id or (pallet.stage is :shipped and was.stage is not :shipped)
 }
@@ -130,4 +140,18 @@ fn is_pick_cleared(db: State, pick: Pick, market: Market) -> Bool {
 fn allows(stored: Private<Spray>, pick: Pick, market: Market) -> Bool {
   stored.read(private_rows.read_as(stored.owner)) is some(spray)
     and not clearance.is_too_soon(spray, market, pick.picked_on)
+}
+
+// ## Consignments
+
+// A consignment that's given a new market leaves none of its pallets behind.
+pub fn takes_its_pallets(
+  db: State,
+  id: Text,
+  old_row: Consignment?,
+  new_row: Consignment?,
+) -> Bool {
+  (some(was), some(consignment)) = (old_row, new_row) else return true
+  was.market_id == consignment.market_id
+    or db.pallets_in(id).all(((_, pallet)) => consignment.carries(pallet.market_id, pallet.stage))
 }

@@ -95,14 +95,14 @@ fn spray_for(ids: Ids, today: Date, row: (Size, Size, Size)) -> NewSpray {
 fn add_pallets(edit db: State, edit tx: Tx, pallets: [NewPallet]) {
   spec stamp = history.stamp(old tx)
   claim if succeeds {
-    only_adds_history(old db, db, stamp) and only_adds_pallets(old db, db, stamp)
+    history.only_adds(old db, db, stamp) and only_adds_pallets(old db, db, stamp)
   }
 
   claim identical(db, State { ..old db, pallets: db.pallets, history: db.history })
 
   for new in pallets {
     invariant history.stamp(tx) == stamp
-    invariant only_adds_history(old db, db, stamp)
+    invariant history.only_adds(old db, db, stamp)
     invariant only_adds_pallets(old db, db, stamp)
 
     var pallet = packing.new_pallet(db, new.contents, new.market_id, history.stamp(tx))
@@ -119,22 +119,12 @@ fn add_pallets(edit db: State, edit tx: Tx, pallets: [NewPallet]) {
   }
 }
 
-spec fn only_adds_history(before: State, after: State, stamp: Stamp) -> Bool {
-  has_grown = every subject: Text { entries(after, subject) >= entries(before, subject) }
-  has_grown and every key: (Text, Text) {
-    identical(after.history.row(key), before.history.row(key))
-      or (before.history.row(key) is none and after.history.row(key)?.stamp == stamp)
-  }
-}
-
-spec fn entries(db: State, subject: Text) -> Int { db.history.count_in(:under(subject)) }
-
 // No pallet has changed, and each that's new follows the store's rules.
 spec fn only_adds_pallets(before: State, after: State, stamp: Stamp) -> Bool {
   every id: Text {
     identical(after.pallets.row(id), before.pallets.row(id))
       or (before.pallets.row(id) is none
-        and entries(after, id) > entries(before, id)
+        and history.has_grown(before, after, id)
         and after.pallets.row(id) is some(pallet)
         and may_add(before, pallet, stamp))
   }
@@ -142,6 +132,7 @@ spec fn only_adds_pallets(before: State, after: State, stamp: Stamp) -> Bool {
 
 spec fn may_add(db: State, pallet: Pallet, stamp: Stamp) -> Bool {
   rules.keeps_origin(none, pallet, stamp)
+    and pallet.consignment_id is none
     and db.markets.has(pallet.market_id)
     and rules.has_blocks(db, pallet.picks)
     and rules.are_picked_by(pallet.picks, calendar.day_of(pallet.recorded.at))

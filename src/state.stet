@@ -7,6 +7,7 @@ import server/store
 import ../share/dates
 import ../share/roles { Role }
 import ./calendar
+import ./facts
 import ./records { Block, Consignment, Entry, Market, Name, Pallet, Product, Spray, Stamp }
 import ./rules
 
@@ -32,11 +33,12 @@ pub type State {
 
 pub State is store.Tables
 
-pub data PalletIndexes { label: store.Index<Text> }
+pub data PalletIndexes { label: store.Index<Text>, consignment: store.Index<Text> }
 
 pub PalletIndexes is store.Indexes<Text, Pallet> {
   fn add_keys(edit self, _id: Text, pallet: Pallet) {
     @label.add_unique(records.label_key(pallet.label))
+    if pallet.consignment_id is some(id) { @consignment.add(id) }
   }
 }
 
@@ -166,8 +168,10 @@ pub State is saved_state.Stored {
       not rules.is_sent_on(old_row, pallet) or rules.is_cleared(after, pallet)
     })
 
-    kept_holds =
-      tx.keeps_rule("a pallet is shipped or redirected only where it's cleared", only_cleared)
+    kept_holds = tx.keeps_rule(
+      "a pallet is shipped, loaded or redirected only where it's cleared",
+      only_cleared,
+    )
     proved require kept_holds
 
     consignments_are_kept = consignments.all_changes(before.consignments, (id, _, new_row) => {
@@ -179,6 +183,29 @@ pub State is saved_state.Stored {
       consignments_are_kept,
     )
     proved require kept_consignments
+
+    loads_are_kept = pallets.all_changes(before.pallets, (_, old_row, new_row) => {
+      [old_row?.consignment_id, new_row?.consignment_id].all(it => {
+        id = it else return true
+        has_new_entry(before, after, id)
+      })
+    })
+
+    kept_loads =
+      tx.keeps_rule("a change to a pallet is in its consignment's history", loads_are_kept)
+    proved require kept_loads
+
+    loads_fit = pallets.all_new_values(
+      before.pallets,
+      pallet => copy pallet.consignment_id,
+      it => {
+        id = it else return true
+        pallets.count_by(index => index.consignment, id) <= records.most_pallets
+      },
+    )
+
+    kept_sizes = tx.keeps_rule("a consignment has up to 500 pallets", loads_fit)
+    proved require kept_sizes
 
     nothing_removed = markets.all_changes(before.markets, (_, _, row) => row is not none)
       and products.all_changes(before.products, (_, _, row) => row is not none)
@@ -223,6 +250,26 @@ pub State is saved_state.Stored {
     kept_destinations = checks.keeps_rule("a consignment's market exists", destinations_exist)
     proved require kept_destinations
 
+    // Either side can break this, so both are tested.
+    pallets_follow = after.pallets.all_new_values(
+      before.pallets,
+      pallet => (copy pallet.consignment_id, copy pallet.market_id, pallet.stage),
+      ((consignment_id, market_id, stage)) => {
+        id = consignment_id else return true
+        after.consignments.get(id) is some(consignment) and consignment.carries(market_id, stage)
+      },
+    )
+
+    consignments_lead = after.consignments.all_changes(
+      before.consignments,
+      (id, old_row, new_row) => rules.takes_its_pallets(after, id, old_row, new_row),
+    )
+    kept_together = checks.keeps_rule(
+      "a pallet goes where its consignment does",
+      pallets_follow and consignments_lead,
+    )
+    proved require kept_together
+
     sprays_are_filed = after.sprays.all_changes(
       before.sprays,
       (key, old_row, new_row) => rules.is_filed(after, key, old_row, new_row),
@@ -239,10 +286,25 @@ fn has_new_entry(before: State, after: State, subject: Str) -> Bool {
   after.history.count_under(subject) > before.history.count_under(subject)
 }
 
+// ## Finding rows
+
+pub fn State.market(self, id: Str) -> Market {
+  @markets.get(id) else panic("a market is never removed")
+}
+
+// A consignment's pallets, each with its id.
+pub fn State.pallets_in(self, consignment_id: Text) -> List<(Text, Pallet)> {
+  claim facts.is_cargo(self, consignment_id, result)
+
+  @pallets.all_with_key(it => it.consignment, consignment_id).to_list()
+}
+
 // ## What rows are called
 
-pub fn State.market_name(self, id: Str) -> Name {
-  @markets.get(id)?.name else panic("a market is never removed")
+pub fn State.market_name(self, id: Str) -> Name { @market(id).name }
+
+pub fn State.reference_of(self, consignment_id: Str) -> Text {
+  @consignments.get(consignment_id)?.reference else panic("a consignment is never removed")
 }
 
 pub fn State.product_name(self, id: Str) -> Text {
@@ -251,6 +313,10 @@ pub fn State.product_name(self, id: Str) -> Text {
 
 pub fn State.block_title(self, id: Str) -> Text {
   @blocks.get(id)?.title() else panic("a block is never removed")
+}
+
+pub fn State.blocks_in(self, pallet: Pallet) -> Text {
+  Set.of(pallet.picks.map(pick => @block_title(pick.block_id))).into_list().join(", ")
 }
 
 pub fn State.spray_title(self, block_id: Str, spray: Spray) -> Text {

@@ -366,3 +366,74 @@ test "a consignment's market exists" {
   expect who_may((db, role) => put_consignment(edit db, "load", consignment_for("mars"), role))
     == []
 }
+
+// The held pallet is cleared for Fiji, which is where the consignment is going.
+fn loaded_pallet() -> Pallet {
+  Pallet { ..held_pallet(), market_id: "fiji", consignment_id: "load" }
+}
+
+fn put_pallet(edit db: State, id: Str, pallet: Pallet, role: Role) {
+  db.pallets.put(id, pallet)
+  note(edit db, id, role)
+  note(edit db, "load", role)
+}
+
+fn loaded_state() -> State {
+  var db = sample_state()
+  db.pallets.put("held", loaded_pallet())
+  db
+}
+
+fn who_may_make(before: State, pallet: Pallet) -> List<Role> {
+  who_may_from(before, (db, role) => put_pallet(edit db, "held", pallet, role))
+}
+
+test "a change to a pallet is in its consignment's history" {
+  unloaded = Pallet { ..loaded_pallet(), consignment_id: none }
+  for (before, pallet) in [(sample_state(), loaded_pallet()), (loaded_state(), unloaded)] {
+    expect who_may_make(before, pallet) == [:packer, :officer]
+    expect who_may_from(before, (db, role) => {
+      db.pallets.put("held", pallet)
+      note(edit db, "held", role)
+    }) == []
+  }
+}
+
+test "a pallet is loaded only where it's cleared, even if it was headed there already" {
+  var before = sample_state()
+  before.consignments.put("load", consignment_for("japan"))
+  expect who_may_make(before, Pallet { ..held_pallet(), consignment_id: "load" }) == []
+}
+
+test "a pallet goes where its consignment does" {
+  was = Pallet { ..loaded_pallet(), picks: pallet_picked("2027-02-25").picks }
+  var before = sample_state()
+  before.pallets.put("held", was)
+  for pallet in [
+    Pallet { ..was, market_id: "japan" },
+    Pallet { ..was, stage: :shipped },
+    Pallet { ..was, stage: :cancelled },
+  ] {
+    expect who_may_make(before, pallet) == []
+  }
+
+  expect who_may_from(
+    before,
+    (db, role) => put_consignment(edit db, "load", consignment_for("japan"), role),
+  ) == []
+  expect who_may((db, role) => {
+    put_pallet(edit db, "held", Pallet { ..loaded_pallet(), consignment_id: "nowhere" }, role)
+    note(edit db, "nowhere", role)
+  }) == []
+}
+
+test "a consignment has up to 500 pallets" {
+  (loaded, allowed) = each((499, [Role.packer, :officer][..]), (500, []))
+  var before = sample_state()
+  for i in 0..loaded {
+    label = records.Label.of("A{i}") else panic("that's a valid label")
+    before.pallets.put(label, Pallet { ..loaded_pallet(), label })
+  }
+
+  expect who_may_make(before, loaded_pallet()) == allowed
+}

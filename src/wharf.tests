@@ -1,11 +1,13 @@
 // What the scenes about consignments start from.
-import calls
+import calls { ExportCall }
 import server/scenarios { TestClient }
 import ./booking { Booking }
 import ./clearance { date }
 import ./consignments { ConsignmentPage }
 import ./exporter { Exporter, set_up }
+import ./loading { Named }
 import ./packing { recording }
+import ./pallets
 import ./records { Label }
 import ./waits { set_wait }
 
@@ -46,4 +48,28 @@ pub fn Wharf.edit_as(self, client: TestClient, id: Str, make_edit: fn(edit Booki
   var wanted = copy seen
   make_edit(edit wanted)
   _ = client.send(Server.booking.update(id, calls.Edit.of(seen, wanted)))
+}
+
+fn by_label(labels: Str) -> List<Named> { labels.words().list().map(it => Named.labelled(it)) }
+
+pub fn loading_of(id: Str, labels: Str) -> ExportCall<()> {
+  Server.loading.load(id, by_label(labels))
+}
+
+pub fn unloading_of(id: Str, labels: Str) -> ExportCall<()> {
+  Server.loading.unload(id, by_label(labels))
+}
+
+pub fn Wharf.labels(self, id: Str) -> List<Text> { @page(id).pallets.map(it => copy it.label) }
+
+// Where KP-1 and KP-2 are headed.
+pub fn Wharf.markets(self) -> List<Text> {
+  [@kp1, @kp2].map(id => @firm.pat.send(Server.pallets.one(id)).market)
+}
+
+// The newest line comes first.
+pub fn Wharf.history(self, id: Str) -> List<Text> { @page(id).history.map(it => copy it.text) }
+
+pub fn Wharf.pallet_history(self, id: Str) -> List<Text> {
+  @firm.pat.send(Server.pallets.one(id)).history.map(it => copy it.text)
 }

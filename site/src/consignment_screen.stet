@@ -1,9 +1,12 @@
 // One consignment: where it's going, what's in it, and what has happened to it.
 import icons { Icon }
+import extra/data_table { DataTable }
 import ../../share/dates
-import ../../src/consignments
+import ../../src/consignments { ConsignmentPage }
 import ./booking_form { EditDialog }
+import ./findings { OpenMarkets, StatusBadge }
 import ./layout { Shell }
+import ./loading_forms { LoadByLabel, UnloadSelected }
 import ./parts { History }
 
 view ConsignmentScreen(id: Text) at "/consignments/{id}" in Shell {
@@ -23,8 +26,57 @@ view ConsignmentScreen(id: Text) at "/consignments/{id}" in Shell {
       <Icon name={icons.pencil}/>"Edit details"
     </button>
   </header>
-  <History lines={@consignment.history}/>
+  <div class="columns from-top pallet-details">
+    <section class="wide stack">
+      <h2>"Pallets"</h2>
+      <LoadByLabel id={id}/>
+      <CargoTable consignment={@consignment}/>
+    </section>
+    <div class="stack">
+      if not @consignment.pallets.is_empty() {
+        <section>
+          <h2>"Markets open to the whole load"</h2>
+          <OpenMarkets names={@consignment.open_markets}/>
+        </section>
+      }
+      <History lines={@consignment.history}/>
+    </div>
+  </div>
   if @is_editing {
     <EditDialog consignment={@consignment} on.close={@is_editing = false}/>
   }
+}
+
+view CargoTable(consignment: ConsignmentPage) {
+  live columns = [
+    data_table.column("label", "Pallet", cell_class: "wrap", also_shows: ["blocks"]),
+    data_table.column("status", "Status", cell_class: "card-top"),
+  ]
+  live table = data_table.table(
+    consignment.pallets,
+    it => it.id,
+    @columns,
+    default_sort: "status",
+    selectable: true,
+  )
+
+  <DataTable table={@table} label="Pallets" empty="There are no pallets in it.">
+    view buttons() {
+      <UnloadSelected
+        id={consignment.id}
+        selected={@table.selected_rows()}
+        on.done={@table.clear_selection()}
+      />
+    }
+    view cell(pallet, field) {
+      if field == "status" {
+        <StatusBadge status={pallet.status}/>
+      } else {
+        <div class="two-lines">
+          <a class="row-link" href="/pallets/{pallet.id}">{pallet.label}</a>
+          <small>{pallet.blocks}</small>
+        </div>
+      }
+    }
+  </DataTable>
 }

@@ -28,6 +28,9 @@ view ConsignmentsScreen() at "/consignments" in Shell {
           <small>{consignment.buyer}</small>
         </div>
         "arrives_on" => "{dates.long(consignment.arrives_on)}"
+        "on_hold_list" if consignment.on_hold_list > 0 => <span class="badge danger">
+          "{consignment.on_hold_list}"
+        </span>
         else => "{@table.cell_text(consignment, field)}"
       }
     }
@@ -41,5 +44,7 @@ fn columns() -> List<Column> {
     data_table.column("market", "Headed for", filter: true),
     data_table.column("vessel", "Vessel", cell_class: "wrap"),
     data_table.column("arrives_on", "Arrives"),
+    data_table.column("pallets", "Pallets", numeric: true, searchable: false),
+    data_table.column("on_hold_list", "Held or at risk", numeric: true, searchable: false),
   ]
 }

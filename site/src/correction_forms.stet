@@ -40,6 +40,7 @@ pub view OfficerButtons(pallet: PalletPage) {
     <menus.MenuItem on.click={@is_correcting = true}>"Correct its label or fruit"</menus.MenuItem>
     for decision in Decision.all key decision {
       if not decisions.applies(decision, pallet.status) { continue }
+      if decision is :cancel and pallet.passage is not none { continue }
       <menus.MenuItem on.click={@asking = decision}>{decision.title}</menus.MenuItem>
     }
   </menus.Menu>

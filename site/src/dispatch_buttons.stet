@@ -38,7 +38,7 @@ pub view DispatchButtons(pallet: PalletPage) {
   }
 }
 
-// Ships the pallets that are ticked in a list, as when a container is loaded.
+// Ships the pallets that are ticked in a list, with no consignment.
 pub view ShipSelected(selected: [PalletRow], on.done) {
   if not selected.is_empty() {
     <button on.click={if await ship_all(copy selected) { await on.done() }}>

@@ -7,7 +7,7 @@ import ./correction_forms { OfficerButtons }
 import ./dispatch_buttons { DispatchButtons }
 import ./findings { Verdicts }
 import ./layout { Shell }
-import ./parts { History }
+import ./parts { History, PassageLine }
 
 view PalletScreen(id: Text) at "/pallets/{id}" in Shell {
   live me = await Server.account.me()
@@ -22,8 +22,11 @@ view PalletScreen(id: Text) at "/pallets/{id}" in Shell {
     <a class="button screen-only" href="/pallets/new"><Icon name={icons.plus}/>"Record another"</a>
   </header>
   <div class="banner tinted" data-status={@pallet.status.name}>
-    <hgroup role="status"><h2>{@pallet.status.title}</h2><p>{summary(@pallet)}</p></hgroup>
-    <DispatchButtons pallet={@pallet}/>
+    <hgroup role="status">
+      <h2>{@pallet.status.title}</h2><p>{summary(@pallet)}</p>
+      if @pallet.passage is some(passage) { <p><PassageLine passage={passage}/></p> }
+    </hgroup>
+    if @pallet.passage is none { <DispatchButtons pallet={@pallet}/> }
     if @me.may.has(:manage) { <OfficerButtons pallet={@pallet}/> }
   </div>
   <div class="columns from-top pallet-details">

@@ -8,6 +8,7 @@ import ../../src/pallet_list { PalletRow }
 import ./dispatch_buttons { ShipSelected }
 import ./findings { OpenMarkets, StatusBadge }
 import ./layout { Shell }
+import ./loading_forms { LoadSelected }
 import ./parts
 
 view PalletsScreen(
@@ -56,13 +57,17 @@ view PalletsScreen(
   </header>
   <DataTable table={@table} label="Pallets" empty="No pallets have been recorded yet.">
     view buttons() {
+      <LoadSelected selected={@table.rows_when_selected()} on.done={@table.clear_selection()}/>
       <ShipSelected selected={@table.rows_when_selected()} on.done={@table.clear_selection()}/>
     }
     view cell(pallet, field) {
       match field {
         "label" => <PalletName pallet={pallet}/>
         "status" => <StatusBadge status={pallet.status}/>
-        "market" => "{pallet.market}"
+        "market" => <div class="two-lines destination">
+          <span>{pallet.market}</span>
+          if pallet.passage is some(passage) { <small>"In {passage.reference}"</small> }
+        </div>
         "open_markets" => <OpenMarkets names={pallet.open_markets}/>
         else => "{parts.day_of(pallet.recorded_at)}"
       }

@@ -8,6 +8,7 @@ import widgets/dialog
 import ../../share/dates
 import ../../src/blocks { Choice }
 import ../../src/history { Line }
+import ../../src/passages { Passage }
 import ../../src/records { Reason }
 
 // An input and its label. If what's typed is refused, Stet puts the reason after the label, inside
@@ -98,6 +99,13 @@ pub view History(lines: [Line]) {
       }
     </ol>
   </section>
+}
+
+pub view PassageLine(passage: Passage) {
+  <span class="passage">
+    "In " <a href="/consignments/{passage.id}">{passage.reference}</a>
+    ", on the {passage.vessel}, arriving on {dates.long(passage.arrives_on)}"
+  </span>
 }
 
 pub fn day_of(moment: Moment) -> Text {

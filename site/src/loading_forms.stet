@@ -1,0 +1,95 @@
+// Loading and unloading pallets.
+import icons { Icon }
+import widgets/toasts
+import ../../src/consignments { CargoRow }
+import ../../src/loading { Named }
+import ../../src/pallet_list { PalletRow }
+import ./parts { DialogButtons, FormDialog }
+
+pub view LoadByLabel(id: Str) {
+  fn load(labels: Text) {
+    named = labels.replace(",", " ").words().list().map(label => Named.labelled(label))
+    await Server.loading.load(id, named)
+  }
+
+  <form
+    class="screen-only"
+    on.submit={
+      await load(form)
+      form.reset()
+    }
+  >
+    <div>
+      <label>
+        "Labels to load"
+        <textarea
+          name="labels"
+          placeholder="KP-1041, KP-1042"
+          autocomplete="off"
+          required
+        ></textarea>
+      </label>
+    </div>
+    <footer><button>"Load"</button></footer>
+  </form>
+}
+
+// Loads the pallets that are ticked in the list of pallets.
+pub view LoadSelected(selected: [PalletRow], on.done) {
+  var is_choosing = false
+
+  if not selected.is_empty() {
+    <button on.click={@is_choosing = true}>
+      <Icon name={icons.container}/>"Load {selected.size} selected"
+    </button>
+    if @is_choosing {
+      <ChooseConsignment selected={selected} on.done={on.done()} on.close={@is_choosing = false}/>
+    }
+  }
+}
+
+view ChooseConsignment(selected: [PalletRow], on.done, on.close) {
+  live choices = Server.consignments.choices()
+  live pallets = selected.size.with_noun("pallet", "pallets")
+
+  fn load(consignment_id: Text) {
+    await Server.loading.load(consignment_id, selected.map(it => Named.ticked(it.id)))
+    toasts.show("Loaded {@pallets}.", kind: :success)
+    await on.close()
+    await on.done()
+  }
+
+  <FormDialog title="Load {@pallets}" on.close={on.close()}>
+    <form on.submit={await load(form)}>
+      if @choices is some(choices) {
+        <div>
+          <label>
+            "Load into"
+            <select name="consignment_id" required>
+              <option value="">"Choose…"</option>
+              for choice in choices { <option value={choice.id}>{choice.name}</option> }
+            </select>
+          </label>
+        </div>
+        if choices.is_empty() {
+          <p class="alert warning">"None is being loaded. Open one under Consignments first."</p>
+        }
+      }
+      <p class="muted">"Loading redirects each pallet to the consignment's market."</p>
+      <DialogButtons accept="Load" on.cancel={on.close()}/>
+    </form>
+  </FormDialog>
+}
+
+pub view UnloadSelected(id: Str, selected: [CargoRow], on.done) {
+  if not selected.is_empty() {
+    <button
+      on.click={
+        await Server.loading.unload(id, selected.map(it => Named.ticked(it.id)))
+        await on.done()
+      }
+    >
+      "Unload {selected.size} selected"
+    </button>
+  }
+}

@@ -1,0 +1,163 @@
+import tasks
+import test_tabs { css, role }
+import server/scenarios
+import ./corrections
+import ./dispatch { report_copper, seen_now, status_of }
+import ./holds
+import ./main { play }
+import ./packing { contents_of, recording }
+import ./sprays { spraying }
+import ./wharf { loading_of, set_up_wharf, unloading_of }
+
+test "a loaded pallet heads for the consignment's market, and doesn't move by itself"
+    with scenarios {
+  play(() => {
+    wharf = set_up_wharf()
+    (firm, kp1) = (copy wharf.firm, copy wharf.kp1)
+    firm.pat.send(loading_of(wharf.c2, "KP-1 KP-2"))
+    expect wharf.markets() == ["China", "China"]
+
+    for call in [
+      loading_of(wharf.c1, "KP-1"),
+      loading_of(wharf.c2, "KP-1"),
+      Server.dispatch.ship(seen_now(firm, kp1)),
+      Server.dispatch.redirect(seen_now(firm, kp1), firm.japan),
+      Server.corrections.decide(seen_now(firm, kp1), :cancel, "Broken down."),
+    ] {
+      expect firm.officer.send(call) fails e and e.message == "KP-1 is loaded in C-2."
+    }
+
+    expect wharf.edit_as(firm.pat, wharf.c2, it => { it.market_id = firm.japan }) fails e
+      and e.message == "Unload its pallets before you change its market."
+
+    firm.pat.send(unloading_of(wharf.c2, "KP-1"))
+    firm.pat.send(Server.dispatch.ship(seen_now(firm, kp1)))
+    expect wharf.pallet_history(kp1)[..3] == [
+      "Shipped to China.",
+      "Unloaded from C-2.",
+      "Loaded into C-2, and redirected from Japan to China.",
+    ]
+    expect wharf.history(wharf.c2)[..2] == ["Unloaded KP-1.", "Loaded KP-1, KP-2."]
+  })
+}
+
+test "pallets are loaded by label all or none, and unloaded by ticking" with scenarios, test_tabs {
+  play(() => {
+    wharf = set_up_wharf()
+    report_copper(wharf.firm)
+    tab = wharf.firm.pat.open_tab("/consignments/{wharf.c1}")
+    tab.type("Labels to load", "KP-1\nKP-2")
+    tab.click("Load")
+    expect tab.is_visible(
+      "KP-1 isn't cleared for Japan, because of Copper on Riverbend · North on 15 Feb 2027."
+    )
+    expect tab.is_visible("There are no pallets in it.")
+
+    tab.visit("/consignments/{wharf.c2}")
+    tab.type("Labels to load", " kp1, KP-2,KP-1 ")
+    tab.click("Load")
+    expect tab.texts(css("tbody tr"))
+      == ["KP-1 Riverbend · North Cleared", "KP-2 Hilltop · East Cleared"]
+    expect tab.texts(css(".open-markets")) == ["China"] and tab.value("Labels to load") == ""
+    expect wharf.firm.pat.send(Server.holds.count()) == 0
+    expect wharf.pallet_history(wharf.kp1)[0]
+      == "Loaded into C-2, and redirected from Japan, where it was on hold, to China."
+
+    tab.click(css("tbody tr:first-child input"))
+    tab.click("Unload 1 selected")
+    expect tab.texts(css("tbody tr")) == ["KP-2 Hilltop · East Cleared"]
+    expect tab.texts(css(".open-markets")) == ["Japan China EU"]
+  })
+}
+
+test "pallets are loaded by ticking them in the list" with scenarios, test_tabs {
+  play(() => {
+    wharf = set_up_wharf()
+    report_copper(wharf.firm)
+    tab = wharf.firm.officer.open_tab("/pallets")
+    tab.click(css("thead input"))
+    tab.click("Load 2 selected")
+    tab.type("Load into", "C-1, for Japan")
+    tab.click("Load")
+    expect tab.has_text(css("dialog"), "KP-1 isn't cleared for Japan")
+    tab.type("Load into", "C-2, for China")
+    tab.click("Load")
+    expect tab.is_visible("Loaded 2 pallets.") and not tab.is_visible("Load 2 selected")
+    expect tab.texts(css(".destination")) == ["China In C-2", "China In C-2"]
+
+    tab.click("KP-1")
+    expect tab.texts(css(".passage")) == ["In C-2, on the Tasman Trader, arriving on 20 Mar 2027"]
+    expect not tab.is_visible("Ship to China")
+    tab.click("More")
+    expect tab.texts(role(:menuitem)) == ["Correct its label or fruit"]
+  })
+}
+
+test "a refusal names each pallet that can't be loaded or unloaded, and why" with scenarios {
+  play(() => {
+    wharf = set_up_wharf()
+    firm = copy wharf.firm
+    [shipped, cancelled, _] = [Label("KP-3"), "KP-4", "KP-5"].map(
+      label => firm.pat.send(recording(label, firm.japan, [(firm.east, "2027-02-25")]))
+    ) else panic("there are three")
+    firm.pat.send(Server.dispatch.ship(seen_now(firm, shipped)))
+    firm.officer.send(Server.corrections.decide(seen_now(firm, cancelled), :cancel, "Dumped."))
+    firm.pat.send(loading_of(wharf.c2, "KP-2"))
+    report_copper(firm)
+    _ = firm.gina.send(spraying(firm.north, firm.oil, "2027-02-24"))
+
+    expect firm.pat.send(loading_of(wharf.c1, "KP-1 KP-2 KP-3 KP-4 KP-5 KP-6 KP/7")) fails e
+      and e.message
+        == [
+          "There's no pallet KP-6. There's no pallet KP/7.",
+          "KP-1 isn't cleared for Japan, because of Copper on Riverbend · North on 15 Feb 2027 and 1 other spray.",
+          "KP-2 is loaded in C-2. KP-3 has already shipped. KP-4 has been cancelled.",
+        ].join(" ")
+    expect firm.pat.send(unloading_of(wharf.c2, "KP-2 KP-5")) fails e
+      and e.message == "KP-5 isn't in C-2."
+    expect firm.pat.send(loading_of(wharf.c1, "")) fails e
+      and e.message == "Name at least one pallet."
+    expect wharf.labels(wharf.c1) == [] and wharf.labels(wharf.c2) == ["KP-2"]
+  })
+}
+
+test "a loaded pallet can be corrected and go on hold, and the list counts it"
+    with scenarios, test_tabs {
+  play(() => {
+    wharf = set_up_wharf()
+    firm = copy wharf.firm
+    firm.pat.send(loading_of(wharf.c1, "KP-1 KP-2"))
+    report_copper(firm)
+    change = calls.Edit.of(
+      contents_of("KP-2", [(firm.east, "2027-02-25")]),
+      contents_of("KP-9", [(firm.east, "2027-02-25")]),
+    )
+    _ = firm.officer.send(Server.corrections.correct(wharf.kp2, change, "Typo."))
+    expect status_of(firm, wharf.kp1) is :held and wharf.labels(wharf.c1) == ["KP-1", "KP-9"]
+    expect wharf.history(wharf.c1)[0]
+      == "KP-2: Corrected to KP-9, with Hilltop · East picked 25 Feb 2027: “Typo.”"
+    expect firm.pat.open_tab("/consignments").texts(css("tbody tr")) == [
+      "C-2 Canton Fruit China Tasman Trader 20 Mar 2027 0 0",
+      "C-1 Tokyo Fresh Japan Southern Star 20 Mar 2027 2 1",
+    ]
+  })
+}
+
+test "of two loadings and a shipment of one pallet at once, just one is saved" with scenarios {
+  play(() => {
+    wharf = set_up_wharf()
+    attempts = [
+      loading_of(wharf.c1, "KP-1 KP-2"),
+      loading_of(wharf.c2, "KP-2 KP-1"),
+      Server.dispatch.ship(seen_now(wharf.firm, wharf.kp1)),
+    ]
+
+    simulate(only: [], () => {
+      are_saved = tasks.map_index(3, i => wharf.firm.pat.post_call(attempts[i]).status() == 200)
+      counts = [wharf.c1, wharf.c2].map(id => wharf.labels(id).size)
+      expect are_saved.count(it => it) == 1
+      expect counts == are_saved[..2].map(it => if it { 2 } else { 0 })
+      expect are_saved[2] == (status_of(wharf.firm, wharf.kp1) is :shipped)
+    })
+  })
+}
