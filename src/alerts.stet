@@ -9,6 +9,7 @@ import server/mail
 import server/members { Member }
 import ../share/roles { Role }
 import ./mail_settings { Mailer }
+import ./records { Pallet }
 import ./state { database, State }
 
 data Alert { officer_id: Text, pallets: List<Text> }
@@ -24,13 +25,17 @@ Alerts is jobs.Queue {
 
 pub fn add(db: State, edit tx: Tx, pallet_ids: [Text]) {
   if pallet_ids.is_empty() { return }
-  pallets = pallet_ids.filter_map(id => db.pallets.get(id)).map(pallet => {
-    Text("{pallet.label} ({if pallet.stage is :shipped { "already shipped" } else { "in store" }})")
-  })
+  pallets = pallet_ids.filter_map(id => db.pallets.get(id)).map(pallet => describe(db, pallet))
 
   for officer in tx.members.list().items.filter(member => is_active_officer(member)) {
     Alerts {}.add(edit tx, officer.id, Alert { officer_id: officer.id, pallets: copy pallets })
   }
+}
+
+fn describe(db: State, pallet: Pallet) -> Text {
+  stage = if pallet.stage is :shipped { "already shipped" } else { "in store" }
+  id = pallet.consignment_id else return "{pallet.label} ({stage})"
+  "{pallet.label} ({stage}, in consignment {db.reference_of(id)})"
 }
 
 fn is_active_officer(member: Member) -> Bool {

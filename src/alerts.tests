@@ -6,6 +6,7 @@ import ./packing { recording }
 import ./people { invited }
 import ./sprays { spraying }
 import ./waits { set_wait }
+import ./wharf { loading_of, set_up_wharf }
 
 test "a serving officer is mailed about a spray only if it holds a pallet" with scenarios {
   play(() => {
@@ -48,5 +49,18 @@ test "every officer is mailed about a late spray, and none about a changed wait"
     for name in ["officer", "olive"] {
       expect since.outgoing_calls("MAIL {name}@example.com").size == 1
     }
+  })
+}
+
+test "the mail names a pallet's consignment" with scenarios {
+  play(() => {
+    wharf = set_up_wharf()
+    wharf.firm.pat.send(loading_of(wharf.c1, "KP-1"))
+    since = checkpoint()
+    report_copper(wharf.firm)
+    wait(1m)
+    expect last_as_reply(since.outgoing_calls("MAIL officer@example.com")).body
+      .lines()
+      .has("KP-1 (in store, in consignment C-1)")
   })
 }

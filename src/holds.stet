@@ -6,12 +6,20 @@ import ./access
 import ./clearance
 import ./facts
 import ./ledger { Breach, Finding, Ledger }
+import ./passages { Passage }
 import ./records { Pallet, Spray }
 import ./rules
 import ./state { State }
 
 // A row of the list. `causes` names each product and each block once, for the search.
-pub data Hold { key id: Text, label: Text, status: Status, market: Text, causes: Text }
+pub data Hold {
+  key id: Text,
+  label: Text,
+  status: Status,
+  market: Text,
+  causes: Text,
+  passage: Passage?,
+}
 
 pub Hold is fields.Fields
 
@@ -61,7 +69,7 @@ export query board(user: User, db: State) -> Board {
     invariant found.shipped == tally(db, user, rows[..i], :shipped)
 
     standing = book.status(pallet)
-    if standing.is_listed() { found.holds.push(hold_on(db, book, id, pallet)) }
+    if standing.is_listed() { found.holds.push(hold_on(db, user, book, id, pallet)) }
 
     if sees_all and standing is :cleared { found.cleared += 1 }
     if sees_all and standing is :shipped { found.shipped += 1 }
@@ -96,7 +104,7 @@ export query explain(user: User, db: State, ids: PalletIds) -> List<Explained> {
     pallet = db.pallets.get(id) else continue
     if not book.status(pallet).is_listed() { continue }
     explained.push(Explained {
-      hold: hold_on(db, book, id, pallet),
+      hold: hold_on(db, user, book, id, pallet),
       recorded_at: pallet.recorded.at,
       findings: book.findings(db, pallet.picks, book.destination(pallet)),
       open_markets: if sees_all { book.open_markets(pallet) } else { [] },
@@ -145,8 +153,9 @@ fn is_caused_by(book: Ledger, pallet: Pallet, spray_ids: [Text]) -> Bool {
     and book.holding(pallet).any(breach => spray_ids.has(breach.spray.id))
 }
 
-fn hold_on(db: State, book: Ledger, id: Str, pallet: Pallet) -> Hold {
-  claim result.id == id and describes(book.db, book.user, result, pallet)
+fn hold_on(db: State, user: User, book: Ledger, id: Str, pallet: Pallet) -> Hold {
+  proved require identical(db, book.db) and identical(user, book.user)
+  claim result.id == id and describes(db, user, result, pallet)
 
   Hold {
     id,
@@ -154,6 +163,7 @@ fn hold_on(db: State, book: Ledger, id: Str, pallet: Pallet) -> Hold {
     status: book.status(pallet),
     market: book.destination(pallet).name,
     causes: summary(db, book.holding(pallet)),
+    passage: passages.of(db, user, pallet),
   }
 }
 
@@ -192,6 +202,7 @@ spec fn describes(db: State, user: User, hold: Hold, pallet: Pallet) -> Bool {
   hold.label == pallet.label
     and db.markets.row(pallet.market_id)?.name == hold.market
     and hold.status == facts.status(db, user, pallet)
+    and facts.is_passage(db, user, pallet, hold.passage)
 }
 
 spec fn is_truly_explained(db: State, user: User, found: Explained) -> Bool {

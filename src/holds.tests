@@ -6,6 +6,7 @@ import ./packing { recording }
 import ./records { Label }
 import ./sprays { spraying }
 import ./waits { set_wait }
+import ./wharf { loading_of, set_up_wharf }
 
 test "a spray that's reported late holds fruit that's already packed" with scenarios, test_tabs {
   play(() => {
@@ -90,7 +91,7 @@ test "the hold list can be searched by spray, and downloaded" with scenarios, te
     wait(1s)
     tab.click("Download")
     expect tab.downloads()[0].text().lines()[1..]
-      == ["KP-1,On hold,Japan,Riverbend · North,Copper,2027-02-15,2027-02-25,14"]
+      == ["KP-1,On hold,Japan,Riverbend · North,Copper,2027-02-15,2027-02-25,14,,,"]
   })
 }
 
@@ -133,8 +134,8 @@ test "a later page of holds names its own sprays, and the download has every pag
     tab = firm.pat.open_tab("/holds")
     tab.click("Download")
     expect tab.downloads()[0].text().lines()[25..] == [
-      "KP-25,On hold,Japan,Riverbend · North,Copper,2027-02-15,2027-02-25,14",
-      "KP-26,On hold,Japan,Hilltop · East,Oil,2027-02-25,2027-02-25,3",
+      "KP-25,On hold,Japan,Riverbend · North,Copper,2027-02-15,2027-02-25,14,,,",
+      "KP-26,On hold,Japan,Hilltop · East,Oil,2027-02-25,2027-02-25,3,,,",
     ]
     tab.click("Next page")
     expect tab.texts(css("tbody tr")) == [
@@ -154,5 +155,31 @@ test "an open hold list follows a second spray on a pallet that's already on it"
     _ = firm.gina.send(spraying(firm.north, firm.oil, "2027-02-24"))
     expect becomes_true(15s, () => tab.texts(css(".finding strong")) == ["Copper", "Oil"])
     expect tab.texts(css(".open-markets")) == ["None"]
+  })
+}
+
+test "a hold gives its consignment to a packer, and not to a grower" with scenarios, test_tabs {
+  play(() => {
+    wharf = set_up_wharf()
+    firm = copy wharf.firm
+    firm.pat.send(loading_of(wharf.c1, "KP-1"))
+    _ = firm.gina.send(spraying(firm.north, firm.copper, "2027-02-15"))
+    _ = firm.hemi.send(spraying(firm.east, firm.copper, "2027-02-15"))
+    headings = "Pallet,Status,Headed for,Block,Product,Sprayed,Picked,Wait in days"
+    row = "KP-1,On hold,Japan,Riverbend · North,Copper,2027-02-15,2027-02-25,14"
+
+    packhouse = firm.pat.open_tab("/holds")
+    expect packhouse.texts(css("tbody td:nth-child(3)"))
+      == ["Japan In C-1, on the Southern Star, arriving on 20 Mar 2027", "Japan"]
+    packhouse.type("Search", "southern")
+    wait(1s)
+    packhouse.click("Download")
+    expect packhouse.downloads()[0].text().lines()
+      == ["{headings},Consignment,Vessel,Arrives", "{row},C-1,Southern Star,2027-03-20"]
+
+    orchard = firm.gina.open_tab("/holds", browser: "phone")
+    expect orchard.texts(css("tbody td:nth-child(3)")) == ["Japan"]
+    orchard.click("Download")
+    expect orchard.downloads()[0].text().lines() == [headings, row]
   })
 }

@@ -10,6 +10,7 @@ import ./findings { Explanation, OpenMarkets, StatusBadge }
 import ./first_steps { FirstSteps }
 import ./hold_sheet
 import ./layout { Shell }
+import ./parts { PassageLine }
 
 view HoldsScreen() at "/holds" in Shell {
   live me = await Server.account.me()
@@ -73,7 +74,9 @@ fn columns_for(packs: Bool) -> List<Column> {
   var columns: List<Column> = [
     data_table.column("label", "Pallet"),
     data_table.column("status", "Status", cell_class: "card-top"),
-    data_table.column("market", "Headed for", filter: true),
+    data_table.column("market", "Headed for", filter: true, cell_class: "wrap", also_shows: [
+      "passage.reference", "passage.vessel",
+    ]),
     data_table.column("causes", "Spray responsible", cell_class: "wrap causes-cell"),
   ]
   if packs {
@@ -91,7 +94,7 @@ view HoldTable(rows: List<Hold>, packs: Bool) {
   live explanations = Server.holds.explain(@shown_ids)
 
   fn download() {
-    sheet = await hold_sheet.text(@table.matching_rows())
+    sheet = await hold_sheet.text(@table.matching_rows(), packs)
     Files.download(File([sheet], "hold-list.csv"))
   }
 
@@ -107,7 +110,10 @@ view HoldTable(rows: List<Hold>, packs: Bool) {
         "label" if packs => <a href="/pallets/{hold.id}"><strong>{hold.label}</strong></a>
         "label" => <strong>{hold.label}</strong>
         "status" => <StatusBadge status={hold.status}/>
-        "market" => "{hold.market}"
+        "market" => <div class="two-lines">
+          <span>{hold.market}</span>
+          if hold.passage is some(passage) { <small><PassageLine passage={passage}/></small> }
+        </div>
         "open" if hold.status is :at_risk => <span class="muted">"Already shipped"</span>
         "open" => if explained is some(found) { <OpenMarkets names={found.open_markets}/> }
         else => if explained is some(found) { <Causes explained={found}/> } else { "{hold.causes}" }
