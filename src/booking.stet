@@ -3,6 +3,7 @@ import calls { Edit }
 import time { Date }
 import server/backend { Tx, User }
 import ../share/dates
+import ../share/phases { Phase }
 import ./access
 import ./history
 import ./records { Consignment, Label, Name }
@@ -24,7 +25,7 @@ pub fn booking_of(consignment: Consignment) -> Booking {
 export mutation open(user: User, edit db: State, edit tx: Tx, booking: Booking) -> Text {
   access.permit(user, :pack)
   id = tx.new_id()
-  consignment = checked(db, id, booking)
+  consignment = checked(db, id, booking, :loading)
   market = db.market_name(booking.market_id)
   text: Text = "Opened as {booking.reference} for {market}, to {booking.buyer} on the {booking.vessel}, arriving on {dates.long(booking.arrives_on)}."
   history.add(edit db, edit tx, id, text)
@@ -40,21 +41,27 @@ export mutation update(
   change: Edit<Booking>,
 ) -> Booking {
   saved = access.consignment(db, user, id)
+  if saved.phase is :departed { access.permit(user, :manage) }
   before = booking_of(saved)
   wanted = change.over(before)
   if wanted == before { return before }
+
+  if saved.phase is :departed
+      and (wanted.reference != before.reference or wanted.market_id != before.market_id) {
+    fail calls.invalid("Its reference and market can't be edited once it has departed.")
+  }
 
   if wanted.market_id != before.market_id and not db.pallets_in(id).is_empty() {
     fail calls.invalid("Unload its pallets before you change its market.", field: "market_id")
   }
 
-  consignment = checked(db, id, wanted)
+  consignment = checked(db, id, wanted, saved.phase)
   history.add(edit db, edit tx, id, describe_change(db, before, wanted))
   db.consignments.put(id, consignment)
   wanted
 }
 
-fn checked(db: State, id: Str, booking: Booking) -> Consignment {
+fn checked(db: State, id: Str, booking: Booking, phase: Phase) -> Consignment {
   Booking { reference, market_id, buyer, vessel, arrives_on } = booking
   if db.consignments.find(it => it.reference, records.label_key(reference))
         is some((other_id, other))
@@ -63,7 +70,7 @@ fn checked(db: State, id: Str, booking: Booking) -> Consignment {
   }
 
   if not db.markets.has(market_id) { fail calls.invalid("Choose a market.", field: "market_id") }
-  Consignment { reference, market_id, buyer, vessel, arrives_on }
+  Consignment { reference, market_id, buyer, vessel, arrives_on, phase }
 }
 
 fn describe_change(db: State, before: Booking, after: Booking) -> Text {

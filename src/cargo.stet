@@ -4,6 +4,7 @@ import server/backend { Tx }
 import ./facts
 import ./history
 import ./ledger { Ledger }
+import ./pallets { Position, Risk }
 import ./records { Consignment, Market, Pallet }
 import ./state { State }
 
@@ -20,7 +21,45 @@ pub fn pallets_in(db: State, id: Text, consignment: Consignment) -> List<(Text, 
   pallets
 }
 
+// ## What a decision rests on
+
+// The revision also covers the pallets, since a change to one is in its consignment's history.
+pub fn position(db: State, book: Ledger, id: Str, pallets: [(Text, Pallet)]) -> Position {
+  risk(db, book, id, pallets).position()
+}
+
+// Each spray is listed once, however many of the pallets it counts against.
+pub fn risk(db: State, book: Ledger, id: Str, pallets: [(Text, Pallet)]) -> Risk {
+  waits = pallets.flat_map(((_, pallet)) => book.waits_against(pallet))
+  Risk { id, revision: db.history.count_under(id), waits: Set.of(waits).into_list() }
+}
+
 // ## Refusals
+
+pub fn check_is_loading(consignment: Consignment) {
+  if consignment.phase is :departed {
+    fail calls.invalid("{consignment.reference} has already departed.")
+  }
+}
+
+pub fn check_is_cleared(
+  db: State,
+  book: Ledger,
+  consignment: Consignment,
+  pallets: [(Text, Pallet)],
+  market: Market,
+) {
+  claim succeeds
+    == (not pallets.is_empty() and every (_, pallet) in pallets {
+      facts.looks_cleared(book.db, book.user, pallet.picks, market)
+    })
+
+  if pallets.is_empty() {
+    fail calls.invalid("{consignment.reference} has no pallets.")
+  }
+
+  refuse_if_any(pallets.filter_map(((_, pallet)) => why_not_cleared(db, book, pallet, market)))
+}
 
 // This is none if the pallet is in store and in no consignment.
 pub fn why_not_free(db: State, pallet: Pallet) -> Text? {

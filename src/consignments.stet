@@ -2,19 +2,23 @@
 import fields
 import time { Date }
 import server/backend { User }
+import ../share/phases { Phase }
 import ../share/status { Status }
 import ./access
 import ./blocks { Choice }
 import ./booking { Booking }
+import ./cargo
 import ./facts
 import ./history
 import ./ledger { Ledger }
+import ./pallets { Position }
 import ./records { Consignment, Pallet }
 import ./state { State }
 
 pub data ConsignmentRow {
   key id: Text,
   reference: Text,
+  phase: Phase,
   market: Text,
   buyer: Text,
   vessel: Text,
@@ -44,6 +48,7 @@ fn row_for(db: State, book: Ledger, id: Text, consignment: Consignment) -> Consi
   ConsignmentRow {
     id,
     reference: consignment.reference,
+    phase: consignment.phase,
     market: db.market_name(consignment.market_id),
     buyer: consignment.buyer,
     vessel: consignment.vessel,
@@ -61,6 +66,7 @@ export query choices(user: User, db: State) -> List<Choice> {
   db.consignments.all()
     .reversed()
     .to_list()
+    .filter(((_, it)) => it.phase is :loading)
     .map(((id, it)) => Choice { id, name: "{it.reference}, for {db.market_name(it.market_id)}" })
 }
 
@@ -70,6 +76,8 @@ pub CargoRow is fields.Fields
 
 pub data ConsignmentPage {
   id: Text,
+  position: Position,
+  phase: Phase,
   booking: Booking,
   market: Text,
   pallets: List<CargoRow>,
@@ -84,6 +92,8 @@ export query one(user: User, db: State, id: Text) -> ConsignmentPage {
   (book, pallets) = (Ledger(db, user), db.pallets_in(id))
   ConsignmentPage {
     id,
+    position: cargo.position(db, book, id, pallets),
+    phase: consignment.phase,
     booking: booking.booking_of(consignment),
     market: db.market_name(consignment.market_id),
     pallets: pallets.map(((pallet_id, pallet)) => cargo_row(db, book, pallet_id, pallet)),

@@ -70,10 +70,12 @@ export mutation decide(
     :return_to_store => {
       pallet.stage = :in_store
       pallet.follow_up = []
+      pallet.consignment_id = none
     }
   }
 
-  cargo.note_change(edit db, edit tx, id, saved, "{decision.done}: “{reason}”")
+  aside = saved.consignment_id.map(it => Text(", and taken out of {db.reference_of(it)}")) else ""
+  cargo.note_change(edit db, edit tx, id, saved, "{decision.done}{aside}: “{reason}”")
   db.pallets.put(id, pallet)
 }
 

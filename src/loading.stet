@@ -12,6 +12,7 @@ pub type Named = ticked(Text) | labelled(Text)
 
 export mutation load(user: User, edit db: State, edit tx: Tx, id: Text, named: List<Named>) {
   consignment = access.consignment(db, user, id)
+  cargo.check_is_loading(consignment)
   (pallets, unknown) = look_up(db, named)
   (book, market) = (Ledger(db, user), db.market(consignment.market_id))
   cargo.refuse_if_any(
@@ -30,6 +31,7 @@ export mutation load(user: User, edit db: State, edit tx: Tx, id: Text, named: L
 
 export mutation unload(user: User, edit db: State, edit tx: Tx, id: Text, named: List<Named>) {
   consignment = access.consignment(db, user, id)
+  cargo.check_is_loading(consignment)
   (pallets, unknown) = look_up(db, named)
   elsewhere = pallets
     .filter(((_, pallet)) => pallet.consignment_id != id)

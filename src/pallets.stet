@@ -15,8 +15,8 @@ import ./state { State }
 
 pub data Fruit { block_id: Text, block: Text, picked_on: Date }
 
-// What a decision about a pallet rests on. The page sends it back, and the decision is refused if
-// the pallet has been changed since, or if other sprays now hold it.
+// What a decision about a pallet or a consignment rests on. The page sends it back, and the
+// decision is refused if that has been changed since, or if other sprays now hold it.
 pub data Position { id: Text, revision: Int, spray_ids: List<Text> }
 
 pub Position is fields.Fields
@@ -31,6 +31,10 @@ pub data Risk { id: Text, revision: Int, waits: List<SprayWait> }
 
 pub fn risk(db: State, book: Ledger, id: Str, pallet: Pallet) -> Risk {
   Risk { id, revision: db.history.count_under(id), waits: book.waits_against(pallet) }
+}
+
+pub fn Risk.position(self) -> Position {
+  Position { id: @id, revision: @revision, spray_ids: @waits.map(it => copy it.spray_id) }
 }
 
 pub data PalletPage {

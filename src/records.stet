@@ -2,6 +2,7 @@
 import time { Date }
 import server/store
 import ../share/labels
+import ../share/phases { Phase }
 
 pub type Name = Text
   where not it.is_blank() and it.char_count() <= 60, "Enter a name of up to 60 characters."
@@ -119,11 +120,12 @@ pub data Consignment {
   buyer: Name,
   vessel: Name,
   arrives_on: Date,
+  phase: Phase = :loading,
 }
 
 pub const most_pallets = 500
 
 // Whether a pallet with this market and stage can be in the consignment.
 pub fn Consignment.carries(self, market_id: Str, stage: Stage) -> Bool {
-  market_id == @market_id and stage is :in_store
+  market_id == @market_id and stage == if @phase is :loading { Stage.in_store } else { :shipped }
 }

@@ -8,6 +8,7 @@ import ./blocks
 import ./booking
 import ./consignments
 import ./corrections
+import ./departure
 import ./dispatch
 import ./holds
 import ./loading
@@ -37,6 +38,7 @@ pub fn add(edit router: backend.Router) {
   booking.add_routes(edit router)
   consignments.add_routes(edit router)
   corrections.add_routes(edit router)
+  departure.add_routes(edit router)
   dispatch.add_routes(edit router)
   holds.add_routes(edit router)
   loading.add_routes(edit router)

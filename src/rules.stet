@@ -144,7 +144,7 @@ fn allows(stored: Private<Spray>, pick: Pick, market: Market) -> Bool {
 
 // ## Consignments
 
-// A consignment that's given a new market leaves none of its pallets behind.
+// A consignment that departs or is given a new market leaves none of its pallets behind.
 pub fn takes_its_pallets(
   db: State,
   id: Text,
@@ -152,6 +152,39 @@ pub fn takes_its_pallets(
   new_row: Consignment?,
 ) -> Bool {
   (some(was), some(consignment)) = (old_row, new_row) else return true
-  was.market_id == consignment.market_id
+  (was.market_id == consignment.market_id and was.phase == consignment.phase)
     or db.pallets_in(id).all(((_, pallet)) => consignment.carries(pallet.market_id, pallet.stage))
+}
+
+// A consignment begins by loading. Once it has departed it stays so, under the same reference.
+pub fn keeps_departure(old_row: Consignment?, new_row: Consignment?, is_officer: Bool) -> Bool {
+  consignment = new_row else return false
+  was = old_row else return consignment.phase is :loading
+  was.phase is :loading
+    or (is_officer and consignment.phase is :departed and consignment.reference == was.reference)
+}
+
+// Whether a change is a consignment's departure, or its diversion.
+pub fn sets_out(old_row: Consignment?, consignment: Consignment) -> Bool {
+  was = old_row else return consignment.phase is :departed
+  consignment.phase is :departed
+    and (was.phase is :loading or was.market_id != consignment.market_id)
+}
+
+pub fn is_load_cleared(db: State, id: Text) -> Bool {
+  pallets = db.pallets_in(id)
+  not pallets.is_empty() and pallets.all(((_, pallet)) => is_cleared(db, pallet))
+}
+
+// A pallet joins only a consignment that's loading, and only from none. It leaves one for the
+// store, and never in the change that sends the rest on.
+pub fn keeps_load(before: State, after: State, old_row: Pallet?, new_row: Pallet?) -> Bool {
+  pallet = new_row else return false
+  match (old_row?.consignment_id, pallet.consignment_id) {
+    (none, none) => true
+    (some(was_in), some(id)) => was_in == id
+    (none, some(id)) => after.consignments.get(id)?.phase is some(:loading)
+    (some(id), none) =>
+      pallet.stage is :in_store and after.consignments.get(id) == before.consignments.get(id)
+  }
 }

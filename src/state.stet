@@ -184,6 +184,34 @@ pub State is saved_state.Stored {
     )
     proved require kept_consignments
 
+    departures_stay = consignments.all_changes(
+      before.consignments,
+      (_, old_row, new_row) => rules.keeps_departure(old_row, new_row, is_officer),
+    )
+    kept_departures = tx.keeps_rule(
+      "only an officer changes a consignment that has departed, and it stays so",
+      departures_stay,
+    )
+    proved require kept_departures
+
+    only_cleared_loads = consignments.all_changes(before.consignments, (id, old_row, new_row) => {
+      consignment = new_row else return true
+      not rules.sets_out(old_row, consignment) or rules.is_load_cleared(after, id)
+    })
+
+    kept_cargo = tx.keeps_rule(
+      "a consignment departs or is diverted only with pallets, all cleared",
+      only_cleared_loads,
+    )
+    proved require kept_cargo
+
+    loads_stay = pallets.all_changes(
+      before.pallets,
+      (_, old_row, new_row) => rules.keeps_load(before, after, old_row, new_row),
+    )
+    kept_loading = tx.keeps_rule("nothing is loaded or unloaded at or after departure", loads_stay)
+    proved require kept_loading
+
     loads_are_kept = pallets.all_changes(before.pallets, (_, old_row, new_row) => {
       [old_row?.consignment_id, new_row?.consignment_id].all(it => {
         id = it else return true

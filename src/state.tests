@@ -437,3 +437,63 @@ test "a consignment has up to 500 pallets" {
 
   expect who_may_make(before, loaded_pallet()) == allowed
 }
+
+fn departed_for(market_id: Text) -> Consignment {
+  Consignment { ..consignment_for(market_id), phase: :departed }
+}
+
+fn shipped_pallet() -> Pallet { Pallet { ..loaded_pallet(), stage: :shipped } }
+
+fn departed_state() -> State {
+  var db = sample_state()
+  db.consignments.put("load", departed_for("fiji"))
+  db.pallets.put("held", shipped_pallet())
+  db
+}
+
+fn who_may_send(before: State, consignment: Consignment, pallet: Pallet) -> List<Role> {
+  who_may_from(before, (db, role) => {
+    put_consignment(edit db, "load", consignment, role)
+    put_pallet(edit db, "held", pallet, role)
+  })
+}
+
+test "a consignment departs only with pallets, all cleared, and leaves none behind" {
+  expect who_may_send(loaded_state(), departed_for("fiji"), shipped_pallet()) == [:packer, :officer]
+  expect who_may_send(loaded_state(), departed_for("fiji"), loaded_pallet()) == []
+  expect who_may_send(sample_state(), departed_for("fiji"), held_pallet()) == []
+
+  var before = loaded_state()
+  before.markets.put("fiji", market_waiting(5))
+  expect who_may_send(before, departed_for("fiji"), shipped_pallet()) == []
+}
+
+test "only an officer changes a consignment that has departed, and it stays so" {
+  (before, was) = (departed_state(), departed_for("fiji"))
+  expect who_may_send(before, Consignment { ..was, buyer: "Suva Fresh" }, shipped_pallet())
+    == [:officer]
+  expect who_may_send(before, Consignment { ..was, reference: "C-2" }, shipped_pallet()) == []
+  expect who_may_send(before, consignment_for("fiji"), loaded_pallet()) == []
+}
+
+test "nothing is loaded or unloaded at or after departure" {
+  second = Pallet { ..shipped_pallet(), label: "KP-2" }
+  loose = Pallet { ..loaded_pallet(), consignment_id: none }
+  var before = departed_state()
+  before.pallets.put("second", second)
+  expect who_may_make(before, Pallet { ..loose, stage: :shipped }) == []
+  expect who_may_make(before, loose) == [:officer]  // That's a return to store.
+  before.pallets.put("held", loose)
+  expect who_may_make(before, shipped_pallet()) == []
+
+  // A departure can't drop one of its pallets.
+  var loading = loaded_state()
+  loading.pallets.put("second", Pallet { ..second, stage: :in_store })
+  for (pallet, is_whole) in [(shipped_pallet(), true), (loose, false)] {
+    expect who_may_from(loading, (db, role) => {
+      put_consignment(edit db, "load", departed_for("fiji"), role)
+      put_pallet(edit db, "second", second, role)
+      put_pallet(edit db, "held", pallet, role)
+    }).has(:officer) == is_whole
+  }
+}

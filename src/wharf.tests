@@ -1,9 +1,12 @@
 // What the scenes about consignments start from.
-import calls { ExportCall }
+import calls { ExportCall, Seen }
 import server/scenarios { TestClient }
+import ../share/status { Status }
 import ./booking { Booking }
 import ./clearance { date }
 import ./consignments { ConsignmentPage }
+import ./departure
+import ./dispatch { status_of }
 import ./exporter { Exporter, set_up }
 import ./loading { Named }
 import ./packing { recording }
@@ -72,4 +75,16 @@ pub fn Wharf.history(self, id: Str) -> List<Text> { @page(id).history.map(it => 
 
 pub fn Wharf.pallet_history(self, id: Str) -> List<Text> {
   @firm.pat.send(Server.pallets.one(id)).history.map(it => copy it.text)
+}
+
+pub fn Wharf.statuses(self) -> List<Status> { [@kp1, @kp2].map(id => status_of(@firm, id)) }
+
+// This is sent from the page as it is now.
+pub fn Wharf.departure_of(self, id: Str) -> ExportCall<()> {
+  Server.departure.depart(Seen.of(@page(id).position))
+}
+
+pub fn Wharf.depart_with_both(self) {
+  @firm.pat.send(loading_of(@c1, "KP-1 KP-2"))
+  @firm.pat.send(@departure_of(@c1))
 }

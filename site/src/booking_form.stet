@@ -18,7 +18,8 @@ pub view OpenDialog(on.close) {
         router.push("/consignments/{id}")
       }
     >
-      <BookingFields details={edit @draft}/>
+      <ReferenceAndMarket details={edit @draft}/>
+      <VoyageFields details={edit @draft}/>
       <DialogButtons accept="Open consignment" on.cancel={on.close()}/>
     </form>
   </FormDialog>
@@ -36,13 +37,14 @@ pub view EditDialog(consignment: ConsignmentPage, on.close) {
         on.close()
       }
     >
-      <BookingFields details={edit @draft}/>
+      if consignment.phase is :loading { <ReferenceAndMarket details={edit @draft}/> }
+      <VoyageFields details={edit @draft}/>
       <DialogButtons accept="Save" on.cancel={on.close()}/>
     </form>
   </FormDialog>
 }
 
-view BookingFields(edit details: Draft<Booking>) {
+view ReferenceAndMarket(edit details: Draft<Booking>) {
   live markets = Server.packing.markets()
 
   <Field label="Reference" value={edit @details.reference} required autocomplete="off"/>
@@ -57,6 +59,9 @@ view BookingFields(edit details: Draft<Booking>) {
       </label>
     </div>
   }
+}
+
+view VoyageFields(edit details: Draft<Booking>) {
   <Field label="Buyer's name" value={edit @details.buyer} required/>
   <Field label="Vessel's name" value={edit @details.vessel} required/>
   <Field label="Arrival date" type="date" value={edit @details.arrives_on} required/>

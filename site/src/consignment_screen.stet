@@ -2,16 +2,21 @@
 import icons { Icon }
 import extra/data_table { DataTable }
 import ../../share/dates
+import ../../share/status { Status }
+import ../../src/account
 import ../../src/consignments { ConsignmentPage }
 import ./booking_form { EditDialog }
+import ./consignment_buttons { DepartButton }
 import ./findings { OpenMarkets, StatusBadge }
 import ./layout { Shell }
 import ./loading_forms { LoadByLabel, UnloadSelected }
 import ./parts { History }
 
 view ConsignmentScreen(id: Text) at "/consignments/{id}" in Shell {
+  live me = await Server.account.me()
   live consignment = await Server.consignments.one(id)
   live details = @consignment.booking
+  live is_loading = @consignment.phase is :loading
   var is_editing = false
 
   <title>"Consignment {@details.reference}"</title>
@@ -22,14 +27,20 @@ view ConsignmentScreen(id: Text) at "/consignments/{id}" in Shell {
         "For {@consignment.market}, to {@details.buyer} on the {@details.vessel}, arriving on {dates.long(@details.arrives_on)}"
       </p>
     </hgroup>
-    <button class="screen-only" on.click={@is_editing = true}>
-      <Icon name={icons.pencil}/>"Edit details"
-    </button>
+    if @is_loading or @me.may.has(:manage) {
+      <button class="screen-only" on.click={@is_editing = true}>
+        <Icon name={icons.pencil}/>"Edit details"
+      </button>
+    }
   </header>
+  <div class="banner tinted" data-status={most_urgent(@consignment)?.name}>
+    <hgroup role="status"><h2>{@consignment.phase.title}</h2><p>{summary(@consignment)}</p></hgroup>
+    if @is_loading { <DepartButton consignment={@consignment}/> }
+  </div>
   <div class="columns from-top pallet-details">
     <section class="wide stack">
       <h2>"Pallets"</h2>
-      <LoadByLabel id={id}/>
+      if @is_loading { <LoadByLabel id={id}/> }
       <CargoTable consignment={@consignment}/>
     </section>
     <div class="stack">
@@ -47,6 +58,21 @@ view ConsignmentScreen(id: Text) at "/consignments/{id}" in Shell {
   }
 }
 
+fn most_urgent(consignment: ConsignmentPage) -> Status? {
+  consignment.pallets.map(it => it.status).min_by(it => Int(it))
+}
+
+fn summary(consignment: ConsignmentPage) -> Text {
+  if consignment.pallets.is_empty() { return "It has no pallets." }
+  pallets = consignment.pallets.size.with_noun("pallet", "pallets")
+  uncleared = consignment.pallets.count(it => it.status is not :cleared | :shipped)
+  if uncleared == 0 {
+    return "It has {pallets}, all cleared for {consignment.market}."
+  }
+
+  "It has {pallets}, of which {uncleared.with_noun("isn't", "aren't")} cleared for {consignment.market}."
+}
+
 view CargoTable(consignment: ConsignmentPage) {
   live columns = [
     data_table.column("label", "Pallet", cell_class: "wrap", also_shows: ["blocks"]),
@@ -57,7 +83,7 @@ view CargoTable(consignment: ConsignmentPage) {
     it => it.id,
     @columns,
     default_sort: "status",
-    selectable: true,
+    selectable: consignment.phase is :loading,
   )
 
   <DataTable table={@table} label="Pallets" empty="There are no pallets in it.">

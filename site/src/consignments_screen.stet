@@ -1,7 +1,8 @@
 // Every consignment.
 import icons { Icon }
-import extra/data_table { Column, DataTable }
+import extra/data_table { Column, DataTable, FilterOption }
 import ../../share/dates
+import ../../share/phases { Phase }
 import ../../src/consignments
 import ./booking_form { OpenDialog }
 import ./layout { Shell }
@@ -27,6 +28,7 @@ view ConsignmentsScreen() at "/consignments" in Shell {
           <a class="row-link" href="/consignments/{consignment.id}">{consignment.reference}</a>
           <small>{consignment.buyer}</small>
         </div>
+        "phase" => <span class="badge {consignment.phase.tone}">{consignment.phase.title}</span>
         "arrives_on" => "{dates.long(consignment.arrives_on)}"
         "on_hold_list" if consignment.on_hold_list > 0 => <span class="badge danger">
           "{consignment.on_hold_list}"
@@ -39,8 +41,10 @@ view ConsignmentsScreen() at "/consignments" in Shell {
 }
 
 fn columns() -> List<Column> {
+  phases = Phase.all.map(it => FilterOption { value: it.name, label: it.title })
   [
     data_table.column("reference", "Consignment", cell_class: "wrap", also_shows: ["buyer"]),
+    data_table.column("phase", "Status", options: phases, cell_class: "card-top"),
     data_table.column("market", "Headed for", filter: true),
     data_table.column("vessel", "Vessel", cell_class: "wrap"),
     data_table.column("arrives_on", "Arrives"),
