@@ -60,6 +60,13 @@ main > .alert { max-width: none }
   .total { padding: .625rem .875rem }
 }
 
+/* Statements */
+.particulars { display: grid; grid-template-columns: repeat(auto-fill, minmax(12rem, 1fr)); gap: .75rem 1.5rem }
+.particulars dt { color: var(--muted-foreground) }
+.particulars dd { margin: 0; font-weight: 600; overflow-wrap: anywhere }
+.stated :is(th, td) { vertical-align: top; white-space: normal }
+@media print { .validity { border: 2px solid var(--tint-ink) } } /* A printer may leave out backgrounds. */
+
 /* Waits */
 .wait-fields { display: grid; grid-template-columns: repeat(auto-fill, minmax(12rem, 1fr)); gap: .75rem 1rem; align-items: start }
 

@@ -4,7 +4,7 @@ import server/backend { User }
 import server/private_rows { Private, Reader }
 import ../share/roles { Role }
 import ./facts
-import ./records { Block, Consignment, Pallet, Spray }
+import ./records { Block, Consignment, Pallet, Spray, Statement }
 import ./state { State }
 
 // To manage is to set the waits, keep the list of blocks, and correct what others have recorded.
@@ -96,4 +96,10 @@ pub fn sees_consignments(user: User) -> Bool { may(roles.with_rank(user.role), :
 pub fn consignment(db: State, user: User, id: Str) -> Consignment {
   permit(user, :pack)
   db.consignments.get(id) else fail calls.not_found("There's no such consignment.")
+}
+
+pub fn statement(db: State, user: User, consignment_id: Str, number: Int) -> Statement {
+  permit(user, :pack)
+  db.statements.get((consignment_id, number))
+    else fail calls.not_found("There's no such statement.")
 }

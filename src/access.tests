@@ -107,7 +107,7 @@ const not_for_packers = """
   /_calls/reset/* /_calls/session /_calls/sign_out /_calls/waits/whole_table /_calls/waits/changes
   /_calls/blocks/choices /_calls/picking/* /_calls/sprays/diary /_calls/packing/* /_calls/pallets/*
   /_calls/pallet_list/* /_calls/dispatch/* /_calls/holds/* /_calls/booking/*
-  /_calls/consignments/* /_calls/loading/* /_calls/departure/*
+  /_calls/consignments/* /_calls/loading/* /_calls/departure/* /_calls/statements/one
   """
 
 const not_for_growers = """
@@ -116,7 +116,7 @@ const not_for_growers = """
   /_calls/sample/* /_calls/corrections/* /_calls/blocks/add /_calls/blocks/update
   /_calls/blocks/growers /_calls/blocks/unattended /_calls/packing/* /_calls/pallets/*
   /_calls/pallet_list/* /_calls/dispatch/* /_calls/booking/* /_calls/consignments/*
-  /_calls/loading/* /_calls/departure/*
+  /_calls/loading/* /_calls/departure/* /_calls/statements/*
   """
 
 // A market belongs to no grower, so it's added once for both.

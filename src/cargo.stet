@@ -1,6 +1,7 @@
 // The pallets in a consignment, and what the steps that move several of them at once share.
 import calls
-import server/backend { Tx }
+import server/backend { Tx, User }
+import ./access
 import ./facts
 import ./history
 import ./ledger { Ledger }
@@ -40,6 +41,17 @@ pub fn check_is_loading(consignment: Consignment) {
   if consignment.phase is :departed {
     fail calls.invalid("{consignment.reference} has already departed.")
   }
+}
+
+// Returns the consignment, for an officer to act on after its departure.
+pub fn departed(db: State, user: User, id: Str) -> Consignment {
+  access.permit(user, :manage)
+  consignment = access.consignment(db, user, id)
+  if consignment.phase is :loading {
+    fail calls.invalid("{consignment.reference} hasn't departed.")
+  }
+
+  consignment
 }
 
 pub fn check_is_cleared(

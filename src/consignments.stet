@@ -14,6 +14,7 @@ import ./ledger { Ledger }
 import ./pallets { Position }
 import ./records { Consignment, Pallet }
 import ./state { State }
+import ./statements { StatementRow }
 
 pub data ConsignmentRow {
   key id: Text,
@@ -82,6 +83,7 @@ pub data ConsignmentPage {
   market: Text,
   pallets: List<CargoRow>,
   open_markets: List<Text>,
+  statements: List<StatementRow>,
   history: List<history.Line>,
 }
 
@@ -98,6 +100,7 @@ export query one(user: User, db: State, id: Text) -> ConsignmentPage {
     market: db.market_name(consignment.market_id),
     pallets: pallets.map(((pallet_id, pallet)) => cargo_row(db, book, pallet_id, pallet)),
     open_markets: book.open_to_all(pallets),
+    statements: statements.rows(db, book, id),
     history: history.newest_first(db, id),
   }
 }

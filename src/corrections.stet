@@ -36,7 +36,14 @@ export mutation correct(
   }
 
   // A follow-up was about the pallet as it was recorded then, so it doesn't carry over.
-  corrected = Pallet { ..pallet, label: wanted.label, picks, follow_up: [] }
+  corrected = Pallet {
+    ..pallet,
+    label: wanted.label,
+    picks,
+    follow_up: [],
+    corrections: pallet.corrections + 1,
+  }
+
   text: Text = "Corrected to {corrected.label}, with {packing.describe(db, picks)}: “{reason}”"
   cargo.note_change(edit db, edit tx, id, pallet, text)
   db.pallets.put(id, corrected)

@@ -7,6 +7,7 @@ import ./ledger { Ledger }
 import ./pallets { Position }
 import ./records { Consignment, Pallet }
 import ./state { State }
+import ./statements
 
 export mutation depart(user: User, edit db: State, edit tx: Tx, seen: Seen<Position>) {
   id = seen.value.id
@@ -26,4 +27,5 @@ export mutation depart(user: User, edit db: State, edit tx: Tx, seen: Seen<Posit
 
   cargo.save(edit db, edit tx, id, "Departed for {market.name} with {cargo.labels(moves)}.", moves)
   db.consignments.put(id, Consignment { ..consignment, phase: :departed })
+  statements.issue(edit db, edit tx, id, consignment, pallets)
 }

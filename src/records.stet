@@ -1,4 +1,5 @@
 // The rows that the server saves. A form shows the message that follows each `where`.
+import json { Json }
 import time { Date }
 import server/store
 import ../share/labels
@@ -108,6 +109,9 @@ pub data Pallet {
 
   // A consignment has no list of its pallets, so none can be in two.
   consignment_id: Text? = none,
+
+  // This goes up with each change to its label or fruit, so that a statement can tell.
+  corrections: Int = 0,
 }
 
 // That field had sprays' ids but no waits, so nothing says how much its follow-ups covered.
@@ -129,3 +133,23 @@ pub const most_pallets = 500
 pub fn Consignment.carries(self, market_id: Str, stage: Stage) -> Bool {
   market_id == @market_id and stage == if @phase is :loading { Stage.in_store } else { :shipped }
 }
+
+// A pallet, as it read when a statement was issued.
+pub data StatedPallet { id: Text, label: Label, picks: Picks, corrections: Int }
+
+// A statement has its own copy of every name, so that nothing can change what it says. Its validity
+// isn't saved.
+pub data Statement {
+  reference: Label,
+  market_id: Text,
+  market: Name,
+  buyer: Name,
+  vessel: Name,
+  issuer: Name,
+  issued_at: Moment,
+  pallets: List<StatedPallet>,
+  block_titles: Map<Text, Text>,  // by block id
+}
+
+// It's a document for a buyer, so the page gets all of it.
+pub Statement is Json

@@ -22,6 +22,7 @@ import ./sample
 import ./spray_review
 import ./sprays
 import ./state { database }
+import ./statements
 import ./waits
 
 // To keep one user from filling the server, add `calls_per_tenant` (`stet doc OVERLOAD`).
@@ -51,6 +52,7 @@ pub fn add(edit router: backend.Router) {
   sample.add_routes(edit router)
   spray_review.add_routes(edit router)
   sprays.add_routes(edit router)
+  statements.add_routes(edit router)
   waits.add_routes(edit router)
   backend.add_sign_out(edit router, database)
   router.background(() => alerts.send_queued())

@@ -91,6 +91,15 @@ pub fn keeps_origin(old_row: Pallet?, new_row: Pallet?, stamp: Stamp) -> Bool {
   pallet.recorded == was.recorded
 }
 
+// A statement is valid only while the count stands, so it never goes back.
+pub fn counts_corrections(old_row: Pallet?, new_row: Pallet?) -> Bool {
+  (some(was), some(pallet)) = (old_row, new_row) else return true
+  pallet.corrections > was.corrections
+    or (pallet.corrections == was.corrections
+      and pallet.label == was.label
+      and pallet.picks == was.picks)
+}
+
 pub fn has_blocks(db: State, picks: [Pick]) -> Bool {
   picks.all(pick => db.blocks.has(pick.block_id))
 }

@@ -8,7 +8,9 @@ import ../share/dates
 import ../share/roles { Role }
 import ./calendar
 import ./facts
-import ./records { Block, Consignment, Entry, Market, Name, Pallet, Product, Spray, Stamp }
+import ./records {
+  Block, Consignment, Entry, Market, Name, Pallet, Product, Spray, Stamp, Statement,
+}
 import ./rules
 
 pub type State {
@@ -22,6 +24,9 @@ pub type State {
   // By id.
   pub consignments: store.Table<Text, Consignment, store.InMemory, ConsignmentIndexes> =
     store.Table(),
+
+  // By consignment id and number.
+  pub statements: store.Table<(Text, Int), Statement> = store.Table(),
 
   // By block id and id. A spray's owner is its block, so a diary follows a block that changes
   // hands.
@@ -72,7 +77,8 @@ pub State is saved_state.Stored {
   // This runs after every change, and if a rule is broken, nothing is saved. Each `proved require`
   // also shows that no mutation can break its rule.
   fn rules(before: State, after: State, edit tx: saved_state.Tx) {
-    State { names, markets, products, blocks, pallets, consignments, sprays, history } = after
+    State { names, markets, products, blocks, pallets, consignments, statements, sprays, history } =
+      after
     is_officer = tx.role >= Role.officer.rank
     stamp = Stamp { user_id: tx.user_id, at: tx.now }
 
@@ -234,6 +240,30 @@ pub State is saved_state.Stored {
 
     kept_sizes = tx.keeps_rule("a consignment has up to 500 pallets", loads_fit)
     proved require kept_sizes
+
+    statements_stay = statements.all_old_rows(before.statements, _ => false)
+    kept_statements = tx.keeps_rule("a statement is never changed or removed", statements_stay)
+    proved require kept_statements
+
+    statements_follow = statements.all_changes(before.statements, (key, _, _) => {
+      key.1 == statements.count_under(key.0)
+        and has_new_entry(before, after, key.0)
+        and consignments.get(key.0)?.phase is some(:departed)
+        and (is_officer or before.consignments.get(key.0)?.phase is some(:loading))
+    })
+
+    kept_numbers = tx.keeps_rule(
+      "a statement has the next number, and is issued at departure or later by an officer",
+      statements_follow,
+    )
+    proved require kept_numbers
+
+    corrections_count = pallets.all_changes(
+      before.pallets,
+      (_, old_row, new_row) => rules.counts_corrections(old_row, new_row),
+    )
+    kept_counts = tx.keeps_rule("each correction of a pallet is counted", corrections_count)
+    proved require kept_counts
 
     nothing_removed = markets.all_changes(before.markets, (_, _, row) => row is not none)
       and products.all_changes(before.products, (_, _, row) => row is not none)

@@ -45,6 +45,8 @@ fn pallet_picked(day: Str) -> Pallet {
 // It was picked four days after the copper spray.
 fn held_pallet() -> Pallet { pallet_picked("2027-02-05") }
 
+fn corrected(pallet: Pallet) -> Pallet { Pallet { ..pallet, corrections: 1 } }
+
 const a_follow_up: List<SprayWait> = [SprayWait { spray_id: "old", wait: 14 }]
 
 fn market_waiting(days: Days) -> Market {
@@ -261,8 +263,8 @@ test "only an officer changes a pallet that has shipped or been cancelled" {
   before.pallets.put("held", was)
   changes = Stage.all.filter(stage => stage != was.stage).map(stage => Pallet { ..was, stage }) + [
     Pallet { ..was, market_id: "fiji" },
-    Pallet { ..was, label: "KP-2" },
-    Pallet { ..was, picks: pallet_picked("2027-02-26").picks },
+    corrected(Pallet { ..was, label: "KP-2" }),
+    corrected(Pallet { ..was, picks: pallet_picked("2027-02-26").picks }),
     Pallet { ..was, follow_up: a_follow_up },
   ]
 
@@ -278,10 +280,10 @@ test "only an officer corrects a pallet, and each change is in its history" {
   expect who_may_record(held_pallet()) == [:packer, :officer]
   expect who_may_record(Pallet { ..held_pallet(), stage: :cancelled }) == [:officer]
   expect who_may_save("held", Pallet { ..held_pallet(), follow_up: a_follow_up }) == [:officer]
-  expect who_may_save("held", Pallet { ..held_pallet(), label: "KP-2" }) == [:officer]
+  expect who_may_save("held", corrected(Pallet { ..held_pallet(), label: "KP-2" })) == [:officer]
   expect who_may_save("held", Pallet { ..held_pallet(), stage: :cancelled }) == [:officer]
-  expect who_may_save("held", pallet_picked("2027-02-25")) == [:officer]
-  expect who_may((db, _) => db.pallets.put("held", pallet_picked("2027-02-25"))) == []
+  expect who_may_save("held", corrected(pallet_picked("2027-02-25"))) == [:officer]
+  expect who_may((db, _) => db.pallets.put("held", corrected(pallet_picked("2027-02-25")))) == []
 }
 
 test "a pallet is shipped or redirected only where it's cleared" {
@@ -297,7 +299,7 @@ test "a pallet's market and blocks exist" {
   picks = Picks.of(lost) else panic("there are two")
   expect who_may_record(Pallet { ..pallet, market_id: "mars" }) == []
   expect who_may_record(Pallet { ..pallet, picks }) == []
-  expect who_may_save("held", Pallet { ..pallet, picks }) == []
+  expect who_may_save("held", corrected(Pallet { ..pallet, picks })) == []
 }
 
 test "a spray is filed under its block and id, and its block and product exist" {
@@ -322,7 +324,7 @@ test "nothing is dated later than the day it was recorded" {
   before.pallets.put("held", yesterdays)
   for (day, is_past) in [("2027-02-28", true), ("2027-03-01", false)] {
     expect who_may_from(before, (db, role) => {
-      db.pallets.put("held", Pallet { ..yesterdays, picks: pallet_picked(day).picks })
+      db.pallets.put("held", corrected(Pallet { ..yesterdays, picks: pallet_picked(day).picks }))
       note(edit db, "held", role)
     }).has(:officer) == is_past
   }
@@ -331,8 +333,8 @@ test "nothing is dated later than the day it was recorded" {
 test "a pallet's fruit isn't a year old on the day it's recorded" {
   expect who_may_record(pallet_picked("2026-03-01")) == []
   expect who_may_record(pallet_picked("2026-03-02")) == [:packer, :officer]
-  expect who_may_save("held", pallet_picked("2026-03-01")) == []
-  expect who_may_save("held", pallet_picked("2026-03-02")) == [:officer]
+  expect who_may_save("held", corrected(pallet_picked("2026-03-01"))) == []
+  expect who_may_save("held", corrected(pallet_picked("2026-03-02"))) == [:officer]
 
   // One that an earlier release accepted can still be shipped.
   saved = pallet_picked("2026-03-01")
@@ -496,4 +498,50 @@ test "nothing is loaded or unloaded at or after departure" {
       put_pallet(edit db, "held", pallet, role)
     }).has(:officer) == is_whole
   }
+}
+
+// ## Statements
+
+fn put_statement(edit db: State, number: Int, buyer: Name, role: Role) {
+  db.statements.put(("load", number), Statement {
+    reference: "C-1",
+    market_id: "fiji",
+    market: "Fiji",
+    buyer,
+    vessel: "Southern Star",
+    issuer: "Pat",
+    issued_at: now(),
+    pallets: [],
+    block_titles: Map(),
+  })
+
+  db.history.put(("load", "{number} {buyer}"), Entry { text: "Issued.", stamp: stamp_of(role) })
+}
+
+test "a statement is never changed or removed" {
+  var before = departed_state()
+  put_statement(edit before, 1, "Tokyo Fresh", :packer)
+  expect who_may_from(before, (db, role) => put_statement(edit db, 1, "Suva Fresh", role)) == []
+  expect who_may_from(before, (db, role) => {
+    db.statements.remove(("load", 1))
+    note(edit db, "load", role)
+  }) == []
+}
+
+test "a statement has the next number, and is issued at departure or later by an officer" {
+  expect who_may_from(departed_state(), (db, role) => put_statement(edit db, 1, "A", role))
+    == [:officer]
+  expect who_may_from(departed_state(), (db, role) => put_statement(edit db, 2, "A", role)) == []
+  expect who_may_from(loaded_state(), (db, role) => put_statement(edit db, 1, "A", role)) == []
+  expect who_may_from(loaded_state(), (db, role) => {
+    put_consignment(edit db, "load", departed_for("fiji"), role)
+    put_pallet(edit db, "held", shipped_pallet(), role)
+    put_statement(edit db, 1, "A", role)
+  }) == [:packer, :officer]
+}
+
+test "each correction of a pallet is counted" {
+  expect who_may_save("held", Pallet { ..held_pallet(), label: "KP-2" }) == []
+  expect who_may_save("held", pallet_picked("2027-02-25")) == []
+  expect who_may_save("held", Pallet { ..held_pallet(), corrections: -1 }) == []
 }

@@ -11,7 +11,8 @@ import ./exporter { Exporter, set_up }
 import ./loading { Named }
 import ./packing { recording }
 import ./pallets
-import ./records { Label }
+import ./records { Label, Statement }
+import ./statements
 import ./waits { set_wait }
 
 // KP-1 has North and KP-2 has East, both picked on 25 February and headed for Japan. C-1 is an
@@ -87,4 +88,21 @@ pub fn Wharf.departure_of(self, id: Str) -> ExportCall<()> {
 pub fn Wharf.depart_with_both(self) {
   @firm.pat.send(loading_of(@c1, "KP-1 KP-2"))
   @firm.pat.send(@departure_of(@c1))
+}
+
+pub fn Wharf.reissue_of(self, id: Str) -> ExportCall<()> {
+  Server.statements.reissue(Seen.of(@page(id).position))
+}
+
+pub fn Wharf.statement(self, id: Str, number: Int) -> Statement {
+  @firm.pat.send(Server.statements.one(id, number)).statement
+}
+
+// Why each statement isn't valid, oldest first. The consignment's page has to agree.
+pub fn Wharf.faults(self, id: Str) -> List<List<Text>> {
+  @page(id).statements.reversed().map(row => {
+    faults = @firm.pat.send(Server.statements.one(id, row.number)).faults
+    expect row.is_valid == faults.is_empty()
+    faults
+  })
 }

@@ -17,6 +17,7 @@ import ./pallets_screen
 import ./people_screen
 import ./reset_screens
 import ./sign_in { SignInForm }
+import ./statement_screen
 import ./waits_screen
 
 // The page's settings, which an ordinary app leaves as they are.

@@ -39,6 +39,11 @@ pub view EditDialog(consignment: ConsignmentPage, on.close) {
     >
       if consignment.phase is :loading { <ReferenceAndMarket details={edit @draft}/> }
       <VoyageFields details={edit @draft}/>
+      if consignment.phase is :departed {
+        <p class="muted">
+          "Statements keep what they say. Issue a fresh one to show a new buyer or vessel."
+        </p>
+      }
       <DialogButtons accept="Save" on.cancel={on.close()}/>
     </form>
   </FormDialog>

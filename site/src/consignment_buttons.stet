@@ -4,6 +4,7 @@ import icons { Icon }
 import widgets/dialog
 import ../../src/consignments { ConsignmentPage }
 import ../../src/departure
+import ../../src/statements
 
 pub view DepartButton(consignment: ConsignmentPage) {
   live decision = calls.deciding_on(consignment.position)
@@ -20,5 +21,13 @@ pub view DepartButton(consignment: ConsignmentPage) {
     }
   >
     <Icon name={icons.ship}/>"Depart"
+  </button>
+}
+
+pub view ReissueButton(consignment: ConsignmentPage) {
+  live decision = calls.deciding_on(consignment.position)
+
+  <button class="small screen-only" on.click={await Server.statements.reissue(@decision.seen)}>
+    "Issue a fresh statement"
   </button>
 }

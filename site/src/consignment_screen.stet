@@ -6,7 +6,7 @@ import ../../share/status { Status }
 import ../../src/account
 import ../../src/consignments { ConsignmentPage }
 import ./booking_form { EditDialog }
-import ./consignment_buttons { DepartButton }
+import ./consignment_buttons { DepartButton, ReissueButton }
 import ./findings { OpenMarkets, StatusBadge }
 import ./layout { Shell }
 import ./loading_forms { LoadByLabel, UnloadSelected }
@@ -48,6 +48,13 @@ view ConsignmentScreen(id: Text) at "/consignments/{id}" in Shell {
         <section>
           <h2>"Markets open to the whole load"</h2>
           <OpenMarkets names={@consignment.open_markets}/>
+        </section>
+      }
+      if not @is_loading {
+        <section>
+          <h2>"Statements"</h2>
+          <StatementList consignment={@consignment}/>
+          if @me.may.has(:manage) { <ReissueButton consignment={@consignment}/> }
         </section>
       }
       <History lines={@consignment.history}/>
@@ -105,4 +112,24 @@ view CargoTable(consignment: ConsignmentPage) {
       }
     }
   </DataTable>
+}
+
+view StatementList(consignment: ConsignmentPage) {
+  <ul class="list statements">
+    for statement in consignment.statements {
+      <li>
+        <div>
+          <a href="/consignments/{consignment.id}/statements/{statement.number}">
+            "Statement {statement.number}"
+          </a>
+          <small>"{statement.market}, {parts.day_and_time(statement.issued_at)}"</small>
+        </div>
+        if statement.is_valid {
+          <span class="badge success">"Valid"</span>
+        } else {
+          <span class="badge danger">"Not valid"</span>
+        }
+      </li>
+    }
+  </ul>
 }

@@ -1,0 +1,174 @@
+import calls { Edit }
+import test_tabs { css }
+import server/scenarios { becomes_true, kill, start }
+import ./blocks
+import ./corrections { risk_now }
+import ./dispatch { report_copper, seen_now }
+import ./exporter { hayward }
+import ./main { play }
+import ./packing { contents_of }
+import ./spray_review
+import ./sprays
+import ./waits { Sheet }
+import ./wharf { Wharf, loading_of, set_up_wharf, unloading_of }
+
+const copper = "KP-1 isn't cleared for Japan, because of Copper on Riverbend · Top on 15 Feb 2027."
+
+fn correct_kp2(wharf: Wharf, from: Str, to: Str) {
+  east = copy wharf.firm.east
+  change = Edit.of(contents_of("KP-2", [(east, from)]), contents_of("KP-2", [(east, to)]))
+  _ = wharf.firm.officer.send(Server.corrections.correct(wharf.kp2, change, "Typo."))
+}
+
+fn return_to_store(wharf: Wharf, id: Str) {
+  wharf.firm.officer.send(
+    Server.corrections.decide(seen_now(wharf.firm, id), :return_to_store, "Why.")
+  )
+}
+
+test "a statement keeps its words, and is valid only while its pallets are cleared"
+    with scenarios, test_tabs {
+  play(() => {
+    wharf = set_up_wharf()
+    (firm, c1) = (copy wharf.firm, copy wharf.c1)
+    wharf.depart_with_both()
+    north = hayward("Riverbend", "North", firm.gina_id)
+    _ = firm.officer.send(
+      Server.blocks.update(firm.north, Edit.of(north, hayward("Riverbend", "Top", firm.gina_id)))
+    )
+    wharf.edit_as(firm.officer, c1, it => { it.vessel = "Coral Chief" })
+
+    tab = firm.pat.open_tab("/consignments/{c1}")
+    tab.click("Statement 1")
+    expect tab.texts(css(".validity hgroup"))
+      == ["Valid Every pallet below is cleared for Japan, as checked on 1 Mar 2027 at 10:00 PM."]
+    expect tab.texts(css(".particulars dd"))
+      == ["C-1", "Japan", "Tokyo Fresh", "Southern Star", "pat", "1 Mar 2027 at 10:00 PM"]
+    expect tab.texts(css("tbody tr"))
+      == ["KP-1 Riverbend · North, picked 25 Feb 2027", "KP-2 Hilltop · East, picked 25 Feb 2027"]
+
+    report_copper(firm)
+    expect becomes_true(15s, () => tab.texts(css(".validity hgroup")) == ["Not valid {copper}"])
+    expect tab.has_text(css("thead"), "Not valid")
+    expect firm.gina.open_tab(tab.address(), browser: "phone")
+      .is_visible("Only a packer or a compliance officer can do that.")
+
+    firm.officer.send(Server.corrections.follow_up(risk_now(firm, wharf.kp1), "Told the buyer."))
+    expect wharf.faults(c1) == [[copper]]
+    expect firm.officer.send(wharf.reissue_of(c1)) fails e and e.message == copper
+
+    spray_id = copy firm.pat.send(Server.sprays.diary(firm.north))[0].id
+    firm.officer.send(
+      Server.spray_review.strike_out(firm.north, spray_id, Seen.of(:logged), "Not sprayed.")
+    )
+    expect wharf.faults(c1) == [[]]
+  })
+}
+
+test "a correction or a return calls for a fresh statement, and all outlast a restart"
+    with scenarios, test_tabs {
+  play(() => {
+    wharf = set_up_wharf()
+    (firm, c1) = (copy wharf.firm, copy wharf.c1)
+    wharf.depart_with_both()
+    correct_kp2(wharf, "2027-02-25", "2027-02-24")
+    expect wharf.faults(c1) == [["KP-2 has been corrected."]]
+
+    tab = firm.officer.open_tab("/consignments/{c1}")
+    tab.click("Issue a fresh statement")
+    expect wharf.faults(c1) == [["It has been replaced by statement 2."], []]
+    return_to_store(wharf, wharf.kp1)
+    expect wharf.faults(c1)[1] == ["KP-1 is no longer in the consignment."]
+    firm.officer.send(wharf.reissue_of(c1))
+    firm.pat.send(loading_of(wharf.c2, "KP-1"))
+
+    kill()
+    start([])
+    tab.reload()
+    expect tab.texts(css(".statements a, .statements .badge"))
+      == ["Statement 3", "Valid", "Statement 2", "Not valid", "Statement 1", "Not valid"]
+    (kp1, kp2) = ("KP-1 Riverbend · North, picked 25 Feb 2027", "KP-2 Hilltop · East, picked")
+    for (number, mark, rows) in [
+      (1, "Not valid", "{kp1}; {kp2} 25 Feb 2027"),
+      (2, "Not valid", "{kp1}; {kp2} 24 Feb 2027"),
+      (3, "Valid", "{kp2} 24 Feb 2027"),
+    ] {
+      tab.visit("/consignments/{c1}/statements/{number}")
+      expect tab.texts(css(".validity h2")) == [mark]
+        and tab.texts(css("tbody tr")).join("; ") == rows
+    }
+
+    tab.visit("/consignments/{c1}/statements/4")
+    expect tab.is_visible("There's no such statement.")
+  })
+}
+
+test "a statement lists just the pallets that departed, and each consignment counts from 1"
+    with scenarios {
+  play(() => {
+    wharf = set_up_wharf()
+    firm = copy wharf.firm
+    firm.pat.send(loading_of(wharf.c1, "KP-1 KP-2"))
+    report_copper(firm)
+    firm.pat.send(unloading_of(wharf.c1, "KP-1"))
+    firm.pat.send(loading_of(wharf.c2, "KP-1"))
+    for (id, label) in [(copy wharf.c1, "KP-2"), (copy wharf.c2, "KP-1")] {
+      firm.pat.send(wharf.departure_of(id))
+      expect wharf.statement(id, 1).pallets.map(it => Text(it.label)) == [label]
+      expect wharf.faults(id) == [[]]
+    }
+  })
+}
+
+test "correcting a pallet back doesn't make its statement valid" with scenarios {
+  play(() => {
+    wharf = set_up_wharf()
+    wharf.depart_with_both()
+    correct_kp2(wharf, "2027-02-25", "2027-02-24")
+    correct_kp2(wharf, "2027-02-24", "2027-02-25")
+    expect wharf.faults(wharf.c1) == [["KP-2 has been corrected."]]
+  })
+}
+
+test "a statement keeps the names that its market and its issuer had" with scenarios {
+  play(() => {
+    wharf = set_up_wharf()
+    firm = copy wharf.firm
+    wharf.depart_with_both()
+    firm.officer.send(wharf.reissue_of(wharf.c1))
+    _ = firm.officer.send(Server.account.rename(Edit.of("Compliance", "Olive")))
+    sheet = copy firm.officer.send(Server.waits.whole_table()).markets[0].sheet
+    _ = firm.officer.send(Server.waits.update(:market, firm.japan, Edit.of(sheet, Sheet {
+      ..sheet,
+      name: "Nippon",
+    })))
+
+    statement = wharf.statement(wharf.c1, 2)
+    expect statement.issuer == "Compliance" and statement.market == "Japan"
+    expect wharf.faults(wharf.c1)[1] == []
+  })
+}
+
+test "a fresh statement takes an officer, a departure, a pallet and a page that's up to date"
+    with scenarios {
+  play(() => {
+    wharf = set_up_wharf()
+    (firm, c1) = (copy wharf.firm, copy wharf.c1)
+    firm.pat.send(loading_of(c1, "KP-1 KP-2"))
+    expect firm.officer.send(wharf.reissue_of(c1)) fails e and e.message == "C-1 hasn't departed."
+    firm.pat.send(wharf.departure_of(c1))
+    expect firm.pat.send(wharf.reissue_of(c1)) fails e and e.kind is :forbidden
+
+    stale = wharf.reissue_of(c1)
+    match each(0..4) {
+      0 => correct_kp2(wharf, "2027-02-25", "2027-02-24")
+      1 => wharf.edit_as(firm.officer, c1, it => { it.buyer = "Osaka Fresh" })
+      2 => firm.officer.send(wharf.reissue_of(c1))
+      else => return_to_store(wharf, wharf.kp2)
+    }
+
+    expect firm.officer.send(stale) fails e and e.code == "changed_elsewhere"
+    for pallet in wharf.page(c1).pallets { return_to_store(wharf, pallet.id) }
+    expect firm.officer.send(wharf.reissue_of(c1)) fails e and e.message == "C-1 has no pallets."
+  })
+}
