@@ -116,7 +116,7 @@ const not_for_growers = """
   /_calls/sample/* /_calls/corrections/* /_calls/blocks/add /_calls/blocks/update
   /_calls/blocks/growers /_calls/blocks/unattended /_calls/packing/* /_calls/pallets/*
   /_calls/pallet_list/* /_calls/dispatch/* /_calls/booking/* /_calls/consignments/*
-  /_calls/loading/* /_calls/departure/* /_calls/statements/*
+  /_calls/loading/* /_calls/departure/* /_calls/statements/* /_calls/voyages/*
   """
 
 // A market belongs to no grower, so it's added once for both.

@@ -11,8 +11,9 @@ import ./cargo
 import ./facts
 import ./history
 import ./ledger { Ledger }
-import ./pallets { Position }
-import ./records { Consignment, Pallet }
+import ./pallets { Position, Risk }
+import ./picking { Cause }
+import ./records { Consignment, Market, Pallet }
 import ./state { State }
 import ./statements { StatementRow }
 
@@ -75,13 +76,18 @@ pub data CargoRow { key id: Text, label: Text, blocks: Text, status: Status }
 
 pub CargoRow is fields.Fields
 
+// A spray that counts against some of the load.
+pub data SprayAgainst { key id: Text, block_id: Text, block: Text, cause: Cause }
+
 pub data ConsignmentPage {
   id: Text,
   position: Position,
+  risk: Risk,
   phase: Phase,
   booking: Booking,
   market: Text,
   pallets: List<CargoRow>,
+  sprays: List<SprayAgainst>,
   open_markets: List<Text>,
   statements: List<StatementRow>,
   history: List<history.Line>,
@@ -92,13 +98,16 @@ export query one(user: User, db: State, id: Text) -> ConsignmentPage {
 
   consignment = access.consignment(db, user, id)
   (book, pallets) = (Ledger(db, user), db.pallets_in(id))
+  (market, risk) = (db.market(consignment.market_id), cargo.risk(db, book, id, pallets))
   ConsignmentPage {
     id,
-    position: cargo.position(db, book, id, pallets),
+    position: risk.position(),
+    risk,
     phase: consignment.phase,
     booking: booking.booking_of(consignment),
-    market: db.market_name(consignment.market_id),
+    market: market.name,
     pallets: pallets.map(((pallet_id, pallet)) => cargo_row(db, book, pallet_id, pallet)),
+    sprays: sprays_against(db, book, pallets, market),
     open_markets: book.open_to_all(pallets),
     statements: statements.rows(db, book, id),
     history: history.newest_first(db, id),
@@ -107,4 +116,26 @@ export query one(user: User, db: State, id: Text) -> ConsignmentPage {
 
 fn cargo_row(db: State, book: Ledger, id: Text, pallet: Pallet) -> CargoRow {
   CargoRow { id, label: pallet.label, blocks: db.blocks_in(pallet), status: book.status(pallet) }
+}
+
+fn sprays_against(
+  db: State,
+  book: Ledger,
+  pallets: [(Text, Pallet)],
+  market: Market,
+) -> List<SprayAgainst> {
+  picks = Set.of(pallets.flat_map(((_, pallet)) => copy pallet.picks)).into_list()
+  var found = Map<Text, SprayAgainst>()
+  for breach in book.breaches(picks, market) {
+    (id, block_id) = (breach.spray.id, breach.pick.block_id)
+    if found.has(id) { continue }
+    found[id] = SprayAgainst {
+      id,
+      block_id,
+      block: db.block_title(block_id),
+      cause: picking.cause_of(db, breach.spray, market),
+    }
+  }
+
+  found.values()
 }

@@ -23,6 +23,7 @@ import ./spray_review
 import ./sprays
 import ./state { database }
 import ./statements
+import ./voyages
 import ./waits
 
 // To keep one user from filling the server, add `calls_per_tenant` (`stet doc OVERLOAD`).
@@ -53,6 +54,7 @@ pub fn add(edit router: backend.Router) {
   spray_review.add_routes(edit router)
   sprays.add_routes(edit router)
   statements.add_routes(edit router)
+  voyages.add_routes(edit router)
   waits.add_routes(edit router)
   backend.add_sign_out(edit router, database)
   router.background(() => alerts.send_queued())

@@ -13,6 +13,7 @@ import ./packing { recording }
 import ./pallets
 import ./records { Label, Statement }
 import ./statements
+import ./voyages
 import ./waits { set_wait }
 
 // KP-1 has North and KP-2 has East, both picked on 25 February and headed for Japan. C-1 is an
@@ -105,4 +106,8 @@ pub fn Wharf.faults(self, id: Str) -> List<List<Text>> {
     expect row.is_valid == faults.is_empty()
     faults
   })
+}
+
+pub fn Wharf.follow_up_of(self, id: Str) -> ExportCall<()> {
+  Server.voyages.follow_up(Seen.of(@page(id).risk), "Why.")
 }

@@ -4,9 +4,9 @@ import extra/data_table { DataTable }
 import ../../share/dates
 import ../../share/status { Status }
 import ../../src/account
-import ../../src/consignments { ConsignmentPage }
+import ../../src/consignments { ConsignmentPage, SprayAgainst }
 import ./booking_form { EditDialog }
-import ./consignment_buttons { DepartButton, ReissueButton }
+import ./consignment_buttons { DepartButton, FollowUpButton, ReissueButton }
 import ./findings { OpenMarkets, StatusBadge }
 import ./layout { Shell }
 import ./loading_forms { LoadByLabel, UnloadSelected }
@@ -35,7 +35,11 @@ view ConsignmentScreen(id: Text) at "/consignments/{id}" in Shell {
   </header>
   <div class="banner tinted" data-status={most_urgent(@consignment)?.name}>
     <hgroup role="status"><h2>{@consignment.phase.title}</h2><p>{summary(@consignment)}</p></hgroup>
-    if @is_loading { <DepartButton consignment={@consignment}/> }
+    if @is_loading {
+      <DepartButton consignment={@consignment}/>
+    } else if @me.may.has(:manage) {
+      <FollowUpButton consignment={@consignment}/>
+    }
   </div>
   <div class="columns from-top pallet-details">
     <section class="wide stack">
@@ -50,6 +54,7 @@ view ConsignmentScreen(id: Text) at "/consignments/{id}" in Shell {
           <OpenMarkets names={@consignment.open_markets}/>
         </section>
       }
+      if not @consignment.sprays.is_empty() { <SprayList sprays={@consignment.sprays}/> }
       if not @is_loading {
         <section>
           <h2>"Statements"</h2>
@@ -112,6 +117,26 @@ view CargoTable(consignment: ConsignmentPage) {
       }
     }
   </DataTable>
+}
+
+view SprayList(sprays: [SprayAgainst]) {
+  <section>
+    <h2>"Sprays responsible"</h2>
+    <ul class="list against">
+      for spray in sprays {
+        <li>
+          <div>
+            <p>
+              <strong>{spray.cause.product}</strong>
+              " on " <a href="/blocks/{spray.block_id}">{spray.block}</a>
+              ", {dates.long(spray.cause.sprayed_on)}"
+            </p>
+            <small>"Wait: {findings.wait_of(spray.cause)}"</small>
+          </div>
+        </li>
+      }
+    </ul>
+  </section>
 }
 
 view StatementList(consignment: ConsignmentPage) {

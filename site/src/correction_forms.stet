@@ -6,6 +6,7 @@ import widgets/menus
 import ../../share/decisions { Decision }
 import ../../src/corrections
 import ../../src/pallets { PalletPage }
+import ./findings
 import ./pallet_form { ContentsFields }
 import ./parts { DialogButtons, FormDialog, ReasonDialog, ReasonField }
 
@@ -17,11 +18,7 @@ table effect(decision: Decision) -> Str {
 // The dialog hides the page, so this repeats the waits that the follow-up will cover.
 fn follow_up_effect(pallet: PalletPage) -> Text {
   verdicts = pallet.verdicts.filter(it => it.market_id == pallet.market_id)
-  waits = verdicts.flat_map(it => copy it.findings).map(it => {
-    Text("{it.cause.product}: {it.cause.wait?.with_noun("day", "days") else "not set"}")
-  })
-
-  covered = Set.of(waits).into_list().join(", ")
+  covered = findings.waits_in(verdicts.flat_map(it => copy it.findings).map(it => copy it.cause))
   "Say what was done, such as a recall. It leaves the hold list, unless another spray turns up or a wait grows ({covered})."
 }
 

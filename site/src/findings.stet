@@ -4,6 +4,7 @@ import time
 import ../../share/dates
 import ../../share/status { Status }
 import ../../src/ledger { Finding, Verdict }
+import ../../src/picking { Cause }
 import ./parts
 
 pub view StatusBadge(status: Status) { <span class="badge {status.tone}">{status.title}</span> }
@@ -66,4 +67,11 @@ fn shortfall(finding: Finding) -> Text {
   picked: Text = "Picked {gap}, on {dates.short(finding.picked_on)}."
   wait = finding.cause.wait else return "{picked} No wait is set."
   "{picked} The wait is {wait.with_noun("day", "days")}."
+}
+
+pub fn wait_of(cause: Cause) -> Text { cause.wait?.with_noun("day", "days") else "not set" }
+
+// Each product once, with its wait.
+pub fn waits_in(causes: [Cause]) -> Text {
+  Set.of(causes.map(it => Text("{it.product}: {wait_of(it)}"))).into_list().join(", ")
 }
