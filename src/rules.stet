@@ -180,6 +180,11 @@ pub fn sets_out(old_row: Consignment?, consignment: Consignment) -> Bool {
     and (was.phase is :loading or was.market_id != consignment.market_id)
 }
 
+pub fn is_not_diverted_late(old_row: Consignment?, new_row: Consignment?, today: Date) -> Bool {
+  (some(was), some(consignment)) = (old_row, new_row) else return true
+  was.phase is :loading or was.market_id == consignment.market_id or today <= was.arrives_on
+}
+
 pub fn is_load_cleared(db: State, id: Text) -> Bool {
   pallets = db.pallets_in(id)
   not pallets.is_empty() and pallets.all(((_, pallet)) => is_cleared(db, pallet))

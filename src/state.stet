@@ -200,6 +200,14 @@ pub State is saved_state.Stored {
     )
     proved require kept_departures
 
+    diverted_in_time = consignments.all_changes(before.consignments, (_, old_row, new_row) => {
+      rules.is_not_diverted_late(old_row, new_row, calendar.day_of(stamp.at))
+    })
+
+    kept_arrivals =
+      tx.keeps_rule("a consignment isn't diverted after its arrival date", diverted_in_time)
+    proved require kept_arrivals
+
     only_cleared_loads = consignments.all_changes(before.consignments, (id, old_row, new_row) => {
       consignment = new_row else return true
       not rules.sets_out(old_row, consignment) or rules.is_load_cleared(after, id)

@@ -500,6 +500,19 @@ test "nothing is loaded or unloaded at or after departure" {
   }
 }
 
+test "a consignment is diverted whole, where it's cleared, and not after its arrival date" {
+  (was, pallet) = (departed_for("fiji"), Pallet { ..shipped_pallet(), market_id: "china" })
+  diverted = Consignment { ..was, market_id: "china", arrives_on: date("2027-03-09") }
+  var before = departed_state()
+  expect who_may_send(before, diverted, pallet) == []
+  before.markets.put("china", market_waiting(4))
+  expect who_may_send(before, diverted, pallet) == [:officer]
+  expect who_may_send(before, diverted, shipped_pallet()) == []
+  expect who_may_send(before, was, pallet) == []
+  before.consignments.put("load", Consignment { ..was, arrives_on: date("2027-02-28") })
+  expect who_may_send(before, diverted, pallet) == []
+}
+
 // ## Statements
 
 fn put_statement(edit db: State, number: Int, buyer: Name, role: Role) {

@@ -1,8 +1,9 @@
 import tasks
 import test_tabs { css }
 import server/scenarios { wait }
+import ./clearance { date }
 import ./corrections { risk_now }
-import ./dispatch { report_copper }
+import ./dispatch { report_copper, seen_now }
 import ./main { play }
 import ./people { invited }
 import ./spray_review { give_reason }
@@ -88,6 +89,116 @@ test "if a load's follow-up and a spray race, the sprayed pallet stays on the ho
 
       expect are_saved[1] and wharf.statuses()[0] is :at_risk
       expect (wharf.statuses()[1] is :followed_up) == are_saved[0]
+    })
+  })
+}
+
+test "a load is diverted to a market that's open to it, and loses its follow-ups"
+    with scenarios, test_tabs {
+  play(() => {
+    wharf = depart_too_soon()
+    (firm, c1) = (copy wharf.firm, copy wharf.c1)
+    set_wait(firm.officer, firm.japan, firm.copper, 15)
+    firm.officer.send(wharf.follow_up_of(c1))
+    expect firm.officer.send(wharf.diversion_of(c1, wharf.eu)) fails e
+      and e.message
+        == [
+          "KP-1 isn't cleared for EU, because of Copper on Riverbend · North on 15 Feb 2027.",
+          "KP-2 isn't cleared for EU, because of Copper on Hilltop · East on 15 Feb 2027.",
+        ].join(" ")
+    expect firm.pat.send(wharf.diversion_of(c1, firm.china)) fails e and e.kind is :forbidden
+
+    tab = firm.officer.open_tab("/consignments/{c1}")
+    expect tab.texts(css(".open-markets")) == ["China"]
+    tab.click("Divert")
+    expect tab.texts(css("dialog option")) == ["Choose…", "China"]
+    tab.type("New market", "China")
+    tab.type("New buyer", "Shanghai Produce")
+    tab.type("New arrival date", "2027-03-24")
+    tab.type("For the record", "Japan is closed.")
+    tab.click("Divert the load")
+    expect tab.is_visible(
+      "For China, to Shanghai Produce on the Southern Star, arriving on 24 Mar 2027"
+    )
+    expect wharf.statuses() == [:shipped, :shipped] and wharf.markets() == ["China", "China"]
+    expect wharf.history(c1)[..2] == [
+      "Issued statement 2.",
+      "Diverted from Japan to China, for Shanghai Produce, arriving on 24 Mar 2027: “Japan is closed.”",
+    ]
+    expect wharf.pallet_history(wharf.kp2)[0]
+      == "Diverted with C-1 from Japan to China: “Japan is closed.”"
+    expect wharf.faults(c1) == [["It has been replaced by statement 2."], []]
+    expect [1, 2].map(n => wharf.statement(c1, n)).map(it => Text("{it.market}, {it.buyer}"))
+      == ["Japan, Tokyo Fresh", "China, Shanghai Produce"]
+
+    set_wait(firm.officer, firm.china, firm.copper, 12)
+    expect wharf.statuses() == [:at_risk, :at_risk] and wharf.faults(c1)[1].size == 2
+  })
+}
+
+test "a load is diverted up to and including its arrival date, in New Zealand" with scenarios {
+  play(() => {
+    wharf = set_up_wharf()
+    (firm, c1) = (copy wharf.firm, copy wharf.c1)
+    wharf.depart_with_both()
+
+    // It's now 1 a.m. on 21 March there, and still 20 March in UTC.
+    wait(24h * 19 + 3h)
+    expect firm.officer.send(wharf.diversion_of(c1, firm.china)) fails e
+      and e.message == "C-1 arrived on 20 Mar 2027, so it can't be diverted."
+    expect wharf.edit_as(firm.pat, c1, it => { it.arrives_on = date("2027-03-21") }) fails e
+      and e.kind is :forbidden
+    wharf.edit_as(firm.officer, c1, it => { it.arrives_on = date("2027-03-21") })
+    firm.officer.send(wharf.diversion_of(c1, firm.china))
+    expect wharf.markets() == ["China", "China"]
+  })
+}
+
+test "a diversion takes a departure, another market, a pallet and a page that's up to date"
+    with scenarios {
+  play(() => {
+    wharf = set_up_wharf()
+    (firm, c1) = (copy wharf.firm, copy wharf.c1)
+    wharf.depart_with_both()
+    for (call, refusal) in [
+      (wharf.diversion_of(wharf.c2, firm.japan), "C-2 hasn't departed."),
+      (wharf.diversion_of(c1, firm.japan), "It's already headed for Japan."),
+      (wharf.diversion_of(c1, "mars"), "Choose a market."),
+    ] {
+      expect firm.officer.send(call) fails e and e.message == refusal
+    }
+
+    before_the_spray = wharf.diversion_of(c1, firm.china)
+    report_copper(firm)
+    expect firm.officer.send(before_the_spray) fails e and e.code == "changed_elsewhere"
+
+    for (id, is_last) in [(copy wharf.kp2, false), (copy wharf.kp1, true)] {
+      stale = wharf.diversion_of(c1, firm.china)
+      firm.officer.send(Server.corrections.decide(seen_now(firm, id), :return_to_store, "Why."))
+      expect firm.officer.send(stale) fails e
+        and if is_last { e.message == "C-1 has no pallets." } else { e.code == "changed_elsewhere" }
+    }
+
+    expect wharf.markets() == ["Japan", "Japan"]
+  })
+}
+
+test "of two diversions and a return at once, just one is saved" with scenarios {
+  play(() => {
+    wharf = set_up_wharf()
+    (firm, c1) = (copy wharf.firm, copy wharf.c1)
+    wharf.depart_with_both()
+    attempts = [
+      wharf.diversion_of(c1, firm.china),
+      wharf.diversion_of(c1, wharf.eu),
+      Server.corrections.decide(seen_now(firm, wharf.kp1), :return_to_store, "Why."),
+    ]
+
+    simulate(only: [], () => {
+      are_saved = tasks.map_index(3, i => firm.officer.post_call(attempts[i]).status() == 200)
+      market = ["China", "EU", "Japan"][are_saved.find(true) else panic("none was saved")]
+      expect are_saved.count(it => it) == 1 and wharf.markets() == [market, market]
+      expect wharf.page(c1).statements.size == if are_saved[2] { 1 } else { 2 }
     })
   })
 }

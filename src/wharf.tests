@@ -13,7 +13,7 @@ import ./packing { recording }
 import ./pallets
 import ./records { Label, Statement }
 import ./statements
-import ./voyages
+import ./voyages { Diversion }
 import ./waits { set_wait }
 
 // KP-1 has North and KP-2 has East, both picked on 25 February and headed for Japan. C-1 is an
@@ -110,4 +110,15 @@ pub fn Wharf.faults(self, id: Str) -> List<List<Text>> {
 
 pub fn Wharf.follow_up_of(self, id: Str) -> ExportCall<()> {
   Server.voyages.follow_up(Seen.of(@page(id).risk), "Why.")
+}
+
+pub fn Wharf.diversion_of(self, id: Str, market_id: Text) -> ExportCall<()> {
+  diversion = Diversion {
+    market_id,
+    buyer: "Shanghai Produce",
+    arrives_on: date("2027-03-24"),
+    reason: "Why.",
+  }
+
+  Server.voyages.divert(Seen.of(@page(id).position), diversion)
 }

@@ -4,10 +4,11 @@ import icons { Icon }
 import widgets/dialog
 import ../../src/consignments { ConsignmentPage }
 import ../../src/departure
+import ../../src/packing
 import ../../src/statements
 import ../../src/voyages
 import ./findings
-import ./parts { ReasonDialog }
+import ./parts { DialogButtons, Field, FormDialog, ReasonDialog, ReasonField }
 
 pub view DepartButton(consignment: ConsignmentPage) {
   live decision = calls.deciding_on(consignment.position)
@@ -54,5 +55,51 @@ pub view FollowUpButton(consignment: ConsignmentPage) {
       on.send={await Server.voyages.follow_up(@decision.seen, value)}
       on.close={@is_asking = false}
     />
+  }
+}
+
+pub view DivertButton(consignment: ConsignmentPage) {
+  live decision = calls.deciding_on(consignment.position)
+  var is_asking = false
+
+  <button disabled={consignment.pallets.is_empty()} on.click={@is_asking = true}>
+    <Icon name={icons.signpost}/>"Divert"
+  </button>
+  if @is_asking {
+    <FormDialog title="Divert {consignment.booking.reference}" on.close={@is_asking = false}>
+      <form
+        on.submit={
+          await Server.voyages.divert(@decision.seen, form)
+          @is_asking = false
+        }
+      >
+        <p class="muted">"Its pallets lose their follow-ups, and a new statement is issued."</p>
+        <OtherMarkets consignment={consignment}/>
+        <Field label="New buyer" name="buyer" required/>
+        <Field label="New arrival date" name="arrives_on" type="date" required/>
+        <ReasonField/>
+        <DialogButtons accept="Divert the load" on.cancel={@is_asking = false}/>
+      </form>
+    </FormDialog>
+  }
+}
+
+view OtherMarkets(consignment: ConsignmentPage) {
+  live markets = Server.packing.markets()
+  live open = (@markets else []).filter(
+    it => it.id != consignment.booking.market_id and consignment.open_markets.has(it.name)
+  )
+
+  <div>
+    <label>
+      "New market"
+      <select name="market_id" required>
+        <option value="">"Choose…"</option>
+        for market in @open { <option value={market.id}>{market.name}</option> }
+      </select>
+    </label>
+  </div>
+  if @markets is not none and @open.is_empty() {
+    <p class="alert warning">"No other market is open to the whole load."</p>
   }
 }

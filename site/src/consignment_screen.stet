@@ -6,7 +6,7 @@ import ../../share/status { Status }
 import ../../src/account
 import ../../src/consignments { ConsignmentPage, SprayAgainst }
 import ./booking_form { EditDialog }
-import ./consignment_buttons { DepartButton, FollowUpButton, ReissueButton }
+import ./consignment_buttons { DepartButton, DivertButton, FollowUpButton, ReissueButton }
 import ./findings { OpenMarkets, StatusBadge }
 import ./layout { Shell }
 import ./loading_forms { LoadByLabel, UnloadSelected }
@@ -38,6 +38,7 @@ view ConsignmentScreen(id: Text) at "/consignments/{id}" in Shell {
     if @is_loading {
       <DepartButton consignment={@consignment}/>
     } else if @me.may.has(:manage) {
+      <DivertButton consignment={@consignment}/>
       <FollowUpButton consignment={@consignment}/>
     }
   </div>
