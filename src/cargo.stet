@@ -6,7 +6,7 @@ import ./facts
 import ./history
 import ./ledger { Ledger }
 import ./pallets { Position, Risk }
-import ./records { Consignment, Market, Pallet }
+import ./records { Consignment, Market, Pallet, SprayWait }
 import ./state { State }
 
 // Each pallet comes with its id.
@@ -31,8 +31,12 @@ pub fn position(db: State, book: Ledger, id: Str, pallets: [(Text, Pallet)]) -> 
 
 // Each spray is listed once, however many of the pallets it counts against.
 pub fn risk(db: State, book: Ledger, id: Str, pallets: [(Text, Pallet)]) -> Risk {
-  waits = pallets.flat_map(((_, pallet)) => book.waits_against(pallet))
-  Risk { id, revision: db.history.count_under(id), waits: Set.of(waits).into_list() }
+  var waits = Set<SprayWait>()
+  for (_, pallet) in pallets {
+    for wait in book.waits_against(pallet) { waits.add(wait) }
+  }
+
+  Risk { id, revision: db.history.count_under(id), waits: waits.into_list() }
 }
 
 // ## Refusals

@@ -72,7 +72,7 @@ export query choices(user: User, db: State) -> List<Choice> {
     .map(((id, it)) => Choice { id, name: "{it.reference}, for {db.market_name(it.market_id)}" })
 }
 
-pub data CargoRow { key id: Text, label: Text, blocks: Text, status: Status }
+pub data CargoRow { key id: Text, label: Text, status: Status }
 
 pub CargoRow is fields.Fields
 
@@ -106,16 +106,16 @@ export query one(user: User, db: State, id: Text) -> ConsignmentPage {
     phase: consignment.phase,
     booking: booking.booking_of(consignment),
     market: market.name,
-    pallets: pallets.map(((pallet_id, pallet)) => cargo_row(db, book, pallet_id, pallet)),
+    pallets: pallets.map(((pallet_id, it)) => CargoRow {
+      id: pallet_id,
+      label: it.label,
+      status: book.status(it),
+    }),
     sprays: sprays_against(db, book, pallets, market),
     open_markets: book.open_to_all(pallets),
     statements: statements.rows(db, book, id),
     history: history.newest_first(db, id),
   }
-}
-
-fn cargo_row(db: State, book: Ledger, id: Text, pallet: Pallet) -> CargoRow {
-  CargoRow { id, label: pallet.label, blocks: db.blocks_in(pallet), status: book.status(pallet) }
 }
 
 fn sprays_against(
@@ -124,16 +124,16 @@ fn sprays_against(
   pallets: [(Text, Pallet)],
   market: Market,
 ) -> List<SprayAgainst> {
-  picks = Set.of(pallets.flat_map(((_, pallet)) => copy pallet.picks)).into_list()
   var found = Map<Text, SprayAgainst>()
-  for breach in book.breaches(picks, market) {
-    (id, block_id) = (breach.spray.id, breach.pick.block_id)
-    if found.has(id) { continue }
-    found[id] = SprayAgainst {
-      id,
-      block_id,
-      block: db.block_title(block_id),
-      cause: picking.cause_of(db, breach.spray, market),
+  for pick in Set.of(pallets.flat_map(((_, pallet)) => copy pallet.picks)) {
+    for breach in book.breaches([pick], market) {
+      if found.has(breach.spray.id) { continue }
+      found[breach.spray.id] = SprayAgainst {
+        id: breach.spray.id,
+        block_id: pick.block_id,
+        block: db.block_title(pick.block_id),
+        cause: picking.cause_of(db, breach.spray, market),
+      }
     }
   }
 

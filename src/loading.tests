@@ -56,8 +56,7 @@ test "pallets are loaded by label all or none, and unloaded by ticking" with sce
     tab.visit("/consignments/{wharf.c2}")
     tab.type("Labels to load", " kp1, KP-2,KP-1 ")
     tab.click("Load")
-    expect tab.texts(css("tbody tr"))
-      == ["KP-1 Riverbend · North Cleared", "KP-2 Hilltop · East Cleared"]
+    expect tab.texts(css("tbody tr")) == ["KP-1 Cleared", "KP-2 Cleared"]
     expect tab.texts(css(".open-markets")) == ["China"] and tab.value("Labels to load") == ""
     expect wharf.firm.pat.send(Server.holds.count()) == 0
     expect wharf.pallet_history(wharf.kp1)[0]
@@ -65,7 +64,7 @@ test "pallets are loaded by label all or none, and unloaded by ticking" with sce
 
     tab.click(css("tbody tr:first-child input"))
     tab.click("Unload 1 selected")
-    expect tab.texts(css("tbody tr")) == ["KP-2 Hilltop · East Cleared"]
+    expect tab.texts(css("tbody tr")) == ["KP-2 Cleared"]
     expect tab.texts(css(".open-markets")) == ["Japan China EU"]
   })
 }

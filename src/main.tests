@@ -1,7 +1,8 @@
 // Scenes run the real main on a simulated network, disk and clock.
 import server/scenarios
-import ./account { signed_in }  // so that stet eval has it
-import ./exporter { set_up }    // so that stet eval has it
+import ./account { signed_in }   // so that stet eval has it
+import ./exporter { set_up }     // so that stet eval has it
+import ./wharf { set_up_wharf }  // so that stet eval has it
 
 // Starts the server and runs a scene.
 pub fn play(scene: fn()) {

@@ -84,7 +84,7 @@ fn row_for(db: State, book: Ledger, id: Str, pallet: Pallet) -> PalletRow {
   PalletRow {
     id,
     label: pallet.label,
-    blocks: db.blocks_in(pallet),
+    blocks: Set.of(pallet.picks.map(pick => db.block_title(pick.block_id))).into_list().join(", "),
     status: book.status(pallet),
     market: book.destination(pallet).name,
     recorded_at: pallet.recorded.at,

@@ -381,10 +381,6 @@ pub fn State.block_title(self, id: Str) -> Text {
   @blocks.get(id)?.title() else panic("a block is never removed")
 }
 
-pub fn State.blocks_in(self, pallet: Pallet) -> Text {
-  Set.of(pallet.picks.map(pick => @block_title(pick.block_id))).into_list().join(", ")
-}
-
 pub fn State.spray_title(self, block_id: Str, spray: Spray) -> Text {
   (product, block) = (@product_name(spray.product_id), @block_title(block_id))
   "{product} on {block} on {dates.long(spray.sprayed_on)}"

@@ -88,7 +88,7 @@ fn summary(consignment: ConsignmentPage) -> Text {
 
 view CargoTable(consignment: ConsignmentPage) {
   live columns = [
-    data_table.column("label", "Pallet", cell_class: "wrap", also_shows: ["blocks"]),
+    data_table.column("label", "Pallet"),
     data_table.column("status", "Status", cell_class: "card-top"),
   ]
   live table = data_table.table(
@@ -111,10 +111,7 @@ view CargoTable(consignment: ConsignmentPage) {
       if field == "status" {
         <StatusBadge status={pallet.status}/>
       } else {
-        <div class="two-lines">
-          <a class="row-link" href="/pallets/{pallet.id}">{pallet.label}</a>
-          <small>{pallet.blocks}</small>
-        </div>
+        <a class="row-link" href="/pallets/{pallet.id}"><strong>{pallet.label}</strong></a>
       }
     }
   </DataTable>

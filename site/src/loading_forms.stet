@@ -7,8 +7,8 @@ import ../../src/pallet_list { PalletRow }
 import ./parts { DialogButtons, FormDialog }
 
 pub view LoadByLabel(id: Str) {
-  fn load(labels: Text) {
-    named = labels.replace(",", " ").words().list().map(label => Named.labelled(label))
+  fn load(typed: Text) {
+    named = typed.replace(",", " ").words().list().map(label => Named.labelled(label))
     await Server.loading.load(id, named)
   }
 
@@ -23,7 +23,7 @@ pub view LoadByLabel(id: Str) {
       <label>
         "Labels to load"
         <textarea
-          name="labels"
+          name="typed"
           placeholder="KP-1041, KP-1042"
           autocomplete="off"
           required
