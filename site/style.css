@@ -61,7 +61,7 @@ main > .alert { max-width: none }
 }
 
 /* Statements */
-.particulars { display: grid; grid-template-columns: repeat(auto-fill, minmax(12rem, 1fr)); gap: .75rem 1.5rem }
+.particulars { display: grid; grid-template-columns: repeat(auto-fill, minmax(min(18rem, 45%), 1fr)); gap: .75rem 1.5rem }
 .particulars dt { color: var(--muted-foreground) }
 .particulars dd { margin: 0; font-weight: 600; overflow-wrap: anywhere }
 .stated :is(th, td) { vertical-align: top; white-space: normal }

@@ -25,7 +25,8 @@ export mutation depart(user: User, edit db: State, edit tx: Tx, seen: Seen<Posit
     note: copy note,
   })
 
-  cargo.save(edit db, edit tx, id, "Departed for {market.name} with {cargo.labels(moves)}.", moves)
+  load = moves.size.with_noun("pallet", "pallets")
+  cargo.save(edit db, edit tx, id, "Departed for {market.name} with {load}.", moves)
   db.consignments.put(id, Consignment { ..consignment, phase: :departed })
   statements.issue(edit db, edit tx, id, consignment, pallets)
 }

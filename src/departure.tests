@@ -56,8 +56,7 @@ test "a packer records a departure, which is saved once and leaves them nothing 
     expect tab.texts(css(".banner hgroup")) == ["Departed It has 2 pallets, all cleared for Japan."]
     expect tab.texts(css("tbody .badge")) == ["Shipped", "Shipped"]
     expect tab.count(css("main > header button, .banner button, main form, tbody input")) == 0
-    expect wharf.history(wharf.c1)
-        .count(it => it.starts_with("Departed for Japan with KP-1, KP-2."))
+    expect wharf.history(wharf.c1).count(it => it.starts_with("Departed for Japan with 2 pallets."))
       == 1
     expect wharf.pallet_history(wharf.kp2)[0] == "Shipped to Japan in C-1, on the Southern Star."
 

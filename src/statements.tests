@@ -42,13 +42,21 @@ test "a statement keeps its words, and is valid only while its pallets are clear
     tab.click("Statement 1")
     expect tab.texts(css(".validity hgroup"))
       == ["Valid Every pallet below is cleared for Japan, as checked on 1 Mar 2027 at 10:00 PM."]
-    expect tab.texts(css(".particulars dd"))
-      == ["C-1", "Japan", "Tokyo Fresh", "Southern Star", "pat", "1 Mar 2027 at 10:00 PM"]
+    expect tab.texts(css(".particulars dd")) == [
+      "C-1",
+      "Japan",
+      "Tokyo Fresh",
+      "Southern Star",
+      "pat",
+      "1 Mar 2027 at 10:00 PM, New Zealand time",
+    ]
     expect tab.texts(css("tbody tr"))
       == ["KP-1 Riverbend · North, picked 25 Feb 2027", "KP-2 Hilltop · East, picked 25 Feb 2027"]
 
     report_copper(firm)
     expect becomes_true(15s, () => tab.texts(css(".validity hgroup")) == ["Not valid {copper}"])
+    tab.set_printing(true)
+    expect tab.is_visible("Not valid") and tab.is_visible(copper) and not tab.is_visible("Print")
     expect tab.has_text(css("thead"), "Not valid")
     expect firm.gina.open_tab(tab.address(), browser: "phone")
       .is_visible("Only a packer or a compliance officer can do that.")

@@ -43,7 +43,7 @@ view ConsignmentScreen(id: Text) at "/consignments/{id}" in Shell {
     }
   </div>
   <div class="columns from-top pallet-details">
-    <section class="wide stack">
+    <section class="stack">
       <h2>"Pallets"</h2>
       if @is_loading { <LoadByLabel id={id}/> }
       <CargoTable consignment={@consignment}/>

@@ -30,7 +30,7 @@ pub view LoadByLabel(id: Str) {
         ></textarea>
       </label>
     </div>
-    <footer><button>"Load"</button></footer>
+    <div><button>"Load"</button></div>
   </form>
 }
 

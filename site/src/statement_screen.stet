@@ -30,7 +30,9 @@ view StatementScreen(id: Text, number: Int) at "/consignments/{id}/statements/{n
     <div><dt>"Buyer"</dt><dd>{@statement.buyer}</dd></div>
     <div><dt>"Vessel"</dt><dd>{@statement.vessel}</dd></div>
     <div><dt>"Issued by"</dt><dd>{@statement.issuer}</dd></div>
-    <div><dt>"Issued on"</dt><dd>{parts.day_and_time(@statement.issued_at)}</dd></div>
+    <div>
+      <dt>"Issued on"</dt><dd>"{parts.day_and_time(@statement.issued_at)}, New Zealand time"</dd>
+    </div>
   </dl>
   <StatedPallets statement={@statement} is_valid={@is_valid}/>
 }
