@@ -8,22 +8,29 @@ import server/scenarios { TestClient, wait }
 import ../share/decisions { Decision }
 import ../share/status { Status }
 import ./blocks { Details }
+import ./booking { Booking }
 import ./clearance { date }
+import ./consignments { ConsignmentPage }
 import ./corrections { risk_now }
+import ./departure
 import ./dispatch { seen_now }
 import ./exporter { Exporter, set_up }
 import ./holds { PalletIds }
 import ./ledger { Finding }
+import ./loading { Named }
 import ./main { play }
 import ./packing { Contents, PickEntry }
 import ./pallet_list
 import ./pallets
 import ./picking
 import ./records { Days, Label }
-import ./season_model { Fruit, Model, Packed, Person, Sprayed, forever }
+import ./season_model { Fruit, Load, Model, Packed, Person, Sprayed, forever }
 import ./spray_review
 import ./sprays { Mark, spraying }
+import ./statements
+import ./voyages { Diversion }
 import ./waits { set_wait }
+import ./wharf { southern_star }
 
 const market_names: List<Text> = ["Japan", "China"]
 
@@ -209,10 +216,18 @@ fn Season.save(edit self, at: Int, person: Person, pallet: Packed) {
   @model.pallets[at] = Packed { ..pallet, authors: pallet.authors + [person] }
 }
 
+fn Season.is_loose(self, at: Int) -> Bool {
+  @model.pallets[at].stage is :in_store and @model.load_of(at) is none
+}
+
+fn Season.may_go(self, at: Int, market: Int) -> Bool {
+  @is_loose(at) and @model.is_open(@model.pallets[at].fruit, market)
+}
+
 fn Season.send_on(edit self) {
   (at, was) = @some_pallet(:cleared) else return
   (market, person, seen) = (@rng.below(2), @usually(:pat), seen_now(@firm, was.id))
-  is_allowed = person.is_staff() and was.stage is :in_store and @model.is_open(was.fruit, market)
+  is_allowed = person.is_staff() and @may_go(at, market)
   if market == was.market {
     _ = @attempt("ship", person, Server.dispatch.ship(seen), is_allowed) else return
     @save(at, person, Packed { ..was, stage: :shipped })
@@ -232,13 +247,14 @@ fn Season.correct(edit self) {
   _ = @attempt("correct", person, Server.corrections.correct(was.id, change, "Why."), is_allowed)
     else return
   @save(at, person, Packed { ..was, fruit, followed_up: Map() })
+  @model.spoil_statements(at)
 }
 
 fn Season.decide(edit self, decision: Decision, wanted: Status) {
   (at, was) = @some_pallet(wanted) else return
   person = @usually(:officer)
   (applies, pallet) = match decision {
-    :cancel => (was.stage is :in_store, Packed { ..was, stage: :cancelled })
+    :cancel => (@is_loose(at), Packed { ..was, stage: :cancelled })
     :return_to_store =>
       (was.stage is not :in_store, Packed { ..was, stage: :in_store, followed_up: Map() })
   }
@@ -246,6 +262,11 @@ fn Season.decide(edit self, decision: Decision, wanted: Status) {
   call = Server.corrections.decide(seen_now(@firm, was.id), decision, "Why.")
   _ = @attempt(decision.name, person, call, person is :officer and applies) else return
   @save(at, person, pallet)
+  @model.spoil_statements(at)
+  if @model.load_of(at) is some(load) {
+    @model.loads[load].pallets.retain(it => it != at)
+    @reached.add("taken_out")
+  }
 }
 
 fn Season.follow_up(edit self) {
@@ -288,6 +309,178 @@ fn Season.take_step(edit self) {
   }
 }
 
+// ## The steps on consignments
+
+fn Season.page_of(self, load: Load) -> ConsignmentPage {
+  @firm.pat.send(Server.consignments.one(load.id))
+}
+
+fn Season.open_load(edit self) {
+  (market, person, arrives) = (@rng.below(2), @usually(:pat), @model.today + @rng.below(4))
+  reference = Label.of("C-{@model.loads.size}") else panic("that's a valid reference")
+  details = Booking { ..southern_star(reference, @market_id(market)), arrives_on: on_day(arrives) }
+  id = @attempt("open", person, Server.booking.open(details), person.is_staff()) else return
+  @model.loads.push(Load { id, market, arrives })
+}
+
+// This usually chooses one that the step suits, if there is one.
+fn Season.some_load(edit self, suits: fn(Load) -> Bool) -> (Int, Load)? {
+  if @model.loads.is_empty() { return none }
+  var at = @rng.below(@model.loads.size)
+  if @rng.below(4) > 0 { at = @model.loads.find_last_where(it => suits(it)) else at }
+  (at, copy @model.loads[at])
+}
+
+fn Season.rebook(edit self) {
+  (at, was) = @some_load(it => it.has_departed) else return
+  (person, arrives) = (@usually(:officer), @model.today + @rng.below(4) - 1)
+  market = if @rng.below(3) == 0 { 1 - was.market } else { was.market }
+  seen = @page_of(was).booking
+  change =
+    Edit.of(seen, Booking { ..seen, market_id: @market_id(market), arrives_on: on_day(arrives) })
+  is_allowed = (person is :officer or (person is :pat and not was.has_departed))
+    and (market == was.market or (was.pallets.is_empty() and not was.has_departed))
+  _ = @attempt("rebook", person, Server.booking.update(was.id, change), is_allowed) else return
+  @model.loads[at] = Load { ..was, market, arrives }
+}
+
+// Up to two of the likely pallets, and now and then one more of any kind.
+fn Season.some_of(edit self, likely: List<Int>) -> List<Int> {
+  var chosen = likely[..min(likely.size, 1 + @rng.below(2))].reversed()
+  if @rng.below(4) == 0 and not @model.pallets.is_empty() {
+    chosen.push(@rng.below(@model.pallets.size))
+  }
+
+  chosen
+}
+
+fn Season.named(self, pallets: [Int]) -> List<Named> {
+  pallets.map(at => if at % 2 == 0 {
+    Named.ticked(@model.pallets[at].id)
+  } else {
+    :labelled("kp{at}")
+  })
+}
+
+fn Season.load(edit self) {
+  (at, was) = @some_load(it => not it.has_departed) else return
+  chosen =
+    @some_of(List.filled_by(@model.pallets.size, i => Int(i)).filter(it => @may_go(it, was.market)))
+  person = @usually(:pat)
+  is_allowed = person.is_staff()
+    and not was.has_departed
+    and not chosen.is_empty()
+    and chosen.all(it => @may_go(it, was.market))
+  _ = @attempt("load", person, Server.loading.load(was.id, @named(chosen)), is_allowed) else return
+  @model.loads[at].pallets = Set.of(was.pallets + chosen).into_list().sorted()
+  for it in Set.of(chosen) {
+    @save(it, person, Packed { ..@model.pallets[it], market: was.market })
+  }
+}
+
+fn Season.unload(edit self) {
+  (at, was) = @some_load(it => not it.has_departed and not it.pallets.is_empty()) else return
+  (chosen, person) = (@some_of(was.pallets), @usually(:pat))
+  is_allowed = person.is_staff()
+    and not was.has_departed
+    and not chosen.is_empty()
+    and chosen.all(it => was.pallets.has(it))
+  _ = @attempt("unload", person, Server.loading.unload(was.id, @named(chosen)), is_allowed)
+    else return
+  @model.loads[at].pallets.retain(it => not chosen.has(it))
+  for it in Set.of(chosen) { @save(it, person, copy @model.pallets[it]) }
+}
+
+fn Season.depart(edit self) {
+  (at, was) = @some_load(it => not it.has_departed and not it.pallets.is_empty()) else return
+  (person, call) = (@usually(:pat), Server.departure.depart(Seen.of(@page_of(was).position)))
+  is_allowed = person.is_staff() and not was.has_departed and @model.is_load_open(was, was.market)
+  _ = @attempt("depart", person, call, is_allowed) else return
+  @model.loads[at].has_departed = true
+  for it in was.pallets {
+    @save(it, person, Packed { ..@model.pallets[it], stage: :shipped })
+  }
+
+  @model.issue(at)
+}
+
+fn Season.reissue(edit self) {
+  (at, was) = @some_load(it => it.has_departed) else return
+  (person, call) = (@usually(:officer), Server.statements.reissue(Seen.of(@page_of(was).position)))
+  is_allowed = person is :officer and was.has_departed and @model.is_load_open(was, was.market)
+  _ = @attempt("reissue", person, call, is_allowed) else return
+  @model.issue(at)
+}
+
+fn Season.divert(edit self) {
+  (at, was) = @some_load(it => it.has_departed and not it.pallets.is_empty()) else return
+  market = if @rng.below(6) == 0 { was.market } else { 1 - was.market }
+
+  // Chance seldom opens the other market to a whole load.
+  if @rng.below(3) == 0 {
+    for product in 0..2 { @put_wait(market, product, 0) }
+  }
+
+  (person, arrives) = (@usually(:officer), @model.today + @rng.below(4) - 1)
+  diversion = Diversion {
+    market_id: @market_id(market),
+    buyer: "Another",
+    arrives_on: on_day(arrives),
+    reason: "Why.",
+  }
+
+  call = Server.voyages.divert(Seen.of(@page_of(was).position), diversion)
+  is_allowed = person is :officer
+    and was.has_departed
+    and @model.today <= was.arrives
+    and market != was.market
+    and @model.is_load_open(was, market)
+  _ = @attempt("divert", person, call, is_allowed) else return
+  @model.loads[at] = Load { ..was, market, arrives }
+  for it in was.pallets {
+    @save(it, person, Packed { ..@model.pallets[it], market, followed_up: Map() })
+  }
+
+  @model.issue(at)
+}
+
+fn Season.follow_up_load(edit self) {
+  model = copy @model
+  (_, was) = @some_load(
+    load => load.pallets.any(it => model.status(:officer, model.pallets[it]) is :at_risk)
+  ) else return
+  at_risk = was.pallets.filter(it => model.status(:officer, model.pallets[it]) is :at_risk)
+  (person, call) =
+    (@usually(:officer), Server.voyages.follow_up(Seen.of(@page_of(was).risk), "Why."))
+  _ = @attempt("follow_up_load", person, call, person is :officer and not at_risk.is_empty())
+    else return
+  for it in at_risk {
+    @save(it, person, Packed {
+      ..model.pallets[it],
+      followed_up: model.closures(:officer, model.pallets[it]),
+    })
+  }
+}
+
+fn Season.take_step_with_loads(edit self) {
+  if @model.loads.all(it => it.has_departed) { return @open_load() }
+
+  match @rng.below(36) {
+    0..=1 => @rebook()
+    2..=5 => @load()
+    6 => @unload()
+    7..=8 => @depart()
+    9..=10 => @reissue()
+    11..=13 => @divert()
+    14..=15 => @follow_up_load()
+    16 => @decide(:return_to_store, :at_risk)
+    17..=19 => @pack()
+    20 => @change_wait()
+    21 => if @rng.below(3) == 0 { @open_load() }
+    else => @take_step()
+  }
+}
+
 // ## The comparisons
 
 fn name_of(person: Person) -> Text {
@@ -318,6 +511,14 @@ fn Season.compare_holds(self, person: Person) {
   explained = @client(person).send(Server.holds.explain(ids))
   expect explained.map(it => copy it.hold) == board.holds
   for i, found in explained {
+    load = @model.load_of(@model.pallets.find(held[i]) else panic("it's one of them"))
+    expect found.hold.passage.map(it => (copy it.id, it.arrives_on))
+      == if person.is_staff() and load is some(at) {
+        some((copy @model.loads[at].id, on_day(@model.loads[at].arrives)))
+      } else {
+        none
+      }
+
     expect found.hold.status == @model.status(person, held[i])
     expect blamed(found.findings) == @model.objections(person, held[i].fruit, held[i].market)
     expect found.open_markets == if person.is_staff() { @open_markets(held[i]) } else { [] }
@@ -370,6 +571,40 @@ fn Season.compare_records(self) {
   }
 }
 
+fn Season.compare_loads(edit self) {
+  rows = @firm.pat.send(Server.consignments.list()).reversed()
+  expect rows.size == @model.loads.size
+  for i, load in copy @model.loads {
+    (row, page) = (rows[i], @page_of(load))
+    statuses = load.pallets.map(it => @model.status(:pat, @model.pallets[it]))
+    expect (row.phase is :departed) == load.has_departed and row.market == market_names[load.market]
+    expect row.pallets == statuses.size
+      and row.on_hold_list == statuses.count(it => it is :held | :at_risk)
+    expect page.pallets.map(it => copy it.id) == load.pallets.map(it => copy @model.pallets[it].id)
+    expect page.pallets.map(it => it.status) == statuses
+    expect page.open_markets
+      == [0, 1].filter(it => @model.is_load_open(load, it)).map(it => copy market_names[it])
+    expect page.statements.reversed().map(it => it.is_valid)
+      == List.filled_by(load.statements.size, at => @model.is_valid(load, at))
+    if page.statements.first() is some(latest) {
+      @reached.add(if latest.is_valid { "valid" } else { "not_valid" })
+    }
+  }
+}
+
+fn Season.compare_statements(self) {
+  for load in @model.loads {
+    for at, stated in load.statements {
+      page = @firm.pat.send(Server.statements.one(load.id, at + 1))
+      expect page.faults.is_empty() == @model.is_valid(load, at)
+      expect page.statement.market == market_names[stated.market]
+      expect page.statement.pallets.map(
+        pallet => pallet.picks.map(it => (copy it.block_id, it.picked_on))
+      ) == stated.fruit.map(fruit => fruit.map(it => (@block_id(it.block), on_day(it.day))))
+    }
+  }
+}
+
 test "the server agrees with a plain model through a random season" with scenarios {
   set_time_limit(5m)
   seed: u64 = each(1, 2, 3, 4, 5, 6)
@@ -391,6 +626,33 @@ test "the server agrees with a plain model through a random season" with scenari
       "correct", "follow_up", "outgrown",
     ]
     wanted = steps + Decision.all.map(it => Text(it.name)) + Status.all.map(it => Text(it.name))
+    expect wanted.filter(name => not season.reached.has(name)) == []
+  })
+}
+
+test "the server agrees with a plain model through a random season of consignments" with scenarios {
+  set_time_limit(5m)
+  seed: u64 = each(1, 2, 3, 4)
+  play(() => {
+    var season = Season { firm: set_up(), rng: random.new(seed) }
+    for step in 1..=360 {
+      season.take_step_with_loads()
+      season.compare_loads()
+      if step % 4 == 0 {
+        season.compare_pallets()
+        for person in [Person.pat, :gina] { season.compare_holds(person) }
+      }
+
+      if step % 40 == 0 {
+        season.compare_records()
+        season.compare_statements()
+      }
+    }
+
+    wanted: List<Text> = [
+      "open", "rebook", "load", "unload", "depart", "reissue", "divert", "follow_up_load",
+      "taken_out", "valid", "not_valid",
+    ]
     expect wanted.filter(name => not season.reached.has(name)) == []
   })
 }

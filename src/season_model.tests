@@ -37,6 +37,19 @@ pub data Packed {
   authors: List<Person>,
 }
 
+// `is_spoiled` is set for good once one of its pallets is corrected or returned.
+pub data Stated { market: Int, fruit: List<List<Fruit>>, is_spoiled: Bool = false }
+
+// A consignment. Unlike the server's, it lists its own pallets, in order.
+pub data Load {
+  id: Text,
+  market: Int,
+  arrives: Int,
+  has_departed: Bool = false,
+  pallets: List<Int> = [],
+  statements: List<Stated> = [],
+}
+
 // It starts as exporter.tests sets the server up.
 pub data Model {
   today: Int = 20,
@@ -44,6 +57,7 @@ pub data Model {
   growers: List<Person> = [:gina, :gina, :hemi],
   sprays: List<Sprayed> = [],
   pallets: List<Packed> = [],
+  loads: List<Load> = [],
 }
 
 pub fn Person.is_staff(self) -> Bool { self is :pat | :officer }
@@ -103,4 +117,25 @@ pub fn Model.next_picking(self, block: Int, market: Int) -> Int? {
   }
 
   none
+}
+
+pub fn Model.load_of(self, pallet: Int) -> Int? { @loads.find_where(it => it.pallets.has(pallet)) }
+
+pub fn Model.is_load_open(self, load: Load, market: Int) -> Bool {
+  not load.pallets.is_empty() and load.pallets.all(at => @is_open(@pallets[at].fruit, market))
+}
+
+pub fn Model.issue(edit self, at: Int) {
+  fruit = @loads[at].pallets.map(it => copy @pallets[it].fruit)
+  @loads[at].statements.push(Stated { market: @loads[at].market, fruit })
+}
+
+pub fn Model.spoil_statements(edit self, pallet: Int) {
+  at = @load_of(pallet) else return
+  for edit statement in @loads[at].statements { statement.is_spoiled = true }
+}
+
+pub fn Model.is_valid(self, load: Load, statement: Int) -> Bool {
+  Stated { market, fruit, is_spoiled } = load.statements[statement]
+  statement == load.statements.size - 1 and not is_spoiled and fruit.all(it => @is_open(it, market))
 }
