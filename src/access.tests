@@ -10,18 +10,21 @@ import ./exporter { hayward, set_up }
 import ./main { play }
 import ./packing { recording }
 import ./people { invited }
-import ./records { Label, Pick }
+import ./records { Label, Name, Pick }
 import ./sample
 import ./sprays { NewSpray, spraying }
 import ./waits { Sheet, Wait }
 import ./spray_review
+import ./wharf { follow_up_load, loading_of, put_at_risk, sail_round, set_up_wharf, unloading_of }
 import ./pallets
 import ./dispatch
+import ./holds
+import ./consignments
 
 // This finds each export by itself, and fails if a grower can see or change what's another's.
 test "each route keeps users apart" with scenarios {
   set_time_limit(5m)
-  access_test.run(play_with_a_market, set_up_users, [
+  access_test.run(play_with_markets, set_up_users, [
     :shared("/_calls/reset/*"),
     :shared("/_calls/waits/whole_table /_calls/waits/changes"),
     :shared_input("/_calls/sprays/log", "product_id"),
@@ -101,6 +104,28 @@ test "a grower can't tell what a neighbor's block is called, or what it grows" w
   })
 }
 
+test "a grower can't tell whether their fruit is in a consignment" with scenarios {
+  set_time_limit(5m)
+  two_worlds.run(play, worlds => {
+    wharf = set_up_wharf()
+    (firm, departing) = (copy wharf.firm, wharf.departure_of(wharf.c1))
+    _ = worlds.secretly(
+      owner: firm.pat,
+      outsiders: [copy firm.gina, anonymous()],
+      () => firm.pat.post_call(loading_of(wharf.c1, "KP-1")),
+    )
+
+    _ = firm.gina.send(spraying(firm.north, firm.copper, "2027-02-15"))
+    expect firm.gina.send(Server.holds.explain([wharf.kp1])).size == 1
+    for outsider in [copy firm.gina, anonymous()] {
+      expect outsider.send(Server.consignments.one(wharf.c1)) fails _
+      expect outsider.send(departing) fails _
+      expect outsider.send(unloading_of(wharf.c1, "KP-1")) fails _
+      expect outsider.send(recording("KP-3", firm.japan, [(firm.north, "2027-02-25")])) fails _
+    }
+  })
+}
+
 // A route that's added later is refused too, until it's listed after `except`.
 const not_for_packers = """
   /_calls/* except /_calls/account/me /_calls/account/sign_in /_calls/account/change_password
@@ -119,10 +144,11 @@ const not_for_growers = """
   /_calls/loading/* /_calls/departure/* /_calls/statements/* /_calls/voyages/*
   """
 
-// A market belongs to no grower, so it's added once for both.
-fn play_with_a_market(scene: fn()) {
+// Markets belong to no grower, so they're added once for both.
+fn play_with_markets(scene: fn()) {
   play(() => {
-    _ = signed_in("officer").post_call(Server.waits.add(:market, "Japan"))
+    officer = signed_in("officer")
+    for name in [Name("Japan"), "China"] { _ = officer.post_call(Server.waits.add(:market, name)) }
     scene()
   })
 }
@@ -147,6 +173,8 @@ fn set_up_users(name: Str) -> Customer {
   _ = packer.send(Server.packing.template(pallet))
   position = packer.send(Server.pallets.one(pallet)).position
   packer.send(Server.dispatch.redirect(Seen.of(position), market))
+  sail_round(officer, packer, name, block)
+  at_risk = put_at_risk(officer, name, block, product)
   block_ids = [block, officer.send(Server.blocks.add(hayward(name, "South", grower_id)))]
   _ = grower.send(Server.sprays.log(NewSpray {
     block_ids,
@@ -156,15 +184,17 @@ fn set_up_users(name: Str) -> Customer {
 
   (_, mover_id) = invited("mover-{name.size}", :grower)
   for role in [Role.officer, :packer] { officer.send(Server.people.set_role(mover_id, role)) }
-  sheet = Sheet { name: "Product {name.size}", waits: [Wait { id: market, days: none }] }
+  blanks = packer.send(Server.packing.markets()).map(it => Wait { id: it.id, days: none })
+  sheet = Sheet { name: "Product {name.size}", waits: blanks }
   _ = officer.send(Server.waits.update(:product, product, Edit.of(sheet, Sheet {
     ..sheet,
-    waits: [Wait { id: market, days: 7 }],
+    waits: sheet.waits.map(it => Wait { ..it, days: 7 }),
   })))
 
   spray_id = copy grower.send(Server.sprays.diary(block))[0].id
   grower.send(Server.spray_review.report_mistake(block, spray_id, "Wrong block."))
   officer.send(Server.spray_review.uphold(block, spray_id, "It was this one."))
+  follow_up_load(officer, at_risk)
 
   Customer {
     people: [grower],

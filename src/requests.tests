@@ -16,6 +16,7 @@ import ./people { invited }
 import ./records { Label }
 import ./sprays { spraying }
 import ./waits { set_wait }
+import ./wharf { follow_up_load, put_at_risk, sail_round }
 
 // All 128 seeds would take half an hour on one core, so this tries eight.
 test "no request breaks a rule" with scenarios {
@@ -23,13 +24,49 @@ test "no request breaks a rule" with scenarios {
   seed: request_search.Seed = each(0, 1, 2, 3, 4, 5, 6, 7)
 
   // These take an empty board, a mailed code and the latest table of waits, which a replay doesn't
-  // have. Scenes cover them.
+  // have. Scenes cover them. The routes for consignments have a search of their own, below.
   except: [Str] = [
     "POST /_calls/sample/load",
     "POST /_calls/reset/set_password",
     "POST /_calls/waits/update",
+    "POST /_calls/booking/*",
+    "POST /_calls/loading/*",
+    "POST /_calls/departure/*",
+    "POST /_calls/statements/*",
+    "POST /_calls/voyages/*",
   ]
   request_search.run(play, seed, set_up_orchard, except: except)
+}
+
+test "no request about a consignment breaks a rule" with scenarios {
+  set_time_limit(10m)
+  seed: request_search.Seed = each(0, 1, 2, 3)
+
+  // The search above is the one that has to get these to save.
+  except: [Str] = [
+    "POST /_calls/account/*",
+    "POST /_calls/blocks/*",
+    "POST /_calls/corrections/*",
+    "POST /_calls/dispatch/*",
+    "POST /_calls/people/*",
+    "POST /_calls/reset/*",
+    "POST /_calls/sample/*",
+    "POST /_calls/spray_review/*",
+    "POST /_calls/waits/*",
+  ]
+  request_search.run(play, seed, set_up_port, except: except)
+}
+
+fn set_up_port(name: Str) -> Customer {
+  officer = signed_in("officer")
+  ((grower, grower_id), (packer, _)) = (invited(name, :grower), invited("packer-{name}", :packer))
+  block = officer.send(Server.blocks.add(hayward(name, "North", grower_id)))
+  product = officer.send(Server.waits.add(:product, name))
+  _ = officer.send(Server.waits.add(:market, "Near {name}"))
+  follow_up_load(officer, put_at_risk(officer, name, block, product))
+  _ = officer.send(Server.waits.add(:market, "Far {name}"))
+  sail_round(officer, packer, name, block)
+  Customer { people: [officer, packer, grower] }
 }
 
 // The search replays these requests as other people, in other orders and with other values.

@@ -22,6 +22,11 @@ with built_server.running() as officer:
     correction = {"was": pallet["contents"], "now": contents | {"label": pallet["label"]}}
     new_waits = {"was": market["sheet"], "now": sheet}
 
+    voyage = {"market_id": market["id"], "buyer": "Tokyo Fresh", "arrives_on": officer.days_ago(-20)}
+    load_id = officer.call("booking/open", booking=voyage | {"reference": "C-1", "vessel": "Star"})
+    labels = [{"labelled": word} for word in words[:50_000]]
+    load_seen, load_risk = seen | {"id": load_id}, risk | {"id": load_id}
+
     # Repeats of one picking count as one, which is why two of these are accepted.
     requests = [
         (400, "pallet_list/page", {"query": {"search": " ".join(words)}}),
@@ -36,6 +41,13 @@ with built_server.running() as officer:
         (400, "corrections/follow_up", {"seen": risk, "reason": "Why."}),
         (200, "corrections/correct", {"id": pallet_id, "change": correction, "reason": "Why."}),
         (400, "waits/update", {"axis": "market", "id": market["id"], "change": new_waits}),
+        (400, "loading/load", {"id": load_id, "named": labels}),
+        (400, "loading/load", {"id": load_id, "named": [{"labelled": "".join(words)}]}),
+        (400, "loading/unload", {"id": load_id, "named": [{"ticked": pallet_id}] * 20_000}),
+        (400, "departure/depart", {"seen": load_seen}),
+        (400, "statements/reissue", {"seen": load_seen}),
+        (400, "voyages/follow_up", {"seen": load_risk, "reason": "Why."}),
+        (400, "voyages/divert", {"seen": load_seen, "diversion": voyage | {"reason": "Why."}}),
     ]
 
     failures = []
