@@ -173,8 +173,6 @@ fn set_up_users(name: Str) -> Customer {
   _ = packer.send(Server.packing.template(pallet))
   position = packer.send(Server.pallets.one(pallet)).position
   packer.send(Server.dispatch.redirect(Seen.of(position), market))
-  sail_round(officer, packer, name, block)
-  at_risk = put_at_risk(officer, name, block, product)
   block_ids = [block, officer.send(Server.blocks.add(hayward(name, "South", grower_id)))]
   _ = grower.send(Server.sprays.log(NewSpray {
     block_ids,
@@ -194,7 +192,8 @@ fn set_up_users(name: Str) -> Customer {
   spray_id = copy grower.send(Server.sprays.diary(block))[0].id
   grower.send(Server.spray_review.report_mistake(block, spray_id, "Wrong block."))
   officer.send(Server.spray_review.uphold(block, spray_id, "It was this one."))
-  follow_up_load(officer, at_risk)
+  sail_round(officer, officer, name, block)
+  follow_up_load(officer, put_at_risk(officer, name, block, product))
 
   Customer {
     people: [grower],

@@ -17,10 +17,11 @@ import ./records { Label }
 import ./sprays { spraying }
 import ./waits { set_wait }
 import ./wharf { follow_up_load, put_at_risk, sail_round }
+import ./consignments
 
 // All 128 seeds would take half an hour on one core, so this tries eight.
 test "no request breaks a rule" with scenarios {
-  set_time_limit(5m)
+  set_time_limit(20m)
   seed: request_search.Seed = each(0, 1, 2, 3, 4, 5, 6, 7)
 
   // These take an empty board, a mailed code and the latest table of waits, which a replay doesn't
@@ -29,30 +30,32 @@ test "no request breaks a rule" with scenarios {
     "POST /_calls/sample/load",
     "POST /_calls/reset/set_password",
     "POST /_calls/waits/update",
-    "POST /_calls/booking/*",
-    "POST /_calls/loading/*",
-    "POST /_calls/departure/*",
-    "POST /_calls/statements/*",
-    "POST /_calls/voyages/*",
+    "POST /_calls/booking/update",
+    "POST /_calls/loading/load",
+    "POST /_calls/loading/unload",
+    "POST /_calls/departure/depart",
+    "POST /_calls/statements/reissue",
+    "POST /_calls/voyages/divert",
+    "POST /_calls/voyages/follow_up",
   ]
-  request_search.run(play, seed, set_up_orchard, except: except)
+  request_search.run(play, seed, set_up_orchard, except: except, requests: 1100)
 }
 
 test "no request about a consignment breaks a rule" with scenarios {
   set_time_limit(10m)
   seed: request_search.Seed = each(0, 1, 2, 3)
 
-  // The search above is the one that has to get these to save.
+  // These are left to the search above, or to scenes.
   except: [Str] = [
-    "POST /_calls/account/*",
-    "POST /_calls/blocks/*",
-    "POST /_calls/corrections/*",
-    "POST /_calls/dispatch/*",
-    "POST /_calls/people/*",
-    "POST /_calls/reset/*",
-    "POST /_calls/sample/*",
-    "POST /_calls/spray_review/*",
-    "POST /_calls/waits/*",
+    "POST /_calls/corrections/follow_up",
+    "POST /_calls/dispatch/redirect",
+    "POST /_calls/dispatch/ship",
+    "POST /_calls/people/set_role",
+    "POST /_calls/people/withdraw",
+    "POST /_calls/reset/set_password",
+    "POST /_calls/sample/load",
+    "POST /_calls/spray_review/uphold",
+    "POST /_calls/waits/update",
   ]
   request_search.run(play, seed, set_up_port, except: except)
 }
@@ -63,7 +66,18 @@ fn set_up_port(name: Str) -> Customer {
   block = officer.send(Server.blocks.add(hayward(name, "North", grower_id)))
   product = officer.send(Server.waits.add(:product, name))
   _ = officer.send(Server.waits.add(:market, "Near {name}"))
-  follow_up_load(officer, put_at_risk(officer, name, block, product))
+  id = put_at_risk(officer, name, block, product)
+  follow_up_load(officer, id)
+  pallet = officer.send(Server.pallets.one(officer.send(Server.consignments.one(id)).pallets[0].id))
+  change = Edit.of(pallet.contents, contents_of(pallet.label, [(block, "2027-02-11")]))
+  _ = officer.send(Server.corrections.correct(pallet.position.id, change, "A typo."))
+  officer.send(
+    Server.corrections.decide(
+      seen_by(officer, pallet.position.id),
+      :return_to_store,
+      "It came back.",
+    )
+  )
   _ = officer.send(Server.waits.add(:market, "Far {name}"))
   sail_round(officer, packer, name, block)
   Customer { people: [officer, packer, grower] }
@@ -92,6 +106,11 @@ fn set_up_orchard(name: Str) -> Customer {
 
   far = officer.send(Server.waits.add(:market, "Far {name}"))
   set_wait(officer, far, product, 14)
+
+  // And this is the shortest to a redirection.
+  stray_label = Label.of("{name}-4") else panic("a name is all letters")
+  stray = officer.send(recording(stray_label, near, [(block, "2027-02-25")]))
+  officer.send(Server.dispatch.redirect(seen_by(officer, stray), far))
 
   // This decision takes few steps to reach, so a replay can get it saved.
   spare_label = Label.of("{name}-2") else panic("a name is all letters")
