@@ -47,6 +47,9 @@ view ConsignmentScreen(id: Text) at "/consignments/{id}" in Shell {
       <h2>"Pallets"</h2>
       if @is_loading { <LoadByLabel id={id}/> }
       <CargoTable consignment={@consignment}/>
+      if not @is_loading and @me.may.has(:manage) {
+        <p class="muted screen-only">"To take a pallet out, open it and return it to store."</p>
+      }
     </section>
     <div class="stack">
       if not @consignment.pallets.is_empty() {

@@ -11,7 +11,7 @@ import ./pallet_form { ContentsFields }
 import ./parts { DialogButtons, FormDialog, ReasonDialog, ReasonField }
 
 table effect(decision: Decision) -> Str {
-  :return_to_store => "Use this if it has come back, or was marked as shipped or cancelled by mistake."
+  :return_to_store => "Use this if it has come back, or was marked as shipped or cancelled by mistake. It leaves any consignment that it's in."
   :cancel          => "Use this if it was broken down, dumped or recorded by mistake. It can't then be shipped."
 }
 
