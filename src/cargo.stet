@@ -22,6 +22,39 @@ pub fn pallets_in(db: State, id: Text, consignment: Consignment) -> List<(Text, 
   pallets
 }
 
+// The names of the markets that the whole load is cleared for. An empty one has none.
+pub fn open_markets(book: Ledger, id: Text, pallets: [(Text, Pallet)]) -> List<Text> {
+  proved require facts.is_cargo(book.db, id, pallets) and facts.is_staff(book.user)
+  claim facts.are_open_to_cargo(book.db, id, result)
+
+  var names = List<Text>()
+  for market_id, market in book.markets {
+    invariant every name: Text {
+      names.has(name) == any done: Text {
+        not _rest.has(done)
+          and book.db.markets.row(done)?.name == name
+          and facts.is_cargo_cleared(book.db, id, done)
+      }
+    }
+
+    is_open = are_cleared(book, pallets, market)
+    prove is_open == facts.is_cargo_cleared(book.db, id, market_id)
+    if is_open { names.push(market.name) }
+  }
+
+  names
+}
+
+fn are_cleared(book: Ledger, pallets: [(Text, Pallet)], market: Market) -> Bool {
+  proved require facts.is_staff(book.user)
+  claim result
+    == (not pallets.is_empty()
+      and every (_, pallet) in pallets { facts.is_cleared(book.db, pallet.picks, market) })
+
+  not pallets.is_empty()
+    and pallets.all(((_, pallet)) => book.breaches(pallet.picks, market).is_empty())
+}
+
 // ## What a decision rests on
 
 // The revision also covers the pallets, since a change to one is in its consignment's history.
@@ -31,12 +64,37 @@ pub fn position(db: State, book: Ledger, id: Str, pallets: [(Text, Pallet)]) -> 
 
 // Each spray is listed once, however many of the pallets it counts against.
 pub fn risk(db: State, book: Ledger, id: Str, pallets: [(Text, Pallet)]) -> Risk {
+  claim result.id == id and is_current(db, id, result.revision)
+  claim every (_, pallet) in pallets {
+    every wait: SprayWait {
+      if facts.is_wait_against(book.db, book.user, pallet, wait) { result.waits.has(wait) }
+    }
+  }
+
   var waits = Set<SprayWait>()
-  for (_, pallet) in pallets {
-    for wait in book.waits_against(pallet) { waits.add(wait) }
+  for i, (_, pallet) in pallets {
+    invariant every (_, done) in pallets[..i] { has_waits(book, done, waits) }
+
+    against = book.waits_against(pallet)
+    for j, wait in against {
+      invariant every (_, done) in pallets[..i] { has_waits(book, done, waits) }
+      invariant every done in against[..j] { waits.has(done) }
+
+      waits.add(wait)
+    }
   }
 
   Risk { id, revision: db.history.count_under(id), waits: waits.into_list() }
+}
+
+spec fn has_waits(book: Ledger, pallet: Pallet, waits: Set<SprayWait>) -> Bool {
+  every wait: SprayWait {
+    if facts.is_wait_against(book.db, book.user, pallet, wait) { waits.has(wait) }
+  }
+}
+
+pub spec fn is_current(db: State, id: Text, revision: Int) -> Bool {
+  revision == db.history.count_in(:under(id))
 }
 
 // ## Refusals
@@ -58,23 +116,28 @@ pub fn departed(db: State, user: User, id: Str) -> Consignment {
   consignment
 }
 
-pub fn check_is_cleared(
+// Returns the consignment's pallets, if there are some and all are cleared for that market.
+pub fn cleared_for(
   db: State,
   book: Ledger,
+  id: Text,
   consignment: Consignment,
-  pallets: [(Text, Pallet)],
-  market: Market,
-) {
-  claim succeeds
-    == (not pallets.is_empty() and every (_, pallet) in pallets {
-      facts.looks_cleared(book.db, book.user, pallet.picks, market)
-    })
+  market_id: Text,
+) -> List<(Text, Pallet)> {
+  proved require identical(db, book.db) and facts.is_staff(book.user)
+  claim succeeds == facts.is_cargo_cleared(db, id, market_id)
+  claim if succeeds { facts.is_cargo(db, id, result) }
+  claim if succeeds {
+    every (_, pallet) in result { consignment.carries(pallet.market_id, pallet.stage) }
+  }
 
+  (pallets, market) = (pallets_in(db, id, consignment), db.market(market_id))
   if pallets.is_empty() {
     fail calls.invalid("{consignment.reference} has no pallets.")
   }
 
   refuse_if_any(pallets.filter_map(((_, pallet)) => why_not_cleared(db, book, pallet, market)))
+  pallets
 }
 
 // This is none if the pallet is in store and in no consignment.
@@ -118,7 +181,7 @@ pub fn save(edit db: State, edit tx: Tx, consignment_id: Text, note: Text, moves
   spec stamp = history.stamp(old tx)
   claim identical(db, State { ..old db, pallets: db.pallets, history: db.history })
   claim history.only_adds(old db, db, stamp) and history.has_grown(old db, db, consignment_id)
-  claim are_saved(old db, db, moves)
+  claim are_saved(old db, db, moves) and history.stamp(tx) == stamp
 
   history.add(edit db, edit tx, consignment_id, note)
   for i, move in moves {
@@ -144,6 +207,15 @@ spec fn are_saved(before: State, after: State, moves: [Move]) -> Bool {
   }
 }
 
+// The consignment's history has grown, and so has that of each pallet in it.
+pub spec fn is_in_each_history(before: State, after: State, id: Text) -> Bool {
+  history.has_grown(before, after, id) and every pallet_id: Text {
+    if facts.cargo_row(before, id, pallet_id) is not none {
+      history.has_grown(before, after, pallet_id)
+    }
+  }
+}
+
 pub fn labels(moves: [Move]) -> Text { moves.map(it => Text(it.pallet.label)).join(", ") }
 
 // A change to one pallet also goes in the history of its consignment, if it's in one.
@@ -152,4 +224,15 @@ pub fn note_change(edit db: State, edit tx: Tx, id: Str, was: Pallet, note: Text
   if was.consignment_id is some(consignment_id) {
     history.add(edit db, edit tx, consignment_id, "{was.label}: {note}")
   }
+}
+
+// Moving a load does nothing to its clearances.
+pub proof fn stays_cleared(before: State, after: State, id: Text, market_id: Text) {
+  require identical(after.sprays, before.sprays) and identical(after.markets, before.markets)
+  require every pallet_id: Text {
+    facts.cargo_row(after, id, pallet_id)?.picks == facts.cargo_row(before, id, pallet_id)?.picks
+  }
+
+  require facts.is_cargo_cleared(before, id, market_id)
+  claim facts.is_cargo_cleared(after, id, market_id)
 }

@@ -96,6 +96,28 @@ pub data ConsignmentPage {
 export query one(user: User, db: State, id: Text) -> ConsignmentPage {
   claim succeeds == (facts.is_staff(user) and db.consignments.row(id) is not none)
 
+  // It has each of the consignment's pallets and no other, with its true status.
+  claim if succeeds {
+    every pallet_id: Text {
+      if facts.cargo_row(db, id, pallet_id) is not none {
+        any row in result.pallets { row.id == pallet_id }
+      }
+    }
+  }
+
+  claim if succeeds {
+    every row in result.pallets {
+      facts.cargo_row(db, id, row.id) is some(pallet)
+        and row.label == pallet.label
+        and row.status == facts.status(db, user, pallet)
+    }
+  }
+
+  claim if succeeds { facts.are_open_to_cargo(db, id, result.open_markets) }
+  claim if succeeds {
+    every row in result.statements { statements.is_truly_marked(db, id, row) }
+  }
+
   consignment = access.consignment(db, user, id)
   (book, pallets) = (Ledger(db, user), db.pallets_in(id))
   (market, risk) = (db.market(consignment.market_id), cargo.risk(db, book, id, pallets))
@@ -112,7 +134,7 @@ export query one(user: User, db: State, id: Text) -> ConsignmentPage {
       status: book.status(it),
     }),
     sprays: sprays_against(db, book, pallets, market),
-    open_markets: book.open_to_all(pallets),
+    open_markets: cargo.open_markets(book, id, pallets),
     statements: statements.rows(db, book, id),
     history: history.newest_first(db, id),
   }

@@ -8,7 +8,9 @@ import ../share/status { Status }
 import ./clearance
 import ./ledger { Finding, Verdict }
 import ./passages { Passage }
-import ./records { Days, Market, Pallet, Pick, Spray, SprayWait }
+import ./records {
+  Consignment, Days, Market, Pallet, Pick, Spray, SprayWait, StatedPallet, Statement,
+}
 import ./state { State }
 
 // ## Sprays
@@ -104,6 +106,15 @@ pub spec fn are_waits_against(db: State, user: User, pallet: Pallet, waits: [Spr
       any spray: Spray {
         is_responsible(db, user, spray, pick, market) and listed == wait_of(spray, market)
       }
+    }
+  }
+}
+
+pub spec fn is_wait_against(db: State, user: User, pallet: Pallet, wait: SprayWait) -> Bool {
+  market = db.markets.row(pallet.market_id) else return false
+  any pick in pallet.picks {
+    any spray: Spray {
+      is_responsible(db, user, spray, pick, market) and wait == wait_of(spray, market)
     }
   }
 }
@@ -210,6 +221,28 @@ pub spec fn is_cargo(db: State, consignment_id: Text, pallets: [(Text, Pallet)])
   }
 }
 
+pub spec fn cargo_row(db: State, consignment_id: Text, id: Text) -> Pallet? {
+  pallet = try db.pallets.row(id)
+  if pallet.consignment_id == consignment_id { pallet } else { none }
+}
+
+// It has pallets, and every one is cleared for that market.
+pub spec fn is_cargo_cleared(db: State, consignment_id: Text, market_id: Text) -> Bool {
+  market = db.markets.row(market_id) else return false
+  has_pallets = any id: Text { cargo_row(db, consignment_id, id) is not none }
+  has_pallets and every id: Text {
+    if cargo_row(db, consignment_id, id) is some(pallet) { is_cleared(db, pallet.picks, market) }
+  }
+}
+
+pub spec fn are_open_to_cargo(db: State, consignment_id: Text, names: [Text]) -> Bool {
+  every name: Text {
+    names.has(name) == any market_id: Text {
+      db.markets.row(market_id)?.name == name and is_cargo_cleared(db, consignment_id, market_id)
+    }
+  }
+}
+
 // A grower is told of no consignment, and the others of just the one that the pallet is in.
 pub spec fn is_passage(db: State, user: User, pallet: Pallet, shown: Passage?) -> Bool {
   if not is_staff(user) { return shown is none }
@@ -222,6 +255,59 @@ pub spec fn is_passage(db: State, user: User, pallet: Pallet, shown: Passage?) -
       vessel: saved.vessel,
       arrives_on: saved.arrives_on,
     }
+}
+
+// ## Statements
+
+pub spec fn latest_number(db: State, consignment_id: Text) -> Int {
+  db.statements.count_in(:under(consignment_id))
+}
+
+pub spec fn is_valid(db: State, consignment_id: Text, number: Int, statement: Statement) -> Bool {
+  market = db.markets.row(statement.market_id) else return false
+  number == latest_number(db, consignment_id) and every stated in statement.pallets {
+    cargo_row(db, consignment_id, stated.id) is some(pallet)
+      and pallet.corrections == stated.corrections
+      and is_cleared(db, pallet.picks, market)
+  }
+}
+
+// There's one new statement, which has the consignment's details as they are afterwards, and just
+// the pallets that it had before.
+pub spec fn is_issued(before: State, after: State, consignment_id: Text) -> Bool {
+  number = latest_number(after, consignment_id)
+  statement = after.statements.row((consignment_id, number)) else return false
+  after.consignments.row(consignment_id) is some(consignment)
+    and number == latest_number(before, consignment_id) + 1
+    and after.statements.differs_only_at(before.statements, (consignment_id, number))
+    and is_headed(before, statement, consignment)
+    and lists_cargo(before, consignment_id, statement)
+}
+
+pub spec fn is_headed(db: State, statement: Statement, consignment: Consignment) -> Bool {
+  statement.reference == consignment.reference
+    and statement.market_id == consignment.market_id
+    and db.markets.row(consignment.market_id)?.name == statement.market
+    and statement.buyer == consignment.buyer
+    and statement.vessel == consignment.vessel
+}
+
+pub spec fn reads_as(stated: StatedPallet, pallet: Pallet) -> Bool {
+  stated.label == pallet.label
+    and stated.picks == pallet.picks
+    and stated.corrections == pallet.corrections
+}
+
+spec fn lists_cargo(db: State, consignment_id: Text, statement: Statement) -> Bool {
+  misses_none = every id: Text {
+    if cargo_row(db, consignment_id, id) is not none {
+      any stated in statement.pallets { stated.id == id }
+    }
+  }
+
+  misses_none and every stated in statement.pallets {
+    cargo_row(db, consignment_id, stated.id) is some(pallet) and reads_as(stated, pallet)
+  }
 }
 
 // ## Picking

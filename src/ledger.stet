@@ -133,20 +133,6 @@ pub fn Ledger.open_markets(self, pallet: Pallet) -> List<Text> {
   names
 }
 
-// The names of the markets that all of these pallets are cleared for. With no pallets, there are
-// none.
-pub fn Ledger.open_to_all(self, pallets: [(Text, Pallet)]) -> List<Text> {
-  var names = List<Text>()
-  if pallets.is_empty() { return names }
-  for _, market in @markets {
-    if pallets.all(((_, pallet)) => @breaches(pallet.picks, market).is_empty()) {
-      names.push(market.name)
-    }
-  }
-
-  names
-}
-
 // A breach, as a screen shows it.
 pub data Finding {
   spray_id: Text,

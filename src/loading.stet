@@ -3,6 +3,7 @@ import calls
 import server/backend { Tx, User }
 import ./access
 import ./cargo { Move }
+import ./facts
 import ./ledger { Ledger }
 import ./records { Consignment, Label, Market, Pallet, most_pallets }
 import ./state { State }
@@ -11,22 +12,78 @@ import ./state { State }
 pub type Named = ticked(Text) | labelled(Text)
 
 export mutation load(user: User, edit db: State, edit tx: Tx, id: Text, named: List<Named>) {
+  // A pallet that it changes was in store, in no consignment and cleared, and is only loaded.
+  claim if succeeds {
+    every pallet_id: Text {
+      db.pallets.row(pallet_id) == (old db).pallets.row(pallet_id)
+        or (db.pallets.row(pallet_id) is some(pallet)
+          and db.consignments.row(id) is some(saved)
+          and is_fairly_loaded(old db, id, saved.market_id, pallet_id, pallet))
+    }
+  }
+
+  // None that's ticked is left behind.
+  claim if succeeds {
+    every name in named {
+      if name is :ticked(pallet_id) { db.pallets.row(pallet_id)?.consignment_id == id }
+    }
+  }
+
   consignment = access.consignment(db, user, id)
   cargo.check_is_loading(consignment)
+  moves = plan_loading(db, Ledger(db, user), id, consignment, named)
+  cargo.save(edit db, edit tx, id, "Loaded {cargo.labels(moves)}.", moves)
+  if db.pallets.count_by(it => it.consignment, id) > most_pallets { fail too_many() }
+}
+
+fn plan_loading(
+  db: State,
+  book: Ledger,
+  id: Text,
+  consignment: Consignment,
+  named: [Named],
+) -> List<Move> {
+  proved require identical(db, book.db) and facts.is_staff(book.user)
+  claim if succeeds {
+    every move in result {
+      is_fairly_loaded(db, id, consignment.market_id, move.id, move.pallet)
+    }
+  }
+
+  claim if succeeds {
+    every name in named {
+      if name is :ticked(pallet_id) {
+        any move in result { move.id == pallet_id }
+      }
+    }
+  }
+
   (pallets, unknown) = look_up(db, named)
-  (book, market) = (Ledger(db, user), db.market(consignment.market_id))
+  market = db.market(consignment.market_id)
   cargo.refuse_if_any(
     unknown + pallets.filter_map(((_, pallet)) => why_not(db, book, pallet, market))
   )
 
-  moves = pallets.map(((pallet_id, pallet)) => Move {
+  pallets.map(((pallet_id, pallet)) => Move {
     id: pallet_id,
     pallet: Pallet { ..pallet, market_id: consignment.market_id, consignment_id: id },
     note: loading_note(book, pallet, consignment, market),
   })
+}
 
-  cargo.save(edit db, edit tx, id, "Loaded {cargo.labels(moves)}.", moves)
-  if db.pallets.count_by(it => it.consignment, id) > most_pallets { fail too_many() }
+spec fn is_fairly_loaded(
+  before: State,
+  id: Text,
+  market_id: Text,
+  pallet_id: Text,
+  pallet: Pallet,
+) -> Bool {
+  market = before.markets.row(market_id) else return false
+  before.pallets.row(pallet_id) is some(was)
+    and was.stage is :in_store
+    and was.consignment_id is none
+    and facts.is_cleared(before, was.picks, market)
+    and pallet == Pallet { ..was, market_id, consignment_id: id }
 }
 
 export mutation unload(user: User, edit db: State, edit tx: Tx, id: Text, named: List<Named>) {
@@ -38,7 +95,9 @@ export mutation unload(user: User, edit db: State, edit tx: Tx, id: Text, named:
     .map(((_, pallet)) => Text("{pallet.label} isn't in {consignment.reference}."))
   cargo.refuse_if_any(unknown + elsewhere)
 
-  moves = pallets.map(((pallet_id, pallet)) => Move {
+  ids = Set.of(pallets.map(it => copy it.0))
+  leaving = cargo.pallets_in(db, id, consignment).filter(it => ids.has(it.0))
+  moves = leaving.map(((pallet_id, pallet)) => Move {
     id: pallet_id,
     pallet: Pallet { ..pallet, consignment_id: none },
     note: "Unloaded from {consignment.reference}.",
@@ -49,20 +108,38 @@ export mutation unload(user: User, edit db: State, edit tx: Tx, id: Text, named:
 
 // Returns each pallet once, with its id, and a refusal for each name that isn't a pallet's.
 fn look_up(db: State, named: [Named]) -> (List<(Text, Pallet)>, List<Text>) {
+  claim if succeeds {
+    every (id, pallet) in result.0 { db.pallets.row(id) == pallet }
+  }
+
+  claim if succeeds and result.1.is_empty() {
+    every name in named {
+      if name is :ticked(ticked) {
+        any (id, _) in result.0 { id == ticked }
+      }
+    }
+  }
+
   if named.is_empty() { fail calls.invalid("Name at least one pallet.") }
 
-  var ids = Set<Text>(), unknown = List<Text>()
-  for name in Set.of(named) {
+  var ids = Set<Text>(), unknown = Set<Text>()
+  for i, name in named {
+    invariant every done in named[..i] {
+      if unknown.is_empty() and done is :ticked(id) {
+        ids.has(id) and db.pallets.row(id) is not none
+      }
+    }
+
     match (id_of(db, name), name) {
       (some(id), _) => _ = ids.add(id)
-      (none, :ticked(_)) => unknown.push("There's no such pallet.")
-      (none, :labelled(label)) => unknown.push("There's no pallet {label}.")
+      (none, :ticked(_)) => _ = unknown.add("There's no such pallet.")
+      (none, :labelled(label)) => _ = unknown.add("There's no pallet {label}.")
     }
 
     if ids.size + unknown.size > most_pallets { fail too_many() }
   }
 
-  (db.pallets.get_all(ids.into_list()), unknown)
+  (db.pallets.get_all(ids.into_list()), unknown.into_list())
 }
 
 fn id_of(db: State, name: Named) -> Text? {

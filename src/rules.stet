@@ -185,9 +185,13 @@ pub fn is_not_diverted_late(old_row: Consignment?, new_row: Consignment?, today:
   was.phase is :loading or was.market_id == consignment.market_id or today <= was.arrives_on
 }
 
-pub fn is_load_cleared(db: State, id: Text) -> Bool {
+pub fn is_cargo_cleared(db: State, id: Text, market_id: Text) -> Bool {
+  claim result == facts.is_cargo_cleared(db, id, market_id)
+
+  market = db.markets.get(market_id) else return false
   pallets = db.pallets_in(id)
-  not pallets.is_empty() and pallets.all(((_, pallet)) => is_cleared(db, pallet))
+  not pallets.is_empty()
+    and pallets.all(((_, pallet)) => pallet.picks.all(pick => is_pick_cleared(db, pick, market)))
 }
 
 // A pallet joins only a consignment that's loading, and only from none. It leaves one for the

@@ -210,7 +210,8 @@ pub State is saved_state.Stored {
 
     only_cleared_loads = consignments.all_changes(before.consignments, (id, old_row, new_row) => {
       consignment = new_row else return true
-      not rules.sets_out(old_row, consignment) or rules.is_load_cleared(after, id)
+      not rules.sets_out(old_row, consignment)
+        or rules.is_cargo_cleared(after, id, consignment.market_id)
     })
 
     kept_cargo = tx.keeps_rule(
@@ -227,10 +228,8 @@ pub State is saved_state.Stored {
     proved require kept_loading
 
     loads_are_kept = pallets.all_changes(before.pallets, (_, old_row, new_row) => {
-      [old_row?.consignment_id, new_row?.consignment_id].all(it => {
-        id = it else return true
-        has_new_entry(before, after, id)
-      })
+      is_noted(before, after, old_row?.consignment_id)
+        and is_noted(before, after, new_row?.consignment_id)
     })
 
     kept_loads =
@@ -350,6 +349,10 @@ pub State is saved_state.Stored {
 
 fn has_new_entry(before: State, after: State, subject: Str) -> Bool {
   after.history.count_under(subject) > before.history.count_under(subject)
+}
+
+fn is_noted(before: State, after: State, consignment_id: Text?) -> Bool {
+  has_new_entry(before, after, consignment_id else return true)
 }
 
 // ## Finding rows

@@ -5,19 +5,29 @@ import server/backend { Now, Tx, User }
 import ./access
 import ./account
 import ./cargo
+import ./facts
 import ./history
 import ./ledger { Ledger }
 import ./pallets { Position }
-import ./records { Consignment, Market, Pallet, StatedPallet, Statement }
+import ./records { Consignment, Market, Pallet, Stamp, StatedPallet, Statement }
+import ./rules
 import ./state { State }
 
 // ## Issuing
 
 export mutation reissue(user: User, edit db: State, edit tx: Tx, seen: Seen<Position>) {
+  spec was = (old db).consignments.row(seen.value.id)
+  claim if succeeds {
+    was is some(saved)
+      and facts.is_cargo_cleared(old db, seen.value.id, saved.market_id)
+      and cargo.is_current(old db, seen.value.id, seen.value.revision)
+      and facts.is_issued(old db, db, seen.value.id)
+  }
+
   id = seen.value.id
   consignment = cargo.departed(db, user, id)
-  (book, pallets) = (Ledger(db, user), cargo.pallets_in(db, id, consignment))
-  cargo.check_is_cleared(db, book, consignment, pallets, db.market(consignment.market_id))
+  book = Ledger(db, user)
+  pallets = cargo.cleared_for(db, book, id, consignment, consignment.market_id)
   seen.check_unchanged(cargo.position(db, book, id, pallets))
   issue(edit db, edit tx, id, consignment, pallets)
 }
@@ -29,26 +39,62 @@ pub fn issue(
   consignment: Consignment,
   pallets: [(Text, Pallet)],
 ) {
-  statement = Statement {
+  claim identical(db, State { ..old db, statements: db.statements, history: db.history })
+  claim history.only_adds(old db, db, history.stamp(old tx)) and history.has_grown(old db, db, id)
+  claim facts.latest_number(db, id) == facts.latest_number(old db, id) + 1
+  claim 1 <= facts.latest_number(db, id) <= Int.max_value()
+  claim (old db).statements.row((id, facts.latest_number(db, id))) is none
+  claim db.statements.differs_only_at((old db).statements, (id, facts.latest_number(db, id)))
+  claim db.statements.row((id, facts.latest_number(db, id))) is some(saved)
+    and is_drawn_up(old db, saved, consignment, pallets)
+
+  statement = draw_up(db, consignment, pallets, history.stamp(tx))
+  number = db.statements.count_under(id) + 1
+  history.add(edit db, edit tx, id, "Issued statement {number}.")
+  db.statements.insert((id, number), statement)
+}
+
+fn draw_up(
+  db: State,
+  consignment: Consignment,
+  pallets: [(Text, Pallet)],
+  issued: Stamp,
+) -> Statement {
+  claim is_drawn_up(db, result, consignment, pallets)
+
+  Statement {
     reference: consignment.reference,
     market_id: consignment.market_id,
     market: db.market_name(consignment.market_id),
     buyer: consignment.buyer,
     vessel: consignment.vessel,
-    issuer: account.name_of(db, tx.user_id),
-    issued_at: tx.now,
-    pallets: pallets.map(((pallet_id, it)) => StatedPallet {
-      id: pallet_id,
+    issuer: account.name_of(db, issued.user_id),
+    issued_at: issued.at,
+    pallets: pallets.map(((id, it)) => StatedPallet {
+      id,
       label: it.label,
       picks: it.picks,
       corrections: it.corrections,
     }),
     block_titles: block_titles(db, pallets),
   }
+}
 
-  number = db.statements.count_under(id) + 1
-  history.add(edit db, edit tx, id, "Issued statement {number}.")
-  db.statements.insert((id, number), statement)
+spec fn is_drawn_up(
+  db: State,
+  statement: Statement,
+  consignment: Consignment,
+  pallets: [(Text, Pallet)],
+) -> Bool {
+  misses_none = every (id, _) in pallets {
+    any stated in statement.pallets { stated.id == id }
+  }
+
+  facts.is_headed(db, statement, consignment)
+    and misses_none
+    and every stated in statement.pallets {
+      any (id, pallet) in pallets { stated.id == id and facts.reads_as(stated, pallet) }
+    }
 }
 
 fn block_titles(db: State, pallets: [(Text, Pallet)]) -> Map<Text, Text> {
@@ -62,6 +108,20 @@ fn block_titles(db: State, pallets: [(Text, Pallet)]) -> Map<Text, Text> {
 pub data StatementPage { statement: Statement, faults: List<Text>, checked_at: Moment }
 
 export query one(user: User, now: Now, db: State, id: Text, number: Int) -> StatementPage {
+  claim succeeds == (facts.is_staff(user) and db.statements.row((id, number)) is not none)
+  claim if succeeds {
+    db.statements.row((id, number)) == result.statement
+      and result.faults.is_empty() == facts.is_valid(db, id, number, result.statement)
+  }
+
+  // A buyer is never shown a valid statement with a pallet that the check at shipping would stop.
+  claim if succeeds and result.faults.is_empty() {
+    every stated in result.statement.pallets {
+      db.pallets.row(stated.id) is some(pallet)
+        and rules.is_cleared(db, Pallet { ..pallet, market_id: result.statement.market_id })
+    }
+  }
+
   statement = access.statement(db, user, id, number)
   StatementPage {
     faults: faults(db, Ledger(db, user), id, number, statement),
@@ -74,6 +134,9 @@ pub data StatementRow { key number: Int, market: Text, issued_at: Moment, is_val
 
 // The latest comes first.
 pub fn rows(db: State, book: Ledger, id: Text) -> List<StatementRow> {
+  proved require identical(db, book.db) and facts.is_staff(book.user)
+  claim every row in result { is_truly_marked(db, id, row) }
+
   db.statements.all().under(id).reversed().to_list().map(((key, statement)) => StatementRow {
     number: key.1,
     market: statement.market,
@@ -82,7 +145,15 @@ pub fn rows(db: State, book: Ledger, id: Text) -> List<StatementRow> {
   })
 }
 
+pub spec fn is_truly_marked(db: State, id: Text, row: StatementRow) -> Bool {
+  db.statements.row((id, row.number)) is some(statement)
+    and row.is_valid == facts.is_valid(db, id, row.number, statement)
+}
+
 fn faults(db: State, book: Ledger, id: Text, number: Int, statement: Statement) -> List<Text> {
+  proved require identical(db, book.db) and facts.is_staff(book.user)
+  claim result.is_empty() == facts.is_valid(db, id, number, statement)
+
   latest = db.statements.count_under(id)
   if number != latest { return ["It has been replaced by statement {latest}."] }
   market = db.market(statement.market_id)

@@ -5,6 +5,7 @@ import server/backend { Tx, User }
 import ../share/dates
 import ./calendar
 import ./cargo { Move }
+import ./facts
 import ./ledger { Ledger }
 import ./pallets { Position, Risk }
 import ./records { Consignment, Name, Pallet, Reason }
@@ -18,6 +19,24 @@ export mutation follow_up(
   seen: Seen<Risk>,
   reason: Reason,
 ) {
+  claim if succeeds { cargo.is_current(old db, seen.value.id, seen.value.revision) }
+
+  // Each pallet that's at risk gets just the sprays and waits against it, all of which the officer
+  // saw. No other changes.
+  claim if succeeds {
+    every pallet_id: Text {
+      if facts.cargo_row(old db, seen.value.id, pallet_id) is some(was)
+          and facts.status(old db, user, was) is some(:at_risk) {
+        db.pallets.row(pallet_id) is some(saved)
+          and saved == Pallet { ..was, follow_up: saved.follow_up }
+          and facts.are_waits_against(old db, user, was, saved.follow_up)
+          and every wait in saved.follow_up { seen.value.waits.has(wait) }
+      } else {
+        db.pallets.row(pallet_id) == (old db).pallets.row(pallet_id)
+      }
+    }
+  }
+
   id = seen.value.id
   consignment = cargo.departed(db, user, id)
   (book, pallets) = (Ledger(db, user), cargo.pallets_in(db, id, consignment))
@@ -43,6 +62,30 @@ export mutation divert(
   seen: Seen<Position>,
   diversion: Diversion,
 ) {
+  claim if succeeds {
+    facts.is_cargo_cleared(old db, seen.value.id, diversion.market_id)
+      and cargo.is_current(old db, seen.value.id, seen.value.revision)
+      and db.consignments.row(seen.value.id)?.market_id == diversion.market_id
+      and facts.is_issued(old db, db, seen.value.id)
+  }
+
+  // Each of its pallets heads there, with no follow-up, and no other changes.
+  claim if succeeds {
+    every pallet_id: Text {
+      match facts.cargo_row(old db, seen.value.id, pallet_id) {
+        some(pallet) => db.pallets.row(pallet_id)
+          == Pallet { ..pallet, market_id: diversion.market_id, follow_up: [] }
+        none => db.pallets.row(pallet_id) == (old db).pallets.row(pallet_id)
+      }
+    }
+  }
+
+  claim if succeeds {
+    facts.is_cargo_cleared(db, seen.value.id, diversion.market_id)
+  }
+
+  claim if succeeds { cargo.is_in_each_history(old db, db, seen.value.id) }
+
   Diversion { market_id, buyer, arrives_on, reason } = diversion
   id = seen.value.id
   was = cargo.departed(db, user, id)
@@ -57,8 +100,8 @@ export mutation divert(
     fail calls.invalid("It's already headed for {market.name}.", field: "market_id")
   }
 
-  (book, pallets) = (Ledger(db, user), cargo.pallets_in(db, id, was))
-  cargo.check_is_cleared(db, book, was, pallets, market)
+  book = Ledger(db, user)
+  pallets = cargo.cleared_for(db, book, id, was, market_id)
   seen.check_unchanged(cargo.position(db, book, id, pallets))
 
   // A follow-up was about the old market's waits, so it doesn't carry over.
@@ -74,4 +117,5 @@ export mutation divert(
   diverted = Consignment { ..was, market_id, buyer, arrives_on }
   db.consignments.put(id, diverted)
   statements.issue(edit db, edit tx, id, diverted, pallets)
+  proof cargo.stays_cleared(old db, db, id, market_id)
 }
