@@ -76,10 +76,12 @@ test "pallets are loaded by ticking them in the list" with scenarios, test_tabs 
     tab = wharf.firm.officer.open_tab("/pallets")
     tab.click(css("thead input"))
     tab.click("Load 2 selected")
-    tab.type("Load into", "C-1, for Japan")
+    tab.type("Load into", "japan")
+    tab.click("C-1, for Japan")
     tab.click("Load")
     expect tab.has_text(css("dialog"), "KP-1 isn't cleared for Japan")
-    tab.type("Load into", "C-2, for China")
+    tab.type("Load into", "c-2")
+    tab.click("C-2, for China")
     tab.click("Load")
     expect tab.is_visible("Loaded 2 pallets.") and not tab.is_visible("Load 2 selected")
     expect tab.texts(css(".destination")) == ["China In C-2", "China In C-2"]

@@ -1,5 +1,6 @@
 // Loading and unloading pallets.
 import icons { Icon }
+import widgets/combobox
 import widgets/toasts
 import ../../src/consignments { CargoRow }
 import ../../src/loading { Named }
@@ -51,6 +52,7 @@ pub view LoadSelected(selected: [PalletRow], on.done) {
 view ChooseConsignment(selected: [PalletRow], on.done, on.close) {
   live choices = Server.consignments.choices()
   live pallets = selected.size.with_noun("pallet", "pallets")
+  var search = ""
 
   fn load(consignment_id: Text) {
     await Server.loading.load(consignment_id, selected.map(it => Named.ticked(it.id)))
@@ -60,15 +62,19 @@ view ChooseConsignment(selected: [PalletRow], on.done, on.close) {
   }
 
   <FormDialog title="Load {@pallets}" on.close={on.close()}>
+    // allow(unchecked-edit): Its one field starts blank, and only names where the pallets go.
     <form on.submit={await load(form)}>
       if @choices is some(choices) {
-        <div>
+        <div class="picker">
           <label>
             "Load into"
-            <select name="consignment_id" required>
-              <option value="">"Choose…"</option>
-              for choice in choices { <option value={choice.id}>{choice.name}</option> }
-            </select>
+            <combobox.SearchableSelect
+              name="consignment_id"
+              options={parts.matching(choices, @search)}
+              on.search={@search = value}
+              placeholder="Type to search"
+              required
+            />
           </label>
         </div>
         if choices.is_empty() {
