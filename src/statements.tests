@@ -1,6 +1,6 @@
 import calls { Edit }
 import test_tabs { css }
-import server/scenarios { becomes_true, kill, start }
+import server/scenarios { becomes_true, checkpoint, kill, last_as_reply, start, wait }
 import ./blocks
 import ./corrections { risk_now }
 import ./dispatch { report_copper, seen_now }
@@ -70,6 +70,26 @@ test "a statement keeps its words, and is valid only while its pallets are clear
       Server.spray_review.strike_out(firm.north, spray_id, Seen.of(:logged), "Not sprayed.")
     )
     expect wharf.faults(c1) == [[]]
+  })
+}
+
+test "a spray against a load at sea names it to the officer and the packer, but not the grower"
+    with scenarios, test_tabs {
+  play(() => {
+    wharf = set_up_wharf()
+    wharf.depart_with_both()
+    since = checkpoint()
+    report_copper(wharf.firm)
+    wait(1m)
+    expect last_as_reply(since.outgoing_calls("MAIL officer@example.com")).body
+      .contains("KP-1 (already shipped, in consignment C-1)")
+
+    packhouse = wharf.firm.pat.open_tab("/holds").screen()
+    orchard = wharf.firm.gina.open_tab("/holds", browser: "phone").screen()
+    expect orchard.contains("KP-1")
+    for words in ["C-1", "Southern Star", "20 Mar"] {
+      expect packhouse.contains(words) and not orchard.contains(words)
+    }
   })
 }
 
