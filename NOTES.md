@@ -1,7 +1,7 @@
 # Notes
 
 ## Open questions
-None.
+- Should editing a departed consignment's buyer or vessel make its latest statement "Not valid"? The ticket doesn't list that, so today it stays valid, with the old names, until an officer issues a fresh one.
 
 ## Rules that always hold
 
@@ -76,7 +76,7 @@ None.
 - A pallet in a consignment can't be shipped, redirected or cancelled by itself. It can be corrected, go on hold, and be followed up by itself.
 - Departure and each diversion issue a statement, and an officer can issue a fresh one if there are pallets and all are cleared. They're numbered from 1 in each consignment, and give the names, labels and dates as they read then.
 - A statement is valid only while it's the latest, and each pallet on it is still in the consignment, uncorrected since, and cleared. Otherwise it's marked "Not valid" with the reason, also in print. A follow-up doesn't make it valid, and nor does correcting a pallet back.
-- Editing the buyer or the vessel issues no statement, and leaves the latest one valid with the old names. A valid one says when it was last checked, since a printout can't change.
+- Editing a consignment issues no statement. A valid one says when it was last checked, since a printout can't change.
 - Following up a consignment follows up each pallet that's at risk, with one reason, and is refused if none is.
 - A diversion is to another market, up to and including the arrival date that the consignment had. Its pallets stay shipped, and lose their follow-ups.
 - A departure, diversion, follow-up or fresh statement is refused if the consignment or one of its pallets has changed since the page showed it, or if other sprays now count against the load. A follow-up is also refused if the wait for one of those has changed.

@@ -2,6 +2,8 @@
 
 A kiwifruit exporter's board. The compliance officer enters each market's waits, growers log their sprays, and packers record what's in each pallet. The board shows when each block can next be picked for each market and which markets are open to each pallet. It holds the pallets that aren't cleared, and names the spray responsible. A spray that's reported late counts at once, even against a pallet that has shipped.
 
+Pallets can leave together in a consignment, whose departure issues a clearance statement to print for the buyer. While it's at sea, an officer can follow up the whole load, or divert it to a market that's still open.
+
 [NOTES.md](NOTES.md) has the rules, and the questions that the brief left open.
 
 ## Starting it
@@ -17,67 +19,89 @@ Open http://127.0.0.1:8080 and sign in with those, as the first compliance offic
 **The rule.** A spray closes a market from the day it's applied until its wait is over, or for good if no wait is set, unless it's struck out. When it was reported makes no difference. A pallet is cleared for a market if no saved spray closes it to any of its fruit.
 
 **Of every change that the server can make,** including any that's added later:
-- A pallet is shipped or redirected only if it's cleared for that market at that moment.
+- A pallet is shipped, loaded or redirected only if it's cleared for that market at that moment.
 - Only a block's grower or an officer can log a spray on it, in their own name. A spray's block, product and date never change, and it's never removed.
 - A spray can be queried once. Only an officer upholds it or strikes it out, and a strike-out is final. Each remark has its real author and time, and none is ever changed or removed. That the diary shows them all is only tested.
 - A pallet is recorded in its recorder's name, with no follow-up. A packer can't change its label or fruit, cancel it, follow it up, or touch it once it's shipped or cancelled. A grower can't change a pallet at all.
 - No spray or picking is dated later than the day that the spray or the pallet was recorded, and no picking is a year old on that day. Working out that day in New Zealand is only tested.
-- Only an officer changes markets, products, waits, blocks and people's names. No market, product, block or pallet is removed, and those that a pallet or a spray names exist.
-- Each change to a pallet or a wait adds to the history, under its real author and time, and entries are never altered. What an entry says is only tested. An author is an account, which the screens show by its present name.
+- Only an officer changes markets, products, waits, blocks and people's names. No market, product, block, pallet or consignment is removed, and those that a pallet, a spray or a consignment names exist.
+- A pallet is in one consignment at most, and is headed for its market. It's in store until that departs, and shipped from then on.
+- A consignment departs or is diverted only if it has pallets and all are cleared for that market, and none joins or leaves it in that change. It isn't diverted after its arrival date.
+- A grower can't change a consignment. Once it has departed, only an officer changes it or its pallets, or issues a statement. It stays departed and keeps its reference, nothing is loaded, and a pallet leaves it only for the store.
+- A statement is never changed or removed, and each has its consignment's next number. Every change to a pallet's label or fruit is counted, which is how a statement tells that it has been corrected.
+- A change to a pallet that's in a consignment is also in that one's history.
+- Each change to a pallet, a consignment or a wait adds to the history, under its real author and time, and entries are never altered. What an entry says is only tested. An author is an account, which the screens show by its present name.
 
 **Of what the server sends to the screens,** compared with the saved sprays:
 - The hold list has every pallet in store that isn't cleared, and every shipped one with a spray against it that hasn't been followed up at a wait at least as long as today's. It has no others, and its counts are right.
 - Each hold that the page asks about is explained with every spray responsible and no other, with its product, date, wait and picking day. That it asks about each row that it shows or downloads is only tested. Those sprays are also exact in each market's verdict on a pallet's page, and in the preview of a new one.
 - A pallet has the right status on its page, on the hold list and in the list of pallets, and its open markets are exactly those that it's cleared for. Which rows a search or a page of that list has is only tested.
+- A consignment's page has just its pallets, each with the right status, and its open markets are exactly those that all of them are cleared for. The list of consignments, with its counts, and the sprays that the page names are only tested.
+- A statement is sent as it was saved. It's marked valid, there and on its consignment's page, exactly when it's the latest and each pallet on it is still in the consignment, uncorrected since, and cleared. The reason that's given otherwise is only tested.
+- A pallet's page and the hold list give a packer or an officer the pallet's own consignment, vessel and arrival date. A grower's hold list gives none, and a grower is refused the list of consignments, their pages and their statements.
 - A block's next picking day for each market is safe, as is every later day. It's the earliest safe day from today on, unless the clock has gone back to before a spray, whose wait is then counted as running.
 - A grower's hold list counts only the sprays on their own blocks, and has no open markets. A neighbor's sprays make no difference to which pallets are on it, or to their status. A grower can open only their own blocks' diaries, and the compiler checks that the only other code to read one just says yes or no.
 
 **Of what a request does:**
-- A pallet that its page shows as cleared can be shipped from that page, if nothing has changed since. One in store can be redirected to any open market, unless the screen is out of date.
+- A pallet that's in no consignment, and that its page shows as cleared, can be shipped from that page if nothing has changed since. While it's in store it can be redirected to any open market, unless the screen is out of date. One in a consignment can't be shipped or redirected by itself.
 - A pallet that's accepted is saved with just the pickings that were entered. A spray that's accepted is saved on every block named, with its product and date. That valid ones are accepted is only tested.
 - A spray that's a year old is accepted only if that very date was confirmed. Any day up to today counts as a year old if it's typed with an earlier year's number. That a more recent date isn't questioned is only tested.
 - Adding or editing a block never gives it to a disabled grower who didn't have it.
 - A strike-out changes no spray but the one named, and only if that stands as the officer saw it.
 - A follow-up replaces any earlier one with just the sprays and waits that the officer's page sent back, and only if those are the ones against the pallet at that moment. A correction ends it. A shipped pallet can't be cancelled until it's returned to store.
+- A loading that's accepted loads every pallet that was ticked, and changes only pallets that were in store, in no consignment and cleared. Finding pallets by their labels is only tested.
+- A departure ships each of the consignment's pallets, and a diversion gives each the new market and ends its follow-up. Neither changes any other pallet.
+- Each of those, and a request for a fresh statement, issues one statement. It has the consignment's reference, market, buyer and vessel, and just its pallets, all cleared, with their labels and pickings. Its blocks' titles, issuer and time are only tested.
+- Following up a consignment changes just its at-risk pallets. Each gets exactly the sprays and waits against it, and the officer's page sent all of those back.
+- Those four are refused if the consignment's history has grown since the page showed it. That a new spray stops the other three is only tested, as is that any request about a consignment is accepted when it should be.
 
 The proofs stop at the server's reply, and cover requests that don't panic. They take Stet's store and sign-in on trust. The ones about changes say nothing of rows that an earlier release saved.
 
 ## What's checked as it runs
 
-- No two pallets share a label. The store refuses a change that breaks that.
+- No two pallets share a label, and no two consignments a reference. The store refuses a change that breaks that.
+- A loading counts the consignment's pallets afterwards, and saves nothing if there are over 500.
+- A step on a whole consignment checks that its pallets have its market and stage, and saves nothing otherwise.
 - The change that names the first officer checks that it's made as an officer. The proof about names rests on that.
-- A new release checks that the market, blocks and product named by every saved pallet and spray exist, and won't start otherwise.
+- A new release checks that the market, blocks and product named by every saved pallet, spray and consignment exist, and that each pallet goes where its consignment does. It won't start otherwise.
 - The sample checks that each pallet which it ships is cleared, and loads nothing if one isn't.
 
 ## What's only tested
 
 - How the screens, the spreadsheet and the emails show the answers, including blocks' titles, people's names and the spray that's given as the reason for a picking day.
-- That a wait, a block or a correction is saved as it was entered, and that reporting or upholding a spray lands on that spray. Random seasons play every kind of step on sprays and pallets, by every role, and compare what the packer and each grower are sent with a plain model.
+- That a wait, a block, a consignment's details or a correction is saved as it was entered, and that reporting or upholding a spray lands on that spray. Random seasons play every kind of step on sprays, pallets and consignments, by every role, and compare what the packer and each grower are sent with a plain model.
 - That the forms send the blocks, the market and the waits that they show, and that the spray form asks about the year, and again if the date changes.
 - That a disabled grower's blocks can still be edited, and that the officer's hold list warns of each.
 - That a spray over two years old is refused, as are a spray that's logged twice and a name that reads the same as another market's, product's or block's.
-- That a grower learns nothing else about a neighbor's blocks or sprays, from any reply or refusal, and that each role is refused the routes that aren't theirs.
+- That a consignment's market can be edited only while it's empty, that unloading is all or none, that a refusal names each pallet, and that "Not valid" shows in print.
+- That a grower learns nothing else about consignments, or about a neighbor's blocks or sprays, from any reply or refusal, and that each role is refused the routes that aren't theirs.
 - That generated requests get no 500. That the longest requests are answered promptly, and the hold list loads when a season's sprays hold every pallet. Stale screens, people acting at once, lost replies, crashes and restarts.
 
-The app only knows what it's told. It can't catch a wrong day or month, a spray that's never logged, or a pallet that's recorded with a false date or under a second label.
+The app only knows what it's told. It can't catch a wrong day or month, a spray that's never logged, or a pallet that's recorded with a false date or under a second label. Nor can it recall a statement that was printed while it was valid.
 
 ## Finding your way
 
-Start with src/clearance.stet, which is the rule. src/records.stet has the saved rows, src/state.stet what every change must follow, and src/access.stet who may do what. src/facts.stet says what the saved rows mean, for the claims. The screens are in site/src/.
+Start with src/clearance.stet, which is the rule. src/records.stet has the saved rows, src/state.stet what every change must follow, and src/access.stet who may do what. src/facts.stet says what the saved rows mean, for the claims. src/cargo.stet has what the steps on a consignment share. The screens are in site/src/.
 
 Clearances are worked out afresh for each request. With 20,000 pallets, 300 blocks and 6,000 sprays, a query takes under 0.1 s while few pallets are held. With 10,000 of them held by 40 sprays each, the hold list is 5 MB and takes 0.4 s. It's sent whole, but its sprays are fetched only for the rows that are shown. Every open page repeats its queries after each save, and old seasons aren't archived.
+
+With those pallets in 1,000 consignments, their list takes under 0.1 s. On the largest consignment, which has 500 pallets of 100 pickings each, a step takes up to 1.5 s and a statement is 4 MB. A follow-up saves each pallet's own list of sprays. Following up that load works with 1,000 sprays against every pallet, but with 4,000 it's refused as too large, and nothing is saved.
 
 The page uses Stet's data tables, dialogs, menus, comboboxes, toasts and tooltips. It leaves out:
 - The data table's editable grid, for the waits. That edits a row type's fields, and here each market is a column that's added as the app runs.
 - Tabs, so that a hold's reasons and history are on the screen together.
-- Shortcuts, since there are only five sections to move between.
+- The data table, for a statement's pallets. A printed document has all its rows in one order, with nothing to search or page.
+- The combobox's chips, for the labels to load. Up to 500 are scanned or pasted at once, and there's no list to pick them from.
+- Shortcuts, since there are only six sections to move between.
 
 ## Upgrading
+Saved pallets start in no consignment.
+
 Follow-ups that were saved without their waits, as the first release saved them, no longer count. Each of those pallets that isn't cleared comes back on the hold list once, as at risk, until an officer follows it up again. Its history keeps the earlier follow-up.
 
 A spray that the first release saved keeps the one remark that it has, and later ones are added to it.
 
-Going back to that release takes a backup from before the upgrade.
+Going back to an earlier release takes a backup from before the upgrade.
 
 ## Putting it online
 Stet's pages are experimental.
