@@ -1,14 +1,14 @@
 # Notes
 
 ## Open questions
-- Should editing a departed consignment's buyer or vessel make its latest statement "Not valid"? The ticket doesn't list that, so today it stays valid, with the old names, until an officer issues a fresh one.
+- Should a grower see more in a block's list of pallets? The ticket gives everyone the same row, but two rules below always hold: growers learn nothing about consignments, and can't see another grower's blocks or sprays. So today a grower's row has no consignment. If the pallet also has another grower's fruit, the row says so without that block or date, and only their own sprays count towards its status. It reads "In store" and never "Cleared", since a neighbor's spray may be holding it.
 
 ## Rules that always hold
 
 ### Who may see and do what
 | | Sees | Does |
 |-|-|-|
-| A grower | The waits, their own blocks and sprays, and the pallets that those sprays hold | Logs sprays on their own blocks, and reports a mistake in one |
+| A grower | The waits, their own blocks and sprays, and the pallets with fruit from those blocks | Logs sprays on their own blocks, and reports a mistake in one |
 | A packer | The waits, and every block, spray, pallet, consignment and statement | Records, redirects and ships pallets. Opens, edits, loads and unloads a consignment, and records its departure |
 | A compliance officer | Everything | All of that. Also enters markets, products, waits and blocks, corrects records, acts on a consignment that has departed, and invites people |
 | Anyone else | The sign-in form | Nothing |
@@ -21,12 +21,14 @@
 - A shipped pallet that isn't cleared is off the hold list only if an officer has followed up every spray against it, at a wait at least as long as today's.
 - A packer can't change a pallet's label or fruit once it's recorded, cancel it, follow it up, or record its label again. Nor can they change one that's shipped or cancelled.
 - Only the officer changes markets, products, waits and blocks.
+- A block's list has every pallet with fruit from that block, once, and no other.
 
 ### Consignments
 - A pallet is in one consignment at most, and is headed for its market. It's in store until the consignment departs, and shipped from then on.
 - A consignment departs or is diverted whole, and only when it has pallets and every one is cleared for that market.
 - After departure nothing is loaded or unloaded, and only an officer acts on it. A pallet leaves it only by being returned to store.
 - What a statement says never changes, and it's never shown as valid while a pallet on it isn't cleared.
+- A statement is never shown as valid with a buyer or vessel that its consignment no longer has.
 - Growers learn nothing about consignments.
 
 ### Records
@@ -52,7 +54,7 @@
 - A spray that's a year old is logged only once whoever enters it has confirmed the year. The form spells out the date and asks, and a confirmation is for that date alone. A spray over two years old is refused.
 - The officer may log a spray on any block, in their own name. There's no limit on how many sprays anyone logs.
 - The same product can't be logged twice on one block for one day, unless the first is struck out or waiting for a decision.
-- A grower who has blocks can't be given another role. If a block changes hands, its diary goes with it. Blocks have no history, so renaming one or handing it over leaves no record.
+- A grower who has blocks can't be given another role. If a block changes hands, its diary and its list of pallets go with it. Blocks have no history, so renaming one or handing it over leaves no record.
 - A disabled grower can't be given a block, new or handed over. A grower who has blocks can still be disabled at once, and those can still be edited or handed to someone else. Until they are handed over or the grower is enabled, the officer's hold list has a warning that names each, with a link. Packers and growers never see it, and clearances don't change.
 - A pallet that isn't cleared can still be recorded, and goes straight on hold. Fruit from a block that doesn't exist can't be recorded or previewed.
 - A packer may redirect a held pallet to a market that it's cleared for. It stays closed to the first.
@@ -65,7 +67,9 @@
 - A follow-up is refused if the sprays against the pallet, or their waits for its market, have changed since the officer's page showed them.
 - The officer can correct a pallet's label or fruit, cancel it unless it's in a consignment, or return it to store, each with a reason. A corrected picking can't be later than the day that the pallet was recorded. A cancelled pallet keeps its label.
 - When a newly logged spray holds any pallet, every officer gets an email, which names each pallet's consignment. A changed wait sends none.
-- A search of the pallets has up to 500 bytes, and a filter up to 15,000.
+- A block's page lists its pallets as they're now recorded, whether in store, shipped or cancelled, to everyone who may open it. The most recently recorded comes first, and a correction doesn't change that order. The search is by any part of a label, and the count above it stays that of the whole list. Nothing can be changed from there.
+- A row of that list has the label, pickings, status and market. For a packer or an officer it also has the consignment, and links to the pallet's page. A grower sees the market change when a pallet is redirected, loaded or diverted, but not why.
+- A search of the pallets, or of a block's, has up to 500 bytes, and a filter up to 15,000.
 - The sample can only be loaded into an empty board, and can't be removed.
 
 ### Consignments
@@ -75,7 +79,10 @@
 - Several pallets are loaded or unloaded all or none, and one that's named twice counts once. A refusal names each that can't, and why. For one that isn't cleared, it gives one spray and counts the others.
 - A pallet in a consignment can't be shipped, redirected or cancelled by itself. It can be corrected, go on hold, and be followed up by itself.
 - Departure and each diversion issue a statement, and an officer can issue a fresh one if there are pallets and all are cleared. They're numbered from 1 in each consignment, and give the names, labels and dates as they read then.
-- A statement is valid only while it's the latest, and each pallet on it is still in the consignment, uncorrected since, and cleared. Otherwise it's marked "Not valid" with the reason, also in print. A follow-up doesn't make it valid, and nor does correcting a pallet back.
+- A statement is valid only while it's the latest, its buyer and vessel are the consignment's, and each pallet on it is still in the consignment, uncorrected since, and cleared. Otherwise it's marked "Not valid" with the reason, also in print. A follow-up doesn't make it valid, and nor does correcting a pallet back.
+- A buyer or vessel has to match letter for letter, and changing it back mends that fault. The arrival date makes no difference. The reason doesn't give the new name. It's also on the consignment's page, and on a statement that has been replaced.
+- A printed statement names its issuer, and not whoever printed it.
+- A consignment reads "Being loaded" until it departs.
 - Editing a consignment issues no statement. A valid one says when it was last checked, since a printout can't change.
 - Following up a consignment follows up each pallet that's at risk, with one reason, and is refused if none is.
 - A diversion is to another market, up to and including the arrival date that the consignment had. Its pallets stay shipped, and lose their follow-ups.
