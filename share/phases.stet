@@ -1,6 +1,6 @@
 // How far a consignment has got.
 
 pub table Phase | title: Str | tone: Literal {
-  loading       | "Loading"  | "muted"
+  loading       | "Being loaded" | "muted"
   departed      | "Departed" | "hue-1"
 }

@@ -1,7 +1,7 @@
 import test_tabs { css }
 import server/scenarios { wait }
 import ./main { play }
-import ./wharf { set_up_wharf }
+import ./wharf { loading_of, set_up_wharf }
 
 test "the list is searched by reference, buyer, market or vessel" with scenarios, test_tabs {
   play(() => {
@@ -17,6 +17,22 @@ test "the list is searched by reference, buyer, market or vessel" with scenarios
       wait(1s)
       expect tab.texts(css(".row-link")).join(" ") == found
     }
+  })
+}
+
+test "a consignment reads as being loaded until it departs, on its page and in the list"
+    with scenarios, test_tabs {
+  play(() => {
+    wharf = set_up_wharf()
+    wharf.firm.pat.send(loading_of(wharf.c1, "KP-1"))
+    tab = wharf.firm.pat.open_tab("/consignments/{wharf.c1}")
+    expect tab.texts(css(".banner h2")) == ["Being loaded"]
+    tab.visit("/consignments")
+    expect tab.texts(css("tbody .badge")) == ["Being loaded", "Being loaded"]
+
+    wharf.firm.pat.send(wharf.departure_of(wharf.c1))
+    tab.reload()
+    expect tab.texts(css("tbody .badge")) == ["Being loaded", "Departed"]
   })
 }
 

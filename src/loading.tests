@@ -138,8 +138,8 @@ test "a loaded pallet can be corrected and go on hold, and the list counts it"
     expect wharf.history(wharf.c1)[0]
       == "KP-2: Corrected to KP-9, with Hilltop · East picked 25 Feb 2027: “Typo.”"
     expect firm.pat.open_tab("/consignments").texts(css("tbody tr")) == [
-      "C-2 Canton Fruit Loading China Tasman Trader 20 Mar 2027 0 0",
-      "C-1 Tokyo Fresh Loading Japan Southern Star 20 Mar 2027 2 1",
+      "C-2 Canton Fruit Being loaded China Tasman Trader 20 Mar 2027 0 0",
+      "C-1 Tokyo Fresh Being loaded Japan Southern Star 20 Mar 2027 2 1",
     ]
   })
 }
