@@ -23,7 +23,7 @@ import ./packing { Contents, PickEntry }
 import ./pallet_list
 import ./pallets
 import ./picking
-import ./records { Days, Label }
+import ./records { Days, Label, Name }
 import ./season_model { Fruit, Load, Model, Packed, Person, Sprayed, forever }
 import ./spray_review
 import ./sprays { Mark, spraying }
@@ -331,17 +331,33 @@ fn Season.some_load(edit self, suits: fn(Load) -> Bool) -> (Int, Load)? {
   (at, copy @model.loads[at])
 }
 
+// There are so few names that a consignment often gets an earlier one back.
+fn Season.some_names(edit self, load: Load) -> (Name, Name) {
+  match @rng.below(5) {
+    0..=1 => (if load.buyer == "Tokyo Fresh" { "Another" } else { "Tokyo Fresh" }, load.vessel)
+    2..=3 =>
+      (load.buyer, if load.vessel == "Southern Star" { "Coral Chief" } else { "Southern Star" })
+    else => (load.buyer, load.vessel)
+  }
+}
+
 fn Season.rebook(edit self) {
   (at, was) = @some_load(it => it.has_departed) else return
   (person, arrives) = (@usually(:officer), @model.today + @rng.below(4) - 1)
   market = if @rng.below(3) == 0 { 1 - was.market } else { was.market }
-  seen = @page_of(was).booking
-  change =
-    Edit.of(seen, Booking { ..seen, market_id: @market_id(market), arrives_on: on_day(arrives) })
+  (seen, (buyer, vessel)) = (@page_of(was).booking, @some_names(was))
+  change = Edit.of(seen, Booking {
+    ..seen,
+    market_id: @market_id(market),
+    buyer,
+    vessel,
+    arrives_on: on_day(arrives),
+  })
+
   is_allowed = (person is :officer or (person is :pat and not was.has_departed))
     and (market == was.market or (was.pallets.is_empty() and not was.has_departed))
   _ = @attempt("rebook", person, Server.booking.update(was.id, change), is_allowed) else return
-  @model.loads[at] = Load { ..was, market, arrives }
+  @model.loads[at] = Load { ..was, market, arrives, buyer, vessel }
 }
 
 // Up to two of the likely pallets, and now and then one more of any kind.
@@ -436,7 +452,7 @@ fn Season.divert(edit self) {
     and market != was.market
     and @model.is_load_open(was, market)
   _ = @attempt("divert", person, call, is_allowed) else return
-  @model.loads[at] = Load { ..was, market, arrives }
+  @model.loads[at] = Load { ..was, market, arrives, buyer: diversion.buyer }
   for it in was.pallets {
     @save(it, person, Packed { ..@model.pallets[it], market, followed_up: Map() })
   }
@@ -588,6 +604,7 @@ fn Season.compare_loads(edit self) {
       == List.filled_by(load.statements.size, at => @model.is_valid(load, at))
     if page.statements.first() is some(latest) {
       @reached.add(if latest.is_valid { "valid" } else { "not_valid" })
+      if not latest.name_faults.is_empty() { @reached.add("misnamed") }
     }
   }
 }
@@ -597,6 +614,8 @@ fn Season.compare_statements(self) {
     for at, stated in load.statements {
       page = @firm.pat.send(Server.statements.one(load.id, at + 1))
       expect page.faults.is_empty() == @model.is_valid(load, at)
+      expect page.faults.has("The buyer has changed.") == (stated.buyer != load.buyer)
+      expect page.faults.has("The vessel has changed.") == (stated.vessel != load.vessel)
       expect page.statement.market == market_names[stated.market]
       expect page.statement.pallets.map(
         pallet => pallet.picks.map(it => (copy it.block_id, it.picked_on))
@@ -651,7 +670,7 @@ test "the server agrees with a plain model through a random season of consignmen
 
     wanted: List<Text> = [
       "open", "rebook", "load", "unload", "depart", "reissue", "divert", "follow_up_load",
-      "taken_out", "valid", "not_valid",
+      "taken_out", "valid", "not_valid", "misnamed",
     ]
     expect wanted.filter(name => not season.reached.has(name)) == []
   })

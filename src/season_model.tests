@@ -2,7 +2,7 @@
 // server's logic. It counts days from 0, and knows blocks, products, markets and sprays by
 // position.
 import ../share/status { Status }
-import ./records { Days, Stage }
+import ./records { Days, Name, Stage }
 import ./sprays { Mark }
 
 // A wait that isn't set is taken to outlast the season.
@@ -38,13 +38,21 @@ pub data Packed {
 }
 
 // `is_spoiled` is set for good once one of its pallets is corrected or returned.
-pub data Stated { market: Int, fruit: List<List<Fruit>>, is_spoiled: Bool = false }
+pub data Stated {
+  market: Int,
+  buyer: Name,
+  vessel: Name,
+  fruit: List<List<Fruit>>,
+  is_spoiled: Bool = false,
+}
 
 // A consignment. Unlike the server's, it lists its own pallets, in order.
 pub data Load {
   id: Text,
   market: Int,
   arrives: Int,
+  buyer: Name = "Tokyo Fresh",
+  vessel: Name = "Southern Star",
   has_departed: Bool = false,
   pallets: List<Int> = [],
   statements: List<Stated> = [],
@@ -126,8 +134,10 @@ pub fn Model.is_load_open(self, load: Load, market: Int) -> Bool {
 }
 
 pub fn Model.issue(edit self, at: Int) {
-  fruit = @loads[at].pallets.map(it => copy @pallets[it].fruit)
-  @loads[at].statements.push(Stated { market: @loads[at].market, fruit })
+  load = copy @loads[at]
+  fruit = load.pallets.map(it => copy @pallets[it].fruit)
+  stated = Stated { market: load.market, buyer: load.buyer, vessel: load.vessel, fruit }
+  @loads[at].statements.push(stated)
 }
 
 pub fn Model.spoil_statements(edit self, pallet: Int) {
@@ -136,6 +146,6 @@ pub fn Model.spoil_statements(edit self, pallet: Int) {
 }
 
 pub fn Model.is_valid(self, load: Load, statement: Int) -> Bool {
-  Stated { market, fruit, is_spoiled } = load.statements[statement]
-  statement == load.statements.size - 1 and not is_spoiled and fruit.all(it => @is_open(it, market))
+  Stated { market, buyer, vessel, fruit, is_spoiled } = load.statements[statement]
+  statement == load.statements.size - 1 and buyer == load.buyer and vessel == load.vessel and not is_spoiled and fruit.all(it => @is_open(it, market))
 }

@@ -122,6 +122,13 @@ export query one(user: User, now: Now, db: State, id: Text, number: Int) -> Stat
     }
   }
 
+  // Nor one that names a buyer or a vessel which the consignment no longer has.
+  claim if succeeds and result.faults.is_empty() {
+    db.consignments.row(id) is some(consignment)
+      and consignment.buyer == result.statement.buyer
+      and consignment.vessel == result.statement.vessel
+  }
+
   statement = access.statement(db, user, id, number)
   StatementPage {
     faults: faults(db, Ledger(db, user), id, number, statement),
@@ -130,7 +137,15 @@ export query one(user: User, now: Now, db: State, id: Text, number: Int) -> Stat
   }
 }
 
-pub data StatementRow { key number: Int, market: Text, issued_at: Moment, is_valid: Bool }
+pub data StatementRow {
+  key number: Int,
+  market: Text,
+  issued_at: Moment,
+  is_valid: Bool,
+
+  // The faults in its buyer and vessel. Those in its pallets can be too many for a row.
+  name_faults: List<Text>,
+}
 
 // The latest comes first.
 pub fn rows(db: State, book: Ledger, id: Text) -> List<StatementRow> {
@@ -142,6 +157,7 @@ pub fn rows(db: State, book: Ledger, id: Text) -> List<StatementRow> {
     market: statement.market,
     issued_at: statement.issued_at,
     is_valid: faults(db, book, id, key.1, statement).is_empty(),
+    name_faults: name_faults(db, id, statement),
   })
 }
 
@@ -154,10 +170,22 @@ fn faults(db: State, book: Ledger, id: Text, number: Int, statement: Statement) 
   proved require identical(db, book.db) and facts.is_staff(book.user)
   claim result.is_empty() == facts.is_valid(db, id, number, statement)
 
-  latest = db.statements.count_under(id)
-  if number != latest { return ["It has been replaced by statement {latest}."] }
+  (latest, in_names) = (db.statements.count_under(id), name_faults(db, id, statement))
+  if number != latest {
+    return [Text("It has been replaced by statement {latest}.")] + in_names
+  }
+
   market = db.market(statement.market_id)
-  statement.pallets.filter_map(stated => fault_in(db, book, id, stated, market))
+  in_names + statement.pallets.filter_map(stated => fault_in(db, book, id, stated, market))
+}
+
+// These don't give the new names, since a printout may go to the earlier buyer.
+fn name_faults(db: State, id: Text, statement: Statement) -> List<Text> {
+  consignment = db.consignments.get(id) else panic("a consignment is never removed")
+  var found = List<Text>()
+  if statement.buyer != consignment.buyer { found.push("The buyer has changed.") }
+  if statement.vessel != consignment.vessel { found.push("The vessel has changed.") }
+  found
 }
 
 fn fault_in(db: State, book: Ledger, id: Text, stated: StatedPallet, market: Market) -> Text? {

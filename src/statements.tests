@@ -2,6 +2,7 @@ import calls { Edit }
 import test_tabs { css }
 import server/scenarios { becomes_true, checkpoint, kill, last_as_reply, start, wait }
 import ./blocks
+import ./clearance { date }
 import ./corrections { risk_now }
 import ./dispatch { report_copper, seen_now }
 import ./exporter { hayward }
@@ -36,7 +37,6 @@ test "a statement keeps its words, and is valid only while its pallets are clear
     _ = firm.officer.send(
       Server.blocks.update(firm.north, Edit.of(north, hayward("Riverbend", "Top", firm.gina_id)))
     )
-    wharf.edit_as(firm.officer, c1, it => { it.vessel = "Coral Chief" })
 
     tab = firm.pat.open_tab("/consignments/{c1}")
     tab.click("Statement 1")
@@ -70,6 +70,82 @@ test "a statement keeps its words, and is valid only while its pallets are clear
       Server.spray_review.strike_out(firm.north, spray_id, Seen.of(:logged), "Not sprayed.")
     )
     expect wharf.faults(c1) == [[]]
+  })
+}
+
+test "a statement isn't valid while its buyer differs, whatever the arrival date"
+    with scenarios, test_tabs {
+  play(() => {
+    wharf = set_up_wharf()
+    (firm, c1) = (copy wharf.firm, copy wharf.c1)
+    firm.pat.send(loading_of(c1, "KP-1"))
+    firm.pat.send(wharf.departure_of(c1))
+    wharf.edit_as(firm.officer, c1, it => { it.arrives_on = date("2027-03-22") })
+    expect wharf.faults(c1) == [[]]
+
+    wharf.edit_as(firm.officer, c1, it => { it.buyer = "Osaka Fruit" })
+    tab = firm.pat.open_tab("/consignments/{c1}")
+    expect tab.texts(css(".statements .danger")) == ["The buyer has changed.", "Not valid"]
+    tab.click("Statement 1")
+    for is_printing in [false, true] {
+      tab.set_printing(is_printing)
+      for words in ["Tokyo Fresh", "Not valid", "The buyer has changed."] {
+        expect tab.is_visible(words)
+      }
+
+      expect not tab.screen().contains("Osaka")
+    }
+
+    wharf.edit_as(firm.officer, c1, it => { it.buyer = "Tokyo Fresh" })
+    expect becomes_true(15s, () => tab.texts(css(".validity h2")) == ["Valid"])
+    expect wharf.faults(c1) == [[]]
+  })
+}
+
+test "a new vessel calls for a fresh statement" with scenarios, test_tabs {
+  play(() => {
+    wharf = set_up_wharf()
+    (firm, c1) = (copy wharf.firm, copy wharf.c1)
+    firm.pat.send(loading_of(c1, "KP-1"))
+    firm.pat.send(wharf.departure_of(c1))
+    wharf.edit_as(firm.officer, c1, it => { it.vessel = "Tasman Trader" })
+    expect wharf.faults(c1) == [["The vessel has changed."]]
+
+    firm.officer.open_tab("/consignments/{c1}").click("Issue a fresh statement")
+    expect [1, 2].map(n => Text(wharf.statement(c1, n).vessel))
+      == ["Southern Star", "Tasman Trader"]
+    expect wharf.faults(c1)
+      == [["It has been replaced by statement 2.", "The vessel has changed."], []]
+
+    // Going back to the first vessel doesn't bring back the first statement.
+    wharf.edit_as(firm.officer, c1, it => { it.vessel = "Southern Star" })
+    expect wharf.faults(c1)
+      == [["It has been replaced by statement 2."], ["The vessel has changed."]]
+  })
+}
+
+test "changing a name back mends only that fault, and only if it's letter for letter"
+    with scenarios {
+  play(() => {
+    wharf = set_up_wharf()
+    (officer, c1) = (copy wharf.firm.officer, copy wharf.c1)
+    wharf.depart_with_both()
+    correct_kp2(wharf, "2027-02-25", "2027-02-24")
+    wharf.edit_as(officer, c1, it => {
+      it.buyer = "TOKYO FRESH"
+      it.vessel = "Coral Chief"
+    })
+
+    faults: List<Text> = [
+      "The buyer has changed.",
+      "The vessel has changed.",
+      "KP-2 has been corrected.",
+    ]
+    expect wharf.faults(c1) == [copy faults]
+    wharf.edit_as(officer, c1, it => { it.buyer = "Tokyo Fresh" })
+    expect wharf.faults(c1)[0] == faults[1..]
+    wharf.edit_as(officer, c1, it => { it.vessel = "Southern Star" })
+    expect wharf.faults(c1)[0] == faults[2..]
   })
 }
 

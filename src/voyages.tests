@@ -127,7 +127,8 @@ test "a load is diverted to a market that's open to it, and loses its follow-ups
     ]
     expect wharf.pallet_history(wharf.kp2)[0]
       == "Diverted with C-1 from Japan to China: “Japan is closed.”"
-    expect wharf.faults(c1) == [["It has been replaced by statement 2."], []]
+    expect wharf.faults(c1)
+      == [["It has been replaced by statement 2.", "The buyer has changed."], []]
     expect [1, 2].map(n => wharf.statement(c1, n)).map(it => Text("{it.market}, {it.buyer}"))
       == ["Japan, Tokyo Fresh", "China, Shanghai Produce"]
 

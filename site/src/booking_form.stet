@@ -41,7 +41,7 @@ pub view EditDialog(consignment: ConsignmentPage, on.close) {
       <VoyageFields details={edit @draft}/>
       if consignment.phase is :departed {
         <p class="muted">
-          "Statements keep what they say. Issue a fresh one to show a new buyer or vessel."
+          "A new buyer or vessel makes the latest statement not valid, so issue a fresh one."
         </p>
       }
       <DialogButtons accept="Save" on.cancel={on.close()}/>
