@@ -66,6 +66,7 @@ main > .alert { max-width: none }
 .particulars dd { margin: 0; font-weight: 600; overflow-wrap: anywhere }
 .stated :is(th, td) { vertical-align: top; white-space: normal }
 @media print { .validity { border: 2px solid var(--tint-ink) } } /* A printer may leave out backgrounds. */
+@media print { .shell:has(.stated) .account { display: none } } /* A buyer could take that name for the issuer's. */
 
 /* Waits */
 .wait-fields { display: grid; grid-template-columns: repeat(auto-fill, minmax(12rem, 1fr)); gap: .75rem 1rem; align-items: start }

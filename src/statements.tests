@@ -124,6 +124,20 @@ test "a new vessel calls for a fresh statement" with scenarios, test_tabs {
   })
 }
 
+test "a printed statement names its issuer, and not whoever printed it" with scenarios, test_tabs {
+  play(() => {
+    wharf = set_up_wharf()
+    wharf.depart_with_both()
+    wharf.firm.officer.send(wharf.reissue_of(wharf.c1))
+    tab = wharf.firm.pat.open_tab("/consignments/{wharf.c1}/statements/2")
+    expect tab.is_visible("Account menu") and tab.screen().contains("Packer")
+
+    tab.set_printing(true)
+    expect tab.is_visible("Compliance") and not tab.is_visible("Account menu")
+    for words in ["pat", "Packer"] { expect not tab.screen().contains(words) }
+  })
+}
+
 test "changing a name back mends only that fault, and only if it's letter for letter"
     with scenarios {
   play(() => {
