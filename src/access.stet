@@ -37,6 +37,10 @@ pub fn sees_all_blocks(user: User) -> Bool { user.role >= Role.packer.rank }
 
 fn may_see(user: User, saved: Block) -> Bool { sees_all_blocks(user) or saved.grower_id == user.id }
 
+pub fn sees_block(db: State, user: User, id: Str) -> Bool {
+  sees_all_blocks(user) or (db.blocks.get(id) is some(saved) and may_see(user, saved))
+}
+
 pub fn block(db: State, user: User, id: Str) -> Block {
   if db.blocks.get(id) is some(saved) and may_see(user, saved) { return saved }
   fail calls.not_found("That block doesn't exist, or isn't yours.")

@@ -133,6 +133,7 @@ const not_for_packers = """
   /_calls/blocks/choices /_calls/picking/* /_calls/sprays/diary /_calls/packing/* /_calls/pallets/*
   /_calls/pallet_list/* /_calls/dispatch/* /_calls/holds/* /_calls/booking/*
   /_calls/consignments/* /_calls/loading/* /_calls/departure/* /_calls/statements/one
+  /_calls/block_pallets/page
   """
 
 const not_for_growers = """

@@ -65,7 +65,7 @@ export query page(user: User, db: State, query: Query) -> ServerPage<PalletRow> 
 
 // The time to read a query grows with the square of its length. The filter's limit allows 200
 // markets with names of 60 letters.
-fn is_too_long(query: Query) -> Bool {
+pub fn is_too_long(query: Query) -> Bool {
   query.search.size > 500 or query.sort.size > 500 or query.filter.size > 15_000
 }
 

@@ -9,11 +9,17 @@ import ./history
 import ./ledger { Ledger, Verdict }
 import ./packing { Contents }
 import ./passages { Passage }
-import ./records { Label, Pallet, SprayWait }
+import ./records { Label, Pallet, Pick, SprayWait }
 import ./rules
 import ./state { State }
 
 pub data Fruit { block_id: Text, block: Text, picked_on: Date }
+
+pub Fruit is fields.Fields
+
+pub fn fruit_of(db: State, pick: Pick) -> Fruit {
+  Fruit { block_id: pick.block_id, block: db.block_title(pick.block_id), picked_on: pick.picked_on }
+}
 
 // What a decision about a pallet or a consignment rests on. The page sends it back, and the
 // decision is refused if that has been changed since, or if other sprays now hold it.
@@ -83,11 +89,7 @@ export query one(user: User, db: State, id: Text) -> PalletPage {
     status: book.status(pallet),
     passage: passages.of(db, user, pallet),
     contents: packing.contents(pallet),
-    fruit: pallet.picks.map(pick => Fruit {
-      block_id: pick.block_id,
-      block: db.block_title(pick.block_id),
-      picked_on: pick.picked_on,
-    }),
+    fruit: pallet.picks.map(pick => fruit_of(db, pick)),
     verdicts: book.verdicts(db, pallet.picks),
     history: history.newest_first(db, id),
   }

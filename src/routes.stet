@@ -4,6 +4,7 @@ import server/http
 import ./account
 import ./account_mail
 import ./alerts
+import ./block_pallets
 import ./blocks
 import ./booking
 import ./consignments
@@ -36,6 +37,7 @@ pub fn config() -> http.Config {
 // A file's add_routes serves its queries and mutations.
 pub fn add(edit router: backend.Router) {
   account.add_routes(edit router)
+  block_pallets.add_routes(edit router)
   blocks.add_routes(edit router)
   booking.add_routes(edit router)
   consignments.add_routes(edit router)
