@@ -1,6 +1,6 @@
 // How far a consignment has got.
 
-pub table Phase | title: Str | tone: Literal {
+pub table Phase | title: Str     | tone: Literal {
   loading       | "Being loaded" | "muted"
-  departed      | "Departed" | "hue-1"
+  departed      | "Departed"     | "hue-1"
 }

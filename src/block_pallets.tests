@@ -1,13 +1,15 @@
 import calls { Edit }
-import server/scenarios { TestClient }
+import test_tabs { BrowserTab, css }
+import server/scenarios { TestClient, becomes_true, wait }
 import ./blocks
-import ./corrections
+import ./corrections { risk_now }
 import ./dispatch { report_copper, seen_now }
 import ./exporter { Exporter, hayward, set_up }
 import ./main { play }
 import ./packing { contents_of, recording }
+import ./records { Label }
 import ./sprays { spraying }
-import ./wharf { loading_of, southern_star }
+import ./wharf { Wharf, loading_of, set_up_wharf, southern_star }
 import ./booking
 
 // Hemi also grows West. KP-1 has North, KP-2 has East, and KP-3 has North twice and South. All are
@@ -35,6 +37,133 @@ fn rows_of(client: TestClient, block_id: Str) -> List<TracedPallet> {
 
 fn statuses(client: TestClient, block_id: Str) -> List<Text> {
   rows_of(client, block_id).map(it => Text("{it.label} {it.status?.name else "unknown"}"))
+}
+
+fn cells(tab: BrowserTab, column: Int) -> List<Text> {
+  tab.texts(css(".block-pallets tbody td:nth-child({column})"))
+}
+
+// Each row's label, status and market.
+fn outline(tab: BrowserTab) -> List<Text> {
+  (labels, standings, markets) = (cells(tab, 1), cells(tab, 3), cells(tab, 4))
+  List.filled_by(labels.size, i => Text("{labels[i]} {standings[i]} {markets[i]}"))
+}
+
+test "a block's page counts its pallets, and lists each once with the latest first"
+    with scenarios, test_tabs {
+  play(() => {
+    harvest = set_up_harvest()
+    firm = copy harvest.firm
+    tab = each(copy firm.gina, copy firm.pat, copy firm.officer).open_tab("/blocks/{firm.north}")
+    expect tab.is_visible("2 pallets have fruit from this block.")
+    expect outline(tab) == ["KP-3 Cleared Japan", "KP-1 Cleared Japan"]
+    expect cells(tab, 2) == [
+      "Riverbend · North, picked 20 Feb 2027 Riverbend · North, picked 26 Feb 2027 Riverbend · South, picked 26 Feb 2027",
+      "Riverbend · North, picked 25 Feb 2027",
+    ]
+    expect tab.count(css(".block-pallets table :is(button, input)")) == 0
+
+    tab.visit("/blocks/{firm.south}")
+    expect tab.is_visible("1 pallet has fruit from this block.") and cells(tab, 1) == ["KP-3"]
+    expect firm.hemi.open_tab("/blocks/{harvest.west}", browser: "hemi")
+      .is_visible("There are no pallets with fruit from this block.")
+  })
+}
+
+test "a spray on one block holds a pallet on each of its blocks' pages, until it's redirected"
+    with scenarios, test_tabs {
+  play(() => {
+    harvest = set_up_harvest()
+    firm = copy harvest.firm
+    _ = firm.gina.send(spraying(firm.north, firm.copper, "2027-02-10"))
+    tab = firm.gina.open_tab("/blocks/{firm.north}")
+    expect outline(tab) == ["KP-3 On hold Japan", "KP-1 Cleared Japan"]
+    tab.visit("/blocks/{firm.south}")
+    expect outline(tab) == ["KP-3 On hold Japan"]
+
+    firm.pat.send(Server.dispatch.redirect(seen_now(firm, harvest.kp3), firm.china))
+    expect becomes_true(15s, () => outline(tab) == ["KP-3 Cleared China"])
+  })
+}
+
+test "a grower sees their pallet shipped, at risk and followed up" with scenarios, test_tabs {
+  play(() => {
+    harvest = set_up_harvest()
+    firm = copy harvest.firm
+    firm.pat.send(Server.dispatch.ship(seen_now(firm, harvest.kp1)))
+    tab = firm.gina.open_tab("/blocks/{firm.north}")
+    expect outline(tab)[1] == "KP-1 Shipped Japan"
+    report_copper(firm)
+    expect becomes_true(15s, () => outline(tab)[1] == "KP-1 Shipped, at risk Japan")
+    firm.officer.send(Server.corrections.follow_up(risk_now(firm, harvest.kp1), "Recalled."))
+    expect becomes_true(15s, () => outline(tab)[1] == "KP-1 Shipped, followed up Japan")
+  })
+}
+
+test "a packer's row has the consignment and a link, and a grower's has neither"
+    with scenarios, test_tabs {
+  play(() => {
+    wharf = set_up_wharf()
+    (firm, c1) = (copy wharf.firm, copy wharf.c1)
+    firm.pat.send(loading_of(c1, "KP-1"))
+    packhouse = firm.pat.open_tab("/blocks/{firm.north}")
+    orchard = firm.gina.open_tab("/blocks/{firm.north}", browser: "phone")
+    expect outline(packhouse) == ["KP-1 Cleared Japan In C-1"]
+    expect outline(orchard) == ["KP-1 Cleared Japan"]
+    expect orchard.count(css(".block-pallets table a")) == 0
+    packhouse.click("KP-1")
+    expect packhouse.texts(css("h1")) == ["Pallet KP-1"]
+
+    firm.pat.send(wharf.departure_of(c1))
+    firm.officer.send(wharf.diversion_of(c1, firm.china))
+    packhouse.back()
+    expect becomes_true(15s, () => outline(packhouse) == ["KP-1 Shipped China In C-1"])
+    expect becomes_true(15s, () => outline(orchard) == ["KP-1 Shipped China"])
+  })
+}
+
+test "a long list comes a page at a time, and all of it is searched" with scenarios, test_tabs {
+  set_time_limit(2m)
+  play(() => {
+    firm = copy set_up_harvest().firm
+    for i in 1..=600 {
+      label = Label.of("N-{i}") else panic("that's a valid label")
+      _ = firm.pat.send(recording(label, firm.japan, [(firm.north, "2027-02-25")]))
+    }
+
+    tab = firm.gina.open_tab("/blocks/{firm.north}")
+    expect cells(tab, 1) == List.filled_by(25, i => Text("N-{600 - i}"))
+    tab.click("Next page")
+    expect cells(tab, 1) == List.filled_by(25, i => Text("N-{575 - i}"))
+
+    for (words, labels) in [("KP-1", "KP-1"), ("KP-2", "")] {
+      tab.type("Search by label", words)
+      wait(1s)
+      expect tab.texts(css(".block-pallets td strong")).join(" ") == labels
+      expect tab.is_visible("602 pallets have fruit from this block.")
+    }
+
+    tab.visit("/blocks/{firm.north}?page=25")
+    expect cells(tab, 1) == ["KP-3", "KP-1"]
+  })
+}
+
+test "a grower isn't told that a pallet is cleared, if it has a neighbor's fruit"
+    with scenarios, test_tabs {
+  play(() => {
+    firm = set_up()
+    fruit: [(Str, Str)] = [(firm.east, "2027-02-24"), (firm.north, "2027-02-25")]
+    id = firm.pat.send(recording("KP-1", firm.japan, fruit))
+    tab = firm.gina.open_tab("/blocks/{firm.north}")
+    expect cells(tab, 2)
+      == ["Riverbend · North, picked 25 Feb 2027 Also has another grower's fruit."]
+    expect cells(tab, 3) == ["In store Counting only your sprays"]
+
+    firm.pat.send(Server.dispatch.ship(seen_now(firm, id)))
+    _ = firm.hemi.send(spraying(firm.east, firm.copper, "2027-02-15"))
+    tab.reload()
+    expect cells(tab, 3) == ["Shipped Counting only your sprays"]
+  })
 }
 
 test "a block's list follows corrections, and goes with the block" with scenarios {

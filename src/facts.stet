@@ -267,11 +267,13 @@ pub spec fn is_valid(db: State, consignment_id: Text, number: Int, statement: St
   market = db.markets.row(statement.market_id) else return false
   consignment = db.consignments.row(consignment_id) else return false
   has_its_names = statement.buyer == consignment.buyer and statement.vessel == consignment.vessel
-  number == latest_number(db, consignment_id) and has_its_names and every stated in statement.pallets {
-    cargo_row(db, consignment_id, stated.id) is some(pallet)
-      and pallet.corrections == stated.corrections
-      and is_cleared(db, pallet.picks, market)
-  }
+  number == latest_number(db, consignment_id)
+    and has_its_names
+    and every stated in statement.pallets {
+      cargo_row(db, consignment_id, stated.id) is some(pallet)
+        and pallet.corrections == stated.corrections
+        and is_cleared(db, pallet.picks, market)
+    }
 }
 
 // There's one new statement, which has the consignment's details as they are afterwards, and just

@@ -147,5 +147,9 @@ pub fn Model.spoil_statements(edit self, pallet: Int) {
 
 pub fn Model.is_valid(self, load: Load, statement: Int) -> Bool {
   Stated { market, buyer, vessel, fruit, is_spoiled } = load.statements[statement]
-  statement == load.statements.size - 1 and buyer == load.buyer and vessel == load.vessel and not is_spoiled and fruit.all(it => @is_open(it, market))
+  statement == load.statements.size - 1
+    and buyer == load.buyer
+    and vessel == load.vessel
+    and not is_spoiled
+    and fruit.all(it => @is_open(it, market))
 }

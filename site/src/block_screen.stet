@@ -1,18 +1,32 @@
-// One block: when it can be picked, and what it has been sprayed with.
+// One block: when it can be picked, what it has been sprayed with, and where its fruit went.
 import icons { Icon }
+import extra/data_table { Query }
 import ../../src/account
+import ../../src/block_pallets
 import ../../src/picking
 import ../../src/sprays
 import ./block_form { EditBlockDialog }
+import ./block_pallets_table { BlockPallets }
 import ./diary { Diary }
 import ./layout { Shell }
 import ./openings { PickingCalendar }
 import ./spray_form { LogSprayButton }
 
-view BlockScreen(id: Text) at "/blocks/{id}" in Shell {
+view BlockScreen(
+  id: Text,
+  edit search: Text = "",
+  edit page: Int = 1,
+  edit page_size: Int = 25,
+) at "/blocks/{id}" in Shell {
   live me = await Server.account.me()
   live block = await Server.picking.one_block(id)
   live rows = await Server.sprays.diary(id)
+  live listing = await Server.block_pallets.page(id, Query {
+    search: @search,
+    page: @page,
+    page_size: @page_size,
+  })
+
   var is_editing = false
 
   <title>{@block.title}</title>
@@ -27,6 +41,12 @@ view BlockScreen(id: Text) at "/blocks/{id}" in Shell {
   </header>
   <PickingCalendar openings={@block.openings} today={@me.today}/>
   <Diary rows={@rows} me={@me}/>
+  <BlockPallets
+    listing={@listing}
+    query={Query { search: @search, page: @page, page_size: @page_size }}
+    me={@me}
+    on.query={(@search, @page, @page_size) = (value.search, value.page, value.page_size)}
+  />
   if @is_editing {
     <EditBlockDialog id={id} details={@block.details} on.close={@is_editing = false}/>
   }
