@@ -7,6 +7,7 @@ import extra/data_table { Query }
 import server/scenarios { TestClient, wait }
 import ../share/decisions { Decision }
 import ../share/status { Status }
+import ./block_pallets
 import ./blocks { Details }
 import ./booking { Booking }
 import ./clearance { date }
@@ -575,6 +576,36 @@ fn Season.compare_blocks(self, person: Person) {
   }
 }
 
+fn Season.compare_block_pallets(edit self, person: Person) {
+  for block in 0..3 {
+    call = Server.block_pallets.page(@block_id(block), Query { page_size: 100 })
+    listing = @attempt("list", person, call, @model.sees(person, block)) else continue
+    (rows, positions) = (copy listing.found.rows, @model.pallets_from(block))
+    expect rows.map(it => copy it.label) == positions.map(at => Text("KP-{at}"))
+    expect listing.count == positions.size
+    for i, at in positions {
+      (row, pallet) = (rows[i], copy @model.pallets[at])
+      own = pallet.fruit.filter(it => @model.sees(person, it.block))
+      expect row.fruit.map(it => (copy it.block_id, it.picked_on))
+        == own.map(it => (@block_id(it.block), on_day(it.day)))
+      expect row.has_other_fruit == (own != pallet.fruit)
+      expect row.market == market_names[pallet.market]
+      expect row.passage?.id
+        == if person.is_staff() {
+          @model.load_of(at).map(it => copy @model.loads[it].id)
+        } else {
+          none
+        }
+
+      status = @model.status(person, pallet)
+      expect row.status
+        == if row.has_other_fruit and status is :cleared { none } else { some(status) }
+      if row.status == :cleared { expect @model.is_open(pallet.fruit, pallet.market) }
+      if row.status is none { @reached.add("shared") }
+    }
+  }
+}
+
 fn Season.compare_records(self) {
   expect @firm.officer.send(Server.spray_review.waiting()).map(it => copy it.id).sorted()
     == @model.sprays.filter(it => it.mark is :queried).map(it => copy it.id)
@@ -635,6 +666,7 @@ test "the server agrees with a plain model through a random season" with scenari
       for person in [Person.pat, :gina, :hemi] {
         season.compare_holds(person)
         season.compare_blocks(person)
+        if step % 4 == 0 { season.compare_block_pallets(person) }
       }
 
       if step % 20 == 0 { season.compare_records() }
@@ -642,7 +674,7 @@ test "the server agrees with a plain model through a random season" with scenari
 
     steps: List<Text> = [
       "spray", "queried", "upheld", "struck_out", "hand_over", "pack", "ship", "redirect",
-      "correct", "follow_up", "outgrown",
+      "correct", "follow_up", "outgrown", "shared",
     ]
     wanted = steps + Decision.all.map(it => Text(it.name)) + Status.all.map(it => Text(it.name))
     expect wanted.filter(name => not season.reached.has(name)) == []
@@ -659,7 +691,10 @@ test "the server agrees with a plain model through a random season of consignmen
       season.compare_loads()
       if step % 4 == 0 {
         season.compare_pallets()
-        for person in [Person.pat, :gina] { season.compare_holds(person) }
+        for person in [Person.pat, :gina] {
+          season.compare_holds(person)
+          season.compare_block_pallets(person)
+        }
       }
 
       if step % 40 == 0 {

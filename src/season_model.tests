@@ -119,6 +119,12 @@ pub fn Model.status(self, person: Person, pallet: Packed) -> Status {
   if against.is_empty() { :shipped } else { :followed_up }
 }
 
+// The positions of the pallets that have fruit from the block, with the latest first.
+pub fn Model.pallets_from(self, block: Int) -> List<Int> {
+  positions = List.filled_by(@pallets.size, at => Int(at)).reversed()
+  positions.filter(at => @pallets[at].fruit.any(it => it.block == block))
+}
+
 pub fn Model.next_picking(self, block: Int, market: Int) -> Int? {
   for day in @today..forever {
     if @is_open([Fruit { block, day }], market) { return day }

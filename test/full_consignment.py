@@ -70,6 +70,11 @@ with built_server.running() as officer:
     assert timed("consignments/list")[0]["on_hold_list"] == PALLETS
     assert len(timed("statements/one", id=id, number=2)["faults"]) == PALLETS
 
+    # Every one of these pallets is on each block's list, with all its pickings.
+    listing = timed("block_pallets/page", block_id=block_ids[-1], query={"page_size": 1000})
+    assert [row["label"] for row in listing["found"]["rows"]] == labels[::-1]
+    assert all(len(row["fruit"]) == PICKINGS_IN_EACH for row in listing["found"]["rows"])
+
     # Each pallet saves its own list of what was followed up, which here is 400 sprays.
     set_waits(japan, 25)
     timed("voyages/follow_up", seen=timed("consignments/one", id=id)["risk"], reason="Recalled.")

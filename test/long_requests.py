@@ -32,6 +32,8 @@ with built_server.running() as officer:
         (400, "pallet_list/page", {"query": {"search": " ".join(words)}}),
         (400, "pallet_list/page", {"query": {"sort": ",".join(words)}}),
         (400, "pallet_list/page", {"query": {"filter": "market:" + ",market:".join(words)}}),
+        (400, "block_pallets/page", {"block_id": pick["block_id"], "query": {"search": " ".join(words)}}),
+        (400, "block_pallets/page", {"block_id": pick["block_id"], "query": {"filter": ",".join(words)}}),
         (404, "sprays/log", {"new": spray | {"block_ids": words}}),
         (400, "packing/preview", {"picks": [pick] * 12_000}),
         (200, "packing/record", {"entered": contents, "market_id": market["id"]}),
