@@ -7,6 +7,7 @@ import ../share/roles { Role }
 import ../share/status { Status }
 import ./clearance
 import ./ledger { Finding, Verdict }
+import ./pallets { Fruit }
 import ./passages { Passage }
 import ./records {
   Consignment, Days, Market, Pallet, Pick, Spray, SprayWait, StatedPallet, Statement,
@@ -203,6 +204,41 @@ pub spec fn are_verdicts(db: State, user: User, verdicts: [Verdict], picks: [Pic
     db.markets.row(verdict.market_id) is some(market)
       and verdict.market == market.name
       and explain(db, user, verdict.findings, picks, market)
+  }
+}
+
+// ## A block's pallets
+
+pub spec fn has_fruit_from(db: State, block_id: Text, id: Text) -> Bool {
+  db.pallets.row(id) is some(pallet) and any pick in pallet.picks { pick.block_id == block_id }
+}
+
+// Later ids sort after earlier ones, so the most recently recorded comes first.
+pub spec fn pallets_from(db: State, block_id: Text) -> [Text] {
+  db.pallets.entries().map(it => it.0).filter(id => has_fruit_from(db, block_id, id)).reversed()
+}
+
+// The list has each pallet with fruit from the block, once, and no other.
+pub spec fn are_pallets_from(db: State, block_id: Text, ids: [Text]) -> Bool {
+  has_no_repeat = every i in 0..ids.size {
+    every j in 0..i { ids[j] != ids[i] }
+  }
+
+  has_no_repeat and every id: Text { ids.has(id) == has_fruit_from(db, block_id, id) }
+}
+
+pub spec fn has_unseen_fruit(db: State, user: User, pallet: Pallet) -> Bool {
+  any pick in pallet.picks { not may_see(db, user, pick.block_id) }
+}
+
+// It has each picking that the user may see, and no other.
+pub spec fn is_seen_fruit(db: State, user: User, pallet: Pallet, shown: [Fruit]) -> Bool {
+  every pick: Pick {
+    is_shown = any it in shown {
+      it.block_id == pick.block_id and it.picked_on == pick.picked_on
+    }
+
+    is_shown == (pallet.picks.has(pick) and may_see(db, user, pick.block_id))
   }
 }
 

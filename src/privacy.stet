@@ -1,6 +1,9 @@
-// Proves that a neighbor's sprays don't show in a grower's hold list, even on a pallet that has
-// fruit from both. Nothing calls this. access.tests compares whole replies, on every route.
+// Proves that a neighbor's sprays don't show in a grower's hold list or in their blocks' lists,
+// even on a pallet that has fruit from both. Nothing calls this. access.tests compares whole
+// replies, on every route.
+import extra/data_table { Query }
 import server/backend { User }
+import ./block_pallets
 import ./facts
 import ./holds
 import ./records { Pallet, Spray }
@@ -31,6 +34,32 @@ pub proof fn neighbors_change_no_hold(a: State, b: State, grower: User) {
       and every hold in first.holds {
         any other in second.holds { other.id == hold.id and other.status == hold.status }
       }
+  }
+
+  prove every id: Text {
+    if a.pallets.row(id) is some(pallet) {
+      facts.status(a, grower, pallet) == facts.status(b, grower, pallet)
+    }
+  } by {
+    if a.pallets.row(id) is some(pallet) { same_status(a, b, grower, pallet) }
+  }
+}
+
+pub proof fn neighbors_change_no_status(
+  a: State,
+  b: State,
+  grower: User,
+  block_id: Text,
+  query: Query,
+) {
+  require not facts.is_staff(grower) and differ_only_next_door(a, b, grower)
+  claim if block_pallets.page(grower, a, block_id, query) returns first
+      and block_pallets.page(grower, b, block_id, query) returns second {
+    every row in first.found.rows {
+      every other in second.found.rows {
+        if other.id == row.id { other.status == row.status }
+      }
+    }
   }
 
   prove every id: Text {
