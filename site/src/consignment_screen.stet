@@ -149,7 +149,7 @@ view StatementList(consignment: ConsignmentPage) {
             "Statement {statement.number}"
           </a>
           <small>"{statement.market}, {parts.day_and_time(statement.issued_at)}"</small>
-          for fault in statement.name_faults { <small class="danger">{fault}</small> }
+          for fault in statement.name_faults { <p class="danger">{fault}</p> }
         </div>
         if statement.is_valid {
           <span class="badge success">"Valid"</span>
