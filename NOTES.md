@@ -1,7 +1,7 @@
 # Notes
 
 ## Open questions
-- Should a grower see more in a block's list of pallets? The ticket gives everyone the same row, but two rules below always hold: growers learn nothing about consignments, and can't see another grower's blocks or sprays. So today a grower's row has no consignment. If the pallet also has another grower's fruit, the row says so without that block or date, and only their own sprays count towards its status. It reads "In store" and never "Cleared", since a neighbor's spray may be holding it.
+- Should a grower see more in a block's list of pallets? The ticket gives everyone the same row, but two rules below always hold: growers learn nothing about consignments, and can't see another grower's blocks or sprays. So today a grower's row has no consignment. If the pallet also has another grower's fruit, the row says so without that block or date, and only their own sprays count towards its status. It reads "In store" and never "Cleared", since a neighbor's spray may be holding it, and it can read "Shipped" while a neighbor's spray puts it at risk.
 
 ## Rules that always hold
 

@@ -1,6 +1,6 @@
 # Orchard Market Clearances
 
-A kiwifruit exporter's board. The compliance officer enters each market's waits, growers log their sprays, and packers record what's in each pallet. The board shows when each block can next be picked for each market and which markets are open to each pallet. It holds the pallets that aren't cleared, and names the spray responsible. A spray that's reported late counts at once, even against a pallet that has shipped.
+A kiwifruit exporter's board. The compliance officer enters each market's waits, growers log their sprays, and packers record what's in each pallet. The board shows when each block can next be picked for each market and which markets are open to each pallet. It holds the pallets that aren't cleared, and names the spray responsible. A spray that's reported late counts at once, even against a pallet that has shipped. A block's page lists the pallets that its fruit went into.
 
 Pallets can leave together in a consignment, whose departure issues a clearance statement to print for the buyer. While it's at sea, an officer can follow up the whole load, or divert it to a market that's still open.
 
@@ -36,8 +36,10 @@ Open http://127.0.0.1:8080 and sign in with those, as the first compliance offic
 - The hold list has every pallet in store that isn't cleared, and every shipped one with a spray against it that hasn't been followed up at a wait at least as long as today's. It has no others, and its counts are right.
 - Each hold that the page asks about is explained with every spray responsible and no other, with its product, date, wait and picking day. That it asks about each row that it shows or downloads is only tested. Those sprays are also exact in each market's verdict on a pallet's page, and in the preview of a new one.
 - A pallet has the right status on its page, on the hold list and in the list of pallets, and its open markets are exactly those that it's cleared for. Which rows a search or a page of that list has is only tested.
+- A block's list has every pallet with fruit from that block, once, and no other, and its count is right. Without a search, each of its pages is the next stretch of that list, in the reverse order of the pallets' ids. That this puts the latest first is only tested, as is which of them a search or a page past the end gives. Only the block's grower, a packer or an officer gets it.
+- Each of its rows has the pallet's label and market, and just the pickings from blocks that the reader may see. A packer or an officer gets the true status and the consignment. A grower gets no consignment, and a status that a neighbor's sprays make no difference to. Nobody is sent "Cleared" for a pallet that isn't.
 - A consignment's page has just its pallets, each with the right status, and its open markets are exactly those that all of them are cleared for. The list of consignments, with its counts, and the sprays that the page names are only tested.
-- A statement is sent as it was saved. It's marked valid, there and on its consignment's page, exactly when it's the latest and each pallet on it is still in the consignment, uncorrected since, and cleared. The reason that's given otherwise is only tested.
+- A statement is sent as it was saved. It's marked valid, there and on its consignment's page, exactly when it's the latest, has the consignment's present buyer and vessel, and each pallet on it is still in the consignment, uncorrected since, and cleared. The reason that's given otherwise is only tested.
 - A pallet's page and the hold list give a packer or an officer the pallet's own consignment, vessel and arrival date. A grower's hold list gives none, and a grower is refused the list of consignments, their pages and their statements.
 - A block's next picking day for each market is safe, as is every later day. It's the earliest safe day from today on, unless the clock has gone back to before a spray, whose wait is then counted as running.
 - A grower's hold list counts only the sprays on their own blocks, and has no open markets. A neighbor's sprays make no difference to which pallets are on it, or to their status. A grower can open only their own blocks' diaries, and the compiler checks that the only other code to read one just says yes or no.
@@ -73,7 +75,7 @@ The proofs stop at the server's reply, and cover requests that don't panic. They
 - That the forms send the blocks, the market and the waits that they show, and that the spray form asks about the year, and again if the date changes.
 - That a disabled grower's blocks can still be edited, and that the officer's hold list warns of each.
 - That a spray over two years old is refused, as are a spray that's logged twice and a name that reads the same as another market's, product's or block's.
-- That a consignment's market can be edited only while it's empty, that unloading is all or none, that a refusal names each pallet, and that "Not valid" shows in print.
+- That a consignment's market can be edited only while it's empty, that unloading is all or none, that a refusal names each pallet, that "Not valid" shows in print, and that the name of whoever prints a statement doesn't.
 - That a grower learns nothing else about consignments, or about a neighbor's blocks or sprays, from any reply or refusal, and that each role is refused the routes that aren't theirs.
 - That generated requests get no 500. That the longest requests are answered promptly, and the hold list loads when a season's sprays hold every pallet. Stale screens, people acting at once, lost replies, crashes and restarts.
 
@@ -84,6 +86,8 @@ The app only knows what it's told. It can't catch a wrong day or month, a spray 
 Start with src/clearance.stet, which is the rule. src/records.stet has the saved rows, src/state.stet what every change must follow, and src/access.stet who may do what. src/facts.stet says what the saved rows mean, for the claims. src/cargo.stet has what the steps on a consignment share. The screens are in site/src/.
 
 Clearances are worked out afresh for each request. With 20,000 pallets, 300 blocks and 6,000 sprays, a query takes under 0.1 s while few pallets are held. With 10,000 of them held by 40 sprays each, the hold list is 5 MB and takes 0.4 s. It's sent whole, but its sprays are fetched only for the rows that are shown. Every open page repeats its queries after each save, and old seasons aren't archived.
+
+A block's list of 20,000 pallets takes under 0.1 s a page. The longest page that can be asked for, with 1,000 pallets of 100 pickings, is 21 MB and takes 0.3 s.
 
 With those pallets in 1,000 consignments, their list takes under 0.1 s. On the largest consignment, which has 500 pallets of 100 pickings each, a step takes up to 1.5 s and a statement is 4 MB. A follow-up saves each pallet's own list of sprays. Following up that load works with 1,000 sprays against every pallet, but with 4,000 it's refused as too large, and nothing is saved.
 
@@ -96,6 +100,8 @@ The page uses Stet's data tables, dialogs, menus, comboboxes, toasts and tooltip
 
 ## Upgrading
 Saved pallets start in no consignment.
+
+A statement whose consignment's buyer or vessel was edited after it was issued now reads "Not valid", until an officer issues a fresh one.
 
 Follow-ups that were saved without their waits, as the first release saved them, no longer count. Each of those pallets that isn't cleared comes back on the hold list once, as at risk, until an officer follows it up again. Its history keeps the earlier follow-up.
 
