@@ -18,46 +18,47 @@ Open http://127.0.0.1:8080 and sign in with those, as the first compliance offic
 
 **The rule.** A spray closes a market from the day it's applied until its wait is over, or for good if no wait is set, unless it's struck out. When it was reported makes no difference. A pallet is cleared for a market if no saved spray closes it to any of its fruit.
 
+**How far the proofs go.** They stop at the server's reply, so the screens, and what their forms send, are only tested. So is working out today's date in New Zealand. The proofs cover requests that don't panic, and take Stet's store and sign-in on trust. The ones about changes say nothing of rows that an earlier release saved.
+
 **Of every change that the server can make,** including any that's added later:
 - A pallet is shipped, loaded or redirected only if it's cleared for that market at that moment.
 - Only a block's grower or an officer can log a spray on it, in their own name. A spray's block, product and date never change, and it's never removed.
-- A spray can be queried once. Only an officer upholds it or strikes it out, and a strike-out is final. Each remark has its real author and time, and none is ever changed or removed. That the diary shows them all is only tested.
+- A spray can be reported as a mistake once. Only an officer lets it stand or strikes it out, and a strike-out is final. Each remark has its real author and time, and none is ever changed or removed. That the diary shows them all is only tested.
 - A pallet is recorded in its recorder's name, with no follow-up. A packer can't change its label or fruit, cancel it, follow it up, or touch it once it's shipped or cancelled. A grower can't change a pallet at all.
-- No spray or picking is dated later than the day that the spray or the pallet was recorded, and no picking is a year old on that day. Working out that day in New Zealand is only tested.
-- Only an officer changes markets, products, waits, blocks and people's names. No market, product, block, pallet or consignment is removed, and those that a pallet, a spray or a consignment names exist.
+- No spray or picking is dated later than the day that the spray or the pallet was recorded, and no picking is a year old on that day.
+- Only an officer changes markets, products, waits, blocks and people's names. No market, product, block, pallet or consignment is removed, and a record names only those that exist.
 - A pallet is in one consignment at most, and is headed for its market. It's in store until that departs, and shipped from then on.
-- A consignment departs or is diverted only if it has pallets and all are cleared for that market, and none joins or leaves it in that change. It isn't diverted after its arrival date.
+- A consignment departs or is diverted only if it has pallets and all are cleared for that market, and none joins or leaves it in that change. It isn't diverted after its arrival date, though an officer can edit that date first.
 - A grower can't change a consignment. Once it has departed, only an officer changes it or its pallets, or issues a statement. It stays departed and keeps its reference, nothing is loaded, and a pallet leaves it only for the store.
 - A statement is never changed or removed, and each has its consignment's next number. Every change to a pallet's label or fruit is counted, which is how a statement tells that it has been corrected.
-- A change to a pallet that's in a consignment is also in that one's history.
-- Each change to a pallet, a consignment or a wait adds to the history, under its real author and time, and entries are never altered. What an entry says is only tested. An author is an account, which the screens show by its present name.
+- Each change to a pallet, a consignment or a wait adds an entry to its history, and a change to a loaded pallet adds one to its consignment's too. An entry has its author's account and the time, and is never altered. What it says is only tested. The screens show that account's present name.
 
-**Of what the server sends to the screens,** compared with the saved sprays:
-- The hold list has every pallet in store that isn't cleared, and every shipped one with a spray against it that hasn't been followed up at a wait at least as long as today's. It has no others, and its counts are right.
-- Each hold that the page asks about is explained with every spray responsible and no other, with its product, date, wait and picking day. That it asks about each row that it shows or downloads is only tested. Those sprays are also exact in each market's verdict on a pallet's page, and in the preview of a new one.
-- A pallet has the right status on its page, on the hold list and in the list of pallets, and its open markets are exactly those that it's cleared for. Which rows a search or a page of that list has is only tested.
-- A block's list has every pallet with fruit from that block, once, and no other, and its count is right. Without a search, each of its pages is the next stretch of that list, in the reverse order of the pallets' ids. That this puts the latest first is only tested, as is which of them a search or a page past the end gives. Only the block's grower, a packer or an officer gets it.
-- Each of its rows has the pallet's label and market, and just the pickings from blocks that the reader may see. A packer or an officer gets the true status and the consignment. A grower gets no consignment, and a status that a neighbor's sprays make no difference to. Nobody is sent "Cleared" for a pallet that isn't.
+**Of what the server sends to the screens,** compared with the saved sprays. A grower's holds and statuses count only the sprays on their own blocks.
+- The hold list has every pallet in store that isn't cleared. It has every shipped one that isn't, unless each spray against it was followed up at a wait at least as long as today's. It has no others.
+- The count beside "Holds" is right, as are the totals of cleared and of shipped pallets. That the list has no pallet twice is only tested, and so are its totals of held and at-risk pallets.
+- A hold is explained with every spray responsible and no other, each with its product, date, wait and picking day. So is each closed market on a pallet's page, and in the preview of a new pallet.
+- A pallet has the right status on its page, on the hold list and in the list of pallets. Its open markets are exactly those that it's cleared for. Which rows are on a page of the list of pallets, or are found by searching it, is only tested.
+- A block's list has every pallet with fruit from that block, once, and no other. Its count is right, and paging through it misses and repeats none. Only the block's grower, a packer or an officer gets it. That the latest comes first, and what a search finds, are only tested.
+- Each row of that list has the pallet's label and market, and just the pickings from blocks that the reader may see. A packer or an officer gets the true status and the consignment, and a grower gets no consignment. Nobody is sent "Cleared" for a pallet that isn't, but a grower can be sent "Shipped" for one that a neighbor's spray puts at risk.
 - A consignment's page has just its pallets, each with the right status, and its open markets are exactly those that all of them are cleared for. The list of consignments, with its counts, and the sprays that the page names are only tested.
 - A statement is sent as it was saved. It's marked valid, there and on its consignment's page, exactly when it's the latest, has the consignment's present buyer and vessel, and each pallet on it is still in the consignment, uncorrected since, and cleared. The reason that's given otherwise is only tested.
 - A pallet's page and the hold list give a packer or an officer the pallet's own consignment, vessel and arrival date. A grower's hold list gives none, and a grower is refused the list of consignments, their pages and their statements.
-- A block's next picking day for each market is safe, as is every later day. It's the earliest safe day from today on, unless the clock has gone back to before a spray, whose wait is then counted as running.
-- A grower's hold list counts only the sprays on their own blocks, and has no open markets. A neighbor's sprays make no difference to which pallets are on it, or to their status. A grower can open only their own blocks' diaries, and the compiler checks that the only other code to read one just says yes or no.
+- No spray that's logged so far closes a market to fruit that's picked on a block's next picking day, or later. No earlier day from today on is open, unless the server's clock has gone back to before a spray.
+- A neighbor's sprays make no difference to which pallets are on a grower's hold list, or to any status there or in their blocks' lists. A grower isn't sent a held pallet's open markets, and can open only their own blocks' diaries.
 
-**Of what a request does:**
-- A pallet that's in no consignment, and that its page shows as cleared, can be shipped from that page if nothing has changed since. While it's in store it can be redirected to any open market, unless the screen is out of date. One in a consignment can't be shipped or redirected by itself.
-- A pallet that's accepted is saved with just the pickings that were entered. A spray that's accepted is saved on every block named, with its product and date. That valid ones are accepted is only tested.
-- A spray that's a year old is accepted only if that very date was confirmed. Any day up to today counts as a year old if it's typed with an earlier year's number. That a more recent date isn't questioned is only tested.
+**Of what a request does.** Apart from shipping a pallet, these say what happens if a request is accepted. That it's accepted when it should be is only tested.
+- A pallet that's in no consignment, and that its page shows as cleared, can be shipped from that page if nothing has changed since. One in a consignment can't be shipped or redirected by itself.
+- Redirecting a pallet changes just its market. If it's in store and in no consignment, a packer or an officer is refused an open market only with the message that their screen is out of date.
+- A new pallet is saved with just the pickings that were entered. A spray is saved on every block named, with its product and date.
+- A spray that's a year old is accepted only if that very date was confirmed. Typing an earlier year by mistake always makes a date a year old. That a more recent date isn't questioned is only tested.
 - Adding or editing a block never gives it to a disabled grower who didn't have it.
 - A strike-out changes no spray but the one named, and only if that stands as the officer saw it.
-- A follow-up replaces any earlier one with just the sprays and waits that the officer's page sent back, and only if those are the ones against the pallet at that moment. A correction ends it. A shipped pallet can't be cancelled until it's returned to store.
-- A loading that's accepted loads every pallet that was ticked, and changes only pallets that were in store, in no consignment and cleared. Finding pallets by their labels is only tested.
+- A follow-up covers just the sprays and waits that the officer's page sent back, which have to be the ones against the pallet at that moment. It replaces any earlier one, and a correction ends it. A shipped pallet can't be cancelled until it's returned to store.
+- A loading loads every pallet that was ticked, and changes only pallets that were in store, in no consignment and cleared. That it loads none that wasn't asked for is only tested, as is finding pallets by their labels.
 - A departure ships each of the consignment's pallets, and a diversion gives each the new market and ends its follow-up. Neither changes any other pallet.
-- Each of those, and a request for a fresh statement, issues one statement. It has the consignment's reference, market, buyer and vessel, and just its pallets, all cleared, with their labels and pickings. Its blocks' titles, issuer and time are only tested.
-- Following up a consignment changes just its at-risk pallets. Each gets exactly the sprays and waits against it, and the officer's page sent all of those back.
-- Those four are refused if the consignment's history has grown since the page showed it. That a new spray stops the other three is only tested, as is that any request about a consignment is accepted when it should be.
-
-The proofs stop at the server's reply, and cover requests that don't panic. They take Stet's store and sign-in on trust. The ones about changes say nothing of rows that an earlier release saved.
+- A departure, a diversion and a request for a fresh statement each issue one statement. It has the consignment's reference, market, buyer and vessel, and just its pallets, all cleared, with their labels and pickings. Its blocks' titles, issuer and time are only tested.
+- Following up a consignment changes just its at-risk pallets. Each gets exactly the sprays and waits against it, all of which the officer's page has to send back.
+- A consignment's departure, diversion, follow-up or fresh statement is refused if it or one of its pallets has changed since the page showed it. That a departure, diversion or fresh statement is also refused if the sprays against the load have changed is only tested.
 
 ## What's checked as it runs
 
@@ -71,7 +72,8 @@ The proofs stop at the server's reply, and cover requests that don't panic. They
 ## What's only tested
 
 - How the screens, the spreadsheet and the emails show the answers, including blocks' titles, people's names and the spray that's given as the reason for a picking day.
-- That a wait, a block, a consignment's details or a correction is saved as it was entered, and that reporting or upholding a spray lands on that spray. Random seasons play every kind of step on sprays, pallets and consignments, by every role, and compare what the packer and each grower are sent with a plain model.
+- That a wait, a block, a consignment's details or a correction is saved as it was entered, and that reporting a spray or letting it stand lands on that spray. Random seasons play every kind of step on sprays, pallets and consignments, by every role, and compare what the packer and each grower are sent with a plain model.
+- That the hold list fetches the sprays for each row that it shows or downloads.
 - That the forms send the blocks, the market and the waits that they show, and that the spray form asks about the year, and again if the date changes.
 - That a disabled grower's blocks can still be edited, and that the officer's hold list warns of each.
 - That a spray over two years old is refused, as are a spray that's logged twice and a name that reads the same as another market's, product's or block's.
