@@ -1,5 +1,5 @@
 import tasks
-import test_tabs { css }
+import test_tabs { BrowserTab, css }
 import server/scenarios { checkpoint, wait }
 import ../share/status { Status }
 import ./dispatch { pack_north, report_copper, seen_now, status_of }
@@ -8,7 +8,7 @@ import ./holds
 import ./main { play }
 import ./packing { contents_of, recording }
 import ./people { invited }
-import ./records { Days }
+import ./records { Days, Label }
 import ./spray_review { give_reason }
 import ./sprays { spraying }
 import ./waits { set_wait }
@@ -260,5 +260,70 @@ test "if a follow-up and a ban race, the pallet ends up on the hold list" with s
 
       expect status_of(firm, id) is :at_risk
     })
+  })
+}
+
+// ## Two officers at once
+
+fn open_correction(tab: BrowserTab) {
+  tab.click("More")
+  tab.click("Correct its label or fruit")
+  tab.type("For the record", "Why.")
+}
+
+fn fruit_on(firm: Exporter, id: Str) -> List<Text> {
+  firm.pat.send(Server.pallets.one(id)).fruit.map(it => Text("{it.block} {it.picked_on}"))
+}
+
+fn pack_all_three(firm: Exporter, label: Label) -> Text {
+  day = "2027-02-25"
+  firm.pat.send(recording(label, firm.japan, [
+    (firm.north, day),
+    (firm.south, day),
+    (firm.east, day),
+  ]))
+}
+
+const overtaken = "This pallet has been corrected since you opened the form, so nothing was saved. Start again from the pallet as it now stands."
+
+test "a correction is refused once another has been saved, until its officer starts again"
+    with scenarios, test_tabs {
+  set_time_limit(3m)
+  both_remove_north = each(false, true)
+  play(() => {
+    firm = set_up()
+    _ = firm.gina.send(spraying(firm.south, firm.copper, "2027-02-15"))
+    id = pack_all_three(firm, "KP-3")
+    olive = firm.officer.open_tab("/pallets/{id}")
+    owen = invited("owen", :officer).0.open_tab("/pallets/{id}", browser: "owen")
+    for tab in [olive, owen] { open_correction(tab) }
+    if both_remove_north {
+      olive.click("Remove block 1")
+    } else {
+      olive.type("Block 1 picked on", "2027-03-01")
+    }
+
+    owen.click("Remove block 1")
+    owen.click("Save correction")
+    for _ in 0..2 {
+      wait(2s)
+      olive.click("Save correction")
+      expect fruit_on(firm, id) == ["Riverbend · South 2027-02-25", "Hilltop · East 2027-02-25"]
+    }
+
+    expect olive.is_visible(overtaken) and status_of(firm, id) is :held
+    expect firm.pat.send(Server.pallets.one(id)).history.size == 2
+
+    olive.click("Start again")
+    expect not olive.is_visible(overtaken) and olive.count(css(".pick-fields")) == 2
+    expect ["Block 1", "Block 1 picked on", "Block 2", "Block 2 picked on"].map(
+      it => olive.value(it)
+    ) == ["Riverbend · South", "2027-02-25", "Hilltop · East", "2027-02-25"]
+    olive.type("Block 2 picked on", "2027-02-26")
+    olive.type("For the record", "Why.")
+    firm.pat.send(Server.dispatch.redirect(seen_now(firm, id), firm.china))
+    wait(2s)
+    olive.click("Save correction")
+    expect fruit_on(firm, id) == ["Riverbend · South 2027-02-25", "Hilltop · East 2027-02-26"]
   })
 }
