@@ -1,6 +1,7 @@
+import calls { ExportCall }
 import tasks
 import test_tabs { BrowserTab, css }
-import server/scenarios { checkpoint, wait }
+import server/scenarios { TestClient, checkpoint, wait }
 import ../share/status { Status }
 import ./dispatch { pack_north, report_copper, seen_now, status_of }
 import ./exporter { Exporter, set_up }
@@ -15,6 +16,12 @@ import ./waits { set_wait }
 
 pub fn risk_now(firm: Exporter, id: Str) -> Seen<Risk> {
   Seen.of(firm.pat.send(Server.pallets.one(id)).risk)
+}
+
+// This is sent from a form that's opened now.
+pub fn correction_of(reader: TestClient, id: Str, wanted: Contents) -> ExportCall<Contents> {
+  seen = reader.send(Server.pallets.one(id)).contents
+  Server.corrections.correct(id, Edit.of(seen, wanted), "Typo.")
 }
 
 test "the officer corrects a picking date, and the history keeps both" with scenarios, test_tabs {
@@ -265,7 +272,7 @@ test "if a follow-up and a ban race, the pallet ends up on the hold list" with s
 
 // ## Two officers at once
 
-fn open_correction(tab: BrowserTab) {
+pub fn open_correction(tab: BrowserTab) {
   tab.click("More")
   tab.click("Correct its label or fruit")
   tab.type("For the record", "Why.")
