@@ -20,6 +20,7 @@ None.
 - A pallet that isn't cleared is on the hold list with every spray responsible, unless an officer has cancelled it or followed it up.
 - A shipped pallet that isn't cleared is off the hold list only if an officer has followed up every spray against it, at a wait at least as long as today's.
 - A packer can't change a pallet's label or fruit once it's recorded, cancel it, follow it up, or record its label again. Nor can they change one that's shipped or cancelled.
+- A correction changes only what its officer changed, on the pallet as they saw it.
 - Only the officer changes markets, products, waits and blocks.
 - A block's list has every pallet with fruit from that block, once, and no other.
 
@@ -66,6 +67,7 @@ None.
 - A follow-up covers each spray only up to the wait that the officer saw. The pallet is at risk again while any spray against it has a longer wait for its market, and a wait that isn't set is longer than any number. If the wait goes back, the follow-up stands again. A new follow-up replaces the old one.
 - A follow-up is refused if the sprays against the pallet, or their waits for its market, have changed since the officer's page showed them.
 - The officer can correct a pallet's label or fruit, cancel it unless it's in a consignment, or return it to store, each with a reason. A corrected picking can't be later than the day that the pallet was recorded. A cancelled pallet keeps its label.
+- A correction is refused if the pallet has been corrected since its form was opened, even if it was corrected back, and however often it's sent. The form keeps what was typed, and offers to start again from the pallet as it now stands. No other change to the pallet stops a correction.
 - When a newly logged spray holds any pallet, every officer gets an email, which names each pallet's consignment. A changed wait sends none.
 - A block's page lists its pallets as they're now recorded, whether in store, shipped or cancelled, to everyone who may open it. The most recently recorded comes first, and a correction doesn't change that order. The search is by any part of a label, and the count above it stays that of the whole list. Nothing can be changed from there.
 - A row of that list has the label, pickings, status and market. For a packer or an officer it also has the consignment, and links to the pallet's page. A grower sees the market change when a pallet is redirected, loaded or diverted, but not why.

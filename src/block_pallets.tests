@@ -175,7 +175,7 @@ test "a block's list follows corrections, and goes with the block" with scenario
       contents_of("KP-1", [(firm.south, "2027-02-25")]),
     )
     firm.officer.send(Server.corrections.decide(seen_now(firm, harvest.kp3), :cancel, "Spilled."))
-    _ = firm.officer.send(Server.corrections.correct(harvest.kp1, change, "Wrong block."))
+    _ = firm.officer.send(Server.corrections.correct(harvest.kp1, 0, change, "Wrong block."))
     expect statuses(firm.gina, firm.north) == ["KP-3 cancelled"]
     expect statuses(firm.gina, firm.south) == ["KP-3 cancelled", "KP-1 cleared"]
 

@@ -13,14 +13,27 @@ import ./pallets { Position, Risk }
 import ./records { Pallet, Reason }
 import ./state { State }
 
+// `corrections_seen` is how many the pallet had when the form was opened.
 export mutation correct(
   user: User,
   edit db: State,
   edit tx: Tx,
   id: Text,
+  corrections_seen: Int,
   change: Edit<Contents>,
   reason: Reason,
 ) -> Contents {
+  // Nobody has corrected the pallet since the officer saw it. It gets the label and the fruit that
+  // they entered, and no other pallet changes.
+  claim if succeeds {
+    (old db).pallets.row(id) is some(was)
+      and was.corrections == corrections_seen
+      and change.over(packing.contents(was)) returns entered
+      and db.pallets.row(id) is some(saved)
+      and is_corrected_to(was, entered, saved)
+      and db.pallets.differs_only_at((old db).pallets, id)
+  }
+
   // A shipped pallet that's corrected and isn't cleared comes back on the hold list.
   claim if succeeds {
     db.pallets.row(id) is some(saved) and saved.follow_up.is_empty()
@@ -28,6 +41,12 @@ export mutation correct(
 
   access.permit(user, :manage)
   pallet = access.pallet(db, user, id)
+  if pallet.corrections != corrections_seen {
+    fail calls.invalid(
+      "This pallet has been corrected since you opened the form, so nothing was saved. Start again from the pallet as it now stands."
+    )
+  }
+
   wanted = change.over(packing.contents(pallet))
   packing.check_label_is_free(db, id, wanted.label)
   picks = packing.checked_picks(db, wanted.picks, calendar.day_of(pallet.recorded.at))
@@ -48,6 +67,17 @@ export mutation correct(
   cargo.note_change(edit db, edit tx, id, pallet, text)
   db.pallets.put(id, corrected)
   packing.contents(corrected)
+}
+
+spec fn is_corrected_to(was: Pallet, entered: Contents, saved: Pallet) -> Bool {
+  packing.are_as_entered(saved.picks, entered.picks)
+    and saved == Pallet {
+      ..was,
+      label: entered.label,
+      picks: saved.picks,
+      follow_up: saved.follow_up,
+      corrections: saved.corrections,
+    }
 }
 
 export mutation decide(

@@ -20,8 +20,8 @@ pub fn risk_now(firm: Exporter, id: Str) -> Seen<Risk> {
 
 // This is sent from a form that's opened now.
 pub fn correction_of(reader: TestClient, id: Str, wanted: Contents) -> ExportCall<Contents> {
-  seen = reader.send(Server.pallets.one(id)).contents
-  Server.corrections.correct(id, Edit.of(seen, wanted), "Typo.")
+  seen = reader.send(Server.pallets.one(id))
+  Server.corrections.correct(id, seen.corrections, Edit.of(seen.contents, wanted), "Typo.")
 }
 
 test "the officer corrects a picking date, and the history keeps both" with scenarios, test_tabs {
@@ -54,7 +54,7 @@ test "a packer can't lift a hold by editing, cancelling or recording again"
       contents_of("KP-1", [(firm.north, "2027-02-25")]),
       contents_of("KP-1", [(firm.north, "2027-03-01")]),
     )
-    expect firm.pat.send(Server.corrections.correct(id, change, "Typo.")) fails e
+    expect firm.pat.send(Server.corrections.correct(id, 0, change, "Typo.")) fails e
       and e.kind is :forbidden
     for decision in Decision.all {
       expect firm.pat.send(Server.corrections.decide(seen_now(firm, id), decision, "Typo.")) fails e
@@ -118,7 +118,7 @@ test "a cancelled pallet keeps its label, against a new pallet or a correction" 
     change = Edit.of(contents_of("KP-2", fruit), contents_of("kp1", fruit))
     refusal = "Pallet KP-1 has already been recorded."
     expect firm.pat.send(recording("KP-1", firm.japan, fruit)) fails e and e.message == refusal
-    expect firm.officer.send(Server.corrections.correct(id, change, "Typo.")) fails e
+    expect firm.officer.send(Server.corrections.correct(id, 0, change, "Typo.")) fails e
       and e.message == refusal
   })
 }
@@ -130,10 +130,10 @@ test "a corrected picking can't be a year old on the day its pallet was recorded
     wait(24h * 9)
     was = contents_of("KP-1", [(firm.north, "2026-03-02")])
     too_old = Edit.of(was, contents_of("KP-1", [(firm.north, "2026-03-01")]))
-    expect firm.officer.send(Server.corrections.correct(id, too_old, "Typo.")) fails e
+    expect firm.officer.send(Server.corrections.correct(id, 0, too_old, "Typo.")) fails e
       and e.message == "That's a year or more ago. Check the year."
     later = Edit.of(was, contents_of("KP-1", [(firm.north, "2026-03-03")]))
-    _ = firm.officer.send(Server.corrections.correct(id, later, "Typo."))
+    _ = firm.officer.send(Server.corrections.correct(id, 0, later, "Typo."))
   })
 }
 
@@ -332,5 +332,20 @@ test "a correction is refused once another has been saved, until its officer sta
     wait(2s)
     olive.click("Save correction")
     expect fruit_on(firm, id) == ["Riverbend · South 2027-02-25", "Hilltop · East 2027-02-26"]
+  })
+}
+
+test "of two corrections from the same pallet at once, just one is saved" with scenarios {
+  play(() => {
+    firm = set_up()
+    id = pack_north(firm)
+    days = ["2027-02-26", "2027-02-27"]
+    attempts =
+      days.map(day => correction_of(firm.pat, id, contents_of("KP-1", [(firm.north, day)])))
+    simulate(only: [], () => {
+      are_saved = tasks.map_index(2, i => firm.officer.post_call(attempts[i]).status() == 200)
+      expect are_saved[0] != are_saved[1]
+      expect fruit_on(firm, id) == ["Riverbend · North {days[if are_saved[0] { 0 } else { 1 }]}"]
+    })
   })
 }

@@ -133,7 +133,7 @@ test "a loaded pallet can be corrected and go on hold, and the list counts it"
       contents_of("KP-2", [(firm.east, "2027-02-25")]),
       contents_of("KP-9", [(firm.east, "2027-02-25")]),
     )
-    _ = firm.officer.send(Server.corrections.correct(wharf.kp2, change, "Typo."))
+    _ = firm.officer.send(Server.corrections.correct(wharf.kp2, 0, change, "Typo."))
     expect status_of(firm, wharf.kp1) is :held and wharf.labels(wharf.c1) == ["KP-1", "KP-9"]
     expect wharf.history(wharf.c1)[0]
       == "KP-2: Corrected to KP-9, with Hilltop · East picked 25 Feb 2027: “Typo.”"

@@ -52,6 +52,7 @@ pub data PalletPage {
   status: Status,
   passage: Passage?,
   contents: Contents,
+  corrections: Int,
   fruit: List<Fruit>,
   verdicts: List<Verdict>,
   history: List<history.Line>,
@@ -61,6 +62,7 @@ export query one(user: User, db: State, id: Text) -> PalletPage {
   claim succeeds == (facts.is_staff(user) and db.pallets.row(id) is not none)
   claim if succeeds and db.pallets.row(id) is some(saved) {
     result.label == saved.label
+      and result.corrections == saved.corrections
       and result.market_id == saved.market_id
       and db.markets.row(saved.market_id)?.name == result.market
       and result.status == facts.status(db, user, saved)
@@ -89,6 +91,7 @@ export query one(user: User, db: State, id: Text) -> PalletPage {
     status: book.status(pallet),
     passage: passages.of(db, user, pallet),
     contents: packing.contents(pallet),
+    corrections: pallet.corrections,
     fruit: pallet.picks.map(pick => fruit_of(db, pick)),
     verdicts: book.verdicts(db, pallet.picks),
     history: history.newest_first(db, id),

@@ -101,7 +101,7 @@ test "a pallet is recorded as its packer left the form, whatever others save mea
     )
     match meanwhile {
       :redirected => firm.officer.send(Server.dispatch.redirect(seen, firm.china))
-      :corrected => _ = firm.officer.send(Server.corrections.correct(id, correction, "A typo."))
+      :corrected => _ = firm.officer.send(Server.corrections.correct(id, 0, correction, "A typo."))
       :cancelled => firm.officer.send(Server.corrections.decide(seen, :cancel, "Dumped."))
       :market_added => _ = firm.officer.send(Server.waits.add(:market, "Australia"))
     }

@@ -70,7 +70,7 @@ fn set_up_port(name: Str) -> Customer {
   follow_up_load(officer, id)
   pallet = officer.send(Server.pallets.one(officer.send(Server.consignments.one(id)).pallets[0].id))
   change = Edit.of(pallet.contents, contents_of(pallet.label, [(block, "2027-02-11")]))
-  _ = officer.send(Server.corrections.correct(pallet.position.id, change, "A typo."))
+  _ = officer.send(Server.corrections.correct(pallet.position.id, 0, change, "A typo."))
   officer.send(
     Server.corrections.decide(
       seen_by(officer, pallet.position.id),
@@ -123,7 +123,7 @@ fn set_up_orchard(name: Str) -> Customer {
     contents_of(label, [(block, "2027-02-25")]),
     contents_of(label, [(block, "2027-02-26")]),
   )
-  _ = officer.send(Server.corrections.correct(id, change, "A typo."))
+  _ = officer.send(Server.corrections.correct(id, 0, change, "A typo."))
   packer.send(Server.dispatch.redirect(seen_by(packer, id), far))
   packer.send(Server.dispatch.ship(seen_by(packer, id)))
   _ = grower.send(spraying(block, product, "2027-02-20"))

@@ -245,9 +245,9 @@ fn Season.correct(edit self) {
   change = Edit.of(@contents(at, was.fruit), @contents(at, fruit))
   is_allowed =
     person is :officer and fruit != was.fruit and fruit.all(it => it.day <= was.recorded_on)
-  _ = @attempt("correct", person, Server.corrections.correct(was.id, change, "Why."), is_allowed)
-    else return
-  @save(at, person, Packed { ..was, fruit, followed_up: Map() })
+  call = Server.corrections.correct(was.id, was.corrections, change, "Why.")
+  _ = @attempt("correct", person, call, is_allowed) else return
+  @save(at, person, Packed { ..was, fruit, followed_up: Map(), corrections: was.corrections + 1 })
   @model.spoil_statements(at)
 }
 

@@ -29,6 +29,7 @@ pub data Packed {
   fruit: List<Fruit>,
   recorded_on: Int,
   stage: Stage = :in_store,
+  corrections: Int = 0,
 
   // Each spray that was followed up, and the days that it closed the market for then.
   followed_up: Map<Text, List<Int>> = Map(),

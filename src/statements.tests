@@ -18,7 +18,8 @@ const copper = "KP-1 isn't cleared for Japan, because of Copper on Riverbend · 
 fn correct_kp2(wharf: Wharf, from: Str, to: Str) {
   east = copy wharf.firm.east
   change = Edit.of(contents_of("KP-2", [(east, from)]), contents_of("KP-2", [(east, to)]))
-  _ = wharf.firm.officer.send(Server.corrections.correct(wharf.kp2, change, "Typo."))
+  seen = wharf.firm.officer.send(Server.pallets.one(wharf.kp2)).corrections
+  _ = wharf.firm.officer.send(Server.corrections.correct(wharf.kp2, seen, change, "Typo."))
 }
 
 fn return_to_store(wharf: Wharf, id: Str) {

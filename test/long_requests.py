@@ -41,7 +41,7 @@ with built_server.running() as officer:
         (400, "dispatch/redirect", {"seen": seen, "market_id": market["id"]}),
         (400, "corrections/decide", {"seen": seen, "decision": "cancel", "reason": "Why."}),
         (400, "corrections/follow_up", {"seen": risk, "reason": "Why."}),
-        (200, "corrections/correct", {"id": pallet_id, "change": correction, "reason": "Why."}),
+        (200, "corrections/correct", {"id": pallet_id, "corrections_seen": 0, "change": correction, "reason": "Why."}),
         (400, "waits/update", {"axis": "market", "id": market["id"], "change": new_waits}),
         (400, "loading/load", {"id": load_id, "named": labels}),
         (400, "loading/load", {"id": load_id, "named": [{"labelled": "".join(words)}]}),

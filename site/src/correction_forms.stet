@@ -66,19 +66,28 @@ pub view OfficerButtons(pallet: PalletPage) {
 }
 
 view CorrectionDialog(pallet: PalletPage, on.close) {
-  var draft = Draft.of(pallet.contents)
+  // The form doesn't follow the pallet. Pickings have no ids, so if another officer's correction
+  // were merged into it, what's typed for one picking could land on another.
+  var opened = pallet
+  var draft = Draft.of(@opened.contents)
 
-  <FormDialog title="Correct {pallet.label}" on.close={on.close()}>
+  <FormDialog title="Correct {@opened.label}" on.close={on.close()}>
     <form
       edits={edit @draft}
-      key={pallet.position.id}
+      key={@opened.corrections}
       on.submit={
-        await Server.corrections.correct(pallet.position.id, form)
+        await Server.corrections.correct(pallet.position.id, @opened.corrections, form)
         on.close()
       }
     >
       <ContentsFields contents={edit @draft}/>
       <ReasonField/>
+      if pallet.corrections != @opened.corrections {
+        <div class="alert warning">
+          <span>"This form is out of date."</span>
+          <button type="button" class="small end" on.click={@opened = pallet}>"Start again"</button>
+        </div>
+      }
       <DialogButtons accept="Save correction" on.cancel={on.close()}/>
     </form>
   </FormDialog>
