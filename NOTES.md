@@ -72,6 +72,8 @@ None.
 - A block's page lists its pallets as they're now recorded, whether in store, shipped or cancelled, to everyone who may open it. The most recently recorded comes first, and a correction doesn't change that order. The search is by any part of a label, and the count above it stays that of the whole list. Nothing can be changed from there.
 - A row of that list has the label, pickings, status and market. For a packer or an officer it also has the consignment, and links to the pallet's page. A grower sees the market change when a pallet is redirected, loaded or diverted, but not why.
 - A grower's row has no consignment. If the pallet also has another grower's fruit, the row says so without that block or date, and only their own sprays count towards its status. It reads "In store" and never "Cleared", since a neighbor's spray may be holding it, and it can read "Shipped" while a neighbor's spray puts it at risk.
+- Someone else's save never changes which pallets are ticked, or closes the dialog that's loading them. A ticked pallet that it moves off the page or out of the list stays at the end, marked "Moved out of this list", until it's unticked. One's own search or filter clears the ticks, and in the list of pallets so does paging or sorting.
+- Shipping ticked pallets ships each, or names it and says why not. One that has changed since it was ticked is refused.
 - A search of the pallets, or of a block's, has up to 500 bytes, and a filter up to 15,000.
 - The sample can only be loaded into an empty board, and can't be removed.
 

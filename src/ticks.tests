@@ -1,4 +1,5 @@
 // Pallets that are ticked in a list, while other people's saves change that list.
+import calls { Edit }
 import test_tabs { BrowserTab, css }
 import extra/data_table { Query }
 import server/scenarios { wait }
@@ -6,8 +7,10 @@ import ./dispatch { report_copper }
 import ./main { play }
 import ./packing { recording }
 import ./records { Label }
+import ./sprays { spraying }
 import ./wharf { Wharf, loading_of, set_up_wharf, unloading_of }
 import ./pallet_list
+import ./waits { Sheet }
 
 fn kp(number: Int) -> Label { Label.of("KP-{number}") else panic("that's a valid label") }
 
@@ -96,5 +99,80 @@ test "nothing is unloaded if someone else has unloaded a ticked pallet" with sce
     wait(2s)
     tab.click("Unload 2 selected")
     expect tab.is_visible("KP-1 isn't in C-1.") and wharf.labels(wharf.c1) == ["KP-2"]
+  })
+}
+
+test "ticks outlast a page that others' saves empty, but not the packer's own paging"
+    with scenarios, test_tabs {
+  play(() => {
+    wharf = set_up_wharf()
+    wharf.record(3, 26)
+    tab = wharf.firm.pat.open_tab("/pallets?filter=status:cleared")
+    tab.click("Select KP-2")
+    tab.click("Next page")
+    expect tab.texts(css("tbody .row-link")) == ["KP-1"] and tab.count(css("tbody tr")) == 1
+    expect not tab.is_visible("Load 1 selected")
+
+    tab.click("Select KP-1")
+    choose_c1(tab, 1)
+    report_copper(wharf.firm)
+    wait(2s)
+    expect tab.count(css("dialog")) == 1
+    tab.click("Cancel")
+    expect tab.texts(css("tbody tr")).last() == "KP-1 Moved out of this list"
+    tab.click("Select KP-1")
+    expect not tab.is_visible("KP-1") and not tab.is_visible("Load 1 selected")
+  })
+}
+
+test "a ticked pallet shows its present status, and stays ticked when its consignment departs"
+    with scenarios, test_tabs {
+  play(() => {
+    wharf = set_up_wharf()
+    wharf.firm.pat.send(loading_of(wharf.c1, "KP-1 KP-2"))
+    tab = wharf.firm.pat.open_tab("/consignments/{wharf.c1}")
+    tab.click("Select all rows shown")
+    wharf.firm.officer.send(wharf.departure_of(wharf.c1))
+    wait(2s)
+    expect tab.texts(css("tbody tr")) == ["KP-1 Shipped", "KP-2 Shipped"]
+    tab.click("Unload 2 selected")
+    expect tab.is_visible("C-1 has already departed.")
+    tab.click("Clear selection")
+    expect tab.count(css("tbody input")) == 0
+  })
+}
+
+test "shipping names every pallet that's refused, however many there are"
+    with scenarios, test_tabs {
+  set_time_limit(3m)
+  play(() => {
+    wharf = set_up_wharf()
+    wharf.record(3, 25)
+    tab = wharf.firm.pat.open_tab("/pallets?filter=status:cleared")
+    tab.click("Select all rows shown")
+    _ = wharf.firm.hemi.send(spraying(wharf.firm.east, wharf.firm.copper, "2027-02-15"))
+    wait(2s)
+    tab.click("Ship 25 selected")
+    tab.click("Ship")
+    wait(20s)
+    expect wharf.shipped() == ["KP-1"]
+    expect first_labels(25).filter(it => not tab.screen().contains("{it} isn't cleared"))
+      == ["KP-1"]
+  })
+}
+
+test "ticks outlast the renaming of the market that the list is filtered to"
+    with scenarios, test_tabs {
+  play(() => {
+    wharf = set_up_wharf()
+    tab = wharf.firm.pat.open_tab("/pallets?filter=market:Japan")
+    tab.click("Select all rows shown")
+    choose_c1(tab, 2)
+    seen = copy wharf.firm.officer.send(Server.waits.whole_table()).markets[0].sheet
+    renaming = Edit.of(seen, Sheet { ..seen, name: "Nippon" })
+    _ = wharf.firm.officer.send(Server.waits.update(:market, wharf.firm.japan, renaming))
+    wait(2s)
+    tab.click("Load")
+    expect wharf.labels(wharf.c1) == ["KP-1", "KP-2"]
   })
 }

@@ -4,13 +4,14 @@ import extra/data_table { DataTable }
 import ../../share/dates
 import ../../share/status { Status }
 import ../../src/account
-import ../../src/consignments { ConsignmentPage, SprayAgainst }
+import ../../src/consignments { CargoRow, ConsignmentPage, SprayAgainst }
 import ./booking_form { EditDialog }
 import ./consignment_buttons { DepartButton, DivertButton, FollowUpButton, ReissueButton }
 import ./findings { OpenMarkets, StatusBadge }
 import ./layout { Shell }
 import ./loading_forms { LoadByLabel, UnloadSelected }
 import ./parts { History }
+import ./ticks { GoneCell }
 
 view ConsignmentScreen(id: Text) at "/consignments/{id}" in Shell {
   live me = await Server.account.me()
@@ -90,31 +91,39 @@ fn summary(consignment: ConsignmentPage) -> Text {
 }
 
 view CargoTable(consignment: ConsignmentPage) {
+  var ticked: List<CargoRow> = []
   live columns = [
     data_table.column("label", "Pallet"),
     data_table.column("status", "Status", cell_class: "card-top"),
   ]
   live table = data_table.table(
-    consignment.pallets,
+    ticks.with_ticked(consignment.pallets, @ticked, it => it.id),
     it => it.id,
     @columns,
     default_sort: "status",
-    selectable: consignment.phase is :loading,
+    selectable: consignment.phase is :loading or not @ticked.is_empty(),
   )
+
+  task keep_ticks {
+    restart on @table.rows_when_selected()
+
+    @ticked = @table.rows_when_selected()
+  }
 
   <DataTable table={@table} label="Pallets" empty="There are no pallets in it.">
     view buttons() {
       <UnloadSelected
         id={consignment.id}
-        selected={@table.selected_rows()}
+        selected={@ticked}
         on.done={@table.clear_selection()}
       />
     }
-    view cell(pallet, field) {
-      if field == "status" {
-        <StatusBadge status={pallet.status}/>
-      } else {
-        <a class="row-link" href="/pallets/{pallet.id}"><strong>{pallet.label}</strong></a>
+    view cell(row, field) {
+      match consignment.pallets.first_where(it => it.id == row.id) {
+        none => <GoneCell label={row.label} field={field}/>
+        some(pallet) if field == "status" => <StatusBadge status={pallet.status}/>
+        some(pallet) =>
+          <a class="row-link" href="/pallets/{pallet.id}"><strong>{pallet.label}</strong></a>
       }
     }
   </DataTable>

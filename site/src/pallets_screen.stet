@@ -10,6 +10,7 @@ import ./findings { OpenMarkets, StatusBadge }
 import ./layout { Shell }
 import ./loading_forms { LoadSelected }
 import ./parts
+import ./ticks { GoneCell }
 
 view PalletsScreen(
   edit search: Text = "",
@@ -35,18 +36,32 @@ view PalletsScreen(
     page_size: @page_size,
   }
 
+  var ticked: List<PalletRow> = []
   live columns = columns_for(@markets)
   live table = data_table.table(
-    @found.rows,
+    ticks.with_ticked(@found.rows, @ticked, pallet => pallet.id),
     pallet => pallet.id,
     @columns,
     @query,
     default_sort: "-recorded_at",
     selectable: true,
-    server_total: @found.total,
+    server_total: max(@found.total, @ticked.size),
     is_loading: @found.query != @query,
-    on.query: (@search, @filter, @sort, @page, @page_size) = value.parts(),
+    on.query: show(value),
   )
+
+  task keep_ticks {
+    restart on @table.rows_when_selected()
+
+    @ticked = @table.rows_when_selected()
+  }
+
+  fn show(next: Query) {
+    // The table also turns back by itself, when others' saves leave nothing on this page.
+    is_own_move = @page <= @table.page_count
+    if is_own_move { @table.clear_selection() }
+    (@search, @filter, @sort, @page, @page_size) = next.parts()
+  }
 
   <title>"Pallets"</title>
   <header>
@@ -57,19 +72,14 @@ view PalletsScreen(
   </header>
   <DataTable table={@table} label="Pallets" empty="No pallets have been recorded yet.">
     view buttons() {
-      <LoadSelected selected={@table.rows_when_selected()} on.done={@table.clear_selection()}/>
-      <ShipSelected selected={@table.rows_when_selected()} on.done={@table.clear_selection()}/>
+      <LoadSelected selected={@ticked} on.done={@table.clear_selection()}/>
+      <ShipSelected selected={@ticked} on.done={@table.clear_selection()}/>
     }
-    view cell(pallet, field) {
-      match field {
-        "label" => <PalletName pallet={pallet}/>
-        "status" => <StatusBadge status={pallet.status}/>
-        "market" => <div class="two-lines destination">
-          <span>{pallet.market}</span>
-          if pallet.passage is some(passage) { <small>"In {passage.reference}"</small> }
-        </div>
-        "open_markets" => <OpenMarkets names={pallet.open_markets}/>
-        else => "{parts.day_of(pallet.recorded_at)}"
+    view cell(row, field) {
+      if @found.rows.first_where(it => it.id == row.id) is some(pallet) {
+        <PalletCell pallet={pallet} field={field}/>
+      } else {
+        <GoneCell label={row.label} field={field}/>
       }
     }
   </DataTable>
@@ -85,6 +95,19 @@ fn columns_for(markets: [Choice]) -> List<Column> {
     data_table.column("open_markets", "Open markets", sortable: false, cell_class: "wrap"),
     data_table.column("recorded_at", "Recorded"),
   ]
+}
+
+view PalletCell(pallet: PalletRow, field: Str) {
+  match field {
+    "label" => <PalletName pallet={pallet}/>
+    "status" => <StatusBadge status={pallet.status}/>
+    "market" => <div class="two-lines destination">
+      <span>{pallet.market}</span>
+      if pallet.passage is some(passage) { <small>"In {passage.reference}"</small> }
+    </div>
+    "open_markets" => <OpenMarkets names={pallet.open_markets}/>
+    else => "{parts.day_of(pallet.recorded_at)}"
+  }
 }
 
 view PalletName(pallet: PalletRow) {
