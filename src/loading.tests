@@ -1,6 +1,6 @@
 import tasks
 import test_tabs { css, role }
-import server/scenarios
+import server/scenarios { wait }
 import ./corrections
 import ./dispatch { report_copper, seen_now, status_of }
 import ./holds
@@ -160,5 +160,52 @@ test "of two loadings and a shipment of one pallet at once, just one is saved" w
       expect counts == are_saved[..2].map(it => if it { 2 } else { 0 })
       expect are_saved[2] == (status_of(wharf.firm, wharf.kp1) is :shipped)
     })
+  })
+}
+
+// ## A market that changes
+
+const now_china = "C-1 is now for China, so nothing was loaded."
+
+test "a loading is refused if its consignment's market has changed since it was chosen"
+    with scenarios, test_tabs {
+  is_clicked = each(true, false)
+  play(() => {
+    wharf = set_up_wharf()
+    tab = wharf.firm.pat.open_tab("/pallets")
+    tab.click("Select all rows shown")
+    tab.click("Load 2 selected")
+    tab.type("Load into", if is_clicked { "C-1" } else { "C-1, for Japan" })
+    if is_clicked { tab.click("C-1, for Japan") }
+    wharf.edit_as(wharf.firm.officer, wharf.c1, it => { it.market_id = wharf.firm.china })
+    for _ in 0..2 {
+      wait(2s)
+      tab.click("Load")
+      expect wharf.labels(wharf.c1) == [] and wharf.markets() == ["Japan", "Japan"]
+      expect tab.is_visible(now_china)
+    }
+
+    tab.type("Load into", "C-1")
+    tab.click("C-1, for China")
+    tab.click("Load")
+    expect wharf.labels(wharf.c1) == ["KP-1", "KP-2"] and wharf.markets() == ["China", "China"]
+  })
+}
+
+test "labels are refused from a page that still shows the old market" with scenarios, test_tabs {
+  play(() => {
+    wharf = set_up_wharf()
+    tab = wharf.firm.pat.open_tab("/consignments/{wharf.c1}")
+    tab.type("Labels to load", "KP-1")
+    tab.set_network(:late_request(2s))
+    tab.click("Load")
+    wharf.edit_as(wharf.firm.officer, wharf.c1, it => { it.market_id = wharf.firm.china })
+    tab.set_network(:ok)
+    wait(10s)
+    expect wharf.labels(wharf.c1) == [] and wharf.markets() == ["Japan", "Japan"]
+    expect tab.is_visible(now_china) and tab.has_text(css("main > header"), "For China")
+
+    tab.click("Load")
+    expect wharf.labels(wharf.c1) == ["KP-1"] and wharf.markets() == ["China", "Japan"]
   })
 }
