@@ -26,6 +26,7 @@ None.
 
 ### Consignments
 - A pallet is in one consignment at most, and is headed for its market. It's in store until the consignment departs, and shipped from then on.
+- A loading takes exactly the pallets that were chosen, to the market that was shown, or does nothing.
 - A consignment departs or is diverted whole, and only when it has pallets and every one is cleared for that market.
 - After departure nothing is loaded or unloaded, and only an officer acts on it. A pallet leaves it only by being returned to store.
 - What a statement says never changes, and it's never shown as valid while a pallet on it isn't cleared.
@@ -81,6 +82,7 @@ None.
 - A reference follows the rules for labels, and is unique among consignments. It may be the same as a pallet's label. A buyer and a vessel are names, of up to 60 characters. An arrival date may be any date.
 - Until departure all five details can be edited, the market only while the consignment is empty. Afterwards an officer can edit the buyer, vessel and arrival date.
 - A consignment has up to 500 pallets. One can be loaded if it's in store, in no consignment, and cleared for this one's market. Loading redirects it there, and unloading doesn't undo that.
+- A loading is refused, naming the new market, if the consignment's market isn't the one that was shown when it was chosen. For labels, that's the one on the consignment's page when they're sent. No other edit stops a loading, and nor does renaming the market, or changing it and changing it back.
 - Several pallets are loaded or unloaded all or none, and one that's named twice counts once. A refusal names each that can't, and why. For one that isn't cleared, it gives one spray and counts the others.
 - A pallet in a consignment can't be shipped, redirected or cancelled by itself. It can be corrected, go on hold, and be followed up by itself.
 - Departure and each diversion issue a statement, and an officer can issue a fresh one if there are pallets and all are cleared. They're numbered from 1 in each consignment, and give the names, labels and dates as they read then.

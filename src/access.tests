@@ -112,7 +112,7 @@ test "a grower can't tell whether their fruit is in a consignment" with scenario
     _ = worlds.secretly(
       owner: firm.pat,
       outsiders: [copy firm.gina, anonymous()],
-      () => firm.pat.post_call(loading_of(wharf.c1, "KP-1")),
+      () => firm.pat.post_call(loading_of(wharf.c1, wharf.firm.japan, "KP-1")),
     )
 
     _ = firm.gina.send(spraying(firm.north, firm.copper, "2027-02-15"))

@@ -55,7 +55,7 @@ test "every officer is mailed about a late spray, and none about a changed wait"
 test "the mail names a pallet's consignment" with scenarios {
   play(() => {
     wharf = set_up_wharf()
-    wharf.firm.pat.send(loading_of(wharf.c1, "KP-1"))
+    wharf.firm.pat.send(loading_of(wharf.c1, wharf.firm.japan, "KP-1"))
     since = checkpoint()
     report_copper(wharf.firm)
     wait(1m)

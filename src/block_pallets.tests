@@ -105,7 +105,7 @@ test "a packer's row has the consignment and a link, and a grower's has neither"
   play(() => {
     wharf = set_up_wharf()
     (firm, c1) = (copy wharf.firm, copy wharf.c1)
-    firm.pat.send(loading_of(c1, "KP-1"))
+    firm.pat.send(loading_of(c1, firm.japan, "KP-1"))
     packhouse = firm.pat.open_tab("/blocks/{firm.north}")
     orchard = firm.gina.open_tab("/blocks/{firm.north}", browser: "phone")
     expect outline(packhouse) == ["KP-1 Cleared Japan In C-1"]
@@ -197,7 +197,7 @@ test "a grower is sent neither a neighbor's pickings nor a consignment, and no f
     fruit: [(Str, Str)] = [(firm.east, "2027-02-24"), (firm.north, "2027-02-25")]
     _ = firm.pat.send(recording("KP-1", firm.japan, fruit))
     c1 = firm.pat.send(Server.booking.open(southern_star("C-1", firm.japan)))
-    firm.pat.send(loading_of(c1, "KP-1"))
+    firm.pat.send(loading_of(c1, firm.japan, "KP-1"))
 
     (whole, part) = (copy rows_of(firm.pat, firm.north)[0], copy rows_of(firm.gina, firm.north)[0])
     expect whole.fruit.map(it => copy it.block) == ["Hilltop · East", "Riverbend · North"]

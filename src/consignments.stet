@@ -5,7 +5,6 @@ import server/backend { User }
 import ../share/phases { Phase }
 import ../share/status { Status }
 import ./access
-import ./blocks { Choice }
 import ./booking { Booking }
 import ./cargo
 import ./facts
@@ -60,8 +59,11 @@ fn row_for(db: State, book: Ledger, id: Text, consignment: Consignment) -> Consi
   }
 }
 
+// `name` gives the reference and the market.
+pub data LoadChoice { key id: Text, market_id: Text, name: Text }
+
 // The consignments that pallets can be loaded into, newest first.
-export query choices(user: User, db: State) -> List<Choice> {
+export query choices(user: User, db: State) -> List<LoadChoice> {
   claim succeeds == facts.is_staff(user)
 
   access.permit(user, :pack)
@@ -69,7 +71,11 @@ export query choices(user: User, db: State) -> List<Choice> {
     .reversed()
     .to_list()
     .filter(((_, it)) => it.phase is :loading)
-    .map(((id, it)) => Choice { id, name: "{it.reference}, for {db.market_name(it.market_id)}" })
+    .map(((id, it)) => LoadChoice {
+      id,
+      market_id: it.market_id,
+      name: "{it.reference}, for {db.market_name(it.market_id)}",
+    })
 }
 
 pub data CargoRow { key id: Text, label: Text, status: Status }

@@ -24,7 +24,7 @@ test "a consignment reads as being loaded until it departs, on its page and in t
     with scenarios, test_tabs {
   play(() => {
     wharf = set_up_wharf()
-    wharf.firm.pat.send(loading_of(wharf.c1, "KP-1"))
+    wharf.firm.pat.send(loading_of(wharf.c1, wharf.firm.japan, "KP-1"))
     tab = wharf.firm.pat.open_tab("/consignments/{wharf.c1}")
     expect tab.texts(css(".banner h2")) == ["Being loaded"]
     tab.visit("/consignments")

@@ -17,7 +17,7 @@ test "a consignment departs only when it has pallets, all cleared and as the pag
     (firm, c1) = (copy wharf.firm, copy wharf.c1)
     expect firm.pat.send(wharf.departure_of(c1)) fails e and e.message == "C-1 has no pallets."
 
-    firm.pat.send(loading_of(c1, "KP-1 KP-2"))
+    firm.pat.send(loading_of(c1, firm.japan, "KP-1 KP-2"))
     report_copper(firm)
     with_both = wharf.departure_of(c1)
     for client in [copy firm.pat, copy firm.officer] {
@@ -32,7 +32,11 @@ test "a consignment departs only when it has pallets, all cleared and as the pag
     firm.pat.send(wharf.departure_of(c1))
     expect wharf.statuses() == [:held, :shipped]
 
-    for call in [unloading_of(c1, "KP-2"), loading_of(c1, "KP-1"), wharf.departure_of(c1)] {
+    for call in [
+      unloading_of(c1, "KP-2"),
+      loading_of(c1, firm.japan, "KP-1"),
+      wharf.departure_of(c1),
+    ] {
       for client in [copy firm.pat, copy firm.officer] {
         expect client.send(call) fails e and e.message == "C-1 has already departed."
       }
@@ -75,10 +79,10 @@ test "a departure is stopped by a pallet that someone loads while the question i
     with scenarios, test_tabs {
   play(() => {
     wharf = set_up_wharf()
-    wharf.firm.pat.send(loading_of(wharf.c1, "KP-1"))
+    wharf.firm.pat.send(loading_of(wharf.c1, wharf.firm.japan, "KP-1"))
     tab = wharf.firm.pat.open_tab("/consignments/{wharf.c1}")
     tab.click("Depart")
-    wharf.firm.officer.send(loading_of(wharf.c1, "KP-2"))
+    wharf.firm.officer.send(loading_of(wharf.c1, wharf.firm.japan, "KP-2"))
     wait(20s)
     tab.click("Ship them")
     expect tab.has_text(css("body"), "changed") and wharf.statuses() == [:cleared, :cleared]
@@ -123,7 +127,7 @@ test "a pallet that's returned to store leaves its consignment" with scenarios {
     expect wharf.history(wharf.c1)[0]
       == "KP-1: Returned to store, and taken out of C-1: “Left behind.”"
     expect wharf.pallet_history(kp1)[0] == "Returned to store, and taken out of C-1: “Left behind.”"
-    firm.pat.send(loading_of(wharf.c2, "KP-1"))
+    firm.pat.send(loading_of(wharf.c2, wharf.firm.china, "KP-1"))
   })
 }
 
@@ -131,8 +135,8 @@ test "whatever races with a departure, the consignment goes whole or not at all"
   play(() => {
     wharf = set_up_wharf()
     (firm, c1) = (copy wharf.firm, copy wharf.c1)
-    firm.pat.send(loading_of(c1, "KP-1"))
-    (departing, loading) = (wharf.departure_of(c1), loading_of(c1, "KP-2"))
+    firm.pat.send(loading_of(c1, firm.japan, "KP-1"))
+    (departing, loading) = (wharf.departure_of(c1), loading_of(c1, firm.japan, "KP-2"))
     simulate(only: [], () => {
       are_saved = tasks.map_index(3, i => match i {
         0 => firm.pat.post_call(departing).status() == 200

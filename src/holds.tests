@@ -162,7 +162,7 @@ test "a hold gives its consignment to a packer, and not to a grower" with scenar
   play(() => {
     wharf = set_up_wharf()
     firm = copy wharf.firm
-    firm.pat.send(loading_of(wharf.c1, "KP-1"))
+    firm.pat.send(loading_of(wharf.c1, wharf.firm.japan, "KP-1"))
     _ = firm.gina.send(spraying(firm.north, firm.copper, "2027-02-15"))
     _ = firm.hemi.send(spraying(firm.east, firm.copper, "2027-02-15"))
     headings = "Pallet,Status,Headed for,Block,Product,Sprayed,Picked,Wait in days"

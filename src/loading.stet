@@ -11,14 +11,24 @@ import ./state { State }
 // A pallet that's ticked in a list goes by its id, since its label may have been corrected since.
 pub type Named = ticked(Text) | labelled(Text)
 
-export mutation load(user: User, edit db: State, edit tx: Tx, id: Text, named: List<Named>) {
-  // A pallet that it changes was in store, in no consignment and cleared, and is only loaded.
+// `market_id` is the consignment's market as the packer was shown it.
+export mutation load(
+  user: User,
+  edit db: State,
+  edit tx: Tx,
+  id: Text,
+  market_id: Text,
+  named: List<Named>,
+) {
+  claim if succeeds { db.consignments.row(id)?.market_id == market_id }
+
+  // A pallet that it changes was in store, in no consignment and cleared, and is only loaded, for
+  // the market that was shown.
   claim if succeeds {
     every pallet_id: Text {
       db.pallets.row(pallet_id) == (old db).pallets.row(pallet_id)
         or (db.pallets.row(pallet_id) is some(pallet)
-          and db.consignments.row(id) is some(saved)
-          and is_fairly_loaded(old db, id, saved.market_id, pallet_id, pallet))
+          and is_fairly_loaded(old db, id, market_id, pallet_id, pallet))
     }
   }
 
@@ -31,6 +41,11 @@ export mutation load(user: User, edit db: State, edit tx: Tx, id: Text, named: L
 
   consignment = access.consignment(db, user, id)
   cargo.check_is_loading(consignment)
+  if consignment.market_id != market_id {
+    market = db.market_name(consignment.market_id)
+    fail calls.invalid("{consignment.reference} is now for {market}, so nothing was loaded.")
+  }
+
   moves = plan_loading(db, Ledger(db, user), id, consignment, named)
   cargo.save(edit db, edit tx, id, "Loaded {cargo.labels(moves)}.", moves)
   if db.pallets.count_by(it => it.consignment, id) > most_pallets { fail too_many() }

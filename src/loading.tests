@@ -14,12 +14,12 @@ test "a loaded pallet heads for the consignment's market, and doesn't move by it
   play(() => {
     wharf = set_up_wharf()
     (firm, kp1) = (copy wharf.firm, copy wharf.kp1)
-    firm.pat.send(loading_of(wharf.c2, "KP-1 KP-2"))
+    firm.pat.send(loading_of(wharf.c2, wharf.firm.china, "KP-1 KP-2"))
     expect wharf.markets() == ["China", "China"]
 
     for call in [
-      loading_of(wharf.c1, "KP-1"),
-      loading_of(wharf.c2, "KP-1"),
+      loading_of(wharf.c1, wharf.firm.japan, "KP-1"),
+      loading_of(wharf.c2, wharf.firm.china, "KP-1"),
       Server.dispatch.ship(seen_now(firm, kp1)),
       Server.dispatch.redirect(seen_now(firm, kp1), firm.japan),
       Server.corrections.decide(seen_now(firm, kp1), :cancel, "Broken down."),
@@ -103,11 +103,13 @@ test "a refusal names each pallet that can't be loaded or unloaded, and why" wit
     ) else panic("there are three")
     firm.pat.send(Server.dispatch.ship(seen_now(firm, shipped)))
     firm.officer.send(Server.corrections.decide(seen_now(firm, cancelled), :cancel, "Dumped."))
-    firm.pat.send(loading_of(wharf.c2, "KP-2"))
+    firm.pat.send(loading_of(wharf.c2, wharf.firm.china, "KP-2"))
     report_copper(firm)
     _ = firm.gina.send(spraying(firm.north, firm.oil, "2027-02-24"))
 
-    expect firm.pat.send(loading_of(wharf.c1, "KP-1 KP-2 KP-3 KP-4 KP-5 KP-6 KP/7")) fails e
+    expect firm.pat.send(
+      loading_of(wharf.c1, wharf.firm.japan, "KP-1 KP-2 KP-3 KP-4 KP-5 KP-6 KP/7")
+    ) fails e
       and e.message
         == [
           "There's no pallet KP-6. There's no pallet KP/7.",
@@ -116,7 +118,7 @@ test "a refusal names each pallet that can't be loaded or unloaded, and why" wit
         ].join(" ")
     expect firm.pat.send(unloading_of(wharf.c2, "KP-2 KP-5")) fails e
       and e.message == "KP-5 isn't in C-2."
-    expect firm.pat.send(loading_of(wharf.c1, "")) fails e
+    expect firm.pat.send(loading_of(wharf.c1, wharf.firm.japan, "")) fails e
       and e.message == "Name at least one pallet."
     expect wharf.labels(wharf.c1) == [] and wharf.labels(wharf.c2) == ["KP-2"]
   })
@@ -127,7 +129,7 @@ test "a loaded pallet can be corrected and go on hold, and the list counts it"
   play(() => {
     wharf = set_up_wharf()
     firm = copy wharf.firm
-    firm.pat.send(loading_of(wharf.c1, "KP-1 KP-2"))
+    firm.pat.send(loading_of(wharf.c1, wharf.firm.japan, "KP-1 KP-2"))
     report_copper(firm)
     change = calls.Edit.of(
       contents_of("KP-2", [(firm.east, "2027-02-25")]),
@@ -148,8 +150,8 @@ test "of two loadings and a shipment of one pallet at once, just one is saved" w
   play(() => {
     wharf = set_up_wharf()
     attempts = [
-      loading_of(wharf.c1, "KP-1 KP-2"),
-      loading_of(wharf.c2, "KP-2 KP-1"),
+      loading_of(wharf.c1, wharf.firm.japan, "KP-1 KP-2"),
+      loading_of(wharf.c2, wharf.firm.china, "KP-2 KP-1"),
       Server.dispatch.ship(seen_now(wharf.firm, wharf.kp1)),
     ]
 

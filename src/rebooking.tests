@@ -33,7 +33,7 @@ fn choose(tab: BrowserTab, way: Way, market: Str) {
   tab.click("Select all rows shown")
   tab.click("Load 2 selected")
   tab.type("Load into", if way is :clicked { "C-1" } else { "C-1, for {market}" })
-  if way is :clicked { tab.click("C-1, for {market}") }
+  if way is :clicked { tab.click("C-1, for {market}") } else { tab.press("tab") }
 }
 
 test "pallets are loaded for the market that was shown, or not at all" with scenarios, test_tabs {

@@ -388,7 +388,13 @@ fn Season.load(edit self) {
     and not was.has_departed
     and not chosen.is_empty()
     and chosen.all(it => @may_go(it, was.market))
-  _ = @attempt("load", person, Server.loading.load(was.id, @named(chosen)), is_allowed) else return
+  if is_allowed {
+    stale = Server.loading.load(was.id, @market_id(1 - was.market), @named(chosen))
+    _ = @attempt("load", person, stale, false)
+  }
+
+  call = Server.loading.load(was.id, @market_id(was.market), @named(chosen))
+  _ = @attempt("load", person, call, is_allowed) else return
   @model.loads[at].pallets = Set.of(was.pallets + chosen).into_list().sorted()
   for it in Set.of(chosen) {
     @save(it, person, Packed { ..@model.pallets[it], market: was.market })

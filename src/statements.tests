@@ -79,7 +79,7 @@ test "a statement isn't valid while its buyer differs, whatever the arrival date
   play(() => {
     wharf = set_up_wharf()
     (firm, c1) = (copy wharf.firm, copy wharf.c1)
-    firm.pat.send(loading_of(c1, "KP-1"))
+    firm.pat.send(loading_of(c1, firm.japan, "KP-1"))
     firm.pat.send(wharf.departure_of(c1))
     wharf.edit_as(firm.officer, c1, it => { it.arrives_on = date("2027-03-22") })
     expect wharf.faults(c1) == [[]]
@@ -107,7 +107,7 @@ test "a new vessel calls for a fresh statement" with scenarios, test_tabs {
   play(() => {
     wharf = set_up_wharf()
     (firm, c1) = (copy wharf.firm, copy wharf.c1)
-    firm.pat.send(loading_of(c1, "KP-1"))
+    firm.pat.send(loading_of(c1, firm.japan, "KP-1"))
     firm.pat.send(wharf.departure_of(c1))
     wharf.edit_as(firm.officer, c1, it => { it.vessel = "Tasman Trader" })
     expect wharf.faults(c1) == [["The vessel has changed."]]
@@ -199,7 +199,7 @@ test "a correction or a return calls for a fresh statement, and all outlast a re
     return_to_store(wharf, wharf.kp1)
     expect wharf.faults(c1)[1] == ["KP-1 is no longer in the consignment."]
     firm.officer.send(wharf.reissue_of(c1))
-    firm.pat.send(loading_of(wharf.c2, "KP-1"))
+    firm.pat.send(loading_of(wharf.c2, wharf.firm.china, "KP-1"))
 
     kill()
     start([])
@@ -227,10 +227,10 @@ test "a statement lists just the pallets that departed, and each consignment cou
   play(() => {
     wharf = set_up_wharf()
     firm = copy wharf.firm
-    firm.pat.send(loading_of(wharf.c1, "KP-1 KP-2"))
+    firm.pat.send(loading_of(wharf.c1, wharf.firm.japan, "KP-1 KP-2"))
     report_copper(firm)
     firm.pat.send(unloading_of(wharf.c1, "KP-1"))
-    firm.pat.send(loading_of(wharf.c2, "KP-1"))
+    firm.pat.send(loading_of(wharf.c2, wharf.firm.china, "KP-1"))
     for (id, label) in [(copy wharf.c1, "KP-2"), (copy wharf.c2, "KP-1")] {
       firm.pat.send(wharf.departure_of(id))
       expect wharf.statement(id, 1).pallets.map(it => Text(it.label)) == [label]
@@ -273,7 +273,7 @@ test "a fresh statement takes an officer, a departure, a pallet and a page that'
   play(() => {
     wharf = set_up_wharf()
     (firm, c1) = (copy wharf.firm, copy wharf.c1)
-    firm.pat.send(loading_of(c1, "KP-1 KP-2"))
+    firm.pat.send(loading_of(c1, firm.japan, "KP-1 KP-2"))
     expect firm.officer.send(wharf.reissue_of(c1)) fails e and e.message == "C-1 hasn't departed."
     firm.pat.send(wharf.departure_of(c1))
     expect firm.pat.send(wharf.reissue_of(c1)) fails e and e.kind is :forbidden

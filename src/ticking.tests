@@ -63,7 +63,7 @@ fn Shed.meddle(edit self, edit lot: Lot, step: Step, load_id: Str) {
     :redirected => firm.officer.send(Server.dispatch.redirect(seen, firm.china))
     :shipped => firm.officer.send(Server.dispatch.ship(seen))
     :cancelled => firm.officer.send(Server.corrections.decide(seen, :cancel, "Why."))
-    :loaded => firm.officer.send(loading_of(@wharf.c2, lot.label))
+    :loaded => firm.officer.send(loading_of(@wharf.c2, firm.china, lot.label))
     :unloaded => firm.officer.send(unloading_of(load_id, lot.label))
   }
 }
@@ -100,7 +100,7 @@ fn Shed.play_round(edit self, step: Step) -> Bool {
   (firm, reference) = (copy @wharf.firm, @new_label("C"))
   load_id = firm.pat.send(Server.booking.open(southern_star(reference, firm.japan)))
   if step is :unload {
-    firm.pat.send(loading_of(load_id, lots.map(it => Text(it.label)).join(" ")))
+    firm.pat.send(loading_of(load_id, firm.japan, lots.map(it => Text(it.label)).join(" ")))
   }
 
   address = if step is :unload {

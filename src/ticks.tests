@@ -92,7 +92,7 @@ test "a ticked pallet that a late spray takes out of the filter is refused by na
 test "nothing is unloaded if someone else has unloaded a ticked pallet" with scenarios, test_tabs {
   play(() => {
     wharf = set_up_wharf()
-    wharf.firm.pat.send(loading_of(wharf.c1, "KP-1 KP-2"))
+    wharf.firm.pat.send(loading_of(wharf.c1, wharf.firm.japan, "KP-1 KP-2"))
     tab = wharf.firm.pat.open_tab("/consignments/{wharf.c1}")
     tab.click("Select all rows shown")
     wharf.firm.officer.send(unloading_of(wharf.c1, "KP-1"))
@@ -129,7 +129,7 @@ test "a ticked pallet shows its present status, and stays ticked when its consig
     with scenarios, test_tabs {
   play(() => {
     wharf = set_up_wharf()
-    wharf.firm.pat.send(loading_of(wharf.c1, "KP-1 KP-2"))
+    wharf.firm.pat.send(loading_of(wharf.c1, wharf.firm.japan, "KP-1 KP-2"))
     tab = wharf.firm.pat.open_tab("/consignments/{wharf.c1}")
     tab.click("Select all rows shown")
     wharf.firm.officer.send(wharf.departure_of(wharf.c1))

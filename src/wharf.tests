@@ -58,8 +58,8 @@ pub fn Wharf.edit_as(self, client: TestClient, id: Str, make_edit: fn(edit Booki
 
 fn by_label(labels: Str) -> List<Named> { labels.words().list().map(it => Named.labelled(it)) }
 
-pub fn loading_of(id: Str, labels: Str) -> ExportCall<()> {
-  Server.loading.load(id, by_label(labels))
+pub fn loading_of(id: Str, market_id: Str, labels: Str) -> ExportCall<()> {
+  Server.loading.load(id, market_id, by_label(labels))
 }
 
 pub fn unloading_of(id: Str, labels: Str) -> ExportCall<()> {
@@ -88,7 +88,7 @@ pub fn Wharf.departure_of(self, id: Str) -> ExportCall<()> {
 }
 
 pub fn Wharf.depart_with_both(self) {
-  @firm.pat.send(loading_of(@c1, "KP-1 KP-2"))
+  @firm.pat.send(loading_of(@c1, @firm.japan, "KP-1 KP-2"))
   @firm.pat.send(@departure_of(@c1))
 }
 
@@ -140,7 +140,7 @@ pub fn put_at_risk(officer: TestClient, name: Str, block: Str, product: Str) -> 
   (market, label) = (copy officer.send(Server.packing.markets())[0].id, label_for(name, 1))
   _ = officer.send(recording(label, market, [(block, "2027-02-10")]))
   id = officer.send(Server.booking.open(southern_star(label, market)))
-  officer.send(loading_of(id, label))
+  officer.send(loading_of(id, market, label))
   officer.send(Server.departure.depart(position_seen_by(officer, id)))
   _ = officer.send(spraying(block, product, "2027-02-09"))
   id
@@ -165,9 +165,8 @@ pub fn sail_round(officer: TestClient, packer: TestClient, name: Str, block: Str
   change = calls.Edit.of(details, Booking { ..details, vessel: "Coral Chief" })
   _ = packer.send(Server.booking.update(id, change))
   both: Text = "{labels[0]} {labels[1]}"
-  for call in [loading_of(id, both), unloading_of(id, both), loading_of(id, both)] {
-    packer.send(call)
-  }
+  loading = loading_of(id, markets[0].id, both)
+  for call in [copy loading, unloading_of(id, both), loading] { packer.send(call) }
 
   packer.send(Server.departure.depart(position_seen_by(packer, id)))
   _ = packer.send(Server.statements.one(id, 1))

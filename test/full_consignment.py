@@ -53,11 +53,11 @@ with built_server.running() as officer:
     id = officer.call("booking/open", booking=booking)
     named = [{"labelled": label} for label in labels]
 
-    assert TOO_MANY in refusal("loading/load", id=id, named=named)
-    timed("loading/load", id=id, named=named[:PALLETS])
-    assert TOO_MANY in refusal("loading/load", id=id, named=named[PALLETS:])
+    assert TOO_MANY in refusal("loading/load", id=id, market_id=japan, named=named)
+    timed("loading/load", id=id, market_id=japan, named=named[:PALLETS])
+    assert TOO_MANY in refusal("loading/load", id=id, market_id=japan, named=named[PALLETS:])
     timed("loading/unload", id=id, named=named[:PALLETS])
-    timed("loading/load", id=id, named=named[:PALLETS])
+    timed("loading/load", id=id, market_id=japan, named=named[:PALLETS])
 
     set_waits(japan, 365)
     message = refusal("departure/depart", seen=timed("consignments/one", id=id)["position"])

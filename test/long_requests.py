@@ -24,6 +24,7 @@ with built_server.running() as officer:
 
     voyage = {"market_id": market["id"], "buyer": "Tokyo Fresh", "arrives_on": officer.days_ago(-20)}
     load_id = officer.call("booking/open", booking=voyage | {"reference": "C-1", "vessel": "Star"})
+    target = {"id": load_id, "market_id": market["id"]}
     labels = [{"labelled": word} for word in words[:50_000]]
     load_seen, load_risk = seen | {"id": load_id}, risk | {"id": load_id}
 
@@ -43,8 +44,8 @@ with built_server.running() as officer:
         (400, "corrections/follow_up", {"seen": risk, "reason": "Why."}),
         (200, "corrections/correct", {"id": pallet_id, "corrections_seen": 0, "change": correction, "reason": "Why."}),
         (400, "waits/update", {"axis": "market", "id": market["id"], "change": new_waits}),
-        (400, "loading/load", {"id": load_id, "named": labels}),
-        (400, "loading/load", {"id": load_id, "named": [{"labelled": "".join(words)}]}),
+        (400, "loading/load", target | {"named": labels}),
+        (400, "loading/load", target | {"named": [{"labelled": "".join(words)}]}),
         (400, "loading/unload", {"id": load_id, "named": [{"ticked": pallet_id}] * 20_000}),
         (400, "departure/depart", {"seen": load_seen}),
         (400, "statements/reissue", {"seen": load_seen}),

@@ -46,7 +46,7 @@ view ConsignmentScreen(id: Text) at "/consignments/{id}" in Shell {
   <div class="columns from-top pallet-details">
     <section class="stack">
       <h2>"Pallets"</h2>
-      if @is_loading { <LoadByLabel id={id}/> }
+      if @is_loading { <LoadByLabel id={id} market_id={@details.market_id}/> }
       <CargoTable consignment={@consignment}/>
       if not @is_loading and @me.may.has(:manage) {
         <p class="muted screen-only">"To take a pallet out, open it and return it to store."</p>
@@ -112,18 +112,15 @@ view CargoTable(consignment: ConsignmentPage) {
 
   <DataTable table={@table} label="Pallets" empty="There are no pallets in it.">
     view buttons() {
-      <UnloadSelected
-        id={consignment.id}
-        selected={@ticked}
-        on.done={@table.clear_selection()}
-      />
+      <UnloadSelected id={consignment.id} selected={@ticked} on.done={@table.clear_selection()}/>
     }
     view cell(row, field) {
       match consignment.pallets.first_where(it => it.id == row.id) {
         none => <GoneCell label={row.label} field={field}/>
         some(pallet) if field == "status" => <StatusBadge status={pallet.status}/>
-        some(pallet) =>
-          <a class="row-link" href="/pallets/{pallet.id}"><strong>{pallet.label}</strong></a>
+        some(pallet) => <a class="row-link" href="/pallets/{pallet.id}">
+          <strong>{pallet.label}</strong>
+        </a>
       }
     }
   </DataTable>

@@ -2,15 +2,16 @@
 import icons { Icon }
 import widgets/combobox
 import widgets/toasts
+import ../../src/blocks { Choice }
 import ../../src/consignments { CargoRow }
 import ../../src/loading { Named }
 import ../../src/pallet_list { PalletRow }
 import ./parts { DialogButtons, FormDialog }
 
-pub view LoadByLabel(id: Str) {
+pub view LoadByLabel(id: Str, market_id: Str) {
   fn load(typed: Text) {
     named = typed.replace(",", " ").words().list().map(label => Named.labelled(label))
-    await Server.loading.load(id, named)
+    await Server.loading.load(id, market_id, named)
   }
 
   <form
@@ -50,12 +51,19 @@ pub view LoadSelected(selected: [PalletRow], on.done) {
 }
 
 view ChooseConsignment(selected: [PalletRow], on.done, on.close) {
-  live choices = Server.consignments.choices()
+  live loads = Server.consignments.choices()
+
+  // An option stands for a market too, so a choice keeps the one that was shown when it was made.
+  live choices = @loads?.map(it => Choice { id: "{it.id} {it.market_id}", name: it.name })
   live pallets = selected.size.with_noun("pallet", "pallets")
   var search = ""
 
-  fn load(consignment_id: Text) {
-    await Server.loading.load(consignment_id, selected.map(it => Named.ticked(it.id)))
+  // Typing a whole name chooses it too, and it has to stay an option for the server to hear of it.
+  var typed_in_full: Choice? = none
+
+  fn load(chosen: Text) {
+    [id, market_id] = chosen.words().list() else panic("an option has both")
+    await Server.loading.load(id, market_id, selected.map(it => Named.ticked(it.id)))
     toasts.show("Loaded {@pallets}.", kind: :success)
     await on.close()
     await on.done()
@@ -69,9 +77,16 @@ view ChooseConsignment(selected: [PalletRow], on.done, on.close) {
           <label>
             "Load into"
             <combobox.SearchableSelect
-              name="consignment_id"
-              options={parts.matching(choices, @search)}
-              on.search={@search = value}
+              name="chosen"
+              options={parts.matching(
+                if @typed_in_full is some(it) { [it] } else { choices },
+                @search,
+              )}
+              on.search={
+                @search = value
+                @typed_in_full =
+                  choices.first_where(it => it.name.equals_no_case_ascii(value.trim()))
+              }
               placeholder="Type to search"
               required
             />
