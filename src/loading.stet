@@ -32,10 +32,19 @@ export mutation load(
     }
   }
 
-  // None that's ticked is left behind.
+  // None that's ticked or named by its label is left behind, and no other is taken.
   claim if succeeds {
     every name in named {
-      if name is :ticked(pallet_id) { db.pallets.row(pallet_id)?.consignment_id == id }
+      any pallet_id: Text {
+        is_called(old db, pallet_id, name) and db.pallets.row(pallet_id)?.consignment_id == id
+      }
+    }
+  }
+
+  claim if succeeds {
+    every pallet_id: Text {
+      db.pallets.row(pallet_id) == (old db).pallets.row(pallet_id)
+        or any name in named { is_called(old db, pallet_id, name) }
     }
   }
 
@@ -67,9 +76,13 @@ fn plan_loading(
 
   claim if succeeds {
     every name in named {
-      if name is :ticked(pallet_id) {
-        any move in result { move.id == pallet_id }
-      }
+      any move in result { is_called(db, move.id, name) }
+    }
+  }
+
+  claim if succeeds {
+    every move in result {
+      any name in named { is_called(db, move.id, name) }
     }
   }
 
@@ -84,6 +97,14 @@ fn plan_loading(
     pallet: Pallet { ..pallet, market_id: consignment.market_id, consignment_id: id },
     note: loading_note(book, pallet, consignment, market),
   })
+}
+
+spec fn is_called(db: State, id: Text, name: Named) -> Bool {
+  pallet = db.pallets.row(id) else return false
+  match name {
+    :ticked(ticked) => ticked == id
+    :labelled(text) => records.label_key(text) == records.label_key(pallet.label)
+  }
 }
 
 spec fn is_fairly_loaded(
@@ -124,14 +145,14 @@ export mutation unload(user: User, edit db: State, edit tx: Tx, id: Text, named:
 // Returns each pallet once, with its id, and a refusal for each name that isn't a pallet's.
 fn look_up(db: State, named: [Named]) -> (List<(Text, Pallet)>, List<Text>) {
   claim if succeeds {
-    every (id, pallet) in result.0 { db.pallets.row(id) == pallet }
+    every (id, pallet) in result.0 {
+      db.pallets.row(id) == pallet and any name in named { is_called(db, id, name) }
+    }
   }
 
   claim if succeeds and result.1.is_empty() {
     every name in named {
-      if name is :ticked(ticked) {
-        any (id, _) in result.0 { id == ticked }
-      }
+      any (id, _) in result.0 { is_called(db, id, name) }
     }
   }
 
@@ -140,9 +161,11 @@ fn look_up(db: State, named: [Named]) -> (List<(Text, Pallet)>, List<Text>) {
   var ids = Set<Text>(), unknown = Set<Text>()
   for i, name in named {
     invariant every done in named[..i] {
-      if unknown.is_empty() and done is :ticked(id) {
-        ids.has(id) and db.pallets.row(id) is not none
-      }
+      not unknown.is_empty() or any id in ids { is_called(db, id, done) }
+    }
+
+    invariant every id in ids {
+      any done in named { is_called(db, id, done) }
     }
 
     match (id_of(db, name), name) {
@@ -158,6 +181,8 @@ fn look_up(db: State, named: [Named]) -> (List<(Text, Pallet)>, List<Text>) {
 }
 
 fn id_of(db: State, name: Named) -> Text? {
+  claim if result is some(id) { is_called(db, id, name) }
+
   match name {
     :ticked(id) => if db.pallets.has(id) { id } else { none }
     :labelled(text) => db.pallets.find(it => it.label, records.label_key(try Label.of(text)))?.0
