@@ -1,9 +1,10 @@
-import server/scenarios { checkpoint, last_as_reply, wait }
+import server/scenarios { Checkpoint, checkpoint, last_as_reply, wait }
 import ./dispatch { pack_north, report_copper, seen_now }
-import ./exporter { set_up }
+import ./exporter { Exporter, set_up }
 import ./main { play }
 import ./packing { recording }
 import ./people { invited }
+import ./records { Days }
 import ./sprays { spraying }
 import ./waits { set_wait }
 import ./wharf { loading_of, set_up_wharf }
@@ -62,5 +63,57 @@ test "the mail names a pallet's consignment" with scenarios {
     expect last_as_reply(since.outgoing_calls("MAIL officer@example.com")).body
       .lines()
       .has("KP-1 (in store, in consignment C-1)")
+  })
+}
+
+// ## Changed waits
+
+// The lines of the one mail that each officer gets, or none if nobody gets any.
+pub fn mail_to_officers(since: Checkpoint, officers: [Str]) -> List<Text> {
+  wait(10s)
+  if since.outgoing_calls("MAIL").is_empty() { return [] }
+  expect since.outgoing_calls("MAIL").size == officers.size
+  bodies = officers.map(name => last_as_reply(since.outgoing_calls("MAIL {name}@example.com")).body)
+  expect bodies.all(it => it == bodies[0])
+  bodies[0].lines().filter(line => not line.is_blank()).map(line => Text(line))
+}
+
+fn mail_about(firm: Exporter, market_id: Str, days: Days?) -> List<Text> {
+  since = checkpoint()
+  set_wait(firm.officer, market_id, firm.copper, days)
+  mail_to_officers(since, ["officer", "owen"])
+}
+
+fn wait_mail(change: Str, pallets: List<Text>) -> List<Text> {
+  heading: List<Text> = [
+    "These waits have changed:",
+    change,
+    "That has put these on the hold list:",
+  ]
+  heading + pallets + ["https://app.example/holds"]
+}
+
+test "every officer is mailed the pallets that a changed wait adds to the hold list"
+    with scenarios {
+  play(() => {
+    (wharf, (owen, _)) = (set_up_wharf(), invited("owen", :officer))
+    firm = copy wharf.firm
+    _ = firm.gina.send(spraying(firm.north, firm.copper, "2027-02-10"))
+    _ = firm.hemi.send(spraying(firm.east, firm.copper, "2027-02-05"))
+    wharf.depart_with_both()
+    _ = firm.pat.send(recording("KP-3", firm.japan, [(firm.north, "2027-02-25")]))
+    kp1: Text = "KP-1 (already shipped, in consignment C-1)"
+    kp2: Text = "KP-2 (already shipped, in consignment C-1)"
+
+    expect mail_about(firm, firm.japan, 15) == [] and mail_about(firm, firm.china, 30) == []
+    expect mail_about(firm, firm.japan, 16)
+      == wait_mail("Japan: Copper from 15 days to 16 days.", [kp1, "KP-3 (in store)"])
+    expect mail_about(firm, firm.japan, 17) == []
+    expect mail_about(firm, firm.japan, 21)
+      == wait_mail("Japan: Copper from 17 days to 21 days.", [kp2])
+    owen.send(wharf.follow_up_of(wharf.c1))
+    expect mail_about(firm, firm.japan, none)
+      == wait_mail("Japan: Copper from 21 days to not set.", [kp1, kp2])
+    expect mail_about(firm, firm.japan, 14) == []
   })
 }
