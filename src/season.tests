@@ -4,9 +4,10 @@ import calls { ExportCall, Edit, Seen }
 import random
 import time { Date }
 import extra/data_table { Query }
-import server/scenarios { TestClient, wait }
+import server/scenarios { TestClient, checkpoint, wait }
 import ../share/decisions { Decision }
 import ../share/status { Status }
+import ./alerts { mail_to_officers }
 import ./block_pallets
 import ./blocks { Details }
 import ./booking { Booking }
@@ -30,7 +31,7 @@ import ./spray_review
 import ./sprays { Mark, spraying }
 import ./statements
 import ./voyages { Diversion }
-import ./waits { set_wait }
+import ./waits { Wait, saving_of }
 import ./wharf { southern_star }
 
 const market_names: List<Text> = ["Japan", "China"]
@@ -140,9 +141,25 @@ fn Season.change_wait(edit self) {
   @put_wait(market, product, days)
 }
 
+// The officer has to be mailed just the pallets that this adds to the hold list, if there are any.
 fn Season.put_wait(edit self, market: Int, product: Int, days: Days?) {
-  set_wait(@firm.officer, @market_id(market), @product_id(product), days)
+  wait(10s)  // for any mail about a spray
+  (since, listed) = (checkpoint(), @model.hold_list())
+  (market_id, product_id) = (@market_id(market), @product_id(product))
+  _ = @firm.officer.send(
+    if @model.sprays.size % 2 == 0 {
+      saving_of(@firm.officer, :market, market_id, [Wait { id: product_id, days }])
+    } else {
+      saving_of(@firm.officer, :product, product_id, [Wait { id: market_id, days }])
+    }
+  )
+
   @model.waits[market][product] = days
+  added = @model.hold_list().filter(at => not listed.has(at))
+  mail = mail_to_officers(since, ["officer"])
+  expect mail.is_empty() == added.is_empty()
+  expect mail.filter(it => it.starts_with("KP-")) == added.map(at => @model.line_about(at))
+  if not added.is_empty() { @reached.add("mailed") }
 }
 
 // Moves a wait that a follow-up rests on to about what the officer saw, which chance seldom does.
@@ -680,7 +697,7 @@ test "the server agrees with a plain model through a random season" with scenari
 
     steps: List<Text> = [
       "spray", "queried", "upheld", "struck_out", "hand_over", "pack", "ship", "redirect",
-      "correct", "follow_up", "outgrown", "shared",
+      "correct", "follow_up", "outgrown", "shared", "mailed",
     ]
     wanted = steps + Decision.all.map(it => Text(it.name)) + Status.all.map(it => Text(it.name))
     expect wanted.filter(name => not season.reached.has(name)) == []

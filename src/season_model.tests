@@ -120,6 +120,19 @@ pub fn Model.status(self, person: Person, pallet: Packed) -> Status {
   if against.is_empty() { :shipped } else { :followed_up }
 }
 
+// The positions of the pallets that are on an officer's hold list.
+pub fn Model.hold_list(self) -> List<Int> {
+  positions = List.filled_by(@pallets.size, at => Int(at))
+  positions.filter(at => @status(:officer, @pallets[at]) is :held | :at_risk)
+}
+
+// How a mail names a pallet.
+pub fn Model.line_about(self, at: Int) -> Text {
+  place = if @pallets[at].stage is :shipped { "already shipped" } else { "in store" }
+  load = @load_of(at) else return "KP-{at} ({place})"
+  "KP-{at} ({place}, in consignment C-{load})"
+}
+
 // The positions of the pallets that have fruit from the block, with the latest first.
 pub fn Model.pallets_from(self, block: Int) -> List<Int> {
   positions = List.filled_by(@pallets.size, at => Int(at)).reversed()

@@ -1,3 +1,4 @@
+import calls { ExportCall }
 import test_tabs { BrowserTab, css }
 import server/scenarios { TestClient }
 import ../share/roles { Role }
@@ -6,14 +7,16 @@ import ./main { play }
 import ./people { invited }
 
 pub fn set_wait(officer: TestClient, market_id: Str, product_id: Str, days: Days?) {
-  markets = officer.send(Server.waits.whole_table()).markets
-  seen = (markets.first_where(it => it.id == market_id) else panic("not listed")).sheet
-  var wanted = copy seen
-  for edit wait in wanted.waits {
-    if wait.id == product_id { wait.days = days }
-  }
+  _ = officer.send(saving_of(officer, :market, market_id, [Wait { id: product_id, days }]))
+}
 
-  _ = officer.send(Server.waits.update(:market, market_id, Edit.of(seen, wanted)))
+// Changes some of one market's waits, or one product's, from the table as it is now.
+pub fn saving_of(reader: TestClient, axis: Axis, id: Str, changed: [Wait]) -> ExportCall<Sheet> {
+  all = reader.send(Server.waits.whole_table())
+  along = if axis is :market { copy all.markets } else { copy all.products }
+  seen = (along.first_where(it => it.id == id) else panic("not listed")).sheet
+  waits = seen.waits.map(wait => copy (changed.first_where(it => it.id == wait.id) else wait))
+  Server.waits.update(axis, id, Edit.of(seen, Sheet { ..seen, waits }))
 }
 
 fn add_by_form(tab: BrowserTab, axis: Axis, name: Str, waits: [(Str, Str)]) {
