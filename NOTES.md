@@ -19,6 +19,7 @@ None.
 - Nobody can ship a pallet to a market that it isn't cleared for, or redirect it to one. Not even the officer can.
 - A pallet that isn't cleared is on the hold list with every spray responsible, unless an officer has cancelled it or followed it up.
 - A shipped pallet that isn't cleared is off the hold list only if an officer has followed up every spray against it, at a wait at least as long as today's.
+- No change of a wait puts a pallet on the hold list without an email to every officer.
 - A packer can't change a pallet's label or fruit once it's recorded, cancel it, follow it up, or record its label again. Nor can they change one that's shipped or cancelled.
 - A correction changes only what its officer changed, on the pallet as they saw it.
 - Only the officer changes markets, products, waits and blocks.
@@ -69,7 +70,9 @@ None.
 - A follow-up is refused if the sprays against the pallet, or their waits for its market, have changed since the officer's page showed them.
 - The officer can correct a pallet's label or fruit, cancel it unless it's in a consignment, or return it to store, each with a reason. A corrected picking can't be later than the day that the pallet was recorded. A cancelled pallet keeps its label.
 - A correction is refused if the pallet has been corrected since its form was opened, even if it was corrected back, and however often it's sent. The form keeps what was typed, and offers to start again from the pallet as it now stands. No other change to the pallet stops a correction.
-- When a newly logged spray holds any pallet, every officer gets an email, which names each pallet's consignment. A changed wait sends none.
+- When a newly logged spray holds any pallet, every officer gets an email, which names each pallet's consignment. A correction sends none.
+- When saving waits puts pallets on the hold list that weren't on it just before, every officer gets one email for that save, including whoever saved it. It says which waits changed, and names just those pallets. That includes blanking a wait, and a followed-up pallet that comes back. A save that adds no pallet sends nothing.
+- An officer who is disabled, or hasn't accepted their invitation, gets neither email.
 - A block's page lists its pallets as they're now recorded, whether in store, shipped or cancelled, to everyone who may open it. The most recently recorded comes first, and a correction doesn't change that order. The search is by any part of a label, and the count above it stays that of the whole list. Nothing can be changed from there.
 - A row of that list has the label, pickings, status and market. For a packer or an officer it also has the consignment, and links to the pallet's page. A grower sees the market change when a pallet is redirected, loaded or diverted, but not why.
 - A grower's row has no consignment. If the pallet also has another grower's fruit, the row says so without that block or date, and only their own sprays count towards its status. It reads "In store" and never "Cleared", since a neighbor's spray may be holding it, and it can read "Shipped" while a neighbor's spray puts it at risk.

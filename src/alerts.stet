@@ -1,5 +1,5 @@
-// Mails the officers when a late spray holds pallets. One may already be at sea, so that can't wait
-// until someone next looks at the board.
+// Mails the officers when a late spray or a changed wait holds pallets. One may already be at sea,
+// so that can't wait until someone next looks at the board.
 import error
 import json { Json }
 import smtp
@@ -12,7 +12,8 @@ import ./mail_settings { Mailer }
 import ./records { Pallet }
 import ./state { database, State }
 
-data Alert { officer_id: Text, pallets: List<Text> }
+// `changed_waits` says which waits changed, and is none if the cause is a spray.
+data Alert { officer_id: Text, pallets: List<Text>, changed_waits: Text? = none }
 
 Alert is Json { is_saved = true }
 
@@ -23,12 +24,16 @@ Alerts is jobs.Queue {
   Value = Alert
 }
 
-pub fn add(db: State, edit tx: Tx, pallet_ids: [Text]) {
+pub fn add(db: State, edit tx: Tx, pallet_ids: [Text], changed_waits: Text? = none) {
   if pallet_ids.is_empty() { return }
   pallets = pallet_ids.filter_map(id => db.pallets.get(id)).map(pallet => describe(db, pallet))
 
   for officer in tx.members.list().items.filter(member => is_active_officer(member)) {
-    Alerts {}.add(edit tx, officer.id, Alert { officer_id: officer.id, pallets: copy pallets })
+    Alerts {}.add(edit tx, officer.id, Alert {
+      officer_id: officer.id,
+      pallets: copy pallets,
+      changed_waits,
+    })
   }
 }
 
@@ -56,11 +61,19 @@ fn send(mailer: Mailer, site_url: Href, job: jobs.Job<Alert>) {
   address = smtp.Address.parse_international(officer.name)
     else fail jobs.give_up(error.other("bad address"))
   link: Href = "{site_url}/holds"
+  (cause, opening): (Str, Text) = match job.value.changed_waits {
+    none => ("A late spray", "A spray has been reported that counts against:")
+    some(waits) => (
+      "A changed wait",
+      "These waits have changed:\n\n{waits}\n\nThat has put these on the hold list:",
+    )
+  }
+
   message = smtp.Mail {
     sender: smtp.Mailbox { name: "", address: mailer.sender },
     to: [smtp.Mailbox { name: "", address }],
-    subject: "A late spray affects {job.value.pallets.size.with_noun("pallet", "pallets")}",
-    text: "A spray has been reported that counts against:\n\n{job.value.pallets.join("\n")}\n\n{link}\n",
+    subject: "{cause} affects {job.value.pallets.size.with_noun("pallet", "pallets")}",
+    text: "{opening}\n\n{job.value.pallets.join("\n")}\n\n{link}\n",
   }
 
   with mail.Transport = mailer.relay {

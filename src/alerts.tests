@@ -1,12 +1,14 @@
+import tasks
 import server/scenarios { Checkpoint, checkpoint, last_as_reply, wait }
-import ./dispatch { pack_north, report_copper, seen_now }
+import ./corrections { correction_of }
+import ./dispatch { pack_north, report_copper, seen_now, status_of }
 import ./exporter { Exporter, set_up }
 import ./main { play }
-import ./packing { recording }
+import ./packing { contents_of, recording }
 import ./people { invited }
 import ./records { Days }
 import ./sprays { spraying }
-import ./waits { set_wait }
+import ./waits { Wait, saving_of, set_wait }
 import ./wharf { loading_of, set_up_wharf }
 
 test "a serving officer is mailed about a spray only if it holds a pallet" with scenarios {
@@ -35,15 +37,16 @@ test "a serving officer is mailed about a spray only if it holds a pallet" with 
   })
 }
 
-test "every officer is mailed about a late spray, and none about a changed wait" with scenarios {
+test "every officer is mailed about a late spray, and none about a correction" with scenarios {
   play(() => {
     (firm, _) = (set_up(), invited("olive", :officer))
-    _ = pack_north(firm)
+    id = pack_north(firm)
     _ = firm.gina.send(spraying(firm.north, firm.oil, "2027-02-20"))
     since = checkpoint()
-    set_wait(firm.officer, firm.japan, firm.oil, 10)
+    too_soon = contents_of("KP-1", [(firm.north, "2027-02-21")])
+    _ = firm.officer.send(correction_of(firm.officer, id, too_soon))
     wait(1m)
-    expect since.outgoing_calls("MAIL").is_empty()
+    expect since.outgoing_calls("MAIL").is_empty() and status_of(firm, id) is :held
 
     report_copper(firm)
     wait(1m)
@@ -115,5 +118,41 @@ test "every officer is mailed the pallets that a changed wait adds to the hold l
     expect mail_about(firm, firm.japan, none)
       == wait_mail("Japan: Copper from 21 days to not set.", [kp1, kp2])
     expect mail_about(firm, firm.japan, 14) == []
+  })
+}
+
+test "one save of several waits sends each serving officer one mail" with scenarios {
+  play(() => {
+    (firm, _, (_, leaver_id)) = (set_up(), invited("owen", :officer), invited("leaver", :officer))
+    firm.officer.send(Server.people.set_disabled(leaver_id, true))
+    _ = firm.gina.send(spraying(firm.north, firm.copper, "2027-02-10"))
+    _ = pack_north(firm)
+    _ = firm.pat.send(recording("KP-2", firm.china, [(firm.north, "2027-02-25")]))
+    since = checkpoint()
+    changed = [Wait { id: firm.japan, days: 16 }, Wait { id: firm.china, days: none }]
+    _ = firm.officer.send(saving_of(firm.pat, :product, firm.copper, changed))
+    expect mail_to_officers(since, ["officer", "owen"])
+      == wait_mail("Copper: Japan from 14 days to 16 days; China from 7 days to not set.", [
+        "KP-1 (in store)", "KP-2 (in store)",
+      ])
+  })
+}
+
+test "if two saves at once would each hold a pallet, it's mailed about once" with scenarios {
+  play(() => {
+    firm = set_up()
+    for product in [copy firm.copper, copy firm.oil] {
+      _ = firm.gina.send(spraying(firm.north, product, "2027-02-10"))
+    }
+
+    _ = pack_north(firm)
+    saves = [copy firm.copper, copy firm.oil].map(id => saving_of(firm.pat, :product, id, [
+      Wait { id: firm.japan, days: 30 },
+    ]))
+    simulate(only: [], () => {
+      since = checkpoint()
+      expect tasks.map_index(2, i => firm.officer.post_call(saves[i]).status()) == [200, 200]
+      expect mail_to_officers(since, ["officer"]).has("KP-1 (in store)")
+    })
   })
 }

@@ -231,7 +231,7 @@ test "a new follow-up replaces the old one, and one at a blank wait covers any" 
     since = checkpoint()
     expect_statuses(firm, id, [(10, :followed_up), (11, :at_risk)])
     wait(1m)
-    expect since.outgoing_calls("MAIL").is_empty()
+    expect since.outgoing_calls("MAIL").size == 1
   })
 }
 

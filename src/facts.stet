@@ -140,6 +140,10 @@ pub spec fn is_on_hold_list(db: State, user: User, pallet: Pallet) -> Bool {
   status(db, user, pallet) is some(:held | :at_risk)
 }
 
+pub spec fn is_listed(db: State, user: User, id: Text) -> Bool {
+  db.pallets.row(id) is some(pallet) and is_on_hold_list(db, user, pallet)
+}
+
 // The names are those of the markets that the pallet is cleared for. A cancelled one has none.
 pub spec fn are_open(db: State, user: User, pallet: Pallet, names: [Text]) -> Bool {
   every name: Text {

@@ -123,6 +123,23 @@ export query count(user: User, db: State) -> Int {
   db.pallets.all().values().count(pallet => book.status(pallet).is_listed())
 }
 
+// The ids of the pallets on the hold list, in the order that they were recorded.
+pub fn listed(db: State, user: User) -> Set<Text> {
+  claim succeeds and every id: Text { result.has(id) == facts.is_listed(db, user, id) }
+
+  book = Ledger(db, user)
+  var ids = Set<Text>()
+  for row in db.pallets.all() {
+    invariant every id: Text {
+      ids.has(id) == (not _rest.rows_left().has(id) and facts.is_listed(db, user, id))
+    }
+
+    if book.status(row.value()).is_listed() { ids.add(row.key()) }
+  }
+
+  ids
+}
+
 // The ids of the pallets that any of these sprays holds.
 pub fn caused_by(db: State, user: User, spray_ids: [Text]) -> List<Text> {
   claim succeeds and every id: Text {

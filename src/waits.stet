@@ -2,7 +2,10 @@
 import calls { Edit }
 import server/backend { Tx, User }
 import ./access
+import ./alerts
+import ./facts
 import ./history
+import ./holds
 import ./names
 import ./records { Days, Market, Name, Product }
 import ./state { State, waits_subject }
@@ -48,6 +51,19 @@ export mutation update(
   id: Text,
   change: Edit<Sheet>,
 ) -> Sheet {
+  // A pallet that this puts on the hold list is in an alert, which has no other pallets.
+  claim if succeeds {
+    every pallet_id: Text {
+      if is_newly_listed(old db, db, user, pallet_id) {
+        any alerts.add(_, _, alerted, _) returned _ {
+          every other: Text { alerted.has(other) == is_newly_listed(old db, db, user, other) }
+        }
+      }
+    }
+  }
+
+  claim alerts.add.calls.size <= 1
+
   access.permit(user, :manage)
   before = sheet_of(db, axis, id)
   wanted = change.over(before)
@@ -57,9 +73,17 @@ export mutation update(
   }
 
   check_name_is_free(db, axis, id, wanted.name)
+  held_before = holds.listed(db, user)
   save(edit db, axis, id, wanted)
-  history.add(edit db, edit tx, waits_subject, describe_change(db, axis, before, wanted))
+  description = describe_change(db, axis, before, wanted)
+  history.add(edit db, edit tx, waits_subject, description)
+  added = holds.listed(db, user).into_list().filter(it => not held_before.has(it))
+  alerts.add(db, edit tx, added, changed_waits: description)
   wanted
+}
+
+spec fn is_newly_listed(before: State, after: State, user: User, id: Text) -> Bool {
+  facts.is_listed(after, user, id) and not facts.is_listed(before, user, id)
 }
 
 table across(axis: Axis) -> Axis {

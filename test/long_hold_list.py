@@ -1,6 +1,8 @@
 #!/usr/bin/env python3
 # A market's waits haven't been entered yet, so the whole season's sprays hold every pallet that's
-# headed there. The hold list still has to load.
+# headed there. The hold list still has to load, and the mail about blanking those waits to go.
+import time
+
 import built_server
 
 BLOCKS, SPRAYS_ON_EACH, PALLETS, PICKINGS_IN_EACH = 40, 40, 2000, 8
@@ -30,3 +32,17 @@ with built_server.running() as officer:
     # The longest page of it names every spray.
     explained = officer.call("holds/explain", ids=[hold["id"] for hold in holds[-100:]])
     assert [len(it["findings"]) for it in explained] == [SPRAYS_ON_EACH * PICKINGS_IN_EACH] * 100
+
+    for days in [0, None]:
+        was = officer.call("waits/whole_table")["markets"][0]["sheet"]
+        now = was | {"waits": [wait | {"days": days} for wait in was["waits"]]}
+        officer.call("waits/update", axis="market", id=market_id, change={"was": was, "now": now})
+
+    # The server prints each mail in its log.
+    for _ in range(600):
+        with open("server.log") as log:
+            mailed = log.read().count(" (in store)")
+        if mailed == PALLETS:
+            break
+        time.sleep(0.1)
+    assert mailed == PALLETS, mailed
