@@ -1,13 +1,14 @@
 import tasks
 import test_tabs { css }
-import server/scenarios { becomes_true }
-import ./account { signed_in }
+import server/scenarios { TestClient, anonymous, becomes_true, checkpoint, wait }
+import ./account { mailed_code, signed_in }
 import ./dispatch { status_of }
 import ./exporter { hayward, set_up }
 import ./main { play }
 import ./packing { recording }
-import ./people { invited }
+import ./people { id_of, invited }
 import ./picking
+import ./reset
 
 test "the officer adds a block, and hands it to another grower" with scenarios, test_tabs {
   play(() => {
@@ -164,5 +165,46 @@ test "if a handover races its grower's disabling, each block that they have is w
       expect firm.officer.send(Server.blocks.unattended()).map(it => copy it.title)
         == if replies[0].status() == 200 { hers[..] } else { hers[1..] }
     })
+  })
+}
+
+// Returns the id of a grower who hasn't accepted.
+fn invite_grower(officer: TestClient, name: Name) -> Text {
+  officer.send(Server.people.invite(name, "{name}@example.com", :grower))
+  id_of(officer, name)
+}
+
+const not_accepted = "A grower who hasn't accepted their invitation can't log sprays. Invite them again, or hand these blocks to someone who can:"
+
+test "only officers are warned of a block whose grower hasn't accepted their invitation"
+    with scenarios, test_tabs {
+  set_time_limit(3m)
+  is_handed_over = each(true, false)
+  play(() => {
+    (firm, (owen, _), since) = (set_up(), invited("owen", :officer), checkpoint())
+    details = hayward("Hilltop", "West", invite_grower(firm.officer, "ivy"))
+    west = firm.officer.send(Server.blocks.add(details))
+    if is_handed_over { wait(24h * 10) }
+
+    offices = [firm.officer.open_tab("/holds"), owen.open_tab("/holds", browser: "owen")]
+    for office in offices {
+      expect office.texts(css(".alert")) == ["{not_accepted} Hilltop · West, grown by ivy"]
+      expect office.attribute("Hilltop · West", "href") == "/blocks/{west}"
+    }
+
+    for i, other in [copy firm.pat, copy firm.gina] {
+      expect other.open_tab("/holds", browser: "other {i}").count(css(".alert")) == 0
+    }
+
+    id = firm.pat.send(recording("KP-1", firm.japan, [(west, "2027-02-25")]))
+    expect status_of(firm, id) is :cleared
+    if is_handed_over {
+      change = Edit.of(details, hayward("Hilltop", "West", firm.hemi_id))
+      _ = firm.officer.send(Server.blocks.update(west, change))
+    } else {
+      anonymous().send(Server.reset.set_password(mailed_code("ivy", since), "a-password"))
+    }
+
+    expect becomes_true(15s, () => offices.all(office => office.count(css(".alert")) == 0))
   })
 }
