@@ -208,3 +208,32 @@ test "only officers are warned of a block whose grower hasn't accepted their inv
     expect becomes_true(15s, () => offices.all(office => office.count(css(".alert")) == 0))
   })
 }
+
+type Turn = accept | invite_again | disable | enable | let_link_expire
+type Turns = List<Turn> where it.size <= 6
+
+test "a block is warned of just while its grower can't sign in" (turns: Turns) with scenarios {
+  set_time_limit(3m)
+  play(() => {
+    (officer, since) = (signed_in("officer"), checkpoint())
+    id = invite_grower(officer, "ivy")
+    _ = officer.send(Server.blocks.add(hayward("Hilltop", "West", id)))
+    for turn in turns {
+      wait(1m)
+
+      // Some of these are refused, and the warning has to be right all the same.
+      match turn {
+        :accept => _ =
+          anonymous().post_call(Server.reset.set_password(mailed_code("ivy", since), "a-password"))
+        :invite_again =>
+          _ = officer.post_call(Server.people.invite("ivy", "ivy@example.com", :grower))
+        :disable | :enable => officer.send(Server.people.set_disabled(id, turn is :disable))
+        :let_link_expire => wait(24h * 8)
+      }
+
+      signing_in = anonymous().post_call(Server.account.sign_in("ivy@example.com", "a-password"))
+      expect signed_in("officer").send(Server.blocks.unattended()).is_empty()
+        == (signing_in.status() < 300)
+    }
+  })
+}
