@@ -59,6 +59,7 @@ None.
 - The same product can't be logged twice on one block for one day, unless the first is struck out or waiting for a decision.
 - A grower who has blocks can't be given another role. If a block changes hands, its diary and its list of pallets go with it. Blocks have no history, so renaming one or handing it over leaves no record.
 - A disabled grower can't be given a block, new or handed over. A grower who has blocks can still be disabled at once, and those can still be edited or handed to someone else. Until they are handed over or the grower is enabled, the officer's hold list has a warning that names each, with a link. Packers and growers never see it, and clearances don't change.
+- A grower who hasn't accepted their invitation can be given blocks. The officer's hold list warns of those in the same way, saying that the invitation hasn't been accepted, until it is or they're handed over. A grower who is disabled too is in both warnings. The sample's growers were never invited, so raise none, even for a block that's given to one later.
 - A pallet that isn't cleared can still be recorded, and goes straight on hold. Fruit from a block that doesn't exist can't be recorded or previewed.
 - A packer may redirect a held pallet to a market that it's cleared for. It stays closed to the first.
 - Fruit that's recorded again under a second label needs no approval, and is judged as a new pallet. The first stays on the hold list if it was held.

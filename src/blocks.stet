@@ -7,6 +7,7 @@ import ./access
 import ./account
 import ./names
 import ./records { Block, Name }
+import ./sample
 import ./state { database, State }
 
 // Something to choose in a form.
@@ -42,18 +43,23 @@ export query growers(_staff: Staff) -> List<Choice> {
     })
 }
 
-// A block whose grower is disabled, so that nobody is logging its sprays.
-pub data Unattended { key id: Text, title: Text, grower: Text }
+// A block whose grower is disabled, hasn't accepted their invitation or both, so that nobody is
+// logging its sprays.
+pub data Unattended { key id: Text, title: Text, grower: Text, is_disabled: Bool, is_invited: Bool }
 
 export query unattended(_staff: Staff) -> List<Unattended> {
   db = database.state()
   var found = List<Unattended>()
   for id, block in db.blocks.all().to_map() {
-    if database.members().get(block.grower_id)?.disabled != true { continue }
+    grower = database.members().get(block.grower_id) else continue
+    is_invited = grower.invited and not sample.is_grower(grower.name)
+    if not grower.disabled and not is_invited { continue }
     found.push(Unattended {
       id,
       title: block.title(),
       grower: account.name_of(db, block.grower_id),
+      is_disabled: grower.disabled,
+      is_invited,
     })
   }
 

@@ -215,7 +215,8 @@ type Turns = List<Turn> where it.size <= 6
 test "a block is warned of just while its grower can't sign in" (turns: Turns) with scenarios {
   set_time_limit(3m)
   play(() => {
-    (officer, since) = (signed_in("officer"), checkpoint())
+    since = checkpoint()
+    var officer = signed_in("officer")
     id = invite_grower(officer, "ivy")
     _ = officer.send(Server.blocks.add(hayward("Hilltop", "West", id)))
     for turn in turns {
@@ -228,12 +229,14 @@ test "a block is warned of just while its grower can't sign in" (turns: Turns) w
         :invite_again =>
           _ = officer.post_call(Server.people.invite("ivy", "ivy@example.com", :grower))
         :disable | :enable => officer.send(Server.people.set_disabled(id, turn is :disable))
-        :let_link_expire => wait(24h * 8)
+        :let_link_expire => {
+          wait(24h * 8)
+          officer = signed_in("officer")  // A session expires too, after a month.
+        }
       }
 
       signing_in = anonymous().post_call(Server.account.sign_in("ivy@example.com", "a-password"))
-      expect signed_in("officer").send(Server.blocks.unattended()).is_empty()
-        == (signing_in.status() < 300)
+      expect officer.send(Server.blocks.unattended()).is_empty() == (signing_in.status() < 300)
     }
   })
 }

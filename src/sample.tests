@@ -14,7 +14,7 @@ test "an officer loads the sample, once" with scenarios, test_tabs {
     tab.click("Load it")
     expect tab.texts(css(".stats dt + dd")) == ["1", "3", "6", "4"]
     expect tab.texts(css("tbody td:first-child")) == ["KP-1044", "KP-1047", "KP-1052", "KP-1053"]
-    expect tab.has_text(css(".alert"), "1 wait isn't set")
+    expect tab.has_text(css(".alert"), "1 wait isn't set") and tab.count(css(".unattended")) == 0
     expect not tab.is_visible("Load a sample harvest")
     expect officer.send(Server.sample.load()) fails e
       and e.message == "The sample can only be loaded into an empty board."

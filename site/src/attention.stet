@@ -1,5 +1,5 @@
 // What's waiting for the compliance officer, apart from the holds themselves.
-import ../../src/blocks
+import ../../src/blocks { Unattended }
 import ../../src/spray_review
 import ../../src/waits
 
@@ -10,17 +10,13 @@ pub view Attention() {
   live blanks =
     @all?.products.sum(product => product.sheet.waits.count(wait => wait.days is none)) else 0
 
-  if @unattended is some(unattended) and not unattended.is_empty() {
-    <div class="alert warning unattended">
-      <div class="stack tight">
-        <span>"A disabled grower can't log sprays. Hand these blocks to someone who can:"</span>
-        <ul>
-          for block in unattended {
-            <li><a href="/blocks/{block.id}">{block.title}</a> ", grown by {block.grower}"</li>
-          }
-        </ul>
-      </div>
-    </div>
+  if @unattended is some(unattended) {
+    <UnattendedBlocks listed={unattended.filter(it => it.is_disabled)}>
+      "A disabled grower can't log sprays. Hand these blocks to someone who can:"
+    </UnattendedBlocks>
+    <UnattendedBlocks listed={unattended.filter(it => it.is_invited)}>
+      "A grower who hasn't accepted their invitation can't log sprays. Invite them again, or hand these blocks to someone who can:"
+    </UnattendedBlocks>
   }
   for spray in @queried else [] {
     <p class="alert">
@@ -38,5 +34,20 @@ pub view Attention() {
         <a href="/waits">"Enter the waits"</a>
       </span>
     </p>
+  }
+}
+
+view UnattendedBlocks(listed: [Unattended], children: view()) {
+  if not listed.is_empty() {
+    <div class="alert warning unattended">
+      <div class="stack tight">
+        <span>children()</span>
+        <ul>
+          for block in listed {
+            <li><a href="/blocks/{block.id}">{block.title}</a> ", grown by {block.grower}"</li>
+          }
+        </ul>
+      </div>
+    </div>
   }
 }
