@@ -1,6 +1,6 @@
 # Orchard Market Clearances
 
-A kiwifruit exporter's board. The compliance officer enters each market's waits, growers log their sprays, and packers record what's in each pallet. The board shows when each block can next be picked for each market and which markets are open to each pallet. It holds the pallets that aren't cleared, and names the spray responsible. A spray that's reported late counts at once, even against a pallet that has shipped. A block's page lists the pallets that its fruit went into.
+A kiwifruit exporter's board. The compliance officer enters each market's waits, growers log their sprays, and packers record what's in each pallet. The board shows when each block can next be picked for each market and which markets are open to each pallet. It holds the pallets that aren't cleared, and names the spray responsible. A spray that's reported late counts at once, even against a pallet that has shipped. The officers are mailed when that, or a changed wait, holds a pallet. A block's page lists the pallets that its fruit went into.
 
 Pallets can leave together in a consignment, whose departure issues a clearance statement to print for the buyer. While it's at sea, an officer can follow up the whole load, or divert it to a market that's still open.
 
@@ -54,7 +54,9 @@ Open http://127.0.0.1:8080 and sign in with those, as the first compliance offic
 - Adding or editing a block never gives it to a disabled grower who didn't have it.
 - A strike-out changes no spray but the one named, and only if that stands as the officer saw it.
 - A follow-up covers just the sprays and waits that the officer's page sent back, which have to be the ones against the pallet at that moment. It replaces any earlier one, and a correction ends it. A shipped pallet can't be cancelled until it's returned to store.
-- A loading loads every pallet that was ticked, and changes only pallets that were in store, in no consignment and cleared. That it loads none that wasn't asked for is only tested, as is finding pallets by their labels.
+- A correction is accepted only with the pallet's present count of corrections, which is the one that its page is sent. It saves the label and just the pickings that were entered, keeps the pallet's market, stage and consignment, and changes no other pallet.
+- A loading loads every pallet that the page names, by tick or by label, and no other. It's accepted only if the market that the page sends is the consignment's, and each pallet was in store, in no consignment and cleared for it. Which labels count as the same is only tested.
+- Saving waits raises one alert with just the pallets that it adds to the hold list, if there are any. That each officer is then mailed, and that nobody is when it adds none, are only tested.
 - A departure ships each of the consignment's pallets, and a diversion gives each the new market and ends its follow-up. Neither changes any other pallet.
 - A departure, a diversion and a request for a fresh statement each issue one statement. It has the consignment's reference, market, buyer and vessel, and just its pallets, all cleared, with their labels and pickings. Its blocks' titles, issuer and time are only tested.
 - Following up a consignment changes just its at-risk pallets. Each gets exactly the sprays and waits against it, all of which the officer's page has to send back.
@@ -72,10 +74,11 @@ Open http://127.0.0.1:8080 and sign in with those, as the first compliance offic
 ## What's only tested
 
 - How the screens, the spreadsheet and the emails show the answers, including blocks' titles, people's names and the spray that's given as the reason for a picking day.
-- That a wait, a block, a consignment's details or a correction is saved as it was entered, and that reporting a spray or letting it stand lands on that spray. Random seasons play every kind of step on sprays, pallets and consignments, by every role, and compare what the packer and each grower are sent with a plain model.
+- That a wait, a block or a consignment's details are saved as they were entered, and that reporting a spray or letting it stand lands on that spray. Random seasons play every kind of step on sprays, pallets and consignments, by every role, and compare what the packer and each grower are sent with a plain model, as they do the mail after each changed wait.
 - That the hold list fetches the sprays for each row that it shows or downloads.
 - That the forms send the blocks, the market and the waits that they show, and that the spray form asks about the year, and again if the date changes.
-- That a disabled grower's blocks can still be edited, and that the officer's hold list warns of each.
+- That a correction's form shows only its own officer's edits, and sends the count from when it was opened. That others' saves leave ticks and their dialog alone, and that shipping names each ticked pallet that's refused. Both are played at random.
+- That a disabled grower's blocks can still be edited. That the officer's hold list warns of each, and of those whose grower hasn't accepted their invitation, but not of the sample's.
 - That a spray over two years old is refused, as are a spray that's logged twice and a name that reads the same as another market's, product's or block's.
 - That a consignment's market can be edited only while it's empty, that unloading is all or none, that a refusal names each pallet, that "Not valid" shows in print, and that the name of whoever prints a statement doesn't.
 - That a grower learns nothing else about consignments, or about a neighbor's blocks or sprays, from any reply or refusal, and that each role is refused the routes that aren't theirs.
@@ -88,6 +91,8 @@ The app only knows what it's told. It can't catch a wrong day or month, a spray 
 Start with src/clearance.stet, which is the rule. src/records.stet has the saved rows, src/state.stet what every change must follow, and src/access.stet who may do what. src/facts.stet says what the saved rows mean, for the claims. src/cargo.stet has what the steps on a consignment share. The screens are in site/src/.
 
 Clearances are worked out afresh for each request. With 20,000 pallets, 300 blocks and 6,000 sprays, a query takes under 0.1 s while few pallets are held. With 10,000 of them held by 40 sprays each, the hold list is 5 MB and takes 0.4 s. It's sent whole, but its sprays are fetched only for the rows that are shown. Every open page repeats its queries after each save, and old seasons aren't archived.
+
+Saving waits goes through the pallets twice. One that holds all 20,000, and mails them to ten officers, takes under 0.2 s.
 
 A block's list of 20,000 pallets takes under 0.1 s a page. The longest page that can be asked for, with 1,000 pallets of 100 pickings, is 21 MB and takes 0.3 s.
 
@@ -102,6 +107,8 @@ The page uses Stet's data tables, dialogs, menus, comboboxes, toasts and tooltip
 
 ## Upgrading
 Saved pallets start in no consignment.
+
+No mail is sent about a wait that was changed before the upgrade.
 
 A statement whose consignment's buyer or vessel was edited after it was issued now reads "Not valid", until an officer issues a fresh one.
 
