@@ -56,7 +56,9 @@ export mutation update(
     every pallet_id: Text {
       if is_newly_listed(old db, db, user, pallet_id) {
         any alerts.add(_, _, alerted, _) returned _ {
-          every other: Text { alerted.has(other) == is_newly_listed(old db, db, user, other) }
+          every other: Text {
+            alerted.has(other) == is_newly_listed(old db, db, user, other)
+          }
         }
       }
     }
