@@ -1,8 +1,5 @@
 # Notes
 
-## Open questions
-None.
-
 ## Rules that always hold
 
 ### Who may see and do what
@@ -13,16 +10,16 @@ None.
 | A compliance officer | Everything | All of that. Also enters markets, products, waits and blocks, corrects records, acts on a consignment that has departed, and invites people |
 | Anyone else | The sign-in form | Nothing |
 
+Nobody sees or does more than their row says. So a grower learns nothing about consignments, or about another grower's blocks or sprays.
+
 ### Clearance
 - A pallet is cleared for a market only if all its fruit was picked after that market's waits.
 - A spray counts from the day it was applied, however late it's reported, even against fruit that's packed or shipped.
 - Nobody can ship a pallet to a market that it isn't cleared for, or redirect it to one. Not even the officer can.
-- A pallet that isn't cleared is on the hold list with every spray responsible, unless an officer has cancelled it or followed it up.
-- A shipped pallet that isn't cleared is off the hold list only if an officer has followed up every spray against it, at a wait at least as long as today's.
+- A pallet that isn't cleared is on the hold list with every spray responsible. It's left off only if an officer has cancelled it, or it has shipped and an officer has followed up every spray against it, at a wait at least as long as today's.
 - No change of a wait puts a pallet on the hold list without an email to every officer.
 - A packer can't change a pallet's label or fruit once it's recorded, cancel it, follow it up, or record its label again. Nor can they change one that's shipped or cancelled.
 - A correction changes only what its officer changed, on the pallet as they saw it.
-- Only the officer changes markets, products, waits and blocks.
 - A block's list has every pallet with fruit from that block, once, and no other.
 
 ### Consignments
@@ -30,74 +27,73 @@ None.
 - A loading takes exactly the pallets that were chosen, to the market that was shown, or does nothing.
 - A consignment departs or is diverted whole, and only when it has pallets and every one is cleared for that market.
 - After departure nothing is loaded or unloaded, and only an officer acts on it. A pallet leaves it only by being returned to store.
-- What a statement says never changes, and it's never shown as valid while a pallet on it isn't cleared.
-- A statement is never shown as valid with a buyer or vessel that its consignment no longer has.
-- Growers learn nothing about consignments.
+- What a statement says never changes. It's valid only while it's the latest, its buyer and vessel are the consignment's, and each pallet on it is still in the consignment, uncorrected since, and cleared.
 
 ### Records
-- A grower logs sprays only on their own blocks, and can't see another grower's blocks or sprays.
-- A spray is never edited or removed. Only the officer can strike one out, and has to say why. Nobody can undo that.
-- No remark on a spray is ever changed or removed.
+- A spray is never edited or removed, and nor is a remark on one. Only the officer can strike a spray out, and has to say why. Nobody can undo that.
 - A spray or a picking that's typed a year too early is never accepted unquestioned.
 - A spray, a remark on one and a new pallet each carry the account of whoever made them, and the time.
 - No market, product, block, pallet, consignment or statement is ever removed, and a record names only those that exist.
 - Every change to a pallet, a consignment or a wait goes in a history that nobody can alter, under the account of whoever made it.
 
 ## Other rules
-- Nobody joins without an officer's invitation, and only officers can change their own names.
-- Records show each account's present name, and two people may have the same one. A statement keeps the name that its issuer had.
-- Dates follow New Zealand's calendar.
-- With a 14-day wait, a spray on the 1st allows picking from the 15th. A spray on the day of picking is taken to have come first.
-- A market that has no wait for a product is closed to all fruit picked on or after a spray of it, however old, until the officer enters one. A blank never means 0.
-- A changed wait applies to pallets that are already packed or shipped. Waits have no starting date.
-- A wait is from 0 to 365 days. For a product that a market bans, 365 shuts out that season's crop.
+
+### People and blocks
+- Nobody joins without an officer's invitation, and only officers can change their own names. Records show each account's present name, and two people may have the same one.
 - No two markets, products or blocks have the same name. Names that differ only in capitals, in the number or kind of their spaces, or in invisible characters are the same.
-- A spray or a picking can't be dated in the future. A date is a year old if it's on or before the same date last year, which on a leap day is 28 February.
-- A picking that's a year old on the day its pallet is recorded is refused, also in a correction. A pallet that was saved with one stays as it is, but a correction to it has to mend that date too.
-- A spray that's a year old is logged only once whoever enters it has confirmed the year. The form spells out the date and asks, and a confirmation is for that date alone. A spray over two years old is refused.
-- The officer may log a spray on any block, in their own name. There's no limit on how many sprays anyone logs.
+- A grower who has blocks can't be given another role. If a block changes hands, its diary and its list of pallets go with it. Renaming a block or handing it over leaves no record.
+- A grower can be disabled at once, and their blocks can still be edited or handed over, but they can't be given another. One who hasn't accepted their invitation can.
+- The officers' hold list has one warning for the blocks of disabled growers, and one for those of growers who haven't accepted. Each names and links to a block until it's handed over or that reason ends, and a block can be in both. The sample's growers were never invited, so they raise only the first, even for a block that's given to one later.
+
+### Waits and dates
+- A wait is from 0 to 365 days. With 14, a spray on the 1st allows picking from the 15th. For a product that a market bans, 365 shuts out that season's crop.
+- A wait that isn't set is longer than any number, and never means 0. It closes the market to all fruit picked on or after a spray of that product, however old.
+- Waits have no starting date, so a changed one applies to pallets that are already packed or shipped.
+- Dates follow New Zealand's calendar, and a spray on the day of picking is taken to have come first.
+- A spray can't be dated after today, nor a picking after the day that its pallet was recorded.
+- A date is a year old if it's on or before the same date last year, which on a leap day is 28 February. A picking that was a year old when its pallet was recorded is refused, also in a correction, even if an earlier release saved it. For a year-old spray, the form spells out the date and asks for that date alone to be confirmed. A spray over two years old is refused.
+
+### Sprays
 - The same product can't be logged twice on one block for one day, unless the first is struck out or waiting for a decision.
-- A grower who has blocks can't be given another role. If a block changes hands, its diary and its list of pallets go with it. Blocks have no history, so renaming one or handing it over leaves no record.
-- A disabled grower can't be given a block, new or handed over. A grower who has blocks can still be disabled at once, and those can still be edited or handed to someone else. Until they are handed over or the grower is enabled, the officer's hold list has a warning that names each, with a link. Packers and growers never see it, and clearances don't change.
-- A grower who hasn't accepted their invitation can be given blocks. The officer's hold list warns of those in the same way, saying that the invitation hasn't been accepted, until it is or they're handed over. A grower who is disabled too is in both warnings. The sample's growers were never invited, so raise none, even for a block that's given to one later.
-- A pallet that isn't cleared can still be recorded, and goes straight on hold. Fruit from a block that doesn't exist can't be recorded or previewed.
-- A packer may redirect a held pallet to a market that it's cleared for. It stays closed to the first.
-- Fruit that's recorded again under a second label needs no approval, and is judged as a new pallet. The first stays on the hold list if it was held.
-- A label has up to 30 letters, digits and hyphens. Labels that differ only in capitals or hyphens are the same. A pallet has up to 100 pickings.
-- A grower can report a spray as a mistake once. It counts until the officer strikes it out. A strike-out is refused if the spray has been reported or let stand since the officer saw it. A wrong date or product is put right by logging the spray again.
+- A spray can be reported as a mistake once, and counts until the officer strikes it out. A wrong date or product is put right by logging the spray again.
 - A diary shows every remark on a spray, oldest first, each with its kind, author and time, to everyone who may open it.
-- A shipped pallet that's no longer cleared is "at risk". It stays on the hold list until the officer records a follow-up, and comes back if another spray counts against it or it's corrected.
-- A follow-up covers each spray only up to the wait that the officer saw. The pallet is at risk again while any spray against it has a longer wait for its market, and a wait that isn't set is longer than any number. If the wait goes back, the follow-up stands again. A new follow-up replaces the old one.
-- A follow-up is refused if the sprays against the pallet, or their waits for its market, have changed since the officer's page showed them.
-- The officer can correct a pallet's label or fruit, cancel it unless it's in a consignment, or return it to store, each with a reason. A corrected picking can't be later than the day that the pallet was recorded. A cancelled pallet keeps its label.
-- A correction is refused if the pallet has been corrected since its form was opened, even if it was corrected back, and however often it's sent. The form keeps what was typed, and offers to start again from the pallet as it now stands. No other change to the pallet stops a correction.
-- When a newly logged spray holds any pallet, every officer gets an email, which names each pallet's consignment. A correction sends none.
-- When saving waits puts pallets on the hold list that weren't on it just before, every officer gets one email for that save, including whoever saved it. It says which waits changed, and names just those pallets. That includes blanking a wait, and a followed-up pallet that comes back. A save that adds no pallet sends nothing.
-- An officer who is disabled, or hasn't accepted their invitation, gets neither email.
-- A block's page lists its pallets as they're now recorded, whether in store, shipped or cancelled, to everyone who may open it. The most recently recorded comes first, and a correction doesn't change that order. The search is by any part of a label, and the count above it stays that of the whole list. Nothing can be changed from there.
-- A row of that list has the label, pickings, status and market. For a packer or an officer it also has the consignment, and links to the pallet's page. A grower sees the market change when a pallet is redirected, loaded or diverted, but not why.
-- A grower's row has no consignment. If the pallet also has another grower's fruit, the row says so without that block or date, and only their own sprays count towards its status. It reads "In store" and never "Cleared", since a neighbor's spray may be holding it, and it can read "Shipped" while a neighbor's spray puts it at risk.
-- Someone else's save never changes which pallets are ticked, or closes the dialog that's loading them. A ticked pallet that it moves off the page or out of the list stays at the end, marked "Moved out of this list", until it's unticked. One's own search or filter clears the ticks, and in the list of pallets so does paging or sorting.
-- Shipping ticked pallets ships each, or names it and says why not. One that has changed since it was ticked is refused.
-- A search of the pallets, or of a block's, has up to 500 bytes, and a filter up to 15,000.
-- The sample can only be loaded into an empty board, and can't be removed.
+
+### Pallets
+- A label has up to 30 letters, digits and hyphens. Labels that differ only in capitals or hyphens are the same. A pallet has up to 100 pickings.
+- A pallet that isn't cleared can still be recorded, and goes straight on hold. Fruit from a block that doesn't exist can't be recorded or previewed.
+- Fruit that's recorded again under a second label is judged as a new pallet, and the first stays on the hold list if it was held.
+- A packer may redirect a held pallet to a market that it's cleared for. It stays closed to the first.
+- The officer can correct a pallet's label or fruit, cancel it or return it to store, each with a reason. A cancelled pallet keeps its label.
+- A shipped pallet that's no longer cleared is "at risk" until it's followed up. A follow-up covers each spray up to the wait that the officer saw. So the pallet is at risk again if another spray counts against it, or for as long as one of those waits is longer. A new follow-up replaces the old one, and a correction or a diversion ends it. Following up a consignment follows up each pallet that's at risk, with one reason, and is refused if none is.
 
 ### Consignments
 - A reference follows the rules for labels, and is unique among consignments. It may be the same as a pallet's label. A buyer and a vessel are names, of up to 60 characters. An arrival date may be any date.
-- Until departure all five details can be edited, the market only while the consignment is empty. Afterwards an officer can edit the buyer, vessel and arrival date.
+- Until departure a consignment reads "Being loaded", and all five details can be edited, the market only while it's empty. Afterwards an officer can edit the buyer, vessel and arrival date.
 - A consignment has up to 500 pallets. One can be loaded if it's in store, in no consignment, and cleared for this one's market. Loading redirects it there, and unloading doesn't undo that.
-- A loading is refused, naming the new market, if the consignment's market isn't the one that was shown when it was chosen. For labels, that's the one on the consignment's page when they're sent. No other edit stops a loading, and nor does renaming the market, or changing it and changing it back.
 - Several pallets are loaded or unloaded all or none, and one that's named twice counts once. A refusal names each that can't, and why. For one that isn't cleared, it gives one spray and counts the others.
 - A pallet in a consignment can't be shipped, redirected or cancelled by itself. It can be corrected, go on hold, and be followed up by itself.
-- Departure and each diversion issue a statement, and an officer can issue a fresh one if there are pallets and all are cleared. They're numbered from 1 in each consignment, and give the names, labels and dates as they read then.
-- A statement is valid only while it's the latest, its buyer and vessel are the consignment's, and each pallet on it is still in the consignment, uncorrected since, and cleared. Otherwise it's marked "Not valid" with the reason, also in print. A follow-up doesn't make it valid, and nor does correcting a pallet back.
-- A buyer or vessel has to match letter for letter, and changing it back mends that fault. The arrival date makes no difference. The reason doesn't give the new name. It's also on the consignment's page, and on a statement that has been replaced.
-- A printed statement names its issuer, and not whoever printed it.
-- A consignment reads "Being loaded" until it departs.
-- Editing a consignment issues no statement. A valid one says when it was last checked, since a printout can't change.
-- Following up a consignment follows up each pallet that's at risk, with one reason, and is refused if none is.
-- A diversion is to another market, up to and including the arrival date that the consignment had. Its pallets stay shipped, and lose their follow-ups.
-- A departure, diversion, follow-up or fresh statement is refused if the consignment or one of its pallets has changed since the page showed it, or if other sprays now count against the load. A follow-up is also refused if the wait for one of those has changed.
+- A diversion is to another market, up to and including the arrival date that the consignment had. Its pallets stay shipped.
 - A consignment's history has every change to it, and to a pallet while that's in it. A pallet's history has those that load, unload, ship, divert, follow up or return it.
 - No market is shown as open to an empty consignment.
+
+### Statements
+- Departure and each diversion issue a statement, and an officer can issue a fresh one if there are pallets and all are cleared. Nothing else issues one. They're numbered from 1 in each consignment, and give the names, labels and dates as they read then. That includes the issuer's name, and a printout doesn't name whoever printed it.
+- A valid statement says when it was checked, and any other is marked "Not valid" with the reason, also in print. A follow-up doesn't mend it, and nor does correcting a pallet back. The arrival date makes no difference. A buyer or vessel has to match letter for letter, and changing it back mends that fault. That reason doesn't give the new name, and is also shown on the consignment's page and on a statement that has been replaced.
+
+### Emails
+- Two kinds of save send each officer one email, including whoever saved it, unless they're disabled or haven't accepted their invitation. For a spray, it names every pallet that the spray counts against, even one that was already held. For waits, it says which changed, and names just the pallets that the save puts on the hold list, including a followed-up one that comes back. Both give each pallet's consignment, and neither is sent if there's no pallet to name. A correction sends none.
+
+### When someone else has saved first
+- A strike-out is refused if the spray has been reported or let stand since the officer saw it.
+- A correction is refused if the pallet has been corrected since its form was opened, even if it was corrected back, and however often it's sent. The form keeps what was typed, and offers to start again from the pallet as it now stands. No other change to the pallet stops it.
+- A loading is refused, naming the new market, if the consignment's market isn't the one that was shown when it was chosen. For labels, that's the one on the consignment's page when they're sent. No other edit stops it, and nor does renaming the market, or changing it and changing it back.
+- A departure, diversion, follow-up or fresh statement is refused if the consignment or a pallet that it's about has changed since the page showed it, or if other sprays now count against them. A follow-up is also refused if the wait for one of those sprays has changed.
+- Someone else's save never changes which pallets are ticked, or closes the dialog that's loading them. A ticked pallet that it moves off the page or out of the list stays at the end, marked "Moved out of this list", until it's unticked. One's own search or filter clears the ticks, and in the list of pallets so does paging or sorting.
+- Shipping ticked pallets ships each, or names it and says why not. One that has changed since it was ticked is refused.
+
+### Lists
+- A block's page lists its pallets as they're now recorded, whether in store, shipped or cancelled, to everyone who may open it. The most recently recorded comes first, even after a correction. The search is by any part of a label, and the count above it stays that of the whole list.
+- A row of that list has the label, pickings, status and market. For a packer or an officer it also has the consignment, and links to the pallet's page. A grower sees the market change, but not why.
+- If the pallet also has another grower's fruit, a grower's row says so without that block or date, and only their own sprays count towards its status. It reads "In store" and never "Cleared", since a neighbor's spray may be holding it, and it can read "Shipped" while a neighbor's spray puts it at risk.
 - Packers and officers see a pallet's consignment, vessel and arrival date on its page, on the hold list and in its download. The list of pallets gives the reference.
+- A search of the pallets, or of a block's, has up to 500 bytes, and a filter up to 15,000.

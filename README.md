@@ -4,13 +4,13 @@ A kiwifruit exporter's board. The compliance officer enters each market's waits,
 
 Pallets can leave together in a consignment, whose departure issues a clearance statement to print for the buyer. While it's at sea, an officer can follow up the whole load, or divert it to a market that's still open.
 
-[NOTES.md](NOTES.md) has the rules, and the questions that the brief left open.
+[NOTES.md](NOTES.md) has the rules in detail.
 
 ## Starting it
 
     ADMIN_EMAIL=you@example.com ADMIN_PASSWORD=choose-a-password stet run
 
-Open http://127.0.0.1:8080 and sign in with those, as the first compliance officer. The first screen offers a sample harvest, whose waits are invented. Invite growers and packers under People. `stet run` prints each invitation's link in place of mailing it.
+Open http://127.0.0.1:8080 and sign in with those, as the first compliance officer. The first screen offers a sample harvest, whose waits are invented. It can only be loaded into an empty board, and can't be removed. Invite growers and packers under People. `stet run` prints each invitation's link in place of mailing it.
 
 `stet prove` checks the proofs, and `stet test` runs the tests, which need Node 22.15 or later and Chromium. With `--scripts`, they need Python 3.9 or later too.
 
