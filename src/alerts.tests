@@ -1,5 +1,7 @@
+import calls { Edit }
 import tasks
 import server/scenarios { Checkpoint, checkpoint, last_as_reply, wait }
+import ./clearance { date }
 import ./corrections { correction_of }
 import ./dispatch { pack_north, report_copper, seen_now, status_of }
 import ./exporter { Exporter, set_up }
@@ -7,8 +9,8 @@ import ./main { play }
 import ./packing { contents_of, recording }
 import ./people { invited }
 import ./records { Days }
-import ./sprays { spraying }
-import ./waits { Wait, saving_of, set_wait }
+import ./sprays { NewSpray, spraying }
+import ./waits { Sheet, Wait, saving_of, set_wait }
 import ./wharf { loading_of, set_up_wharf }
 
 test "a serving officer is mailed about a spray only if it holds a pallet" with scenarios {
@@ -118,6 +120,43 @@ test "every officer is mailed the pallets that a changed wait adds to the hold l
     expect mail_about(firm, firm.japan, none)
       == wait_mail("Japan: Copper from 21 days to not set.", [kp1, kp2])
     expect mail_about(firm, firm.japan, 14) == []
+  })
+}
+
+fn last_subject(since: Checkpoint) -> Text {
+  last_as_reply(since.outgoing_calls("MAIL officer@example.com")).header("subject")
+}
+
+test "each kind of mail has its own subject, and a spray's also names a pallet that was held"
+    with scenarios {
+  play(() => {
+    firm = copy set_up_wharf().firm
+    _ = firm.gina.send(spraying(firm.north, firm.copper, "2027-02-10"))
+    before_the_save = checkpoint()
+    seen = copy firm.officer.send(Server.waits.whole_table()).markets[0].sheet
+    waits =
+      seen.waits.map(it => if it.id == firm.copper { Wait { ..it, days: 16 } } else { copy it })
+    change = Edit.of(seen, Sheet { name: "Nippon", waits })
+    _ = firm.officer.send(Server.waits.update(:market, firm.japan, change))
+    line = "Nippon: renamed from Japan; Copper from 14 days to 16 days."
+    expect firm.officer.send(Server.waits.changes())[0].text == line
+    expect mail_to_officers(before_the_save, ["officer"]) == wait_mail(line, ["KP-1 (in store)"])
+    expect last_subject(before_the_save) == "A changed wait affects 1 pallet"
+
+    before_the_spray = checkpoint()
+    _ = firm.officer.send(Server.sprays.log(NewSpray {
+      block_ids: [firm.north, firm.east],
+      product_id: firm.copper,
+      sprayed_on: date("2027-02-20"),
+    }))
+
+    expect mail_to_officers(before_the_spray, ["officer"]) == [
+      "A spray has been reported that counts against:",
+      "KP-1 (in store)",
+      "KP-2 (in store)",
+      "https://app.example/holds",
+    ]
+    expect last_subject(before_the_spray) == "A late spray affects 2 pallets"
   })
 }
 

@@ -209,6 +209,20 @@ test "only officers are warned of a block whose grower hasn't accepted their inv
   })
 }
 
+test "a block is in both warnings if its grower is disabled and hasn't accepted"
+    with scenarios, test_tabs {
+  play(() => {
+    officer = signed_in("officer")
+    id = invite_grower(officer, "ivy")
+    _ = officer.send(Server.blocks.add(hayward("Hilltop", "West", id)))
+    officer.send(Server.people.set_disabled(id, true))
+    expect officer.open_tab("/holds").texts(css(".alert")) == [
+      "A disabled grower can't log sprays. Hand these blocks to someone who can: Hilltop · West, grown by ivy",
+      "{not_accepted} Hilltop · West, grown by ivy",
+    ]
+  })
+}
+
 type Turn = accept | invite_again | disable | enable | let_link_expire
 type Turns = List<Turn> where it.size <= 6
 

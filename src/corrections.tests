@@ -1,6 +1,6 @@
 import calls { ExportCall }
 import tasks
-import test_tabs { BrowserTab, css }
+import test_tabs { BrowserTab, css, role }
 import server/scenarios { TestClient, checkpoint, wait }
 import ../share/status { Status }
 import ./dispatch { pack_north, report_copper, seen_now, status_of }
@@ -13,6 +13,7 @@ import ./records { Days, Label }
 import ./spray_review { give_reason }
 import ./sprays { spraying }
 import ./waits { set_wait }
+import ./wharf { set_up_wharf }
 
 pub fn risk_now(firm: Exporter, id: Str) -> Seen<Risk> {
   Seen.of(firm.pat.send(Server.pallets.one(id)).risk)
@@ -39,6 +40,23 @@ test "the officer corrects a picking date, and the history keeps both" with scen
       "Corrected to KP-1, with Riverbend · North picked 1 Mar 2027: “The bin card says 1 March.”",
       "Recorded as KP-1 for Japan, with Riverbend · North picked 25 Feb 2027.",
     ]
+  })
+}
+
+test "a correction that only repeats a picking changes nothing" with scenarios, test_tabs {
+  play(() => {
+    wharf = set_up_wharf()
+    wharf.depart_with_both()
+    before = wharf.pallet_history(wharf.kp1)
+    tab = wharf.firm.officer.open_tab("/pallets/{wharf.kp1}")
+    open_correction(tab)
+    tab.click("Add another block or date")
+    tab.type("Block 2", "North")
+    tab.click(role(:option, name: "Riverbend · North"))
+    tab.type("Block 2 picked on", "2027-02-25")
+    tab.click("Save correction")
+    expect tab.is_visible("Nothing has been changed.")
+    expect wharf.pallet_history(wharf.kp1) == before and wharf.faults(wharf.c1) == [[]]
   })
 }
 

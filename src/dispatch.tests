@@ -7,6 +7,7 @@ import ./exporter { Exporter, set_up }
 import ./main { play }
 import ./packing { recording }
 import ./sprays { spraying }
+import ./wharf { loading_of, set_up_wharf }
 
 // Records a pallet for Japan, and returns its id.
 pub fn pack_north(firm: Exporter) -> Text {
@@ -60,6 +61,33 @@ test "nobody can ship a held pallet, or redirect one to a closed market" with sc
     caller.send(Server.dispatch.redirect(seen_now(firm, id), firm.china))
     expect caller.send(Server.dispatch.redirect(seen_now(firm, id), firm.japan)) fails e
       and e.message == refusal
+  })
+}
+
+test "a refusal names every spray against one pallet, but only the first in a loading"
+    with scenarios {
+  play(() => {
+    wharf = set_up_wharf()
+    firm = copy wharf.firm
+    report_copper(firm)
+    _ = firm.gina.send(spraying(firm.north, firm.oil, "2027-02-24"))
+    seen = seen_now(firm, wharf.kp1)
+    for (call, message) in [
+      (
+        Server.dispatch.ship(seen),
+        "KP-1 isn't cleared for Japan, because of Copper on Riverbend · North on 15 Feb 2027 and Oil on Riverbend · North on 24 Feb 2027.",
+      ),
+      (
+        loading_of(wharf.c1, firm.japan, "KP-1"),
+        "KP-1 isn't cleared for Japan, because of Copper on Riverbend · North on 15 Feb 2027 and 1 other spray.",
+      ),
+      (
+        Server.dispatch.redirect(seen, firm.china),
+        "KP-1 isn't cleared for China, because of Oil on Riverbend · North on 24 Feb 2027.",
+      ),
+    ] {
+      expect firm.pat.send(call) fails e and e.message == message
+    }
   })
 }
 

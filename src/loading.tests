@@ -41,6 +41,24 @@ test "a loaded pallet heads for the consignment's market, and doesn't move by it
   })
 }
 
+test "a loading's history speaks of a redirection only where the market changes" with scenarios {
+  play(() => {
+    wharf = set_up_wharf()
+    firm = copy wharf.firm
+    firm.pat.send(Server.dispatch.redirect(seen_now(firm, wharf.kp1), firm.china))
+    firm.pat.send(loading_of(wharf.c2, firm.china, "KP-1 KP-2"))
+    expect wharf.pallet_history(wharf.kp1) == [
+      "Loaded into C-2.",
+      "Redirected from Japan to China.",
+      "Recorded as KP-1 for Japan, with Riverbend · North picked 25 Feb 2027.",
+    ]
+    expect wharf.pallet_history(wharf.kp2) == [
+      "Loaded into C-2, and redirected from Japan to China.",
+      "Recorded as KP-2 for Japan, with Hilltop · East picked 25 Feb 2027.",
+    ]
+  })
+}
+
 test "pallets are loaded by label all or none, and unloaded by ticking" with scenarios, test_tabs {
   play(() => {
     wharf = set_up_wharf()
@@ -91,6 +109,28 @@ test "pallets are loaded by ticking them in the list" with scenarios, test_tabs 
     expect not tab.is_visible("Ship to China")
     tab.click("More")
     expect tab.texts(role(:menuitem)) == ["Correct its label or fruit"]
+  })
+}
+
+test "if the chosen consignment departs, another can be chosen in the same dialog"
+    with scenarios, test_tabs {
+  play(() => {
+    wharf = set_up_wharf()
+    wharf.firm.pat.send(loading_of(wharf.c1, wharf.firm.japan, "KP-2"))
+    tab = wharf.firm.pat.open_tab("/pallets")
+    tab.click("Select KP-1")
+    tab.click("Load 1 selected")
+    tab.type("Load into", "C-1")
+    tab.click("C-1, for Japan")
+    wharf.firm.officer.send(wharf.departure_of(wharf.c1))
+    wait(2s)
+    tab.click("Load")
+    expect tab.is_visible("C-1 has already departed.")
+
+    tab.type("Load into", "C-2")
+    tab.click("C-2, for China")
+    tab.click("Load")
+    expect wharf.labels(wharf.c1) == ["KP-2"] and wharf.labels(wharf.c2) == ["KP-1"]
   })
 }
 

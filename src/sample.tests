@@ -1,6 +1,8 @@
 import test_tabs { css }
 import server/scenarios
 import ./account { signed_in }
+import ./blocks
+import ./exporter { hayward }
 import ./main { play }
 import ./people { invited }
 import ./waits
@@ -28,5 +30,26 @@ test "the first steps stay once setting up has begun, but the sample goes"
     _ = officer.send(Server.waits.add(:market, "Japan"))
     tab = officer.open_tab("/")
     expect tab.is_visible("Set up your board") and not tab.is_visible("Load a sample harvest")
+  })
+}
+
+test "a sample grower's blocks are warned of only once they're disabled" with scenarios, test_tabs {
+  play(() => {
+    officer = signed_in("officer")
+    tab = officer.open_tab("/")
+    tab.click("Load a sample harvest")
+    tab.click("Load it")
+    aroha = officer.send(Server.people.list()).first_where(it => it.name == "Aroha Tipene")
+      else panic("she's in the sample")
+    _ = officer.send(Server.blocks.add(hayward("Totara", "West", aroha.id)))
+    tab.reload()
+    expect tab.count(css(".unattended")) == 0
+
+    officer.send(Server.people.set_disabled(aroha.id, true))
+    tab.reload()
+    expect tab.texts(css(".unattended span"))
+      == ["A disabled grower can't log sprays. Hand these blocks to someone who can:"]
+    expect tab.texts(css(".unattended a"))
+      == ["Riverbend · A1", "Riverbend · B2", "Riverbend · C3", "Totara · West"]
   })
 }

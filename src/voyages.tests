@@ -5,11 +5,12 @@ import ./clearance { date }
 import ./corrections { risk_now }
 import ./dispatch { report_copper, seen_now }
 import ./main { play }
+import ./packing { recording }
 import ./people { invited }
 import ./spray_review { give_reason }
 import ./sprays { spraying }
 import ./waits { set_wait }
-import ./wharf { Wharf, set_up_wharf }
+import ./wharf { Wharf, loading_of, set_up_wharf }
 
 // C-1 departs with both pallets, which then turn out to be four days short of Japan's wait.
 fn depart_too_soon() -> Wharf {
@@ -72,6 +73,61 @@ test "following up a load leaves alone the pallets that aren't at risk" with sce
       and e.message == "None of its pallets is at risk."
     set_wait(firm.officer, firm.japan, firm.copper, 365)
     expect wharf.statuses() == [:followed_up, :at_risk]
+  })
+}
+
+// C-1 departs with KP-1 and KP-3, which has two pickings from North. Copper then counts against all
+// three. Returns KP-3's id.
+fn depart_with_two_pickings(wharf: Wharf) -> Text {
+  firm = copy wharf.firm
+  fruit: [(Str, Str)] = [(firm.north, "2027-02-24"), (firm.north, "2027-02-25")]
+  kp3 = firm.pat.send(recording("KP-3", firm.japan, fruit))
+  firm.pat.send(loading_of(wharf.c1, firm.japan, "KP-1 KP-3"))
+  firm.pat.send(wharf.departure_of(wharf.c1))
+  report_copper(firm)
+  kp3
+}
+
+test "a spray against two pickings is given twice for their pallet, and once for its load"
+    with scenarios, test_tabs {
+  play(() => {
+    wharf = set_up_wharf()
+    kp3 = depart_with_two_pickings(wharf)
+    tab = wharf.firm.officer.open_tab("/consignments/{wharf.c1}")
+    expect tab.is_visible("Sprays responsible")
+    expect tab.texts(css(".against li"))
+      == ["Copper on Riverbend · North, 15 Feb 2027 Wait: 14 days"]
+
+    tab.visit("/pallets/{kp3}")
+    expect tab.texts(css(".verdicts li:first-child .row")) == ["Japan Destination Closed"]
+    expect tab.texts(css(".verdicts li:first-child .finding .muted")) == [
+      "Picked 9 days later, on 24 Feb. The wait is 14 days.",
+      "Picked 10 days later, on 25 Feb. The wait is 14 days.",
+    ]
+    give_reason(tab, "Record a follow-up", "Told the buyer.")
+    expect tab.texts(css(".banner h2")) == ["Shipped, followed up"]
+
+    tab.visit("/consignments/{wharf.c1}")
+    expect tab.is_visible("Follow up 1 pallet")
+    tab.click("Statement 1")
+    expect tab.texts(css(".validity hgroup > *")) == [
+      "Not valid",
+      "KP-1 isn't cleared for Japan, because of Copper on Riverbend · North on 15 Feb 2027.",
+      "KP-3 isn't cleared for Japan, because of Copper on Riverbend · North on 15 Feb 2027.",
+    ]
+  })
+}
+
+test "a wait that frees some pickings outdates their pallet's page, but not its load's"
+    with scenarios {
+  play(() => {
+    wharf = set_up_wharf()
+    (firm, kp3) = (copy wharf.firm, depart_with_two_pickings(wharf))
+    returning = Server.corrections.decide(seen_now(firm, kp3), :return_to_store, "Why.")
+    diverting = wharf.diversion_of(wharf.c1, firm.china)
+    set_wait(firm.officer, firm.japan, firm.copper, 10)
+    expect firm.officer.send(returning) fails e and e.code == "changed_elsewhere"
+    expect firm.officer.send(diverting) succeeds
   })
 }
 
