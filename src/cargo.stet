@@ -5,8 +5,7 @@ import ./access
 import ./facts
 import ./history
 import ./ledger { Ledger }
-import ./pallets { Position, Risk }
-import ./records { Consignment, Market, Pallet, SprayWait }
+import ./records { Consignment, Market, Pallet }
 import ./state { State }
 
 // Each pallet comes with its id.
@@ -53,48 +52,6 @@ fn are_cleared(book: Ledger, pallets: [(Text, Pallet)], market: Market) -> Bool 
 
   not pallets.is_empty()
     and pallets.all(((_, pallet)) => book.breaches(pallet.picks, market).is_empty())
-}
-
-// ## What a decision rests on
-
-// The revision also covers the pallets, since a change to one is in its consignment's history.
-pub fn position(db: State, book: Ledger, id: Str, pallets: [(Text, Pallet)]) -> Position {
-  risk(db, book, id, pallets).position()
-}
-
-// Each spray is listed once, however many of the pallets it counts against.
-pub fn risk(db: State, book: Ledger, id: Str, pallets: [(Text, Pallet)]) -> Risk {
-  claim result.id == id and is_current(db, id, result.revision)
-  claim every (_, pallet) in pallets {
-    every wait: SprayWait {
-      if facts.is_wait_against(book.db, book.user, pallet, wait) { result.waits.has(wait) }
-    }
-  }
-
-  var waits = Set<SprayWait>()
-  for i, (_, pallet) in pallets {
-    invariant every (_, done) in pallets[..i] { has_waits(book, done, waits) }
-
-    against = book.waits_against(pallet)
-    for j, wait in against {
-      invariant every (_, done) in pallets[..i] { has_waits(book, done, waits) }
-      invariant every done in against[..j] { waits.has(done) }
-
-      waits.add(wait)
-    }
-  }
-
-  Risk { id, revision: db.history.count_under(id), waits: waits.into_list() }
-}
-
-spec fn has_waits(book: Ledger, pallet: Pallet, waits: Set<SprayWait>) -> Bool {
-  every wait: SprayWait {
-    if facts.is_wait_against(book.db, book.user, pallet, wait) { waits.has(wait) }
-  }
-}
-
-pub spec fn is_current(db: State, id: Text, revision: Int) -> Bool {
-  revision == db.history.count_in(:under(id))
 }
 
 // ## Refusals

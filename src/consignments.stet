@@ -10,8 +10,8 @@ import ./cargo
 import ./facts
 import ./history
 import ./ledger { Ledger }
-import ./pallets { Position, Risk }
 import ./picking { Cause }
+import ./positions { Position, Risk }
 import ./records { Consignment, Market, Pallet }
 import ./state { State }
 import ./statements { StatementRow }
@@ -126,7 +126,8 @@ export query one(user: User, db: State, id: Text) -> ConsignmentPage {
 
   consignment = access.consignment(db, user, id)
   (book, pallets) = (Ledger(db, user), db.pallets_in(id))
-  (market, risk) = (db.market(consignment.market_id), cargo.risk(db, book, id, pallets))
+  (market, risk) =
+    (db.market(consignment.market_id), positions.risk_of_cargo(db, book, id, pallets))
   ConsignmentPage {
     id,
     position: risk.position(),

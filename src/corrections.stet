@@ -9,7 +9,7 @@ import ./cargo
 import ./facts
 import ./ledger { Ledger }
 import ./packing { Contents }
-import ./pallets { Position, Risk }
+import ./positions { Position, Risk }
 import ./records { Pallet, Reason }
 import ./state { State }
 
@@ -96,7 +96,7 @@ export mutation decide(
   access.permit(user, :manage)
   (id, book) = (seen.value.id, Ledger(db, user))
   saved = access.pallet(db, user, id)
-  seen.check_unchanged(pallets.position(db, book, id, saved))
+  seen.check_unchanged(positions.of_pallet(db, book, id, saved))
   standing = book.status(saved)
   if not decisions.applies(decision, standing) { fail wrong_status(standing) }
   if decision is :cancel and cargo.why_not_free(db, saved) is some(why) { fail calls.invalid(why) }
@@ -135,7 +135,7 @@ export mutation follow_up(
   access.permit(user, :manage)
   (id, book) = (seen.value.id, Ledger(db, user))
   pallet = access.pallet(db, user, id)
-  risk = pallets.risk(db, book, id, pallet)
+  risk = positions.risk_of_pallet(db, book, id, pallet)
   seen.check_unchanged(risk)
   standing = book.status(pallet)
   if standing is not :at_risk { fail wrong_status(standing) }

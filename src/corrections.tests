@@ -14,6 +14,7 @@ import ./spray_review { give_reason }
 import ./sprays { spraying }
 import ./waits { set_wait }
 import ./wharf { set_up_wharf }
+import ./pallets
 
 pub fn risk_now(firm: Exporter, id: Str) -> Seen<Risk> {
   Seen.of(firm.pat.send(Server.pallets.one(id)).risk)

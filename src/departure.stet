@@ -4,8 +4,9 @@ import server/backend { Tx, User }
 import ./access
 import ./cargo { Move }
 import ./facts
+import ./history
 import ./ledger { Ledger }
-import ./pallets { Position }
+import ./positions { Position }
 import ./records { Consignment, Pallet }
 import ./rules
 import ./state { State }
@@ -17,7 +18,7 @@ export mutation depart(user: User, edit db: State, edit tx: Tx, seen: Seen<Posit
     was is some(saved)
       and saved.phase is :loading
       and facts.is_cargo_cleared(old db, seen.value.id, saved.market_id)
-      and cargo.is_current(old db, seen.value.id, seen.value.revision)
+      and history.is_current(old db, seen.value.id, seen.value.revision)
       and db.consignments.row(seen.value.id) == Consignment { ..saved, phase: :departed }
   }
 
@@ -54,7 +55,7 @@ export mutation depart(user: User, edit db: State, edit tx: Tx, seen: Seen<Posit
   cargo.check_is_loading(consignment)
   (book, market) = (Ledger(db, user), db.market(consignment.market_id))
   pallets = cargo.cleared_for(db, book, id, consignment, consignment.market_id)
-  seen.check_unchanged(cargo.position(db, book, id, pallets))
+  seen.check_unchanged(positions.of_cargo(db, book, id, pallets))
 
   note: Text = "Shipped to {market.name} in {consignment.reference}, on the {consignment.vessel}."
   moves = pallets.map(((pallet_id, pallet)) => Move {

@@ -6,7 +6,7 @@ import ./cargo
 import ./facts
 import ./history
 import ./ledger { Ledger }
-import ./pallets { Position }
+import ./positions { Position }
 import ./records { Pallet }
 import ./rules
 import ./state { State }
@@ -27,7 +27,7 @@ export mutation ship(user: User, edit db: State, edit tx: Tx, seen: Seen<Positio
   // since it was shown.
   claim if is_ready
       and seen.value.spray_ids.is_empty()
-      and seen.value.revision == (old db).history.count_in(:under(seen.value.id)) {
+      and history.is_current(old db, seen.value.id, seen.value.revision) {
     succeeds
   }
 
@@ -35,7 +35,7 @@ export mutation ship(user: User, edit db: State, edit tx: Tx, seen: Seen<Positio
   pallet = free_pallet(db, user, id)
   book = Ledger(db, user)
   if not rules.is_cleared(db, pallet) { fail calls.invalid(why_not_cleared(db, book, pallet)) }
-  seen.check_unchanged(pallets.position(db, book, id, pallet))
+  seen.check_unchanged(positions.of_pallet(db, book, id, pallet))
 
   history.add(edit db, edit tx, id, "Shipped to {book.destination(pallet).name}.")
   db.pallets.put(id, Pallet { ..pallet, stage: :shipped })
@@ -73,7 +73,7 @@ export mutation redirect(
     fail calls.invalid(why_not_cleared(db, book, redirected))
   }
 
-  seen.check_unchanged(pallets.position(db, book, id, pallet))
+  seen.check_unchanged(positions.of_pallet(db, book, id, pallet))
   if redirected == pallet { return }
 
   aside = if book.status(pallet) is :held { ", where it was on hold," } else { "" }

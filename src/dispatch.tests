@@ -8,6 +8,7 @@ import ./main { play }
 import ./packing { recording }
 import ./sprays { spraying }
 import ./wharf { loading_of, set_up_wharf }
+import ./pallets
 
 // Records a pallet for Japan, and returns its id.
 pub fn pack_north(firm: Exporter) -> Text {

@@ -27,6 +27,16 @@ pub fn newest_first(db: State, subject: Str) -> List<Line> {
     .map(entry => line(db, entry.text, entry.stamp))
 }
 
+// Each change to a pallet or a consignment adds to its history, so the history's length tells one
+// state of it from another.
+pub fn revision(db: State, subject: Str) -> Int {
+  claim is_current(db, subject, result)
+
+  db.history.count_under(subject)
+}
+
+pub spec fn is_current(db: State, subject: Text, seen: Int) -> Bool { seen == entries(db, subject) }
+
 // No entry has changed, and each that's new has this stamp.
 pub spec fn only_adds(before: State, after: State, made: Stamp) -> Bool {
   none_shrinks = every subject: Text { entries(after, subject) >= entries(before, subject) }

@@ -8,8 +8,8 @@ import ../share/status { Status }
 import ./access
 import ./facts
 import ./ledger { Ledger }
-import ./pallets { Position }
 import ./passages { Passage }
+import ./positions { Position }
 import ./records { Pallet }
 import ./state { State }
 
@@ -56,7 +56,7 @@ export query page(user: User, db: State, query: Query) -> ServerPage<PalletRow> 
 
     pallet = access.pallet(db, user, row.id)
     row.open_markets = book.open_markets(pallet)
-    row.position = pallets.position(db, book, row.id, pallet)
+    row.position = positions.of_pallet(db, book, row.id, pallet)
     row.passage = passages.of(db, user, pallet)
   }
 

@@ -9,7 +9,8 @@ import ./history
 import ./ledger { Ledger, Verdict }
 import ./packing { Contents }
 import ./passages { Passage }
-import ./records { Label, Pallet, Pick, SprayWait }
+import ./positions { Position, Risk }
+import ./records { Label, Pick }
 import ./rules
 import ./state { State }
 
@@ -19,28 +20,6 @@ pub Fruit is fields.Fields
 
 pub fn fruit_of(db: State, pick: Pick) -> Fruit {
   Fruit { block_id: pick.block_id, block: db.block_title(pick.block_id), picked_on: pick.picked_on }
-}
-
-// What a decision about a pallet or a consignment rests on. The page sends it back, and the
-// decision is refused if that has been changed since, or if other sprays now hold it.
-pub data Position { id: Text, revision: Int, spray_ids: List<Text> }
-
-pub Position is fields.Fields
-
-pub fn position(db: State, book: Ledger, id: Str, pallet: Pallet) -> Position {
-  spray_ids = book.holding(pallet).map(breach => copy breach.spray.id)
-  Position { id, revision: db.history.count_under(id), spray_ids }
-}
-
-// What a follow-up rests on. Unlike the other decisions, it's also refused if a wait has changed.
-pub data Risk { id: Text, revision: Int, waits: List<SprayWait> }
-
-pub fn risk(db: State, book: Ledger, id: Str, pallet: Pallet) -> Risk {
-  Risk { id, revision: db.history.count_under(id), waits: book.waits_against(pallet) }
-}
-
-pub fn Risk.position(self) -> Position {
-  Position { id: @id, revision: @revision, spray_ids: @waits.map(it => copy it.spray_id) }
 }
 
 pub data PalletPage {
@@ -78,13 +57,15 @@ export query one(user: User, db: State, id: Text) -> PalletPage {
 
   // What the page then sends back is what `dispatch.ship` is proved to accept.
   claim if succeeds and result.status is :cleared {
-    result.position == Position { id, revision: db.history.count_in(:under(id)), spray_ids: [] }
+    result.position.id == id
+      and history.is_current(db, id, result.position.revision)
+      and result.position.spray_ids.is_empty()
   }
 
   (pallet, book) = (access.pallet(db, user, id), Ledger(db, user))
   PalletPage {
-    position: position(db, book, id, pallet),
-    risk: risk(db, book, id, pallet),
+    position: positions.of_pallet(db, book, id, pallet),
+    risk: positions.risk_of_pallet(db, book, id, pallet),
     label: pallet.label,
     market_id: pallet.market_id,
     market: book.destination(pallet).name,

@@ -11,8 +11,9 @@ import ./dispatch
 import ./exporter { hayward }
 import ./main { play }
 import ./packing { contents_of, recording }
-import ./pallets { Position, Risk }
+import ./pallets
 import ./people { invited }
+import ./positions { Position, Risk }
 import ./records { Label }
 import ./sprays { spraying }
 import ./waits { set_wait }

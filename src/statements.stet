@@ -8,7 +8,7 @@ import ./cargo
 import ./facts
 import ./history
 import ./ledger { Ledger }
-import ./pallets { Position }
+import ./positions { Position }
 import ./records { Consignment, Market, Pallet, Stamp, StatedPallet, Statement }
 import ./rules
 import ./state { State }
@@ -20,7 +20,7 @@ export mutation reissue(user: User, edit db: State, edit tx: Tx, seen: Seen<Posi
   claim if succeeds {
     was is some(saved)
       and facts.is_cargo_cleared(old db, seen.value.id, saved.market_id)
-      and cargo.is_current(old db, seen.value.id, seen.value.revision)
+      and history.is_current(old db, seen.value.id, seen.value.revision)
       and facts.is_issued(old db, db, seen.value.id)
   }
 
@@ -28,7 +28,7 @@ export mutation reissue(user: User, edit db: State, edit tx: Tx, seen: Seen<Posi
   consignment = cargo.departed(db, user, id)
   book = Ledger(db, user)
   pallets = cargo.cleared_for(db, book, id, consignment, consignment.market_id)
-  seen.check_unchanged(cargo.position(db, book, id, pallets))
+  seen.check_unchanged(positions.of_cargo(db, book, id, pallets))
   issue(edit db, edit tx, id, consignment, pallets)
 }
 

@@ -12,6 +12,7 @@ import ./spray_review
 import ./sprays
 import ./waits { Sheet }
 import ./wharf { Wharf, loading_of, set_up_wharf, unloading_of }
+import ./pallets
 
 const copper = "KP-1 isn't cleared for Japan, because of Copper on Riverbend · Top on 15 Feb 2027."
 

@@ -6,8 +6,9 @@ import ../share/dates
 import ./calendar
 import ./cargo { Move }
 import ./facts
+import ./history
 import ./ledger { Ledger }
-import ./pallets { Position, Risk }
+import ./positions { Position, Risk }
 import ./records { Consignment, Name, Pallet, Reason }
 import ./state { State }
 import ./statements
@@ -19,7 +20,9 @@ export mutation follow_up(
   seen: Seen<Risk>,
   reason: Reason,
 ) {
-  claim if succeeds { cargo.is_current(old db, seen.value.id, seen.value.revision) }
+  claim if succeeds {
+    history.is_current(old db, seen.value.id, seen.value.revision)
+  }
 
   // Each pallet that's at risk gets just the sprays and waits against it, all of which the officer
   // saw. No other changes.
@@ -40,7 +43,7 @@ export mutation follow_up(
   id = seen.value.id
   consignment = cargo.departed(db, user, id)
   (book, pallets) = (Ledger(db, user), cargo.pallets_in(db, id, consignment))
-  seen.check_unchanged(cargo.risk(db, book, id, pallets))
+  seen.check_unchanged(positions.risk_of_cargo(db, book, id, pallets))
   at_risk = pallets.filter(((_, pallet)) => book.status(pallet) is :at_risk)
   if at_risk.is_empty() { fail calls.invalid("None of its pallets is at risk.") }
 
@@ -64,7 +67,7 @@ export mutation divert(
 ) {
   claim if succeeds {
     facts.is_cargo_cleared(old db, seen.value.id, diversion.market_id)
-      and cargo.is_current(old db, seen.value.id, seen.value.revision)
+      and history.is_current(old db, seen.value.id, seen.value.revision)
       and db.consignments.row(seen.value.id)?.market_id == diversion.market_id
       and facts.is_issued(old db, db, seen.value.id)
   }
@@ -102,7 +105,7 @@ export mutation divert(
 
   book = Ledger(db, user)
   pallets = cargo.cleared_for(db, book, id, was, market_id)
-  seen.check_unchanged(cargo.position(db, book, id, pallets))
+  seen.check_unchanged(positions.of_cargo(db, book, id, pallets))
 
   // A follow-up was about the old market's waits, so it doesn't carry over.
   route: Text = "from {db.market_name(was.market_id)} to {market.name}"

@@ -10,7 +10,8 @@ import ./dispatch { status_of }
 import ./exporter { Exporter, set_up }
 import ./loading { Named }
 import ./packing { recording }
-import ./pallets { Position }
+import ./pallets
+import ./positions { Position }
 import ./records { Label, Statement }
 import ./sprays { spraying }
 import ./statements
