@@ -1,11 +1,12 @@
-// The pallets in a consignment, and what the steps that move several of them at once share.
+// The pallets in a consignment, and the checks that come before a step on all of them.
 import calls
-import server/backend { Tx, User }
+import server/backend { User }
 import ./access
 import ./facts
 import ./history
 import ./ledger { Ledger }
 import ./records { Consignment, Market, Pallet }
+import ./refusals
 import ./state { State }
 
 // Each pallet comes with its id.
@@ -54,7 +55,7 @@ fn are_cleared(book: Ledger, pallets: [(Text, Pallet)], market: Market) -> Bool 
     and pallets.all(((_, pallet)) => book.breaches(pallet.picks, market).is_empty())
 }
 
-// ## Refusals
+// ## Checks
 
 pub fn check_is_loading(consignment: Consignment) {
   if consignment.phase is :departed {
@@ -93,76 +94,13 @@ pub fn cleared_for(
     fail calls.invalid("{consignment.reference} has no pallets.")
   }
 
-  refuse_if_any(pallets.filter_map(((_, pallet)) => why_not_cleared(db, book, pallet, market)))
+  refusals.fail_if_any(
+    pallets.filter_map(((_, pallet)) => refusals.why_not_cleared_in_brief(db, book, pallet, market))
+  )
   pallets
 }
 
-// This is none if the pallet is in store and in no consignment.
-pub fn why_not_free(db: State, pallet: Pallet) -> Text? {
-  claim (result is none) == (pallet.stage is :in_store and pallet.consignment_id is none)
-
-  match pallet.stage {
-    :in_store => "{pallet.label} is loaded in {db.reference_of(try pallet.consignment_id)}."
-    :shipped => "{pallet.label} has already shipped."
-    :cancelled => "{pallet.label} has been cancelled."
-  }
-}
-
-// This is none if the pallet is cleared. A refusal can be about 500, so each gets one spray.
-pub fn why_not_cleared(db: State, book: Ledger, pallet: Pallet, market: Market) -> Text? {
-  claim (result is none) == facts.looks_cleared(book.db, book.user, pallet.picks, market)
-
-  breaches = book.breaches(pallet.picks, market)
-  first = try breaches.first()
-  others = Set.of(breaches.map(it => copy it.spray.id)).size - 1
-  rest: Text = if others > 0 {
-    " and {others.with_noun("other spray", "other sprays")}"
-  } else {
-    ""
-  }
-
-  "{pallet.label} isn't cleared for {market.name}, because of {db.spray_title(first.pick.block_id, first.spray)}{rest}."
-}
-
-pub fn refuse_if_any(reasons: [Text]) {
-  if not reasons.is_empty() { fail calls.invalid(reasons.join(" ")) }
-}
-
-// ## Saving
-
-// A pallet as it's to be saved, and the line for its history.
-pub data Move { id: Text, pallet: Pallet, note: Text }
-
-// Saves some pallets, and adds `note` to their consignment's history.
-pub fn save(edit db: State, edit tx: Tx, consignment_id: Text, note: Text, moves: [Move]) {
-  spec stamp = history.stamp(old tx)
-  claim identical(db, State { ..old db, pallets: db.pallets, history: db.history })
-  claim history.only_adds(old db, db, stamp) and history.has_grown(old db, db, consignment_id)
-  claim are_saved(old db, db, moves) and history.stamp(tx) == stamp
-
-  history.add(edit db, edit tx, consignment_id, note)
-  for i, move in moves {
-    invariant history.stamp(tx) == stamp
-    invariant history.only_adds(old db, db, stamp) and history.has_grown(old db, db, consignment_id)
-    invariant are_saved(old db, db, moves[..i])
-
-    history.add(edit db, edit tx, move.id, move.note)
-    db.pallets.put(move.id, move.pallet)
-  }
-}
-
-// Each of these pallets is saved, with a new line in its history, and no other has changed.
-spec fn are_saved(before: State, after: State, moves: [Move]) -> Bool {
-  every id: Text {
-    if any move in moves { move.id == id } {
-      history.has_grown(before, after, id) and any move in moves {
-        move.id == id and identical(after.pallets.row(id), some(move.pallet))
-      }
-    } else {
-      identical(after.pallets.row(id), before.pallets.row(id))
-    }
-  }
-}
+// ## For the claims
 
 // The consignment's history has grown, and so has that of each pallet in it.
 pub spec fn is_in_each_history(before: State, after: State, id: Text) -> Bool {
@@ -170,16 +108,6 @@ pub spec fn is_in_each_history(before: State, after: State, id: Text) -> Bool {
     if facts.cargo_row(before, id, pallet_id) is not none {
       history.has_grown(before, after, pallet_id)
     }
-  }
-}
-
-pub fn labels(moves: [Move]) -> Text { moves.map(it => Text(it.pallet.label)).join(", ") }
-
-// A change to one pallet also goes in the history of its consignment, if it's in one.
-pub fn note_change(edit db: State, edit tx: Tx, id: Str, was: Pallet, note: Text) {
-  history.add(edit db, edit tx, id, note)
-  if was.consignment_id is some(consignment_id) {
-    history.add(edit db, edit tx, consignment_id, "{was.label}: {note}")
   }
 }
 

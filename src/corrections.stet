@@ -5,12 +5,13 @@ import ../share/decisions { Decision }
 import ../share/status { Status }
 import ./access
 import ./calendar
-import ./cargo
 import ./facts
 import ./ledger { Ledger }
+import ./moves { Move }
 import ./packing { Contents }
 import ./positions { Position, Risk }
 import ./records { Pallet, Reason }
+import ./refusals
 import ./state { State }
 
 // `corrections_seen` is how many the pallet had when the form was opened.
@@ -63,9 +64,8 @@ export mutation correct(
     corrections: pallet.corrections + 1,
   }
 
-  text: Text = "Corrected to {corrected.label}, with {packing.describe(db, picks)}: “{reason}”"
-  cargo.note_change(edit db, edit tx, id, pallet, text)
-  db.pallets.put(id, corrected)
+  note: Text = "Corrected to {corrected.label}, with {packing.describe(db, picks)}: “{reason}”"
+  moves.save_one(edit db, edit tx, pallet, Move { id, pallet: corrected, note })
   packing.contents(corrected)
 }
 
@@ -99,7 +99,9 @@ export mutation decide(
   seen.check_unchanged(positions.of_pallet(db, book, id, saved))
   standing = book.status(saved)
   if not decisions.applies(decision, standing) { fail wrong_status(standing) }
-  if decision is :cancel and cargo.why_not_free(db, saved) is some(why) { fail calls.invalid(why) }
+  if decision is :cancel and refusals.why_not_free(db, saved) is some(why) {
+    fail calls.invalid(why)
+  }
 
   var pallet = copy saved
   match decision {
@@ -112,8 +114,8 @@ export mutation decide(
   }
 
   aside = saved.consignment_id.map(it => Text(", and taken out of {db.reference_of(it)}")) else ""
-  cargo.note_change(edit db, edit tx, id, saved, "{decision.done}{aside}: “{reason}”")
-  db.pallets.put(id, pallet)
+  note: Text = "{decision.done}{aside}: “{reason}”"
+  moves.save_one(edit db, edit tx, saved, Move { id, pallet, note })
 }
 
 export mutation follow_up(
@@ -140,8 +142,7 @@ export mutation follow_up(
   standing = book.status(pallet)
   if standing is not :at_risk { fail wrong_status(standing) }
 
-  cargo.note_change(edit db, edit tx, id, pallet, "Followed up: “{reason}”")
-  db.pallets.put(id, Pallet { ..pallet, follow_up: risk.waits })
+  moves.save_one(edit db, edit tx, pallet, moves.follow_up(id, pallet, risk.waits, reason))
 }
 
 fn wrong_status(standing: Status) -> calls.CallError {

@@ -2,10 +2,11 @@
 import calls { Seen }
 import server/backend { Tx, User }
 import ./access
-import ./cargo { Move }
+import ./cargo
 import ./facts
 import ./history
 import ./ledger { Ledger }
+import ./moves { Move }
 import ./positions { Position }
 import ./records { Consignment, Pallet }
 import ./rules
@@ -58,14 +59,14 @@ export mutation depart(user: User, edit db: State, edit tx: Tx, seen: Seen<Posit
   seen.check_unchanged(positions.of_cargo(db, book, id, pallets))
 
   note: Text = "Shipped to {market.name} in {consignment.reference}, on the {consignment.vessel}."
-  moves = pallets.map(((pallet_id, pallet)) => Move {
+  planned = pallets.map(((pallet_id, pallet)) => Move {
     id: pallet_id,
     pallet: Pallet { ..pallet, stage: :shipped },
     note: copy note,
   })
 
-  load = moves.size.with_noun("pallet", "pallets")
-  cargo.save(edit db, edit tx, id, "Departed for {market.name} with {load}.", moves)
+  load = planned.size.with_noun("pallet", "pallets")
+  moves.save_all(edit db, edit tx, id, "Departed for {market.name} with {load}.", planned)
   departed = Consignment { ..consignment, phase: :departed }
   db.consignments.put(id, departed)
   statements.issue(edit db, edit tx, id, departed, pallets)

@@ -2,12 +2,13 @@
 import calls { Seen }
 import server/backend { Tx, User }
 import ./access
-import ./cargo
 import ./facts
 import ./history
 import ./ledger { Ledger }
+import ./moves { Move }
 import ./positions { Position }
 import ./records { Pallet }
+import ./refusals
 import ./rules
 import ./state { State }
 
@@ -34,11 +35,12 @@ export mutation ship(user: User, edit db: State, edit tx: Tx, seen: Seen<Positio
   id = seen.value.id
   pallet = free_pallet(db, user, id)
   book = Ledger(db, user)
-  if not rules.is_cleared(db, pallet) { fail calls.invalid(why_not_cleared(db, book, pallet)) }
+  check_is_cleared(db, book, pallet)
   seen.check_unchanged(positions.of_pallet(db, book, id, pallet))
 
-  history.add(edit db, edit tx, id, "Shipped to {book.destination(pallet).name}.")
-  db.pallets.put(id, Pallet { ..pallet, stage: :shipped })
+  note: Text = "Shipped to {book.destination(pallet).name}."
+  shipped = Pallet { ..pallet, stage: :shipped }
+  moves.save_one(edit db, edit tx, pallet, Move { id, pallet: shipped, note })
 }
 
 export mutation redirect(
@@ -69,31 +71,22 @@ export mutation redirect(
   book = Ledger(db, user)
   market = db.markets.get(market_id) else fail calls.invalid("Choose a market.")
   redirected = Pallet { ..pallet, market_id }
-  if not rules.is_cleared(db, redirected) {
-    fail calls.invalid(why_not_cleared(db, book, redirected))
-  }
-
+  check_is_cleared(db, book, redirected)
   seen.check_unchanged(positions.of_pallet(db, book, id, pallet))
   if redirected == pallet { return }
 
-  aside = if book.status(pallet) is :held { ", where it was on hold," } else { "" }
-  history.add(
-    edit db,
-    edit tx,
-    id,
-    "Redirected from {book.destination(pallet).name}{aside} to {market.name}.",
-  )
-  db.pallets.put(id, redirected)
+  note: Text = "Redirected {moves.redirection(book, pallet, market)}."
+  moves.save_one(edit db, edit tx, pallet, Move { id, pallet: redirected, note })
 }
 
 fn free_pallet(db: State, user: User, id: Str) -> Pallet {
   pallet = access.pallet(db, user, id)
-  if cargo.why_not_free(db, pallet) is some(reason) { fail calls.invalid(reason) }
+  if refusals.why_not_free(db, pallet) is some(reason) { fail calls.invalid(reason) }
   pallet
 }
 
-fn why_not_cleared(db: State, book: Ledger, pallet: Pallet) -> Text {
-  causes = book.holding(pallet).map(breach => db.spray_title(breach.pick.block_id, breach.spray))
-  reason = Set.of(causes).into_list().join(" and ")
-  "{pallet.label} isn't cleared for {book.destination(pallet).name}, because of {reason}."
+fn check_is_cleared(db: State, book: Ledger, pallet: Pallet) {
+  if not rules.is_cleared(db, pallet) {
+    fail calls.invalid(refusals.why_not_cleared_in_full(db, book, pallet))
+  }
 }

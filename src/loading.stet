@@ -2,10 +2,12 @@
 import calls
 import server/backend { Tx, User }
 import ./access
-import ./cargo { Move }
+import ./cargo
 import ./facts
 import ./ledger { Ledger }
+import ./moves { Move }
 import ./records { Consignment, Label, Market, Pallet, most_pallets }
+import ./refusals
 import ./state { State }
 
 // A pallet that's ticked in a list goes by its id, since its label may have been corrected since.
@@ -55,8 +57,8 @@ export mutation load(
     fail calls.invalid("{consignment.reference} is now for {market}, so nothing was loaded.")
   }
 
-  moves = plan_loading(db, Ledger(db, user), id, consignment, named)
-  cargo.save(edit db, edit tx, id, "Loaded {cargo.labels(moves)}.", moves)
+  planned = plan_loading(db, Ledger(db, user), id, consignment, named)
+  moves.save_all(edit db, edit tx, id, "Loaded {moves.labels(planned)}.", planned)
   if db.pallets.count_by(it => it.consignment, id) > most_pallets { fail too_many() }
 }
 
@@ -88,7 +90,7 @@ fn plan_loading(
 
   (pallets, unknown) = look_up(db, named)
   market = db.market(consignment.market_id)
-  cargo.refuse_if_any(
+  refusals.fail_if_any(
     unknown + pallets.filter_map(((_, pallet)) => why_not(db, book, pallet, market))
   )
 
@@ -129,17 +131,17 @@ export mutation unload(user: User, edit db: State, edit tx: Tx, id: Text, named:
   elsewhere = pallets
     .filter(((_, pallet)) => pallet.consignment_id != id)
     .map(((_, pallet)) => Text("{pallet.label} isn't in {consignment.reference}."))
-  cargo.refuse_if_any(unknown + elsewhere)
+  refusals.fail_if_any(unknown + elsewhere)
 
   ids = Set.of(pallets.map(it => copy it.0))
   leaving = cargo.pallets_in(db, id, consignment).filter(it => ids.has(it.0))
-  moves = leaving.map(((pallet_id, pallet)) => Move {
+  planned = leaving.map(((pallet_id, pallet)) => Move {
     id: pallet_id,
     pallet: Pallet { ..pallet, consignment_id: none },
     note: "Unloaded from {consignment.reference}.",
   })
 
-  cargo.save(edit db, edit tx, id, "Unloaded {cargo.labels(moves)}.", moves)
+  moves.save_all(edit db, edit tx, id, "Unloaded {moves.labels(planned)}.", planned)
 }
 
 // Returns each pallet once, with its id, and a refusal for each name that isn't a pallet's.
@@ -194,12 +196,11 @@ fn too_many() -> calls.CallError {
 }
 
 fn why_not(db: State, book: Ledger, pallet: Pallet, market: Market) -> Text? {
-  if cargo.why_not_free(db, pallet) is some(reason) { return reason }
-  cargo.why_not_cleared(db, book, pallet, market)
+  if refusals.why_not_free(db, pallet) is some(reason) { return reason }
+  refusals.why_not_cleared_in_brief(db, book, pallet, market)
 }
 
 fn loading_note(book: Ledger, was: Pallet, consignment: Consignment, market: Market) -> Text {
   if was.market_id == consignment.market_id { return "Loaded into {consignment.reference}." }
-  aside = if book.status(was) is :held { ", where it was on hold," } else { "" }
-  "Loaded into {consignment.reference}, and redirected from {book.destination(was).name}{aside} to {market.name}."
+  "Loaded into {consignment.reference}, and redirected {moves.redirection(book, was, market)}."
 }

@@ -10,6 +10,7 @@ import ./history
 import ./ledger { Ledger }
 import ./positions { Position }
 import ./records { Consignment, Market, Pallet, Stamp, StatedPallet, Statement }
+import ./refusals
 import ./rules
 import ./state { State }
 
@@ -192,5 +193,5 @@ fn fault_in(db: State, book: Ledger, id: Text, stated: StatedPallet, market: Mar
   pallet = db.pallets.get(stated.id) else panic("a pallet is never removed")
   if pallet.consignment_id != id { return "{stated.label} is no longer in the consignment." }
   if pallet.corrections != stated.corrections { return "{stated.label} has been corrected." }
-  cargo.why_not_cleared(db, book, pallet, market)
+  refusals.why_not_cleared_in_brief(db, book, pallet, market)
 }

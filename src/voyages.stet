@@ -4,10 +4,11 @@ import time { Date }
 import server/backend { Tx, User }
 import ../share/dates
 import ./calendar
-import ./cargo { Move }
+import ./cargo
 import ./facts
 import ./history
 import ./ledger { Ledger }
+import ./moves { Move }
 import ./positions { Position, Risk }
 import ./records { Consignment, Name, Pallet, Reason }
 import ./state { State }
@@ -47,13 +48,10 @@ export mutation follow_up(
   at_risk = pallets.filter(((_, pallet)) => book.status(pallet) is :at_risk)
   if at_risk.is_empty() { fail calls.invalid("None of its pallets is at risk.") }
 
-  moves = at_risk.map(((pallet_id, pallet)) => Move {
-    id: pallet_id,
-    pallet: Pallet { ..pallet, follow_up: book.waits_against(pallet) },
-    note: "Followed up: “{reason}”",
-  })
-
-  cargo.save(edit db, edit tx, id, "Followed up {cargo.labels(moves)}: “{reason}”", moves)
+  planned = at_risk.map(
+    ((pallet_id, pallet)) => moves.follow_up(pallet_id, pallet, book.waits_against(pallet), reason)
+  )
+  moves.save_all(edit db, edit tx, id, "Followed up {moves.labels(planned)}: “{reason}”", planned)
 }
 
 pub data Diversion { market_id: Text, buyer: Name, arrives_on: Date, reason: Reason }
@@ -109,14 +107,14 @@ export mutation divert(
 
   // A follow-up was about the old market's waits, so it doesn't carry over.
   route: Text = "from {db.market_name(was.market_id)} to {market.name}"
-  moves = pallets.map(((pallet_id, pallet)) => Move {
+  planned = pallets.map(((pallet_id, pallet)) => Move {
     id: pallet_id,
     pallet: Pallet { ..pallet, market_id, follow_up: [] },
     note: "Diverted with {was.reference} {route}: “{reason}”",
   })
 
   note: Text = "Diverted {route}, for {buyer}, arriving on {dates.long(arrives_on)}: “{reason}”"
-  cargo.save(edit db, edit tx, id, note, moves)
+  moves.save_all(edit db, edit tx, id, note, planned)
   diverted = Consignment { ..was, market_id, buyer, arrives_on }
   db.consignments.put(id, diverted)
   statements.issue(edit db, edit tx, id, diverted, pallets)
