@@ -3,23 +3,25 @@ import server/access_test { Customer }
 import server/scenarios { anonymous }
 import server/two_worlds
 import ../share/roles { Role }
-import ./account { signed_in }
 import ./blocks { Details }
-import ./clearance { date }
-import ./exporter { hayward, set_up }
-import ./main { play }
-import ./packing { recording }
-import ./people { invited }
-import ./records { Label, Name, Pick }
-import ./sample
-import ./sprays { NewSpray, spraying }
-import ./waits { Sheet, Wait }
-import ./spray_review
-import ./wharf { follow_up_load, loading_of, put_at_risk, sail_round, set_up_wharf, unloading_of }
-import ./pallets
+import ./consignments
 import ./dispatch
 import ./holds
-import ./consignments
+import ./main { play }
+import ./packing
+import ./pallets
+import ./people
+import ./records { Label, Name, Pick }
+import ./sample
+import ./spray_review
+import ./sprays { NewSpray }
+import ./waits { Sheet, Wait }
+import ./testing/accounts { invited, signed_in }
+import ./testing/export_calls { loading_of, recording, spraying, unloading_of }
+import ./testing/exporter { set_up }
+import ./testing/search_requests { follow_up_load, put_at_risk, sail_round }
+import ./testing/values { date, hayward }
+import ./testing/wharf { set_up_wharf }
 
 // This finds each export by itself, and fails if a grower can see or change what's another's.
 test "each route keeps users apart" with scenarios {

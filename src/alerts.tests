@@ -1,17 +1,20 @@
 import calls { Edit }
 import tasks
 import server/scenarios { Checkpoint, checkpoint, last_as_reply, wait }
-import ./clearance { date }
-import ./corrections { correction_of }
-import ./dispatch { pack_north, report_copper, seen_now, status_of }
-import ./exporter { Exporter, set_up }
+import ./dispatch
 import ./main { play }
-import ./packing { contents_of, recording }
-import ./people { invited }
+import ./people
 import ./records { Days }
-import ./sprays { NewSpray, spraying }
-import ./waits { Sheet, Wait, saving_of, set_wait }
-import ./wharf { loading_of, set_up_wharf }
+import ./sprays { NewSpray }
+import ./waits { Sheet, Wait }
+import ./testing/accounts { invited }
+import ./testing/export_calls {
+  correction_of, loading_of, recording, saving_of, set_wait, spraying,
+}
+import ./testing/exporter { Exporter, pack_north, report_copper, seen_now, set_up, status_of }
+import ./testing/inbox { mail_to_officers }
+import ./testing/values { contents_of, date }
+import ./testing/wharf { set_up_wharf }
 
 test "a serving officer is mailed about a spray only if it holds a pallet" with scenarios {
   play(() => {
@@ -72,16 +75,6 @@ test "the mail names a pallet's consignment" with scenarios {
 }
 
 // ## Changed waits
-
-// The lines of the one mail that each officer gets, or none if nobody gets any.
-pub fn mail_to_officers(since: Checkpoint, officers: [Str]) -> List<Text> {
-  wait(10s)
-  if since.outgoing_calls("MAIL").is_empty() { return [] }
-  expect since.outgoing_calls("MAIL").size == officers.size
-  bodies = officers.map(name => last_as_reply(since.outgoing_calls("MAIL {name}@example.com")).body)
-  expect bodies.all(it => it == bodies[0])
-  bodies[0].lines().filter(line => not line.is_blank()).map(line => Text(line))
-}
 
 fn mail_about(firm: Exporter, market_id: Str, days: Days?) -> List<Text> {
   since = checkpoint()

@@ -2,15 +2,15 @@ import calls { Edit }
 import test_tabs { BrowserTab, css }
 import server/scenarios { TestClient, becomes_true, wait }
 import ./blocks
-import ./corrections { risk_now }
-import ./dispatch { report_copper, seen_now }
-import ./exporter { Exporter, hayward, set_up }
-import ./main { play }
-import ./packing { contents_of, recording }
-import ./records { Label }
-import ./sprays { spraying }
-import ./wharf { Wharf, loading_of, set_up_wharf, southern_star }
 import ./booking
+import ./corrections
+import ./dispatch
+import ./main { play }
+import ./records { Label }
+import ./testing/export_calls { loading_of, recording, spraying }
+import ./testing/exporter { Exporter, report_copper, risk_now, seen_now, set_up }
+import ./testing/values { contents_of, hayward, southern_star }
+import ./testing/wharf { set_up_wharf }
 
 // Hemi also grows West. KP-1 has North, KP-2 has East, and KP-3 has North twice and South. All are
 // headed for Japan, as is the empty C-1.

@@ -1,14 +1,16 @@
 import tasks
 import test_tabs { css }
 import server/scenarios { TestClient, anonymous, becomes_true, checkpoint, wait }
-import ./account { mailed_code, signed_in }
-import ./dispatch { status_of }
-import ./exporter { hayward, set_up }
+import ./account
 import ./main { play }
-import ./packing { recording }
-import ./people { id_of, invited }
+import ./people
 import ./picking
 import ./reset
+import ./testing/accounts { id_of, invited, signed_in }
+import ./testing/export_calls { recording }
+import ./testing/exporter { set_up, status_of }
+import ./testing/inbox { mailed_code }
+import ./testing/values { hayward }
 
 test "the officer adds a block, and hands it to another grower" with scenarios, test_tabs {
   play(() => {

@@ -1,10 +1,11 @@
 import tasks
 import test_tabs { css }
 import server/scenarios
-import ./exporter { set_up }
-import ./main { play }
-import ./wharf { set_up_wharf, southern_star }
 import ./consignments
+import ./main { play }
+import ./testing/exporter { set_up }
+import ./testing/values { southern_star }
+import ./testing/wharf { set_up_wharf }
 
 test "a packer opens a consignment and edits it, and its history says so"
     with scenarios, test_tabs {

@@ -1,4 +1,4 @@
-import ./clearance { date }
+import ./testing/values { date }
 
 test "a picking may be today, or under a year old" {
   today = date("2027-03-01")

@@ -1,8 +1,7 @@
 import ./records { Remark, Stamp }
+import ./testing/values { date }
 
-pub fn date(text: Str) -> Date { Date.parse(text) else panic("that isn't a date") }
-
-pub fn sprayed(product_id: Text, day: Str) -> Spray {
+fn sprayed(product_id: Text, day: Str) -> Spray {
   logged = Stamp { user_id: "grower", at: Moment.epoch() }
   Spray { id: "{product_id} {day}", product_id, sprayed_on: date(day), note: "", logged }
 }

@@ -1,7 +1,8 @@
 import test_tabs { css }
 import server/scenarios { wait }
 import ./main { play }
-import ./wharf { loading_of, set_up_wharf }
+import ./testing/export_calls { loading_of }
+import ./testing/wharf { set_up_wharf }
 
 test "the list is searched by reference, buyer, market or vessel" with scenarios, test_tabs {
   play(() => {

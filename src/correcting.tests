@@ -3,14 +3,16 @@
 import random
 import test_tabs { BrowserTab, css, role }
 import server/scenarios { wait }
-import ./clearance { date }
-import ./corrections { correction_of, open_correction }
-import ./dispatch { seen_now }
-import ./exporter { Exporter, set_up }
+import ./corrections
+import ./dispatch
 import ./main { play }
-import ./packing { Contents, contents_of }
-import ./records { Label }
+import ./packing { Contents }
 import ./pallets
+import ./records { Label }
+import ./testing/export_calls { correction_of }
+import ./testing/exporter { Exporter, seen_now, set_up }
+import ./testing/forms { open_correction }
+import ./testing/values { contents_of, date }
 
 const titles: List<Text> = ["Riverbend · North", "Riverbend · South", "Hilltop · East"]
 

@@ -1,30 +1,20 @@
-import calls { ExportCall }
 import tasks
-import test_tabs { BrowserTab, css, role }
-import server/scenarios { TestClient, checkpoint, wait }
+import test_tabs { css }
+import server/scenarios { checkpoint, wait }
 import ../share/status { Status }
-import ./dispatch { pack_north, report_copper, seen_now, status_of }
-import ./exporter { Exporter, set_up }
+import ./dispatch
 import ./holds
 import ./main { play }
-import ./packing { contents_of, recording }
-import ./people { invited }
-import ./records { Days, Label }
-import ./spray_review { give_reason }
-import ./sprays { spraying }
-import ./waits { set_wait }
-import ./wharf { set_up_wharf }
 import ./pallets
-
-pub fn risk_now(firm: Exporter, id: Str) -> Seen<Risk> {
-  Seen.of(firm.pat.send(Server.pallets.one(id)).risk)
+import ./records { Days, Label }
+import ./testing/accounts { invited }
+import ./testing/export_calls { correction_of, recording, set_wait, spraying }
+import ./testing/exporter {
+  Exporter, pack_north, report_copper, risk_now, seen_now, set_up, status_of,
 }
-
-// This is sent from a form that's opened now.
-pub fn correction_of(reader: TestClient, id: Str, wanted: Contents) -> ExportCall<Contents> {
-  seen = reader.send(Server.pallets.one(id))
-  Server.corrections.correct(id, seen.corrections, Edit.of(seen.contents, wanted), "Typo.")
-}
+import ./testing/forms { enter_fruit, give_reason, open_correction }
+import ./testing/values { contents_of }
+import ./testing/wharf { set_up_wharf }
 
 test "the officer corrects a picking date, and the history keeps both" with scenarios, test_tabs {
   play(() => {
@@ -52,9 +42,7 @@ test "a correction that only repeats a picking changes nothing" with scenarios, 
     tab = wharf.firm.officer.open_tab("/pallets/{wharf.kp1}")
     open_correction(tab)
     tab.click("Add another block or date")
-    tab.type("Block 2", "North")
-    tab.click(role(:option, name: "Riverbend · North"))
-    tab.type("Block 2 picked on", "2027-02-25")
+    enter_fruit(tab, 2, "Riverbend · North", "2027-02-25")
     tab.click("Save correction")
     expect tab.is_visible("Nothing has been changed.")
     expect wharf.pallet_history(wharf.kp1) == before and wharf.faults(wharf.c1) == [[]]
@@ -290,12 +278,6 @@ test "if a follow-up and a ban race, the pallet ends up on the hold list" with s
 }
 
 // ## Two officers at once
-
-pub fn open_correction(tab: BrowserTab) {
-  tab.click("More")
-  tab.click("Correct its label or fruit")
-  tab.type("For the record", "Why.")
-}
 
 fn fruit_on(firm: Exporter, id: Str) -> List<Text> {
   firm.pat.send(Server.pallets.one(id)).fruit.map(it => Text("{it.block} {it.picked_on}"))

@@ -2,13 +2,13 @@ import tasks
 import test_tabs { css }
 import server/scenarios { wait }
 import ../share/status { Status }
-import ./clearance { date }
 import ./consignments
 import ./corrections
-import ./dispatch { report_copper, seen_now, status_of }
 import ./main { play }
-import ./sprays { spraying }
-import ./wharf { loading_of, set_up_wharf, unloading_of }
+import ./testing/export_calls { loading_of, spraying, unloading_of }
+import ./testing/exporter { report_copper, seen_now }
+import ./testing/values { date }
+import ./testing/wharf { set_up_wharf }
 
 test "a consignment departs only when it has pallets, all cleared and as the page showed them"
     with scenarios {

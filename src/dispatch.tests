@@ -3,28 +3,11 @@ import test_tabs { css, role }
 import server/scenarios { anonymous, becomes_true, wait }
 import ../share/status { Status }
 import ./corrections
-import ./exporter { Exporter, set_up }
 import ./main { play }
-import ./packing { recording }
-import ./sprays { spraying }
-import ./wharf { loading_of, set_up_wharf }
 import ./pallets
-
-// Records a pallet for Japan, and returns its id.
-pub fn pack_north(firm: Exporter) -> Text {
-  firm.pat.send(recording("KP-1", firm.japan, [(firm.north, "2027-02-25")]))
-}
-
-// This closes Japan to that pallet, but not China.
-pub fn report_copper(firm: Exporter) {
-  _ = firm.gina.send(spraying(firm.north, firm.copper, "2027-02-15"))
-}
-
-pub fn seen_now(firm: Exporter, id: Str) -> Seen<Position> {
-  Seen.of(firm.pat.send(Server.pallets.one(id)).position)
-}
-
-pub fn status_of(firm: Exporter, id: Str) -> Status { firm.pat.send(Server.pallets.one(id)).status }
+import ./testing/export_calls { loading_of, recording, spraying }
+import ./testing/exporter { pack_north, report_copper, seen_now, set_up, status_of }
+import ./testing/wharf { set_up_wharf }
 
 const refusal =
   "KP-1 isn't cleared for Japan, because of Copper on Riverbend · North on 15 Feb 2027."

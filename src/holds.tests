@@ -1,12 +1,10 @@
 import test_tabs { css }
 import server/scenarios { becomes_true, kill, start, wait }
-import ./exporter { set_up }
 import ./main { play }
-import ./packing { recording }
 import ./records { Label }
-import ./sprays { spraying }
-import ./waits { set_wait }
-import ./wharf { loading_of, set_up_wharf }
+import ./testing/export_calls { loading_of, recording, set_wait, spraying }
+import ./testing/exporter { set_up }
+import ./testing/wharf { set_up_wharf }
 
 test "a spray that's reported late holds fruit that's already packed" with scenarios, test_tabs {
   play(() => {

@@ -2,12 +2,13 @@ import tasks
 import test_tabs { css, role }
 import server/scenarios { wait }
 import ./corrections
-import ./dispatch { report_copper, seen_now, status_of }
+import ./dispatch
 import ./holds
 import ./main { play }
-import ./packing { contents_of, recording }
-import ./sprays { spraying }
-import ./wharf { loading_of, set_up_wharf, unloading_of }
+import ./testing/export_calls { loading_of, recording, spraying, unloading_of }
+import ./testing/exporter { report_copper, seen_now, status_of }
+import ./testing/values { contents_of }
+import ./testing/wharf { set_up_wharf }
 
 test "a loaded pallet heads for the consignment's market, and doesn't move by itself"
     with scenarios {

@@ -1,8 +1,8 @@
 // Scenes run the real main on a simulated network, disk and clock.
 import server/scenarios
-import ./account { signed_in }   // so that stet eval has it
-import ./exporter { set_up }     // so that stet eval has it
-import ./wharf { set_up_wharf }  // so that stet eval has it
+import ./testing/accounts { signed_in }  // so that stet eval has it
+import ./testing/exporter { set_up }     // so that stet eval has it
+import ./testing/wharf { set_up_wharf }  // so that stet eval has it
 
 // Starts the server and runs a scene.
 pub fn play(scene: fn()) {

@@ -1,11 +1,12 @@
 import calls { Edit }
 import server/scenarios
 import ./blocks
-import ./exporter { Exporter, hayward, set_up }
 import ./main { play }
 import ./picking
 import ./records { Name }
 import ./waits { Axis, Sheet }
+import ./testing/exporter { Exporter, set_up }
+import ./testing/values { hayward }
 
 type Place = market | product | orchard | block
 

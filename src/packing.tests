@@ -1,26 +1,9 @@
-import calls { ExportCall }
 import tasks
 import server/scenarios { anonymous }
-import ./clearance { date }
-import ./dispatch { status_of }
-import ./exporter { set_up }
 import ./main { play }
-import ./sprays { spraying }
-
-// Each of `fruit` is a block's id and the day that it was picked.
-pub fn contents_of(label: Label, fruit: [(Str, Str)]) -> Contents {
-  picks = List.filled_by(fruit.size, row => PickEntry {
-    row,
-    block_id: Text(fruit[row].0),
-    picked_on: date(fruit[row].1),
-  })
-
-  Contents { label, picks }
-}
-
-pub fn recording(label: Label, market_id: Str, fruit: [(Str, Str)]) -> ExportCall<Text> {
-  Server.packing.record(contents_of(label, fruit), market_id)
-}
+import ./testing/export_calls { recording, spraying }
+import ./testing/exporter { set_up, status_of }
+import ./testing/values { date }
 
 test "one picking that's too soon closes a market to the whole pallet" with scenarios {
   play(() => {

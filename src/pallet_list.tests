@@ -1,9 +1,8 @@
 import test_tabs { css }
 import server/scenarios
-import ./exporter { set_up }
 import ./main { play }
-import ./packing { recording }
-import ./sprays { spraying }
+import ./testing/export_calls { recording, spraying }
+import ./testing/exporter { set_up }
 
 test "the list shows each pallet's open markets, and can be narrowed and sorted"
     with scenarios, test_tabs {

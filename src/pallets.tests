@@ -1,19 +1,14 @@
 import calls { Edit }
-import test_tabs { BrowserTab, css, role }
+import test_tabs { css }
 import server/scenarios { wait }
 import ./corrections
-import ./dispatch { pack_north, seen_now }
-import ./exporter { set_up }
+import ./dispatch
 import ./main { play }
-import ./packing { contents_of, recording }
-import ./sprays { spraying }
 import ./waits
-
-fn enter_fruit(tab: BrowserTab, row: Int, block: Str, day: Str) {
-  tab.type("Block {row}", block.first_bytes(4))
-  tab.click(role(:option, name: block))
-  tab.type("Block {row} picked on", day)
-}
+import ./testing/export_calls { recording, spraying }
+import ./testing/exporter { pack_north, seen_now, set_up }
+import ./testing/forms { enter_fruit }
+import ./testing/values { contents_of }
 
 test "a packer sees which markets are open while recording a pallet, and after"
     with scenarios, test_tabs {

@@ -1,22 +1,10 @@
-import test_tabs { open_tab }
-import server/scenarios { TestClient, anonymous, checkpoint }
-import ./account { mailed_code, signed_in }
+import test_tabs
+import server/scenarios { anonymous, checkpoint }
 import ./main { play }
 import ./people
 import ./reset
-
-// Returns someone whom the officer has invited, and their account's id.
-pub fn invited(name: Str, role: Role) -> (TestClient, Text) {
-  (officer, since) = (signed_in("officer"), checkpoint())
-  officer.send(Server.people.invite(name, "{name}@example.com", role))
-  anonymous().send(Server.reset.set_password(mailed_code(name, since), "a-password"))
-  (signed_in(name), id_of(officer, name))
-}
-
-pub fn id_of(staff: TestClient, name: Str) -> Text {
-  everyone = staff.send(Server.people.list())
-  copy (everyone.first_where(it => it.email == "{name}@example.com") else panic("not listed")).id
-}
+import ./testing/accounts { id_of, invited, signed_in }
+import ./testing/inbox { mailed_code }
 
 test "an officer invites another, demotes them, and disables them" with scenarios, test_tabs {
   play(() => {

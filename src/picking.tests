@@ -1,9 +1,8 @@
 import test_tabs { css }
 import server/scenarios { becomes_true, wait }
-import ./exporter { set_up }
 import ./main { play }
-import ./sprays { spraying }
-import ./waits { set_wait }
+import ./testing/export_calls { set_wait, spraying }
+import ./testing/exporter { set_up }
 
 test "each block shows its next picking day for each market" with scenarios, test_tabs {
   play(() => {

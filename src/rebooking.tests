@@ -3,7 +3,7 @@
 import test_tabs { BrowserTab, css }
 import server/scenarios { wait }
 import ./main { play }
-import ./wharf { Wharf, set_up_wharf }
+import ./testing/wharf { Wharf, set_up_wharf }
 
 type Way = clicked | typed_in_full | by_label
 type Rebooking = vessel | market | market_and_vessel | market_and_back

@@ -4,21 +4,20 @@ import calls { Edit, Seen }
 import server/access_test { Customer }
 import server/request_search
 import server/scenarios { TestClient }
-import ./account { signed_in }
 import ./blocks
+import ./consignments
 import ./corrections
 import ./dispatch
-import ./exporter { hayward }
 import ./main { play }
-import ./packing { contents_of, recording }
 import ./pallets
-import ./people { invited }
+import ./people
 import ./positions { Position, Risk }
 import ./records { Label }
-import ./sprays { spraying }
-import ./waits { set_wait }
-import ./wharf { follow_up_load, put_at_risk, sail_round }
-import ./consignments
+import ./waits
+import ./testing/accounts { invited, signed_in }
+import ./testing/export_calls { recording, set_wait, spraying }
+import ./testing/search_requests { follow_up_load, put_at_risk, sail_round }
+import ./testing/values { contents_of, hayward }
 
 // All 128 seeds would take half an hour on one core, so this tries eight.
 test "no request breaks a rule" with scenarios {

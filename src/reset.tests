@@ -1,8 +1,10 @@
 import test_tabs { open_tab }
 import server/scenarios { anonymous, checkpoint }
-import ./account { mailed_code, sign_in_by_form }
+import ./account
 import ./main { play }
-import ./people { invited }
+import ./testing/accounts { invited }
+import ./testing/forms { sign_in_by_form }
+import ./testing/inbox { mailed_code }
 
 test "a mailed link replaces a forgotten password, and works once" with scenarios, test_tabs {
   play(() => {

@@ -1,11 +1,11 @@
 import test_tabs { css }
 import server/scenarios
-import ./account { signed_in }
 import ./blocks
-import ./exporter { hayward }
 import ./main { play }
-import ./people { invited }
+import ./people
 import ./waits
+import ./testing/accounts { invited, signed_in }
+import ./testing/values { hayward }
 
 test "an officer loads the sample, once" with scenarios, test_tabs {
   play(() => {

@@ -1,22 +1,19 @@
 // Plays random seasons against the real server, and compares it at each step with a plain model.
 // Anyone may try any step, and the model says whether they're refused.
-import calls { ExportCall, Edit, Seen }
+import calls { Edit, ExportCall, Seen }
 import random
 import time { Date }
 import extra/data_table { Query }
 import server/scenarios { TestClient, checkpoint, wait }
 import ../share/decisions { Decision }
 import ../share/status { Status }
-import ./alerts { mail_to_officers }
 import ./block_pallets
 import ./blocks { Details }
 import ./booking { Booking }
-import ./clearance { date }
 import ./consignments { ConsignmentPage }
-import ./corrections { risk_now }
+import ./corrections
 import ./departure
-import ./dispatch { seen_now }
-import ./exporter { Exporter, set_up }
+import ./dispatch
 import ./holds { PalletIds }
 import ./ledger { Finding }
 import ./loading { Named }
@@ -28,11 +25,14 @@ import ./picking
 import ./records { Days, Label, Name }
 import ./season_model { Fruit, Load, Model, Packed, Person, Sprayed, forever }
 import ./spray_review
-import ./sprays { Mark, spraying }
+import ./sprays { Mark }
 import ./statements
 import ./voyages { Diversion }
-import ./waits { Wait, saving_of }
-import ./wharf { southern_star }
+import ./waits { Wait }
+import ./testing/export_calls { saving_of, spraying }
+import ./testing/exporter { Exporter, risk_now, seen_now, set_up }
+import ./testing/inbox { mail_to_officers }
+import ./testing/values { date, southern_star }
 
 const market_names: List<Text> = ["Japan", "China"]
 

@@ -1,15 +1,9 @@
-import test_tabs { BrowserTab, css }
+import test_tabs { css }
 import server/scenarios { kill, start, wait }
-import ./dispatch { pack_north, report_copper, status_of }
-import ./exporter { Exporter, set_up }
 import ./main { play }
-import ./people { invited }
-
-pub fn give_reason(tab: BrowserTab, button: Str, reason: Str) {
-  tab.click(button)
-  tab.type("For the record", reason)
-  tab.click(css("dialog .primary"))
-}
+import ./testing/accounts { invited }
+import ./testing/exporter { Exporter, pack_north, report_copper, set_up, status_of }
+import ./testing/forms { give_reason }
 
 test "a mistaken spray holds its pallets until the officer strikes it out"
     with scenarios, test_tabs {

@@ -1,15 +1,11 @@
-import calls { ExportCall }
 import test_tabs { BrowserTab, css }
 import server/scenarios { anonymous, kill, start, wait }
-import ./account { signed_in }
-import ./clearance { date }
-import ./dispatch { pack_north, status_of }
-import ./exporter { set_up }
+import ./account
 import ./main { play }
-
-pub fn spraying(block_id: Text, product_id: Text, day: Str) -> ExportCall<Int> {
-  Server.sprays.log(NewSpray { block_ids: [block_id], product_id, sprayed_on: date(day) })
-}
+import ./testing/accounts { signed_in }
+import ./testing/export_calls { spraying }
+import ./testing/exporter { pack_north, set_up, status_of }
+import ./testing/values { date }
 
 test "a grower logs one spray on two blocks, and a lost reply doesn't double it"
     with scenarios, test_tabs {

@@ -1,8 +1,8 @@
 // These tests break each rule in `State.rules` on purpose. The mutations never do, so nothing else
 // would notice if a rule were weakened or removed.
-import ./clearance { date }
 import ./records { Days, Pick, Picks, Remark, SprayWait, Stage, Standing }
 import ./sprays { Mark }
+import ./testing/values { date }
 
 // Every change is made at 1 p.m. on 1 March in New Zealand.
 fn now() -> Moment { date("2027-03-01").start_of_day() }

@@ -2,17 +2,16 @@ import calls { Edit }
 import test_tabs { css }
 import server/scenarios { becomes_true, checkpoint, kill, last_as_reply, start, wait }
 import ./blocks
-import ./clearance { date }
-import ./corrections { risk_now }
-import ./dispatch { report_copper, seen_now }
-import ./exporter { hayward }
+import ./corrections
 import ./main { play }
-import ./packing { contents_of }
+import ./pallets
 import ./spray_review
 import ./sprays
 import ./waits { Sheet }
-import ./wharf { Wharf, loading_of, set_up_wharf, unloading_of }
-import ./pallets
+import ./testing/export_calls { loading_of, unloading_of }
+import ./testing/exporter { report_copper, risk_now, seen_now }
+import ./testing/values { contents_of, date, hayward }
+import ./testing/wharf { Wharf, set_up_wharf }
 
 const copper = "KP-1 isn't cleared for Japan, because of Copper on Riverbend · Top on 15 Feb 2027."
 

@@ -3,17 +3,17 @@
 import random
 import test_tabs { BrowserTab, css }
 import server/scenarios { wait }
-import ./corrections { correction_of }
-import ./dispatch { seen_now }
-import ./exporter { hayward }
-import ./main { play }
-import ./packing { contents_of, recording }
-import ./records { Label, Name }
-import ./sprays { spraying }
-import ./wharf { Wharf, loading_of, set_up_wharf, southern_star, unloading_of }
 import ./blocks
-import ./pallets
 import ./booking
+import ./corrections
+import ./dispatch
+import ./main { play }
+import ./pallets
+import ./records { Label, Name }
+import ./testing/export_calls { correction_of, loading_of, recording, spraying, unloading_of }
+import ./testing/exporter { seen_now }
+import ./testing/values { contents_of, hayward, southern_star }
+import ./testing/wharf { Wharf, set_up_wharf }
 
 table Step | verb: Str {
   load     | "Load"

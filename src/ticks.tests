@@ -3,14 +3,13 @@ import calls { Edit }
 import test_tabs { BrowserTab, css }
 import extra/data_table { Query }
 import server/scenarios { wait }
-import ./dispatch { report_copper }
 import ./main { play }
-import ./packing { recording }
-import ./records { Label }
-import ./sprays { spraying }
-import ./wharf { Wharf, loading_of, set_up_wharf, unloading_of }
 import ./pallet_list
+import ./records { Label }
 import ./waits { Sheet }
+import ./testing/export_calls { loading_of, recording, spraying, unloading_of }
+import ./testing/exporter { report_copper }
+import ./testing/wharf { Wharf, set_up_wharf }
 
 fn kp(number: Int) -> Label { Label.of("KP-{number}") else panic("that's a valid label") }
 

@@ -1,16 +1,14 @@
 import tasks
 import test_tabs { css }
 import server/scenarios { wait }
-import ./clearance { date }
-import ./corrections { risk_now }
-import ./dispatch { report_copper, seen_now }
+import ./corrections
 import ./main { play }
-import ./packing { recording }
-import ./people { invited }
-import ./spray_review { give_reason }
-import ./sprays { spraying }
-import ./waits { set_wait }
-import ./wharf { Wharf, loading_of, set_up_wharf }
+import ./testing/accounts { invited }
+import ./testing/export_calls { loading_of, recording, set_wait, spraying }
+import ./testing/exporter { report_copper, risk_now, seen_now }
+import ./testing/forms { give_reason }
+import ./testing/values { date }
+import ./testing/wharf { Wharf, set_up_wharf }
 
 // C-1 departs with both pallets, which then turn out to be four days short of Japan's wait.
 fn depart_too_soon() -> Wharf {

@@ -1,23 +1,9 @@
-import calls { ExportCall }
 import test_tabs { BrowserTab, css }
-import server/scenarios { TestClient }
+import server/scenarios
 import ../share/roles { Role }
-import ./account { signed_in }
 import ./main { play }
-import ./people { invited }
-
-pub fn set_wait(officer: TestClient, market_id: Str, product_id: Str, days: Days?) {
-  _ = officer.send(saving_of(officer, :market, market_id, [Wait { id: product_id, days }]))
-}
-
-// Changes some of one market's waits, or one product's, from the table as it is now.
-pub fn saving_of(reader: TestClient, axis: Axis, id: Str, changed: [Wait]) -> ExportCall<Sheet> {
-  all = reader.send(Server.waits.whole_table())
-  along = if axis is :market { copy all.markets } else { copy all.products }
-  seen = (along.first_where(it => it.id == id) else panic("not listed")).sheet
-  waits = seen.waits.map(wait => copy (changed.first_where(it => it.id == wait.id) else wait))
-  Server.waits.update(axis, id, Edit.of(seen, Sheet { ..seen, waits }))
-}
+import ./testing/accounts { invited, signed_in }
+import ./testing/export_calls { set_wait }
 
 fn add_by_form(tab: BrowserTab, axis: Axis, name: Str, waits: [(Str, Str)]) {
   tab.click("Add a {axis.name}")

@@ -1,10 +1,14 @@
 // The small exporter that most scenes start from. A scene's today is 1 March 2027.
+import calls { Seen }
 import server/scenarios { TestClient }
-import ./account { signed_in }
-import ./blocks { Details }
-import ./people { invited }
-import ./records { Name }
-import ./waits { set_wait }
+import ../../share/status { Status }
+import ../blocks
+import ../pallets
+import ../positions { Position, Risk }
+import ../waits
+import ./accounts { invited, signed_in }
+import ./export_calls { recording, set_wait, spraying }
+import ./values { hayward }
 
 // Gina grows Riverbend's North and South blocks, and Hemi grows Hilltop's East. Pat packs.
 pub data Exporter {
@@ -56,6 +60,22 @@ pub fn set_up() -> Exporter {
   }
 }
 
-pub fn hayward(orchard: Name, name: Name, grower_id: Text) -> Details {
-  Details { orchard, name, variety: "Hayward", grower_id }
+// Records a pallet for Japan, and returns its id.
+pub fn pack_north(firm: Exporter) -> Text {
+  firm.pat.send(recording("KP-1", firm.japan, [(firm.north, "2027-02-25")]))
 }
+
+// This closes Japan to that pallet, but not China.
+pub fn report_copper(firm: Exporter) {
+  _ = firm.gina.send(spraying(firm.north, firm.copper, "2027-02-15"))
+}
+
+pub fn seen_now(firm: Exporter, id: Str) -> Seen<Position> {
+  Seen.of(firm.pat.send(Server.pallets.one(id)).position)
+}
+
+pub fn risk_now(firm: Exporter, id: Str) -> Seen<Risk> {
+  Seen.of(firm.pat.send(Server.pallets.one(id)).risk)
+}
+
+pub fn status_of(firm: Exporter, id: Str) -> Status { firm.pat.send(Server.pallets.one(id)).status }
