@@ -11,16 +11,16 @@ import ./main { play }
 import ./packing
 import ./pallets
 import ./people
-import ./records { Label, Name, Pick }
+import ./records { Name, Pick }
 import ./sample
 import ./spray_review
 import ./sprays { NewSpray }
 import ./waits { Sheet, Wait }
 import ./testing/accounts { invited, signed_in }
-import ./testing/export_calls { loading_of, recording, spraying, unloading_of }
+import ./testing/export_calls { cargo_follow_up_of, loading_of, recording, spraying, unloading_of }
 import ./testing/exporter { set_up }
-import ./testing/search_requests { follow_up_load, put_at_risk, sail_round }
-import ./testing/values { date, hayward }
+import ./testing/search_requests { put_at_risk, sail_round }
+import ./testing/values { date, hayward, label_of }
 import ./testing/wharf { set_up_wharf }
 
 // This finds each export by itself, and fails if a grower can see or change what's another's.
@@ -169,7 +169,7 @@ fn set_up_users(name: Str) -> Customer {
   block = officer.send(Server.blocks.add(hayward(name, "North", grower_id)))
   product = officer.send(Server.waits.add(:product, "Product {name.size}"))
   market = copy packer.send(Server.packing.markets())[0].id
-  label = Label.of(name) else panic("a name is all letters")
+  label = label_of(name)
   pallet = packer.send(recording(label, market, [(block, "2027-02-25")]))
 
   // The test can't make up these requests, so it copies them.
@@ -196,7 +196,7 @@ fn set_up_users(name: Str) -> Customer {
   grower.send(Server.spray_review.report_mistake(block, spray_id, "Wrong block."))
   officer.send(Server.spray_review.uphold(block, spray_id, "It was this one."))
   sail_round(officer, officer, name, block)
-  follow_up_load(officer, put_at_risk(officer, name, block, product))
+  officer.send(cargo_follow_up_of(officer, put_at_risk(officer, name, block, product)))
 
   Customer {
     people: [grower],

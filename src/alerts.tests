@@ -9,9 +9,9 @@ import ./sprays { NewSpray }
 import ./waits { Sheet, Wait }
 import ./testing/accounts { invited }
 import ./testing/export_calls {
-  correction_of, loading_of, recording, saving_of, set_wait, spraying,
+  cargo_follow_up_of, correction_of, loading_of, recording, saving_of, seen_by, set_wait, spraying,
 }
-import ./testing/exporter { Exporter, pack_north, report_copper, seen_now, set_up, status_of }
+import ./testing/exporter { Exporter, pack_north, report_copper, set_up, status_of }
 import ./testing/inbox { mail_to_officers }
 import ./testing/values { contents_of, date }
 import ./testing/wharf { set_up_wharf }
@@ -19,7 +19,7 @@ import ./testing/wharf { set_up_wharf }
 test "a serving officer is mailed about a spray only if it holds a pallet" with scenarios {
   play(() => {
     firm = set_up()
-    firm.pat.send(Server.dispatch.ship(seen_now(firm, pack_north(firm))))
+    firm.pat.send(Server.dispatch.ship(seen_by(firm.pat, pack_north(firm))))
     _ = firm.pat.send(recording("KP-2", firm.japan, [(firm.north, "2027-02-26")]))
     _ = firm.pat.send(recording("KP-3", firm.china, [(firm.north, "2027-02-26")]))
     (_, leaver_id) = invited("leaver", :officer)
@@ -109,7 +109,7 @@ test "every officer is mailed the pallets that a changed wait adds to the hold l
     expect mail_about(firm, firm.japan, 17) == []
     expect mail_about(firm, firm.japan, 21)
       == wait_mail("Japan: Copper from 17 days to 21 days.", [kp2])
-    owen.send(wharf.follow_up_of(wharf.c1))
+    owen.send(cargo_follow_up_of(firm.pat, wharf.c1))
     expect mail_about(firm, firm.japan, none)
       == wait_mail("Japan: Copper from 21 days to not set.", [kp1, kp2])
     expect mail_about(firm, firm.japan, 14) == []

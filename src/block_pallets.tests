@@ -6,10 +6,9 @@ import ./booking
 import ./corrections
 import ./dispatch
 import ./main { play }
-import ./records { Label }
-import ./testing/export_calls { loading_of, recording, spraying }
-import ./testing/exporter { Exporter, report_copper, risk_now, seen_now, set_up }
-import ./testing/values { contents_of, hayward, southern_star }
+import ./testing/export_calls { loading_of, recording, risk_seen_by, seen_by, spraying }
+import ./testing/exporter { Exporter, report_copper, set_up }
+import ./testing/values { contents_of, hayward, label_of, southern_star }
 import ./testing/wharf { set_up_wharf }
 
 // Hemi also grows West. KP-1 has North, KP-2 has East, and KP-3 has North twice and South. All are
@@ -81,7 +80,7 @@ test "a spray on one block holds a pallet on each of its blocks' pages, until it
     tab.visit("/blocks/{firm.south}")
     expect outline(tab) == ["KP-3 On hold Japan"]
 
-    firm.pat.send(Server.dispatch.redirect(seen_now(firm, harvest.kp3), firm.china))
+    firm.pat.send(Server.dispatch.redirect(seen_by(firm.pat, harvest.kp3), firm.china))
     expect becomes_true(15s, () => outline(tab) == ["KP-3 Cleared China"])
   })
 }
@@ -90,12 +89,14 @@ test "a grower sees their pallet shipped, at risk and followed up" with scenario
   play(() => {
     harvest = set_up_harvest()
     firm = copy harvest.firm
-    firm.pat.send(Server.dispatch.ship(seen_now(firm, harvest.kp1)))
+    firm.pat.send(Server.dispatch.ship(seen_by(firm.pat, harvest.kp1)))
     tab = firm.gina.open_tab("/blocks/{firm.north}")
     expect outline(tab)[1] == "KP-1 Shipped Japan"
     report_copper(firm)
     expect becomes_true(15s, () => outline(tab)[1] == "KP-1 Shipped, at risk Japan")
-    firm.officer.send(Server.corrections.follow_up(risk_now(firm, harvest.kp1), "Recalled."))
+    firm.officer.send(
+      Server.corrections.follow_up(risk_seen_by(firm.pat, harvest.kp1), "Recalled.")
+    )
     expect becomes_true(15s, () => outline(tab)[1] == "KP-1 Shipped, followed up Japan")
   })
 }
@@ -127,7 +128,7 @@ test "a long list comes a page at a time, and all of it is searched" with scenar
   play(() => {
     firm = copy set_up_harvest().firm
     for i in 1..=600 {
-      label = Label.of("N-{i}") else panic("that's a valid label")
+      label = label_of("N-{i}")
       _ = firm.pat.send(recording(label, firm.japan, [(firm.north, "2027-02-25")]))
     }
 
@@ -159,7 +160,7 @@ test "a grower isn't told that a pallet is cleared, if it has a neighbor's fruit
       == ["Riverbend · North, picked 25 Feb 2027 Also has another grower's fruit."]
     expect cells(tab, 3) == ["In store Counting only your sprays"]
 
-    firm.pat.send(Server.dispatch.ship(seen_now(firm, id)))
+    firm.pat.send(Server.dispatch.ship(seen_by(firm.pat, id)))
     _ = firm.hemi.send(spraying(firm.east, firm.copper, "2027-02-15"))
     tab.reload()
     expect cells(tab, 3) == ["Shipped Counting only your sprays"]
@@ -174,7 +175,9 @@ test "a block's list follows corrections, and goes with the block" with scenario
       contents_of("KP-1", [(firm.north, "2027-02-25")]),
       contents_of("KP-1", [(firm.south, "2027-02-25")]),
     )
-    firm.officer.send(Server.corrections.decide(seen_now(firm, harvest.kp3), :cancel, "Spilled."))
+    firm.officer.send(
+      Server.corrections.decide(seen_by(firm.pat, harvest.kp3), :cancel, "Spilled.")
+    )
     _ = firm.officer.send(Server.corrections.correct(harvest.kp1, 0, change, "Wrong block."))
     expect statuses(firm.gina, firm.north) == ["KP-3 cancelled"]
     expect statuses(firm.gina, firm.south) == ["KP-3 cancelled", "KP-1 cleared"]

@@ -9,10 +9,10 @@ import ./main { play }
 import ./packing { Contents }
 import ./pallets
 import ./records { Label }
-import ./testing/export_calls { correction_of }
-import ./testing/exporter { Exporter, seen_now, set_up }
+import ./testing/export_calls { correction_of, seen_by }
+import ./testing/exporter { Exporter, set_up }
 import ./testing/forms { open_correction }
-import ./testing/values { contents_of, date }
+import ./testing/values { contents_of, date, label_of }
 
 const titles: List<Text> = ["Riverbend · North", "Riverbend · South", "Hilltop · East"]
 
@@ -26,7 +26,7 @@ data Desk { firm: Exporter, rng: random.Rng, drawn: Int = 0 }
 
 fn Desk.new_label(edit self) -> Label {
   @drawn += 1
-  Label.of("KP-{@drawn}") else panic("that's a valid label")
+  label_of("KP-{@drawn}")
 }
 
 fn Desk.new_picking(edit self) -> (Int, Text) {
@@ -103,7 +103,7 @@ fn Desk.correct(self, id: Str, card: Card) {
 
 // Changes the pallet in some way that isn't a correction.
 fn Desk.move_on(edit self, id: Str) {
-  (seen, page) = (seen_now(@firm, id), @firm.pat.send(Server.pallets.one(id)))
+  (seen, page) = (seen_by(@firm.pat, id), @firm.pat.send(Server.pallets.one(id)))
   other = if page.market_id == @firm.japan { copy @firm.china } else { copy @firm.japan }
   @firm.officer.send(match (page.status, @rng.below(3)) {
     (:cleared, 0) => Server.dispatch.redirect(seen, other)

@@ -8,10 +8,10 @@ import ./main { play }
 import ./pallets
 import ./records { Days, Label }
 import ./testing/accounts { invited }
-import ./testing/export_calls { correction_of, recording, set_wait, spraying }
-import ./testing/exporter {
-  Exporter, pack_north, report_copper, risk_now, seen_now, set_up, status_of,
+import ./testing/export_calls {
+  correction_of, recording, risk_seen_by, seen_by, set_wait, spraying,
 }
+import ./testing/exporter { Exporter, pack_north, report_copper, set_up, status_of }
 import ./testing/forms { enter_fruit, give_reason, open_correction }
 import ./testing/values { contents_of }
 import ./testing/wharf { set_up_wharf }
@@ -64,11 +64,12 @@ test "a packer can't lift a hold by editing, cancelling or recording again"
     expect firm.pat.send(Server.corrections.correct(id, 0, change, "Typo.")) fails e
       and e.kind is :forbidden
     for decision in Decision.all {
-      expect firm.pat.send(Server.corrections.decide(seen_now(firm, id), decision, "Typo.")) fails e
-        and e.kind is :forbidden
+      expect firm.pat.send(
+        Server.corrections.decide(seen_by(firm.pat, id), decision, "Typo.")
+      ) fails e and e.kind is :forbidden
     }
 
-    expect firm.pat.send(Server.corrections.follow_up(risk_now(firm, id), "Typo.")) fails e
+    expect firm.pat.send(Server.corrections.follow_up(risk_seen_by(firm.pat, id), "Typo.")) fails e
       and e.kind is :forbidden
     expect firm.pat.send(recording("KP1", firm.japan, [(firm.north, "2027-03-01")])) fails e
       and e.message == "Pallet KP-1 has already been recorded."
@@ -86,13 +87,14 @@ test "a cancelled pallet can't ship, and is held again if it's brought back"
     tab.click("More")
     give_reason(tab, "Cancel pallet", "Broken down.")
     expect firm.pat.send(Server.holds.count()) == 0 and tab.count(css(".verdicts")) == 0
-    expect firm.pat.send(Server.dispatch.ship(seen_now(firm, id))) fails e
+    expect firm.pat.send(Server.dispatch.ship(seen_by(firm.pat, id))) fails e
       and e.message == "KP-1 has been cancelled."
     tab.click("More")
     give_reason(tab, "Return to store", "That was KP-7.")
     expect status_of(firm, id) is :held
-    expect firm.officer.send(Server.corrections.follow_up(risk_now(firm, id), "It's fine.")) fails e
-      and e.message == "That can't be done to a pallet whose status is “On hold”."
+    expect firm.officer.send(
+      Server.corrections.follow_up(risk_seen_by(firm.pat, id), "It's fine.")
+    ) fails e and e.message == "That can't be done to a pallet whose status is “On hold”."
   })
 }
 
@@ -100,14 +102,14 @@ test "a follow-up covers only the sprays that the officer saw" with scenarios, t
   play(() => {
     firm = set_up()
     id = pack_north(firm)
-    firm.pat.send(Server.dispatch.ship(seen_now(firm, id)))
+    firm.pat.send(Server.dispatch.ship(seen_by(firm.pat, id)))
     report_copper(firm)
     give_reason(firm.officer.open_tab("/pallets/{id}"), "Record a follow-up", "Told the importer.")
     expect status_of(firm, id) is :followed_up and firm.pat.send(Server.holds.count()) == 0
 
     _ = firm.gina.send(spraying(firm.north, firm.oil, "2027-02-24"))
     expect status_of(firm, id) is :at_risk
-    stale = risk_now(firm, id)
+    stale = risk_seen_by(firm.pat, id)
     _ = firm.gina.send(spraying(firm.north, firm.oil, "2027-02-23"))
     expect firm.officer.send(Server.corrections.follow_up(stale, "Told them again.")) fails e
       and e.code == "changed_elsewhere"
@@ -118,7 +120,7 @@ test "a cancelled pallet keeps its label, against a new pallet or a correction" 
   play(() => {
     firm = set_up()
     firm.officer.send(
-      Server.corrections.decide(seen_now(firm, pack_north(firm)), :cancel, "Broken down.")
+      Server.corrections.decide(seen_by(firm.pat, pack_north(firm)), :cancel, "Broken down.")
     )
     fruit: [(Str, Str)] = [(firm.east, "2027-02-25")]
     id = firm.pat.send(recording("KP-2", firm.japan, fruit))
@@ -147,7 +149,7 @@ test "a corrected picking can't be a year old on the day its pallet was recorded
 // Ships a pallet to Japan, which then turns out to be four days short of the wait.
 fn ship_too_soon(firm: Exporter) -> Text {
   id = pack_north(firm)
-  firm.pat.send(Server.dispatch.ship(seen_now(firm, id)))
+  firm.pat.send(Server.dispatch.ship(seen_by(firm.pat, id)))
   report_copper(firm)
   id
 }
@@ -192,7 +194,9 @@ test "a follow-up is refused if its wait has changed since the page showed it"
   play(() => {
     (firm, (olive, _)) = (set_up(), invited("olive", :officer))
     id = ship_too_soon(firm)
-    firm.officer.send(Server.corrections.follow_up(risk_now(firm, id), "Told the importer."))
+    firm.officer.send(
+      Server.corrections.follow_up(risk_seen_by(firm.pat, id), "Told the importer.")
+    )
     set_wait(olive, firm.japan, firm.copper, 21)
     tab = firm.officer.open_tab("/pallets/{id}")
     if change is :before_asking {
@@ -228,12 +232,12 @@ test "a new follow-up replaces the old one, and one at a blank wait covers any" 
     firm = set_up()
     id = ship_too_soon(firm)
     set_wait(firm.officer, firm.japan, firm.copper, none)
-    firm.officer.send(Server.corrections.follow_up(risk_now(firm, id), "Recalled."))
+    firm.officer.send(Server.corrections.follow_up(risk_seen_by(firm.pat, id), "Recalled."))
     expect_statuses(firm, id, [(365, :followed_up), (none, :followed_up), (10, :shipped)])
 
     // Only the oil is against it now, so that's all that the next follow-up is about.
     _ = firm.gina.send(spraying(firm.north, firm.oil, "2027-02-24"))
-    firm.officer.send(Server.corrections.follow_up(risk_now(firm, id), "Tested for oil."))
+    firm.officer.send(Server.corrections.follow_up(risk_seen_by(firm.pat, id), "Tested for oil."))
     wait(1m)
     since = checkpoint()
     expect_statuses(firm, id, [(10, :followed_up), (11, :at_risk)])
@@ -247,12 +251,12 @@ test "a changed wait stops no other decision, nor a follow-up that doesn't rest 
   play(() => {
     firm = set_up()
     id = ship_too_soon(firm)
-    risk = risk_now(firm, id)
+    risk = risk_seen_by(firm.pat, id)
     set_wait(firm.officer, firm.china, firm.copper, 8)
     set_wait(firm.officer, firm.japan, firm.oil, 4)
     firm.officer.send(Server.corrections.follow_up(risk, "Recalled."))
 
-    seen = seen_now(firm, id)
+    seen = seen_by(firm.pat, id)
     set_wait(firm.officer, firm.japan, firm.copper, 21)
     firm.officer.send(Server.corrections.decide(seen, :return_to_store, "It came back."))
   })
@@ -262,7 +266,7 @@ test "if a follow-up and a ban race, the pallet ends up on the hold list" with s
   play(() => {
     (firm, (olive, _)) = (set_up(), invited("olive", :officer))
     id = ship_too_soon(firm)
-    following_up = Server.corrections.follow_up(risk_now(firm, id), "Told the importer.")
+    following_up = Server.corrections.follow_up(risk_seen_by(firm.pat, id), "Told the importer.")
     simulate(only: [], () => {
       _ = tasks.map_index(2, i => {
         if i == 0 {
@@ -329,7 +333,7 @@ test "a correction is refused once another has been saved, until its officer sta
     ) == ["Riverbend · South", "2027-02-25", "Hilltop · East", "2027-02-25"]
     olive.type("Block 2 picked on", "2027-02-26")
     olive.type("For the record", "Why.")
-    firm.pat.send(Server.dispatch.redirect(seen_now(firm, id), firm.china))
+    firm.pat.send(Server.dispatch.redirect(seen_by(firm.pat, id), firm.china))
     wait(2s)
     olive.click("Save correction")
     expect fruit_on(firm, id) == ["Riverbend · South 2027-02-25", "Hilltop · East 2027-02-26"]

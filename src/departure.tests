@@ -5,8 +5,8 @@ import ../share/status { Status }
 import ./consignments
 import ./corrections
 import ./main { play }
-import ./testing/export_calls { loading_of, spraying, unloading_of }
-import ./testing/exporter { report_copper, seen_now }
+import ./testing/export_calls { loading_of, seen_by, spraying, unloading_of }
+import ./testing/exporter { report_copper }
 import ./testing/values { date }
 import ./testing/wharf { set_up_wharf }
 
@@ -121,7 +121,7 @@ test "a pallet that's returned to store leaves its consignment" with scenarios {
     (firm, kp1) = (copy wharf.firm, copy wharf.kp1)
     wharf.depart_with_both()
     firm.officer.send(
-      Server.corrections.decide(seen_now(firm, kp1), :return_to_store, "Left behind.")
+      Server.corrections.decide(seen_by(firm.pat, kp1), :return_to_store, "Left behind.")
     )
     expect wharf.labels(wharf.c1) == ["KP-2"] and wharf.statuses() == [:cleared, :shipped]
     expect wharf.history(wharf.c1)[0]

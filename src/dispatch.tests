@@ -5,8 +5,8 @@ import ../share/status { Status }
 import ./corrections
 import ./main { play }
 import ./pallets
-import ./testing/export_calls { loading_of, recording, spraying }
-import ./testing/exporter { pack_north, report_copper, seen_now, set_up, status_of }
+import ./testing/export_calls { loading_of, recording, seen_by, spraying }
+import ./testing/exporter { pack_north, report_copper, set_up, status_of }
 import ./testing/wharf { set_up_wharf }
 
 const refusal =
@@ -41,9 +41,9 @@ test "nobody can ship a held pallet, or redirect one to a closed market" with sc
     id = pack_north(firm)
     report_copper(firm)
     caller = each(copy firm.pat, copy firm.officer)
-    expect caller.send(Server.dispatch.ship(seen_now(firm, id))) fails e and e.message == refusal
-    caller.send(Server.dispatch.redirect(seen_now(firm, id), firm.china))
-    expect caller.send(Server.dispatch.redirect(seen_now(firm, id), firm.japan)) fails e
+    expect caller.send(Server.dispatch.ship(seen_by(firm.pat, id))) fails e and e.message == refusal
+    caller.send(Server.dispatch.redirect(seen_by(firm.pat, id), firm.china))
+    expect caller.send(Server.dispatch.redirect(seen_by(firm.pat, id), firm.japan)) fails e
       and e.message == refusal
   })
 }
@@ -55,7 +55,7 @@ test "a refusal names every spray against one pallet, but only the first in a lo
     firm = copy wharf.firm
     report_copper(firm)
     _ = firm.gina.send(spraying(firm.north, firm.oil, "2027-02-24"))
-    seen = seen_now(firm, wharf.kp1)
+    seen = seen_by(firm.pat, wharf.kp1)
     for (call, message) in [
       (
         Server.dispatch.ship(seen),
@@ -92,7 +92,7 @@ test "a pallet isn't shipped to a market that the packer didn't see" with scenar
   play(() => {
     firm = set_up()
     id = pack_north(firm)
-    seen = seen_now(firm, id)
+    seen = seen_by(firm.pat, id)
     firm.officer.send(Server.dispatch.redirect(seen, firm.china))
     expect firm.pat.send(Server.dispatch.ship(seen)) fails e and e.code == "changed_elsewhere"
   })
@@ -102,7 +102,7 @@ test "if a spray and a shipment race, the pallet ends up on the hold list" with 
   play(() => {
     firm = set_up()
     id = pack_north(firm)
-    shipping = Server.dispatch.ship(seen_now(firm, id))
+    shipping = Server.dispatch.ship(seen_by(firm.pat, id))
     simulate(only: [], () => {
       replies = tasks.map_index(2, i => {
         if i == 0 {
@@ -122,7 +122,7 @@ test "of a shipment, a redirection and a cancellation at once, just one is saved
   play(() => {
     firm = set_up()
     id = pack_north(firm)
-    seen = seen_now(firm, id)
+    seen = seen_by(firm.pat, id)
     attempts = [
       (copy firm.pat, Server.dispatch.ship(seen)),
       (copy firm.pat, Server.dispatch.redirect(seen, firm.china)),
@@ -143,9 +143,9 @@ test "a shipped pallet that's at risk can't be redirected off the list" with sce
   play(() => {
     firm = set_up()
     id = pack_north(firm)
-    firm.pat.send(Server.dispatch.ship(seen_now(firm, id)))
+    firm.pat.send(Server.dispatch.ship(seen_by(firm.pat, id)))
     report_copper(firm)
-    expect firm.pat.send(Server.dispatch.redirect(seen_now(firm, id), firm.china)) fails e
+    expect firm.pat.send(Server.dispatch.redirect(seen_by(firm.pat, id), firm.china)) fails e
       and e.message == "KP-1 has already shipped."
     expect status_of(firm, id) is :at_risk
   })
@@ -154,7 +154,7 @@ test "a shipped pallet that's at risk can't be redirected off the list" with sce
 test "growers and strangers can't ship or redirect" with scenarios {
   play(() => {
     firm = set_up()
-    seen = seen_now(firm, pack_north(firm))
+    seen = seen_by(firm.pat, pack_north(firm))
     for call in [Server.dispatch.ship(seen), Server.dispatch.redirect(seen, firm.china)] {
       expect firm.gina.send(call) fails e and e.kind is :forbidden
       expect anonymous().send(call) fails e and e.kind is :signed_out

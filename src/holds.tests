@@ -1,9 +1,9 @@
 import test_tabs { css }
 import server/scenarios { becomes_true, kill, start, wait }
 import ./main { play }
-import ./records { Label }
 import ./testing/export_calls { loading_of, recording, set_wait, spraying }
 import ./testing/exporter { set_up }
+import ./testing/values { label_of }
 import ./testing/wharf { set_up_wharf }
 
 test "a spray that's reported late holds fruit that's already packed" with scenarios, test_tabs {
@@ -124,7 +124,7 @@ test "a later page of holds names its own sprays, and the download has every pag
     _ = firm.gina.send(spraying(firm.north, firm.copper, "2027-02-15"))
     _ = firm.hemi.send(spraying(firm.east, firm.oil, "2027-02-25"))
     for number in 1..=26 {
-      label = Label.of("KP-{number}") else panic("that's a valid label")
+      label = label_of("KP-{number}")
       block_id = if number < 26 { copy firm.north } else { copy firm.east }
       _ = firm.pat.send(recording(label, firm.japan, [(block_id, "2027-02-25")]))
     }

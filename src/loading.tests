@@ -5,8 +5,8 @@ import ./corrections
 import ./dispatch
 import ./holds
 import ./main { play }
-import ./testing/export_calls { loading_of, recording, spraying, unloading_of }
-import ./testing/exporter { report_copper, seen_now, status_of }
+import ./testing/export_calls { loading_of, recording, seen_by, spraying, unloading_of }
+import ./testing/exporter { report_copper, status_of }
 import ./testing/values { contents_of }
 import ./testing/wharf { set_up_wharf }
 
@@ -21,9 +21,9 @@ test "a loaded pallet heads for the consignment's market, and doesn't move by it
     for call in [
       loading_of(wharf.c1, wharf.firm.japan, "KP-1"),
       loading_of(wharf.c2, wharf.firm.china, "KP-1"),
-      Server.dispatch.ship(seen_now(firm, kp1)),
-      Server.dispatch.redirect(seen_now(firm, kp1), firm.japan),
-      Server.corrections.decide(seen_now(firm, kp1), :cancel, "Broken down."),
+      Server.dispatch.ship(seen_by(firm.pat, kp1)),
+      Server.dispatch.redirect(seen_by(firm.pat, kp1), firm.japan),
+      Server.corrections.decide(seen_by(firm.pat, kp1), :cancel, "Broken down."),
     ] {
       expect firm.officer.send(call) fails e and e.message == "KP-1 is loaded in C-2."
     }
@@ -32,7 +32,7 @@ test "a loaded pallet heads for the consignment's market, and doesn't move by it
       and e.message == "Unload its pallets before you change its market."
 
     firm.pat.send(unloading_of(wharf.c2, "KP-1"))
-    firm.pat.send(Server.dispatch.ship(seen_now(firm, kp1)))
+    firm.pat.send(Server.dispatch.ship(seen_by(firm.pat, kp1)))
     expect wharf.pallet_history(kp1)[..3] == [
       "Shipped to China.",
       "Unloaded from C-2.",
@@ -46,7 +46,7 @@ test "a loading's history speaks of a redirection only where the market changes"
   play(() => {
     wharf = set_up_wharf()
     firm = copy wharf.firm
-    firm.pat.send(Server.dispatch.redirect(seen_now(firm, wharf.kp1), firm.china))
+    firm.pat.send(Server.dispatch.redirect(seen_by(firm.pat, wharf.kp1), firm.china))
     firm.pat.send(loading_of(wharf.c2, firm.china, "KP-1 KP-2"))
     expect wharf.pallet_history(wharf.kp1) == [
       "Loaded into C-2.",
@@ -142,8 +142,8 @@ test "a refusal names each pallet that can't be loaded or unloaded, and why" wit
     [shipped, cancelled, _] = [Label("KP-3"), "KP-4", "KP-5"].map(
       label => firm.pat.send(recording(label, firm.japan, [(firm.east, "2027-02-25")]))
     ) else panic("there are three")
-    firm.pat.send(Server.dispatch.ship(seen_now(firm, shipped)))
-    firm.officer.send(Server.corrections.decide(seen_now(firm, cancelled), :cancel, "Dumped."))
+    firm.pat.send(Server.dispatch.ship(seen_by(firm.pat, shipped)))
+    firm.officer.send(Server.corrections.decide(seen_by(firm.pat, cancelled), :cancel, "Dumped."))
     firm.pat.send(loading_of(wharf.c2, wharf.firm.china, "KP-2"))
     report_copper(firm)
     _ = firm.gina.send(spraying(firm.north, firm.oil, "2027-02-24"))
@@ -193,7 +193,7 @@ test "of two loadings and a shipment of one pallet at once, just one is saved" w
     attempts = [
       loading_of(wharf.c1, wharf.firm.japan, "KP-1 KP-2"),
       loading_of(wharf.c2, wharf.firm.china, "KP-2 KP-1"),
-      Server.dispatch.ship(seen_now(wharf.firm, wharf.kp1)),
+      Server.dispatch.ship(seen_by(wharf.firm.pat, wharf.kp1)),
     ]
 
     simulate(only: [], () => {

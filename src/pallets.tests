@@ -5,8 +5,8 @@ import ./corrections
 import ./dispatch
 import ./main { play }
 import ./waits
-import ./testing/export_calls { recording, spraying }
-import ./testing/exporter { pack_north, seen_now, set_up }
+import ./testing/export_calls { recording, seen_by, spraying }
+import ./testing/exporter { pack_north, set_up }
 import ./testing/forms { enter_fruit }
 import ./testing/values { contents_of }
 
@@ -67,7 +67,7 @@ test "a new pallet keeps its market when the one that it's like is redirected"
     id = pack_north(firm)
     tab = firm.pat.open_tab("/pallets/new?like={id}")
     tab.type("Pallet label", "KP-2")
-    firm.officer.send(Server.dispatch.redirect(seen_now(firm, id), firm.china))
+    firm.officer.send(Server.dispatch.redirect(seen_by(firm.pat, id), firm.china))
     wait(20s)
     expect tab.texts(css(".verdicts .row"))[0] == "Japan Destination Open"
     tab.click("Record pallet")
@@ -89,7 +89,7 @@ test "a pallet is recorded as its packer left the form, whatever others save mea
     tab.type("Pallet label", "KP-2")
     if chosen is some(market) { tab.type("Headed for", market) }
 
-    seen = seen_now(firm, id)
+    seen = seen_by(firm.pat, id)
     correction = Edit.of(
       contents_of("KP-1", [(firm.north, "2027-02-25")]),
       contents_of("KP-1", [(firm.east, "2027-02-20")]),

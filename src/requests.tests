@@ -1,9 +1,9 @@
 // Sends generated requests as growers, packers and officers. A route that lacks a refusal runs into
 // a rule of the store, or a panic, and the search fails on the 500.
-import calls { Edit, Seen }
+import calls { Edit }
 import server/access_test { Customer }
 import server/request_search
-import server/scenarios { TestClient }
+import server/scenarios
 import ./blocks
 import ./consignments
 import ./corrections
@@ -11,13 +11,13 @@ import ./dispatch
 import ./main { play }
 import ./pallets
 import ./people
-import ./positions { Position, Risk }
-import ./records { Label }
 import ./waits
 import ./testing/accounts { invited, signed_in }
-import ./testing/export_calls { recording, set_wait, spraying }
-import ./testing/search_requests { follow_up_load, put_at_risk, sail_round }
-import ./testing/values { contents_of, hayward }
+import ./testing/export_calls {
+  cargo_follow_up_of, recording, risk_seen_by, seen_by, set_wait, spraying,
+}
+import ./testing/search_requests { put_at_risk, sail_round }
+import ./testing/values { contents_of, hayward, label_of }
 
 // All 128 seeds would take half an hour on one core, so this tries eight.
 test "no request breaks a rule" with scenarios {
@@ -67,7 +67,7 @@ fn set_up_port(name: Str) -> Customer {
   product = officer.send(Server.waits.add(:product, name))
   _ = officer.send(Server.waits.add(:market, "Near {name}"))
   id = put_at_risk(officer, name, block, product)
-  follow_up_load(officer, id)
+  officer.send(cargo_follow_up_of(officer, id))
   pallet = officer.send(Server.pallets.one(officer.send(Server.consignments.one(id)).pallets[0].id))
   change = Edit.of(pallet.contents, contents_of(pallet.label, [(block, "2027-02-11")]))
   _ = officer.send(Server.corrections.correct(pallet.position.id, 0, change, "A typo."))
@@ -98,7 +98,7 @@ fn set_up_orchard(name: Str) -> Customer {
   near = officer.send(Server.waits.add(:market, "Near {name}"))
 
   // This is the shortest way to a follow-up, so a replay can get one saved.
-  early_label = Label.of("{name}-3") else panic("a name is all letters")
+  early_label = label_of("{name}-3")
   early = officer.send(recording(early_label, near, [(block, "2027-02-28")]))
   officer.send(Server.dispatch.ship(seen_by(officer, early)))
   _ = officer.send(spraying(block, product, "2027-02-27"))
@@ -108,16 +108,16 @@ fn set_up_orchard(name: Str) -> Customer {
   set_wait(officer, far, product, 14)
 
   // And this is the shortest to a redirection.
-  stray_label = Label.of("{name}-4") else panic("a name is all letters")
+  stray_label = label_of("{name}-4")
   stray = officer.send(recording(stray_label, near, [(block, "2027-02-25")]))
   officer.send(Server.dispatch.redirect(seen_by(officer, stray), far))
 
   // This decision takes few steps to reach, so a replay can get it saved.
-  spare_label = Label.of("{name}-2") else panic("a name is all letters")
+  spare_label = label_of("{name}-2")
   spare = packer.send(recording(spare_label, near, [(block, "2027-02-25")]))
   officer.send(Server.corrections.decide(seen_by(officer, spare), :cancel, "Broken down."))
 
-  label = Label.of(name) else panic("a name is all letters")
+  label = label_of(name)
   id = packer.send(recording(label, near, [(block, "2027-02-25")]))
   change = Edit.of(
     contents_of(label, [(block, "2027-02-25")]),
@@ -131,12 +131,4 @@ fn set_up_orchard(name: Str) -> Customer {
   officer.send(Server.corrections.decide(seen_by(officer, id), :return_to_store, "It came back."))
 
   Customer { people: [officer, packer, grower] }
-}
-
-fn seen_by(client: TestClient, id: Str) -> Seen<Position> {
-  Seen.of(client.send(Server.pallets.one(id)).position)
-}
-
-fn risk_seen_by(client: TestClient, id: Str) -> Seen<Risk> {
-  Seen.of(client.send(Server.pallets.one(id)).risk)
 }

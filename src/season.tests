@@ -22,17 +22,19 @@ import ./packing { Contents, PickEntry }
 import ./pallet_list
 import ./pallets
 import ./picking
-import ./records { Days, Label, Name }
+import ./records { Days, Name }
 import ./season_model { Fruit, Load, Model, Packed, Person, Sprayed, forever }
 import ./spray_review
 import ./sprays { Mark }
 import ./statements
 import ./voyages { Diversion }
 import ./waits { Wait }
-import ./testing/export_calls { saving_of, spraying }
-import ./testing/exporter { Exporter, risk_now, seen_now, set_up }
+import ./testing/export_calls {
+  cargo_follow_up_of, cargo_seen_by, risk_seen_by, saving_of, seen_by, spraying,
+}
+import ./testing/exporter { Exporter, set_up }
 import ./testing/inbox { mail_to_officers }
-import ./testing/values { date, southern_star }
+import ./testing/values { date, label_of, southern_star }
 
 const market_names: List<Text> = ["Japan", "China"]
 
@@ -208,7 +210,7 @@ fn Season.contents(self, number: Int, fruit: [Fruit]) -> Contents {
     picked_on: on_day(fruit[row].day),
   })
 
-  Contents { label: Label.of("KP-{number}") else panic("that's a valid label"), picks }
+  Contents { label: label_of("KP-{number}"), picks }
 }
 
 fn Season.pack(edit self) {
@@ -244,7 +246,7 @@ fn Season.may_go(self, at: Int, market: Int) -> Bool {
 
 fn Season.send_on(edit self) {
   (at, was) = @some_pallet(:cleared) else return
-  (market, person, seen) = (@rng.below(2), @usually(:pat), seen_now(@firm, was.id))
+  (market, person, seen) = (@rng.below(2), @usually(:pat), seen_by(@firm.pat, was.id))
   is_allowed = person.is_staff() and @may_go(at, market)
   if market == was.market {
     _ = @attempt("ship", person, Server.dispatch.ship(seen), is_allowed) else return
@@ -277,7 +279,7 @@ fn Season.decide(edit self, decision: Decision, wanted: Status) {
       (was.stage is not :in_store, Packed { ..was, stage: :in_store, followed_up: Map() })
   }
 
-  call = Server.corrections.decide(seen_now(@firm, was.id), decision, "Why.")
+  call = Server.corrections.decide(seen_by(@firm.pat, was.id), decision, "Why.")
   _ = @attempt(decision.name, person, call, person is :officer and applies) else return
   @save(at, person, pallet)
   @model.spoil_statements(at)
@@ -298,7 +300,7 @@ fn Season.follow_up(edit self) {
   }
 
   person = @usually(:officer)
-  call = Server.corrections.follow_up(risk_now(@firm, was.id), "Why.")
+  call = Server.corrections.follow_up(risk_seen_by(@firm.pat, was.id), "Why.")
   is_allowed = person is :officer and @model.status(:officer, was) is :at_risk
   _ = @attempt("follow_up", person, call, is_allowed) else return
   @save(at, person, Packed { ..was, followed_up: @model.closures(:officer, was) })
@@ -335,7 +337,7 @@ fn Season.page_of(self, load: Load) -> ConsignmentPage {
 
 fn Season.open_load(edit self) {
   (market, person, arrives) = (@rng.below(2), @usually(:pat), @model.today + @rng.below(4))
-  reference = Label.of("C-{@model.loads.size}") else panic("that's a valid reference")
+  reference = label_of("C-{@model.loads.size}")
   details = Booking { ..southern_star(reference, @market_id(market)), arrives_on: on_day(arrives) }
   id = @attempt("open", person, Server.booking.open(details), person.is_staff()) else return
   @model.loads.push(Load { id, market, arrives })
@@ -433,7 +435,7 @@ fn Season.unload(edit self) {
 
 fn Season.depart(edit self) {
   (at, was) = @some_load(it => not it.has_departed and not it.pallets.is_empty()) else return
-  (person, call) = (@usually(:pat), Server.departure.depart(Seen.of(@page_of(was).position)))
+  (person, call) = (@usually(:pat), Server.departure.depart(cargo_seen_by(@firm.pat, was.id)))
   is_allowed = person.is_staff() and not was.has_departed and @model.is_load_open(was, was.market)
   _ = @attempt("depart", person, call, is_allowed) else return
   @model.loads[at].has_departed = true
@@ -446,7 +448,7 @@ fn Season.depart(edit self) {
 
 fn Season.reissue(edit self) {
   (at, was) = @some_load(it => it.has_departed) else return
-  (person, call) = (@usually(:officer), Server.statements.reissue(Seen.of(@page_of(was).position)))
+  (person, call) = (@usually(:officer), Server.statements.reissue(cargo_seen_by(@firm.pat, was.id)))
   is_allowed = person is :officer and was.has_departed and @model.is_load_open(was, was.market)
   _ = @attempt("reissue", person, call, is_allowed) else return
   @model.issue(at)
@@ -469,7 +471,7 @@ fn Season.divert(edit self) {
     reason: "Why.",
   }
 
-  call = Server.voyages.divert(Seen.of(@page_of(was).position), diversion)
+  call = Server.voyages.divert(cargo_seen_by(@firm.pat, was.id), diversion)
   is_allowed = person is :officer
     and was.has_departed
     and @model.today <= was.arrives
@@ -490,8 +492,7 @@ fn Season.follow_up_load(edit self) {
     load => load.pallets.any(it => model.status(:officer, model.pallets[it]) is :at_risk)
   ) else return
   at_risk = was.pallets.filter(it => model.status(:officer, model.pallets[it]) is :at_risk)
-  (person, call) =
-    (@usually(:officer), Server.voyages.follow_up(Seen.of(@page_of(was).risk), "Why."))
+  (person, call) = (@usually(:officer), cargo_follow_up_of(@firm.pat, was.id))
   _ = @attempt("follow_up_load", person, call, person is :officer and not at_risk.is_empty())
     else return
   for it in at_risk {

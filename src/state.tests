@@ -2,7 +2,7 @@
 // would notice if a rule were weakened or removed.
 import ./records { Days, Pick, Picks, Remark, SprayWait, Stage, Standing }
 import ./sprays { Mark }
-import ./testing/values { date }
+import ./testing/values { date, label_of }
 
 // Every change is made at 1 p.m. on 1 March in New Zealand.
 fn now() -> Moment { date("2027-03-01").start_of_day() }
@@ -433,7 +433,7 @@ test "a consignment has up to 500 pallets" {
   (loaded, allowed) = each((499, [Role.packer, :officer][..]), (500, []))
   var before = sample_state()
   for i in 0..loaded {
-    label = records.Label.of("A{i}") else panic("that's a valid label")
+    label = label_of("A{i}")
     before.pallets.put(label, Pallet { ..loaded_pallet(), label })
   }
 

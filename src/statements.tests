@@ -4,27 +4,24 @@ import server/scenarios { becomes_true, checkpoint, kill, last_as_reply, start, 
 import ./blocks
 import ./corrections
 import ./main { play }
-import ./pallets
 import ./spray_review
 import ./sprays
 import ./waits { Sheet }
-import ./testing/export_calls { loading_of, unloading_of }
-import ./testing/exporter { report_copper, risk_now, seen_now }
+import ./testing/export_calls { correction_of, loading_of, risk_seen_by, seen_by, unloading_of }
+import ./testing/exporter { report_copper }
 import ./testing/values { contents_of, date, hayward }
 import ./testing/wharf { Wharf, set_up_wharf }
 
 const copper = "KP-1 isn't cleared for Japan, because of Copper on Riverbend · Top on 15 Feb 2027."
 
-fn correct_kp2(wharf: Wharf, from: Str, to: Str) {
-  east = copy wharf.firm.east
-  change = Edit.of(contents_of("KP-2", [(east, from)]), contents_of("KP-2", [(east, to)]))
-  seen = wharf.firm.officer.send(Server.pallets.one(wharf.kp2)).corrections
-  _ = wharf.firm.officer.send(Server.corrections.correct(wharf.kp2, seen, change, "Typo."))
+fn correct_kp2(wharf: Wharf, picked_on: Str) {
+  wanted = contents_of("KP-2", [(wharf.firm.east, picked_on)])
+  _ = wharf.firm.officer.send(correction_of(wharf.firm.officer, wharf.kp2, wanted))
 }
 
 fn return_to_store(wharf: Wharf, id: Str) {
   wharf.firm.officer.send(
-    Server.corrections.decide(seen_now(wharf.firm, id), :return_to_store, "Why.")
+    Server.corrections.decide(seen_by(wharf.firm.pat, id), :return_to_store, "Why.")
   )
 }
 
@@ -62,7 +59,9 @@ test "a statement keeps its words, and is valid only while its pallets are clear
     expect firm.gina.open_tab(tab.address(), browser: "phone")
       .is_visible("Only a packer or a compliance officer can do that.")
 
-    firm.officer.send(Server.corrections.follow_up(risk_now(firm, wharf.kp1), "Told the buyer."))
+    firm.officer.send(
+      Server.corrections.follow_up(risk_seen_by(firm.pat, wharf.kp1), "Told the buyer.")
+    )
     expect wharf.faults(c1) == [[copper]]
     expect firm.officer.send(wharf.reissue_of(c1)) fails e and e.message == copper
 
@@ -145,7 +144,7 @@ test "changing a name back mends only that fault, and only if it's letter for le
     wharf = set_up_wharf()
     (officer, c1) = (copy wharf.firm.officer, copy wharf.c1)
     wharf.depart_with_both()
-    correct_kp2(wharf, "2027-02-25", "2027-02-24")
+    correct_kp2(wharf, "2027-02-24")
     wharf.edit_as(officer, c1, it => {
       it.buyer = "TOKYO FRESH"
       it.vessel = "Coral Chief"
@@ -190,7 +189,7 @@ test "a correction or a return calls for a fresh statement, and all outlast a re
     wharf = set_up_wharf()
     (firm, c1) = (copy wharf.firm, copy wharf.c1)
     wharf.depart_with_both()
-    correct_kp2(wharf, "2027-02-25", "2027-02-24")
+    correct_kp2(wharf, "2027-02-24")
     expect wharf.faults(c1) == [["KP-2 has been corrected."]]
 
     tab = firm.officer.open_tab("/consignments/{c1}")
@@ -243,8 +242,8 @@ test "correcting a pallet back doesn't make its statement valid" with scenarios 
   play(() => {
     wharf = set_up_wharf()
     wharf.depart_with_both()
-    correct_kp2(wharf, "2027-02-25", "2027-02-24")
-    correct_kp2(wharf, "2027-02-24", "2027-02-25")
+    correct_kp2(wharf, "2027-02-24")
+    correct_kp2(wharf, "2027-02-25")
     expect wharf.faults(wharf.c1) == [["KP-2 has been corrected."]]
   })
 }
@@ -280,7 +279,7 @@ test "a fresh statement takes an officer, a departure, a pallet and a page that'
 
     stale = wharf.reissue_of(c1)
     match each(0..4) {
-      0 => correct_kp2(wharf, "2027-02-25", "2027-02-24")
+      0 => correct_kp2(wharf, "2027-02-24")
       1 => wharf.edit_as(firm.officer, c1, it => { it.buyer = "Osaka Fresh" })
       2 => firm.officer.send(wharf.reissue_of(c1))
       else => return_to_store(wharf, wharf.kp2)

@@ -10,9 +10,10 @@ import ./dispatch
 import ./main { play }
 import ./pallets
 import ./records { Label, Name }
-import ./testing/export_calls { correction_of, loading_of, recording, spraying, unloading_of }
-import ./testing/exporter { seen_now }
-import ./testing/values { contents_of, hayward, southern_star }
+import ./testing/export_calls {
+  correction_of, loading_of, recording, seen_by, spraying, unloading_of,
+}
+import ./testing/values { contents_of, hayward, label_of, southern_star }
 import ./testing/wharf { Wharf, set_up_wharf }
 
 table Step | verb: Str {
@@ -32,7 +33,7 @@ data Shed { wharf: Wharf, rng: random.Rng, labels: Int = 0 }
 // No label is a part of another.
 fn Shed.new_label(edit self, prefix: Str) -> Label {
   @labels += 1
-  Label.of("{prefix}-{@labels.zero_pad(3)}") else panic("that's a valid label")
+  label_of("{prefix}-{@labels.zero_pad(3)}")
 }
 
 fn Shed.new_lot(edit self) -> Lot {
@@ -44,7 +45,7 @@ fn Shed.new_lot(edit self) -> Lot {
 }
 
 fn Shed.meddle(edit self, edit lot: Lot, step: Step, load_id: Str) {
-  (firm, seen) = (copy @wharf.firm, seen_now(@wharf.firm, lot.id))
+  (firm, seen) = (copy @wharf.firm, seen_by(@wharf.firm.pat, lot.id))
   mishaps: List<Mishap> = if step is :unload {
     [:sprayed, :relabelled, :unloaded]
   } else {

@@ -9,9 +9,10 @@ import ./records { Label }
 import ./waits { Sheet }
 import ./testing/export_calls { loading_of, recording, spraying, unloading_of }
 import ./testing/exporter { report_copper }
+import ./testing/values { label_of }
 import ./testing/wharf { Wharf, set_up_wharf }
 
-fn kp(number: Int) -> Label { Label.of("KP-{number}") else panic("that's a valid label") }
+fn kp(number: Int) -> Label { label_of("KP-{number}") }
 
 fn first_labels(count: Size) -> List<Text> { List.filled_by(count, i => Text(kp(i + 1))) }
 

@@ -4,8 +4,10 @@ import server/scenarios { wait }
 import ./corrections
 import ./main { play }
 import ./testing/accounts { invited }
-import ./testing/export_calls { loading_of, recording, set_wait, spraying }
-import ./testing/exporter { report_copper, risk_now, seen_now }
+import ./testing/export_calls {
+  cargo_follow_up_of, loading_of, recording, risk_seen_by, seen_by, set_wait, spraying,
+}
+import ./testing/exporter { report_copper }
 import ./testing/forms { give_reason }
 import ./testing/values { date }
 import ./testing/wharf { Wharf, set_up_wharf }
@@ -24,7 +26,7 @@ test "a load is followed up with one reason, at the waits that the officer saw"
   play(() => {
     (wharf, (olive, _)) = (depart_too_soon(), invited("olive", :officer))
     (firm, c1) = (copy wharf.firm, copy wharf.c1)
-    (tab, stale) = (firm.officer.open_tab("/consignments/{c1}"), wharf.follow_up_of(c1))
+    (tab, stale) = (firm.officer.open_tab("/consignments/{c1}"), cargo_follow_up_of(firm.pat, c1))
     expect tab.texts(css(".against li")) == [
       "Copper on Riverbend · North, 15 Feb 2027 Wait: 14 days",
       "Copper on Hilltop · East, 15 Feb 2027 Wait: 14 days",
@@ -36,7 +38,7 @@ test "a load is followed up with one reason, at the waits that the officer saw"
     give_reason(tab, "Follow up 2 pallets", "Told the buyer.")
     expect tab.has_text(css("dialog"), "changed")
       and tab.has_text(css("dialog"), "(Copper: 15 days)")
-    expect firm.pat.send(wharf.follow_up_of(c1)) fails e and e.kind is :forbidden
+    expect firm.pat.send(cargo_follow_up_of(firm.pat, c1)) fails e and e.kind is :forbidden
     expect wharf.statuses() == [:at_risk, :at_risk]
 
     tab.reload()
@@ -60,14 +62,14 @@ test "following up a load leaves alone the pallets that aren't at risk" with sce
 
     // This one covers any later wait, which it wouldn't if it were made again.
     set_wait(firm.officer, firm.japan, firm.copper, none)
-    stale = wharf.follow_up_of(c1)
-    firm.officer.send(Server.corrections.follow_up(risk_now(firm, wharf.kp1), "Recalled."))
+    stale = cargo_follow_up_of(firm.pat, c1)
+    firm.officer.send(Server.corrections.follow_up(risk_seen_by(firm.pat, wharf.kp1), "Recalled."))
     expect firm.officer.send(stale) fails e and e.code == "changed_elsewhere"
 
     set_wait(firm.officer, firm.japan, firm.copper, 14)
-    firm.officer.send(wharf.follow_up_of(c1))
+    firm.officer.send(cargo_follow_up_of(firm.pat, c1))
     expect wharf.history(c1)[..2] == ["Followed up KP-2: “Why.”", "KP-1: Followed up: “Recalled.”"]
-    expect firm.officer.send(wharf.follow_up_of(c1)) fails e
+    expect firm.officer.send(cargo_follow_up_of(firm.pat, c1)) fails e
       and e.message == "None of its pallets is at risk."
     set_wait(firm.officer, firm.japan, firm.copper, 365)
     expect wharf.statuses() == [:followed_up, :at_risk]
@@ -121,7 +123,7 @@ test "a wait that frees some pickings outdates their pallet's page, but not its 
   play(() => {
     wharf = set_up_wharf()
     (firm, kp3) = (copy wharf.firm, depart_with_two_pickings(wharf))
-    returning = Server.corrections.decide(seen_now(firm, kp3), :return_to_store, "Why.")
+    returning = Server.corrections.decide(seen_by(firm.pat, kp3), :return_to_store, "Why.")
     diverting = wharf.diversion_of(wharf.c1, firm.china)
     set_wait(firm.officer, firm.japan, firm.copper, 10)
     expect firm.officer.send(returning) fails e and e.code == "changed_elsewhere"
@@ -134,7 +136,7 @@ test "if a load's follow-up and a spray race, the sprayed pallet stays on the ho
   play(() => {
     wharf = depart_too_soon()
     firm = copy wharf.firm
-    following_up = wharf.follow_up_of(wharf.c1)
+    following_up = cargo_follow_up_of(firm.pat, wharf.c1)
     simulate(only: [], () => {
       are_saved = tasks.map_index(2, i => match i {
         0 => firm.officer.post_call(following_up).status() == 200
@@ -153,7 +155,7 @@ test "a load is diverted to a market that's open to it, and loses its follow-ups
     wharf = depart_too_soon()
     (firm, c1) = (copy wharf.firm, copy wharf.c1)
     set_wait(firm.officer, firm.japan, firm.copper, 15)
-    firm.officer.send(wharf.follow_up_of(c1))
+    firm.officer.send(cargo_follow_up_of(firm.pat, c1))
     expect firm.officer.send(wharf.diversion_of(c1, wharf.eu)) fails e
       and e.message
         == [
@@ -229,7 +231,7 @@ test "a diversion takes a departure, another market, a pallet and a page that's 
 
     for (id, is_last) in [(copy wharf.kp2, false), (copy wharf.kp1, true)] {
       stale = wharf.diversion_of(c1, firm.china)
-      firm.officer.send(Server.corrections.decide(seen_now(firm, id), :return_to_store, "Why."))
+      firm.officer.send(Server.corrections.decide(seen_by(firm.pat, id), :return_to_store, "Why."))
       expect firm.officer.send(stale) fails e
         and if is_last { e.message == "C-1 has no pallets." } else { e.code == "changed_elsewhere" }
     }
@@ -246,7 +248,7 @@ test "of two diversions and a return at once, just one is saved" with scenarios 
     attempts = [
       wharf.diversion_of(c1, firm.china),
       wharf.diversion_of(c1, wharf.eu),
-      Server.corrections.decide(seen_now(firm, wharf.kp1), :return_to_store, "Why."),
+      Server.corrections.decide(seen_by(firm.pat, wharf.kp1), :return_to_store, "Why."),
     ]
 
     simulate(only: [], () => {

@@ -1,15 +1,20 @@
 // The calls that a page would make. A `reader` is whoever's page a call is built from, as it is
 // now, and anyone may then send it.
-import calls { Edit, ExportCall }
+import calls { Edit, ExportCall, Seen }
 import server/scenarios { TestClient }
+import ../consignments
 import ../corrections
 import ../loading { Named }
 import ../packing { Contents }
 import ../pallets
+import ../positions { Position, Risk }
 import ../records { Days, Label }
 import ../sprays { NewSpray }
+import ../voyages
 import ../waits { Axis, Sheet, Wait }
 import ./values { contents_of, date }
+
+// ## Waits and sprays
 
 // Changes some of one market's waits, or one product's, from the table as it is now.
 pub fn saving_of(reader: TestClient, axis: Axis, id: Str, changed: [Wait]) -> ExportCall<Sheet> {
@@ -28,6 +33,8 @@ pub fn spraying(block_id: Text, product_id: Text, day: Str) -> ExportCall<Int> {
   Server.sprays.log(NewSpray { block_ids: [block_id], product_id, sprayed_on: date(day) })
 }
 
+// ## Pallets
+
 pub fn recording(label: Label, market_id: Str, fruit: [(Str, Str)]) -> ExportCall<Text> {
   Server.packing.record(contents_of(label, fruit), market_id)
 }
@@ -36,6 +43,16 @@ pub fn correction_of(reader: TestClient, id: Str, wanted: Contents) -> ExportCal
   seen = reader.send(Server.pallets.one(id))
   Server.corrections.correct(id, seen.corrections, Edit.of(seen.contents, wanted), "Typo.")
 }
+
+pub fn seen_by(reader: TestClient, id: Str) -> Seen<Position> {
+  Seen.of(reader.send(Server.pallets.one(id)).position)
+}
+
+pub fn risk_seen_by(reader: TestClient, id: Str) -> Seen<Risk> {
+  Seen.of(reader.send(Server.pallets.one(id)).risk)
+}
+
+// ## Consignments
 
 pub fn loading_of(id: Str, market_id: Str, labels: Str) -> ExportCall<()> {
   Server.loading.load(id, market_id, by_label(labels))
@@ -46,3 +63,11 @@ pub fn unloading_of(id: Str, labels: Str) -> ExportCall<()> {
 }
 
 fn by_label(labels: Str) -> List<Named> { labels.words().list().map(it => Named.labelled(it)) }
+
+pub fn cargo_seen_by(reader: TestClient, id: Str) -> Seen<Position> {
+  Seen.of(reader.send(Server.consignments.one(id)).position)
+}
+
+pub fn cargo_follow_up_of(reader: TestClient, id: Str) -> ExportCall<()> {
+  Server.voyages.follow_up(Seen.of(reader.send(Server.consignments.one(id)).risk), "Why.")
+}

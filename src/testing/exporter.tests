@@ -1,10 +1,8 @@
 // The small exporter that most scenes start from. A scene's today is 1 March 2027.
-import calls { Seen }
 import server/scenarios { TestClient }
 import ../../share/status { Status }
 import ../blocks
 import ../pallets
-import ../positions { Position, Risk }
 import ../waits
 import ./accounts { invited, signed_in }
 import ./export_calls { recording, set_wait, spraying }
@@ -68,14 +66,6 @@ pub fn pack_north(firm: Exporter) -> Text {
 // This closes Japan to that pallet, but not China.
 pub fn report_copper(firm: Exporter) {
   _ = firm.gina.send(spraying(firm.north, firm.copper, "2027-02-15"))
-}
-
-pub fn seen_now(firm: Exporter, id: Str) -> Seen<Position> {
-  Seen.of(firm.pat.send(Server.pallets.one(id)).position)
-}
-
-pub fn risk_now(firm: Exporter, id: Str) -> Seen<Risk> {
-  Seen.of(firm.pat.send(Server.pallets.one(id)).risk)
 }
 
 pub fn status_of(firm: Exporter, id: Str) -> Status { firm.pat.send(Server.pallets.one(id)).status }

@@ -1,25 +1,17 @@
 // Requests about consignments, for access.tests and requests.tests to copy in their searches. Their
 // fruit was picked before any of the block's sprays, and there have to be two markets.
-import calls { Seen }
+import calls
 import server/scenarios { TestClient }
 import ../booking { Booking }
-import ../consignments
 import ../departure
 import ../packing
-import ../positions { Position }
 import ../records { Label }
 import ../statements
 import ../voyages { Diversion }
-import ./export_calls { loading_of, recording, spraying, unloading_of }
-import ./values { southern_star }
+import ./export_calls { cargo_seen_by, loading_of, recording, spraying, unloading_of }
+import ./values { label_of, southern_star }
 
-fn label_for(name: Str, number: Int) -> Label {
-  Label.of("{name}-at-sea-{number}") else panic("a name is all letters")
-}
-
-fn position_seen_by(client: TestClient, id: Str) -> Seen<Position> {
-  Seen.of(client.send(Server.consignments.one(id)).position)
-}
+fn label_for(name: Str, number: Int) -> Label { label_of("{name}-at-sea-{number}") }
 
 // Returns the id of a consignment that's waiting for a follow-up.
 pub fn put_at_risk(officer: TestClient, name: Str, block: Str, product: Str) -> Text {
@@ -27,15 +19,9 @@ pub fn put_at_risk(officer: TestClient, name: Str, block: Str, product: Str) -> 
   _ = officer.send(recording(label, market, [(block, "2027-02-10")]))
   id = officer.send(Server.booking.open(southern_star(label, market)))
   officer.send(loading_of(id, market, label))
-  officer.send(Server.departure.depart(position_seen_by(officer, id)))
+  officer.send(Server.departure.depart(cargo_seen_by(officer, id)))
   _ = officer.send(spraying(block, product, "2027-02-09"))
   id
-}
-
-pub fn follow_up_load(officer: TestClient, id: Str) {
-  officer.send(
-    Server.voyages.follow_up(Seen.of(officer.send(Server.consignments.one(id)).risk), "Why.")
-  )
 }
 
 // Makes each of the other requests about a consignment.
@@ -54,9 +40,9 @@ pub fn sail_round(officer: TestClient, packer: TestClient, name: Str, block: Str
   loading = loading_of(id, markets[0].id, both)
   for call in [copy loading, unloading_of(id, both), loading] { packer.send(call) }
 
-  packer.send(Server.departure.depart(position_seen_by(packer, id)))
+  packer.send(Server.departure.depart(cargo_seen_by(packer, id)))
   _ = packer.send(Server.statements.one(id, 1))
-  officer.send(Server.statements.reissue(position_seen_by(officer, id)))
+  officer.send(Server.statements.reissue(cargo_seen_by(officer, id)))
   diversion = Diversion {
     market_id: markets[1].id,
     buyer: "Another",
@@ -64,5 +50,5 @@ pub fn sail_round(officer: TestClient, packer: TestClient, name: Str, block: Str
     reason: "Why.",
   }
 
-  officer.send(Server.voyages.divert(position_seen_by(officer, id), diversion))
+  officer.send(Server.voyages.divert(cargo_seen_by(officer, id), diversion))
 }

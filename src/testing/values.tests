@@ -7,6 +7,8 @@ import ../records { Label, Name }
 
 pub fn date(text: Str) -> Date { Date.parse(text) else panic("that isn't a date") }
 
+pub fn label_of(text: Str) -> Label { Label.of(text) else panic("that isn't a label") }
+
 pub fn hayward(orchard: Name, name: Name, grower_id: Text) -> Details {
   Details { orchard, name, variety: "Hayward", grower_id }
 }

@@ -1,5 +1,5 @@
 // What the scenes about consignments start from.
-import calls { ExportCall, Seen }
+import calls { ExportCall }
 import server/scenarios { TestClient }
 import ../../share/status { Status }
 import ../booking { Booking }
@@ -10,7 +10,7 @@ import ../records { Statement }
 import ../statements
 import ../voyages { Diversion }
 import ../waits
-import ./export_calls { loading_of, recording, set_wait }
+import ./export_calls { cargo_seen_by, loading_of, recording, set_wait }
 import ./exporter { Exporter, set_up, status_of }
 import ./values { date, southern_star }
 
@@ -61,7 +61,7 @@ pub fn Wharf.statuses(self) -> List<Status> { [@kp1, @kp2].map(id => status_of(@
 
 // This is sent from the page as it is now.
 pub fn Wharf.departure_of(self, id: Str) -> ExportCall<()> {
-  Server.departure.depart(Seen.of(@page(id).position))
+  Server.departure.depart(cargo_seen_by(@firm.pat, id))
 }
 
 pub fn Wharf.depart_with_both(self) {
@@ -70,7 +70,7 @@ pub fn Wharf.depart_with_both(self) {
 }
 
 pub fn Wharf.reissue_of(self, id: Str) -> ExportCall<()> {
-  Server.statements.reissue(Seen.of(@page(id).position))
+  Server.statements.reissue(cargo_seen_by(@firm.pat, id))
 }
 
 pub fn Wharf.statement(self, id: Str, number: Int) -> Statement {
@@ -86,10 +86,6 @@ pub fn Wharf.faults(self, id: Str) -> List<List<Text>> {
   })
 }
 
-pub fn Wharf.follow_up_of(self, id: Str) -> ExportCall<()> {
-  Server.voyages.follow_up(Seen.of(@page(id).risk), "Why.")
-}
-
 pub fn Wharf.diversion_of(self, id: Str, market_id: Text) -> ExportCall<()> {
   diversion = Diversion {
     market_id,
@@ -98,5 +94,5 @@ pub fn Wharf.diversion_of(self, id: Str, market_id: Text) -> ExportCall<()> {
     reason: "Why.",
   }
 
-  Server.voyages.divert(Seen.of(@page(id).position), diversion)
+  Server.voyages.divert(cargo_seen_by(@firm.pat, id), diversion)
 }
