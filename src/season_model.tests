@@ -59,7 +59,7 @@ pub data Load {
   statements: List<Stated> = [],
 }
 
-// It starts as exporter.tests sets the server up.
+// It starts as testing/exporter.tests sets the server up.
 pub data Model {
   today: Int = 20,
   waits: List<List<Days?>> = [[14, 3], [7, 10]],
