@@ -11,7 +11,6 @@ import ./ledger { Ledger }
 import ./pallet_list
 import ./pallets { Fruit }
 import ./passages { Passage }
-import ./records { Pallet }
 import ./rules
 import ./state { State }
 
@@ -86,7 +85,7 @@ fn with_fruit_from(db: State, block_id: Text) -> List<Text> {
       every j in 0..i { found[j] != found[i] }
     }
 
-    if saved(db, id).picks.any(pick => pick.block_id == block_id) { found.push(id) }
+    if db.pallet(id).picks.any(pick => pick.block_id == block_id) { found.push(id) }
   }
 
   found.reversed()
@@ -105,21 +104,17 @@ fn matches(db: State, ids: [Text], words: [Text]) -> List<Text> {
 
   var found = ids.list()
   for word in words {
-    found.retain(id => text_search.contains(saved(db, id).label, word))
+    found.retain(id => text_search.contains(db.pallet(id).label, word))
   }
 
   found
-}
-
-fn saved(db: State, id: Text) -> Pallet {
-  db.pallets.get(id) else panic("a pallet is never removed")
 }
 
 fn row_for(db: State, user: User, book: Ledger, id: Text) -> TracedPallet {
   proved require identical(db, book.db) and identical(user, book.user)
   claim result.id == id and is_true(db, user, result)
 
-  pallet = saved(db, id)
+  pallet = db.pallet(id)
   seen = pallet.picks.filter(pick => access.sees_block(db, user, pick.block_id))
   (status, has_other_fruit) = (book.status(pallet), seen.size < pallet.picks.size)
   TracedPallet {

@@ -92,8 +92,8 @@ pub fn new_pallet(db: State, entered: Contents, market_id: Text, recorded: Stamp
 }
 
 pub fn first_entry(db: State, pallet: Pallet) -> Text {
-  market = db.markets.get(pallet.market_id) else panic("a market is never removed")
-  "Recorded as {pallet.label} for {market.name}, with {describe(db, pallet.picks)}."
+  market = db.market_name(pallet.market_id)
+  "Recorded as {pallet.label} for {market}, with {describe(db, pallet.picks)}."
 }
 
 pub fn check_label_is_free(db: State, id: Str, label: Label) {

@@ -17,6 +17,6 @@ pub fn of(db: State, user: User, pallet: Pallet) -> Passage? {
 
   if not access.sees_consignments(user) { return none }
   id = try pallet.consignment_id
-  saved = db.consignments.get(id) else panic("a consignment is never removed")
+  saved = db.consignment(id)
   Passage { id, reference: saved.reference, vessel: saved.vessel, arrives_on: saved.arrives_on }
 }

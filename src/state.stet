@@ -356,9 +356,18 @@ fn is_noted(before: State, after: State, consignment_id: Text?) -> Bool {
 }
 
 // ## Finding rows
+// These are for an id that a saved row gave. For one that a user sent, ask access.stet.
 
 pub fn State.market(self, id: Str) -> Market {
   @markets.get(id) else panic("a market is never removed")
+}
+
+pub fn State.pallet(self, id: Str) -> Pallet {
+  @pallets.get(id) else panic("a pallet is never removed")
+}
+
+pub fn State.consignment(self, id: Str) -> Consignment {
+  @consignments.get(id) else panic("a consignment is never removed")
 }
 
 // A consignment's pallets, each with its id.
@@ -373,7 +382,7 @@ pub fn State.pallets_in(self, consignment_id: Text) -> List<(Text, Pallet)> {
 pub fn State.market_name(self, id: Str) -> Name { @market(id).name }
 
 pub fn State.reference_of(self, consignment_id: Str) -> Text {
-  @consignments.get(consignment_id)?.reference else panic("a consignment is never removed")
+  @consignment(consignment_id).reference
 }
 
 pub fn State.product_name(self, id: Str) -> Text {

@@ -182,7 +182,7 @@ fn faults(db: State, book: Ledger, id: Text, number: Int, statement: Statement) 
 
 // These don't give the new names, since a printout may go to the earlier buyer.
 fn name_faults(db: State, id: Text, statement: Statement) -> List<Text> {
-  consignment = db.consignments.get(id) else panic("a consignment is never removed")
+  consignment = db.consignment(id)
   var found = List<Text>()
   if statement.buyer != consignment.buyer { found.push("The buyer has changed.") }
   if statement.vessel != consignment.vessel { found.push("The vessel has changed.") }
@@ -190,7 +190,7 @@ fn name_faults(db: State, id: Text, statement: Statement) -> List<Text> {
 }
 
 fn fault_in(db: State, book: Ledger, id: Text, stated: StatedPallet, market: Market) -> Text? {
-  pallet = db.pallets.get(stated.id) else panic("a pallet is never removed")
+  pallet = db.pallet(stated.id)
   if pallet.consignment_id != id { return "{stated.label} is no longer in the consignment." }
   if pallet.corrections != stated.corrections { return "{stated.label} has been corrected." }
   refusals.why_not_cleared_in_brief(db, book, pallet, market)
