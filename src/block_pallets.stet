@@ -11,7 +11,7 @@ import ./ledger { Ledger }
 import ./pallet_list
 import ./pallets { Fruit }
 import ./passages { Passage }
-import ./rules
+import ./shipping_check
 import ./state { State }
 
 pub data TracedPallet {
@@ -58,7 +58,7 @@ export query page(user: User, db: State, block_id: Text, query: Query) -> Listin
   claim if succeeds {
     every row in result.found.rows {
       if row.status == :cleared {
-        db.pallets.row(row.id) is some(pallet) and rules.is_cleared(db, pallet)
+        db.pallets.row(row.id) is some(pallet) and shipping_check.is_cleared(db, pallet)
       }
     }
   }

@@ -9,7 +9,7 @@ import ./ledger { Ledger }
 import ./moves { Move }
 import ./positions { Position }
 import ./records { Consignment, Pallet }
-import ./rules
+import ./shipping_check
 import ./state { State }
 import ./statements
 
@@ -44,7 +44,7 @@ export mutation depart(user: User, edit db: State, edit tx: Tx, seen: Seen<Posit
   claim if succeeds {
     every pallet_id: Text {
       if facts.cargo_row(db, seen.value.id, pallet_id) is some(pallet) {
-        rules.is_cleared(db, pallet)
+        shipping_check.is_cleared(db, pallet)
       }
     }
   }

@@ -9,7 +9,7 @@ import ./moves { Move }
 import ./positions { Position }
 import ./records { Pallet }
 import ./refusals
-import ./rules
+import ./shipping_check
 import ./state { State }
 
 export mutation ship(user: User, edit db: State, edit tx: Tx, seen: Seen<Position>) {
@@ -86,7 +86,7 @@ fn free_pallet(db: State, user: User, id: Str) -> Pallet {
 }
 
 fn check_is_cleared(db: State, book: Ledger, pallet: Pallet) {
-  if not rules.is_cleared(db, pallet) {
+  if not shipping_check.is_cleared(db, pallet) {
     fail calls.invalid(refusals.why_not_cleared_in_full(db, book, pallet))
   }
 }

@@ -8,7 +8,7 @@ import ./facts
 import ./ledger { Breach, Finding, Ledger }
 import ./passages { Passage }
 import ./records { Pallet, Spray }
-import ./rules
+import ./shipping_check
 import ./state { State }
 
 // A row of the list. `causes` names each product and each block once, for the search.
@@ -46,7 +46,7 @@ export query board(user: User, db: State) -> Board {
       if db.pallets.row(id) is some(pallet)
           and pallet.stage is not :cancelled
           and (pallet.stage is :in_store or pallet.follow_up.is_empty())
-          and not rules.is_cleared(db, pallet) {
+          and not shipping_check.is_cleared(db, pallet) {
         any hold in result.holds { hold.id == id }
       }
     }

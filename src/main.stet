@@ -14,15 +14,14 @@ import server/private_rows
 import server/saved_state
 import ./access
 import ./people
-import ./privacy
 import ./routes
-import ./rules
+import ./shipping_check
 import ./state { database }
 
 // Whatever shows a spray goes through access.reader. The others only say yes or no.
 claim never uses private_rows.read_as except [
   access.reader,
-  rules.is_cleared,
+  shipping_check.is_cleared,
   state.State.rules,
   state.State.invariants,
 ]

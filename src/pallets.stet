@@ -11,7 +11,7 @@ import ./packing { Contents }
 import ./passages { Passage }
 import ./positions { Position, Risk }
 import ./records { Label, Pick }
-import ./rules
+import ./shipping_check
 import ./state { State }
 
 pub data Fruit { block_id: Text, block: Text, picked_on: Date }
@@ -52,7 +52,7 @@ export query one(user: User, db: State, id: Text) -> PalletPage {
 
   // A pallet in store is shown as cleared just when the check at shipping would let it go.
   claim if succeeds and db.pallets.row(id) is some(saved) and saved.stage is :in_store {
-    (result.status is :cleared) == rules.is_cleared(db, saved)
+    (result.status is :cleared) == shipping_check.is_cleared(db, saved)
   }
 
   // What the page then sends back is what `dispatch.ship` is proved to accept.

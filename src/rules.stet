@@ -3,9 +3,7 @@ import time { Date }
 import server/private_rows { Private }
 import ../share/dates
 import ../share/roles { Role }
-import ./clearance
-import ./facts
-import ./records { Consignment, Market, Pallet, Pick, Spray, Stamp, Standing }
+import ./records { Consignment, Pallet, Pick, Spray, Stamp, Standing }
 import ./state { State }
 
 pub fn may_write_diary(db: State, block_id: Str, user_id: Str, rank: Int) -> Bool {
@@ -129,28 +127,6 @@ pub fn is_sent_on(old_row: Pallet?, pallet: Pallet) -> Bool {
   pallet.market_id != was.market_id or (pallet.stage is :shipped and was.stage is not :shipped)
 }
 
-// This reads the saved sprays itself, so that shipping doesn't depend on what any screen has
-// loaded.
-pub fn is_cleared(db: State, pallet: Pallet) -> Bool {
-  claim result
-    == (db.markets.row(pallet.market_id) is some(destination)
-      and facts.is_cleared(db, pallet.picks, destination))
-
-  market = db.markets.get(pallet.market_id) else return false
-  pallet.picks.all(pick => is_pick_cleared(db, pick, market))
-}
-
-fn is_pick_cleared(db: State, pick: Pick, market: Market) -> Bool {
-  claim result == facts.has_waited(db, pick, market)
-
-  db.sprays.all().under(pick.block_id).values().all(stored => allows(stored, pick, market))
-}
-
-fn allows(stored: Private<Spray>, pick: Pick, market: Market) -> Bool {
-  stored.read(private_rows.read_as(stored.owner)) is some(spray)
-    and not clearance.is_too_soon(spray, market, pick.picked_on)
-}
-
 // ## Consignments
 
 // A consignment that departs or is given a new market leaves none of its pallets behind.
@@ -183,15 +159,6 @@ pub fn sets_out(old_row: Consignment?, consignment: Consignment) -> Bool {
 pub fn is_not_diverted_late(old_row: Consignment?, new_row: Consignment?, today: Date) -> Bool {
   (some(was), some(consignment)) = (old_row, new_row) else return true
   was.phase is :loading or was.market_id == consignment.market_id or today <= was.arrives_on
-}
-
-pub fn is_cargo_cleared(db: State, id: Text, market_id: Text) -> Bool {
-  claim result == facts.is_cargo_cleared(db, id, market_id)
-
-  market = db.markets.get(market_id) else return false
-  pallets = db.pallets_in(id)
-  not pallets.is_empty()
-    and pallets.all(((_, pallet)) => pallet.picks.all(pick => is_pick_cleared(db, pick, market)))
 }
 
 // A pallet joins only a consignment that's loading, and only from none. It leaves one for the

@@ -10,6 +10,7 @@ import ./packing { Contents, PickEntry }
 import ./records { Block, Label, Market, Pallet, Product, Stamp }
 import ./rules
 import ./sample_data
+import ./shipping_check
 import ./sprays { NewSpray }
 import ./state { database, State, waits_subject }
 
@@ -114,7 +115,7 @@ fn add_pallets(edit db: State, edit tx: Tx, pallets: [NewPallet]) {
 
     var pallet = packing.new_pallet(db, new.contents, new.market_id, history.stamp(tx))
     if new.has_shipped { pallet.stage = :shipped }
-    if pallet.stage is :shipped and not rules.is_cleared(db, pallet) {
+    if pallet.stage is :shipped and not shipping_check.is_cleared(db, pallet) {
       panic("the sample ships only cleared pallets")
     }
 
@@ -144,7 +145,7 @@ spec fn may_add(db: State, pallet: Pallet, stamp: Stamp) -> Bool {
     and rules.has_blocks(db, pallet.picks)
     and rules.are_picked_by(pallet.picks, calendar.day_of(pallet.recorded.at))
     and rules.are_under_a_year_old(pallet.picks, calendar.day_of(pallet.recorded.at))
-    and (pallet.stage is not :shipped or rules.is_cleared(db, pallet))
+    and (pallet.stage is not :shipped or shipping_check.is_cleared(db, pallet))
 }
 
 fn pallets_for(ids: Ids, today: Date) -> List<NewPallet> {

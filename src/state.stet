@@ -12,6 +12,7 @@ import ./records {
   Block, Consignment, Entry, Market, Name, Pallet, Product, Spray, Stamp, Statement,
 }
 import ./rules
+import ./shipping_check
 
 pub type State {
   // By user id. Show these to others, and not email addresses.
@@ -171,7 +172,7 @@ pub State is saved_state.Stored {
 
     only_cleared = pallets.all_changes(before.pallets, (_, old_row, new_row) => {
       pallet = new_row else return true
-      not rules.is_sent_on(old_row, pallet) or rules.is_cleared(after, pallet)
+      not rules.is_sent_on(old_row, pallet) or shipping_check.is_cleared(after, pallet)
     })
 
     kept_holds = tx.keeps_rule(
@@ -211,7 +212,7 @@ pub State is saved_state.Stored {
     only_cleared_loads = consignments.all_changes(before.consignments, (id, old_row, new_row) => {
       consignment = new_row else return true
       not rules.sets_out(old_row, consignment)
-        or rules.is_cargo_cleared(after, id, consignment.market_id)
+        or shipping_check.is_cargo_cleared(after, id, consignment.market_id)
     })
 
     kept_cargo = tx.keeps_rule(

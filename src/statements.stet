@@ -11,7 +11,7 @@ import ./ledger { Ledger }
 import ./positions { Position }
 import ./records { Consignment, Market, Pallet, Stamp, StatedPallet, Statement }
 import ./refusals
-import ./rules
+import ./shipping_check
 import ./state { State }
 
 // ## Issuing
@@ -118,8 +118,10 @@ export query one(user: User, now: Now, db: State, id: Text, number: Int) -> Stat
   // A buyer is never shown a valid statement with a pallet that the check at shipping would stop.
   claim if succeeds and result.faults.is_empty() {
     every stated in result.statement.pallets {
-      db.pallets.row(stated.id) is some(pallet)
-        and rules.is_cleared(db, Pallet { ..pallet, market_id: result.statement.market_id })
+      db.pallets.row(stated.id) is some(pallet) and shipping_check.is_cleared(db, Pallet {
+        ..pallet,
+        market_id: result.statement.market_id,
+      })
     }
   }
 
