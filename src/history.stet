@@ -37,6 +37,10 @@ pub fn revision(db: State, subject: Str) -> Int {
 
 pub spec fn is_current(db: State, subject: Text, seen: Int) -> Bool { seen == entries(db, subject) }
 
+pub fn has_new_entry(before: State, after: State, subject: Str) -> Bool {
+  after.history.count_under(subject) > before.history.count_under(subject)
+}
+
 // No entry has changed, and each that's new has this stamp.
 pub spec fn only_adds(before: State, after: State, made: Stamp) -> Bool {
   none_shrinks = every subject: Text { entries(after, subject) >= entries(before, subject) }

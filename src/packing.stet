@@ -9,8 +9,8 @@ import ./calendar
 import ./facts
 import ./history
 import ./ledger { Ledger, Verdict }
-import ./records { Label, Market, Pallet, Pick, Picks, Stamp }
-import ./rules
+import ./pallet_rules
+import ./records { Label, Pallet, Pick, Picks, Stamp }
 import ./state { State }
 
 // One row of a form's list of fruit. `row` only tells it from the others.
@@ -43,7 +43,7 @@ export query template(user: User, db: State, like: Text?) -> Template {
 
 // The markets that would be open to a pallet of this fruit.
 export query preview(user: User, db: State, picks: Picks) -> List<Verdict> {
-  claim succeeds == (facts.is_staff(user) and rules.has_blocks(db, picks))
+  claim succeeds == (facts.is_staff(user) and pallet_rules.has_blocks(db, picks))
   claim if succeeds { facts.are_verdicts(db, user, result, picks) }
 
   access.permit(user, :pack)
@@ -77,13 +77,13 @@ export mutation record(
 
 pub fn new_pallet(db: State, entered: Contents, market_id: Text, recorded: Stamp) -> Pallet {
   claim if succeeds {
-    rules.keeps_origin(none, result, recorded)
+    pallet_rules.keeps_origin(none, result, recorded)
       and result.stage is :in_store
       and result.consignment_id is none
       and db.markets.has(result.market_id)
-      and rules.has_blocks(db, result.picks)
-      and rules.are_picked_by(result.picks, calendar.day_of(recorded.at))
-      and rules.are_under_a_year_old(result.picks, calendar.day_of(recorded.at))
+      and pallet_rules.has_blocks(db, result.picks)
+      and pallet_rules.are_picked_by(result.picks, calendar.day_of(recorded.at))
+      and pallet_rules.are_under_a_year_old(result.picks, calendar.day_of(recorded.at))
   }
 
   if not db.markets.has(market_id) { fail calls.invalid("Choose a market.", field: "market_id") }
@@ -113,7 +113,7 @@ pub fn checked_picks(db: State, entries: [PickEntry], recorded_on: Date) -> Pick
     every pick in result { pick.picked_on <= recorded_on }
   }
 
-  claim if succeeds { rules.are_under_a_year_old(result, recorded_on) }
+  claim if succeeds { pallet_rules.are_under_a_year_old(result, recorded_on) }
 
   var picks = Set<Pick>()
   for i, entry in entries {

@@ -7,8 +7,8 @@ import ./access
 import ./calendar
 import ./history
 import ./packing { Contents, PickEntry }
+import ./pallet_rules
 import ./records { Block, Label, Market, Pallet, Product, Stamp }
-import ./rules
 import ./sample_data
 import ./shipping_check
 import ./sprays { NewSpray }
@@ -139,12 +139,12 @@ spec fn only_adds_pallets(before: State, after: State, stamp: Stamp) -> Bool {
 }
 
 spec fn may_add(db: State, pallet: Pallet, stamp: Stamp) -> Bool {
-  rules.keeps_origin(none, pallet, stamp)
+  pallet_rules.keeps_origin(none, pallet, stamp)
     and pallet.consignment_id is none
     and db.markets.has(pallet.market_id)
-    and rules.has_blocks(db, pallet.picks)
-    and rules.are_picked_by(pallet.picks, calendar.day_of(pallet.recorded.at))
-    and rules.are_under_a_year_old(pallet.picks, calendar.day_of(pallet.recorded.at))
+    and pallet_rules.has_blocks(db, pallet.picks)
+    and pallet_rules.are_picked_by(pallet.picks, calendar.day_of(pallet.recorded.at))
+    and pallet_rules.are_under_a_year_old(pallet.picks, calendar.day_of(pallet.recorded.at))
     and (pallet.stage is not :shipped or shipping_check.is_cleared(db, pallet))
 }
 

@@ -12,7 +12,7 @@ import ./facts
 import ./history
 import ./holds
 import ./records { Note, Spray, Stamp, Standing }
-import ./rules
+import ./spray_rules
 import ./state { State }
 
 pub data NewSpray {
@@ -168,9 +168,14 @@ pub spec fn only_adds(before: State, after: State, stamp: Stamp) -> Bool {
   every key: (Text, Text) {
     identical(after.sprays.row(key), before.sprays.row(key))
       or (before.sprays.row(key) is none
-        and rules.keeps_spray(none, after.sprays.row(key), key.0, stamp, false)
-        and rules.is_filed(before, key, none, after.sprays.row(key))
-        and rules.is_sprayed_by(none, after.sprays.row(key), key.0, calendar.day_of(stamp.at)))
+        and spray_rules.keeps_spray(none, after.sprays.row(key), key.0, stamp, false)
+        and spray_rules.is_filed(before, key, none, after.sprays.row(key))
+        and spray_rules.is_sprayed_by(
+          none,
+          after.sprays.row(key),
+          key.0,
+          calendar.day_of(stamp.at),
+        ))
   }
 }
 

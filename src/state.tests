@@ -1,6 +1,7 @@
 // These tests break each rule in `State.rules` on purpose. The mutations never do, so nothing else
 // would notice if a rule were weakened or removed.
-import ./records { Days, Pick, Picks, Remark, SprayWait, Stage, Standing }
+import ../share/roles { Role }
+import ./records { Days, Pick, Picks, Remark, SprayWait, Stage, Stamp, Standing }
 import ./sprays { Mark }
 import ./testing/values { date, label_of }
 
