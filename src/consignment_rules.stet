@@ -9,12 +9,7 @@ import ./records { Consignment }
 import ./shipping_check
 import ./state { State }
 
-pub fn check(before: State, after: State, edit tx: Tx) {
-  check_consignments(before, after, edit tx)
-  check_statements(before, after, edit tx)
-}
-
-fn check_consignments(before: State, after: State, edit tx: Tx) {
+pub fn check_consignments(before: State, after: State, edit tx: Tx) {
   is_officer = tx.role >= Role.officer.rank
 
   consignments_are_kept = after.consignments.all_changes(before.consignments, (id, _, new_row) => {
@@ -61,7 +56,7 @@ fn check_consignments(before: State, after: State, edit tx: Tx) {
   proved require kept_cargo
 }
 
-fn check_statements(before: State, after: State, edit tx: Tx) {
+pub fn check_statements(before: State, after: State, edit tx: Tx) {
   is_officer = tx.role >= Role.officer.rank
 
   statements_stay = after.statements.all_old_rows(before.statements, _ => false)

@@ -38,6 +38,8 @@ pub fn revision(db: State, subject: Str) -> Int {
 pub spec fn is_current(db: State, subject: Text, seen: Int) -> Bool { seen == entries(db, subject) }
 
 pub fn has_new_entry(before: State, after: State, subject: Str) -> Bool {
+  claim result == has_grown(before, after, subject)
+
   after.history.count_under(subject) > before.history.count_under(subject)
 }
 

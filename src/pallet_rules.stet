@@ -1,22 +1,16 @@
-// The store's rules for pallets, in a consignment or not. That none is removed is in
-// board_rules.stet, with the other rows that stay.
+// The store's rules for pallets, in a consignment or not. Two more span several tables, and
+// so are in state.stet: none is removed, and each goes where its consignment does.
 import time { Date }
 import server/saved_state { Checks, Tx }
 import ../share/dates
 import ../share/roles { Role }
 import ./calendar
 import ./history
-import ./records { Consignment, Pallet, Pick, Stamp }
+import ./records { Pallet, Pick, Stamp }
 import ./shipping_check
 import ./state { State }
 
-pub fn check(before: State, after: State, edit tx: Tx) {
-  check_recording_and_correcting(before, after, edit tx)
-  check_picking_dates(before, after, edit tx)
-  check_shipping_and_loading(before, after, edit tx)
-}
-
-fn check_recording_and_correcting(before: State, after: State, edit tx: Tx) {
+pub fn check_recording_and_correcting(before: State, after: State, edit tx: Tx) {
   is_officer = tx.role >= Role.officer.rank
   stamp = Stamp { user_id: tx.user_id, at: tx.now }
 
@@ -47,7 +41,7 @@ fn check_recording_and_correcting(before: State, after: State, edit tx: Tx) {
   proved require kept_counts
 }
 
-fn check_picking_dates(before: State, after: State, edit tx: Tx) {
+pub fn check_picking_dates(before: State, after: State, edit tx: Tx) {
   // A picking that's dated ahead would get round a wait.
   picks_are_past = after.pallets.all_new_values(
     before.pallets,
@@ -69,7 +63,7 @@ fn check_picking_dates(before: State, after: State, edit tx: Tx) {
   proved require kept_years
 }
 
-fn check_shipping_and_loading(before: State, after: State, edit tx: Tx) {
+pub fn check_shipping_and_loading(before: State, after: State, edit tx: Tx) {
   only_cleared = after.pallets.all_changes(before.pallets, (_, old_row, new_row) => {
     pallet = new_row else return true
     not is_sent_on(old_row, pallet) or shipping_check.is_cleared(after, pallet)
@@ -126,26 +120,6 @@ pub fn check_invariants(before: State, after: State, edit checks: Checks) {
   kept_pallets =
     checks.keeps_rule("a pallet's market and blocks exist", markets_exist and blocks_exist)
   proved require kept_pallets
-
-  // Either side can break this, so both are tested.
-  pallets_follow = after.pallets.all_new_values(
-    before.pallets,
-    pallet => (copy pallet.consignment_id, copy pallet.market_id, pallet.stage),
-    ((consignment_id, market_id, stage)) => {
-      id = consignment_id else return true
-      after.consignments.get(id) is some(consignment) and consignment.carries(market_id, stage)
-    },
-  )
-
-  consignments_lead = after.consignments.all_changes(
-    before.consignments,
-    (id, old_row, new_row) => takes_its_pallets(after, id, old_row, new_row),
-  )
-  kept_together = checks.keeps_rule(
-    "a pallet goes where its consignment does",
-    pallets_follow and consignments_lead,
-  )
-  proved require kept_together
 }
 
 // ## Conditions
@@ -223,11 +197,4 @@ fn is_noted(before: State, after: State, consignment_id: Text?) -> Bool {
 
 pub fn has_blocks(db: State, picks: [Pick]) -> Bool {
   picks.all(pick => db.blocks.has(pick.block_id))
-}
-
-// A consignment that departs or is given a new market leaves none of its pallets behind.
-fn takes_its_pallets(db: State, id: Text, old_row: Consignment?, new_row: Consignment?) -> Bool {
-  (some(was), some(consignment)) = (old_row, new_row) else return true
-  (was.market_id == consignment.market_id and was.phase == consignment.phase)
-    or db.pallets_in(id).all(((_, pallet)) => consignment.carries(pallet.market_id, pallet.stage))
 }

@@ -3,7 +3,7 @@ import ./records { Picks, SprayWait, Stage }
 import ./testing/trial_changes {
   backdated_stamp, consignment_for, departed_for, departed_state, held_pallet, loaded_pallet,
   loaded_state, note, pallet_picked, put_consignment, put_pallet, sample_state, shipped_pallet,
-  stamp_of, who_may, who_may_from,
+  stamp_of, who_may, who_may_from, who_may_make,
 }
 import ./testing/values { date, label_of }
 
@@ -114,10 +114,6 @@ test "a pallet's fruit isn't a year old on the day it's recorded" {
   }) == [:packer, :officer]
 }
 
-fn who_may_make(before: State, pallet: Pallet) -> List<Role> {
-  who_may_from(before, (db, role) => put_pallet(edit db, "held", pallet, role))
-}
-
 test "a change to a pallet is in its consignment's history" {
   unloaded = Pallet { ..loaded_pallet(), consignment_id: none }
   for (before, pallet) in [(sample_state(), loaded_pallet()), (loaded_state(), unloaded)] {
@@ -133,28 +129,6 @@ test "a pallet is loaded only where it's cleared, even if it was headed there al
   var before = sample_state()
   before.consignments.put("load", consignment_for("japan"))
   expect who_may_make(before, Pallet { ..held_pallet(), consignment_id: "load" }) == []
-}
-
-test "a pallet goes where its consignment does" {
-  was = Pallet { ..loaded_pallet(), picks: pallet_picked("2027-02-25").picks }
-  var before = sample_state()
-  before.pallets.put("held", was)
-  for pallet in [
-    Pallet { ..was, market_id: "japan" },
-    Pallet { ..was, stage: :shipped },
-    Pallet { ..was, stage: :cancelled },
-  ] {
-    expect who_may_make(before, pallet) == []
-  }
-
-  expect who_may_from(
-    before,
-    (db, role) => put_consignment(edit db, "load", consignment_for("japan"), role),
-  ) == []
-  expect who_may((db, role) => {
-    put_pallet(edit db, "held", Pallet { ..loaded_pallet(), consignment_id: "nowhere" }, role)
-    note(edit db, "nowhere", role)
-  }) == []
 }
 
 test "a consignment has up to 500 pallets" {

@@ -7,7 +7,7 @@ import ./calendar
 import ./records { Spray, Stamp, Standing }
 import ./state { State }
 
-pub fn check(before: State, after: State, edit tx: Tx) {
+pub fn check_diaries(before: State, after: State, edit tx: Tx) {
   is_officer = tx.role >= Role.officer.rank
   stamp = Stamp { user_id: tx.user_id, at: tx.now }
 

@@ -6,11 +6,13 @@ import server/saved_state
 import server/store
 import ../share/dates
 import ../share/roles { Role }
-import ./board_rules
 import ./consignment_rules
 import ./facts
 import ./pallet_rules
-import ./records { Block, Consignment, Entry, Market, Name, Pallet, Product, Spray, Statement }
+import ./records {
+  Block, Consignment, Entry, Market, Name, Pallet, Product, Spray, Stamp, Statement,
+}
+import ./setup_rules
 import ./spray_rules
 
 pub type State {
@@ -75,25 +77,43 @@ pub State is saved_state.Stored {
   staff_role = Role.officer.rank  // The lowest rank for an export that takes `Staff`.
 
   // This runs after every change, and if a rule is broken, nothing is saved. The `proved require`
-  // under each rule also shows that no mutation can break it.
+  // under each rule also shows that no mutation can break it. Stet passes those of the groups on to
+  // the mutations only through a function that has one of its own, as this and `invariants` do.
   fn rules(before: State, after: State, edit tx: saved_state.Tx) {
-    // A new table won't compile until it's listed here, so that its rules aren't forgotten.
+    setup_rules.check_setting_up(before, after, edit tx)
+    spray_rules.check_diaries(before, after, edit tx)
+    pallet_rules.check_recording_and_correcting(before, after, edit tx)
+    pallet_rules.check_picking_dates(before, after, edit tx)
+    pallet_rules.check_shipping_and_loading(before, after, edit tx)
+    consignment_rules.check_consignments(before, after, edit tx)
+    consignment_rules.check_statements(before, after, edit tx)
+
+    // The rest span several tables. A new table won't compile until it's listed here.
     State {
+      markets,
+      products,
+      blocks,
+      pallets,
+      history,
       names: _,
-      markets: _,
-      products: _,
-      blocks: _,
-      pallets: _,
+      sprays: _,
       consignments: _,
       statements: _,
-      sprays: _,
-      history: _,
     } = after
 
-    board_rules.check(before, after, edit tx)
-    spray_rules.check(before, after, edit tx)
-    pallet_rules.check(before, after, edit tx)
-    consignment_rules.check(before, after, edit tx)
+    nothing_removed = markets.all_changes(before.markets, (_, _, row) => row is not none)
+      and products.all_changes(before.products, (_, _, row) => row is not none)
+      and blocks.all_changes(before.blocks, (_, _, row) => row is not none)
+      and pallets.all_changes(before.pallets, (_, _, row) => row is not none)
+    kept_rows = tx.keeps_rule("no market, product, block or pallet is removed", nothing_removed)
+    proved require kept_rows
+
+    history_is_true = history.all_changes(before.history, (_, old_entry, new_entry) => {
+      old_entry is none and new_entry?.stamp == Stamp { user_id: tx.user_id, at: tx.now }
+    })
+
+    kept_history = tx.keeps_rule("the history is only added to, in one's own name", history_is_true)
+    proved require kept_history
   }
 
   // These also run on all the rows when a new release starts. `rules` sees to it that nothing
@@ -102,7 +122,34 @@ pub State is saved_state.Stored {
     spray_rules.check_invariants(before, after, edit checks)
     pallet_rules.check_invariants(before, after, edit checks)
     consignment_rules.check_invariants(before, after, edit checks)
+
+    // Either side can break this, so both are tested.
+    pallets_follow = after.pallets.all_new_values(
+      before.pallets,
+      pallet => (copy pallet.consignment_id, copy pallet.market_id, pallet.stage),
+      ((consignment_id, market_id, stage)) => {
+        id = consignment_id else return true
+        after.consignments.get(id) is some(consignment) and consignment.carries(market_id, stage)
+      },
+    )
+
+    consignments_lead = after.consignments.all_changes(
+      before.consignments,
+      (id, old_row, new_row) => takes_its_pallets(after, id, old_row, new_row),
+    )
+    kept_together = checks.keeps_rule(
+      "a pallet goes where its consignment does",
+      pallets_follow and consignments_lead,
+    )
+    proved require kept_together
   }
+}
+
+// A consignment that departs or is given a new market leaves none of its pallets behind.
+fn takes_its_pallets(db: State, id: Text, old_row: Consignment?, new_row: Consignment?) -> Bool {
+  (some(was), some(consignment)) = (old_row, new_row) else return true
+  (was.market_id == consignment.market_id and was.phase == consignment.phase)
+    or db.pallets_in(id).all(((_, pallet)) => consignment.carries(pallet.market_id, pallet.stage))
 }
 
 // ## Finding rows

@@ -127,3 +127,7 @@ pub fn departed_state() -> State {
   db.pallets.put("held", shipped_pallet())
   db
 }
+
+pub fn who_may_make(before: State, pallet: Pallet) -> List<Role> {
+  who_may_from(before, (db, role) => put_pallet(edit db, "held", pallet, role))
+}
