@@ -172,6 +172,9 @@ test "ticks outlast the renaming of the market that the list is filtered to"
     renaming = Edit.of(seen, Sheet { ..seen, name: "Nippon" })
     _ = wharf.firm.officer.send(Server.waits.update(:market, wharf.firm.japan, renaming))
     wait(2s)
+    expect tab.texts(css("tbody tr"))
+      == ["KP-2 Moved out of this list", "KP-1 Moved out of this list"]
+    expect tab.is_visible("2 of 2 selected") and not tab.is_visible("No results")
     tab.click("Load")
     expect wharf.labels(wharf.c1) == ["KP-1", "KP-2"]
   })

@@ -1,17 +1,17 @@
 // One consignment: where it's going, what's in it, and what has happened to it.
 import icons { Icon }
-import extra/data_table { DataTable }
+import extra/data_table
 import ../../share/dates
 import ../../share/status { Status }
 import ../../src/account
-import ../../src/consignments { CargoRow, ConsignmentPage, SprayAgainst }
+import ../../src/consignments { ConsignmentPage, SprayAgainst }
 import ./booking_form { EditDialog }
 import ./consignment_buttons { DepartButton, DivertButton, FollowUpButton, ReissueButton }
 import ./findings { OpenMarkets, StatusBadge }
 import ./layout { Shell }
 import ./loading_forms { LoadByLabel, UnloadSelected }
 import ./parts { History }
-import ./ticks { GoneCell }
+import ./ticks { TickingTable, ticking }
 
 view ConsignmentScreen(id: Text) at "/consignments/{id}" in Shell {
   live me = await Server.account.me()
@@ -91,39 +91,30 @@ fn summary(consignment: ConsignmentPage) -> Text {
 }
 
 view CargoTable(consignment: ConsignmentPage) {
-  var ticked: List<CargoRow> = []
   live columns = [
     data_table.column("label", "Pallet"),
     data_table.column("status", "Status", cell_class: "card-top"),
   ]
-  live table = data_table.table(
-    ticks.with_ticked(consignment.pallets, @ticked, it => it.id),
+  live ticks = ticking(
+    consignment.pallets,
     it => it.id,
     @columns,
     default_sort: "status",
-    selectable: consignment.phase is :loading or not @ticked.is_empty(),
+    selectable: consignment.phase is :loading,
   )
 
-  task keep_ticks {
-    restart on @table.rows_when_selected()
-
-    @ticked = @table.rows_when_selected()
-  }
-
-  <DataTable table={@table} label="Pallets" empty="There are no pallets in it.">
+  <TickingTable ticks={@ticks} empty="There are no pallets in it.">
     view buttons() {
-      <UnloadSelected id={consignment.id} selected={@ticked} on.done={@table.clear_selection()}/>
+      <UnloadSelected id={consignment.id} selected={@ticks.ticked} on.done={@ticks.clear()}/>
     }
-    view cell(row, field) {
-      match consignment.pallets.first_where(it => it.id == row.id) {
-        none => <GoneCell label={row.label} field={field}/>
-        some(pallet) if field == "status" => <StatusBadge status={pallet.status}/>
-        some(pallet) => <a class="row-link" href="/pallets/{pallet.id}">
-          <strong>{pallet.label}</strong>
-        </a>
+    view cell(pallet, field) {
+      if field == "status" {
+        <StatusBadge status={pallet.status}/>
+      } else {
+        <a class="row-link" href="/pallets/{pallet.id}"><strong>{pallet.label}</strong></a>
       }
     }
-  </DataTable>
+  </TickingTable>
 }
 
 view SprayList(sprays: [SprayAgainst]) {

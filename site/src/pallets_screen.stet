@@ -1,6 +1,6 @@
 // Every pallet, with the markets that are still open to it.
 import icons { Icon }
-import extra/data_table { Column, DataTable, FilterOption, Query }
+import extra/data_table { Column, FilterOption, Query }
 import ../../share/status { Status }
 import ../../src/blocks { Choice }
 import ../../src/packing
@@ -10,7 +10,7 @@ import ./findings { OpenMarkets, StatusBadge }
 import ./layout { Shell }
 import ./loading_forms { LoadSelected }
 import ./parts
-import ./ticks { GoneCell }
+import ./ticks { TickingTable, ticking }
 
 view PalletsScreen(
   edit search: Text = "",
@@ -36,32 +36,17 @@ view PalletsScreen(
     page_size: @page_size,
   }
 
-  var ticked: List<PalletRow> = []
   live columns = columns_for(@markets)
-  live table = data_table.table(
-    ticks.with_ticked(@found.rows, @ticked, pallet => pallet.id),
+  live ticks = ticking(
+    @found.rows,
     pallet => pallet.id,
     @columns,
     @query,
     default_sort: "-recorded_at",
-    selectable: true,
-    server_total: max(@found.total, @ticked.size),
+    server_total: @found.total,
     is_loading: @found.query != @query,
-    on.query: show(value),
+    on.query: (@search, @filter, @sort, @page, @page_size) = value.parts(),
   )
-
-  task keep_ticks {
-    restart on @table.rows_when_selected()
-
-    @ticked = @table.rows_when_selected()
-  }
-
-  fn show(next: Query) {
-    // The table also turns back by itself, when others' saves leave nothing on this page.
-    is_own_move = @page <= @table.page_count
-    if is_own_move { @table.clear_selection() }
-    (@search, @filter, @sort, @page, @page_size) = next.parts()
-  }
 
   <title>"Pallets"</title>
   <header>
@@ -70,19 +55,13 @@ view PalletsScreen(
     </hgroup>
     <a class="button primary" href="/pallets/new"><Icon name={icons.plus}/>"Record a pallet"</a>
   </header>
-  <DataTable table={@table} label="Pallets" empty="No pallets have been recorded yet.">
+  <TickingTable ticks={@ticks} empty="No pallets have been recorded yet.">
     view buttons() {
-      <LoadSelected selected={@ticked} on.done={@table.clear_selection()}/>
-      <ShipSelected selected={@ticked} on.done={@table.clear_selection()}/>
+      <LoadSelected selected={@ticks.ticked} on.done={@ticks.clear()}/>
+      <ShipSelected selected={@ticks.ticked} on.done={@ticks.clear()}/>
     }
-    view cell(row, field) {
-      if @found.rows.first_where(it => it.id == row.id) is some(pallet) {
-        <PalletCell pallet={pallet} field={field}/>
-      } else {
-        <GoneCell label={row.label} field={field}/>
-      }
-    }
-  </DataTable>
+    view cell(pallet, field) { <PalletCell pallet={pallet} field={field}/> }
+  </TickingTable>
 }
 
 fn columns_for(markets: [Choice]) -> List<Column> {
