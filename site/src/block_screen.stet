@@ -21,12 +21,7 @@ view BlockScreen(
   live me = await Server.account.me()
   live block = await Server.picking.one_block(id)
   live rows = await Server.sprays.diary(id)
-  live listing = await Server.block_pallets.page(id, Query {
-    search: @search,
-    page: @page,
-    page_size: @page_size,
-  })
-
+  live listing = await Server.block_pallets.page(id, query_of(@search, @page, @page_size))
   var is_editing = false
 
   <title>{@block.title}</title>
@@ -43,7 +38,7 @@ view BlockScreen(
   <Diary rows={@rows} me={@me}/>
   <BlockPallets
     listing={@listing}
-    query={Query { search: @search, page: @page, page_size: @page_size }}
+    query={query_of(@search, @page, @page_size)}
     me={@me}
     on.query={(@search, @page, @page_size) = (value.search, value.page, value.page_size)}
   />
@@ -51,3 +46,7 @@ view BlockScreen(
     <EditBlockDialog id={id} details={@block.details} on.close={@is_editing = false}/>
   }
 }
+
+// An awaited call can use its screen's parameters but not its `live` values, so the call and the
+// table each get their query from here.
+fn query_of(search: Text, page: Int, page_size: Int) -> Query { Query { search, page, page_size } }

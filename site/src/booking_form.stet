@@ -4,7 +4,7 @@ import router
 import ../../src/booking { Booking }
 import ../../src/consignments { ConsignmentPage }
 import ../../src/packing
-import ./parts { DialogButtons, Field, FormDialog }
+import ./parts { DialogButtons, Field, FormDialog, MarketField }
 
 pub view OpenDialog(on.close) {
   var draft = Draft<Booking>.blank()
@@ -54,15 +54,7 @@ view ReferenceAndMarket(edit details: Draft<Booking>) {
 
   <Field label="Reference" value={edit @details.reference} required autocomplete="off"/>
   if @markets is some(markets) {
-    <div>
-      <label>
-        "Destination market"
-        <select value={edit @details.market_id} required>
-          <option value="">"Choose…"</option>
-          for market in markets { <option value={market.id}>{market.name}</option> }
-        </select>
-      </label>
-    </div>
+    <MarketField label="Destination market" markets={markets} value={edit @details.market_id}/>
   }
 }
 

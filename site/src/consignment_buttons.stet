@@ -8,7 +8,7 @@ import ../../src/packing
 import ../../src/statements
 import ../../src/voyages
 import ./findings
-import ./parts { DialogButtons, Field, FormDialog, ReasonDialog, ReasonField }
+import ./parts { DialogButtons, Field, FormDialog, MarketField, ReasonDialog, ReasonField }
 
 pub view DepartButton(consignment: ConsignmentPage) {
   live decision = calls.deciding_on(consignment.position)
@@ -90,15 +90,7 @@ view OtherMarkets(consignment: ConsignmentPage) {
     it => it.id != consignment.booking.market_id and consignment.open_markets.has(it.name)
   )
 
-  <div>
-    <label>
-      "New market"
-      <select name="market_id" required>
-        <option value="">"Choose…"</option>
-        for market in @open { <option value={market.id}>{market.name}</option> }
-      </select>
-    </label>
-  </div>
+  <MarketField label="New market" markets={@open} name="market_id"/>
   if @markets is not none and @open.is_empty() {
     <p class="alert warning">"No other market is open to the whole load."</p>
   }

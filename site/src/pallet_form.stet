@@ -7,7 +7,7 @@ import ../../src/packing { Contents }
 import ../../src/records { Pick, Picks }
 import ./findings { Verdicts }
 import ./layout { Shell }
-import ./parts { Field, Picker }
+import ./parts { Field, MarketField, Picker }
 
 // A run of pallets often has the same fruit, so `like` can name one to start from.
 view NewPalletScreen(like: Text? = none) at "/pallets/new" in Shell {
@@ -41,15 +41,7 @@ view NewPalletScreen(like: Text? = none) at "/pallets/new" in Shell {
       }
     >
       <ContentsFields contents={edit @draft}/>
-      <div>
-        <label>
-          "Headed for"
-          <select name="market_id" value={edit @market_id} required>
-            <option value="">"Choose…"</option>
-            for market in @markets { <option value={market.id}>{market.name}</option> }
-          </select>
-        </label>
-      </div>
+      <MarketField label="Headed for" markets={@markets} name="market_id" value={edit @market_id}/>
       <footer><button class="primary">"Record pallet"</button></footer>
     </form>
     <aside class="card stack tight">

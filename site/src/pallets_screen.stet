@@ -20,22 +20,8 @@ view PalletsScreen(
   edit page_size: Int = 25,
 ) at "/pallets" in Shell {
   live markets = await Server.packing.markets()
-  live found = await Server.pallet_list.page(Query {
-    search: @search,
-    filter: @filter,
-    sort: @sort,
-    page: @page,
-    page_size: @page_size,
-  })
-
-  live query = Query {
-    search: @search,
-    filter: @filter,
-    sort: @sort,
-    page: @page,
-    page_size: @page_size,
-  }
-
+  live found = await Server.pallet_list.page(query_of(@search, @filter, @sort, @page, @page_size))
+  live query = query_of(@search, @filter, @sort, @page, @page_size)
   live columns = columns_for(@markets)
   live ticks = ticking(
     @found.rows,
@@ -62,6 +48,12 @@ view PalletsScreen(
     }
     view cell(pallet, field) { <PalletCell pallet={pallet} field={field}/> }
   </TickingTable>
+}
+
+// An awaited call can use its screen's parameters but not its `live` values, so the call and the
+// table each get their query from here.
+fn query_of(search: Text, filter: Text, sort: Text, page: Int, page_size: Int) -> Query {
+  Query { search, filter, sort, page, page_size }
 }
 
 fn columns_for(markets: [Choice]) -> List<Column> {

@@ -15,6 +15,18 @@ import ../../src/records { Reason }
 // the div.
 pub view Field(label: Str, ...input) {<div><label>{label} <input .../></label></div>}
 
+pub view MarketField(label: Str, markets: [Choice], ...select) {
+  <div>
+    <label>
+      {label}
+      <select required ...>
+        <option value="">"Choose…"</option>
+        for market in markets { <option value={market.id}>{market.name}</option> }
+      </select>
+    </label>
+  </div>
+}
+
 // A field in which one of many choices is found by typing.
 pub view Picker(label: Str, choices: [Choice], edit id: Draft<Text?>) {
   var search = ""
