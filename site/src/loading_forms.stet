@@ -1,9 +1,10 @@
 // Loading and unloading pallets.
 import icons { Icon }
+import json { Json }
 import widgets/combobox
 import widgets/toasts
 import ../../src/blocks { Choice }
-import ../../src/consignments { CargoRow }
+import ../../src/consignments { CargoRow, LoadChoice }
 import ../../src/loading { Named }
 import ../../src/pallet_list { PalletRow }
 import ./parts { DialogButtons, FormDialog }
@@ -52,18 +53,10 @@ pub view LoadSelected(selected: [PalletRow], on.done) {
 
 view ChooseConsignment(selected: [PalletRow], on.done, on.close) {
   live loads = Server.consignments.choices()
-
-  // An option stands for a market too, so a choice keeps the one that was shown when it was made.
-  live choices = @loads?.map(it => Choice { id: "{it.id} {it.market_id}", name: it.name })
   live pallets = selected.size.with_noun("pallet", "pallets")
-  var search = ""
 
-  // Typing a whole name chooses it too, and it has to stay an option for the server to hear of it.
-  var typed_in_full: Choice? = none
-
-  fn load(chosen: Text) {
-    [id, market_id] = chosen.words().list() else panic("an option has both")
-    await Server.loading.load(id, market_id, selected.map(it => Named.ticked(it.id)))
+  fn load(target: Target) {
+    await Server.loading.load(target.id, target.market_id, selected.map(it => Named.ticked(it.id)))
     toasts.show("Loaded {@pallets}.", kind: :success)
     await on.close()
     await on.done()
@@ -72,34 +65,52 @@ view ChooseConsignment(selected: [PalletRow], on.done, on.close) {
   <FormDialog title="Load {@pallets}" on.close={on.close()}>
     // allow(unchecked-edit): Its one field starts blank, and only names where the pallets go.
     <form on.submit={await load(form)}>
-      if @choices is some(choices) {
-        <div class="picker">
-          <label>
-            "Load into"
-            <combobox.SearchableSelect
-              name="chosen"
-              options={parts.matching(
-                if @typed_in_full is some(it) { [it] } else { choices },
-                @search,
-              )}
-              on.search={
-                @search = value
-                @typed_in_full =
-                  choices.first_where(it => it.name.equals_no_case_ascii(value.trim()))
-              }
-              placeholder="Type to search"
-              required
-            />
-          </label>
-        </div>
-        if choices.is_empty() {
-          <p class="alert warning">"None is being loaded. Open one under Consignments first."</p>
-        }
-      }
+      if @loads is some(loads) { <TargetField loads={loads}/> }
       <p class="muted">"Loading redirects each pallet to the consignment's market."</p>
       <DialogButtons accept="Load" on.cancel={on.close()}/>
     </form>
   </FormDialog>
+}
+
+// A consignment, and the market that it was shown with when it was chosen.
+data Target { id: Text, market_id: Text }
+
+Target is Json
+
+fn choice_of(load: LoadChoice) -> Choice {
+  Choice { id: json.encode(Target { id: load.id, market_id: load.market_id }), name: load.name }
+}
+
+// Gives its form a `target`, which is found by typing.
+view TargetField(loads: [LoadChoice]) {
+  live choices = loads.map(load => choice_of(load))
+  var search = ""
+
+  // Typing a whole name chooses it too, and it has to stay an option for the server to hear of it.
+  var typed_in_full: Choice? = none
+  live offered = if @typed_in_full is some(choice) { [choice] } else { @choices }
+
+  fn look_for(typed: Text) {
+    @search = typed
+    @typed_in_full = @choices.first_where(it => it.name.equals_no_case_ascii(typed.trim()))
+  }
+
+  <div class="picker">
+    <label>
+      "Load into"
+      <combobox.SearchableSelect
+        name="target"
+        form-json=""
+        options={parts.matching(@offered, @search)}
+        on.search={look_for(value)}
+        placeholder="Type to search"
+        required
+      />
+    </label>
+  </div>
+  if loads.is_empty() {
+    <p class="alert warning">"None is being loaded. Open one under Consignments first."</p>
+  }
 }
 
 pub view UnloadSelected(id: Str, selected: [CargoRow], on.done) {
