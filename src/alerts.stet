@@ -12,28 +12,44 @@ import ./mail_settings { Mailer }
 import ./records { Pallet }
 import ./state { database, State }
 
-// `changed_waits` says which waits changed, and is none if the cause is a spray.
+// What put the pallets on the hold list. A change of waits comes with its line in their history.
+pub type Cause = late_spray | changed_waits(Text)
+
+// An email that's waiting to be sent. Those that an earlier version queued still have to go out,
+// and the first of them were all about sprays and gave no cause. So one is saved in this shape, and
+// only `Alert.of` and `Alert.cause` know what `changed_waits` means.
 data Alert { officer_id: Text, pallets: List<Text>, changed_waits: Text? = none }
 
 Alert is Json { is_saved = true }
 
+fn Alert.of(officer_id: Text, pallets: List<Text>, cause: Cause) -> Alert {
+  claim result.officer_id == officer_id and result.pallets == pallets and result.cause() == cause
+
+  match cause {
+    :late_spray => Alert { officer_id, pallets }
+    :changed_waits(line) => Alert { officer_id, pallets, changed_waits: line }
+  }
+}
+
+fn Alert.cause(self) -> Cause {
+  if @changed_waits is some(line) { :changed_waits(line) } else { :late_spray }
+}
+
 data Alerts {}
 
 Alerts is jobs.Queue {
+  // It carries both causes. Emails are saved under this name, so a new one would strand those that
+  // are waiting.
   name = "late_spray_alerts"
   Value = Alert
 }
 
-pub fn add(db: State, edit tx: Tx, pallet_ids: [Text], changed_waits: Text? = none) {
+pub fn add(db: State, edit tx: Tx, pallet_ids: [Text], cause: Cause) {
   if pallet_ids.is_empty() { return }
   pallets = pallet_ids.filter_map(id => db.pallets.get(id)).map(pallet => describe(db, pallet))
 
   for officer in tx.members.list().items.filter(member => is_active_officer(member)) {
-    Alerts {}.add(edit tx, officer.id, Alert {
-      officer_id: officer.id,
-      pallets: copy pallets,
-      changed_waits,
-    })
+    Alerts {}.add(edit tx, officer.id, Alert.of(officer.id, copy pallets, cause))
   }
 }
 
@@ -60,23 +76,32 @@ fn send(mailer: Mailer, site_url: Href, job: jobs.Job<Alert>) {
 
   address = smtp.Address.parse_international(officer.name)
     else fail jobs.give_up(error.other("bad address"))
-  link: Href = "{site_url}/holds"
-  (cause, opening): (Str, Text) = match job.value.changed_waits {
-    none => ("A late spray", "A spray has been reported that counts against:")
-    some(waits) => (
-      "A changed wait",
-      "These waits have changed:\n\n{waits}\n\nThat has put these on the hold list:",
-    )
-  }
-
+  (subject, text) = wording(job.value, site_url)
   message = smtp.Mail {
     sender: smtp.Mailbox { name: "", address: mailer.sender },
     to: [smtp.Mailbox { name: "", address }],
-    subject: "{cause} affects {job.value.pallets.size.with_noun("pallet", "pallets")}",
-    text: "{opening}\n\n{job.value.pallets.join("\n")}\n\n{link}\n",
+    subject,
+    text,
   }
 
   with mail.Transport = mailer.relay {
     jobs.require_sent(mail.try_send(job.idempotency_key, message))
   }
+}
+
+// Returns the email's subject and its text.
+fn wording(alert: Alert, site_url: Href) -> (Text, Text) {
+  (cause, opening): (Str, Text) = match alert.cause() {
+    :late_spray => ("A late spray", "A spray has been reported that counts against:")
+    :changed_waits(line) => (
+      "A changed wait",
+      "These waits have changed:\n\n{line}\n\nThat has put these on the hold list:",
+    )
+  }
+
+  link: Href = "{site_url}/holds"
+  (
+    "{cause} affects {alert.pallets.size.with_noun("pallet", "pallets")}",
+    "{opening}\n\n{alert.pallets.join("\n")}\n\n{link}\n",
+  )
 }

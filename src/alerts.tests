@@ -1,4 +1,5 @@
 import calls { Edit }
+import json
 import tasks
 import server/scenarios { Checkpoint, checkpoint, last_as_reply, wait }
 import ./dispatch
@@ -187,4 +188,12 @@ test "if two saves at once would each hold a pallet, it's mailed about once" wit
       expect mail_to_officers(since, ["officer"]).has("KP-1 (in store)")
     })
   })
+}
+
+test "an email that an earlier version queued keeps its cause" {
+  of_spray = json.decode<Alert>(`{"officer_id":"u1","pallets":["KP-1 (in store)"]}`)
+  expect of_spray == Alert.of("u1", ["KP-1 (in store)"], :late_spray)
+
+  of_wait = json.decode<Alert>(`{"officer_id":"u1","pallets":[],"changed_waits":"Japan: Oil."}`)
+  expect of_wait == Alert.of("u1", [], :changed_waits("Japan: Oil."))
 }

@@ -101,7 +101,7 @@ export mutation log(user: User, edit db: State, edit tx: Tx, new: NewSpray) -> I
   for block_id in new.block_ids { check_is_not_logged(db, user, block_id, new) }
   ids = save(user, edit db, edit tx, [new])
   held = holds.caused_by(db, user, ids)
-  alerts.add(db, edit tx, held)
+  alerts.add(db, edit tx, held, :late_spray)
   held.size
 }
 

@@ -80,7 +80,7 @@ export mutation update(
   description = describe_change(db, axis, before, wanted)
   history.add(edit db, edit tx, waits_subject, description)
   added = holds.listed(db, user).into_list().filter(it => not held_before.has(it))
-  alerts.add(db, edit tx, added, changed_waits: description)
+  alerts.add(db, edit tx, added, :changed_waits(description))
   wanted
 }
 
