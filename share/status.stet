@@ -9,5 +9,5 @@ pub table Status | title: Str             | tone: Literal {
   cancelled      | "Cancelled"            | "muted"
 }
 
-// Whether a pallet belongs on the hold list.
-pub fn Status.is_listed(self) -> Bool { self is :at_risk | :held }
+// These are the pallets that belong on the hold list.
+pub fn Status.is_held_or_at_risk(self) -> Bool { self is :at_risk | :held }

@@ -55,7 +55,7 @@ fn row_for(db: State, book: Ledger, id: Text, consignment: Consignment) -> Consi
     vessel: consignment.vessel,
     arrives_on: consignment.arrives_on,
     pallets: pallets.size,
-    on_hold_list: pallets.count(((_, pallet)) => book.status(pallet).is_listed()),
+    on_hold_list: pallets.count(((_, pallet)) => book.status(pallet).is_held_or_at_risk()),
   }
 }
 

@@ -140,7 +140,7 @@ pub spec fn is_on_hold_list(db: State, user: User, pallet: Pallet) -> Bool {
   status(db, user, pallet) is some(:held | :at_risk)
 }
 
-pub spec fn is_listed(db: State, user: User, id: Text) -> Bool {
+pub spec fn hold_list_has_id(db: State, user: User, id: Text) -> Bool {
   db.pallets.row(id) is some(pallet) and is_on_hold_list(db, user, pallet)
 }
 

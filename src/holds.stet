@@ -69,7 +69,7 @@ export query board(user: User, db: State) -> Board {
     invariant found.shipped == tally(db, user, rows[..i], :shipped)
 
     standing = book.status(pallet)
-    if standing.is_listed() { found.holds.push(hold_on(db, user, book, id, pallet)) }
+    if standing.is_held_or_at_risk() { found.holds.push(hold_on(db, user, book, id, pallet)) }
 
     if sees_all and standing is :cleared { found.cleared += 1 }
     if sees_all and standing is :shipped { found.shipped += 1 }
@@ -102,7 +102,7 @@ export query explain(user: User, db: State, ids: PalletIds) -> List<Explained> {
   var explained = List<Explained>()
   for id in ids {
     pallet = db.pallets.get(id) else continue
-    if not book.status(pallet).is_listed() { continue }
+    if not book.status(pallet).is_held_or_at_risk() { continue }
     explained.push(Explained {
       hold: hold_on(db, user, book, id, pallet),
       recorded_at: pallet.recorded.at,
@@ -120,54 +120,7 @@ export query count(user: User, db: State) -> Int {
       == db.pallets.entries().count(((_, pallet)) => facts.is_on_hold_list(db, user, pallet))
 
   book = Ledger(db, user)
-  db.pallets.all().values().count(pallet => book.status(pallet).is_listed())
-}
-
-// The ids of the pallets on the hold list, in the order that they were recorded.
-pub fn listed(db: State, user: User) -> Set<Text> {
-  claim succeeds and every id: Text { result.has(id) == facts.is_listed(db, user, id) }
-
-  book = Ledger(db, user)
-  var ids = Set<Text>()
-  for row in db.pallets.all() {
-    invariant every id: Text {
-      ids.has(id) == (not _rest.rows_left().has(id) and facts.is_listed(db, user, id))
-    }
-
-    if book.status(row.value()).is_listed() { ids.add(row.key()) }
-  }
-
-  ids
-}
-
-// The ids of the pallets that any of these sprays holds.
-pub fn caused_by(db: State, user: User, spray_ids: [Text]) -> List<Text> {
-  claim succeeds and every id: Text {
-    result.has(id)
-      == (db.pallets.row(id) is some(pallet) and is_held_by(db, user, pallet, spray_ids))
-  }
-
-  book = Ledger(db, user)
-  var ids = List<Text>()
-  for row in db.pallets.all() {
-    invariant every id: Text {
-      ids.has(id)
-        == (not _rest.rows_left().has(id)
-          and db.pallets.row(id) is some(done)
-          and is_held_by(db, user, done, spray_ids))
-    }
-
-    if is_caused_by(book, row.value(), spray_ids) { ids.push(row.key()) }
-  }
-
-  ids
-}
-
-fn is_caused_by(book: Ledger, pallet: Pallet, spray_ids: [Text]) -> Bool {
-  claim result == is_held_by(book.db, book.user, pallet, spray_ids)
-
-  pallet.stage is not :cancelled
-    and book.holding(pallet).any(breach => spray_ids.has(breach.spray.id))
+  db.pallets.all().values().count(pallet => book.status(pallet).is_held_or_at_risk())
 }
 
 fn hold_on(db: State, user: User, book: Ledger, id: Str, pallet: Pallet) -> Hold {
@@ -238,13 +191,4 @@ spec fn is_truly_explained(db: State, user: User, found: Explained) -> Bool {
 spec fn tally(db: State, user: User, rows: [(Text, Pallet)], wanted: Status) -> Int {
   if not facts.is_staff(user) { return 0 }
   rows.count(((_, pallet)) => facts.status(db, user, pallet) == wanted)
-}
-
-spec fn is_held_by(db: State, user: User, pallet: Pallet, spray_ids: [Text]) -> Bool {
-  market = db.markets.row(pallet.market_id) else return false
-  pallet.stage is not :cancelled and any pick in pallet.picks {
-    any spray: Spray {
-      spray_ids.has(spray.id) and facts.is_responsible(db, user, spray, pick, market)
-    }
-  }
 }

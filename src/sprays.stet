@@ -6,11 +6,11 @@ import server/backend { Tx, User }
 import server/private_rows { Private }
 import ../share/dates
 import ./access
+import ./alert_pallets
 import ./alerts
 import ./calendar
 import ./facts
 import ./history
-import ./holds
 import ./records { Note, Spray, Stamp, Standing }
 import ./spray_rules
 import ./state { State }
@@ -100,7 +100,7 @@ export mutation log(user: User, edit db: State, edit tx: Tx, new: NewSpray) -> I
 
   for block_id in new.block_ids { check_is_not_logged(db, user, block_id, new) }
   ids = save(user, edit db, edit tx, [new])
-  held = holds.caused_by(db, user, ids)
+  held = alert_pallets.held_by(db, user, ids)
   alerts.add(db, edit tx, held, :late_spray)
   held.size
 }

@@ -2,10 +2,10 @@
 import calls { Edit }
 import server/backend { Tx, User }
 import ./access
+import ./alert_pallets
 import ./alerts
 import ./facts
 import ./history
-import ./holds
 import ./names
 import ./records { Days, Market, Name, Product }
 import ./state { State, waits_subject }
@@ -75,17 +75,17 @@ export mutation update(
   }
 
   check_name_is_free(db, axis, id, wanted.name)
-  held_before = holds.listed(db, user)
+  held_before = alert_pallets.on_hold_list(db, user)
   save(edit db, axis, id, wanted)
   description = describe_change(db, axis, before, wanted)
   history.add(edit db, edit tx, waits_subject, description)
-  added = holds.listed(db, user).into_list().filter(it => not held_before.has(it))
+  added = alert_pallets.on_hold_list(db, user).into_list().filter(it => not held_before.has(it))
   alerts.add(db, edit tx, added, :changed_waits(description))
   wanted
 }
 
 spec fn is_newly_listed(before: State, after: State, user: User, id: Text) -> Bool {
-  facts.is_listed(after, user, id) and not facts.is_listed(before, user, id)
+  facts.hold_list_has_id(after, user, id) and not facts.hold_list_has_id(before, user, id)
 }
 
 table across(axis: Axis) -> Axis {
