@@ -6,8 +6,8 @@ import ../share/roles { Role }
 import ./access
 import ./account
 import ./names
+import ./people { Absence }
 import ./records { Block, Name }
-import ./sample
 import ./state { database, State }
 
 // Something to choose in a form.
@@ -43,24 +43,18 @@ export query growers(_staff: Staff) -> List<Choice> {
     })
 }
 
-// A block whose grower is disabled, hasn't accepted their invitation or both, so that nobody is
-// logging its sprays.
-pub data Unattended { key id: Text, title: Text, grower: Text, is_disabled: Bool, is_invited: Bool }
+// A block whose grower can't sign in, so that nobody is logging its sprays.
+pub data Unattended { key id: Text, title: Text, grower: Text, absences: List<Absence> }
 
 export query unattended(_staff: Staff) -> List<Unattended> {
   db = database.state()
   var found = List<Unattended>()
   for id, block in db.blocks.all().to_map() {
     grower = database.members().get(block.grower_id) else continue
-    is_invited = grower.invited and not sample.is_grower(grower.name)
-    if not grower.disabled and not is_invited { continue }
-    found.push(Unattended {
-      id,
-      title: block.title(),
-      grower: account.name_of(db, block.grower_id),
-      is_disabled: grower.disabled,
-      is_invited,
-    })
+    absences = people.absences(grower)
+    if absences.is_empty() { continue }
+    name = account.name_of(db, block.grower_id)
+    found.push(Unattended { id, title: block.title(), grower: name, absences })
   }
 
   found.sorted_by(it => it.title[..])

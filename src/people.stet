@@ -6,12 +6,13 @@
 import calls
 import fields
 import server/backend { After, Staff, Tx }
-import server/members
+import server/members { Member }
 import server/password_reset
 import ../share/roles { Role }
 import ./account
 import ./account_mail
 import ./records { Name }
+import ./sample_data
 import ./state { database, State }
 
 // If the role went to whoever joined first, a stranger could take over a new server. If no officer
@@ -50,6 +51,17 @@ export query list(staff: Staff) -> List<Person> {
     is_invited: member.invited,
     is_disabled: member.disabled,
     may_change: member.id != staff.id,
+  })
+}
+
+// Why someone can't sign in.
+pub type Absence = disabled | yet_to_accept
+
+pub fn absences(member: Member) -> List<Absence> {
+  Absence.all.filter(absence => match absence {
+    :disabled => member.disabled
+    // With no passwords, the sample's growers count as invited too, but nobody is waiting for them.
+    :yet_to_accept => member.invited and not sample_data.is_growers_address(member.name)
   })
 }
 

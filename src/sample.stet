@@ -71,7 +71,7 @@ fn add_waits(edit db: State, edit tx: Tx) -> (List<Text>, List<Text>) {
 fn add_blocks(edit db: State, edit tx: Tx) -> List<Text> {
   var ids = List<Text>()
   for (orchard, grower) in sample_data.orchards {
-    email = address_of(grower)
+    email = sample_data.address_of(grower)
     grower_id = copy members.add_account(edit tx, email, members.no_password(), database).id
     db.names.put(grower_id, grower)
     for (name, variety) in sample_data.blocks {
@@ -82,13 +82,6 @@ fn add_blocks(edit db: State, edit tx: Tx) -> List<Text> {
   }
 
   ids
-}
-
-fn address_of(grower: Str) -> Text { "{grower.cut(' ').0.lower_ascii()}@orchard.example" }
-
-// With no passwords, they look as if they've been invited. Only their addresses tell them apart.
-pub fn is_grower(email: Str) -> Bool {
-  sample_data.orchards.any(((_, grower)) => address_of(grower) == email)
 }
 
 fn spray_for(ids: Ids, today: Date, row: (Size, Size, Size)) -> NewSpray {

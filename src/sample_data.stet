@@ -20,6 +20,12 @@ pub const orchards: List<(Name, Name)> = [
   ("Pukeko Flat", "Tom Whitaker"),
 ]
 
+pub fn address_of(grower: Str) -> Text { "{grower.cut(' ').0.lower_ascii()}@orchard.example" }
+
+pub fn is_growers_address(email: Str) -> Bool {
+  orchards.any(((_, grower)) => address_of(grower) == email)
+}
+
 // Each orchard has these blocks, so block 4 is Kaimai View's B2.
 pub const blocks: List<(Name, Name)> = [("A1", "Gold3"), ("B2", "Hayward"), ("C3", "Red19")]
 

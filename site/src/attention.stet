@@ -1,5 +1,6 @@
 // What's waiting for the compliance officer, apart from the holds themselves.
 import ../../src/blocks { Unattended }
+import ../../src/people { Absence }
 import ../../src/spray_review
 import ../../src/waits
 
@@ -11,12 +12,12 @@ pub view Attention() {
     @all?.products.sum(product => product.sheet.waits.count(wait => wait.days is none)) else 0
 
   if @unattended is some(unattended) {
-    <UnattendedBlocks listed={unattended.filter(it => it.is_disabled)}>
-      "A disabled grower can't log sprays. Hand these blocks to someone who can:"
-    </UnattendedBlocks>
-    <UnattendedBlocks listed={unattended.filter(it => it.is_invited)}>
-      "A grower who hasn't accepted their invitation can't log sprays. Invite them again, or hand these blocks to someone who can:"
-    </UnattendedBlocks>
+    for absence in Absence.all key absence {
+      <UnattendedBlocks
+        warning={warning_of(absence)}
+        listed={unattended.filter(it => it.absences.has(absence))}
+      />
+    }
   }
   for spray in @queried else [] {
     <p class="alert">
@@ -37,11 +38,18 @@ pub view Attention() {
   }
 }
 
-view UnattendedBlocks(listed: [Unattended], children: view()) {
+fn warning_of(absence: Absence) -> Text {
+  match absence {
+    :disabled => "A disabled grower can't log sprays. Hand these blocks to someone who can:"
+    :yet_to_accept => "A grower who hasn't accepted their invitation can't log sprays. Invite them again, or hand these blocks to someone who can:"
+  }
+}
+
+view UnattendedBlocks(warning: Str, listed: [Unattended]) {
   if not listed.is_empty() {
     <div class="alert warning unattended">
       <div class="stack tight">
-        <span>children()</span>
+        <span>{warning}</span>
         <ul>
           for block in listed {
             <li><a href="/blocks/{block.id}">{block.title}</a> ", grown by {block.grower}"</li>
