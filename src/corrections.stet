@@ -8,7 +8,7 @@ import ./calendar
 import ./facts
 import ./ledger { Ledger }
 import ./moves { Move }
-import ./packing { Contents }
+import ./pallet_contents { Contents }
 import ./positions { Position, Risk }
 import ./records { Pallet, Reason }
 import ./refusals
@@ -29,7 +29,7 @@ export mutation correct(
   claim if succeeds {
     (old db).pallets.row(id) is some(was)
       and was.corrections == corrections_seen
-      and change.over(packing.contents(was)) returns entered
+      and change.over(pallet_contents.of(was)) returns entered
       and db.pallets.row(id) is some(saved)
       and is_corrected_to(was, entered, saved)
       and db.pallets.differs_only_at((old db).pallets, id)
@@ -48,9 +48,9 @@ export mutation correct(
     )
   }
 
-  wanted = change.over(packing.contents(pallet))
-  packing.check_label_is_free(db, id, wanted.label)
-  picks = packing.checked_picks(db, wanted.picks, calendar.day_of(pallet.recorded.at))
+  wanted = change.over(pallet_contents.of(pallet))
+  pallet_contents.check_label_is_free(db, id, wanted.label)
+  picks = pallet_contents.checked_picks(db, wanted.picks, calendar.day_of(pallet.recorded.at))
   if wanted.label == pallet.label and picks == pallet.picks {
     fail calls.invalid("Nothing has been changed.")
   }
@@ -64,13 +64,14 @@ export mutation correct(
     corrections: pallet.corrections + 1,
   }
 
-  note: Text = "Corrected to {corrected.label}, with {packing.describe(db, picks)}: “{reason}”"
+  note: Text =
+    "Corrected to {corrected.label}, with {pallet_contents.describe(db, picks)}: “{reason}”"
   moves.save_one(edit db, edit tx, pallet, Move { id, pallet: corrected, note })
-  packing.contents(corrected)
+  pallet_contents.of(corrected)
 }
 
 spec fn is_corrected_to(was: Pallet, entered: Contents, saved: Pallet) -> Bool {
-  packing.are_as_entered(saved.picks, entered.picks)
+  pallet_contents.are_as_entered(saved.picks, entered.picks)
     and saved == Pallet {
       ..was,
       label: entered.label,

@@ -6,7 +6,8 @@ import server/scenarios { wait }
 import ./corrections
 import ./dispatch
 import ./main { play }
-import ./packing { Contents }
+import ./packing
+import ./pallet_contents { Contents }
 import ./pallets
 import ./records { Label }
 import ./testing/export_calls { correction_of, seen_by }

@@ -1,6 +1,8 @@
 import tasks
 import server/scenarios { anonymous }
 import ./main { play }
+import ./pallet_contents { Contents, PickEntry }
+import ./records { Pick }
 import ./testing/export_calls { recording, spraying }
 import ./testing/exporter { set_up, status_of }
 import ./testing/values { date }

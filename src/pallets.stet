@@ -7,7 +7,7 @@ import ./access
 import ./facts
 import ./history
 import ./ledger { Ledger, Verdict }
-import ./packing { Contents }
+import ./pallet_contents { Contents }
 import ./passages { Passage }
 import ./positions { Position, Risk }
 import ./records { Label, Pick }
@@ -71,7 +71,7 @@ export query one(user: User, db: State, id: Text) -> PalletPage {
     market: book.destination(pallet).name,
     status: book.status(pallet),
     passage: passages.of(db, user, pallet),
-    contents: packing.contents(pallet),
+    contents: pallet_contents.of(pallet),
     corrections: pallet.corrections,
     fruit: pallet.picks.map(pick => fruit_of(db, pick)),
     verdicts: book.verdicts(db, pallet.picks),

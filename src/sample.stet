@@ -6,7 +6,8 @@ import server/members
 import ./access
 import ./calendar
 import ./history
-import ./packing { Contents, PickEntry }
+import ./packing
+import ./pallet_contents { Contents, PickEntry }
 import ./pallet_rules
 import ./records { Block, Label, Market, Pallet, Product, Stamp }
 import ./sample_data

@@ -7,7 +7,8 @@ import ../share/status { Status }
 import ./blocks { Details }
 import ./corrections
 import ./dispatch
-import ./packing { Contents, PickEntry }
+import ./packing
+import ./pallet_contents { Contents, PickEntry }
 import ./picking
 import ./records { Days }
 import ./season_model { Fruit, Packed, Person, Sprayed, forever }

@@ -3,7 +3,8 @@ import editing { Draft }
 import icons { Icon }
 import router
 import ../../src/blocks
-import ../../src/packing { Contents }
+import ../../src/packing
+import ../../src/pallet_contents { Contents }
 import ../../src/records { Pick, Picks }
 import ./findings { Verdicts }
 import ./layout { Shell }

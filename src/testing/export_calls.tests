@@ -5,7 +5,8 @@ import server/scenarios { TestClient }
 import ../consignments
 import ../corrections
 import ../loading { Named }
-import ../packing { Contents }
+import ../packing
+import ../pallet_contents { Contents }
 import ../pallets
 import ../positions { Position, Risk }
 import ../records { Days, Label }

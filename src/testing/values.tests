@@ -2,7 +2,7 @@
 import time { Date }
 import ../blocks { Details }
 import ../booking { Booking }
-import ../packing { Contents, PickEntry }
+import ../pallet_contents { Contents, PickEntry }
 import ../records { Label, Name }
 
 pub fn date(text: Str) -> Date { Date.parse(text) else panic("that isn't a date") }
