@@ -2,6 +2,7 @@
 import calls { Edit }
 import fields
 import server/backend { Staff, Tx, User }
+import ../share/form_choices { Choice }
 import ../share/roles { Role }
 import ./access
 import ./account
@@ -9,9 +10,6 @@ import ./names
 import ./people { Absence }
 import ./records { Block, Name }
 import ./state { database, State }
-
-// Something to choose in a form.
-pub data Choice { key id: Text, name: Text }
 
 // A block, as the officer edits it.
 pub data Details { orchard: Name, name: Name, variety: Name, grower_id: Text? }

@@ -1,8 +1,8 @@
 // Recording a new pallet, and the queries that fill its form.
 import calls
 import server/backend { Tx, User }
+import ../share/form_choices { Choice }
 import ./access
-import ./blocks { Choice }
 import ./calendar
 import ./facts
 import ./history

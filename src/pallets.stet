@@ -23,6 +23,7 @@ pub fn fruit_of(db: State, pick: Pick) -> Fruit {
 }
 
 pub data PalletPage {
+  id: Text,
   position: Position,
   risk: Risk,
   label: Label,
@@ -40,7 +41,8 @@ pub data PalletPage {
 export query one(user: User, db: State, id: Text) -> PalletPage {
   claim succeeds == (facts.is_staff(user) and db.pallets.row(id) is not none)
   claim if succeeds and db.pallets.row(id) is some(saved) {
-    result.label == saved.label
+    result.id == id
+      and result.label == saved.label
       and result.corrections == saved.corrections
       and result.market_id == saved.market_id
       and db.markets.row(saved.market_id)?.name == result.market
@@ -64,6 +66,7 @@ export query one(user: User, db: State, id: Text) -> PalletPage {
 
   (pallet, book) = (access.pallet(db, user, id), Ledger(db, user))
   PalletPage {
+    id,
     position: positions.of_pallet(db, book, id, pallet),
     risk: positions.risk_of_pallet(db, book, id, pallet),
     label: pallet.label,

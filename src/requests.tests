@@ -70,13 +70,9 @@ fn set_up_port(name: Str) -> Customer {
   officer.send(cargo_follow_up_of(officer, id))
   pallet = officer.send(Server.pallets.one(officer.send(Server.consignments.one(id)).pallets[0].id))
   change = Edit.of(pallet.contents, contents_of(pallet.label, [(block, "2027-02-11")]))
-  _ = officer.send(Server.corrections.correct(pallet.position.id, 0, change, "A typo."))
+  _ = officer.send(Server.corrections.correct(pallet.id, 0, change, "A typo."))
   officer.send(
-    Server.corrections.decide(
-      seen_by(officer, pallet.position.id),
-      :return_to_store,
-      "It came back.",
-    )
+    Server.corrections.decide(seen_by(officer, pallet.id), :return_to_store, "It came back.")
   )
   _ = officer.send(Server.waits.add(:market, "Far {name}"))
   sail_round(officer, packer, name, block)

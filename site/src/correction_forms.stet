@@ -76,7 +76,7 @@ view CorrectionDialog(pallet: PalletPage, on.close) {
       edits={edit @draft}
       key={@opened.corrections}
       on.submit={
-        await Server.corrections.correct(pallet.position.id, @opened.corrections, form)
+        await Server.corrections.correct(pallet.id, @opened.corrections, form)
         on.close()
       }
     >

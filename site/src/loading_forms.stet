@@ -3,7 +3,7 @@ import icons { Icon }
 import json { Json }
 import widgets/combobox
 import widgets/toasts
-import ../../src/blocks { Choice }
+import ../../share/form_choices { Choice }
 import ../../src/consignments { CargoRow, LoadChoice }
 import ../../src/loading { Named }
 import ../../src/pallet_list { PalletRow }

@@ -1,8 +1,8 @@
 // Every pallet, with the markets that are still open to it.
 import icons { Icon }
 import extra/data_table { Column, FilterOption, Query }
+import ../../share/form_choices { Choice }
 import ../../share/status { Status }
-import ../../src/blocks { Choice }
 import ../../src/packing
 import ../../src/pallet_list { PalletRow }
 import ./dispatch_buttons { ShipSelected }

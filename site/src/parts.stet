@@ -6,7 +6,7 @@ import time
 import widgets/combobox
 import widgets/dialog
 import ../../share/dates
-import ../../src/blocks { Choice }
+import ../../share/form_choices { Choice }
 import ../../src/history { Line }
 import ../../src/passages { Passage }
 import ../../src/records { Reason }

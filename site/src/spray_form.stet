@@ -5,8 +5,9 @@ import time { Date }
 import widgets/combobox
 import widgets/toasts
 import ../../share/dates
+import ../../share/form_choices { Choice }
 import ../../src/account { Me }
-import ../../src/blocks { Choice }
+import ../../src/blocks
 import ../../src/sprays
 import ../../src/waits { Listed }
 import ./parts { DialogButtons, Field, FormDialog }
