@@ -1,6 +1,6 @@
 @import "stet/look";
 
-/* The build works out the page's colors from this one. `stet doc PAGE-PARTS.look` has the other settings, and the classes. */
+/* The build works out the page's colors from this one. */
 @palette { color: #4d7c0f; gray: warm }
 
 /* The frame */

@@ -1,5 +1,4 @@
-// The page. Each screen is a view with an address. To add one, write it in a file of its own and
-// import that file here.
+// The page: its screens, where each role lands first, and what's shown when a screen is refused.
 import calls { CallError }
 import router
 import site
@@ -20,7 +19,6 @@ import ./sign_in { SignInForm }
 import ./statement_screen
 import ./waits_screen
 
-// The page's settings, which an ordinary app leaves as they are.
 const config = site.Config {}
 
 view Home() at "/" in Shell {
