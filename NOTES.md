@@ -86,6 +86,7 @@ Nobody sees or does more than their row says. So a grower learns nothing about c
 ### When someone else has saved first
 - A strike-out is refused if the spray has been reported or let stand since the officer saw it.
 - A correction is refused if the pallet has been corrected since its form was opened, even if it was corrected back, and however often it's sent. The form keeps what was typed, and offers to start again from the pallet as it now stands. No other change to the pallet stops it.
+- Shipping, redirecting, cancelling or returning one pallet is refused if it has changed since the page showed it, or if the sprays against any of its pickings have.
 - A loading is refused, naming the new market, if the consignment's market isn't the one that was shown when it was chosen. For labels, that's the one on the consignment's page when they're sent. No other edit stops it, and nor does renaming the market, or changing it and changing it back.
 - A departure, diversion, follow-up or fresh statement is refused if the consignment or a pallet that it's about has changed since the page showed it, or if other sprays now count against them. A follow-up is also refused if the wait for one of those sprays has changed.
 - Someone else's save never changes which pallets are ticked, or closes the dialog that's loading them. A ticked pallet that it moves off the page or out of the list stays at the end, marked "Moved out of this list", until it's unticked. One's own search or filter clears the ticks, and in the list of pallets so does paging or sorting.

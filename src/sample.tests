@@ -53,3 +53,36 @@ test "a sample grower's blocks are warned of only once they're disabled" with sc
       == ["Riverbend · A1", "Riverbend · B2", "Riverbend · C3", "Totara · West"]
   })
 }
+
+test "the README's example runs as shown" with scenarios, test_tabs {
+  play(() => {
+    tab = signed_in("officer").open_tab("/")
+    tab.click("Load a sample harvest")
+    tab.click("Load it")
+    held = copy tab.texts(css("tbody tr"))[1]
+    expect held.starts_with("KP-1047 On hold EU Copper hydroxide on Kaimai View · A1")
+    expect held.contains("Picked 12 days later") and held.contains("The wait is 21 days.")
+    expect held.contains("Reported after packing") and held.ends_with("China USA")
+
+    tab.click("Consignments")
+    tab.click("Open a consignment")
+    tab.type("Reference", "C-1")
+    tab.type("Destination market", "China")
+    tab.type("Buyer's name", "Shanghai Fresh")
+    tab.type("Vessel's name", "Southern Star")
+    tab.type("Arrival date", "2027-03-20")
+    tab.click("Open consignment")
+
+    tab.type("Labels to load", "KP-1047, KP-1049")
+    tab.click("Load")
+    tab.click("Depart")
+    tab.click("Ship them")
+
+    tab.click("Statement 1")
+    expect tab.is_visible("Print")
+    tab.set_printing(true)
+    expect tab.texts(css(".validity h2")) == ["Valid"]
+    expect tab.has_text(css("main"), "Every pallet below is cleared for China")
+    expect tab.is_visible("KP-1047") and tab.is_visible("KP-1049")
+  })
+}
