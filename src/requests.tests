@@ -63,7 +63,16 @@ test "no request about a consignment breaks a rule" with scenarios {
 fn set_up_port(name: Str) -> Customer {
   officer = signed_in("officer")
   ((grower, grower_id), (packer, _)) = (invited(name, :grower), invited("packer-{name}", :packer))
-  block = officer.send(Server.blocks.add(hayward(name, "North", grower_id)))
+
+  // The search only saves with these routes by luck, unless it has an example of each.
+  officer.send(Server.people.set_disabled(grower_id, true))
+  officer.send(Server.people.set_disabled(grower_id, false))
+  misnamed = hayward(name, "Nroth", grower_id)
+  block = officer.send(Server.blocks.add(misnamed))
+  _ = officer.send(
+    Server.blocks.update(block, Edit.of(misnamed, hayward(name, "North", grower_id)))
+  )
+
   product = officer.send(Server.waits.add(:product, name))
   _ = officer.send(Server.waits.add(:market, "Near {name}"))
   id = put_at_risk(officer, name, block, product)
@@ -83,12 +92,6 @@ fn set_up_port(name: Str) -> Customer {
 fn set_up_orchard(name: Str) -> Customer {
   officer = signed_in("officer")
   ((grower, grower_id), (packer, _)) = (invited(name, :grower), invited("packer-{name}", :packer))
-  officer.send(Server.people.invite("Undecided", "undecided-{name}@example.com", :grower))
-  undecided = officer.send(Server.people.list()).first_where(it => it.is_invited)
-    else panic("they're invited")
-  officer.send(Server.people.set_role(undecided.id, :packer))
-  officer.send(Server.people.withdraw(undecided.id))
-
   block = officer.send(Server.blocks.add(hayward(name, "North", grower_id)))
   product = officer.send(Server.waits.add(:product, name))
   near = officer.send(Server.waits.add(:market, "Near {name}"))
@@ -99,6 +102,12 @@ fn set_up_orchard(name: Str) -> Customer {
   officer.send(Server.dispatch.ship(seen_by(officer, early)))
   _ = officer.send(spraying(block, product, "2027-02-27"))
   officer.send(Server.corrections.follow_up(risk_seen_by(officer, early), "Recalled."))
+
+  officer.send(Server.people.invite("Undecided", "undecided-{name}@example.com", :grower))
+  undecided = officer.send(Server.people.list()).first_where(it => it.is_invited)
+    else panic("they're invited")
+  officer.send(Server.people.set_role(undecided.id, :packer))
+  officer.send(Server.people.withdraw(undecided.id))
 
   far = officer.send(Server.waits.add(:market, "Far {name}"))
   set_wait(officer, far, product, 14)
