@@ -24,3 +24,14 @@ pub fn open_correction(tab: BrowserTab) {
   tab.click("Correct its label or fruit")
   tab.type("For the record", "Why.")
 }
+
+// Every complaint on the page, whether it's under a field, at a form's end or in a notice.
+pub fn messages(tab: BrowserTab) -> List<Text> {
+  tab.texts(css(".field-error, .form-error, #notices > *, [data-kind=error]"))
+}
+
+// The page has just this complaint, and it's under a field in which a choice is found by typing.
+pub fn expect_only_under_search(tab: BrowserTab, message: Text) {
+  expect messages(tab) == [message]
+  expect tab.texts(css("form div:has([role=combobox]) > .field-error")) == [message]
+}
