@@ -55,7 +55,10 @@ view ChooseConsignment(selected: [PalletRow], on.done, on.close) {
   live loads = Server.consignments.choices()
   live pallets = selected.size.with_noun("pallet", "pallets")
 
-  fn load(target: Target) {
+  // This takes text, since a form that reads a record with `form-json` also parses whatever is typed
+  // while no option is chosen.
+  fn load(chosen: Text) {
+    target = json.decode<Target>(chosen)
     await Server.loading.load(target.id, target.market_id, selected.map(it => Named.ticked(it.id)))
     toasts.show("Loaded {@pallets}.", kind: :success)
     await on.close()
@@ -81,7 +84,7 @@ fn choice_of(load: LoadChoice) -> Choice {
   Choice { id: json.encode(Target { id: load.id, market_id: load.market_id }), name: load.name }
 }
 
-// Gives its form a `target`, which is found by typing.
+// Finds a Target by typing, and gives its form the JSON as `chosen`.
 view TargetField(loads: [LoadChoice]) {
   live choices = loads.map(load => choice_of(load))
   var search = ""
@@ -99,8 +102,7 @@ view TargetField(loads: [LoadChoice]) {
     <label>
       "Load into"
       <combobox.SearchableSelect
-        name="target"
-        form-json=""
+        name="chosen"
         options={parts.matching(@offered, @search)}
         on.search={look_for(value)}
         placeholder="Type to search"
