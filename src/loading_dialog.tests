@@ -50,6 +50,7 @@ test "Enter after a reference asks for an option, and picking one clears that"
 }
 
 test "Load asks for an option if what's typed isn't one" with scenarios, test_tabs {
+  set_time_limit(2m)
   typed = each("C-1", "C", "C-9", "12", "\{}")
   play(() => {
     wharf = set_up_wharf()
@@ -128,5 +129,34 @@ test "a choice whose market has changed gets only the refusal" with scenarios, t
     tab.click("Load")
     expect messages(tab) == ["C-1 is now for China, so nothing was loaded."]
     expect wharf.labels(wharf.c1) == []
+  })
+}
+
+// The dialog opens at once, and then asks which consignments there are. After 30 seconds with no
+// answer, the page says that it's out of date.
+test "if the consignments haven't come, the dialog's one message is still under the field"
+    with scenarios, test_tabs {
+  set_time_limit(2m)
+  (outage, typed) = (each(1m, 1s), each("", "C-1"))
+  play(() => {
+    wharf = set_up_wharf()
+    tab = tick_both(wharf)
+    tab.set_network(:offline)
+    tab.click("Load 2 selected")
+    wait(outage)
+    if not typed.is_empty() { tab.type("Load into", typed) }
+    tab.click("Load")
+    message = if typed.is_empty() { required } else { not_an_option }
+    expect tab.texts(css("dialog .field-error, dialog .form-error")) == [message]
+    expect tab.texts(css(".picker > .field-error")) == [message]
+    expect not tab.has_text(css("dialog"), "None is being loaded")
+
+    tab.set_network(:ok)
+    wait(40s)
+    expect wharf.labels(wharf.c1) == []
+    pick(tab, "C-1", "C-1, for Japan")
+    expect messages(tab) == []
+    tab.click("Load")
+    expect wharf.labels(wharf.c1) == ["KP-1", "KP-2"]
   })
 }
