@@ -33,6 +33,15 @@ fn expect_stopped(wharf: Wharf, tab: BrowserTab, message: Text) {
   expect tab.count(css("tbody input:checked")) == 2
 }
 
+// C-1 has been chosen. An officer changes its market, and then Load is pressed.
+fn expect_new_market_refused(wharf: Wharf, tab: BrowserTab) {
+  wharf.edit_as(wharf.firm.officer, wharf.c1, it => { it.market_id = wharf.firm.china })
+  wait(2s)
+  tab.click("Load")
+  expect messages(tab) == ["C-1 is now for China, so nothing was loaded."]
+  expect wharf.labels(wharf.c1) == []
+}
+
 test "Enter after a reference asks for an option, and picking one clears that"
     with scenarios, test_tabs {
   play(() => {
@@ -124,11 +133,7 @@ test "a choice whose market has changed gets only the refusal" with scenarios, t
     wharf = set_up_wharf()
     tab = open_dialog(wharf)
     pick(tab, "C-1", "C-1, for Japan")
-    wharf.edit_as(wharf.firm.officer, wharf.c1, it => { it.market_id = wharf.firm.china })
-    wait(2s)
-    tab.click("Load")
-    expect messages(tab) == ["C-1 is now for China, so nothing was loaded."]
-    expect wharf.labels(wharf.c1) == []
+    expect_new_market_refused(wharf, tab)
   })
 }
 
@@ -158,5 +163,19 @@ test "if the consignments haven't come, the dialog's one message is still under 
     expect messages(tab) == []
     tab.click("Load")
     expect wharf.labels(wharf.c1) == ["KP-1", "KP-2"]
+  })
+}
+
+test "a whole name that's typed before the consignments come is chosen when they do"
+    with scenarios, test_tabs {
+  play(() => {
+    wharf = set_up_wharf()
+    tab = tick_both(wharf)
+    tab.set_network(:offline)
+    tab.click("Load 2 selected")
+    tab.type("Load into", "C-1, for Japan")
+    tab.set_network(:ok)
+    wait(40s)
+    expect_new_market_refused(wharf, tab)
   })
 }

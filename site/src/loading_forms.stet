@@ -68,7 +68,7 @@ view ChooseConsignment(selected: [PalletRow], on.done, on.close) {
   <FormDialog title="Load {@pallets}" on.close={on.close()}>
     // allow(unchecked-edit): Its one field starts blank, and only names where the pallets go.
     <form on.submit={await load(form)}>
-      if @loads is some(loads) { <TargetField loads={loads}/> }
+      <TargetField loads={@loads}/>
       <p class="muted">"Loading redirects each pallet to the consignment's market."</p>
       <DialogButtons accept="Load" on.cancel={on.close()}/>
     </form>
@@ -84,9 +84,10 @@ fn choice_of(load: LoadChoice) -> Choice {
   Choice { id: json.encode(Target { id: load.id, market_id: load.market_id }), name: load.name }
 }
 
-// Finds a Target by typing, and gives its form the JSON as `chosen`.
-view TargetField(loads: [LoadChoice]) {
-  live choices = loads.map(load => choice_of(load))
+// Finds a Target by typing, and gives its form the JSON as `chosen`. It's drawn even before `loads`
+// has come, since the form can be sent by then, and its message needs a field to go under.
+view TargetField(loads: List<LoadChoice>?) {
+  live choices = (loads else []).map(load => choice_of(load))
   var search = ""
 
   // Typing a whole name chooses it too, and it has to stay an option for the server to hear of it.
@@ -96,6 +97,12 @@ view TargetField(loads: [LoadChoice]) {
   fn look_for(typed: Text) {
     @search = typed
     @typed_in_full = @choices.first_where(it => it.name.equals_no_case_ascii(typed.trim()))
+  }
+
+  task look_once_they_come {
+    run while loads is not none
+
+    look_for(@search)
   }
 
   <div class="picker">
@@ -110,7 +117,7 @@ view TargetField(loads: [LoadChoice]) {
       />
     </label>
   </div>
-  if loads.is_empty() {
+  if loads?.is_empty() == true {
     <p class="alert warning">"None is being loaded. Open one under Consignments first."</p>
   }
 }
