@@ -5,6 +5,7 @@ import ./main { play }
 import ./testing/export_calls { loading_of }
 import ./testing/forms { expect_only_under_search, messages }
 import ./testing/wharf { Wharf, set_up_wharf }
+import ./waits
 
 const required = "This is required."
 const not_an_option = "Choose one of the options."
@@ -133,6 +134,17 @@ test "a choice whose market has changed gets only the refusal" with scenarios, t
     wharf = set_up_wharf()
     tab = open_dialog(wharf)
     pick(tab, "C-1", "C-1, for Japan")
+    expect_new_market_refused(wharf, tab)
+  })
+}
+
+test "a whole name stays chosen if it's typed with accented capitals" with scenarios, test_tabs {
+  play(() => {
+    wharf = set_up_wharf()
+    turkey = wharf.firm.officer.send(Server.waits.add(:market, "Türkiye"))
+    wharf.edit_as(wharf.firm.officer, wharf.c1, it => { it.market_id = turkey })
+    tab = open_dialog(wharf)
+    tab.type("Load into", "C-1, FOR TÜRKIYE")
     expect_new_market_refused(wharf, tab)
   })
 }
