@@ -1,6 +1,7 @@
 // Loading and unloading pallets.
 import icons { Icon }
 import json { Json }
+import unicode
 import widgets/combobox
 import widgets/toasts
 import ../../share/form_choices { Choice }
@@ -96,7 +97,8 @@ view TargetField(loads: List<LoadChoice>?) {
 
   fn look_for(typed: Text) {
     @search = typed
-    @typed_in_full = @choices.first_where(it => it.name.equals_no_case_ascii(typed.trim()))
+    wanted = unicode.name_key(typed)
+    @typed_in_full = @choices.first_where(it => unicode.name_key(it.name) == wanted)
   }
 
   task look_once_they_come {
