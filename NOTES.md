@@ -25,6 +25,7 @@ Nobody sees or does more than their row says. So a grower learns nothing about c
 ### Consignments
 - A pallet is in one consignment at most, and is headed for its market. It's in store until the consignment departs, and shipped from then on.
 - A loading takes exactly the pallets that were chosen, to the market that was shown, or does nothing.
+- Nothing that's typed under "Load into" makes the page fail, or shows a message about a field that isn't there.
 - A consignment departs or is diverted whole, and only when it has pallets and every one is cleared for that market.
 - After departure nothing is loaded or unloaded, and only an officer acts on it. A pallet leaves it only by being returned to store.
 - What a statement says never changes. It's valid only while it's the latest, its buyer and vessel are the consignment's, and each pallet on it is still in the consignment, uncorrected since, and cleared.
@@ -70,6 +71,7 @@ Nobody sees or does more than their row says. So a grower learns nothing about c
 - A reference follows the rules for labels, and is unique among consignments. It may be the same as a pallet's label. A buyer and a vessel are names, of up to 60 characters. An arrival date may be any date.
 - Until departure a consignment reads "Being loaded", and all five details can be edited, the market only while it's empty. Afterwards an officer can edit the buyer, vessel and arrival date.
 - A consignment has up to 500 pallets. One can be loaded if it's in store, in no consignment, and cleared for this one's market. Loading redirects it there, and unloading doesn't undo that.
+- For ticked pallets, a consignment is chosen by picking it, or by typing its option's whole name in any capitals. If none is chosen, even because the list hasn't come yet, the dialog loads nothing, stays open and keeps the ticks. It shows one message, under the field, which choosing clears. That's "This is required." if the field is blank or only spaces, and otherwise "Choose one of the options."
 - Several pallets are loaded or unloaded all or none, and one that's named twice counts once. A refusal names each that can't, and why. For one that isn't cleared, it gives one spray and counts the others.
 - A pallet in a consignment can't be shipped, redirected or cancelled by itself. It can be corrected, go on hold, and be followed up by itself.
 - A diversion is to another market, up to and including the arrival date that the consignment had. Its pallets stay shipped.

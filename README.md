@@ -50,6 +50,7 @@ A change is refused, and nothing is saved, if it would give two pallets one labe
 ## What's only tested
 
 - The screens, the printed statement, the download and the emails show the right answers in the right words, and the forms send what they show. A test follows the example above from step 2.
+- Where one consignment, grower or block is found by typing, text that isn't an option saves nothing, and gets one message under that field.
 - Today's date in New Zealand is worked out correctly.
 - Waits, blocks and a consignment's details are saved as they were entered. A spray that's logged twice or is over two years old is refused, and so is a name that's already in use.
 - The list of consignments is right, as are the sprays that a consignment's page names and the reason that a statement isn't valid.
