@@ -56,8 +56,8 @@ view ChooseConsignment(selected: [PalletRow], on.done, on.close) {
   live loads = Server.consignments.choices()
   live pallets = selected.size.with_noun("pallet", "pallets")
 
-  // This takes text, since a form that reads a record with `form-json` also parses whatever is typed
-  // while no option is chosen.
+  // This takes text, since a form that reads a record with `form-json` also parses whatever is
+  // typed while no option is chosen.
   fn load(chosen: Text) {
     target = json.decode<Target>(chosen)
     await Server.loading.load(target.id, target.market_id, selected.map(it => Named.ticked(it.id)))
